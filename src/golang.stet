@@ -11,7 +11,127 @@ pub type Membership =
 // A syntax error or a type error. `file` is an index into the sources that were checked.
 pub data Problem { file: Size, offset: Size, message: Text, is_unused_import: Bool }
 
-pub data Checked { problems: List<Problem> }
+// A node's type in go/ast. A `func_decl` begins at its comment, and its `func_type` after its name.
+pub type Kind =
+  | file
+  | func_decl
+  | gen_decl
+  | import_spec
+  | value_spec
+  | type_spec
+  | field
+  | field_list
+  | ident
+  | basic_lit
+  | func_lit
+  | composite_lit
+  | key_value_expr
+  | paren_expr
+  | selector_expr
+  | index_expr
+  | index_list_expr
+  | slice_expr
+  | type_assert_expr
+  | call_expr
+  | star_expr
+  | unary_expr
+  | binary_expr
+  | ellipsis
+  | array_type
+  | struct_type
+  | func_type
+  | interface_type
+  | map_type
+  | chan_type
+  | decl_stmt
+  | empty_stmt
+  | labeled_stmt
+  | expr_stmt
+  | send_stmt
+  | inc_dec_stmt
+  | assign_stmt
+  | go_stmt
+  | defer_stmt
+  | return_stmt
+  | branch_stmt
+  | block_stmt
+  | if_stmt
+  | switch_stmt
+  | type_switch_stmt
+  | case_clause
+  | select_stmt
+  | comm_clause
+  | for_stmt
+  | range_stmt
+
+// The field of its parent that holds a node. `else_branch` is go/ast's Else, and `type_expr` its
+// Type.
+pub type Role =
+  | x
+  | y
+  | fun
+  | args
+  | sel
+  | key
+  | value
+  | lhs
+  | rhs
+  | init
+  | cond
+  | post
+  | tag
+  | assign
+  | comm
+  | body
+  | list
+  | else_branch
+  | type_expr
+  | name
+  | names
+  | values
+  | recv
+  | type_params
+  | params
+  | results
+  | label
+  | call
+  | other
+
+pub type Sort =
+  | variable
+  | constant
+  | type_name
+  | function
+  | builtin
+  | nil
+  | label
+  | package_name
+  | member  // a field or a method
+
+pub type Level =
+  | local
+  | package
+  | universe
+  | imported  // an import, or something that another package declares
+
+// What a name refers to. `path` is the other package's, if it's imported.
+pub data Referent { sort: Sort, level: Level, declared_at: Size?, path: Text }
+
+pub data SyntaxNode {
+  kind: Kind,
+  role: Role,
+  parent: Size,  // A file is its own parent.
+  start: Size,
+  end: Size,
+  text: Text,  // its name, operator or keyword, or "..." for a call that spreads a slice
+  referent: Referent?,
+}
+
+pub data Comment { start: Size, end: Size }
+
+// `nodes` has each file in turn, with every node before its children. It's empty after a syntax
+// error. `comments` has a list for each file.
+pub data Checked { problems: List<Problem>, nodes: List<SyntaxNode>, comments: List<List<Comment>> }
 
 pub port Go {
   classify(source: Source) readonly -> Membership

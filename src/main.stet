@@ -4,6 +4,7 @@
 import cli
 import io
 import ./golang { Go, Source }
+import ./syntax { Package }
 
 const program = "inline-wrappers"
 
@@ -26,11 +27,10 @@ fn read_sources(folder: Path) -> List<Source> {
 fn main() -> u8 {
   options = cli.read<Options>(program) catch e { return cli.report(e) }
   sources = read_sources(options.folder.path()) catch e { return io.report(2, "{program}: {e}") }
-  members = sources.filter(source => Go.classify(source) is not :excluded)
-  problems = Go.check(members).problems
-  for problem in problems {
-    io.print_error("{members[problem.file].name}: {problem.message}")
+  package = Package.load(sources.filter(source => Go.classify(source) is not :excluded))
+  for problem in package.problems {
+    io.print_error("{package.position(problem.file, problem.offset)}: {problem.message}")
   }
 
-  if problems.is_empty() { 0 } else { 1 }
+  if package.problems.is_empty() { 0 } else { 1 }
 }

@@ -5,7 +5,7 @@ test "a package that doesn't compile is refused" with scenarios {
   files = [("good/a.go", "package p".bytes), ("bad/a.go", "package p\nvar x = y".bytes)]
   scenarios.run(main, autostart: false, files: files, () => {
     expect run_command("good") == CommandResult {}
-    expect run_command("bad") == CommandResult { exit_code: 1, stderr: "a.go: undefined: y\n" }
+    expect run_command("bad") == CommandResult { exit_code: 1, stderr: "a.go:2:9: undefined: y\n" }
     expect run_command("missing").exit_code == 2
   })
 }

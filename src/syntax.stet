@@ -1,0 +1,164 @@
+// A checked Go package as one tree, and the ways to get around in it.
+import ./golang { Comment, Go, Kind, Level, Problem, Referent, Role, Sort, Source }
+
+pub type NodeId = index of Package.nodes
+
+// The other fields are as in golang.SyntaxNode. A node's descendants come right after it.
+pub data Node {
+  kind: Kind,
+  role: Role,
+  file: Size,
+  start: Size,
+  end: Size,
+  text: Text,
+  parent: NodeId,
+  children: List<NodeId>,
+  last: NodeId,  // its last descendant, or itself
+  top: NodeId,   // the top-level declaration that it's in
+  referent: Referent?,
+  declaration: NodeId?,  // for a name that this package declares, the name in that declaration
+}
+
+pub data Package {
+  sources: List<Source>,
+  comments: List<List<Comment>>,
+  problems: List<Problem>,
+  nodes: List<Node>,
+  roots: List<NodeId>,
+  names: Map<Text, List<NodeId>>,  // where each name is written, in order
+}
+
+pub fn Package.load(take sources: List<Source>) -> Package {
+  checked = Go.check(sources)
+  var nodes = List<Node>(), roots = List<NodeId>(), names = Map<Text, List<NodeId>>()
+  nodes.reserve(checked.nodes.size)
+  for index, node in checked.nodes {
+    id = NodeId(index)
+    if node.kind is :file { roots.push(id) } else { nodes[node.parent].children.push(id) }
+    if node.kind is :ident { names.get_or_insert(node.text, []).push(id) }
+    is_top = node.kind is :file or nodes[node.parent].kind is :file
+    nodes.push(Node {
+      kind: node.kind,
+      role: node.role,
+      file: roots.size - 1,
+      start: node.start,
+      end: node.end,
+      text: node.text,
+      parent: NodeId(node.parent),
+      children: [],
+      last: id,
+      top: if is_top { id } else { nodes[node.parent].top },
+      referent: node.referent,
+      declaration: node.referent?.declared_at.map(at => NodeId(at)),
+    })
+  }
+
+  for index in reverse 0..nodes.size {
+    if nodes[index].children.last() is some(child) { nodes[index].last = nodes[Int(child)].last }
+  }
+
+  Package { sources, comments: checked.comments, problems: checked.problems, nodes, roots, names }
+}
+
+pub fn Package.source(self, node: NodeId) -> Str { @sources[node.file].text[node.start..node.end] }
+
+// Returns a place in the form main.go:3:14, with the column in bytes, as Go's tools give it.
+pub fn Package.position(self, file: Size, offset: Size) -> Text {
+  before = @sources[file].text.bytes[..offset]
+  line_start = before.find_last('\n').map(at => at + 1) else 0
+  "{@sources[file].name}:{before.count(byte => byte == '\n') + 1}:{offset - line_start + 1}"
+}
+
+pub fn Package.child(self, node: NodeId, role: Role) -> NodeId? {
+  node.children[try node.children.find_where(child => child.role == role)]
+}
+
+// Returns a child that Go's grammar requires.
+pub fn Package.part(self, node: NodeId, role: Role) -> NodeId {
+  @child(node, role) else panic("a {node.kind} has no {role}")
+}
+
+pub fn Package.parts(self, node: NodeId, role: Role) -> List<NodeId> {
+  node.children.filter(child => child.role == role)
+}
+
+// Returns the node and all of its descendants, in order.
+pub fn Package.subtree(self, node: NodeId) -> List<NodeId> {
+  List.filled_by(Int(node.last) - Int(node) + 1, i => NodeId(Int(node) + i))
+}
+
+pub fn Package.contains(self, outer: NodeId, inner: NodeId) -> Bool { outer <= inner <= outer.last }
+
+// Returns the node's ancestors, nearest first, up to its top-level declaration.
+pub fn Package.ancestors(self, node: NodeId) -> List<NodeId> {
+  var ancestors = List<NodeId>(), at = node
+  while at != node.top {
+    at = at.parent
+    ancestors.push(at)
+  }
+
+  ancestors
+}
+
+// Returns the function or function literal that a node is directly in.
+pub fn Package.function_of(self, node: NodeId) -> NodeId? {
+  ancestors = @ancestors(node)
+  ancestors[try ancestors.find_where(at => at.kind is :func_decl | :func_lit)]
+}
+
+pub fn Package.without_parens(self, node: NodeId) -> NodeId {
+  if node.kind is :paren_expr { @without_parens(@part(node, :x)) } else { node }
+}
+
+pub fn Package.with_parens(self, node: NodeId) -> NodeId {
+  if node.parent.kind is :paren_expr { @with_parens(node.parent) } else { node }
+}
+
+pub fn Package.sort(self, name: NodeId) -> Sort? { name.referent?.sort }
+pub fn Package.level(self, name: NodeId) -> Level? { name.referent?.level }
+pub fn Package.declares(self, name: NodeId) -> Bool { name.declaration == name }
+
+// Whether a name is looked up in the scopes around it, as a field or the Println in fmt.Println
+// isn't.
+pub fn Package.is_scoped(self, name: NodeId) -> Bool {
+  name.kind is :ident
+    and name.role is not :sel
+    and @sort(name) is some(sort)
+    and sort is not :member
+}
+
+// Returns the places inside a node where a name is written.
+pub fn Package.mentions(self, name: Str, within_node: NodeId) -> [NodeId] {
+  from self
+
+  everywhere = @names.get(name) else return []
+  first = everywhere.partition_point(at => at < within_node)
+  everywhere[first..everywhere.partition_point(at => at <= within_node.last)]
+}
+
+// Returns the names that refer to a declaration, apart from its own.
+pub fn Package.uses_of(self, declaration: NodeId) -> List<NodeId> {
+  candidates = if @level(declaration) == :local {
+    @mentions(declaration.text, declaration.top)
+  } else {
+    @names[declaration.text][..]
+  }
+
+  candidates.filter(name => name != declaration and name.declaration == declaration)
+}
+
+// Returns the block, statement or function whose scope a local name is declared in.
+pub fn Package.scope_of(self, declaration: NodeId) -> NodeId {
+  if @sort(declaration) == :label { return declaration.top }
+  for at in @ancestors(declaration) {
+    is_signature = at.kind is :func_type and at.parent.kind is :func_decl | :func_lit
+    is_body = at.kind is :block_stmt and at.parent.kind is :func_decl | :func_lit
+    if is_signature or is_body { return at.parent }
+    if at.kind is :block_stmt | :case_clause | :comm_clause | :if_stmt | :for_stmt | :range_stmt
+        | :switch_stmt | :type_switch_stmt | :func_type | :type_spec {
+      return at
+    }
+  }
+
+  declaration.top
+}
