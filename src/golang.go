@@ -4,8 +4,10 @@ package main
 import (
 	"cmp"
 	"errors"
+	"fmt"
 	"go/ast"
 	"go/build"
+	"go/constant"
 	"go/format"
 	"go/importer"
 	"go/parser"
@@ -17,6 +19,7 @@ import (
 	"path/filepath"
 	"reflect"
 	"runtime"
+	"slices"
 	"strings"
 	"sync"
 )
@@ -117,13 +120,14 @@ func Check(sources []Source) Checked {
 	config := types.Config{Importer: standardImporter{}, Sizes: sizes, Error: report}
 	d := newDescriber(positions)
 	d.pkg, _ = config.Check(".", positions, files, d.info)
+	d.isBroken = slices.ContainsFunc(result.Problems, func(p Problem) bool { return !p.IsUnusedImport })
 	for _, file := range files {
 		d.file, d.tokens = file, positions.File(file.FileStart)
 		d.add(file, RoleOther, len(d.nodes))
 		result.Comments = append(result.Comments, d.comments())
 	}
 	d.resolveNames()
-	result.Nodes = d.nodes
+	result.Nodes, result.Types = d.nodes, d.types
 	return result
 }
 
@@ -140,23 +144,37 @@ type describer struct {
 	positions *token.FileSet
 	info      *types.Info
 	pkg       *types.Package
+	isBroken  bool
 	file      *ast.File
 	tokens    *token.File
 	nodes     []SyntaxNode
 	objects   map[int]types.Object
 	nameAt    map[token.Pos]int
+	types     []Type
+	typeIds   map[types.Type]int
+	alike     map[string][]types.Type
+	wanted    map[ast.Expr]types.Type
+	untyped   map[ast.Expr]*types.Basic
+	results   *types.Tuple // those of the function that's being described
 }
 
 func newDescriber(positions *token.FileSet) *describer {
 	return &describer{
 		positions: positions,
 		info: &types.Info{
-			Defs:      map[*ast.Ident]types.Object{},
-			Uses:      map[*ast.Ident]types.Object{},
-			Implicits: map[ast.Node]types.Object{},
+			Defs:       map[*ast.Ident]types.Object{},
+			Uses:       map[*ast.Ident]types.Object{},
+			Implicits:  map[ast.Node]types.Object{},
+			Types:      map[ast.Expr]types.TypeAndValue{},
+			Selections: map[*ast.SelectorExpr]*types.Selection{},
+			Instances:  map[*ast.Ident]types.Instance{},
 		},
 		objects: map[int]types.Object{},
 		nameAt:  map[token.Pos]int{},
+		typeIds: map[types.Type]int{},
+		alike:   map[string][]types.Type{},
+		wanted:  map[ast.Expr]types.Type{},
+		untyped: map[ast.Expr]*types.Basic{},
 	}
 }
 
@@ -236,6 +254,11 @@ func (d *describer) add(node ast.Node, role Role, parent int) {
 		if object := cmp.Or(d.info.Uses[node], d.info.Defs[node]); object != nil && node.Name != "_" {
 			d.objects[id] = object
 		}
+	}
+	if !d.isBroken {
+		outerResults := d.results
+		defer func() { d.results = outerResults }()
+		d.addTypes(node, &described)
 	}
 	d.nodes = append(d.nodes, described)
 
@@ -327,4 +350,333 @@ func sortOf(object types.Object) Sort {
 		return SortPackageName
 	}
 	return SortNil
+}
+
+func (d *describer) addTypes(node ast.Node, described *SyntaxNode) {
+	d.noteWantedTypes(node)
+	if expr, ok := node.(ast.Expr); ok {
+		described.Typing = d.typing(expr)
+	}
+	switch node := node.(type) {
+	case *ast.SelectorExpr:
+		if selection := d.info.Selections[node]; selection != nil && selection.Kind() != types.MethodExpr {
+			described.Selection = implicitSteps(selection)
+		}
+	case *ast.CallExpr:
+		for t := range d.typeArguments(node.Fun).Types() {
+			described.TypeArguments = append(described.TypeArguments, d.spelling(t, node.Pos()))
+		}
+	}
+}
+
+func (d *describer) typing(expr ast.Expr) *Typing {
+	t := d.info.TypeOf(expr)
+	if t == nil {
+		return nil
+	}
+	typing := Typing{Mode: ModeValue}
+	switch facts := d.info.Types[expr]; {
+	case facts.IsType():
+		typing.Mode = ModeTypeExpr
+	case facts.IsBuiltin():
+		typing.Mode = ModeBuiltin
+	case facts.IsNil():
+		typing.Mode = ModeNil
+	case facts.Value != nil:
+		typing.Mode = ModeConstant
+		if n, isExact := constant.Int64Val(constant.ToInt(facts.Value)); isExact {
+			value := int(n)
+			typing.Integer = &value
+		}
+	}
+	if basic := d.untypedType(expr); basic != nil {
+		t, typing.IsUntyped = types.Default(basic), true
+	}
+	typing.OwnType = d.typeId(t)
+	if wanted := d.wanted[expr]; wanted != nil {
+		id := d.typeId(wanted)
+		typing.Wanted = &id
+	}
+	return &typing
+}
+
+// untypedType returns the type of an untyped expression, or nil. go/types records only the type
+// that such an expression ends up with.
+func (d *describer) untypedType(expr ast.Expr) (basic *types.Basic) {
+	if known, ok := d.untyped[expr]; ok {
+		return known
+	}
+	switch expr := expr.(type) {
+	case *ast.BasicLit:
+		basic = types.Typ[literalKinds[expr.Kind]]
+	case *ast.Ident:
+		if object := d.info.Uses[expr]; object != nil {
+			if t, ok := object.Type().(*types.Basic); ok && t.Info()&types.IsUntyped != 0 {
+				basic = t
+			}
+		}
+	case *ast.SelectorExpr:
+		basic = d.untypedType(expr.Sel)
+	case *ast.ParenExpr:
+		basic = d.untypedType(expr.X)
+	case *ast.UnaryExpr:
+		basic = d.untypedType(expr.X)
+	case *ast.BinaryExpr:
+		switch {
+		case expr.Op.Precedence() == token.EQL.Precedence():
+			basic = types.Typ[types.UntypedBool]
+		case expr.Op == token.SHL || expr.Op == token.SHR:
+			if d.untypedType(expr.X) != nil {
+				basic = types.Typ[types.UntypedInt]
+			}
+		default:
+			basic = d.widestUntyped(expr.X, expr.Y)
+		}
+	case *ast.CallExpr:
+		if name, ok := ast.Unparen(expr.Fun).(*ast.Ident); ok && d.info.Types[name].IsBuiltin() {
+			switch name.Name {
+			case "min", "max":
+				basic = d.widestUntyped(expr.Args...)
+			case "real", "imag", "complex":
+				if d.widestUntyped(expr.Args...) != nil {
+					basic = types.Typ[types.UntypedFloat]
+				}
+				if basic != nil && name.Name == "complex" {
+					basic = types.Typ[types.UntypedComplex]
+				}
+			}
+		}
+	}
+	if basic != nil {
+		d.untyped[expr] = basic
+	}
+	return basic
+}
+
+var literalKinds = map[token.Token]types.BasicKind{
+	token.INT: types.UntypedInt, token.CHAR: types.UntypedRune, token.FLOAT: types.UntypedFloat,
+	token.IMAG: types.UntypedComplex, token.STRING: types.UntypedString,
+}
+
+func (d *describer) widestUntyped(operands ...ast.Expr) (widest *types.Basic) {
+	// From the right, since a long sum is deep on its left.
+	for _, operand := range slices.Backward(operands) {
+		basic := d.untypedType(operand)
+		if basic == nil {
+			return nil
+		}
+		if widest == nil || basic.Kind() > widest.Kind() {
+			widest = basic
+		}
+	}
+	return widest
+}
+
+// noteWantedTypes records the types that a node's children are implicitly converted to.
+func (d *describer) noteWantedTypes(node ast.Node) {
+	want := func(expr ast.Expr, t types.Type) { d.wanted[ast.Unparen(expr)] = t }
+	switch node := node.(type) {
+	case *ast.FuncDecl:
+		d.results = d.info.Defs[node.Name].(*types.Func).Signature().Results()
+	case *ast.FuncLit:
+		d.results = d.info.TypeOf(node).(*types.Signature).Results()
+	case *ast.ReturnStmt:
+		if len(node.Results) == d.results.Len() {
+			for i, result := range node.Results {
+				want(result, d.results.At(i).Type())
+			}
+		}
+	case *ast.AssignStmt:
+		isShift := node.Tok == token.SHL_ASSIGN || node.Tok == token.SHR_ASSIGN
+		if node.Tok != token.DEFINE && !isShift && len(node.Lhs) == len(node.Rhs) {
+			for i, target := range node.Lhs {
+				want(node.Rhs[i], d.info.Types[target].Type)
+			}
+		}
+	case *ast.ValueSpec:
+		if node.Type != nil && len(node.Names) == len(node.Values) {
+			for _, value := range node.Values {
+				want(value, d.info.TypeOf(node.Type))
+			}
+		}
+	case *ast.KeyValueExpr:
+		if key, ok := node.Key.(*ast.Ident); ok {
+			if field, ok := d.info.Uses[key].(*types.Var); ok && field.IsField() {
+				want(node.Value, field.Type())
+			}
+		}
+	case *ast.CallExpr:
+		function := d.info.Types[node.Fun]
+		signature, ok := function.Type.Underlying().(*types.Signature)
+		if !ok || !function.IsValue() || d.info.Instances[calledName(node.Fun)].Type != nil {
+			return
+		}
+		last := signature.Params().Len() - 1
+		for i, argument := range node.Args {
+			t := signature.Params().At(min(i, last)).Type()
+			if signature.Variadic() && i >= last && !node.Ellipsis.IsValid() {
+				t = t.Underlying().(*types.Slice).Elem()
+			}
+			want(argument, t)
+		}
+	}
+}
+
+func calledName(function ast.Expr) *ast.Ident {
+	switch function := ast.Unparen(function).(type) {
+	case *ast.Ident:
+		return function
+	case *ast.SelectorExpr:
+		return function.Sel
+	case *ast.IndexExpr:
+		return calledName(function.X)
+	case *ast.IndexListExpr:
+		return calledName(function.X)
+	}
+	return nil
+}
+
+func (d *describer) typeArguments(function ast.Expr) *types.TypeList {
+	name := calledName(function)
+	called, ok := d.info.Uses[name].(*types.Func)
+	if !ok || called.Pkg() != d.pkg {
+		return nil
+	}
+	if receiver := called.Signature().Recv(); receiver != nil {
+		t, _ := pointee(receiver.Type())
+		if named, ok := types.Unalias(t).(*types.Named); ok {
+			return named.TypeArgs()
+		}
+	}
+	return d.info.Instances[name].TypeArgs
+}
+
+// spelling returns text that means the type t at a position, if the obvious text does.
+func (d *describer) spelling(t types.Type, at token.Pos) *string {
+	text := types.TypeString(t, func(other *types.Package) string {
+		for _, spec := range d.file.Imports {
+			if name := d.info.PkgNameOf(spec); name.Imported() == other && name.Name() != "_" {
+				return strings.TrimPrefix(name.Name(), ".")
+			}
+		}
+		return ""
+	})
+	meaning, err := types.Eval(d.positions, d.pkg, at, text)
+	if err != nil || !meaning.IsType() || !types.Identical(meaning.Type, t) {
+		return nil
+	}
+	return &text
+}
+
+func pointee(t types.Type) (types.Type, bool) {
+	if pointer, ok := t.Underlying().(*types.Pointer); ok {
+		return pointer.Elem(), true
+	}
+	return t, false
+}
+
+func implicitSteps(selection *types.Selection) *Selection {
+	steps := Selection{IsMethod: selection.Kind() == types.MethodVal, Adjustment: AdjustmentAsIs}
+	t, isPointer := pointee(selection.Recv())
+	path := selection.Index()
+	for _, index := range path[:len(path)-1] {
+		field := t.Underlying().(*types.Struct).Field(index)
+		steps.Embedded = append(steps.Embedded, field.Name())
+		steps.FollowsPointer = steps.FollowsPointer || isPointer
+		t, isPointer = pointee(field.Type())
+	}
+	wantsPointer := false
+	if steps.IsMethod {
+		_, wantsPointer = pointee(selection.Obj().(*types.Func).Signature().Recv().Type())
+	}
+	if isPointer && !wantsPointer {
+		steps.FollowsPointer, steps.Adjustment = true, AdjustmentPointee
+	} else if wantsPointer && !isPointer {
+		steps.Adjustment = AdjustmentAddress
+	}
+	return &steps
+}
+
+func (d *describer) typeId(t types.Type) int {
+	t = types.Unalias(t)
+	if id, ok := d.typeIds[t]; ok {
+		return id
+	}
+	described := Type{Shape: shapeOf(t)}
+	switch t := t.(type) {
+	case *types.Signature:
+		described.Parameters, described.Results = d.typeIdsOf(t.Params()), d.typeIdsOf(t.Results())
+	case *types.Tuple:
+		described.Results = d.typeIdsOf(t)
+	}
+	key := fmt.Sprint(outline(t), described)
+	for _, other := range d.alike[key] {
+		if types.Identical(t, other) {
+			d.typeIds[t] = d.typeIds[other]
+			return d.typeIds[t]
+		}
+	}
+	d.alike[key] = append(d.alike[key], t)
+	d.typeIds[t] = len(d.types)
+	d.types = append(d.types, described)
+	return d.typeIds[t]
+}
+
+func (d *describer) typeIdsOf(tuple *types.Tuple) (ids []int) {
+	for variable := range tuple.Variables() {
+		ids = append(ids, d.typeId(variable.Type()))
+	}
+	return ids
+}
+
+// outline is the same for identical types, and seldom for others.
+func outline(t types.Type) string {
+	switch t := types.Unalias(t).(type) {
+	case *types.Named:
+		return t.Obj().Name()
+	case interface{ Elem() types.Type }:
+		return "[]" + outline(t.Elem())
+	}
+	return ""
+}
+
+func shapeOf(t types.Type) Shape {
+	if _, ok := types.Unalias(t).(*types.TypeParam); ok {
+		return ShapeParameter
+	}
+	switch t := t.Underlying().(type) {
+	case *types.Basic:
+		switch info := t.Info(); {
+		case info&types.IsBoolean != 0:
+			return ShapeBoolean
+		case info&types.IsInteger != 0:
+			return ShapeInteger
+		case info&types.IsNumeric != 0:
+			return ShapeFloat
+		case info&types.IsString != 0:
+			return ShapeString
+		}
+	case *types.Pointer:
+		if _, ok := t.Elem().Underlying().(*types.Array); ok {
+			return ShapeArrayPointer
+		}
+		return ShapePointer
+	case *types.Array:
+		return ShapeArray
+	case *types.Slice:
+		return ShapeSlice
+	case *types.Map:
+		return ShapeMap
+	case *types.Chan:
+		return ShapeChannel
+	case *types.Signature:
+		return ShapeFunction
+	case *types.Interface:
+		return ShapeInterface
+	case *types.Struct:
+		return ShapeStructure
+	case *types.Tuple:
+		return ShapeTuple
+	}
+	return ShapeOther
 }

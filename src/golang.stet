@@ -117,6 +117,51 @@ pub type Level =
 // What a name refers to. `path` is the other package's, if it's imported.
 pub data Referent { sort: Sort, level: Level, declared_at: Size?, path: Text }
 
+// A type's underlying form. `float` includes the complex types, and `parameter` is a type
+// parameter.
+pub type Shape =
+  | boolean
+  | integer
+  | float
+  | string
+  | pointer
+  | array
+  | array_pointer
+  | slice
+  | map
+  | channel
+  | function
+  | interface
+  | structure
+  | parameter
+  | tuple
+  | other
+
+// Two types have the same index in `Checked.types` only if they're identical. An unnamed function
+// type has parameters and results, and a tuple has just results.
+pub data Type { shape: Shape, parameters: List<Size>, results: List<Size> }
+
+pub type Mode = value | constant | nil | type_expr | builtin
+
+pub data Typing {
+  mode: Mode,
+  own_type: Size,  // The type before any implicit conversion. If it's untyped, its default type.
+  is_untyped: Bool,
+  wanted: Size?,  // the type that it's assigned, passed or returned as, if that can't depend on it
+  integer: Int?,  // its value, if it's a constant that fits
+}
+
+// What Go does to the x in x.M to get the method's receiver.
+pub type Adjustment = as_is | address | pointee
+
+// The steps that x.name leaves unwritten.
+pub data Selection {
+  is_method: Bool,
+  embedded: List<Text>,   // the embedded fields that lead to it
+  follows_pointer: Bool,  // whether x or one of those has to be dereferenced
+  adjustment: Adjustment,
+}
+
 pub data SyntaxNode {
   kind: Kind,
   role: Role,
@@ -125,13 +170,24 @@ pub data SyntaxNode {
   end: Size,
   text: Text,  // its name, operator or keyword, or "..." for a call that spreads a slice
   referent: Referent?,
+  typing: Typing?,
+  selection: Selection?,
+
+  // For a call to one of the package's generic functions, how to write each type argument at that
+  // call. It's none if the type has no name there.
+  type_arguments: List<Text?>,
 }
 
 pub data Comment { start: Size, end: Size }
 
 // `nodes` has each file in turn, with every node before its children. It's empty after a syntax
-// error. `comments` has a list for each file.
-pub data Checked { problems: List<Problem>, nodes: List<SyntaxNode>, comments: List<List<Comment>> }
+// error, and has no types after a type error. `comments` has a list for each file.
+pub data Checked {
+  problems: List<Problem>,
+  nodes: List<SyntaxNode>,
+  types: List<Type>,
+  comments: List<List<Comment>>,
+}
 
 pub port Go {
   classify(source: Source) readonly -> Membership

@@ -1,5 +1,8 @@
 // A checked Go package as one tree, and the ways to get around in it.
-import ./golang { Comment, Go, Kind, Level, Problem, Referent, Role, Sort, Source }
+import ./golang {
+  Comment, Go, Kind, Level, Mode, Problem, Referent, Role, Selection, Shape, Sort, Source, Type,
+  Typing,
+}
 
 pub type NodeId = index of Package.nodes
 
@@ -17,6 +20,9 @@ pub data Node {
   top: NodeId,   // the top-level declaration that it's in
   referent: Referent?,
   declaration: NodeId?,  // for a name that this package declares, the name in that declaration
+  typing: Typing?,
+  selection: Selection?,
+  type_arguments: List<Text?>,
 }
 
 pub data Package {
@@ -25,6 +31,7 @@ pub data Package {
   problems: List<Problem>,
   nodes: List<Node>,
   roots: List<NodeId>,
+  types: List<Type>,
   names: Map<Text, List<NodeId>>,  // where each name is written, in order
 }
 
@@ -50,6 +57,9 @@ pub fn Package.load(take sources: List<Source>) -> Package {
       top: if is_top { id } else { nodes[node.parent].top },
       referent: node.referent,
       declaration: node.referent?.declared_at.map(at => NodeId(at)),
+      typing: node.typing,
+      selection: node.selection,
+      type_arguments: node.type_arguments,
     })
   }
 
@@ -57,7 +67,15 @@ pub fn Package.load(take sources: List<Source>) -> Package {
     if nodes[index].children.last() is some(child) { nodes[index].last = nodes[Int(child)].last }
   }
 
-  Package { sources, comments: checked.comments, problems: checked.problems, nodes, roots, names }
+  Package {
+    sources,
+    comments: checked.comments,
+    problems: checked.problems,
+    nodes,
+    roots,
+    types: checked.types,
+    names,
+  }
 }
 
 pub fn Package.source(self, node: NodeId) -> Str { @sources[node.file].text[node.start..node.end] }
@@ -161,4 +179,35 @@ pub fn Package.scope_of(self, declaration: NodeId) -> NodeId {
   }
 
   declaration.top
+}
+
+pub fn Package.mode(self, expression: NodeId) -> Mode? { expression.typing?.mode }
+
+pub fn Package.type_of(self, expression: NodeId) -> Size {
+  expression.typing?.own_type else panic("a {expression.kind} has no type")
+}
+
+pub fn Package.shape(self, expression: NodeId) -> Shape { @types[@type_of(expression)].shape }
+
+// Whether a node calls a function or a method, and isn't a conversion or a builtin.
+pub fn Package.is_function_call(self, node: NodeId) -> Bool {
+  node.kind is :call_expr and @mode(@part(node, :fun)) == :value
+}
+
+// Returns the name of the builtin function that a node calls, if it calls one.
+pub fn Package.builtin_called(self, node: NodeId) -> Str? {
+  function = @without_parens(try @child(node, :fun))
+  if @mode(function) != :builtin { return none }
+  (@child(function, :sel) else function).text
+}
+
+// Returns the declaration of the package's function or method that a call names.
+pub fn Package.callee(self, call: NodeId) -> NodeId? {
+  var function = @without_parens(try @child(call, :fun))
+  if function.kind is :index_expr | :index_list_expr {
+    function = @without_parens(@part(function, :x))
+  }
+
+  declaration = try (@child(function, :sel) else function).declaration
+  if declaration.parent.kind is :func_decl { declaration.parent } else { none }
 }
