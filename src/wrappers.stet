@@ -1,0 +1,76 @@
+// Finds the functions that the user chose, and decides which of them may be expanded at all.
+import ./reasons { Reason }
+import ./recursion { CallGraph }
+import ./syntax { NodeId, Package }
+
+// `name` is as the user gives it: retry for a function, and Client.Get for a method.
+pub data Wrapper { name: Text, declaration: NodeId, refusal: Reason? }
+
+fn functions_in(package: Package) -> List<NodeId> {
+  package.roots.flat_map(root => root.children.filter(child => child.kind is :func_decl))
+}
+
+fn name_of(package: Package, function: NodeId) -> Text {
+  name = package.part(function, :name).text
+  receiver = package.child(function, :recv) else return name
+  type_expr = package.part(receiver.children[0], :type_expr)
+  "{package.subtree(type_expr).filter(node => node.kind is :ident)[0].text}.{name}"
+}
+
+// A function that's only named counts as called, since its value may be called later.
+fn call_graph(package: Package, functions: [NodeId]) -> CallGraph {
+  var numbers = Map<NodeId, Size>()
+  for number, function in functions { numbers[package.part(function, :name)] = number }
+
+  var refers_to = List<List<Size>>()
+  for function in functions {
+    var targets = Set<Size>()
+    for node in package.subtree(function) {
+      declaration = node.declaration else continue
+      if declaration != node and numbers.get(declaration) is some(number) { targets.add(number) }
+    }
+
+    refers_to.push(targets.keys())
+  }
+
+  CallGraph { refers_to }
+}
+
+fn obstacle(package: Package, node: NodeId) -> Reason? {
+  if node.kind is :defer_stmt { return :defers }
+  if node.kind is :type_spec { return :declares_type }
+  if package.sort(node) == :builtin and node.text == "recover" { return :recovers }
+  if node.referent is some(referent) and referent.path == "runtime" {
+    if node.text is "Caller" | "Callers" { return :inspects_stack }
+  }
+
+  none
+}
+
+fn refusal(package: Package, function: NodeId, is_recursive: Bool) -> Reason? {
+  if is_recursive { return :recursive }
+  if package.child(function, :body) is none { return :has_no_body }
+  for node in package.subtree(function) {
+    if obstacle(package, node) is some(reason) { return reason }
+  }
+
+  none
+}
+
+// Returns a wrapper for each of the names that the package declares.
+pub fn find(package: Package, names: Set<Text>) -> List<Wrapper> {
+  functions = functions_in(package)
+  graph = call_graph(package, functions)
+  var wrappers = List<Wrapper>()
+  for number, declaration in functions {
+    name = name_of(package, declaration)
+    if not names.has(name) { continue }
+    wrappers.push(Wrapper {
+      name,
+      declaration,
+      refusal: refusal(package, declaration, graph.is_recursive(number)),
+    })
+  }
+
+  wrappers
+}
