@@ -87,6 +87,10 @@ pub fn Package.position(self, file: Size, offset: Size) -> Text {
   "{@sources[file].name}:{before.count(byte => byte == '\n') + 1}:{offset - line_start + 1}"
 }
 
+pub fn Package.functions(self) -> List<NodeId> {
+  @roots.flat_map(root => root.children.filter(child => child.kind is :func_decl))
+}
+
 pub fn Package.child(self, node: NodeId, role: Role) -> NodeId? {
   node.children[try node.children.find_where(child => child.role == role)]
 }

@@ -6,10 +6,6 @@ import ./syntax { NodeId, Package }
 // `name` is as the user gives it: retry for a function, and Client.Get for a method.
 pub data Wrapper { name: Text, declaration: NodeId, refusal: Reason? }
 
-fn functions_in(package: Package) -> List<NodeId> {
-  package.roots.flat_map(root => root.children.filter(child => child.kind is :func_decl))
-}
-
 fn name_of(package: Package, function: NodeId) -> Text {
   name = package.part(function, :name).text
   receiver = package.child(function, :recv) else return name
@@ -59,7 +55,7 @@ fn refusal(package: Package, function: NodeId, is_recursive: Bool) -> Reason? {
 
 // Returns a wrapper for each of the names that the package declares.
 pub fn find(package: Package, names: Set<Text>) -> List<Wrapper> {
-  functions = functions_in(package)
+  functions = package.functions()
   graph = call_graph(package, functions)
   var wrappers = List<Wrapper>()
   for number, declaration in functions {

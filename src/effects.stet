@@ -1,0 +1,240 @@
+// Works out what evaluating each piece of the package can do.
+import ./syntax { NodeId, Package }
+
+// From the most harmless to the least.
+pub type Purity =
+  | fixed  // It can't panic, and no call can change its value.
+  | reads  // It may panic, or read something that a call could change.
+  | acts   // It may change something.
+
+pub fn stronger(a: Purity, b: Purity) -> Purity {
+  if Int(a) >= Int(b) { a } else { b }
+}
+
+// The sets hold declarations. A variable is assigned or addressed if any part of it is.
+pub type Effects {
+  assigned: Set<NodeId> = Set(),
+  addressed: Set<NodeId> = Set(),
+  captured: Set<NodeId> = Set(),
+  quiet_functions: Set<NodeId> = Set(),  // those whose bodies don't act
+  purities: List<Purity> = [],
+}
+
+// Returns the largest expression around a variable's name that's stored inside that variable.
+fn whole_place(package: Package, place: NodeId) -> NodeId {
+  is_inside = place.role is :x and match place.parent.kind {
+    :paren_expr => true
+    :selector_expr =>
+      place.parent.selection is some(s) and not s.is_method and not s.follows_pointer
+    :index_expr => package.shape(place) is :array | :parameter
+    else => false
+  }
+
+  if is_inside { whole_place(package, place.parent) } else { place }
+}
+
+fn is_target(package: Package, place: NodeId) -> Bool {
+  match place.parent.kind {
+    :assign_stmt => place.role is :lhs
+    :inc_dec_stmt => true
+    :range_stmt => place.role is :key | :value
+    else => false
+  }
+}
+
+fn has_address_taken(package: Package, place: NodeId) -> Bool {
+  place.role is :x and match place.parent.kind {
+    :unary_expr => place.parent.text == "&"
+    :slice_expr => package.shape(place) is :array | :parameter
+    :selector_expr => {
+      place.parent.selection is some(s) and s.adjustment is :address and not s.follows_pointer
+    }
+    else => false
+  }
+}
+
+// Whether a mention of a variable keeps Go from calling it "declared and not used".
+pub fn counts_as_use(package: Package, name: NodeId) -> Bool {
+  place = package.with_parens(name)
+  not is_target(package, place)
+}
+
+pub fn Effects.of(package: Package) -> Effects {
+  var effects = Effects {}
+  for name: NodeId, node in package.nodes {
+    declaration = node.declaration else continue
+    if package.sort(name) != :variable or package.level(name) != :local { continue }
+    effects.note_variable(package, name, declaration)
+  }
+
+  // A wrapper around a quiet function is quiet too, so this takes a pass for each layer.
+  var others = package.functions().filter(function => package.child(function, :body) is not none)
+  loop {
+    quiet = others.filter(function => {
+      package.subtree(function).all(node => effects.own_purity(package, node) is not :acts)
+    })
+
+    if quiet.is_empty() { break }
+    effects.quiet_functions.extend(quiet)
+    others.retain(function => not effects.quiet_functions.has(function))
+  }
+
+  var purities = List.filled(package.nodes.size, Purity.fixed)
+  for index in reverse 0..package.nodes.size {
+    node = NodeId(index)
+    if not is_evaluated_inside(package, node) { continue }
+    purities[index] = effects.own_purity(package, node)
+    for child in node.children {
+      purities[index] = stronger(purities[index], purities[Int(child)])
+    }
+  }
+
+  effects.purities = purities
+  effects
+}
+
+// Whether evaluating a node evaluates its children.
+pub fn is_evaluated_inside(package: Package, node: NodeId) -> Bool {
+  node.kind is not :func_lit and package.mode(node) is not some(:constant | :type_expr)
+}
+
+fn Effects.note_variable(edit self, package: Package, name: NodeId, declaration: NodeId) {
+  if name == declaration {
+    // A return statement assigns to the named results.
+    if name.parent.parent.role is :results { @assigned.add(declaration) }
+    return
+  }
+
+  place = whole_place(package, name)
+  if is_target(package, place) { @assigned.add(declaration) }
+  if has_address_taken(package, place) { @addressed.add(declaration) }
+  if package.function_of(name) != package.function_of(declaration) { @captured.add(declaration) }
+}
+
+// Whether a local variable can be changed, or be seen, by anything but a read in its own function.
+pub fn Effects.has_identity(self, declaration: NodeId) -> Bool {
+  @assigned.has(declaration) or @escapes(declaration)
+}
+
+pub fn Effects.escapes(self, declaration: NodeId) -> Bool {
+  @addressed.has(declaration) or @captured.has(declaration)
+}
+
+// Whether a call could change or see the variable that a name refers to while it's being changed.
+fn Effects.is_shared(self, package: Package, name: NodeId) -> Bool {
+  if package.sort(name) != :variable { return false }
+  if package.level(name) != :local { return true }
+  declaration = name.declaration else panic("a local variable has a declaration")
+  @addressed.has(declaration) or (@captured.has(declaration) and @assigned.has(declaration))
+}
+
+// Whether an assignment to `target` is one that only its own function can see.
+fn Effects.is_private(self, package: Package, target: NodeId) -> Bool {
+  var root = target
+  while package.child(root, :x) is some(inner) { root = inner }
+  root.kind is :ident
+    and whole_place(package, root) == target
+    and (package.declares(root) or not @is_shared(package, root))
+}
+
+// What a node and its children can do.
+pub fn Effects.purity(self, node: NodeId) -> Purity { @purities[Int(node)] }
+
+// What a node can do, apart from what its children do.
+pub fn Effects.own_purity(self, package: Package, node: NodeId) -> Purity {
+  if not is_evaluated_inside(package, node) { return :fixed }
+  match node.kind {
+    :ident => reads_if(not package.declares(node) and @is_shared(package, node))
+    :selector_expr => {
+      selection = node.selection else return :fixed
+      reads_if(selection.follows_pointer or (selection.is_method and node.role is not :fun))
+    }
+    :index_expr => reads_if(package.shape(package.part(node, :x)) is not :function)
+    :star_expr | :slice_expr | :type_assert_expr | :for_stmt | :branch_stmt => :reads
+    :composite_lit => reads_if(package.shape(node) is :map | :parameter)
+    :unary_expr => if node.text == "<-" { :acts } else { :fixed }
+    :binary_expr => reads_if(may_panic(package, node))
+    :call_expr => @call_purity(package, node)
+    :send_stmt | :go_stmt | :defer_stmt | :select_stmt => :acts
+    :range_stmt if package.shape(package.part(node, :x)) is :channel | :function | :parameter =>
+      :acts
+    :assign_stmt | :inc_dec_stmt | :range_stmt => {
+      if node.children.any(child => is_target(package, child) and not @is_private(package, child)) {
+        return :acts
+      }
+
+      reads_if(node.kind is :range_stmt or node.text is "/=" | "%=" | "<<=" | ">>=")
+    }
+    else => :fixed
+  }
+}
+
+fn reads_if(condition: Bool) -> Purity {
+  if condition { :reads } else { :fixed }
+}
+
+fn may_panic(package: Package, operation: NodeId) -> Bool {
+  right = package.part(operation, :y)
+  if package.mode(right) is some(:constant | :nil) { return false }
+  match operation.text {
+    "/" | "%" | "<<" | ">>" => package.shape(right) is not :float
+    "==" | "!=" => package.shape(right) is :interface | :structure | :array | :parameter
+    else => false
+  }
+}
+
+fn Effects.call_purity(self, package: Package, call: NodeId) -> Purity {
+  if package.is_function_call(call) {
+    is_quiet = package.callee(call) is some(callee) and @quiet_functions.has(callee)
+    return if is_quiet { :reads } else { :acts }
+  }
+
+  name = package.builtin_called(call)
+    else return reads_if(package.shape(package.part(call, :args)) is :slice | :parameter)
+
+  match name {
+    "len" | "cap" =>
+      reads_if(package.shape(package.part(call, :args)) is :map | :channel | :parameter)
+    "new" | "min" | "max" | "complex" | "real" | "imag" => :fixed
+    "make" => :reads
+    else => :acts
+  }
+}
+
+pub fn is_logical(package: Package, node: NodeId) -> Bool {
+  node.kind is :binary_expr and node.text is "&&" | "||"
+}
+
+pub fn is_receive(package: Package, node: NodeId) -> Bool {
+  node.kind is :unary_expr and node.text == "<-"
+}
+
+// Whether Go promises to finish an expression before any call to its right. It doesn't promise that
+// for a plain read, and `count + bump()` really does read count last.
+pub fn is_sequenced(package: Package, node: NodeId) -> Bool {
+  package.is_function_call(node) or is_receive(package, node) or is_logical(package, node)
+}
+
+// Whether something to the right of an expression could act before a read in that expression's
+// place.
+pub fn Effects.may_be_overtaken(self, package: Package, expression: NodeId) -> Bool {
+  var at = expression
+  for outer in package.ancestors(expression) {
+    if is_logical(package, outer) or not evaluates_together(package, outer) { return false }
+    if outer.children.any(sibling => sibling > at and @purity(sibling) is :acts) { return true }
+    if is_sequenced(package, outer) { return false }
+    at = outer
+  }
+
+  false
+}
+
+// Whether a node is an expression, or a statement that holds nothing but expressions.
+pub fn evaluates_together(package: Package, node: NodeId) -> Bool {
+  match node.kind {
+    :func_lit => false
+    :key_value_expr | :type_assert_expr | :value_spec | :expr_stmt | :send_stmt | :inc_dec_stmt
+      | :assign_stmt | :go_stmt | :defer_stmt | :return_stmt => true
+    else => node.typing is not none
+  }
+}
