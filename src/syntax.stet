@@ -109,6 +109,13 @@ pub fn Package.subtree(self, node: NodeId) -> List<NodeId> {
   List.filled_by(Int(node.last) - Int(node) + 1, i => NodeId(Int(node) + i))
 }
 
+// Returns the nodes that begin in a stretch of a file, in order.
+pub fn Package.nodes_between(self, file: Size, start: Size, end: Size) -> List<NodeId> {
+  first = @nodes.partition_point(node => (node.file, node.start) < (file, start))
+  after = @nodes.partition_point(node => (node.file, node.start) < (file, end))
+  List.filled_by(after - first, i => NodeId(first + i))
+}
+
 pub fn Package.contains(self, outer: NodeId, inner: NodeId) -> Bool { outer <= inner <= outer.last }
 
 // Returns the node's ancestors, nearest first, up to its top-level declaration.

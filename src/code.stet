@@ -1,0 +1,116 @@
+// Go source that remembers what each of its names is meant to refer to.
+import ./syntax { NodeId, Package }
+
+// A declaration, named in a way that survives an edit.
+pub type Symbol =
+  | local(NodeId)                       // by its name in the package before the edit
+  | copied(name: NodeId, call: NodeId)  // a wrapper's local name, in the copy made for one call
+  | added(name: Text, call: NodeId)     // a variable or a label that an expansion made up
+  | package(Text)
+  | universe(Text)
+  | import_of(path: Text)
+  | dot_imported(path: Text, name: Text)
+
+pub data Mention { offset: Size, name: Text, symbol: Symbol, may_declare: Bool }
+
+pub type Code { pub readonly text: Text = "", pub readonly mentions: List<Mention> = [] }
+
+// Returns code that has no names in it, or none that need checking.
+pub fn Code.new(take text: Text = "") -> Code { Code { text } }
+
+pub fn Code.name(name: Str, take symbol: Symbol, may_declare: Bool = false) -> Code {
+  Code { text: name, mentions: [Mention { offset: 0, name, symbol, may_declare }] }
+}
+
+pub fn Code.is_empty(self) -> Bool { @text.is_empty() }
+
+pub fn Code.write(edit self, text: Str) { @text.add(text) }
+
+pub fn Code.append(edit self, other: Code) {
+  for mention in other.mentions {
+    @mentions.push(Mention { ..mention, offset: @text.size + mention.offset })
+  }
+
+  @text.add(other.text)
+}
+
+pub fn Code.between(self, before: Str, after: Str) -> Code {
+  var code = Code(before)
+  code.append(self)
+  code.write(after)
+  code
+}
+
+// Joins the parts that aren't empty.
+pub fn joined(parts: [Code], separator: Str) -> Code {
+  var code = Code()
+  for part in parts {
+    if part.is_empty() { continue }
+    if not code.is_empty() { code.write(separator) }
+    code.append(part)
+  }
+
+  code
+}
+
+pub fn symbol_of(package: Package, name: NodeId) -> Symbol {
+  referent = name.referent else panic("{name.text} refers to nothing")
+  match referent.level {
+    :local => :local(name.declaration else panic("a local name has a declaration"))
+    :package => :package(name.text)
+    :universe => :universe(name.text)
+    :imported if referent.sort is :package_name => :import_of(referent.path)
+    :imported => :dot_imported(referent.path, name.text)
+  }
+}
+
+// Copies a stretch of a file, with `write_name` giving the code for each name in it.
+pub fn rewritten<E>(
+  package: Package,
+  file: Size,
+  start: Size,
+  end: Size,
+  write_name: fn(NodeId) -> Code fails E,
+) -> Code {
+  text = package.sources[file].text
+  var code = Code(), done = start
+  for name in package.nodes_between(file, start, end) {
+    if not package.is_scoped(name) { continue }
+    code.write(text[done..name.start])
+    code.append(write_name(name))
+    done = name.end
+  }
+
+  code.write(text[done..end])
+  code
+}
+
+// Copies a stretch of a file as it is.
+pub fn quote_between(package: Package, file: Size, start: Size, end: Size) -> Code {
+  rewritten(package, file, start, end, name => {
+    Code.name(name.text, symbol_of(package, name), package.declares(name))
+  })
+}
+
+pub fn quote(package: Package, node: NodeId) -> Code {
+  quote_between(package, node.file, node.start, node.end)
+}
+
+// Replaces a stretch of a file, or inserts code if the stretch is empty.
+pub data Edit { file: Size, start: Size, end: Size, code: Code }
+
+pub fn replacing(package: Package, node: NodeId, take code: Code) -> Edit {
+  Edit { file: node.file, start: node.start, end: node.end, code }
+}
+
+pub fn inserting(file: Size, at: Size, take code: Code) -> Edit {
+  Edit { file, start: at, end: at, code }
+}
+
+// Removes a statement or a declaration, along with its line if that leaves the line blank.
+pub fn removing(package: Package, node: NodeId) -> Edit {
+  text = package.sources[node.file].text
+  is_alone = text[..node.start].trim_chars(ascii_set(" \t")).ends_with("\n")
+    and text[node.end..].starts_with("\n")
+  Edit { file: node.file, start: node.start, end: node.end + Int(is_alone), code: Code() }
+}

@@ -1,0 +1,95 @@
+// Applies edits to a package, and checks the result. Nothing is proved about how the edits were
+// worked out, so this is what keeps a mistake there from changing what a name means.
+import ./code { Code, Edit, Mention }
+import ./syntax { NodeId, Package }
+
+// Something that's wrong with the result. `offset` is in the file as it was before the edits, and
+// is the start of an edit if the fault is in that edit's code.
+pub data Fault { file: Size, offset: Size, message: Text }
+
+pub data Rejected { faults: List<Fault> }
+
+// From `at` on, the new file was copied from `origin` in the old, or was written by an edit there.
+data Stretch { at: Size, origin: Size, is_copied: Bool }
+
+data EditedFile { code: Code, stretches: List<Stretch> }
+
+fn edited(package: Package, file: Size, edits: [Edit]) -> EditedFile {
+  var result = Code(), stretches = List<Stretch>(), done = 0
+  for change in edits.sorted_by(change => (change.start, change.end)) {
+    if change.start < done { panic("two edits overlap") }
+    stretches.push(Stretch { at: result.text.size, origin: done, is_copied: true })
+    result.append(code.quote_between(package, file, done, change.start))
+    stretches.push(Stretch { at: result.text.size, origin: change.start, is_copied: false })
+    result.append(change.code)
+    done = change.end
+  }
+
+  stretches.push(Stretch { at: result.text.size, origin: done, is_copied: true })
+  result.append(code.quote_between(package, file, done, package.sources[file].text.size))
+  EditedFile { code: result, stretches }
+}
+
+fn EditedFile.origin(self, offset: Size) -> Size {
+  stretch = @stretches[@stretches.partition_point(stretch => stretch.at <= offset) - 1]
+  if stretch.is_copied { stretch.origin + offset - stretch.at } else { stretch.origin }
+}
+
+// Returns the mentions in a file that don't refer to the declaration that they were meant to.
+fn misbound(package: Package, file: Size, mentions: [Mention]) -> List<Mention> {
+  var name_at = Map<Size, NodeId>()
+  for node in package.subtree(package.roots[file]) {
+    if package.is_scoped(node) { name_at[node.start] = node }
+  }
+
+  mentions.filter(mention => {
+    name = name_at.get(mention.offset) else return true
+    if package.level(name) != :local { return code.symbol_of(package, name) != mention.symbol }
+    declaration = name.declaration else return true
+    at = mentions.partition_point(other => other.offset < declaration.start)
+    declaring = mentions.get(at) else return true
+    declaring.offset != declaration.start
+      or not declaring.may_declare
+      or declaring.symbol != mention.symbol
+  })
+}
+
+// Imports that fall out of use are allowed, since a later expansion may need them again.
+fn faults_in(package: Package, files: Map<Size, EditedFile>) -> List<Fault> {
+  claim if result.is_empty() { package.problems.all(problem => problem.is_unused_import) }
+
+  errors = package.problems.filter(problem => not problem.is_unused_import)
+  if not errors.is_empty() {
+    return errors.map(problem => Fault {
+      file: problem.file,
+      offset: files.get(problem.file).map(file => file.origin(problem.offset)) else problem.offset,
+      message: problem.message,
+    })
+  }
+
+  var faults = List<Fault>()
+  for file, result_file in files {
+    for mention in misbound(package, file, result_file.code.mentions) {
+      message = "{mention.name} would refer to another declaration"
+      faults.push(Fault { file, offset: result_file.origin(mention.offset), message })
+    }
+  }
+
+  faults
+}
+
+// Fails unless the result passes type checking, and each name means what its edit says it does.
+pub fn apply(package: Package, edits: [Edit]) -> Package {
+  claim if succeeds { result.problems.all(problem => problem.is_unused_import) }
+
+  var sources = copy package.sources, files = Map<Size, EditedFile>()
+  for file, file_edits in edits.group_by(change => change.file) {
+    files[file] = edited(package, file, file_edits)
+    sources[file].text = files[file].code.text
+  }
+
+  changed = Package.load(sources)
+  faults = faults_in(changed, files)
+  if not faults.is_empty() { fail Rejected { faults } }
+  changed
+}
