@@ -1,0 +1,147 @@
+// What a wrapper's declaration says, and when its body uses each parameter.
+import ./arguments { Use }
+import ./effects { Effects }
+import ./syntax { NodeId, Package }
+
+// A parameter or a result. Its name is none if it's blank or left out.
+pub data Field { name: NodeId?, type_expr: NodeId }
+
+pub data Parameter { field: Field, mentions: List<NodeId>, usages: List<Use> }
+
+pub data Body {
+  declaration: NodeId,
+  block: NodeId,
+  parameters: List<Parameter>,  // A method's receiver comes first.
+  results: List<Field>,
+  returns: List<NodeId>,     // its own, and not those of function literals
+  free_names: List<NodeId>,  // the names in it that refer to something outside it
+}
+
+fn fields_of(package: Package, list: NodeId?) -> List<Field> {
+  var fields = List<Field>()
+  for field in (list else return fields).children {
+    type_expr = package.part(field, :type_expr)
+    names = package.parts(field, :names)
+    if names.is_empty() { fields.push(Field { name: none, type_expr }) }
+    for name in names { fields.push(Field { name: name.declaration, type_expr }) }
+  }
+
+  fields
+}
+
+pub fn Body.of(package: Package, effects: Effects, declaration: NodeId) -> Body {
+  block = package.part(declaration, :body)
+  signature = package.part(declaration, :type_expr)
+  returns = package.subtree(block).filter(node => {
+    node.kind is :return_stmt and package.function_of(node) == declaration
+  })
+
+  timeline = Timeline.of(package, effects, block, returns.first())
+  fields = fields_of(package, package.child(declaration, :recv))
+    + fields_of(package, package.child(signature, :params))
+  parameters = fields.map(field => {
+    mentions = field.name.map(name => package.uses_of(name)) else []
+    Parameter { field, usages: mentions.map(name => timeline.usage(package, name)), mentions }
+  })
+
+  free_names = package.subtree(declaration).filter(name => {
+    package.is_scoped(name) and package.level(name) != :local and not package.declares(name)
+  })
+
+  results = fields_of(package, package.child(signature, :results))
+  Body { declaration, block, parameters, results, returns, free_names }
+}
+
+// Where a body does things that an argument mustn't be moved past.
+data Timeline {
+  block: NodeId,
+  actions: List<NodeId>,
+  reads: List<NodeId>,
+  first_return: NodeId?,
+  has_goto: Bool,
+}
+
+fn Timeline.of(
+  package: Package,
+  effects: Effects,
+  block: NodeId,
+  first_return: NodeId?,
+) -> Timeline {
+  function = block.parent
+  nodes = package.subtree(block).filter(node => package.function_of(node) == function)
+  Timeline {
+    block,
+    actions: nodes.filter(node => effects.own_purity(package, node) is :acts),
+    reads: nodes.filter(node => effects.own_purity(package, node) is :reads),
+    first_return,
+    has_goto: nodes.any(node => node.kind is :branch_stmt and node.text == "goto"),
+  }
+}
+
+// Returns the whole expression or simple statement that a node is evaluated as part of.
+pub fn unit_of(package: Package, node: NodeId) -> NodeId {
+  if effects.evaluates_together(package, node.parent) {
+    unit_of(package, node.parent)
+  } else {
+    node
+  }
+}
+
+fn Timeline.usage(self, package: Package, name: NodeId) -> Use {
+  unit = unit_of(package, name)
+  var repeated: NodeId? = if @has_goto { @block } else { none }, inner = name
+  for outer in package.ancestors(name) {
+    is_loop = match outer.kind {
+      :for_stmt => inner.role is not :init
+      :range_stmt => inner.role is not :x
+      :func_lit => true
+      else => false
+    }
+
+    if is_loop and not @has_goto { repeated = outer }
+    inner = outer
+  }
+
+  // Go doesn't order a read against the calls beside it, so all of the unit's actions count, apart
+  // from those that take the parameter as an operand.
+  follows_action = match repeated {
+    some(stretch) => @actions.any(action => action <= stretch.last)
+    none => @actions.any(action => {
+      action <= unit.last and not (action >= unit and package.contains(action, name))
+    })
+  }
+
+  Use {
+    position: Int(name),
+    is_certain: repeated is none and @is_certain(package, name, unit),
+    may_repeat: repeated is not none,
+    follows_read: @reads.any(node => node.last < name),
+    follows_action,
+  }
+}
+
+fn Timeline.is_certain(self, package: Package, name: NodeId, unit: NodeId) -> Bool {
+  if @first_return is some(exit) and exit.last < name { return false }
+  var at = name
+  while at.parent != @block {
+    is_always = if at > unit {
+      effects.is_evaluated_inside(package, at.parent)
+        and not (effects.is_logical(package, at.parent) and at.role is :y)
+    } else {
+      match at.parent.kind {
+        :gen_decl | :decl_stmt => true
+        :if_stmt | :switch_stmt | :type_switch_stmt | :for_stmt =>
+          at.role is :init | :cond | :tag | :assign
+        // Go may take an array's length from its type, without evaluating it.
+        :range_stmt =>
+          at.role is :x and package.shape(at) is not :array | :array_pointer | :parameter
+        else => false
+      }
+    }
+
+    if not is_always { return false }
+    at = at.parent
+  }
+
+  true
+}
