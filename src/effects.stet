@@ -215,6 +215,23 @@ pub fn is_sequenced(package: Package, node: NodeId) -> Bool {
   package.is_function_call(node) or is_receive(package, node) or is_logical(package, node)
 }
 
+// Whether an expression reads something outside all of its sequenced parts. `is_loose_name` says
+// whether a name stands for another expression that does.
+pub fn Effects.has_loose_read(
+  self,
+  package: Package,
+  expression: NodeId,
+  is_loose_name: fn(NodeId) -> Bool,
+) -> Bool {
+  if not is_evaluated_inside(package, expression) or is_sequenced(package, expression) {
+    return false
+  }
+
+  @own_purity(package, expression) is not :fixed
+    or (expression.kind is :ident and is_loose_name(expression))
+    or expression.children.any(child => @has_loose_read(package, child, is_loose_name))
+}
+
 // Whether something to the right of an expression could act before a read in that expression's
 // place.
 pub fn Effects.may_be_overtaken(self, package: Package, expression: NodeId) -> Bool {

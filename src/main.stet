@@ -1,17 +1,24 @@
-// inline-wrappers DIR
+// inline-wrappers DIR NAME...
 //
-// Reads the Go package in a folder, and says what's wrong with it, if anything.
+// Expands the calls to the named functions in the Go package in DIR. It prints the changes as a
+// diff, and its report on standard error.
 import cli
+import diff
 import io
-import ./golang { Go, Source }
-import ./syntax { Package }
+import ./golang { Source }
+import ./inliner { Change }
 
 const program = "inline-wrappers"
 
-// Checks a Go package.
-data Options { folder: cli.File }
+type Names = List<Text> where it.size > 0, "name at least one function"
 
-Options is cli.Cli { folder as "DIR" }
+// Replaces calls to the named functions of a Go package with their bodies.
+data Options {
+  folder: cli.File,  // the package's folder
+  names: Names,      // a function, or a method as Type.Method
+}
+
+Options is cli.Cli { folder as "DIR", names as "NAME" }
 
 fn read_sources(folder: Path) -> List<Source> {
   var sources = List<Source>()
@@ -24,13 +31,30 @@ fn read_sources(folder: Path) -> List<Source> {
   sources
 }
 
+fn print_diff(changes: [Change]) {
+  for change in changes {
+    header = "--- a/{change.name}\n+++ b/{change.name}\n"
+    io.write_stdout(concat([header, diff.unified(change.before, change.after, context: 3)]))
+  }
+}
+
+fn run(options: Options) {
+  outcome = inliner.run(read_sources(options.folder.path()), options.names)
+  print_diff(outcome.changes)
+  for line in outcome.report { io.print_error(line) }
+}
+
 fn main() -> u8 {
   options = cli.read<Options>(program) catch e { return cli.report(e) }
-  sources = read_sources(options.folder.path()) catch e { return io.report(2, "{program}: {e}") }
-  package = Package.load(sources.filter(source => Go.classify(source) is not :excluded))
-  for problem in package.problems {
-    io.print_error("{package.position(problem.file, problem.offset)}: {problem.message}")
+  run(options) catch e {
+    return match e {
+      inliner.InvalidInput(invalid) => {
+        for message in invalid.messages { io.print_error(message) }
+        1
+      }
+      io.Error(error) => io.report(2, "{program}: {error}")
+    }
   }
 
-  if package.problems.is_empty() { 0 } else { 1 }
+  0
 }

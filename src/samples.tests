@@ -1,5 +1,6 @@
 // Helpers that build small packages for the tests.
 import ./golang { Source }
+import ./inliner { Outcome }
 import ./syntax { NodeId, Package }
 
 // Loads a package of one file, whose text goes after its package clause.
@@ -14,4 +15,32 @@ pub fn find(package: Package, text: Str) -> NodeId {
   nodes = package.subtree(package.roots[0])
   at = nodes.find_last_where(node => package.source(node) == text) else panic("no {text}")
   nodes[at]
+}
+
+pub fn outcome_of(names: Str, text: Str) -> Outcome {
+  inliner.run(
+    [Source { name: "a.go", text: "package main\n{text}\n" }],
+    names.words().map(name => copy name),
+  )
+}
+
+// Expands the wrappers in `names`, and returns the body of the function f on one line.
+pub fn expanded(names: Str, text: Str) -> Text {
+  after = outcome_of(names, text).changes.first()?.after else return "unchanged"
+  package = Package.load([Source { name: "a.go", text: after }])
+  expect package.problems == []
+  functions = package.functions()
+  f = functions.first_where(f => package.nodes[package.part(f, :name)].text == "f")
+    else panic("no f")
+  block = package.source(package.part(f, :body))
+  lines =
+    block[1..block.size - 1].lines().map(line => line.trim()).filter(line => not line.is_empty())
+  lines.join("; ").replace("\{; ", "\{ ").replace("; }", " }").replace(":; ", ": ")
+}
+
+// Returns why the first call that's left was left.
+pub fn reason_for(names: Str, text: Str) -> Text {
+  line = outcome_of(names, text).report[0]
+  (_, some(rest)) = line.cut_text("left a call to ") else return "none"
+  rest.cut_text(": ").1 else panic("a reason follows the name")
 }

@@ -200,6 +200,9 @@ pub fn Package.type_of(self, expression: NodeId) -> Size {
 
 pub fn Package.shape(self, expression: NodeId) -> Shape { @types[@type_of(expression)].shape }
 
+// Returns the type of the function that's called, with any type arguments filled in.
+pub fn Package.signature(self, call: NodeId) -> read Type { @types[@type_of(@part(call, :fun))] }
+
 // Whether a node calls a function or a method, and isn't a conversion or a builtin.
 pub fn Package.is_function_call(self, node: NodeId) -> Bool {
   node.kind is :call_expr and @mode(@part(node, :fun)) == :value

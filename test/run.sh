@@ -4,4 +4,4 @@ set -eu
 
 mkdir tool
 printf 'package main\nimport "fmt"\nfunc main() { fmt.Println() }\n' > tool/main.go
-"$PROGRAM" tool
+"$PROGRAM" tool main

@@ -1,0 +1,70 @@
+import ./reasons { Reason }
+import ./samples { expanded, reason_for }
+
+const helpers = `
+  var count int
+  func next() int { count++; return count }
+  func send(...int) int { count++; return 0 }
+  `
+
+// Expands w, where f has the given statements and the variables x, y and p.
+fn with_wrapper(wrapper: Str, statements: Str) -> Text {
+  expanded("w", "{wrapper}\n{helpers}\nfunc f(x, y int, p *struct\{ n int }) \{\n{statements}\n}")
+}
+
+fn reason_with(wrapper: Str, statements: Str) -> Text {
+  reason_for("w", "{wrapper}\n{helpers}\nfunc f(x, y int) \{\n{statements}\n}")
+}
+
+test "arguments are substituted, in parentheses where they need them" {
+  wrapper = `func w(a, b int) int { return a*2-b }`
+  expect with_wrapper(wrapper, "print(w(x, y))") == "print(x*2 - y)"
+  expect with_wrapper(wrapper, "print(3 * w(x+1, y-1))") == "print(3 * ((x+1)*2 - (y - 1)))"
+  expect with_wrapper(wrapper, "print(w(p.n, -y))") == "print(p.n*2 - -y)"
+  expect with_wrapper(wrapper, "print(w(w(x, 1), 2))") == "print((x*2-1)*2 - 2)"
+}
+
+test "calls are substituted if the body begins by using them in order" {
+  expect with_wrapper(`func w(a, b int) int { return send(a, 0, b) }`, "print(w(next(), send()))")
+    == "print(send(next(), 0, send()))"
+}
+
+test "an argument and a result keep their types" {
+  expect with_wrapper(`func w(a float64) any { return a }`, "v := w(1); print(v)")
+    == "v := any(float64(1)); print(v)"
+  expect with_wrapper(`func w() int { return 3 }`, "print(w() / 2.0, w() / w())")
+    == "print(int(3)/2.0, 3/3)"
+}
+
+test "a composite literal is kept apart from an if's block" {
+  wrapper = `type T struct{ n int }; func w(n int) T { return T{n} }`
+  expect with_wrapper(wrapper, `if w(x).n > 0 { print(w(y).n) }`)
+    == `if (T{x}).n > 0 { print(T{y}.n) }`
+}
+
+test "layers of wrappers are all expanded" {
+  text = `
+    func a(n int) int { return b(n) + 1 }
+    func b(n int) int { return c(n) * 2 }
+    func c(n int) int { return -n }
+    func f(x int) int { return a(x) }
+    `
+  expect expanded("a b c", text) == "return -x*2 + 1"
+  expect expanded("a c", text) == "return b(x) + 1"
+}
+
+test "a call that can't be expanded is explained" {
+  expect reason_with(`func w() int { return w() }`, "") == Reason.recursive.text
+  expect reason_with(`func w() { defer next() }`, "w()") == Reason.defers.text
+  expect reason_with(`func w() { next() }`, each("go w()", "defer w()")) == Reason.go_or_defer.text
+  expect reason_with(`import "unsafe"; func w() int { return next() }`, "print(unsafe.Sizeof(w()))")
+    == Reason.not_evaluated.text
+}
+
+test "a call whose expansion wouldn't compile is left, and doesn't hold up the others" {
+  wrapper = `func w(a int) int { return a }`
+  statements = `print(w(x)); switch x { case w(1), 1: }; print(w(y))`
+  expect with_wrapper(wrapper, statements) == `print(x); switch x { case w(1), 1: }; print(y)`
+  expect reason_with(wrapper, statements)
+    .starts_with("the result wouldn't pass the checks: duplicate case 1")
+}

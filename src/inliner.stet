@@ -1,0 +1,181 @@
+// Expands the wrappers in a package, in rounds. Each round changes the calls that don't overlap,
+// and checks the package again, so the next one sees the calls that were inside a wrapper.
+import ./expansion { Plan }
+import ./golang { Go, Source }
+import ./rewriting { Fault }
+import ./survey { Survey }
+import ./syntax { NodeId, Package }
+
+pub data Change { name: Text, before: Text, after: Text }
+
+// `report` has a line for each call that's left, and then one for each wrapper.
+pub data Outcome { changes: List<Change>, report: List<Text> }
+
+pub data InvalidInput { messages: List<Text> }
+
+type Inliner {
+  package: Package,
+  survey: Survey,
+  expanded: Map<Text, Int> = Map(),  // how many calls, for each wrapper
+  unformatted: Set<Size> = Set(),    // the files that were edited since they were last formatted
+  left: Map<NodeId, Text> = Map(),   // why each call was left alone in the latest round
+}
+
+pub fn run(sources: [Source], names: [Text]) -> Outcome {
+  var members = List<Source>(), conditional_files = Set<Text>()
+  for source in sources {
+    membership = Go.classify(source)
+    if membership is :conditional { conditional_files.add(source.name) }
+
+    // Go ignores these carriage returns, even in a raw string, and go/format drops them.
+    text = source.text.replace("\r\n", "\n")
+    if membership is not :excluded { members.push(Source { name: source.name, text }) }
+  }
+
+  var inliner = Inliner(load(members), Set.of(names), conditional_files)
+  inliner.check_names()
+  while inliner.expand() or inliner.format() {}
+  var changes = List<Change>()
+  for file, result in inliner.package.sources {
+    if result.text == members[file].text { continue }
+    original = sources.first_where(source => source.name == result.name) else panic("it was read")
+    changes.push(Change { name: result.name, before: original.text, after: result.text })
+  }
+
+  Outcome { changes, report: inliner.report() }
+}
+
+fn load(sources: [Source]) -> Package {
+  if sources.is_empty() {
+    fail InvalidInput { messages: ["there are no Go files to build"] }
+  }
+
+  package = Package.load(sources)
+  messages = package.problems.map(problem => {
+    "{package.position(problem.file, problem.offset)}: {problem.message}"
+  })
+
+  if not messages.is_empty() { fail InvalidInput { messages } }
+  package
+}
+
+fn Inliner.new(take package: Package, names: Set<Text>, conditional_files: Set<Text>) -> Inliner {
+  Inliner { survey: Survey.of(package, names, conditional_files), package }
+}
+
+fn Inliner.check_names(self) {
+  found = Set.of(@survey.wrappers.values().map(wrapper => wrapper.name))
+  unknown = @survey.names.difference(found).keys()
+  if not unknown.is_empty() {
+    fail InvalidInput { messages: unknown.map(name => "the package has no function named {name}") }
+  }
+}
+
+fn Inliner.move_to(edit self, take package: Package) {
+  for file, source in package.sources {
+    if source.text != @package.sources[file].text { @unformatted.add(file) }
+  }
+
+  @survey = Survey.of(package, @survey.names, @survey.conditional_files)
+  @package = package
+}
+
+// Does one round, and returns whether it changed anything.
+fn Inliner.expand(edit self) -> Bool {
+  @left = Map()
+  calls = @survey.calls(@package)
+  var postponed = Set<NodeId>()
+  loop {
+    plans = @plans(calls.filter(call => not @left.has(call) and not postponed.has(call)))
+    if plans.is_empty() { return false }
+    changed = rewriting.apply(@package, plans.flat_map(plan => plan.edits)) catch rejected {
+      @set_back(plans, rejected.faults, edit postponed)
+      continue
+    }
+
+    for plan in plans { @expanded.increment(@name_called(plan.call)) }
+    @move_to(changed)
+    return true
+  }
+}
+
+fn Inliner.name_called(self, call: NodeId) -> Text {
+  (@survey.wrapper_called(@package, call) else panic("it's a call to a wrapper")).name
+}
+
+// Returns plans that don't overlap, and notes the calls that are refused.
+fn Inliner.plans(edit self, calls: [NodeId]) -> List<Plan> {
+  var plans = List<Plan>(), busy_until = (0, 0)
+  for call in calls {
+    if (call.file, call.start) < busy_until { continue }
+    plan = expansion.plan(@package, @survey, call) catch reason {
+      @left[call] = reason.text
+      continue
+    }
+
+    if (call.file, plan.start) < busy_until { continue }
+    busy_until = (call.file, plan.end)
+    plans.push(plan)
+  }
+
+  plans
+}
+
+// Gives up the plans that caused the faults. If it isn't clear which did, this postpones half of
+// the suspects, so that the next attempt can tell.
+fn Inliner.set_back(edit self, plans: [Plan], faults: [Fault], edit postponed: Set<NodeId>) {
+  var blamed = Map<NodeId, Text>(), unclear = List<NodeId>()
+  for fault in faults {
+    suspects = @suspects(plans, fault)
+    if suspects.size == 1 { _ = blamed.get_or_insert(suspects[0], fault.message) }
+    if unclear.is_empty() { unclear = suspects }
+  }
+
+  if blamed.is_empty() { return postponed.extend(unclear[unclear.size / 2..]) }
+  postponed = Set()
+  for call, message in blamed {
+    @left[call] = "the result wouldn't pass the checks: {message}"
+  }
+}
+
+// Returns the calls whose plans are nearest to a fault: around it, in its declaration, or anywhere.
+fn Inliner.suspects(self, plans: [Plan], fault: Fault) -> List<NodeId> {
+  var around = List<NodeId>(), nearby = List<NodeId>()
+  for plan in plans {
+    if plan.call.file != fault.file { continue }
+    if plan.start <= fault.offset < plan.end { around.push(plan.call) }
+    if plan.call.top.start <= fault.offset < plan.call.top.end { nearby.push(plan.call) }
+  }
+
+  if not around.is_empty() {
+    around
+  } else if not nearby.is_empty() {
+    nearby
+  } else {
+    plans.map(plan => plan.call)
+  }
+}
+
+// Formats the files that were edited, and returns whether there were any.
+fn Inliner.format(edit self) -> Bool {
+  if @unformatted.is_empty() { return false }
+  var sources = copy @package.sources
+  for file in @unformatted { sources[file].text = Go.format(sources[file].text) }
+  @move_to(Package.load(sources))
+  @unformatted = Set()
+  true
+}
+
+fn Inliner.report(self) -> List<Text> {
+  var lines = List<Text>()
+  for call in @survey.calls(@package) {
+    position = @package.position(call.file, call.start)
+    lines.push("{position}: left a call to {@name_called(call)}: {@left[call]}")
+  }
+
+  for name in @survey.names {
+    lines.push("{name}: expanded {(@expanded.get(name) else 0).with_noun("call", "calls")}")
+  }
+
+  lines
+}

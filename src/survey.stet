@@ -1,0 +1,47 @@
+// Everything that's known about the package before any of its calls is looked at.
+import ./body { Body }
+import ./effects { Effects }
+import ./syntax { NodeId, Package }
+import ./wrappers { Wrapper }
+
+// The maps' keys are the wrappers' declarations. A wrapper that's refused has no body here.
+pub data Survey {
+  names: Set<Text>,  // of the wrappers
+  conditional_files: Set<Text>,
+  effects: Effects,
+  wrappers: Map<NodeId, Wrapper>,
+  bodies: Map<NodeId, Body>,
+}
+
+pub fn Survey.of(
+  package: Package,
+  take names: Set<Text>,
+  take conditional_files: Set<Text>,
+) -> Survey {
+  effects = Effects.of(package)
+  var by_declaration = Map<NodeId, Wrapper>(), bodies = Map<NodeId, Body>()
+  for wrapper in wrappers.find(package, names) {
+    by_declaration[wrapper.declaration] = wrapper
+    if wrapper.refusal is none {
+      bodies[wrapper.declaration] = Body.of(package, effects, wrapper.declaration)
+    }
+  }
+
+  Survey { names, conditional_files, effects, wrappers: by_declaration, bodies }
+}
+
+pub fn Survey.wrapper_called(self, package: Package, node: NodeId) -> read Wrapper? {
+  from self
+
+  @wrappers.get(try package.callee(node))
+}
+
+// Returns the calls to wrappers, from left to right, with each after those in its arguments.
+pub fn Survey.calls(self, package: Package) -> List<NodeId> {
+  var calls = List<NodeId>()
+  for id: NodeId, node in package.nodes {
+    if node.kind is :call_expr and @wrapper_called(package, id) is not none { calls.push(id) }
+  }
+
+  calls.sorted_by(call => (call.file, call.end))
+}
