@@ -1,0 +1,100 @@
+// Decides which of a wrapper's local names must change at a call, and makes up new ones.
+import ./syntax { NodeId, Package }
+
+// The names that this round's plans declare, by top-level declaration, with the block of each.
+pub type Reserved { blocks: Map<(NodeId, Text), List<NodeId>> = Map() }
+
+pub fn Reserved.new() -> Reserved { Reserved {} }
+
+fn block_of(package: Package, call: NodeId) -> NodeId {
+  package.ancestors(call)
+      .first_where(outer => outer.kind is :block_stmt | :case_clause | :comm_clause)
+    else call.top
+}
+
+pub fn Reserved.add(edit self, package: Package, call: NodeId, name: Text) {
+  @blocks.get_or_insert((call.top, name), []).push(block_of(package, call))
+}
+
+fn Reserved.has(self, package: Package, call: NodeId, name: Text) -> Bool {
+  blocks = @blocks.get((call.top, name)) else return false
+  own = block_of(package, call)
+  blocks.any(block => package.contains(block, own) or package.contains(own, block))
+}
+
+// Returns `base` with a number after it, such that it isn't taken. It searches by halves, since a
+// long function can have thousands of such names.
+pub fn numbered(base: Str, is_taken: fn(Text) -> Bool) -> Text {
+  stem = if base.bytes.last()?.is_digit() == true { "{base}_" } else { "{base}" }
+  var taken = 1, free = 2
+  while is_taken("{stem}{free}") { (taken, free) = (free, free * 2) }
+  while free - taken > 1 {
+    middle = (taken + free) / 2
+    if is_taken("{stem}{middle}") { taken = middle } else { free = middle }
+  }
+
+  "{stem}{free}"
+}
+
+pub data Namer {
+  package: read Package,
+  reserved: read Reserved,
+  wrappers_need: read Set<Text>,  // the names that any wrapper takes from outside itself
+  call: NodeId,
+  wrapper: NodeId,
+  incoming: Set<Text>,        // the names that the expansion will write inside the wrapper's scopes
+  declared: List<Text> = [],  // the names that it will declare in the caller's block
+}
+
+// Whether declaring a name beside the call could clash with, or hide, something that's needed
+// there.
+fn Namer.is_taken_at_call(self, name: Text) -> Bool {
+  @wrappers_need.has(name)
+    or @declared.has(name)
+    or @reserved.has(@package, @call, name)
+    or @package.mentions(name, @call.top).any(mention => {
+      @package.is_scoped(mention) and match mention.declaration {
+        some(declaration) if @package.level(mention) == :local => {
+          mention == declaration and @package.contains(@package.scope_of(declaration), @call)
+        }
+        else => true
+      }
+    })
+}
+
+fn Namer.is_taken_anywhere(self, name: Text) -> Bool {
+  @incoming.has(name)
+    or @is_taken_at_call(name)
+    or @package.mentions(name, @wrapper).any(mention => @package.is_scoped(mention))
+}
+
+// Returns a name for a new variable or label, which is `base` if that's free.
+pub fn Namer.fresh(edit self, take base: Text) -> Text {
+  name = if @is_taken_anywhere(base) {
+    numbered(base, name => @is_taken_anywhere(name))
+  } else {
+    base
+  }
+
+  @declared.push(name)
+  name
+}
+
+// Returns new names for those of the wrapper's local declarations that need them. Those of its
+// outermost scope end up in the caller's block, unless the body gets a scope of its own.
+pub fn Namer.renames(edit self, declarations: [NodeId], has_own_scope: Bool) -> Map<NodeId, Text> {
+  var new_names = Map<Text, Text>(), renames = Map<NodeId, Text>()
+  for declaration in declarations {
+    name = declaration.text
+    is_exposed = @package.sort(declaration) == :label
+      or (@package.scope_of(declaration) == @wrapper and not has_own_scope)
+    if @incoming.has(name) or (is_exposed and @is_taken_at_call(name)) {
+      if not new_names.has(name) { new_names[name] = @fresh(name) }
+      renames[declaration] = new_names[name]
+    } else if is_exposed {
+      @declared.push(name)
+    }
+  }
+
+  renames
+}
