@@ -10,5 +10,11 @@ pub table Reason  | text: Str {
   go_or_defer     | "a go or defer statement needs a call"
   not_evaluated   | "it's inside a constant expression, so it never runs"
   other_platforms | "its file isn't built everywhere that this one is"
+  short_circuit   | "it needs statements, but runs only if the left side of its && or || allows"
+  loop_header     | "it needs statements, but runs each time around its loop"
+  case_label      | "it needs statements, but is part of a case"
+  package_level   | "it needs statements, but is outside any function"
+  grouped         | "it needs statements, but comes after another variable in its var group"
+  labeled         | "it needs statements, which would come between a label and its statement"
   not_supported   | "only a single returned expression can be expanded so far"
 }

@@ -1,5 +1,5 @@
 // Helpers that build small packages for the tests.
-import ./golang { Source }
+import ./golang { Go, Source }
 import ./inliner { Outcome }
 import ./syntax { NodeId, Package }
 
@@ -24,18 +24,21 @@ pub fn outcome_of(names: Str, text: Str) -> Outcome {
   )
 }
 
-// Expands the wrappers in `names`, and returns the body of the function f on one line.
+// Returns the formatted body of the function f, on one line.
+pub fn body_of_f(package: Package) -> Text {
+  f = package.functions().first_where(f => package.part(f, :name).text == "f") else panic("no f")
+  text = Go.format("func f() {package.source(package.part(f, :body))}")
+  lines =
+    text[10..text.size - 1].lines().map(line => line.trim()).filter(line => not line.is_empty())
+  lines.join("; ").replace("\{; ", "\{ ").replace("; }", " }").replace(":; ", ": ")
+}
+
+// Expands the wrappers in `names`, and returns the body of f.
 pub fn expanded(names: Str, text: Str) -> Text {
   after = outcome_of(names, text).changes.first()?.after else return "unchanged"
   package = Package.load([Source { name: "a.go", text: after }])
   expect package.problems == []
-  functions = package.functions()
-  f = functions.first_where(f => package.nodes[package.part(f, :name)].text == "f")
-    else panic("no f")
-  block = package.source(package.part(f, :body))
-  lines =
-    block[1..block.size - 1].lines().map(line => line.trim()).filter(line => not line.is_empty())
-  lines.join("; ").replace("\{; ", "\{ ").replace("; }", " }").replace(":; ", ": ")
+  body_of_f(package)
 }
 
 // Returns why the first call that's left was left.

@@ -1,0 +1,126 @@
+// Finds the place for statements that have to run just before an expression is evaluated.
+import ./body
+import ./code { Code, Edit }
+import ./effects { Effects }
+import ./reasons { Reason }
+import ./syntax { NodeId, Package }
+
+pub type Anchor {
+  expression: NodeId,
+  pub readonly unit: NodeId,  // the whole expression or simple statement around it
+  statement: NodeId,          // the statement that the new ones go before
+  init: NodeId?,              // that statement's init statement, if it has to run first
+  needs_braces: Bool,
+}
+
+// Fails unless the expression is evaluated exactly once each time its statement runs.
+pub fn Anchor.of(package: Package, expression: NodeId, has_goto: Bool) -> Anchor {
+  unit = body.unit_of(package, expression)
+  var at = expression
+  while at != unit {
+    if at.role is :y and effects.is_logical(package, at.parent) { fail Reason.short_circuit }
+    at = at.parent
+  }
+
+  var statement = statement_for(package, unit)
+  init = if unit.role is :cond | :tag | :assign { package.child(statement, :init) } else { none }
+  if statement.parent.kind is :labeled_stmt
+      and statement.kind is :for_stmt | :range_stmt | :switch_stmt | :type_switch_stmt {
+    // A break needs the label to stay on its statement, and a goto needs it before the new ones.
+    if has_goto or init is not none { fail Reason.labeled }
+    statement = statement.parent
+  }
+
+  // A goto can't jump over a new variable unless that's in a block of its own.
+  declares = statement.kind is :decl_stmt or statement.text == ":="
+  needs_braces = init is not none or statement.role is :else_branch or (has_goto and not declares)
+  Anchor { expression, unit, statement, init, needs_braces }
+}
+
+fn statement_for(package: Package, unit: NodeId) -> NodeId {
+  if unit.kind is :value_spec {
+    if unit.parent == unit.top { fail Reason.package_level }
+    if unit.parent.children[0] != unit { fail Reason.grouped }
+    return unit.parent.parent
+  }
+
+  match unit.role {
+    :comm => fail Reason.case_label
+    :list if unit.parent.kind is :case_clause => fail Reason.case_label
+    :post | :key | :value => fail Reason.loop_header
+    :cond if unit.parent.kind is :for_stmt => fail Reason.loop_header
+    :init | :cond | :tag | :assign | :x => unit.parent
+    else => unit
+  }
+}
+
+// Returns the parts of the statement that have to be saved in variables first, from left to right,
+// because they came before the expression and still have to.
+pub fn Anchor.earlier(self, package: Package, effects: Effects) -> List<NodeId> {
+  var found = List<NodeId>(), at = @expression
+  while at != @unit {
+    for sibling in at.parent.children {
+      if sibling < at { add_ordered_parts(package, effects, sibling, edit found) }
+    }
+
+    at = at.parent
+  }
+
+  matters = effects.purity(@expression) is :acts or found.any(part => effects.purity(part) is :acts)
+  if matters { found.sorted() } else { [] }
+}
+
+// Go leaves the order of conversions, slices and assertions open. Its compiler does them in turn
+// with the calls, so a program may depend on that. It reads variables last.
+fn add_ordered_parts(package: Package, facts: Effects, node: NodeId, edit found: List<NodeId>) {
+  if facts.purity(node) is :fixed { return }
+  is_ordered = effects.is_sequenced(package, node)
+    or package.builtin_called(node) is not none
+    or (node.kind is :call_expr | :slice_expr | :type_assert_expr
+      and facts.own_purity(package, node) is not :fixed)
+  if is_ordered { return found.push(node) }
+  for child in node.children { add_ordered_parts(package, facts, child, edit found) }
+}
+
+// The stretch of the file whose meaning the edits depend on.
+pub fn Anchor.reach(self, package: Package) -> (Size, Size) { (@statement.start, @unit.end) }
+
+// Returns the edits that add `statements`, and put `replacement` in the place of `replaced`.
+pub fn Anchor.edits(
+  self,
+  package: Package,
+  statements: Code,
+  replaced: NodeId,
+  replacement: Code,
+) -> List<Edit> {
+  file = @statement.file
+  if replaced == @statement and replacement.is_empty() {
+    if statements.is_empty() { return [code.removing(package, replaced)] }
+    if @needs_braces {
+      return [code.replacing(package, replaced, statements.between("\{\n", "\n}"))]
+    }
+
+    // The statements may end in a comment.
+    rest_of_line = package.sources[file].text[replaced.end..].cut('\n').0.trim()
+    ending = if rest_of_line.is_empty() or rest_of_line.starts_with("//") { "" } else { "\n" }
+    return [code.replacing(package, replaced, statements.between("", ending))]
+  }
+
+  var edits = List<Edit>()
+  if @init is some(init) {
+    keyword = if @statement.kind is :if_stmt { "if" } else { "switch" }
+    edits.push(Edit { file, start: @statement.start, end: init.start, code: Code("\{\n") })
+    moved = statements.between("\n", "\n{keyword} ")
+    edits.push(Edit { file, start: init.end, end: @unit.start, code: moved })
+  } else {
+    opening = if @needs_braces { "\{\n" } else { "" }
+    edits.push(code.inserting(file, @statement.start, statements.between(opening, "\n")))
+  }
+
+  edits.push(code.replacing(package, replaced, replacement))
+  if @needs_braces {
+    edits.push(code.inserting(file, @statement.end, Code("\n}")))
+  }
+
+  edits
+}
