@@ -13,8 +13,9 @@ pub data Body {
   block: NodeId,
   parameters: List<Parameter>,  // A method's receiver comes first.
   results: List<Field>,
-  returns: List<NodeId>,     // its own, and not those of function literals
-  free_names: List<NodeId>,  // the names in it that refer to something outside it
+  returns: List<NodeId>,      // its own, and not those of function literals
+  has_escaping_result: Bool,  // A pointer or a closure can see one of its named results.
+  free_names: List<NodeId>,   // the names in it that refer to something outside it
 }
 
 fn fields_of(package: Package, list: NodeId?) -> List<Field> {
@@ -49,7 +50,13 @@ pub fn Body.of(package: Package, effects: Effects, declaration: NodeId) -> Body 
   })
 
   results = fields_of(package, package.child(signature, :results))
-  Body { declaration, block, parameters, results, returns, free_names }
+  has_escaping_result = results.any(result => result.name is some(name) and effects.escapes(name))
+  Body { declaration, block, parameters, results, returns, has_escaping_result, free_names }
+}
+
+// Whether the body has no return statement, apart from one at its very end.
+pub fn Body.is_straight(self, package: Package) -> Bool {
+  @returns.all(statement => statement == @block.children.last())
 }
 
 // Where a body does things that an argument mustn't be moved past.

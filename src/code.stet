@@ -22,6 +22,14 @@ pub fn Code.name(name: Str, take symbol: Symbol, may_declare: Bool = false) -> C
   Code { text: name, mentions: [Mention { offset: 0, name, symbol, may_declare }] }
 }
 
+// These return a name as it's written where it's declared, and where it's used.
+pub fn Code.declaring(self) -> Code { @with_declaring(true) }
+pub fn Code.referring(self) -> Code { @with_declaring(false) }
+
+fn Code.with_declaring(self, may_declare: Bool) -> Code {
+  Code { text: @text, mentions: @mentions.map(mention => Mention { ..mention, may_declare }) }
+}
+
 pub fn Code.is_empty(self) -> Bool { @text.is_empty() }
 
 pub fn Code.write(edit self, text: Str) { @text.add(text) }
@@ -52,6 +60,12 @@ pub fn joined(parts: [Code], separator: Str) -> Code {
 
   code
 }
+
+pub fn assignment(targets: Code, operator: Str, values: Code) -> Code {
+  joined([targets, Code(operator), values], " ")
+}
+
+pub fn variable(name: Code, type_code: Code) -> Code { joined([Code("var"), name, type_code], " ") }
 
 pub fn symbol_of(package: Package, name: NodeId) -> Symbol {
   referent = name.referent else panic("{name.text} refers to nothing")

@@ -68,3 +68,64 @@ test "a call whose expansion wouldn't compile is left, and doesn't hold up the o
   expect reason_with(wrapper, statements)
     .starts_with("the result wouldn't pass the checks: duplicate case 1")
 }
+
+test "a call gets a temporary if it would run twice, never, late or out of order" {
+  expect with_wrapper(`func w(a int) int { return a * a }`, "print(w(next()))")
+    == "a := next(); print(a * a)"
+  expect with_wrapper(`func w(a int) int { return 1 }`, "print(w(next()))")
+    == "_ = next(); print(1)"
+  expect with_wrapper(`func w(a int) int { return count + a }`, "print(w(next()))")
+    == "a := next(); print(count + a)"
+  expect with_wrapper(`func w(a, b int) { send(b, a) }`, "w(next(), send())")
+    == "a, b := next(), send(); send(b, a)"
+}
+
+test "a read gets a temporary if the body could change it first" {
+  wrapper = `func w(a, b int) { next(); send(a, b) }`
+  expect with_wrapper(wrapper, "w(count, x)") == "a := count; next(); send(a, x)"
+}
+
+test "a parameter that's changed or captured gets a variable" {
+  expect with_wrapper(`func w(x int64) { x++; print(x) }`, "w(1)")
+    == "var x2 int64 = 1; x2++; print(x2)"
+  expect with_wrapper(`func w(a int) { a = 1 }`, "w(x)") == "a := x; _ = a; a = 1"
+  expect with_wrapper(`func w(a int) { go func() { send(a) }() }`, "w(x); x++")
+    == `a := x; go func() { send(a) }(); x++`
+}
+
+test "calls to the left still come first, and a call to the right still comes last" {
+  expect with_wrapper(`func w() int { next(); return 1 }`, "send(send(x), y, w(), next())")
+    == "tmp := send(x); next(); send(tmp, y, 1, next())"
+  expect with_wrapper(`func w() int { return count }`, "send(w(), next())")
+    == "result := count; send(result, next())"
+}
+
+test "a local name changes if it would capture an argument or clash with another copy" {
+  wrapper = `func w(a int) { for x := range 3 { send(a, x) }; n := a; send(n) }`
+  expect with_wrapper(wrapper, "w(x); w(y)")
+    == `for x2 := range 3 { send(x, x2) }; n := x; send(n); for x := range 3 { send(y, x) }; n2 := y; send(n2)`
+}
+
+test "results that aren't wanted are dropped, unless they do something" {
+  expect with_wrapper(`func w(a int) (int, error) { return send(a), nil }`, "w(x)") == "send(x)"
+  expect with_wrapper(`func w(a int) int { send(a); return a }`, "w(x)") == "send(x)"
+  expect with_wrapper(`func w(a int) int { return 1 / a }`, "w(x)") == "_ = 1 / x"
+  expect with_wrapper(`func w() { count++ }`, `for ; x < y; w() {}`) == `for ; x < y; count++ { }`
+}
+
+test "several results keep their types" {
+  expect with_wrapper(
+    `func w() (int, error) { return next(), nil }`,
+    "n, err := w(); print(n, err)",
+  ) == "n, err := next(), error(nil); print(n, err)"
+}
+
+test "if constants make the direct expansion invalid, they go in variables" {
+  expect with_wrapper(`func w(a int) { if a != 0 { send(count / a) } }`, "w(0)")
+    == `a := 0; if a != 0 { send(count / a) }`
+}
+
+test "a call that needs statements is left where there's no room for them" {
+  expect reason_with(`func w(a int) int { return a * a }`, "_ = x > 0 && w(next()) > 0")
+    == Reason.short_circuit.text
+}

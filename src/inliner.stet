@@ -1,7 +1,8 @@
 // Expands the wrappers in a package, in rounds. Each round changes the calls that don't overlap,
 // and checks the package again, so the next one sees the calls that were inside a wrapper.
-import ./expansion { Plan }
+import ./expansion { Manner, Plan }
 import ./golang { Go, Source }
+import ./names { Reserved }
 import ./rewriting { Fault }
 import ./survey { Survey }
 import ./syntax { NodeId, Package }
@@ -17,8 +18,9 @@ type Inliner {
   package: Package,
   survey: Survey,
   expanded: Map<Text, Int> = Map(),  // how many calls, for each wrapper
-  unformatted: Set<Size> = Set(),    // the files that were edited since they were last formatted
-  left: Map<NodeId, Text> = Map(),   // why each call was left alone in the latest round
+  unformatted: Set<Size> = Set(),  // the files that were edited since they were last formatted
+  left: Map<NodeId, Text> = Map(),  // why each call was left alone in the latest round
+  first_faults: Map<NodeId, Text> = Map(),  // why the direct plans for some calls were rejected
 }
 
 pub fn run(sources: [Source], names: [Text]) -> Outcome {
@@ -83,6 +85,7 @@ fn Inliner.move_to(edit self, take package: Package) {
 // Does one round, and returns whether it changed anything.
 fn Inliner.expand(edit self) -> Bool {
   @left = Map()
+  @first_faults = Map()
   calls = @survey.calls(@package)
   var postponed = Set<NodeId>()
   loop {
@@ -105,24 +108,26 @@ fn Inliner.name_called(self, call: NodeId) -> Text {
 
 // Returns plans that don't overlap, and notes the calls that are refused.
 fn Inliner.plans(edit self, calls: [NodeId]) -> List<Plan> {
-  var plans = List<Plan>(), busy_until = (0, 0)
+  var plans = List<Plan>(), busy_until = (0, 0), reserved = Reserved()
   for call in calls {
     if (call.file, call.start) < busy_until { continue }
-    plan = expansion.plan(@package, @survey, call) catch reason {
-      @left[call] = reason.text
+    manner: Manner = if @first_faults.has(call) { :careful } else { :direct }
+    plan = expansion.plan(@package, @survey, reserved, call, manner) catch reason {
+      @left[call] = @first_faults.get(call) else reason.text
       continue
     }
 
     if (call.file, plan.start) < busy_until { continue }
     busy_until = (call.file, plan.end)
+    for name in plan.declared { reserved.add(@package, call, name) }
     plans.push(plan)
   }
 
   plans
 }
 
-// Gives up the plans that caused the faults. If it isn't clear which did, this postpones half of
-// the suspects, so that the next attempt can tell.
+// Has the plans that caused the faults made more carefully, or given up if they already were. If it
+// isn't clear which did, this postpones half of the suspects, so that the next attempt can tell.
 fn Inliner.set_back(edit self, plans: [Plan], faults: [Fault], edit postponed: Set<NodeId>) {
   var blamed = Map<NodeId, Text>(), unclear = List<NodeId>()
   for fault in faults {
@@ -134,7 +139,12 @@ fn Inliner.set_back(edit self, plans: [Plan], faults: [Fault], edit postponed: S
   if blamed.is_empty() { return postponed.extend(unclear[unclear.size / 2..]) }
   postponed = Set()
   for call, message in blamed {
-    @left[call] = "the result wouldn't pass the checks: {message}"
+    explanation = "the result wouldn't pass the checks: {message}"
+    if @first_faults.has(call) {
+      @left[call] = explanation
+    } else {
+      @first_faults[call] = explanation
+    }
   }
 }
 

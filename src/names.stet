@@ -37,7 +37,6 @@ pub fn numbered(base: Str, is_taken: fn(Text) -> Bool) -> Text {
 }
 
 pub data Namer {
-  package: read Package,
   reserved: read Reserved,
   wrappers_need: read Set<Text>,  // the names that any wrapper takes from outside itself
   call: NodeId,
@@ -48,30 +47,30 @@ pub data Namer {
 
 // Whether declaring a name beside the call could clash with, or hide, something that's needed
 // there.
-fn Namer.is_taken_at_call(self, name: Text) -> Bool {
+fn Namer.is_taken_at_call(self, package: Package, name: Text) -> Bool {
   @wrappers_need.has(name)
     or @declared.has(name)
-    or @reserved.has(@package, @call, name)
-    or @package.mentions(name, @call.top).any(mention => {
-      @package.is_scoped(mention) and match mention.declaration {
-        some(declaration) if @package.level(mention) == :local => {
-          mention == declaration and @package.contains(@package.scope_of(declaration), @call)
+    or @reserved.has(package, @call, name)
+    or package.mentions(name, @call.top).any(mention => {
+      package.is_scoped(mention) and match mention.declaration {
+        some(declaration) if package.level(mention) == :local => {
+          mention == declaration and package.contains(package.scope_of(declaration), @call)
         }
         else => true
       }
     })
 }
 
-fn Namer.is_taken_anywhere(self, name: Text) -> Bool {
+fn Namer.is_taken_anywhere(self, package: Package, name: Text) -> Bool {
   @incoming.has(name)
-    or @is_taken_at_call(name)
-    or @package.mentions(name, @wrapper).any(mention => @package.is_scoped(mention))
+    or @is_taken_at_call(package, name)
+    or package.mentions(name, @wrapper).any(mention => package.is_scoped(mention))
 }
 
 // Returns a name for a new variable or label, which is `base` if that's free.
-pub fn Namer.fresh(edit self, take base: Text) -> Text {
-  name = if @is_taken_anywhere(base) {
-    numbered(base, name => @is_taken_anywhere(name))
+pub fn Namer.fresh(edit self, package: Package, take base: Text) -> Text {
+  name = if @is_taken_anywhere(package, base) {
+    numbered(base, name => @is_taken_anywhere(package, name))
   } else {
     base
   }
@@ -82,14 +81,19 @@ pub fn Namer.fresh(edit self, take base: Text) -> Text {
 
 // Returns new names for those of the wrapper's local declarations that need them. Those of its
 // outermost scope end up in the caller's block, unless the body gets a scope of its own.
-pub fn Namer.renames(edit self, declarations: [NodeId], has_own_scope: Bool) -> Map<NodeId, Text> {
+pub fn Namer.renames(
+  edit self,
+  package: Package,
+  declarations: [NodeId],
+  has_own_scope: Bool,
+) -> Map<NodeId, Text> {
   var new_names = Map<Text, Text>(), renames = Map<NodeId, Text>()
   for declaration in declarations {
     name = declaration.text
-    is_exposed = @package.sort(declaration) == :label
-      or (@package.scope_of(declaration) == @wrapper and not has_own_scope)
-    if @incoming.has(name) or (is_exposed and @is_taken_at_call(name)) {
-      if not new_names.has(name) { new_names[name] = @fresh(name) }
+    is_exposed = package.sort(declaration) == :label
+      or (package.scope_of(declaration) == @wrapper and not has_own_scope)
+    if @incoming.has(name) or (is_exposed and @is_taken_at_call(package, name)) {
+      if not new_names.has(name) { new_names[name] = @fresh(package, name) }
       renames[declaration] = new_names[name]
     } else if is_exposed {
       @declared.push(name)

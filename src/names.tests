@@ -19,20 +19,13 @@ test "a name changes only if it would clash or capture" {
   wrapper = package.functions()[0]
   (reserved, wrappers_need) = (Reserved(), Set<Text>())
   call = find(package, "w()")
-  var namer = Namer {
-    package,
-    reserved,
-    wrappers_need,
-    call,
-    wrapper,
-    incoming: Set.of(["passed"]),
-  }
+  var namer = Namer { reserved, wrappers_need, call, wrapper, incoming: Set.of(["passed"]) }
 
   locals = package.subtree(wrapper)
     .filter(name => package.declares(name) and package.level(name) == :local)
-  expect namer.renames(locals, has_own_scope: false).values()
+  expect namer.renames(package, locals, has_own_scope: false).values()
     == ["visible2", "later2", "global2", "passed2"]
-  expect namer.fresh("free") == "free2"
-    and namer.fresh("tmp") == "tmp"
-    and namer.fresh("tmp") == "tmp2"
+  expect namer.fresh(package, "free") == "free2"
+    and namer.fresh(package, "tmp") == "tmp"
+    and namer.fresh(package, "tmp") == "tmp2"
 }

@@ -47,13 +47,16 @@ fn is_simple(package: Package, expression: NodeId) -> Bool {
   }
 }
 
+// Whether an expression is nil, or a constant that mentions no variable, as len(array) does.
+pub fn is_plain_constant(package: Package, expression: NodeId) -> Bool {
+  package.mode(expression) is some(:constant | :nil)
+    and package.subtree(expression).all(node => package.sort(node) != :variable)
+}
+
 // Go refuses a local variable that's never used, so one can only be dropped if it has a use that no
 // expansion will take away.
 fn is_droppable(package: Package, survey: Survey, expression: NodeId) -> Bool {
-  if package.mode(expression) is some(:constant | :nil) {
-    return package.subtree(expression).all(node => package.sort(node) != :variable)
-  }
-
+  if is_plain_constant(package, expression) { return true }
   if expression.kind is not :ident or package.level(expression) != :local { return false }
   declaration = expression.declaration else panic("a local name has a declaration")
   declaration.parent.kind is :field

@@ -16,5 +16,5 @@ pub table Reason  | text: Str {
   package_level   | "it needs statements, but is outside any function"
   grouped         | "it needs statements, but comes after another variable in its var group"
   labeled         | "it needs statements, which would come between a label and its statement"
-  not_supported   | "only a single returned expression can be expanded so far"
+  not_supported   | "it takes a kind of expansion that isn't written yet"
 }

@@ -11,6 +11,8 @@ pub data Survey {
   effects: Effects,
   wrappers: Map<NodeId, Wrapper>,
   bodies: Map<NodeId, Body>,
+  free_names: Set<Text>,   // the names that any wrapper takes from outside itself
+  with_goto: Set<NodeId>,  // the top-level declarations that have a goto in them
 }
 
 pub fn Survey.of(
@@ -27,7 +29,21 @@ pub fn Survey.of(
     }
   }
 
-  Survey { names, conditional_files, effects, wrappers: by_declaration, bodies }
+  var free_names = Set<Text>(), with_goto = Set<NodeId>()
+  for _, body in bodies { free_names.extend(body.free_names.map(name => name.text)) }
+  for node in package.nodes {
+    if node.kind is :branch_stmt and node.text == "goto" { with_goto.add(node.top) }
+  }
+
+  Survey {
+    names,
+    conditional_files,
+    effects,
+    wrappers: by_declaration,
+    bodies,
+    free_names,
+    with_goto,
+  }
 }
 
 pub fn Survey.wrapper_called(self, package: Package, node: NodeId) -> read Wrapper? {

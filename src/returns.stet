@@ -1,0 +1,65 @@
+// Rewrites a wrapper's return statements as what its caller needs.
+import ./code { Code }
+import ./copier { Copier }
+import ./effects
+import ./syntax { NodeId, Package }
+
+pub data Returns {
+  copier: read Copier,
+  named_results: List<Code>,  // the variables for the wrapper's results, if it needs them
+  targets: List<Code?>,       // the variable that gets each result, or none if it's discarded
+}
+
+// One of the values that a return statement gives.
+data Returned { code: Code, is_droppable: Bool, is_statement: Bool }
+
+fn Returns.explicit(self, package: Package, returned: NodeId) -> Returned {
+  expression = package.without_parens(returned)
+  Returned {
+    code: @copier.code(package, returned),
+    is_droppable: @copier.is_droppable(package, expression),
+    is_statement: package.is_function_call(expression) or effects.is_receive(package, expression),
+  }
+}
+
+// Returns the statements that take the place of a return statement.
+pub fn Returns.code(self, package: Package, statement: NodeId) -> Code {
+  values = statement.children.map(returned => @explicit(package, returned))
+  if not values.is_empty() and not @copier.body.has_escaping_result { return @deliver(values) }
+
+  var variables = List<Returned>()
+  for at, code in @named_results {
+    is_droppable =
+      @copier.body.results[at].name is some(name) and @copier.is_read_elsewhere(package, name)
+    variables.push(Returned { code, is_droppable, is_statement: false })
+  }
+
+  // Something else can see the named results, so they have to be set as the return would set them.
+  (names, given) = (list_of(variables), list_of(values))
+  setting = if given.is_empty() or given == names {
+    Code()
+  } else {
+    code.assignment(names, "=", given)
+  }
+
+  code.joined([setting, @deliver(variables)], "\n")
+}
+
+fn list_of(values: [Returned]) -> Code { code.joined(values.map(value => value.code), ", ") }
+
+fn Returns.deliver(self, values: [Returned]) -> Code {
+  var targets = List<Code>(), kept = List<Returned>()
+  is_one_call = values.size < @targets.size
+  for at, target in @targets {
+    if target is none and not is_one_call and values[at].is_droppable { continue }
+    targets.push(target else Code("_"))
+    if at < values.size { kept.push(values[at]) }
+  }
+
+  if kept.is_empty() { return Code() }
+  if kept.size == 1 and kept[0].is_statement and @targets.all(target => target is none) {
+    return kept[0].code
+  }
+
+  code.assignment(code.joined(targets, ", "), "=", list_of(kept))
+}
