@@ -101,7 +101,7 @@ pub fn Anchor.edits(
     }
 
     // The statements may end in a comment.
-    rest_of_line = package.sources[file].text[replaced.end..].cut('\n').0.trim()
+    rest_of_line = package.rest_of_line(replaced).trim()
     ending = if rest_of_line.is_empty() or rest_of_line.starts_with("//") { "" } else { "\n" }
     return [code.replacing(package, replaced, statements.between("", ending))]
   }

@@ -49,6 +49,12 @@ pub fn Code.between(self, before: Str, after: Str) -> Code {
   code
 }
 
+pub fn Code.trimmed(self) -> Code {
+  removed = @text.size - @text.trim_start().size
+  mentions = @mentions.map(mention => Mention { ..mention, offset: mention.offset - removed })
+  Code { text: @text.trim(), mentions }
+}
+
 // Joins the parts that aren't empty.
 pub fn joined(parts: [Code], separator: Str) -> Code {
   var code = Code()

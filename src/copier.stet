@@ -51,6 +51,13 @@ pub fn Copier.name(self, package: Package, name: NodeId) -> Code {
 
 pub fn Copier.is_substituted(self, parameter: NodeId) -> Bool { @operands.has(parameter) }
 
+// Whether the copy of an expression has a binary operator outermost.
+pub fn Copier.is_binary(self, package: Package, expression: NodeId) -> Bool {
+  value =
+    @values.get(expression.declaration else expression) else return expression.kind is :binary_expr
+  value.precedence < fitting.unary_precedence
+}
+
 // Whether a local variable would still be used if its wrapper's return statements were gone.
 pub fn Copier.is_read_elsewhere(self, package: Package, variable: NodeId) -> Bool {
   package.uses_of(variable).any(name => {

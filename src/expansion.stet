@@ -1,4 +1,6 @@
 // Plans the edits that replace one call with its wrapper's body.
+part declarations
+
 import ./anchors { Anchor }
 import ./arguments { Argument, Passing }
 import ./body { Body }
@@ -9,7 +11,8 @@ import ./fitting { Substitution, Value }
 import ./names { Namer, Reserved }
 import ./operands { Operand }
 import ./reasons { Reason }
-import ./returns { Returns }
+import ./reshaping { Layout }
+import ./returns { Delivery, Returns }
 import ./survey { Survey }
 import ./syntax { NodeId, Package }
 
@@ -88,12 +91,87 @@ fn Site.passings(self, passed: [Operand]) -> List<Passing> {
 // The statement or expression that the call is directly in.
 fn Site.holder(self) -> NodeId { @package.with_parens(@call).parent }
 
+// Where the wrapper's results go.
+type Destination =
+  | in_place  // Its last statement returns them, and they take the call's place.
+  | tail      // The caller returns as soon as the wrapper does, so the returns can stay.
+  | discarded
+  | targets(List<NodeId>)  // the variables that the caller assigns them to
+  | new_variables
+
+fn Site.destination(self) -> Destination {
+  is_straight = @body.is_straight(@package)
+  if @holder().kind is :expr_stmt {
+    return if @is_tail_call() and not is_straight { :tail } else { :discarded }
+  }
+
+  returned = if is_straight and not @body.has_escaping_result {
+    @body.returns.last()?.children else []
+  } else {
+    []
+  }
+
+  if returned.size == 1 and @body.results.size == 1 { return :in_place }
+  if @is_tail_call() { return :tail }
+  gives_all =
+    returned.size == @body.results.size or (returned.size == 1 and @is_passed_on(returned[0]))
+  if gives_all and @manner is :direct { return :in_place }
+  if @plain_targets() is some(names) { :targets(names) } else { :new_variables }
+}
+
+// Whether a call that the wrapper returns has exactly the wrapper's results.
+fn Site.is_passed_on(self, inner_call: NodeId) -> Bool {
+  @package.types[@package.type_of(inner_call)].results
+    == @body.results.map(result => @package.type_of(result.type_expr))
+}
+
+fn Site.is_tail_call(self) -> Bool {
+  caller = @package.function_of(@call) else return false
+  typed = @package.child(caller, :name) else caller
+  if @package.types[@package.type_of(typed)].results != @package.signature(@call).results {
+    return false
+  }
+
+  statement = @holder()
+  match statement.kind {
+    :return_stmt => statement.children.size == 1
+    :expr_stmt =>
+      @body.results.is_empty() and statement == @package.part(caller, :body).children.last()
+    else => false
+  }
+}
+
+// Returns the variables on the left of `x, y = call` or `x, y := call`, if the wrapper's returns
+// can assign to them directly.
+fn Site.plain_targets(self) -> List<NodeId>? {
+  statement = @holder()
+  if statement.text is not "=" | ":="
+      or @package.parts(statement, :rhs) != [@package.with_parens(@call)] {
+    return none
+  }
+
+  names = @package.parts(statement, :lhs)
+  results = @package.signature(@call).results
+  for at, name in names {
+    if name.text == "_" { continue }
+    if name.kind is not :ident or @package.type_of(name) != results[at] { return none }
+
+    // A new variable has to be declared before the body, so it mustn't hide anything from it.
+    hides = @survey.free_names.has(name.text) or not @package.mentions(name.text, @call).is_empty()
+    if @package.declares(name) and (hides or statement.role is :init) { return none }
+  }
+
+  names
+}
+
 fn Site.expand(self) -> Plan {
   if @body.parameters.size != @package.parts(@call, :args).size { fail Reason.not_supported }
   passed = operands.of_call(@package, @survey, @call)
   passings = @passings(passed)
+  destination = @destination()
   var copier = Copier(@survey.effects, @body, @call)
   var incoming = Set.of(@body.free_names.map(name => name.text))
+  if destination is :targets(names) { incoming.extend(names.map(name => name.text)) }
   for at, parameter in @body.parameters {
     name = parameter.field.name else continue
     if passings[at] is :temporary { continue }
@@ -109,140 +187,67 @@ fn Site.expand(self) -> Plan {
     incoming,
   }
 
-  copier.renames = namer.renames(@package, @copied_declarations(copier), has_own_scope: false)
+  layout = @layout(copier, destination, edit namer)
+  copier.renames =
+    namer.renames(@package, @copied_declarations(copier), has_own_scope: layout is :labeled(_))
   var lines = [@temporaries(copier, passed, passings)] + @unread_variables(copier)
   named_results = @declare_named_results(copier, edit namer, edit lines)
-  if not @body.is_straight(@package) { fail Reason.not_supported }
-  if @holder().kind is :expr_stmt {
-    targets = List<Code?>.filled(@body.results.size, none)
-    lines.push(@statements(copier))
-    if @body.returns.last() is some(last) {
-      lines.push(Returns { copier, named_results, targets }.code(@package, last))
-    }
+  if destination is :in_place { return @expand_in_place(copier, edit namer, lines) }
 
-    return @finish(edit namer, lines, @holder(), Code())
+  var outer_lines = List<Code>()
+  delivery = @declare_targets(copier, destination, edit namer, edit outer_lines)
+  lines.push(reshaping.statements(@package, Returns { copier, named_results, delivery }, layout))
+  if layout is :labeled(label) {
+    outer_lines.push(label.declaring().between("", ":\nswitch \{\ndefault:"))
+    lines.push(Code("}"))
   }
 
-  last = @body.returns.last() else fail Reason.not_supported
-  if last.children.size != @body.results.size or @body.has_escaping_result {
-    fail Reason.not_supported
+  if destination is :new_variables and delivery is :assigned(variables) {
+    replacement = code.joined(variables.filter_map(variable => variable), ", ")
+    return @finish(edit namer, outer_lines + lines, @package.with_parens(@call), replacement)
   }
 
-  @expand_in_place(copier, edit namer, lines, last)
+  @finish(edit namer, outer_lines + lines, @holder(), Code())
 }
 
-// Returns the wrapper's local declarations that will be in the copy.
-fn Site.copied_declarations(self, copier: Copier) -> List<NodeId> {
-  parameters = @body.parameters
-    .filter(parameter => not parameter.mentions.is_empty())
-    .filter_map(parameter => parameter.field.name)
-    .filter(name => not copier.is_substituted(name))
-  results = @body.results.filter_map(result => result.name).filter(name => @is_needed(name))
-  parameters + results + @package.subtree(@body.block)
-    .filter(name => { @package.is_scoped(name) and @package.declares(name) })
-}
+fn Site.layout(self, copier: Copier, destination: Destination, edit namer: Namer) -> Layout {
+  if destination is :tail or @body.is_straight(@package) { return :flat }
+  does_nothing = @body.returns.filter(statement => {
+    destination is :discarded
+      and not @body.has_escaping_result
+      and (@body.results.is_empty() or not statement.children.is_empty())
+      and statement.children.all(
+        value => copier.is_droppable(@package, @package.without_parens(value))
+      )
+  })
 
-fn Site.has_bare_return(self) -> Bool {
-  @body.returns.any(statement => statement.children.is_empty())
-}
-
-// Whether a named result needs a variable.
-fn Site.is_needed(self, result: NodeId) -> Bool {
-  @has_bare_return() or @body.has_escaping_result or not @package.uses_of(result).is_empty()
-}
-
-// Returns the one statement that evaluates all the arguments that aren't substituted or dropped.
-fn Site.temporaries(self, copier: Copier, passed: [Operand], passings: [Passing]) -> Code {
-  var targets = List<Code>(), values = List<Code>(), operator = "="
-  is_alone = passings.count(passing => passing is :temporary) == 1
-  for at, parameter in @body.parameters {
-    if passings[at] is not :temporary { continue }
-    value = passed[at].value
-    if parameter.field.name is some(name) and not parameter.mentions.is_empty() {
-      operator = ":="
-      targets.push(copier.name(@package, name))
-      if not value.has_own_type() {
-        type_code = copier.code(@package, parameter.field.type_expr)
-        if is_alone {
-          return code.assignment(code.variable(targets[0], type_code), "=", value.code)
-        }
-
-        values.push(value.converted(type_code).code)
-        continue
-      }
-    } else {
-      targets.push(Code("_"))
-    }
-
-    values.push(value.code)
+  if @manner is :direct
+      and reshaping.guards(@package, @body, at => does_nothing.has(at)) is some(guards) {
+    return :nested(guards)
   }
 
-  if targets.is_empty() { return Code() }
-  code.assignment(code.joined(targets, ", "), operator, code.joined(values, ", "))
-}
-
-// Go allows a parameter that's only ever assigned to, but not a variable.
-fn Site.unread_variables(self, copier: Copier) -> List<Code> {
-  @body.parameters
-    .filter(parameter => @is_only_assigned(parameter.mentions))
-    .map(parameter => code.assignment(Code("_"), "=", copier.name(@package, parameter.mentions[0])))
-}
-
-fn Site.is_only_assigned(self, mentions: [NodeId]) -> Bool {
-  not mentions.is_empty() and not mentions.any(name => effects.counts_as_use(@package, name))
-}
-
-// Adds the declarations of the named results that are needed, and returns their names.
-fn Site.declare_named_results(
-  self,
-  copier: Copier,
-  edit namer: Namer,
-  edit lines: List<Code>,
-) -> List<Code> {
-  var variables = List<Code>()
-  are_all_read = @has_bare_return() or @body.has_escaping_result
-  for result in @body.results {
-    variable = match result.name {
-      some(name) if @is_needed(name) => copier.name(@package, name)
-      none if are_all_read => @new_variable(edit namer, "result")
-      else => continue
-    }
-
-    lines.push(code.variable(variable.declaring(), copier.code(@package, result.type_expr)))
-    variables.push(variable.referring())
-    if not are_all_read
-        and result.name is some(name)
-        and @is_only_assigned(@package.uses_of(name)) {
-      lines.push(code.assignment(Code("_"), "=", variable.referring()))
-    }
-  }
-
-  variables
-}
-
-fn Site.new_variable(self, edit namer: Namer, base: Text) -> Code {
-  name = namer.fresh(@package, base)
-  Code.name(name, :added(name: name, call: @call))
+  :labeled(@new_name(edit namer, "{@package.part(@body.declaration, :name).text}Done"))
 }
 
 // Returns the statements of a straight body, with their comments, up to its return.
 fn Site.statements(self, copier: Copier) -> Code {
-  if @body.block.children.size == @body.returns.size { return Code() }
-  end = @body.returns.last().map(last => last.start) else @body.block.end - 1
-  text = @package.sources[@body.block.file].text[@body.block.start + 1..end]
-  start = end - text.trim_start().size
-  copier.code_between(@package, start, start + text.trim().size)
+  if @body.block.children.size == 1 { return Code() }
+  copier.code_between(@package, @body.block.start + 1, @body.returns[0].start).trimmed()
 }
 
 // Puts the expressions that a straight body returns in the place of the call.
-fn Site.expand_in_place(
-  self,
-  copier: Copier,
-  edit namer: Namer,
-  take lines: List<Code>,
-  last: NodeId,
-) -> Plan {
+fn Site.expand_in_place(self, copier: Copier, edit namer: Namer, take lines: List<Code>) -> Plan {
+  last = @body.returns[0]
   lines.push(@statements(copier))
+  if last.children.size < @body.results.size {
+    return @finish(
+      edit namer,
+      lines,
+      @package.with_parens(@call),
+      copier.code(@package, last.children[0]),
+    )
+  }
+
   if last.children.size > 1 {
     var values = List<Code>()
     for at, returned in last.children {
@@ -256,7 +261,7 @@ fn Site.expand_in_place(
 
   value = copier.result(@package, last.children[0], 0)
   placed = @placed(copier, last.children[0], value) else {
-    result = @new_variable(edit namer, "result")
+    result = @new_name(edit namer, "result")
     typed = if value.has_own_type() { value } else { @converted(copier, value, 0) }
     lines.push(code.assignment(result.declaring(), ":=", typed.code))
     return @finish(edit namer, lines, @call, result)
@@ -317,7 +322,7 @@ fn Site.finish(
   anchor = Anchor.of(@package, @call, @survey.with_goto.has(@call.top))
   var saved = List<Code>(), edits = List<Edit>()
   for part in anchor.earlier(@package, @survey.effects) {
-    variable = @new_variable(edit namer, "tmp")
+    variable = @new_name(edit namer, "tmp")
     saved.push(code.assignment(variable.declaring(), ":=", code.quote(@package, part)))
     edits.push(code.replacing(@package, part, variable))
   }

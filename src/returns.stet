@@ -4,10 +4,14 @@ import ./copier { Copier }
 import ./effects
 import ./syntax { NodeId, Package }
 
+pub type Delivery =
+  | returned               // The caller returns the results itself.
+  | assigned(List<Code?>)  // Each result goes in a variable, or is discarded if there's none.
+
 pub data Returns {
   copier: read Copier,
   named_results: List<Code>,  // the variables for the wrapper's results, if it needs them
-  targets: List<Code?>,       // the variable that gets each result, or none if it's discarded
+  delivery: Delivery,
 }
 
 // One of the values that a return statement gives.
@@ -48,16 +52,17 @@ pub fn Returns.code(self, package: Package, statement: NodeId) -> Code {
 fn list_of(values: [Returned]) -> Code { code.joined(values.map(value => value.code), ", ") }
 
 fn Returns.deliver(self, values: [Returned]) -> Code {
+  :assigned(all_targets) = @delivery else return code.joined([Code("return"), list_of(values)], " ")
   var targets = List<Code>(), kept = List<Returned>()
-  is_one_call = values.size < @targets.size
-  for at, target in @targets {
+  is_one_call = values.size < all_targets.size
+  for at, target in all_targets {
     if target is none and not is_one_call and values[at].is_droppable { continue }
     targets.push(target else Code("_"))
     if at < values.size { kept.push(values[at]) }
   }
 
   if kept.is_empty() { return Code() }
-  if kept.size == 1 and kept[0].is_statement and @targets.all(target => target is none) {
+  if kept.size == 1 and kept[0].is_statement and all_targets.all(target => target is none) {
     return kept[0].code
   }
 

@@ -87,6 +87,19 @@ pub fn Package.position(self, file: Size, offset: Size) -> Text {
   "{@sources[file].name}:{before.count(byte => byte == '\n') + 1}:{offset - line_start + 1}"
 }
 
+pub fn Package.rest_of_line(self, node: NodeId) -> Str {
+  @sources[node.file].text[node.end..].cut('\n').0
+}
+
+pub fn Package.comments_between(self, file: Size, start: Size, end: Size) -> [Comment] {
+  all = @comments[file]
+  all[
+    all.partition_point(comment => comment.start < start)..all.partition_point(
+      comment => comment.start < end
+    )
+  ]
+}
+
 pub fn Package.functions(self) -> List<NodeId> {
   @roots.flat_map(root => root.children.filter(child => child.kind is :func_decl))
 }
