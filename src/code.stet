@@ -127,10 +127,20 @@ pub fn inserting(file: Size, at: Size, take code: Code) -> Edit {
   Edit { file, start: at, end: at, code }
 }
 
-// Removes a statement or a declaration, along with its line if that leaves the line blank.
-pub fn removing(package: Package, node: NodeId) -> Edit {
+// Removes a statement, along with its line if that leaves the line blank.
+pub fn removing(package: Package, node: NodeId) -> Edit { removing_up_to(package, node, node.end) }
+
+// Removes a declaration in the same way, with any comment on the rest of its line.
+pub fn removing_with_comment(package: Package, node: NodeId) -> Edit {
+  removing_up_to(package, node, package.end_with_comment(node))
+}
+
+fn removing_up_to(package: Package, node: NodeId, end: Size) -> Edit {
   text = package.sources[node.file].text
   is_alone = text[..node.start].trim_chars(ascii_set(" \t")).ends_with("\n")
-    and text[node.end..].starts_with("\n")
-  Edit { file: node.file, start: node.start, end: node.end + Int(is_alone), code: Code() }
+    and text[end..].starts_with("\n")
+
+  // A semicolon may follow a statement or a declaration, but not stand alone among declarations.
+  has_ending = is_alone or text[end..].starts_with(";")
+  Edit { file: node.file, start: node.start, end: end + Int(has_ending), code: Code() }
 }

@@ -13,6 +13,7 @@ pub type Copier {
   call: NodeId,
   operands: Map<NodeId, Operand> = Map(),  // for the parameters that are substituted
   values: Map<NodeId, Value> = Map(),
+  pub import_names: Map<Text, Text> = Map(),  // what the caller's file calls each package, by path
   pub renames: Map<NodeId, Text> = Map(),
 }
 
@@ -39,6 +40,10 @@ pub fn Copier.code(self, package: Package, node: NodeId) -> Code {
 
 // Returns the code for one of the names in the wrapper.
 pub fn Copier.name(self, package: Package, name: NodeId) -> Code {
+  if name.referent is some(referent) and referent.sort is :package_name {
+    return Code.name(@import_names[referent.path], :import_of(referent.path))
+  }
+
   if package.level(name) != :local { return Code.name(name.text, code.symbol_of(package, name)) }
   declaration = name.declaration else panic("a local name has a declaration")
   if @values.has(declaration) {

@@ -8,17 +8,34 @@ import ./code { Code, Edit }
 import ./copier { Copier }
 import ./effects
 import ./fitting { Substitution, Value }
+import ./imports { Import }
 import ./names { Namer, Reserved }
 import ./operands { Operand }
 import ./reasons { Reason }
 import ./reshaping { Layout }
 import ./returns { Delivery, Returns }
+import ./shadows
 import ./survey { Survey }
 import ./syntax { NodeId, Package }
 
-// No other plan may change the call's file from `start` to `end` in the same round. `declared` has
-// the names that it adds to the caller's block.
-pub data Plan { call: NodeId, edits: List<Edit>, start: Size, end: Size, declared: List<Text> = [] }
+// A plan that only prepares leaves the call there, for a later round to expand.
+pub data Plan {
+  call: NodeId,
+  edits: List<Edit>,
+  start: Size,  // No other plan may change the call's file from here to `end` in the same round.
+  end: Size,
+  declared: List<Text> = [],   // the names that it adds to the caller's block
+  imports: List<Import> = [],  // those that it needs added
+  only_prepares: Bool = false,
+}
+
+// What the round's earlier plans add.
+pub data Additions { names: Reserved = Reserved(), imports: List<Import> = [] }
+
+pub fn Additions.add(edit self, package: Package, plan: Plan) {
+  for name in plan.declared { @names.add(package, plan.call, name) }
+  @imports.extend(plan.imports)
+}
 
 // A careful plan passes everything through variables. It's for when the direct one doesn't compile,
 // as when a constant argument would be divided by zero in a branch that never runs.
@@ -27,7 +44,7 @@ pub type Manner = direct | careful
 data Site {
   package: read Package,
   survey: read Survey,
-  reserved: read Reserved,
+  additions: read Additions,
   body: read Body,
   call: NodeId,
   manner: Manner,
@@ -37,15 +54,47 @@ data Site {
 pub fn plan(
   package: Package,
   survey: Survey,
-  reserved: Reserved,
+  additions: Additions,
   call: NodeId,
   manner: Manner,
 ) -> Plan {
   wrapper = survey.wrapper_called(package, call) else panic("it's a call to a wrapper")
   if wrapper.refusal is some(reason) { fail reason }
-  site = Site { package, survey, reserved, body: survey.bodies[wrapper.declaration], call, manner }
+  site = Site { package, survey, additions, body: survey.bodies[wrapper.declaration], call, manner }
   site.check_place()
-  site.expand()
+  (import_names, new_imports) = site.imports()
+  expansion = site.expand(import_names)
+  hiding = shadows.find(package, call, expansion.edits)
+  if not hiding.is_empty() {
+    edits = shadows.renaming(package, hiding, survey.free_names)
+    return Plan { call, edits, start: call.top.start, end: call.top.end, only_prepares: true }
+  }
+
+  Plan { ..expansion, imports: new_imports.filter(added => expansion.uses(added)) }
+}
+
+fn Plan.uses(self, added: Import) -> Bool {
+  @edits.any(
+    change => change.code.mentions.any(mention => mention.symbol == :import_of(added.path))
+  )
+}
+
+// Returns what the caller's file will call each package that the wrapper uses, by its path, and the
+// imports that it doesn't have yet.
+fn Site.imports(self) -> (Map<Text, Text>, List<Import>) {
+  var import_names = Map<Text, Text>(), added = copy @additions.imports
+  for name in @body.free_names {
+    some(referent) = name.referent else panic("a free name refers to something")
+    if referent.sort is not :package_name { continue }
+    if imports.existing(@package, added, @call.file, referent.path) is some(found) {
+      import_names[referent.path] = found.name
+    } else {
+      added.push(imports.new(@package, added, @call.file, name))
+      import_names[referent.path] = added[added.size - 1].name
+    }
+  }
+
+  (import_names, added.split_off(@additions.imports.size))
 }
 
 fn Site.check_place(self) {
@@ -164,13 +213,15 @@ fn Site.plain_targets(self) -> List<NodeId>? {
   names
 }
 
-fn Site.expand(self) -> Plan {
+fn Site.expand(self, import_names: Map<Text, Text>) -> Plan {
   if @body.parameters.size != @package.parts(@call, :args).size { fail Reason.not_supported }
   passed = operands.of_call(@package, @survey, @call)
   passings = @passings(passed)
   destination = @destination()
   var copier = Copier(@survey.effects, @body, @call)
   var incoming = Set.of(@body.free_names.map(name => name.text))
+  copier.import_names = import_names
+  incoming.extend(import_names.values())
   if destination is :targets(names) { incoming.extend(names.map(name => name.text)) }
   for at, parameter in @body.parameters {
     name = parameter.field.name else continue
@@ -180,7 +231,7 @@ fn Site.expand(self) -> Plan {
   }
 
   var namer = Namer {
-    reserved: @reserved,
+    reserved: @additions.names,
     wrappers_need: @survey.free_names,
     call: @call,
     wrapper: @body.declaration,

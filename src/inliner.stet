@@ -1,8 +1,9 @@
 // Expands the wrappers in a package, in rounds. Each round changes the calls that don't overlap,
 // and checks the package again, so the next one sees the calls that were inside a wrapper.
-import ./expansion { Manner, Plan }
+import ./code { Edit }
+import ./expansion { Additions, Manner, Plan }
 import ./golang { Go, Source }
-import ./names { Reserved }
+import ./imports
 import ./rewriting { Fault }
 import ./survey { Survey }
 import ./syntax { NodeId, Package }
@@ -36,7 +37,7 @@ pub fn run(sources: [Source], names: [Text]) -> Outcome {
 
   var inliner = Inliner(load(members), Set.of(names), conditional_files)
   inliner.check_names()
-  while inliner.expand() or inliner.format() {}
+  while inliner.expand() or inliner.tidy(imports.pruning(inliner.package)) or inliner.format() {}
   var changes = List<Change>()
   for file, result in inliner.package.sources {
     if result.text == members[file].text { continue }
@@ -91,12 +92,17 @@ fn Inliner.expand(edit self) -> Bool {
   loop {
     plans = @plans(calls.filter(call => not @left.has(call) and not postponed.has(call)))
     if plans.is_empty() { return false }
-    changed = rewriting.apply(@package, plans.flat_map(plan => plan.edits)) catch rejected {
+    edits = plans.flat_map(plan => plan.edits)
+      + imports.adding(@package, plans.flat_map(plan => plan.imports))
+    changed = rewriting.apply(@package, edits) catch rejected {
       @set_back(plans, rejected.faults, edit postponed)
       continue
     }
 
-    for plan in plans { @expanded.increment(@name_called(plan.call)) }
+    for plan in plans {
+      if not plan.only_prepares { @expanded.increment(@name_called(plan.call)) }
+    }
+
     @move_to(changed)
     return true
   }
@@ -108,18 +114,18 @@ fn Inliner.name_called(self, call: NodeId) -> Text {
 
 // Returns plans that don't overlap, and notes the calls that are refused.
 fn Inliner.plans(edit self, calls: [NodeId]) -> List<Plan> {
-  var plans = List<Plan>(), busy_until = (0, 0), reserved = Reserved()
+  var plans = List<Plan>(), busy_until = (0, 0), additions = Additions {}
   for call in calls {
     if (call.file, call.start) < busy_until { continue }
     manner: Manner = if @first_faults.has(call) { :careful } else { :direct }
-    plan = expansion.plan(@package, @survey, reserved, call, manner) catch reason {
+    plan = expansion.plan(@package, @survey, additions, call, manner) catch reason {
       @left[call] = @first_faults.get(call) else reason.text
       continue
     }
 
     if (call.file, plan.start) < busy_until { continue }
     busy_until = (call.file, plan.end)
-    for name in plan.declared { reserved.add(@package, call, name) }
+    additions.add(@package, plan)
     plans.push(plan)
   }
 
@@ -164,6 +170,17 @@ fn Inliner.suspects(self, plans: [Plan], fault: Fault) -> List<NodeId> {
   } else {
     plans.map(plan => plan.call)
   }
+}
+
+// Makes edits that only take away what isn't used, and returns whether there were any.
+fn Inliner.tidy(edit self, edits: [Edit]) -> Bool {
+  if edits.is_empty() { return false }
+  changed = rewriting.apply(@package, edits) catch rejected {
+    panic("removing what's unused broke the package: {rejected.faults[0].message}")
+  }
+
+  @move_to(changed)
+  true
 }
 
 // Formats the files that were edited, and returns whether there were any.

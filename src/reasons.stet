@@ -16,5 +16,6 @@ pub table Reason  | text: Str {
   package_level   | "it needs statements, but is outside any function"
   grouped         | "it needs statements, but comes after another variable in its var group"
   labeled         | "it needs statements, which would come between a label and its statement"
+  hidden_by_type  | "a local type hides a name that it needs"
   not_supported   | "it takes a kind of expansion that isn't written yet"
 }

@@ -110,12 +110,6 @@ pub fn guards(package: Package, body: Body, does_nothing: fn(NodeId) -> Bool) ->
   found
 }
 
-// Returns the end of a statement, or of the comment after it.
-fn end_with_comment(package: Package, statement: NodeId) -> Size {
-  rest_of_line = package.rest_of_line(statement)
-  statement.end + if rest_of_line.trim_start().starts_with("//") { rest_of_line.size } else { 0 }
-}
-
 // Whether a guard is `if condition { return }`, which reads better with its condition negated.
 fn is_bare(package: Package, returns: Returns, guard: NodeId) -> Bool {
   if guard.kind is not :if_stmt or package.child(guard, :else_branch) is not none { return false }
@@ -168,7 +162,7 @@ fn guard_edits(package: Package, returns: Returns, guard: Guard) -> List<Edit> {
   gap = package.sources[file].text[statement.end..next.start]
   end = next.start - gap.trim_start().size
   closing =
-    code.inserting(file, end_with_comment(package, guard.rest[guard.rest.size - 1]), Code("\n}"))
+    code.inserting(file, package.end_with_comment(guard.rest[guard.rest.size - 1]), Code("\n}"))
   if statement.kind is not :if_stmt {
     return [Edit { file, start: statement.end - 1, end, code: Code("default:\n") }, closing]
   }

@@ -47,3 +47,15 @@ pub fn reason_for(names: Str, text: Str) -> Text {
   (_, some(rest)) = line.cut_text("left a call to ") else return "none"
   rest.cut_text(": ").1 else panic("a reason follows the name")
 }
+
+// Returns what the files come to. They're called a.go, b.go and so on.
+pub fn files_after(names: Str, texts: [Str]) -> List<Text> {
+  sources = List.filled_by(texts.size, i => {
+    Source { name: "{Char(u8(97 + i))}.go", text: "package main\n{texts[i]}\n" }
+  })
+
+  changes = inliner.run(sources, names.words().map(name => copy name)).changes
+  sources.map(
+    source => changes.first_where(change => change.name == source.name)?.after else source.text
+  )
+}

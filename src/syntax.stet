@@ -91,6 +91,12 @@ pub fn Package.rest_of_line(self, node: NodeId) -> Str {
   @sources[node.file].text[node.end..].cut('\n').0
 }
 
+// Returns the end of a node, or of the comment that ends its line.
+pub fn Package.end_with_comment(self, node: NodeId) -> Size {
+  rest = @rest_of_line(node)
+  node.end + if rest.trim_start().starts_with("//") { rest.size } else { 0 }
+}
+
 pub fn Package.comments_between(self, file: Size, start: Size, end: Size) -> [Comment] {
   all = @comments[file]
   all[
@@ -196,6 +202,9 @@ pub fn Package.scope_of(self, declaration: NodeId) -> NodeId {
     is_signature = at.kind is :func_type and at.parent.kind is :func_decl | :func_lit
     is_body = at.kind is :block_stmt and at.parent.kind is :func_decl | :func_lit
     if is_signature or is_body { return at.parent }
+
+    // Only its parameters are inside.
+    if at.kind is :type_spec and declaration.role is :name { continue }
     if at.kind is :block_stmt | :case_clause | :comm_clause | :if_stmt | :for_stmt | :range_stmt
         | :switch_stmt | :type_switch_stmt | :func_type | :type_spec {
       return at

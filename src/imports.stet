@@ -1,0 +1,121 @@
+// Gives a file the imports that an expansion needs, and takes away those that it no longer uses.
+import ./code { Code, Edit }
+import ./names
+import ./syntax { NodeId, Package }
+
+pub data Import { file: Size, path: Text, name: Text }
+
+// Returns a file's import specs. The text of each is the name that it declares.
+fn specs_in(package: Package, file: Size) -> List<NodeId> {
+  package.roots[file].children
+    .filter(child => child.text == "import" and child.kind is :gen_decl)
+    .flat_map(declaration => declaration.children)
+}
+
+fn path_of(package: Package, spec: NodeId) -> Str {
+  spec.referent?.path else panic("it was imported")
+}
+
+// Returns the import that a file has for a path, or that this round is adding.
+pub fn existing(package: Package, added: [Import], file: Size, path: Str) -> Import? {
+  for spec in specs_in(package, file) {
+    if path_of(package, spec) == path and spec.text is not "_" | "." {
+      return Import { file, path, name: spec.text }
+    }
+  }
+
+  copy added.first_where(other => other.file == file and other.path == path)
+}
+
+// Returns a new import for the package that `name` refers to, under that name if it's free.
+pub fn new(package: Package, added: [Import], file: Size, name: NodeId) -> Import {
+  var taken = Set.of(specs_in(package, file).map(spec => spec.text))
+  taken.extend(added.filter(other => other.file == file).map(other => other.name))
+  chosen = if taken.has(name.text) {
+    names.numbered(name.text, other => taken.has(other) or package.names.has(other))
+  } else {
+    name.text
+  }
+
+  Import { file, path: path_of(package, name), name: chosen }
+}
+
+fn spec_text(added: Import) -> Text {
+  is_usual = added.path.cut_last('/').1 == added.name or added.path == added.name
+  if is_usual { "\"{added.path}\"" } else { "{added.name} \"{added.path}\"" }
+}
+
+// Returns the edits that add imports to one file. go/format sorts them.
+fn additions(package: Package, file: Size, added: [Import]) -> List<Edit> {
+  lines = added.map(each => "\n{spec_text(each)}").join("")
+  first = specs_in(package, file).first() else {
+    end = package.end_with_comment(package.part(package.roots[file], :name))
+    declaration = if added.size == 1 {
+      "import {spec_text(added[0])}"
+    } else {
+      "import ({lines}\n)"
+    }
+
+    return [code.inserting(file, end, Code("\n\n{declaration}\n"))]
+  }
+
+  declaration = first.parent
+  if declaration.end > declaration.children[declaration.children.size - 1].end {
+    opening = package.source(declaration).find('(') else panic("it ends with a parenthesis")
+    after = declaration.start + opening + 1
+    is_own_line = package.sources[file].text[after..].starts_with("\n")
+    return [code.inserting(file, after, Code(if is_own_line { lines } else { "{lines}\n" }))]
+  }
+
+  [
+    code.inserting(file, first.start, Code("({lines}\n")),
+    code.inserting(file, first.end, Code("\n)")),
+  ]
+}
+
+pub fn adding(package: Package, added: [Import]) -> List<Edit> {
+  var edits = List<Edit>()
+  for file, group in added.group_by(each => each.file) {
+    edits.append(additions(package, file, group))
+  }
+
+  edits
+}
+
+// Importing these registers something, such as a picture format, so they matter even when unused.
+fn registers_something(path: Str) -> Bool {
+  path is "expvar" | "net/http/pprof" | "image/gif" | "image/jpeg" | "image/png" | "crypto/md5"
+    | "crypto/sha1" | "crypto/sha256" | "crypto/sha512" | "crypto/sha3" | "embed"
+}
+
+// Returns the edits that take out the imports that nothing uses.
+pub fn pruning(package: Package) -> List<Edit> {
+  var edits = List<Edit>()
+  for file, problems in package.problems
+      .filter(problem => problem.is_unused_import)
+      .group_by(p => p.file) {
+    unused = specs_in(package, file).filter(spec => {
+      problems.any(problem => spec.start <= problem.offset < spec.end)
+    })
+
+    for declaration, specs in unused.group_by(spec => spec.parent) {
+      kept = specs.filter(spec => registers_something(path_of(package, spec)))
+      if kept.is_empty() and specs.size == declaration.children.size {
+        edits.push(code.removing_with_comment(package, declaration))
+        continue
+      }
+
+      for spec in specs {
+        edits.push(
+          if kept.has(spec) {
+            code.replacing(package, spec, Code("_ \"{path_of(package, spec)}\""))
+          } else {
+            code.removing_with_comment(package, spec)
+          }
+        )
+      }
+    }
+  }
+
+  edits
+}

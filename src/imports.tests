@@ -1,0 +1,40 @@
+import ./samples { files_after }
+
+const wrapper = `import "strings"; var _ = w; func w(s string) string { return strings.ToUpper(s) }`
+
+fn caller_after(text: Str) -> Text { files_after("w", [wrapper, text])[1] }
+
+test "an import is added to a file that has none, one or a group" {
+  expect caller_after(`var v = w("a")`)
+    == "package main\n\nimport \"strings\"\n\nvar v = strings.ToUpper(\"a\")\n"
+  group = "import (\n\t\"errors\"\n\t\"strings\"\n)\n"
+  imports = each(`import "errors"`, `import ("errors")`, "import (\n\t\"errors\"\n)")
+  expect caller_after("{imports}\nvar v = errors.New(w(w(``)))").contains(group)
+}
+
+test "the caller's own name for a package is used" {
+  expect caller_after(`import s "strings"; var v = s.Clone(w("a"))`)
+    .contains(`s.Clone(s.ToUpper("a"))`)
+}
+
+test "a package gets another name if its own is taken" {
+  after = caller_after(`import strings "errors"; var v = strings.New(w("a"))`)
+  expect after.contains(`strings2 "strings"`)
+    and after.contains(`strings.New(strings2.ToUpper("a"))`)
+}
+
+test "an import that falls out of use is removed, unless it registers something" {
+  text = `
+    import (
+      "image/png"
+      "math" // for Pi
+      "os"
+    )
+    func w(float64, png.CompressionLevel) {}
+    var _ = w
+    func f() { w(math.Pi, 0); os.Exit(1) }
+    `
+  expect files_after("w", [text])[0].contains("import (\n\t\"image/png\"\n\t\"os\"\n)\n")
+  after = files_after("w", [`func w(any) {}`, `import "image/png"; func f() { w(png.BestSpeed) }`])
+  expect after[1].contains(`import _ "image/png"`)
+}
