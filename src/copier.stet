@@ -31,7 +31,38 @@ fn Copier.substitution(self, package: Package) -> Substitution {
 }
 
 pub fn Copier.code_between(self, package: Package, start: Size, end: Size) -> Code {
-  code.rewritten(package, @body.block.file, start, end, name => @name(package, name))
+  file = @body.block.file
+  var result = Code(), done = start
+  for (name, elements) in @spreads(package) {
+    if name.start < start or name.parent.end > end { continue }
+    result.append(code.rewritten(package, file, done, name.start, other => @name(package, other)))
+    result.append(elements)
+    done = name.parent.end - 1
+  }
+
+  result.append(code.rewritten(package, file, done, end, name => @name(package, name)))
+  result
+}
+
+// Returns the places such as log(args...), where the call's last arguments can go as they were.
+fn Copier.spreads(self, package: Package) -> List<(NodeId, Code)> {
+  last = @body.parameters.last() else return []
+  elements = @operands.get(last.field.name else return [])?.elements else return []
+  last.mentions
+    .filter(name => {
+      name.parent.text == "..."
+        and name.last == name.parent.last
+        and name.typing?.wanted == package.type_of(name)
+    })
+    .map(name => (name, copy elements))
+}
+
+pub fn Copier.type_code(self, package: Package, type_expr: NodeId) -> Code {
+  if type_expr.kind is :ellipsis {
+    return @code(package, type_expr.children[0]).between("[]", "")
+  }
+
+  @code(package, type_expr)
 }
 
 pub fn Copier.code(self, package: Package, node: NodeId) -> Code {
@@ -81,6 +112,10 @@ pub fn Copier.is_droppable(self, package: Package, expression: NodeId) -> Bool {
 }
 
 fn Copier.argument_at(self, package: Package, place: NodeId, parameter: NodeId) -> Value {
+  if place.parent.kind is :selector_expr and @operands[parameter].before_dot is some(shorter) {
+    return shorter
+  }
+
   match @substitution(package).fit(place) {
     :as_is => @values[parameter]
     :converted => @converted_argument(package, parameter)
@@ -89,7 +124,7 @@ fn Copier.argument_at(self, package: Package, place: NodeId, parameter: NodeId) 
 }
 
 fn Copier.converted_argument(self, package: Package, parameter: NodeId) -> Value {
-  @values[parameter].converted(@code(package, package.part(parameter.parent, :type_expr)))
+  @values[parameter].converted(@type_code(package, package.part(parameter.parent, :type_expr)))
 }
 
 // Describes one of the wrapper's expressions, as the value of the call's result number `index`.

@@ -32,7 +32,7 @@ fn Site.temporaries(self, copier: Copier, passed: [Operand], passings: [Passing]
       operator = ":="
       targets.push(copier.name(@package, name))
       if not value.has_own_type() {
-        type_code = copier.code(@package, parameter.field.type_expr)
+        type_code = copier.type_code(@package, parameter.field.type_expr)
         if is_alone {
           return code.assignment(code.variable(targets[0], type_code), "=", value.code)
         }

@@ -144,7 +144,10 @@ pub fn Effects.purity(self, node: NodeId) -> Purity { @purities[Int(node)] }
 pub fn Effects.own_purity(self, package: Package, node: NodeId) -> Purity {
   if not is_evaluated_inside(package, node) { return :fixed }
   match node.kind {
-    :ident => reads_if(not package.declares(node) and @is_shared(package, node))
+    :ident => {
+      is_read = not package.declares(node) and @is_shared(package, node)
+      reads_if(is_read and not has_address_taken(package, whole_place(package, node)))
+    }
     :selector_expr => {
       selection = node.selection else return :fixed
       reads_if(selection.follows_pointer or (selection.is_method and node.role is not :fun))

@@ -62,6 +62,10 @@ pub fn plan(
   if wrapper.refusal is some(reason) { fail reason }
   site = Site { package, survey, additions, body: survey.bodies[wrapper.declaration], call, manner }
   site.check_place()
+  if package.parts(call, :args) is [inner] and package.shape(inner) is :tuple {
+    return site.unpack(inner)
+  }
+
   (import_names, new_imports) = site.imports()
   expansion = site.expand(import_names)
   hiding = shadows.find(package, call, expansion.edits)
@@ -103,11 +107,38 @@ fn Site.check_place(self) {
     fail Reason.not_evaluated
   }
 
+  is_method = @package.child(@body.declaration, :recv) is not none
+  if is_method and @package.without_parens(@package.part(@call, :fun)).selection is none {
+    fail Reason.method_expression
+  }
+
   // Another platform may have a wrapper of the same name that does something else.
   home = @body.declaration.file
   if home != @call.file and @survey.conditional_files.has(@package.sources[home].name) {
     fail Reason.other_platforms
   }
+}
+
+fn Site.namer(self, take incoming: Set<Text>) -> Namer {
+  Namer {
+    reserved: @additions.names,
+    wrappers_need: @survey.free_names,
+    call: @call,
+    wrapper: @body.declaration,
+    incoming,
+  }
+}
+
+// Prepares w(pair()) by making it `arg, arg2 := pair()` and `w(arg, arg2)`.
+fn Site.unpack(self, inner: NodeId) -> Plan {
+  var namer = @namer(Set()), variables = List<Code>()
+  for _ in @package.types[@package.type_of(inner)].results {
+    variables.push(@new_name(edit namer, "arg"))
+  }
+
+  names = code.joined(variables, ", ")
+  statement = code.assignment(names.declaring(), ":=", code.quote(@package, inner))
+  Plan { ..@hoist(edit namer, inner, statement, inner, names), only_prepares: true }
 }
 
 fn Site.passings(self, passed: [Operand]) -> List<Passing> {
@@ -162,8 +193,10 @@ fn Site.destination(self) -> Destination {
 
   if returned.size == 1 and @body.results.size == 1 { return :in_place }
   if @is_tail_call() { return :tail }
-  gives_all =
-    returned.size == @body.results.size or (returned.size == 1 and @is_passed_on(returned[0]))
+
+  // Outside a function, `var a, b = x, y` may evaluate y first.
+  can_list = returned.size == @body.results.size and @package.function_of(@call) is not none
+  gives_all = can_list or (returned.size == 1 and @is_passed_on(returned[0]))
   if gives_all and @manner is :direct { return :in_place }
   if @plain_targets() is some(names) { :targets(names) } else { :new_variables }
 }
@@ -214,13 +247,19 @@ fn Site.plain_targets(self) -> List<NodeId>? {
 }
 
 fn Site.expand(self, import_names: Map<Text, Text>) -> Plan {
-  if @body.parameters.size != @package.parts(@call, :args).size { fail Reason.not_supported }
-  passed = operands.of_call(@package, @survey, @call)
+  var copier = Copier(@survey.effects, @body, @call)
+  copier.import_names = import_names
+  last_type = @body.parameters.last()?.field.type_expr
+  slice_type = if last_type is some(at) and at.kind is :ellipsis {
+    copier.type_code(@package, at)
+  } else {
+    none
+  }
+
+  passed = operands.of_call(@package, @survey, @call, slice_type)
   passings = @passings(passed)
   destination = @destination()
-  var copier = Copier(@survey.effects, @body, @call)
   var incoming = Set.of(@body.free_names.map(name => name.text))
-  copier.import_names = import_names
   incoming.extend(import_names.values())
   if destination is :targets(names) { incoming.extend(names.map(name => name.text)) }
   for at, parameter in @body.parameters {
@@ -230,14 +269,7 @@ fn Site.expand(self, import_names: Map<Text, Text>) -> Plan {
     incoming.extend(passed[at].value.code.mentions.map(mention => mention.name))
   }
 
-  var namer = Namer {
-    reserved: @additions.names,
-    wrappers_need: @survey.free_names,
-    call: @call,
-    wrapper: @body.declaration,
-    incoming,
-  }
-
+  var namer = @namer(incoming)
   layout = @layout(copier, destination, edit namer)
   copier.renames =
     namer.renames(@package, @copied_declarations(copier), has_own_scope: layout is :labeled(_))
@@ -370,7 +402,19 @@ fn Site.finish(
     }
   }
 
-  anchor = Anchor.of(@package, @call, @survey.with_goto.has(@call.top))
+  @hoist(edit namer, @call, statements, replaced, replacement)
+}
+
+// Plans to run `statements` at the point where the expression `evaluated` was.
+fn Site.hoist(
+  self,
+  edit namer: Namer,
+  evaluated: NodeId,
+  statements: Code,
+  replaced: NodeId,
+  replacement: Code,
+) -> Plan {
+  anchor = Anchor.of(@package, evaluated, @survey.with_goto.has(@call.top))
   var saved = List<Code>(), edits = List<Edit>()
   for part in anchor.earlier(@package, @survey.effects) {
     variable = @new_name(edit namer, "tmp")

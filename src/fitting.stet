@@ -85,6 +85,20 @@ pub fn Value.converted(self, type_code: Code) -> Value {
   Value { ..self, code, form: :exact, precedence: primary_precedence, has_composite: false }
 }
 
+fn Value.as_operand(self, precedence: Int) -> Code {
+  if @precedence < precedence { @code.between("(", ")") } else { @code }
+}
+
+pub fn Value.with_field(self, name: Str) -> Value {
+  code = @as_operand(primary_precedence).between("", ".{name}")
+  Value { ..self, code, precedence: primary_precedence, is_constant: false }
+}
+
+pub fn Value.with_prefix(self, operator: Str) -> Value {
+  code = @as_operand(unary_precedence).between(operator, "")
+  Value { ..self, code, precedence: unary_precedence, is_constant: false }
+}
+
 // Whether it would have the right type as the value in `x := value`.
 pub fn Value.has_own_type(self) -> Bool { @form is :exact | :by_default }
 

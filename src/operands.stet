@@ -1,7 +1,8 @@
 // What a call passes for each of the wrapper's parameters.
-import ./code
+import ./code { Code }
 import ./effects { Purity }
 import ./fitting { Value }
+import ./golang { Selection }
 import ./survey { Survey }
 import ./syntax { NodeId, Package }
 
@@ -12,13 +13,30 @@ pub data Operand {
   has_loose_read: Bool,
   is_simple: Bool,
   is_droppable: Bool,
+  // For &x or *x, this is x, which does as well before a field or a method.
+  before_dot: Value? = none,
+  // For a slice that the call makes of its last arguments, those arguments.
+  elements: Code? = none,
 }
 
-pub fn of_call(package: Package, survey: Survey, call: NodeId) -> List<Operand> {
-  arguments = package.parts(call, :args)
+// `slice_type` is the type of the last parameter, if that's variadic.
+pub fn of_call(package: Package, survey: Survey, call: NodeId, slice_type: Code?) -> List<Operand> {
   var operands = List<Operand>()
-  for at, wanted in package.signature(call).parameters {
-    operands.push(operand(package, survey, arguments[at], wanted))
+  function = package.without_parens(package.part(call, :fun))
+  if function.selection is some(selection) {
+    operands.push(receiver(package, survey, package.part(function, :x), selection))
+  }
+
+  arguments = package.parts(call, :args)
+  parameters = package.signature(call).parameters
+  for at, wanted in parameters {
+    operands.push(
+      if at == parameters.size - 1 and call.text != "..." and slice_type is some(type_code) {
+        packed(package, survey, arguments[at..], type_code)
+      } else {
+        operand(package, survey, arguments[at], wanted)
+      }
+    )
   }
 
   operands
@@ -26,12 +44,76 @@ pub fn of_call(package: Package, survey: Survey, call: NodeId) -> List<Operand> 
 
 fn operand(package: Package, survey: Survey, argument: NodeId, wanted: Size) -> Operand {
   expression = package.without_parens(argument)
-  Operand {
+  var result = Operand {
     value: Value.of(package, expression, code.quote(package, expression), wanted),
     purity: survey.effects.purity(expression),
     has_loose_read: survey.effects.has_loose_read(package, expression, _ => false),
     is_simple: is_simple(package, expression),
     is_droppable: is_droppable(package, survey, expression),
+  }
+
+  if expression.text == "&" and expression.kind is :unary_expr and result.value.form is :exact {
+    inner = package.without_parens(package.part(expression, :x))
+    if inner.kind is not :composite_lit {
+      result.before_dot =
+        Value.of(package, inner, code.quote(package, inner), package.type_of(inner))
+    }
+  }
+
+  result
+}
+
+// Writes out the steps that x.M() leaves to Go.
+fn receiver(package: Package, survey: Survey, x: NodeId, selection: Selection) -> Operand {
+  var result = operand(package, survey, x, package.type_of(x))
+  for field in selection.embedded {
+    result.value = (result.before_dot.take() else result.value).with_field(field)
+  }
+
+  if selection.follows_pointer {
+    result.purity = effects.stronger(result.purity, :reads)
+    (result.has_loose_read, result.is_droppable) = (true, false)
+  }
+
+  if selection.adjustment is not :as_is {
+    result.before_dot = result.value
+    result.value =
+      result.value.with_prefix(if selection.adjustment is :address { "&" } else { "*" })
+  }
+
+  result
+}
+
+fn packed(package: Package, survey: Survey, arguments: [NodeId], slice_type: Code) -> Operand {
+  elements = code.joined(arguments.map(argument => code.quote(package, argument)), ", ")
+  var value = Value {
+    code: slice_type,
+    form: :exact,
+    shape: :slice,
+    precedence: fitting.primary_precedence,
+  }
+
+  if arguments.is_empty() {
+    (value.code, value.form) = (Code.name("nil", :universe("nil")), :by_context)
+  } else {
+    value.code.append(elements.between("\{", "}"))
+    value.has_composite = true
+  }
+
+  var purity = Purity.fixed
+  for argument in arguments {
+    purity = effects.stronger(purity, survey.effects.purity(argument))
+  }
+
+  Operand {
+    value,
+    purity,
+    has_loose_read: arguments.any(
+      argument => survey.effects.has_loose_read(package, argument, _ => false)
+    ),
+    is_simple: arguments.is_empty(),
+    is_droppable: arguments.all(argument => is_droppable(package, survey, argument)),
+    elements,
   }
 }
 

@@ -1,21 +1,21 @@
 // Why a call is left alone.
 
-pub table Reason  | text: Str {
-  recursive       | "it's recursive"
-  defers          | "it defers work"
-  recovers        | "it calls recover, which would then act for its caller"
-  inspects_stack  | "it looks at the call stack, which would have one frame fewer"
-  declares_type   | "it declares a type, and each copy would be a different type"
-  has_no_body     | "it has no body in Go"
-  go_or_defer     | "a go or defer statement needs a call"
-  not_evaluated   | "it's inside a constant expression, so it never runs"
-  other_platforms | "its file isn't built everywhere that this one is"
-  short_circuit   | "it needs statements, but runs only if the left side of its && or || allows"
-  loop_header     | "it needs statements, but runs each time around its loop"
-  case_label      | "it needs statements, but is part of a case"
-  package_level   | "it needs statements, but is outside any function"
-  grouped         | "it needs statements, but comes after another variable in its var group"
-  labeled         | "it needs statements, which would come between a label and its statement"
-  hidden_by_type  | "a local type hides a name that it needs"
-  not_supported   | "it takes a kind of expansion that isn't written yet"
+pub table Reason    | text: Str {
+  recursive         | "it's recursive"
+  defers            | "it defers work"
+  recovers          | "it calls recover, which would then act for its caller"
+  inspects_stack    | "it looks at the call stack, which would have one frame fewer"
+  declares_type     | "it declares a type, and each copy would be a different type"
+  has_no_body       | "it has no body in Go"
+  go_or_defer       | "a go or defer statement needs a call"
+  not_evaluated     | "it's inside a constant expression, so it never runs"
+  other_platforms   | "its file isn't built everywhere that this one is"
+  short_circuit     | "it needs statements, but runs only if the left side of its && or || allows"
+  loop_header       | "it needs statements, but runs each time around its loop"
+  case_label        | "it needs statements, but is part of a case"
+  package_level     | "it needs statements, but is outside any function"
+  grouped           | "it needs statements, but comes after another variable in its var group"
+  labeled           | "it needs statements, which would come between a label and its statement"
+  hidden_by_type    | "a local type hides a name that it needs"
+  method_expression | "it's written as a method expression"
 }
