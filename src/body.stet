@@ -11,7 +11,8 @@ pub data Parameter { field: Field, mentions: List<NodeId>, usages: List<Use> }
 pub data Body {
   declaration: NodeId,
   block: NodeId,
-  parameters: List<Parameter>,  // A method's receiver comes first.
+  type_parameters: List<NodeId>,  // its own, or those of its receiver's type
+  parameters: List<Parameter>,    // A method's receiver comes first.
   results: List<Field>,
   returns: List<NodeId>,      // its own, and not those of function literals
   has_escaping_result: Bool,  // A pointer or a closure can see one of its named results.
@@ -49,9 +50,29 @@ pub fn Body.of(package: Package, effects: Effects, declaration: NodeId) -> Body 
     package.is_scoped(name) and package.level(name) != :local and not package.declares(name)
   })
 
+  type_parameters = match package.child(declaration, :recv) {
+    some(receiver) => {
+      names = package.subtree(package.part(receiver.children[0], :type_expr))
+        .filter(node => node.kind is :ident)
+      copy names[1..]
+    }
+    none => package.child(signature, :type_params)
+        .map(list => list.children.flat_map(field => package.parts(field, :names)))
+      else []
+  }
+
   results = fields_of(package, package.child(signature, :results))
   has_escaping_result = results.any(result => result.name is some(name) and effects.escapes(name))
-  Body { declaration, block, parameters, results, returns, has_escaping_result, free_names }
+  Body {
+    declaration,
+    block,
+    type_parameters,
+    parameters,
+    results,
+    returns,
+    has_escaping_result,
+    free_names,
+  }
 }
 
 // Whether the body has no return statement, apart from one at its very end.

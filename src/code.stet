@@ -10,6 +10,7 @@ pub type Symbol =
   | universe(Text)
   | import_of(path: Text)
   | dot_imported(path: Text, name: Text)
+  | unwritable  // a type argument that has no name at the call
 
 pub data Mention { offset: Size, name: Text, symbol: Symbol, may_declare: Bool }
 

@@ -77,6 +77,13 @@ pub fn Copier.name(self, package: Package, name: NodeId) -> Code {
 
   if package.level(name) != :local { return Code.name(name.text, code.symbol_of(package, name)) }
   declaration = name.declaration else panic("a local name has a declaration")
+  if @body.type_parameters.find(declaration) is some(at) {
+    text = @call.type_arguments[at] else return Code.name(name.text, :unwritable)
+    needs_parens =
+      text.starts_with("<-") or (name.role is :fun | :x and fitting.is_ambiguous_type(text))
+    return Code(if needs_parens { "({text})" } else { text })
+  }
+
   if @values.has(declaration) {
     return @argument_at(package, name, declaration).code_for(package, name)
   }

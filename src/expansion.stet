@@ -1,10 +1,10 @@
 // Plans the edits that replace one call with its wrapper's body.
-part declarations
+part declarations, destinations
 
 import ./anchors { Anchor }
 import ./arguments { Argument, Passing }
 import ./body { Body }
-import ./code { Code, Edit }
+import ./code { Code, Edit, Symbol }
 import ./copier { Copier }
 import ./effects
 import ./fitting { Substitution, Value }
@@ -68,19 +68,21 @@ pub fn plan(
 
   (import_names, new_imports) = site.imports()
   expansion = site.expand(import_names)
+  if expansion.mentions(:unwritable) { fail Reason.unwritable_type }
   hiding = shadows.find(package, call, expansion.edits)
   if not hiding.is_empty() {
     edits = shadows.renaming(package, hiding, survey.free_names)
     return Plan { call, edits, start: call.top.start, end: call.top.end, only_prepares: true }
   }
 
-  Plan { ..expansion, imports: new_imports.filter(added => expansion.uses(added)) }
+  Plan {
+    ..expansion,
+    imports: new_imports.filter(added => expansion.mentions(:import_of(added.path))),
+  }
 }
 
-fn Plan.uses(self, added: Import) -> Bool {
-  @edits.any(
-    change => change.code.mentions.any(mention => mention.symbol == :import_of(added.path))
-  )
+fn Plan.mentions(self, symbol: Symbol) -> Bool {
+  @edits.any(change => change.code.mentions.any(mention => mention.symbol == symbol))
 }
 
 // Returns what the caller's file will call each package that the wrapper uses, by its path, and the
@@ -168,84 +170,6 @@ fn Site.passings(self, passed: [Operand]) -> List<Passing> {
   arguments.plan(described)
 }
 
-// The statement or expression that the call is directly in.
-fn Site.holder(self) -> NodeId { @package.with_parens(@call).parent }
-
-// Where the wrapper's results go.
-type Destination =
-  | in_place  // Its last statement returns them, and they take the call's place.
-  | tail      // The caller returns as soon as the wrapper does, so the returns can stay.
-  | discarded
-  | targets(List<NodeId>)  // the variables that the caller assigns them to
-  | new_variables
-
-fn Site.destination(self) -> Destination {
-  is_straight = @body.is_straight(@package)
-  if @holder().kind is :expr_stmt {
-    return if @is_tail_call() and not is_straight { :tail } else { :discarded }
-  }
-
-  returned = if is_straight and not @body.has_escaping_result {
-    @body.returns.last()?.children else []
-  } else {
-    []
-  }
-
-  if returned.size == 1 and @body.results.size == 1 { return :in_place }
-  if @is_tail_call() { return :tail }
-
-  // Outside a function, `var a, b = x, y` may evaluate y first.
-  can_list = returned.size == @body.results.size and @package.function_of(@call) is not none
-  gives_all = can_list or (returned.size == 1 and @is_passed_on(returned[0]))
-  if gives_all and @manner is :direct { return :in_place }
-  if @plain_targets() is some(names) { :targets(names) } else { :new_variables }
-}
-
-// Whether a call that the wrapper returns has exactly the wrapper's results.
-fn Site.is_passed_on(self, inner_call: NodeId) -> Bool {
-  @package.types[@package.type_of(inner_call)].results
-    == @body.results.map(result => @package.type_of(result.type_expr))
-}
-
-fn Site.is_tail_call(self) -> Bool {
-  caller = @package.function_of(@call) else return false
-  typed = @package.child(caller, :name) else caller
-  if @package.types[@package.type_of(typed)].results != @package.signature(@call).results {
-    return false
-  }
-
-  statement = @holder()
-  match statement.kind {
-    :return_stmt => statement.children.size == 1
-    :expr_stmt =>
-      @body.results.is_empty() and statement == @package.part(caller, :body).children.last()
-    else => false
-  }
-}
-
-// Returns the variables on the left of `x, y = call` or `x, y := call`, if the wrapper's returns
-// can assign to them directly.
-fn Site.plain_targets(self) -> List<NodeId>? {
-  statement = @holder()
-  if statement.text is not "=" | ":="
-      or @package.parts(statement, :rhs) != [@package.with_parens(@call)] {
-    return none
-  }
-
-  names = @package.parts(statement, :lhs)
-  results = @package.signature(@call).results
-  for at, name in names {
-    if name.text == "_" { continue }
-    if name.kind is not :ident or @package.type_of(name) != results[at] { return none }
-
-    // A new variable has to be declared before the body, so it mustn't hide anything from it.
-    hides = @survey.free_names.has(name.text) or not @package.mentions(name.text, @call).is_empty()
-    if @package.declares(name) and (hides or statement.role is :init) { return none }
-  }
-
-  names
-}
-
 fn Site.expand(self, import_names: Map<Text, Text>) -> Plan {
   var copier = Copier(@survey.effects, @body, @call)
   copier.import_names = import_names
@@ -258,10 +182,14 @@ fn Site.expand(self, import_names: Map<Text, Text>) -> Plan {
 
   passed = operands.of_call(@package, @survey, @call, slice_type)
   passings = @passings(passed)
-  destination = @destination()
   var incoming = Set.of(@body.free_names.map(name => name.text))
   incoming.extend(import_names.values())
-  if destination is :targets(names) { incoming.extend(names.map(name => name.text)) }
+  for text in @call.type_arguments.filter_map(text => text) {
+    incoming.add_all(names.words_in(text))
+  }
+
+  destination = @destination(needed: incoming)
+  if destination is :targets(targets) { incoming.extend(targets.map(name => name.text)) }
   for at, parameter in @body.parameters {
     name = parameter.field.name else continue
     if passings[at] is :temporary { continue }

@@ -77,10 +77,14 @@ pub fn Value.of(package: Package, expression: NodeId, take code: Code, wanted: S
   }
 }
 
+// Whether a type needs parentheses to be used in a conversion, as in (*T)(p).
+pub fn is_ambiguous_type(text: Str) -> Bool {
+  ["*", "<-", "func(", "func ", "chan ", "chan<"].any(prefix => text.starts_with(prefix))
+}
+
 // Returns the value in an explicit conversion to the type that's written as `type_code`.
 pub fn Value.converted(self, type_code: Code) -> Value {
-  is_ambiguous = ["*", "<-", "func", "chan"].any(prefix => type_code.text.starts_with(prefix))
-  var code = if is_ambiguous { type_code.between("(", ")") } else { type_code }
+  var code = if is_ambiguous_type(type_code.text) { type_code.between("(", ")") } else { type_code }
   code.append(@code.between("(", ")"))
   Value { ..self, code, form: :exact, precedence: primary_precedence, has_composite: false }
 }

@@ -22,6 +22,15 @@ fn Reserved.has(self, package: Package, call: NodeId, name: Text) -> Bool {
   blocks.any(block => package.contains(block, own) or package.contains(own, block))
 }
 
+const punctuation = ascii_set_where(c => c is not 'a'..='z' | 'A'..='Z' | '0'..='9' | '_')
+
+// Returns everything in some text that could be a name.
+pub fn words_in(text: Str) -> Set<Text> {
+  var words = Set<Text>()
+  for word in text.split_in(punctuation) { words.add(word) }
+  words
+}
+
 // Returns `base` with a number after it, such that it isn't taken. It searches by halves, since a
 // long function can have thousands of such names.
 pub fn numbered(base: Str, is_taken: fn(Text) -> Bool) -> Text {

@@ -17,5 +17,6 @@ pub table Reason    | text: Str {
   grouped           | "it needs statements, but comes after another variable in its var group"
   labeled           | "it needs statements, which would come between a label and its statement"
   hidden_by_type    | "a local type hides a name that it needs"
+  unwritable_type   | "one of its type arguments has no name here"
   method_expression | "it's written as a method expression"
 }
