@@ -4,6 +4,7 @@ import ./code { Edit }
 import ./expansion { Additions, Manner, Plan }
 import ./golang { Go, Source }
 import ./imports
+import ./removal { Unchecked }
 import ./rewriting { Fault }
 import ./survey { Survey }
 import ./syntax { NodeId, Package }
@@ -18,6 +19,7 @@ pub data InvalidInput { messages: List<Text> }
 type Inliner {
   package: Package,
   survey: Survey,
+  unchecked: Unchecked,
   expanded: Map<Text, Int> = Map(),  // how many calls, for each wrapper
   unformatted: Set<Size> = Set(),  // the files that were edited since they were last formatted
   left: Map<NodeId, Text> = Map(),  // why each call was left alone in the latest round
@@ -25,19 +27,25 @@ type Inliner {
 }
 
 pub fn run(sources: [Source], names: [Text]) -> Outcome {
-  var members = List<Source>(), conditional_files = Set<Text>()
+  var members = List<Source>(), excluded = List<Source>(), conditional_files = Set<Text>()
   for source in sources {
     membership = Go.classify(source)
     if membership is :conditional { conditional_files.add(source.name) }
 
     // Go ignores these carriage returns, even in a raw string, and go/format drops them.
-    text = source.text.replace("\r\n", "\n")
-    if membership is not :excluded { members.push(Source { name: source.name, text }) }
+    plain = Source { name: source.name, text: source.text.replace("\r\n", "\n") }
+    if membership is :excluded { excluded.push(plain) } else { members.push(plain) }
   }
 
-  var inliner = Inliner(load(members), Set.of(names), conditional_files)
+  package = load(members)
+  var inliner = Inliner {
+    survey: Survey.of(package, Set.of(names), conditional_files),
+    unchecked: Unchecked.of(package, excluded),
+    package,
+  }
+
   inliner.check_names()
-  while inliner.expand() or inliner.tidy(imports.pruning(inliner.package)) or inliner.format() {}
+  while inliner.advance() {}
   var changes = List<Change>()
   for file, result in inliner.package.sources {
     if result.text == members[file].text { continue }
@@ -62,10 +70,6 @@ fn load(sources: [Source]) -> Package {
   package
 }
 
-fn Inliner.new(take package: Package, names: Set<Text>, conditional_files: Set<Text>) -> Inliner {
-  Inliner { survey: Survey.of(package, names, conditional_files), package }
-}
-
 fn Inliner.check_names(self) {
   found = Set.of(@survey.wrappers.values().map(wrapper => wrapper.name))
   unknown = @survey.names.difference(found).keys()
@@ -81,6 +85,18 @@ fn Inliner.move_to(edit self, take package: Package) {
 
   @survey = Survey.of(package, @survey.names, @survey.conditional_files)
   @package = package
+}
+
+// Takes the next step, and returns false once there's none. So the last step is a round that
+// expands nothing, and it explains the calls that are left in the finished text.
+fn Inliner.advance(edit self) -> Bool {
+  @expand() or @tidy(@removals()) or @tidy(imports.pruning(@package)) or @format()
+}
+
+fn Inliner.removals(self) -> List<Edit> {
+  @survey.wrappers.keys()
+    .filter(function => removal.reason_to_keep(@package, @unchecked, function) is none)
+    .map(function => code.removing_with_comment(@package, function))
 }
 
 // Does one round, and returns whether it changed anything.
@@ -200,8 +216,15 @@ fn Inliner.report(self) -> List<Text> {
     lines.push("{position}: left a call to {@name_called(call)}: {@left[call]}")
   }
 
+  var endings = Map<Text, Text>()
+  for function, wrapper in @survey.wrappers {
+    reason = removal.reason_to_keep(@package, @unchecked, function) else panic("it would be gone")
+    endings[wrapper.name] = "kept it: {reason}"
+  }
+
   for name in @survey.names {
-    lines.push("{name}: expanded {(@expanded.get(name) else 0).with_noun("call", "calls")}")
+    calls = (@expanded.get(name) else 0).with_noun("call", "calls")
+    lines.push("{name}: expanded {calls}, and {endings.get(name) else "removed it"}")
   }
 
   lines

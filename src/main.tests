@@ -20,7 +20,7 @@ fn with_tool(scene: fn()) {
 test "the changes are printed as a diff" with scenarios {
   with_tool(() => {
     result = run_command("tool twice")
-    expect result.exit_code == 0 and result.stderr == "twice: expanded 1 call\n"
+    expect result.exit_code == 0 and result.stderr == "twice: expanded 1 call, and removed it\n"
     expect result.stdout.starts_with("--- a/main.go\n+++ b/main.go\n@@")
     expect result.stdout.contains("-\tprint(twice(4))\n+\tprint(4 * 2)\n")
   })
