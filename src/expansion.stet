@@ -315,22 +315,47 @@ fn Site.finish(
   replacement: Code,
 ) -> Plan {
   statements = code.joined(lines, "\n")
+  comments = @lost_comments(replaced, "{statements.text}\n{replacement.text}")
   is_expression = statements.is_empty() and not replacement.is_empty()
-  is_post = replaced.role is :post and @is_one_simple_statement() and not statements.text.has('\n')
-  if is_expression or is_post {
-    edits: List<Edit> = [
-      code.replacing(@package, replaced, code.joined([statements, replacement], "")),
-    ]
-    return Plan {
-      call: @call,
-      edits,
-      start: replaced.start,
-      end: replaced.end,
-      declared: namer.declared,
+  is_post = replaced.role is :post
+    and @is_one_simple_statement()
+    and not statements.text.has('\n')
+    and not statements.text.contains("//")
+  if not is_expression and not is_post {
+    commented = code.joined([Code(comments.join("\n")), statements], "\n")
+    return @hoist(edit namer, @call, commented, replaced, replacement)
+  }
+
+  whole = code.joined(
+    [statements, replacement] + comments.map(comment => Code(on_one_line(comment))),
+    " ",
+  )
+  Plan {
+    call: @call,
+    edits: [code.replacing(@package, replaced, whole)],
+    start: replaced.start,
+    end: replaced.end,
+  }
+}
+
+// Returns the comments in the code that's replaced, and in the wrapper's body, that weren't copied
+// along with the code around them.
+fn Site.lost_comments(self, replaced: NodeId, written: Str) -> List<Text> {
+  var lost = List<Text>()
+  for node in [replaced, @body.block] {
+    for comment in @package.comments_between(node.file, node.start, node.end) {
+      text = @package.sources[node.file].text[comment.start..comment.end]
+      if not written.contains(text) { lost.push(text) }
     }
   }
 
-  @hoist(edit namer, @call, statements, replaced, replacement)
+  lost
+}
+
+// A line break inside an expression could end its statement.
+fn on_one_line(comment: Str) -> Text {
+  words = comment.strip_prefix("//") else comment[2..comment.size - 2]
+  "/* {words.words().list().join(" ").replace("*/", "* /")} */"
 }
 
 // Plans to run `statements` at the point where the expression `evaluated` was.

@@ -129,3 +129,13 @@ test "a call that needs statements is left where there's no room for them" {
   expect reason_with(`func w(a int) int { return a * a }`, "_ = x > 0 && w(next()) > 0")
     == Reason.short_circuit.text
 }
+
+test "no comment is lost" {
+  wrapper = "func w(a int) int \{\n// Careful.\nreturn a + /* one */ 1 // At most.\n}"
+  expect with_wrapper(wrapper, "print(w(x /* why */))")
+    == "print(x + /* one */ 1 /* why */ /* Careful. */ /* At most. */)"
+  expect with_wrapper(
+    "func w(a int) \{\n// First.\nsend(a) // Second.\n}",
+    "w(/* why */ x); print()",
+  ) == "/* why */; // First.; send(x) // Second.; print()"
+}
