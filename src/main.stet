@@ -1,9 +1,10 @@
-// inline-wrappers DIR NAME...
+// inline-wrappers [--write] DIR NAME...
 //
 // Expands the calls to the named functions in the Go package in DIR. It prints the changes as a
-// diff, and its report on standard error.
+// diff, or saves them, and gives its report on standard error.
 import cli
 import diff
+import file_changes
 import io
 import ./golang { Source }
 import ./inliner { Change }
@@ -16,9 +17,10 @@ type Names = List<Text> where it.size > 0, "name at least one function"
 data Options {
   folder: cli.File,  // the package's folder
   names: Names,      // a function, or a method as Type.Method
+  write: Bool,       // save the changes, in place of printing a diff
 }
 
-Options is cli.Cli { folder as "DIR", names as "NAME" }
+Options is cli.Cli { folder as "DIR", names as "NAME", write as "-w --write" }
 
 fn read_sources(folder: Path) -> List<Source> {
   var sources = List<Source>()
@@ -38,9 +40,35 @@ fn print_diff(changes: [Change]) {
   }
 }
 
+// Every file is written out before any is put in place, so a full disk changes none of them.
+fn save(folder: Path, changes: [Change]) {
+  handle = io.Folder.open_to_edit(folder)
+  file_changes.save_many((edit batch) => {
+    for change in changes {
+      if handle.read(change.name) != change.before.bytes {
+        fail handle.error(change.name, :changed)
+      }
+
+      batch.stage(handle, change.name, file_changes.SaveOptions {}, add => add(change.after))
+    }
+  })
+}
+
 fn run(options: Options) {
-  outcome = inliner.run(read_sources(options.folder.path()), options.names)
-  print_diff(outcome.changes)
+  // No file changes without --write, or before the whole package has been expanded and checked.
+  claim if not options.write { save never called }
+  claim before save(_, changes) {
+    any inliner.run(_, _) returned outcome { changes == outcome.changes }
+  }
+
+  claim never uses files except [files.read, io.lock, save]
+
+  folder = options.folder.path()
+
+  // Two runs that write take turns, so that the second works on what the first saved.
+  _lock = if options.write { io.lock("{folder}/") } else { none }
+  outcome = inliner.run(read_sources(folder), options.names)
+  if options.write { save(folder, outcome.changes) } else { print_diff(outcome.changes) }
   for line in outcome.report { io.print_error(line) }
 }
 

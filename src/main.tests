@@ -1,13 +1,16 @@
 // These tests run the real main on a simulated machine.
-import server/scenarios { CommandResult, run_command }
+import server/scenarios { CommandResult, check_concurrent, read_file, run_command }
 
 const tool = `
   package main
 
   func twice(n int) int { return n * 2 }
 
+  func thrice(n int) int { return n * 3 }
+
   func main() {
   	print(twice(4))
+  	print(thrice(4))
   }
 
   `
@@ -23,6 +26,7 @@ test "the changes are printed as a diff" with scenarios {
     expect result.exit_code == 0 and result.stderr == "twice: expanded 1 call, and removed it\n"
     expect result.stdout.starts_with("--- a/main.go\n+++ b/main.go\n@@")
     expect result.stdout.contains("-\tprint(twice(4))\n+\tprint(4 * 2)\n")
+    expect read_file("tool/main.go") == tool
   })
 }
 
@@ -30,8 +34,20 @@ test "bad input is refused" with scenarios {
   with_tool(() => {
     expect run_command("bad f")
       == CommandResult { exit_code: 1, stderr: "a.go:2:9: undefined: y\n" }
-    expect run_command("tool thrice")
-      == CommandResult { exit_code: 1, stderr: "the package has no function named thrice\n" }
+    expect run_command("tool absent")
+      == CommandResult { exit_code: 1, stderr: "the package has no function named absent\n" }
     expect run_command("missing f").exit_code == 2 and run_command("tool").exit_code == 2
   })
+}
+
+test "--write saves the changes" with scenarios {
+  with_tool(() => {
+    expect run_command("--write tool twice thrice").stdout == ""
+    expect read_file("tool/main.go")
+      == "package main\n\nfunc main() \{\n\tprint(4 * 2)\n\tprint(4 * 3)\n}\n"
+  })
+}
+
+test "two runs at once act as if one ran after the other" with scenarios {
+  with_tool(() => check_concurrent("-w tool twice", each("-w tool thrice", "-w tool twice")))
 }
