@@ -12,6 +12,23 @@ fn Site.copied_declarations(self, copier: Copier) -> List<NodeId> {
     .filter(name => { @package.is_scoped(name) and @package.declares(name) })
 }
 
+fn Site.renames(self, copier: Copier, layout: Layout, edit namer: Namer) -> Map<NodeId, Text> {
+  declarations = @copied_declarations(copier)
+  var renames = namer.renames(@package, declarations, has_own_scope: layout is :labeled(_))
+  if not @body.has_escaping_result { return renames }
+
+  // Every return will assign to the named results, so nothing may hide them.
+  for result in @body.results.filter_map(result => result.name) {
+    for name in declarations {
+      if name != result and name.text == result.text {
+        renames[name] = namer.fresh(@package, name.text)
+      }
+    }
+  }
+
+  renames
+}
+
 fn Site.has_bare_return(self) -> Bool {
   @body.returns.any(statement => statement.children.is_empty())
 }

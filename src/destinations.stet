@@ -31,7 +31,8 @@ fn Site.destination(self, needed: Set<Text>) -> Destination {
   can_list = returned.size == @body.results.size and @package.function_of(@call) is not none
   gives_all = can_list or (returned.size == 1 and @is_passed_on(returned[0]))
   if gives_all and @manner is :direct { return :in_place }
-  if @plain_targets(needed) is some(names) { :targets(names) } else { :new_variables }
+  names = @plain_targets(needed) else return :new_variables
+  if names.all(name => name.text == "_") { :discarded } else { :targets(names) }
 }
 
 // Whether a call that the wrapper returns has exactly the wrapper's results.

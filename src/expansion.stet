@@ -199,8 +199,7 @@ fn Site.expand(self, import_names: Map<Text, Text>) -> Plan {
 
   var namer = @namer(incoming)
   layout = @layout(copier, destination, edit namer)
-  copier.renames =
-    namer.renames(@package, @copied_declarations(copier), has_own_scope: layout is :labeled(_))
+  copier.renames = @renames(copier, layout, edit namer)
   var lines = [@temporaries(copier, passed, passings)] + @unread_variables(copier)
   named_results = @declare_named_results(copier, edit namer, edit lines)
   if destination is :in_place { return @expand_in_place(copier, edit namer, lines) }
@@ -223,21 +222,13 @@ fn Site.expand(self, import_names: Map<Text, Text>) -> Plan {
 
 fn Site.layout(self, copier: Copier, destination: Destination, edit namer: Namer) -> Layout {
   if destination is :tail or @body.is_straight(@package) { return :flat }
-  does_nothing = @body.returns.filter(statement => {
-    destination is :discarded
-      and not @body.has_escaping_result
-      and (@body.results.is_empty() or not statement.children.is_empty())
-      and statement.children.all(
-        value => copier.is_droppable(@package, @package.without_parens(value))
-      )
+  guards = reshaping.guards(@package, @body, statement => {
+    destination is :discarded and returns.gives_nothing(@package, copier, statement)
   })
 
-  if @manner is :direct
-      and reshaping.guards(@package, @body, at => does_nothing.has(at)) is some(guards) {
-    return :nested(guards)
-  }
-
-  :labeled(@new_name(edit namer, "{@package.part(@body.declaration, :name).text}Done"))
+  if @manner is :direct and guards is some(found) { return :nested(found) }
+  name = namer.fresh_label(@package, "{@package.part(@body.declaration, :name).text}Done")
+  :labeled(Code.name(name, :added(name: name, call: @call)))
 }
 
 // Returns the statements of a straight body, with their comments, up to its return.

@@ -108,6 +108,9 @@ func Check(sources []Source) Checked {
 
 	report := func(err error) {
 		e := err.(types.Error)
+		if strings.HasPrefix(e.Msg, "\t") {
+			return // It's a footnote to the error before, such as "other declaration of x".
+		}
 		problem := Problem{Message: e.Msg}
 		if file := positions.File(e.Pos); file != nil {
 			problem.File, problem.Offset = fileIndex[file], file.Offset(e.Pos)

@@ -45,6 +45,10 @@ pub fn numbered(base: Str, is_taken: fn(Text) -> Bool) -> Text {
   "{stem}{free}"
 }
 
+fn unused(take base: Text, is_taken: fn(Text) -> Bool) -> Text {
+  if is_taken(base) { numbered(base, is_taken) } else { base }
+}
+
 pub data Namer {
   reserved: read Reserved,
   wrappers_need: read Set<Text>,  // the names that any wrapper takes from outside itself
@@ -76,14 +80,19 @@ fn Namer.is_taken_anywhere(self, package: Package, name: Text) -> Bool {
     or package.mentions(name, @wrapper).any(mention => package.is_scoped(mention))
 }
 
-// Returns a name for a new variable or label, which is `base` if that's free.
-pub fn Namer.fresh(edit self, package: Package, take base: Text) -> Text {
-  name = if @is_taken_anywhere(package, base) {
-    numbered(base, name => @is_taken_anywhere(package, name))
-  } else {
-    base
-  }
+// A label belongs to its whole function, so it can clash with one that's added to any other block.
+pub fn Namer.fresh_label(edit self, package: Package, take base: Text) -> Text {
+  name = unused(
+    base,
+    name => @is_taken_anywhere(package, name) or @reserved.blocks.has((@call.top, name)),
+  )
+  @declared.push(name)
+  name
+}
 
+// Returns a name for a new variable, which is `base` if that's free.
+pub fn Namer.fresh(edit self, package: Package, take base: Text) -> Text {
+  name = unused(base, name => @is_taken_anywhere(package, name))
   @declared.push(name)
   name
 }
@@ -99,8 +108,18 @@ pub fn Namer.renames(
   var new_names = Map<Text, Text>(), renames = Map<NodeId, Text>()
   for declaration in declarations {
     name = declaration.text
-    is_exposed = package.sort(declaration) == :label
-      or (package.scope_of(declaration) == @wrapper and not has_own_scope)
+    if package.sort(declaration) == :label {
+      is_taken = @is_taken_at_call(package, name) or @reserved.blocks.has((@call.top, name))
+      if is_taken {
+        renames[declaration] = @fresh_label(package, name)
+      } else {
+        @declared.push(name)
+      }
+
+      continue
+    }
+
+    is_exposed = package.scope_of(declaration) == @wrapper and not has_own_scope
     if @incoming.has(name) or (is_exposed and @is_taken_at_call(package, name)) {
       if not new_names.has(name) { new_names[name] = @fresh(package, name) }
       renames[declaration] = new_names[name]

@@ -78,3 +78,21 @@ test "named results are declared, and set if a closure can see them" {
   expect with_wrapper(`func w() (n int) { go func() { print(n) }(); return 2 }`, "return w()")
     == `var n int; go func() { print(n) }(); n = 2; return n`
 }
+
+test "a named result that a closure can see isn't hidden where it has to be set" {
+  wrapper = `func w() (n int) { go func() { print(n) }(); { n := 1; return n } }`
+  expect with_wrapper(wrapper, "return w()")
+    == `var n int; go func() { print(n) }(); { n2 := 1; n = n2; return n }`
+}
+
+test "labels in different blocks of a function don't clash" {
+  wrapper = `func w(n int) { for { if n > 0 { return } } }`
+  after = with_wrapper(wrapper, `{ w(x) }; { w(x) }; return 0`)
+  expect after.contains("break wDone }") and after.contains("break wDone2 }")
+}
+
+test "a bare return whose results are discarded needs no branch" {
+  wrapper = "func w(a int) (n int) \{\nif a > n \{\nprint()\nreturn\n}\nreturn\n}"
+  expect with_wrapper(wrapper, each("w(x); return 0", "_ = w(x); return 0"))
+    == `var n int; if x > n { print() }; return 0`
+}

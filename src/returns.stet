@@ -49,6 +49,20 @@ pub fn Returns.code(self, package: Package, statement: NodeId) -> Code {
   code.joined([setting, @deliver(variables)], "\n")
 }
 
+// Whether a return statement needs no code at all when its results are discarded.
+pub fn gives_nothing(package: Package, copier: Copier, statement: NodeId) -> Bool {
+  if not statement.children.is_empty() {
+    return not copier.body.has_escaping_result
+      and statement.children.all(
+        value => copier.is_droppable(package, package.without_parens(value))
+      )
+  }
+
+  copier.body.results.all(
+    result => result.name is some(name) and copier.is_read_elsewhere(package, name)
+  )
+}
+
 fn list_of(values: [Returned]) -> Code { code.joined(values.map(value => value.code), ", ") }
 
 fn Returns.deliver(self, values: [Returned]) -> Code {
