@@ -1,6 +1,6 @@
 // Copies parts of a wrapper for one call, with the arguments in the places of its parameters.
 import ./body { Body, Field }
-import ./code { Code }
+import ./code { Code, Edit }
 import ./effects { Effects }
 import ./fitting { Substitution, Value }
 import ./operands { Operand }
@@ -13,6 +13,7 @@ pub type Copier {
   call: NodeId,
   operands: Map<NodeId, Operand> = Map(),  // for the parameters that are substituted
   values: Map<NodeId, Value> = Map(),
+  shortcuts: List<Edit> = [],  // in order, where more than the parameter's name is replaced
   pub import_names: Map<Text, Text> = Map(),  // what the caller's file calls each package, by path
   pub renames: Map<NodeId, Text> = Map(),
 }
@@ -21,9 +22,25 @@ pub fn Copier.new(effects: Effects, body: Body, call: NodeId) -> Copier {
   Copier { effects, body, call }
 }
 
-pub fn Copier.substitute(edit self, parameter: NodeId, take operand: Operand) {
+pub fn Copier.substitute(edit self, package: Package, parameter: NodeId, take operand: Operand) {
+  for name in package.uses_of(parameter) {
+    if shortcut(package, name, operand) is some(found) { @shortcuts.push(found) }
+  }
+
+  @shortcuts.sort_by(found => found.start)
   @values[parameter] = operand.value
   @operands[parameter] = operand
+}
+
+// Gives x in place of *&x, and log(a, b) in place of log([]any{a, b}...).
+fn shortcut(package: Package, name: NodeId, operand: Operand) -> Edit? {
+  if name.parent.kind is :star_expr and operand.value.code.text.starts_with("&") {
+    return code.replacing(package, name.parent, (try operand.before_dot).code.between(" ", ""))
+  }
+
+  is_spread = name.parent.text == "..." and name.last == name.parent.last
+  if not is_spread or name.typing?.wanted != package.type_of(name) { return none }
+  Edit { file: name.file, start: name.start, end: name.parent.end - 1, code: try operand.elements }
 }
 
 fn Copier.substitution(self, package: Package) -> Substitution {
@@ -33,28 +50,15 @@ fn Copier.substitution(self, package: Package) -> Substitution {
 pub fn Copier.code_between(self, package: Package, start: Size, end: Size) -> Code {
   file = @body.block.file
   var result = Code(), done = start
-  for (name, elements) in @spreads(package) {
-    if name.start < start or name.parent.end > end { continue }
-    result.append(code.rewritten(package, file, done, name.start, other => @name(package, other)))
-    result.append(elements)
-    done = name.parent.end - 1
+  for shortcut in @shortcuts {
+    if shortcut.start < start or shortcut.end > end { continue }
+    result.append(code.rewritten(package, file, done, shortcut.start, name => @name(package, name)))
+    result.append(shortcut.code)
+    done = shortcut.end
   }
 
   result.append(code.rewritten(package, file, done, end, name => @name(package, name)))
   result
-}
-
-// Returns the places such as log(args...), where the call's last arguments can go as they were.
-fn Copier.spreads(self, package: Package) -> List<(NodeId, Code)> {
-  last = @body.parameters.last() else return []
-  elements = @operands.get(last.field.name else return [])?.elements else return []
-  last.mentions
-    .filter(name => {
-      name.parent.text == "..."
-        and name.last == name.parent.last
-        and name.typing?.wanted == package.type_of(name)
-    })
-    .map(name => (name, copy elements))
 }
 
 pub fn Copier.type_code(self, package: Package, type_expr: NodeId) -> Code {

@@ -193,7 +193,7 @@ fn Site.expand(self, import_names: Map<Text, Text>) -> Plan {
   for at, parameter in @body.parameters {
     name = parameter.field.name else continue
     if passings[at] is :temporary { continue }
-    copier.substitute(name, passed[at])
+    copier.substitute(@package, name, passed[at])
     incoming.extend(passed[at].value.code.mentions.map(mention => mention.name))
   }
 

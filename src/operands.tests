@@ -47,3 +47,9 @@ test "several results that are passed on are unpacked first" {
   expect expanded("w", types + `; func w(t *T, n int) { print(n, t) }; func f() { w(pair()) }`)
     == "arg, arg2 := pair(); print(arg2, arg)"
 }
+
+test "a pointer to a variable is written as that variable where it's followed" {
+  text =
+    `type T struct{ n int }; func w(p *int, t *T) { *p += t.n }; func f(n int, t T) { w(&n, &t) }`
+  expect expanded("w", text) == "n += t.n"
+}
