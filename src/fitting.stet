@@ -240,6 +240,16 @@ fn Substitution.changes_when_folded(self, place: NodeId, value: Value, folded: [
 fn Substitution.takes_other_type(self, node: NodeId) -> Bool {
   if @is_shift(node.parent) { return node.role is :x }
 
+  // In int8(1<<n / 2), nothing is typed, so all of it is worked out as an int8.
+  if node.parent.kind is :binary_expr {
+    return @operands(node.parent).any(other => {
+      other != node
+        and other.typing?.is_untyped == true
+        and @package.shape(other) is :integer
+        and not @is_constant(other)
+    })
+  }
+
   // A generic function infers its types from all of its constant arguments together.
   node.role is :args
     and @package.is_function_call(node.parent)

@@ -19,7 +19,11 @@ test "an untyped constant is converted unless its place gives it the right type"
   expect fit_of("3", "int64", "print(a)") == :converted
   expect fit_of("3", "int64", each("b = a", "print(b * a)", "f(a, b, n)", "print(n << a)"))
     == :as_is
-  expect fit_of("3", "int", each("print(int8(a << n))", "print(larger(a, 2.0))")) == :converted
+  expect fit_of(
+    "3",
+    "int",
+    each("print(int8(a << n))", "print(int8(1<<n / a))", "print(larger(a, 2.0))"),
+  ) == :converted
   expect fit_of("nil", "error", "b = a") == :as_is
   expect fit_of("nil", "*int", "print(any(a))") == :converted
 }
