@@ -123,7 +123,9 @@ func Check(sources []Source) Checked {
 	config := types.Config{Importer: standardImporter{}, Sizes: sizes, Error: report}
 	d := newDescriber(positions)
 	d.pkg, _ = config.Check(".", positions, files, d.info)
-	d.isBroken = slices.ContainsFunc(result.Problems, func(p Problem) bool { return !p.IsUnusedImport })
+	if slices.ContainsFunc(result.Problems, func(p Problem) bool { return !p.IsUnusedImport }) {
+		return result
+	}
 	for _, file := range files {
 		d.file, d.tokens = file, positions.File(file.FileStart)
 		d.add(file, RoleOther, len(d.nodes))
@@ -147,7 +149,6 @@ type describer struct {
 	positions *token.FileSet
 	info      *types.Info
 	pkg       *types.Package
-	isBroken  bool
 	file      *ast.File
 	tokens    *token.File
 	nodes     []SyntaxNode
@@ -258,11 +259,9 @@ func (d *describer) add(node ast.Node, role Role, parent int) {
 			d.objects[id] = object
 		}
 	}
-	if !d.isBroken {
-		outerResults := d.results
-		defer func() { d.results = outerResults }()
-		d.addTypes(node, &described)
-	}
+	outerResults := d.results
+	defer func() { d.results = outerResults }()
+	d.addTypes(node, &described)
 	d.nodes = append(d.nodes, described)
 
 	for i, index := range layout.fields {

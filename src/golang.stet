@@ -180,8 +180,8 @@ pub data SyntaxNode {
 
 pub data Comment { start: Size, end: Size }
 
-// `nodes` has each file in turn, with every node before its children. It's empty after a syntax
-// error, and has no types after a type error. `comments` has a list for each file.
+// `nodes` has each file in turn, with every node before its children, and `comments` has a list for
+// each file. Both are empty if there's a problem other than an unused import.
 pub data Checked {
   problems: List<Problem>,
   nodes: List<SyntaxNode>,

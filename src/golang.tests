@@ -15,6 +15,16 @@ test "syntax errors and type errors have their places" {
     == [true, true]
 }
 
+test "a package that's wrong in an odd way isn't described" {
+  checked = Go.check([
+    Source {
+      name: "a.go",
+      text: `package p; func f(x any) { switch x.y := x.(type) { default: } }`,
+    },
+  ])
+  expect not checked.problems.is_empty() and checked.nodes.is_empty()
+}
+
 test "a file's name and constraints decide whether it belongs" {
   expect Go.classify(Source { name: "a.go", text: "package p" }) == :always
   expect Go.classify(Source { name: "a_test.go", text: "package p" }) == :always

@@ -27,7 +27,8 @@ fn read_sources(folder: Path) -> List<Source> {
   for name in io.list_names(folder) {
     // Go's own tools ignore the names that begin with a dot or an underscore.
     if not name.ends_with(".go") or name.starts_with(".") or name.starts_with("_") { continue }
-    sources.push(Source { name, text: io.read_text("{folder}/{name}") })
+    text = io.read_text("{folder}/{name}") catch io.Error { reason: :is_folder, .. } { continue }
+    sources.push(Source { name, text })
   }
 
   sources

@@ -16,7 +16,11 @@ const tool = `
   `
 
 fn with_tool(scene: fn()) {
-  files = [("tool/main.go", tool.bytes), ("bad/a.go", "package p\nvar x = y".bytes)]
+  files = [
+    ("tool/main.go", tool.bytes),
+    ("tool/old.go/notes", "".bytes),
+    ("bad/a.go", "package p\nvar x = y".bytes),
+  ]
   scenarios.run(main, autostart: false, files: files, scene)
 }
 
