@@ -27,6 +27,7 @@ pub data Node {
 
 pub data Package {
   sources: List<Source>,
+  line_starts: List<List<Size>>,
   comments: List<List<Comment>>,
   problems: List<Problem>,
   nodes: List<Node>,
@@ -68,6 +69,7 @@ pub fn Package.load(take sources: List<Source>) -> Package {
   }
 
   Package {
+    line_starts: sources.map(source => line_starts(source.text)),
     sources,
     comments: checked.comments,
     problems: checked.problems,
@@ -78,13 +80,22 @@ pub fn Package.load(take sources: List<Source>) -> Package {
   }
 }
 
+fn line_starts(text: Str) -> List<Size> {
+  var starts: List<Size> = [0]
+  for at, byte in text.bytes {
+    if byte == '\n' { starts.push(at + 1) }
+  }
+
+  starts
+}
+
 pub fn Package.source(self, node: NodeId) -> Str { @sources[node.file].text[node.start..node.end] }
 
 // Returns a place in the form main.go:3:14, with the column in bytes, as Go's tools give it.
 pub fn Package.position(self, file: Size, offset: Size) -> Text {
-  before = @sources[file].text.bytes[..offset]
-  line_start = before.find_last('\n').map(at => at + 1) else 0
-  "{@sources[file].name}:{before.count(byte => byte == '\n') + 1}:{offset - line_start + 1}"
+  starts = @line_starts[file]
+  line = starts.partition_point(start => start <= offset)
+  "{@sources[file].name}:{line}:{offset - starts[line - 1] + 1}"
 }
 
 pub fn Package.rest_of_line(self, node: NodeId) -> Str {
