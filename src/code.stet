@@ -142,6 +142,8 @@ fn removing_up_to(package: Package, node: NodeId, end: Size) -> Edit {
     and text[end..].starts_with("\n")
 
   // A semicolon may follow a statement or a declaration, but not stand alone among declarations.
-  has_ending = is_alone or text[end..].starts_with(";")
-  Edit { file: node.file, start: node.start, end: end + Int(has_ending), code: Code() }
+  rest = text[end..].bytes
+  after = rest.skip(0, ascii_set(" \t"))
+  ending_size = if is_alone { 1 } else if rest.get(after) == ';' { after + 1 } else { 0 }
+  Edit { file: node.file, start: node.start, end: end + ending_size, code: Code() }
 }

@@ -46,6 +46,10 @@ pub fn run(sources: [Source], names: [Text]) -> Outcome {
 
   inliner.check_names()
   while inliner.advance() {}
+  if inliner.package.problems.first() is some(problem) {
+    panic("the finished package doesn't pass type checking: {problem.message}")
+  }
+
   var changes = List<Change>()
   for file, result in inliner.package.sources {
     if result.text == members[file].text { continue }
