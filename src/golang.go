@@ -40,6 +40,12 @@ func init() {
 	}
 }
 
+func UseRoot(folder string) {
+	lock.Lock()
+	defer lock.Unlock()
+	build.Default.GOROOT = folder
+}
+
 func isFolder(path string) bool {
 	info, err := os.Stat(path)
 	return err == nil && info.IsDir()
@@ -50,7 +56,7 @@ type standardImporter struct{}
 func (standardImporter) Import(path string) (*types.Package, error) {
 	sources := filepath.Join(build.Default.GOROOT, "src")
 	if !isFolder(filepath.Join(sources, "fmt")) {
-		return nil, errors.New("Go's standard library wasn't found")
+		return nil, errors.New("Go's standard library wasn't found, so give its place with --goroot")
 	}
 	if !filepath.IsLocal(path) || build.IsLocalImport(path) || !isFolder(filepath.Join(sources, path)) {
 		return nil, errors.New("the package may import only the standard library")

@@ -1,4 +1,5 @@
 // What the program asks of Go's own libraries. golang.go answers, and decides nothing itself.
+import grants
 
 pub data Source { name: Text, text: Text }
 
@@ -190,6 +191,9 @@ pub data Checked {
 }
 
 pub port Go {
+  // Reads the standard library from this GOROOT. Without it, the usual places under /usr are tried.
+  use_root(folder: grants.Readable)
+
   classify(source: Source) readonly -> Membership
 
   // Runs go/parser and go/types on the files of one package.

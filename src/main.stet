@@ -1,12 +1,13 @@
-// inline-wrappers [--write] DIR NAME...
+// inline-wrappers [--write] [--goroot DIR] DIR NAME...
 //
 // Expands the calls to the named functions in the Go package in DIR. It prints the changes as a
 // diff, or saves them, and gives its report on standard error.
 import cli
 import diff
 import file_changes
+import grants
 import io
-import ./golang { Source }
+import ./golang { Go, Source }
 import ./inliner { Change }
 
 const program = "inline-wrappers"
@@ -15,12 +16,15 @@ type Names = List<Text> where it.size > 0, "name at least one function"
 
 // Replaces calls to the named functions of a Go package with their bodies.
 data Options {
-  folder: cli.File,  // the package's folder
-  names: Names,      // a function, or a method as Type.Method
-  write: Bool,       // save the changes, in place of printing a diff
+  folder: cli.File,   // the package's folder
+  names: Names,       // a function, or a method as Type.Method
+  write: Bool,        // save the changes, in place of printing a diff
+  goroot: cli.File?,  // where Go is installed, if that isn't under /usr
 }
 
-Options is cli.Cli { folder as "DIR", names as "NAME", write as "-w --write" }
+Options is cli.Cli {
+  folder as "DIR", names as "NAME", write as "-w --write", goroot as "--goroot DIR"
+}
 
 fn read_sources(folder: Path) -> List<Source> {
   var sources = List<Source>()
@@ -75,6 +79,7 @@ fn run(options: Options) {
 
 fn main() -> u8 {
   options = cli.read<Options>(program) catch e { return cli.report(e) }
+  if options.goroot is some(root) { Go.use_root(grants.readable(root.path())) }
   run(options) catch e {
     return match e {
       inliner.InvalidInput(invalid) => {
