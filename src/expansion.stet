@@ -58,6 +58,11 @@ pub fn plan(
   call: NodeId,
   manner: Manner,
 ) -> Plan {
+  // There's never a plan for a call to a wrapper that was refused.
+  claim if succeeds {
+    survey.wrapper_called(package, call) is some(called) and called.refusal is none
+  }
+
   wrapper = survey.wrapper_called(package, call) else panic("it's a call to a wrapper")
   if wrapper.refusal is some(reason) { fail reason }
   site = Site { package, survey, additions, body: survey.bodies[wrapper.declaration], call, manner }

@@ -44,6 +44,12 @@ fn obstacle(package: Package, node: NodeId) -> Reason? {
 }
 
 fn refusal(package: Package, function: NodeId, is_recursive: Bool) -> Reason? {
+  // A function that's recursive, or has a defer statement anywhere in it, is refused.
+  claim if result is none {
+    not is_recursive
+      and every node in package.subtree(function) { package.nodes[node].kind != :defer_stmt }
+  }
+
   if is_recursive { return :recursive }
   if package.child(function, :body) is none { return :has_no_body }
   for node in package.subtree(function) {
