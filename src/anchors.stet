@@ -13,8 +13,9 @@ pub type Anchor {
   needs_braces: Bool,
 }
 
-// Fails unless the expression is evaluated exactly once each time its statement runs.
-pub fn Anchor.of(package: Package, expression: NodeId, has_goto: Bool) -> Anchor {
+// Fails unless the expression is evaluated exactly once each time its statement runs. `gotos` has
+// the label of each goto statement in its function.
+pub fn Anchor.of(package: Package, expression: NodeId, gotos: [NodeId]) -> Anchor {
   unit = body.unit_of(package, expression)
   var at = expression
   while at != unit {
@@ -27,13 +28,18 @@ pub fn Anchor.of(package: Package, expression: NodeId, has_goto: Bool) -> Anchor
   if statement.parent.kind is :labeled_stmt
       and statement.kind is :for_stmt | :range_stmt | :switch_stmt | :type_switch_stmt {
     // A break needs the label to stay on its statement, and a goto needs it before the new ones.
-    if has_goto or init is not none { fail Reason.labeled }
+    label = package.part(statement.parent, :label)
+    if gotos.any(target => target.declaration == label) or init is not none { fail Reason.labeled }
     statement = statement.parent
   }
 
   // A goto can't jump over a new variable unless that's in a block of its own.
+  is_jumped_over = gotos.any(
+    target => target < statement and target.declaration is some(label) and label > statement
+  )
   declares = statement.kind is :decl_stmt or statement.text == ":="
-  needs_braces = init is not none or statement.role is :else_branch or (has_goto and not declares)
+  needs_braces =
+    init is not none or statement.role is :else_branch or (is_jumped_over and not declares)
   Anchor { expression, unit, statement, init, needs_braces }
 }
 

@@ -12,7 +12,8 @@ fn package_with(statements: Str) -> Package {
 fn with_statement(statements: Str) -> Text {
   package = package_with(statements)
   call = find(package, "w()")
-  anchor = Anchor.of(package, call, has_goto: statements.contains("goto"))
+  gotos = package.nodes.filter(node => node.text == "goto").map(node => node.children[0])
+  anchor = Anchor.of(package, call, gotos)
   body_of_f(rewriting.apply(package, anchor.edits(package, Code("println()"), call, Code("n"))))
 }
 
@@ -23,7 +24,8 @@ test "statements go just before the expression's own" {
   expect with_statement(`if n > 0 {} else if w() > 0 {}`)
     == `if n > 0 { } else { println(); if n > 0 { } }`
   expect with_statement(`L: for range w() { break L }`) == `println(); L: for range n { break L }`
-  expect with_statement(`L: g(w()); goto L`) == `L: { println(); g(n) }; goto L`
+  expect with_statement(`L: g(w()); goto L`) == `L: println(); g(n); goto L`
+  expect with_statement(`goto L; g(w()); L: g()`) == `goto L; { println(); g(n) }; L: g()`
 }
 
 test "there's no place if the expression doesn't run exactly once" {
@@ -40,6 +42,6 @@ test "there's no place if the expression doesn't run exactly once" {
 test "the calls and receives to the left have to be saved" {
   package = package_with(`g(g(1), n, -<-c, g(g(2), w(), g(3)), g(4))`)
   earlier =
-    Anchor.of(package, find(package, "w()"), has_goto: false).earlier(package, Effects.of(package))
+    Anchor.of(package, find(package, "w()"), gotos: []).earlier(package, Effects.of(package))
   expect earlier.map(part => package.source(part)) == ["g(1)", "<-c", "g(2)"]
 }

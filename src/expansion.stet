@@ -363,7 +363,7 @@ fn Site.hoist(
   replaced: NodeId,
   replacement: Code,
 ) -> Plan {
-  anchor = Anchor.of(@package, evaluated, @survey.with_goto.has(@call.top))
+  anchor = Anchor.of(@package, evaluated, @survey.gotos.get(@call.top) else [])
   var saved = List<Code>(), edits = List<Edit>()
   for part in anchor.earlier(@package, @survey.effects) {
     variable = @new_name(edit namer, "tmp")

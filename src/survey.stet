@@ -11,8 +11,9 @@ pub data Survey {
   effects: Effects,
   wrappers: Map<NodeId, Wrapper>,
   bodies: Map<NodeId, Body>,
-  free_names: Set<Text>,   // the names that any wrapper takes from outside itself
-  with_goto: Set<NodeId>,  // the top-level declarations that have a goto in them
+  free_names: Set<Text>,  // the names that any wrapper takes from outside itself
+  // the labels that goto statements name, by top-level declaration
+  gotos: Map<NodeId, List<NodeId>>,
 }
 
 pub fn Survey.of(
@@ -29,21 +30,15 @@ pub fn Survey.of(
     }
   }
 
-  var free_names = Set<Text>(), with_goto = Set<NodeId>()
+  var free_names = Set<Text>(), gotos = Map<NodeId, List<NodeId>>()
   for _, body in bodies { free_names.extend(body.free_names.map(name => name.text)) }
   for node in package.nodes {
-    if node.kind is :branch_stmt and node.text == "goto" { with_goto.add(node.top) }
+    if node.kind is :branch_stmt and node.text == "goto" {
+      gotos.get_or_insert(node.top, []).push(node.children[0])
+    }
   }
 
-  Survey {
-    names,
-    conditional_files,
-    effects,
-    wrappers: by_declaration,
-    bodies,
-    free_names,
-    with_goto,
-  }
+  Survey { names, conditional_files, effects, wrappers: by_declaration, bodies, free_names, gotos }
 }
 
 pub fn Survey.wrapper_called(self, package: Package, node: NodeId) -> read Wrapper? {
