@@ -15,3 +15,41 @@
 5. My program does what it did before.
 6. A wrapper is removed only if nothing uses it, and each call that's left is explained.
 7. My files don't change unless I ask for that.
+
+## Other rules
+**Which calls are expanded**
+- A function is recursive if it can reach itself through functions and methods that it names, even
+  without calling them. Calls through interfaces and variables aren't followed, or expanded.
+- A wrapper is also refused if it calls `recover`, `runtime.Caller` or `runtime.Callers`, declares a
+  type, or has no body. Deeper looks at the stack, such as a logger's line numbers, will change.
+- A call that needs statements is left alone on the right of `&&` or `||`, in a loop's condition or
+  post statement, in a case, outside any function, after the first variable of a `var` group, and in
+  the header of a labeled statement that has an init statement or that a goto names.
+- `go w()`, `defer w()`, `T.w(x)` and calls inside constant expressions are left alone. So is a call
+  that would need a type argument written where the type has no name, or whose caller hides a needed
+  name with a type.
+- A wrapper in a file with a build constraint is expanded only in that file.
+
+**Order**
+- Where Go leaves the order open, as in `count + next()`, the result follows the standard compiler,
+  which reads variables after the calls beside them.
+- If two things could panic with no side effect between them, the other one may now panic first.
+
+**Names**
+- A name that must change gets a number, as in `err2`. The wrapper's variable gives way, unless the
+  caller's hides a package or a global that the wrapper needs. Then the caller's is renamed.
+- Such a renaming, or the unpacking of `w(pair())`, stays even if the call is then left alone.
+
+**Removal**
+- A method stays if it's exported, or if an interface in the package has a method of that name.
+  `main`, `init` and exported functions in test files always stay.
+- Files for other platforms and tests in package `p_test` aren't checked or changed. A wrapper stays
+  if one of them, or a `//go:linkname`, has its name. Tests in the package itself are expanded.
+- A wrapper's doc comment goes with it. Comments in its body are copied to each call.
+- An import that falls out of use is removed, or becomes `_` if importing it registers something.
+
+**Files and the report**
+- Only the files that are edited are formatted.
+- `--write` saves nothing if a file to be changed was edited meanwhile, or is a symbolic link. Each
+  file is replaced whole, but a crash while saving can leave some old and some new.
+- The report's line numbers are those of the result. Its counts include calls inside other wrappers.
