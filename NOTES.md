@@ -51,5 +51,5 @@
 **Files and the report**
 - Only the files that are edited are formatted.
 - `--write` saves nothing if a file to be changed was edited meanwhile, or is a symbolic link. Each
-  file is replaced whole, but a crash while saving can leave some old and some new.
+  file is replaced whole, but a crash or a failure while saving can leave some old and some new.
 - The report's line numbers are those of the result. Its counts include calls inside other wrappers.

@@ -45,15 +45,16 @@ fn print_diff(changes: [Change]) {
   }
 }
 
-// Every file is written out before any is put in place, so a full disk changes none of them.
+// The files are written out in large batches before they're put in place, so a full disk is
+// unlikely to leave some old and some new.
 fn save(folder: Path, changes: [Change]) {
   handle = io.Folder.open_to_edit(folder)
+  for change in changes {
+    if handle.read(change.name) != change.before.bytes { fail handle.error(change.name, :changed) }
+  }
+
   file_changes.save_many((edit batch) => {
     for change in changes {
-      if handle.read(change.name) != change.before.bytes {
-        fail handle.error(change.name, :changed)
-      }
-
       batch.stage(handle, change.name, file_changes.SaveOptions {}, add => add(change.after))
     }
   })

@@ -1,4 +1,5 @@
 // These tests run the real main on a simulated machine.
+import system { FakeDisk }
 import server/scenarios { CommandResult, check_concurrent, read_file, run_command }
 
 const tool = `
@@ -54,4 +55,16 @@ test "--write saves the changes" with scenarios {
 
 test "two runs at once act as if one ran after the other" with scenarios {
   with_tool(() => check_concurrent("-w tool twice", each("-w tool thrice", "-w tool twice")))
+}
+
+test "nothing is saved if one of the files was edited meanwhile"
+    with Fs, Disk, FileInfo, FileControl = FakeDisk.new() {
+  io.make_folders("tool")
+  for name in ["a.go", "b.go"] { io.save("tool/{name}", "now") }
+  changes = [
+    Change { name: "a.go", before: "now", after: "new" },
+    Change { name: "b.go", before: "old", after: "new" },
+  ]
+  expect save("tool", changes) fails io.Error { reason: :changed, .. }
+  expect io.read_text("tool/a.go") == "now" and io.read_text("tool/b.go") == "now"
 }
