@@ -43,8 +43,8 @@
 **Removal**
 - A method stays if it's exported, or if an interface in the package has a method of that name.
   `main`, `init` and exported functions in test files always stay.
-- Files for other platforms and tests in package `p_test` aren't checked or changed. A wrapper stays
-  if one of them, or a `//go:linkname`, has its name. Tests in the package itself are expanded.
+- Assembly, files for other platforms and tests in package `p_test` aren't checked or changed. A
+  wrapper stays if one of them, or a `//go:linkname`, has its name. Other tests are expanded.
 - A wrapper's doc comment goes with it. Comments in its body are copied to each call.
 - An import that falls out of use is removed, or becomes `_` if importing it registers something.
 

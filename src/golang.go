@@ -65,6 +65,9 @@ func (standardImporter) Import(path string) (*types.Package, error) {
 }
 
 func Classify(source Source) Membership {
+	if !strings.HasSuffix(source.Name, ".go") {
+		return MembershipExcluded
+	}
 	lock.Lock()
 	defer lock.Unlock()
 	context := build.Default

@@ -7,7 +7,7 @@ pub data Source { name: Text, text: Text }
 pub type Membership =
   | always
   | conditional  // It is here, but its name or a build constraint leaves it out elsewhere.
-  | excluded     // It's for another platform, or is a test in a package of its own.
+  | excluded     // It's assembly, is for another platform, or is a test in a package of its own.
 
 // A syntax error or a type error. `file` is an index into the sources that were checked.
 pub data Problem { file: Size, offset: Size, message: Text, is_unused_import: Bool }

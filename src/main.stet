@@ -30,7 +30,8 @@ fn read_sources(folder: Path) -> List<Source> {
   var sources = List<Source>()
   for name in io.list_names(folder) {
     // Go's own tools ignore the names that begin with a dot or an underscore.
-    if not name.ends_with(".go") or name.starts_with(".") or name.starts_with("_") { continue }
+    is_source = name.ends_with(".go") or name.ends_with(".s")
+    if not is_source or name.starts_with(".") or name.starts_with("_") { continue }
     text = io.read_text("{folder}/{name}") catch io.Error { reason: :is_folder, .. } { continue }
     sources.push(Source { name, text })
   }

@@ -12,7 +12,10 @@ pub type Unchecked { files: Map<Text, Text> }
 pub fn Unchecked.of(package: Package, excluded: [Source]) -> Unchecked {
   var files = Map<Text, Text>()
   for source in excluded {
-    for word in names.words_in(source.text) { _ = files.get_or_insert(word, source.name) }
+    // Assembly writes a function's name after a middle dot.
+    for word in names.words_in(source.text.replace("·", " ")) {
+      _ = files.get_or_insert(word, source.name)
+    }
   }
 
   for file, source in package.sources {

@@ -49,6 +49,14 @@ test "a wrapper stays if another package or platform might use it" {
   ]
 }
 
+test "a wrapper stays if assembly calls it" {
+  sources = [
+    Source { name: "a.go", text: `package p; func w() {}` },
+    Source { name: "a.s", text: "CALL ·w(SB)" },
+  ]
+  expect inliner.run(sources, ["w"]).changes.is_empty()
+}
+
 test "a wrapper for one platform isn't copied into a file for all of them" {
   sources = [
     Source { name: "a.go", text: `package p; var V = w()` },
