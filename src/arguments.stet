@@ -138,7 +138,6 @@ fn are_used_in_order(arguments: [Argument]) -> Bool {
 
   var previous: Int? = none
   for at, argument in arguments {
-    invariant are_in_order(arguments, at)
     invariant every i in 0..at {
       if arguments[i].purity != :fixed {
         previous is some(position) and arguments[i].usages[0].position <= position

@@ -45,8 +45,7 @@ fn CallGraph.reached_from(self, function: Size) -> List<Bool> {
 
   var reached = List.filled(@refers_to.size, false), pending: List<Size> = [function]
   while pending.size > 0 {
-    invariant reached.size == @refers_to.size
-    invariant every f in pending { f < reached.size }
+    // Each function that's been reached is waiting its turn, or has had all its targets reached.
     invariant every f in 0..reached.size {
       if f == function or reached[f] {
         pending.has(f) or every target in @refers_to[f] { reached[target] }
@@ -55,8 +54,6 @@ fn CallGraph.reached_from(self, function: Size) -> List<Bool> {
 
     next = pending.remove(pending.size - 1)
     for at, target in @refers_to[next] {
-      invariant reached.size == @refers_to.size
-      invariant every f in pending { f < reached.size }
       invariant every i in 0..at { reached[@refers_to[next][i]] }
       invariant every f in 0..reached.size {
         if f != next and (f == function or reached[f]) {
