@@ -1,68 +1,172 @@
-// Finds out whether a function can reach itself. Functions are numbered, and `refers_to[f]` lists
-// the ones that f's body names.
+// Finds out whether a function can reach itself. A function that's only named counts as called,
+// since its value may be called later.
+import ./syntax { NodeId, Package }
 
-pub data CallGraph { refers_to: List<List<Size>> }
-  where every targets in refers_to {
-    every target in targets { target < refers_to.size }
-  }
-
-// Whether each function in `chain` names the next.
-spec fn is_chain(graph: CallGraph, chain: [Size]) -> Bool {
-  every i in 1..chain.size {
-    chain[i - 1] < graph.refers_to.size and graph.refers_to[chain[i - 1]].has(chain[i])
-  }
+// Whether a node is a use of a function's name.
+spec fn is_use_of(package: Package, at: Int, function: NodeId) -> Bool {
+  package.nodes.get(at) is some(node)
+    and node.declaration is some(declaration)
+    and Int(declaration) != at
+    and package.nodes.get(Int(declaration)) is some(name)
+    and name.parent == function
+    and package.is_function(function)
 }
 
-spec fn is_cycle_through(graph: CallGraph, function: Size, chain: [Size]) -> Bool {
-  is_chain(graph, chain)
-    and chain.size >= 2
-    and chain[0] == function
-    and chain[chain.size - 1] == function
+spec fn names(package: Package, caller: NodeId, callee: NodeId) -> Bool {
+  package.is_function(caller)
+    and any at in Int(caller)..=Int(package.nodes[caller].last) { is_use_of(package, at, callee) }
 }
 
-// Whether `reached` has all that `function` names, and all that its own members name.
-spec fn is_closed(graph: CallGraph, function: Size, reached: [Bool]) -> Bool {
-  reached.size == graph.refers_to.size and every f in 0..reached.size {
-    if f == function or reached[f] {
-      every target in graph.refers_to[f] { reached[target] }
+pub spec data Chain { functions: List<NodeId> }
+
+// Whether a chain leads from `first` to `last`, with each function naming the next.
+spec fn leads(package: Package, chain: [NodeId], first: NodeId, last: NodeId) -> Bool {
+  chain.size >= 2
+    and chain[0] == first
+    and chain[chain.size - 1] == last
+    and every i in 1..chain.size { names(package, chain[i - 1], chain[i]) }
+}
+
+spec fn reaches(package: Package, first: NodeId, last: NodeId) -> Bool {
+  any chain: Chain { leads(package, chain.functions, first, last) }
+}
+
+pub spec fn is_recursive(package: Package, function: NodeId) -> Bool {
+  reaches(package, function, function)
+}
+
+// For each function, the ones that it names.
+pub type CallGraph { named: Map<NodeId, Set<NodeId>> }
+
+pub spec fn CallGraph.describes(self, package: Package) -> Bool {
+  every caller: NodeId {
+    every callee: NodeId {
+      names(package, caller, callee) == (@named.get(caller) is some(all) and all.has(callee))
     }
   }
 }
 
-proof fn chain_stays_inside(graph: CallGraph, function: Size, reached: [Bool], chain: [Size]) {
-  require is_closed(graph, function, reached)
-  require is_chain(graph, chain) and chain.size >= 2 and chain[0] == function
-  claim chain[chain.size - 1] < reached.size and reached[chain[chain.size - 1]]
+fn named_by(package: Package, function: NodeId) -> Set<NodeId> {
+  proved require package.is_function(function)
+  claim every callee: NodeId { result.has(callee) == names(package, function, callee) }
 
-  if chain.size > 2 {
-    chain_stays_inside(graph, function, reached, chain[..chain.size - 1])
+  var named = Set<NodeId>()
+  for at in Int(function)..Int(function.last) + 1 {
+    invariant every callee: NodeId {
+      named.has(callee) == any earlier in Int(function)..at { is_use_of(package, earlier, callee) }
+    }
+
+    declaration = package.nodes[at].declaration else continue
+    if Int(declaration) != at and declaration.parent.kind is :func_decl {
+      named.add(declaration.parent)
+    }
+  }
+
+  named
+}
+
+pub fn CallGraph.of(package: Package) -> CallGraph {
+  claim result.describes(package)
+
+  var named = Map<NodeId, Set<NodeId>>()
+  for id: NodeId, node in package.nodes {
+    invariant every caller: NodeId {
+      named.has(caller) == (Int(caller) < Int(id) and package.is_function(caller))
+    }
+
+    invariant every caller, all in named {
+      every callee: NodeId { all.has(callee) == names(package, caller, callee) }
+    }
+
+    if node.kind is :func_decl { named[id] = named_by(package, id) }
+  }
+
+  CallGraph { named }
+}
+
+// Whether `reached` has all that `function` names, and all that its own members name.
+spec fn is_closed(package: Package, function: NodeId, reached: Set<NodeId>) -> Bool {
+  every caller: NodeId {
+    every callee: NodeId {
+      if (caller == function or reached.has(caller)) and names(package, caller, callee) {
+        reached.has(callee)
+      }
+    }
   }
 }
 
-fn CallGraph.reached_from(self, function: Size) -> List<Bool> {
-  require function < @refers_to.size
-  claim is_closed(self, function, result)
+proof fn chain_stays_inside(
+  package: Package,
+  reached: Set<NodeId>,
+  chain: [NodeId],
+  first: NodeId,
+  last: NodeId,
+) {
+  require is_closed(package, first, reached) and leads(package, chain, first, last)
+  claim reached.has(last)
+  decreases chain.size
 
-  var reached = List.filled(@refers_to.size, false), pending: List<Size> = [function]
+  if chain.size > 2 {
+    chain_stays_inside(package, reached, chain[..chain.size - 1], first, chain[chain.size - 2])
+  }
+}
+
+proof fn reaches_by(package: Package, chain: Chain, first: NodeId, last: NodeId) {
+  require leads(package, chain.functions, first, last)
+  claim reaches(package, first, last)
+}
+
+proof fn reaches_next(package: Package, first: NodeId, caller: NodeId, callee: NodeId) {
+  require (caller == first or reaches(package, first, caller)) and names(package, caller, callee)
+  claim reaches(package, first, callee)
+
+  if caller == first {
+    reaches_by(package, Chain { functions: [first, callee] }, first, callee)
+  } else {
+    prove every chain: Chain {
+      if leads(package, chain.functions, first, caller) { reaches(package, first, callee) }
+    } by {
+      reaches_by(package, Chain { functions: chain.functions + [callee] }, first, callee)
+    }
+  }
+}
+
+fn CallGraph.reached_from(self, package: Package, function: NodeId) -> Set<NodeId> {
+  proved require @describes(package)
+  claim is_closed(package, function, result)
+  claim every other in result { reaches(package, function, other) }
+
+  var reached = Set<NodeId>(), pending: List<NodeId> = [function]
   while pending.size > 0 {
-    // Each function that's been reached is waiting its turn, or has had all its targets reached.
-    invariant every f in 0..reached.size {
-      if f == function or reached[f] {
-        pending.has(f) or every target in @refers_to[f] { reached[target] }
+    invariant every other in reached { reaches(package, function, other) }
+    invariant every other in pending { other == function or reached.has(other) }
+
+    // Each function that's been reached is waiting its turn, or has had all that it names reached.
+    invariant every caller: NodeId {
+      every callee: NodeId {
+        if (caller == function or reached.has(caller)) and names(package, caller, callee) {
+          pending.has(caller) or reached.has(callee)
+        }
       }
     }
 
     next = pending.remove(pending.size - 1)
-    for at, target in @refers_to[next] {
-      invariant every i in 0..at { reached[@refers_to[next][i]] }
-      invariant every f in 0..reached.size {
-        if f != next and (f == function or reached[f]) {
-          pending.has(f) or every other in @refers_to[f] { reached[other] }
+    targets = @named.get(next) else continue
+    for target in targets {
+      invariant next == function or reached.has(next)
+      invariant every other in reached { reaches(package, function, other) }
+      invariant every other in pending { other == function or reached.has(other) }
+      invariant every caller: NodeId {
+        every callee: NodeId {
+          if (caller == function or reached.has(caller)) and names(package, caller, callee) {
+            pending.has(caller) or reached.has(callee) or (caller == next and _rest.has(callee))
+          }
         }
       }
 
-      if not reached[target] {
-        reached[target] = true
+      proof reaches_next(package, function, next, target)
+      if not reached.has(target) {
+        reached.add(target)
         pending.push(target)
       }
     }
@@ -71,27 +175,18 @@ fn CallGraph.reached_from(self, function: Size) -> List<Bool> {
   reached
 }
 
-pub fn CallGraph.is_recursive(self, function: Size) -> Bool {
-  require function < @refers_to.size
+pub fn CallGraph.has_cycle_through(self, package: Package, function: NodeId) -> Bool {
+  proved require @describes(package)
 
-  // No recursion is missed, however many functions it goes through.
-  claim every chain: List<Size> {
-    if is_cycle_through(self, function, chain) { result }
-  }
+  // No recursion is missed, however many functions it goes through, and none is made up.
+  claim result == is_recursive(package, function)
 
-  reached = @reached_from(function)
-  prove every chain: List<Size> {
-    if is_cycle_through(self, function, chain) { reached[function] }
+  reached = @reached_from(package, function)
+  prove every chain: Chain {
+    if leads(package, chain.functions, function, function) { reached.has(function) }
   } by {
-    if is_cycle_through(self, function, chain) {
-      chain_stays_inside(self, function, reached, chain)
-    }
+    chain_stays_inside(package, reached, chain.functions, function, function)
   }
 
-  reached[function]
-}
-
-test "only the functions on a cycle are recursive" {
-  graph = CallGraph { refers_to: [[1], [2], [1, 3], [], [4]] }
-  expect [0, 1, 2, 3, 4].map(f => graph.is_recursive(f)) == [false, true, true, false, true]
+  reached.has(function)
 }

@@ -121,6 +121,10 @@ pub fn Package.functions(self) -> List<NodeId> {
   @roots.flat_map(root => root.children.filter(child => child.kind is :func_decl))
 }
 
+pub spec fn Package.is_function(self, node: NodeId) -> Bool {
+  @nodes.get(Int(node)) is some(found) and found.kind == :func_decl
+}
+
 pub fn Package.child(self, node: NodeId, role: Role) -> NodeId? {
   node.children[try node.children.find_where(child => child.role == role)]
 }

@@ -13,25 +13,6 @@ fn name_of(package: Package, function: NodeId) -> Text {
   "{package.subtree(type_expr).filter(node => node.kind is :ident)[0].text}.{name}"
 }
 
-// A function that's only named counts as called, since its value may be called later.
-fn call_graph(package: Package, functions: [NodeId]) -> CallGraph {
-  var numbers = Map<NodeId, Size>()
-  for number, function in functions { numbers[package.part(function, :name)] = number }
-
-  var refers_to = List<List<Size>>()
-  for function in functions {
-    var targets = Set<Size>()
-    for node in package.subtree(function) {
-      declaration = node.declaration else continue
-      if declaration != node and numbers.get(declaration) is some(number) { targets.add(number) }
-    }
-
-    refers_to.push(targets.keys())
-  }
-
-  CallGraph { refers_to }
-}
-
 fn obstacle(package: Package, node: NodeId) -> Reason? {
   if node.kind is :defer_stmt { return :defers }
   if node.kind is :type_spec { return :declares_type }
@@ -61,16 +42,15 @@ fn refusal(package: Package, function: NodeId, is_recursive: Bool) -> Reason? {
 
 // Returns a wrapper for each of the names that the package declares.
 pub fn find(package: Package, names: Set<Text>) -> List<Wrapper> {
-  functions = package.functions()
-  graph = call_graph(package, functions)
+  graph = CallGraph.of(package)
   var wrappers = List<Wrapper>()
-  for number, declaration in functions {
+  for declaration in package.functions() {
     name = name_of(package, declaration)
     if not names.has(name) { continue }
     wrappers.push(Wrapper {
       name,
       declaration,
-      refusal: refusal(package, declaration, graph.is_recursive(number)),
+      refusal: refusal(package, declaration, graph.has_cycle_through(package, declaration)),
     })
   }
 
