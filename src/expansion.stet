@@ -17,6 +17,7 @@ import ./returns { Delivery, Returns }
 import ./shadows
 import ./survey { Survey }
 import ./syntax { NodeId, Package }
+import ./wrappers
 
 // A plan that only prepares leaves the call there, for a later round to expand.
 pub data Plan {
@@ -58,9 +59,18 @@ pub fn plan(
   call: NodeId,
   manner: Manner,
 ) -> Plan {
-  // There's never a plan for a call to a wrapper that was refused.
+  proved require survey.describes(package)
+
+  claim if succeeds { result.call == call }
+
+  // There's never a plan for a call to a wrapper that was refused,
   claim if succeeds {
     survey.wrapper_called(package, call) is some(called) and called.refusal is none
+  }
+
+  // so there's none for a function that's recursive or defers work.
+  claim if succeeds {
+    package.callee(call) is some(function) and wrappers.may_be_expanded(package, function)
   }
 
   wrapper = survey.wrapper_called(package, call) else panic("it's a call to a wrapper")
@@ -176,6 +186,8 @@ fn Site.passings(self, passed: [Operand]) -> List<Passing> {
 }
 
 fn Site.expand(self, import_names: Map<Text, Text>) -> Plan {
+  claim if succeeds { result.call == @call }
+
   var copier = Copier(@survey.effects, @body, @call)
   copier.import_names = import_names
   last_type = @body.parameters.last()?.field.type_expr
@@ -244,6 +256,8 @@ fn Site.statements(self, copier: Copier) -> Code {
 
 // Puts the expressions that a straight body returns in the place of the call.
 fn Site.expand_in_place(self, copier: Copier, edit namer: Namer, take lines: List<Code>) -> Plan {
+  claim if succeeds { result.call == @call }
+
   last = @body.returns[0]
   lines.push(@statements(copier))
   if last.children.size < @body.results.size {
@@ -310,6 +324,8 @@ fn Site.finish(
   replaced: NodeId,
   replacement: Code,
 ) -> Plan {
+  claim if succeeds { result.call == @call }
+
   statements = code.joined(lines, "\n")
   comments = @lost_comments(replaced, "{statements.text}\n{replacement.text}")
   is_expression = statements.is_empty() and not replacement.is_empty()
@@ -363,6 +379,8 @@ fn Site.hoist(
   replaced: NodeId,
   replacement: Code,
 ) -> Plan {
+  claim if succeeds { result.call == @call }
+
   anchor = Anchor.of(@package, evaluated, @survey.gotos.get(@call.top) else [])
   var saved = List<Code>(), edits = List<Edit>()
   for part in anchor.earlier(@package, @survey.effects) {

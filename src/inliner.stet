@@ -8,6 +8,7 @@ import ./removal { Unchecked }
 import ./rewriting { Fault }
 import ./survey { Survey }
 import ./syntax { NodeId, Package }
+import ./wrappers
 
 pub data Change { name: Text, before: Text, after: Text }
 
@@ -25,6 +26,7 @@ type Inliner {
   left: Map<NodeId, Text> = Map(),  // why each call was left alone in the latest round
   first_faults: Map<NodeId, Text> = Map(),  // why the direct plans for some calls were rejected
 }
+  claim @survey.describes(@package)
 
 pub fn run(sources: [Source], names: [Text]) -> Outcome {
   var members = List<Source>(), excluded = List<Source>(), conditional_files = Set<Text>()
@@ -103,6 +105,19 @@ fn Inliner.removals(self) -> List<Edit> {
     .map(function => code.removing_with_comment(@package, function))
 }
 
+spec fn is_allowed(package: Package, plan: Plan) -> Bool {
+  package.callee(plan.call) is some(function) and wrappers.may_be_expanded(package, function)
+}
+
+fn carry_out(package: Package, plans: [Plan]) -> Package {
+  // No round expands a function that's recursive or defers work.
+  proved require every plan in plans { is_allowed(package, plan) }
+
+  edits = plans.flat_map(plan => plan.edits)
+    + imports.adding(package, plans.flat_map(plan => plan.imports))
+  rewriting.apply(package, edits)
+}
+
 // Does one round, and returns whether it changed anything.
 fn Inliner.expand(edit self) -> Bool {
   @left = Map()
@@ -112,9 +127,7 @@ fn Inliner.expand(edit self) -> Bool {
   loop {
     plans = @plans(calls.filter(call => not @left.has(call) and not postponed.has(call)))
     if plans.is_empty() { return false }
-    edits = plans.flat_map(plan => plan.edits)
-      + imports.adding(@package, plans.flat_map(plan => plan.imports))
-    changed = rewriting.apply(@package, edits) catch rejected {
+    changed = carry_out(@package, plans) catch rejected {
       @set_back(plans, rejected.faults, edit postponed)
       continue
     }
@@ -134,6 +147,9 @@ fn Inliner.name_called(self, call: NodeId) -> Text {
 
 // Returns plans that don't overlap, and notes the calls that are refused.
 fn Inliner.plans(edit self, calls: [NodeId]) -> List<Plan> {
+  claim identical(@package, old @package)
+  claim every plan in result { is_allowed(@package, plan) }
+
   var plans = List<Plan>(), busy_until = (0, 0), additions = Additions {}
   for call in calls {
     if (call.file, call.start) < busy_until { continue }

@@ -16,18 +16,25 @@ pub data Survey {
   gotos: Map<NodeId, List<NodeId>>,
 }
 
+// Whether its verdicts on the wrappers are about this package, and not one from an earlier round.
+pub spec fn Survey.describes(self, package: Package) -> Bool {
+  every function, wrapper in @wrappers {
+    wrapper.declaration == function and wrappers.is_right(package, function, wrapper.refusal)
+  }
+}
+
 pub fn Survey.of(
   package: Package,
   take names: Set<Text>,
   take conditional_files: Set<Text>,
 ) -> Survey {
+  claim result.describes(package)
+
   effects = Effects.of(package)
-  var by_declaration = Map<NodeId, Wrapper>(), bodies = Map<NodeId, Body>()
-  for wrapper in wrappers.find(package, names) {
-    by_declaration[wrapper.declaration] = wrapper
-    if wrapper.refusal is none {
-      bodies[wrapper.declaration] = Body.of(package, effects, wrapper.declaration)
-    }
+  by_declaration = wrappers.find(package, names)
+  var bodies = Map<NodeId, Body>()
+  for function, wrapper in by_declaration {
+    if wrapper.refusal is none { bodies[function] = Body.of(package, effects, function) }
   }
 
   var free_names = Set<Text>(), gotos = Map<NodeId, List<NodeId>>()

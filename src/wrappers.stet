@@ -24,34 +24,58 @@ fn obstacle(package: Package, node: NodeId) -> Reason? {
   none
 }
 
-fn refusal(package: Package, function: NodeId, is_recursive: Bool) -> Reason? {
-  // A function that's recursive, or has a defer statement anywhere in it, is refused.
-  claim if result is none {
-    not is_recursive
-      and every node in package.subtree(function) { package.nodes[node].kind != :defer_stmt }
+// Whether there's a defer statement anywhere in a function.
+spec fn defers(package: Package, function: NodeId) -> Bool {
+  package.nodes.get(Int(function)) is some(root) and any at in Int(function)..=Int(root.last) {
+    package.nodes.get(at) is some(node) and node.kind == :defer_stmt
   }
+}
 
-  if is_recursive { return :recursive }
+// What the spec asks of any function that's expanded.
+pub spec fn may_be_expanded(package: Package, function: NodeId) -> Bool {
+  not recursion.is_recursive(package, function) and not defers(package, function)
+}
+
+// A function that's recursive or defers work is refused, and neither is ever a false excuse.
+pub spec fn is_right(package: Package, function: NodeId, refusal: Reason?) -> Bool {
+  (refusal == :recursive) == recursion.is_recursive(package, function)
+    and (if refusal == :defers { defers(package, function) })
+    and (if refusal is none { may_be_expanded(package, function) })
+}
+
+fn refusal(package: Package, graph: CallGraph, function: NodeId) -> Reason? {
+  proved require graph.describes(package)
+  claim is_right(package, function, result)
+
+  if graph.has_cycle_through(package, function) { return :recursive }
   if package.child(function, :body) is none { return :has_no_body }
-  for node in package.subtree(function) {
-    if obstacle(package, node) is some(reason) { return reason }
+  for at in Int(function)..Int(function.last) + 1 {
+    if obstacle(package, NodeId(at)) is some(reason) { return reason }
   }
 
   none
 }
 
-// Returns a wrapper for each of the names that the package declares.
-pub fn find(package: Package, names: Set<Text>) -> List<Wrapper> {
+// Returns a wrapper for each of the names that the package declares, by its declaration.
+pub fn find(package: Package, names: Set<Text>) -> Map<NodeId, Wrapper> {
+  claim every function, wrapper in result {
+    wrapper.declaration == function and is_right(package, function, wrapper.refusal)
+  }
+
   graph = CallGraph.of(package)
-  var wrappers = List<Wrapper>()
+  var wrappers = Map<NodeId, Wrapper>()
   for declaration in package.functions() {
+    invariant every function, wrapper in wrappers {
+      wrapper.declaration == function and is_right(package, function, wrapper.refusal)
+    }
+
     name = name_of(package, declaration)
     if not names.has(name) { continue }
-    wrappers.push(Wrapper {
+    wrappers[declaration] = Wrapper {
       name,
       declaration,
-      refusal: refusal(package, declaration, graph.has_cycle_through(package, declaration)),
-    })
+      refusal: refusal(package, graph, declaration),
+    }
   }
 
   wrappers

@@ -1,7 +1,7 @@
 import ./samples { package_of }
 
 fn refusal_of(take name: Text, text: Str) -> Reason? {
-  wrappers = find(package_of(text), Set.of([name]))
+  wrappers = find(package_of(text), Set.of([name])).values()
   expect wrappers.size == 1
   wrappers[0].refusal
 }
