@@ -1,5 +1,5 @@
 // Go source that remembers what each of its names is meant to refer to.
-import ./syntax { NodeId, Package }
+import ./syntax { Node, NodeId, Package }
 
 // A declaration, named in a way that survives an edit.
 pub type Symbol =
@@ -74,7 +74,23 @@ pub fn assignment(targets: Code, operator: Str, values: Code) -> Code {
 
 pub fn variable(name: Code, type_code: Code) -> Code { joined([Code("var"), name, type_code], " ") }
 
+// Whether a name refers to the declaration that a symbol stands for.
+pub spec fn stands_for(symbol: Symbol, name: Node) -> Bool {
+  referent = name.referent else return false
+  match symbol {
+    :local(declaration) => referent.level == :local and name.declaration == declaration
+    :package(text) => referent.level == :package and name.text == text
+    :universe(text) => referent.level == :universe and name.text == text
+    :import_of(path) => referent.sort == :package_name and referent.path == path
+    :dot_imported(path, text) =>
+      referent.level == :imported and referent.path == path and name.text == text
+    :copied(..) | :added(..) | :unwritable => false
+  }
+}
+
 pub fn symbol_of(package: Package, name: NodeId) -> Symbol {
+  claim stands_for(result, package.nodes[name])
+
   referent = name.referent else panic("{name.text} refers to nothing")
   match referent.level {
     :local => :local(name.declaration else panic("a local name has a declaration"))

@@ -1,6 +1,7 @@
 // Applies edits to a package, and checks the result. Nothing is proved about how the edits were
 // worked out, so this is what keeps a mistake there from changing what a name means.
-import ./code { Code, Edit, Mention }
+import ./bindings { Meanings }
+import ./code { Code, Edit }
 import ./syntax { NodeId, Package }
 
 // Something that's wrong with the result. `offset` is in the file as it was before the edits, and
@@ -30,33 +31,32 @@ fn edited(package: Package, file: Size, edits: [Edit]) -> EditedFile {
   EditedFile { code: result, stretches }
 }
 
+fn edited_files(package: Package, edits: [Edit]) -> Map<Size, EditedFile> {
+  claim every change in edits { result.has(change.file) }
+
+  var files = Map<Size, EditedFile>()
+  for file, file_edits in edits.group_by(change => change.file) {
+    files[file] = edited(package, file, file_edits)
+  }
+
+  files
+}
+
 fn EditedFile.origin(self, offset: Size) -> Size {
   stretch = @stretches[@stretches.partition_point(stretch => stretch.at <= offset) - 1]
   if stretch.is_copied { stretch.origin + offset - stretch.at } else { stretch.origin }
 }
 
-// Returns the mentions in a file that don't refer to the declaration that they were meant to.
-fn misbound(package: Package, file: Size, mentions: [Mention]) -> List<Mention> {
-  var name_at = Map<Size, NodeId>()
-  for node in package.subtree(package.roots[file]) {
-    if package.is_scoped(node) { name_at[node.start] = node }
-  }
-
-  mentions.filter(mention => {
-    name = name_at.get(mention.offset) else return true
-    if package.level(name) != :local { return code.symbol_of(package, name) != mention.symbol }
-    declaration = name.declaration else return true
-    at = mentions.partition_point(other => other.offset < declaration.start)
-    declaring = mentions.get(at) else return true
-    declaring.offset != declaration.start
-      or not declaring.may_declare
-      or declaring.symbol != mention.symbol
-  })
+fn EditedFile.meanings(self) -> Meanings {
+  Map.of(@code.mentions, mention => (mention.offset, copy mention))
 }
 
 // Imports that fall out of use are allowed, since a later expansion may need them again.
 fn faults_in(package: Package, files: Map<Size, EditedFile>) -> List<Fault> {
   claim if result.is_empty() { package.problems.all(problem => problem.is_unused_import) }
+  claim if result.is_empty() {
+    every file, written in files { bindings.are_kept(package, file, written.meanings()) }
+  }
 
   errors = package.problems.filter(problem => not problem.is_unused_import)
   if not errors.is_empty() {
@@ -69,7 +69,7 @@ fn faults_in(package: Package, files: Map<Size, EditedFile>) -> List<Fault> {
 
   var faults = List<Fault>()
   for file, result_file in files {
-    for mention in misbound(package, file, result_file.code.mentions) {
+    for mention in bindings.misbound(package, file, result_file.meanings()) {
       message = "{mention.name} would refer to another declaration"
       faults.push(Fault { file, offset: result_file.origin(mention.offset), message })
     }
@@ -81,12 +81,15 @@ fn faults_in(package: Package, files: Map<Size, EditedFile>) -> List<Fault> {
 // Fails unless the result passes type checking, and each name means what its edit says it does.
 pub fn apply(package: Package, edits: [Edit]) -> Package {
   claim if succeeds { result.problems.all(problem => problem.is_unused_import) }
-
-  var sources = copy package.sources, files = Map<Size, EditedFile>()
-  for file, file_edits in edits.group_by(change => change.file) {
-    files[file] = edited(package, file, file_edits)
-    sources[file].text = files[file].code.text
+  claim if succeeds {
+    every file, written in edited_files(package, edits) {
+      bindings.are_kept(result, file, written.meanings())
+    }
   }
+
+  files = edited_files(package, edits)
+  var sources = copy package.sources
+  for file, written in files { sources[file].text = written.code.text }
 
   changed = Package.load(sources)
   faults = faults_in(changed, files)

@@ -1,15 +1,10 @@
-import ./samples { find, package_of }
-
-fn messages(package: Package, edits: [Edit]) -> List<Text> {
-  _ = apply(package, edits) catch e { return e.faults.map(fault => fault.message) }
-  []
-}
+import ./samples { faults_of, find, package_of }
 
 // Replaces the 0 in `text` with a copy of its last `moved`.
 fn after_copying(text: Str, moved: Str) -> List<Text> {
   package = package_of(text)
   copied = code.quote(package, find(package, moved))
-  messages(package, [code.replacing(package, find(package, "0"), copied)])
+  faults_of(package, [code.replacing(package, find(package, "0"), copied)])
 }
 
 test "an edit that keeps every meaning is made" {
@@ -35,7 +30,7 @@ test "a := that would declare a second variable is caught" {
     code.inserting(0, package.nodes[last].end, Code("}")),
   ]
 
-  expect messages(package, edits).size == 2
+  expect faults_of(package, edits).size == 2
 }
 
 test "a type error is traced to the edit that it's in" {

@@ -1,6 +1,8 @@
 // Helpers that build small packages for the tests.
+import ./code { Edit }
 import ./golang { Go, Source }
 import ./inliner { Outcome }
+import ./rewriting
 import ./syntax { NodeId, Package }
 
 // Loads a package of one file, whose text goes after its package clause.
@@ -48,14 +50,30 @@ pub fn reason_for(names: Str, text: Str) -> Text {
   rest.cut_text(": ").1 else panic("a reason follows the name")
 }
 
-// Returns what the files come to. They're called a.go, b.go and so on.
-pub fn files_after(names: Str, texts: [Str]) -> List<Text> {
-  sources = List.filled_by(texts.size, i => {
+fn sources_of(texts: [Str]) -> List<Source> {
+  List.filled_by(texts.size, i => {
     Source { name: "{Char(u8(97 + i))}.go", text: "package main\n{texts[i]}\n" }
   })
+}
 
+// Returns what the files come to. They're called a.go, b.go and so on.
+pub fn files_after(names: Str, texts: [Str]) -> List<Text> {
+  sources = sources_of(texts)
   changes = inliner.run(sources, names.words().map(name => copy name)).changes
   sources.map(
     source => changes.first_where(change => change.name == source.name)?.after else source.text
   )
+}
+
+// Loads a package whose files are called a.go, b.go and so on.
+pub fn package_of_files(texts: [Str]) -> Package {
+  package = Package.load(sources_of(texts))
+  expect package.problems == []
+  package
+}
+
+// Returns why some edits are rejected, which is nothing if they're made.
+pub fn faults_of(package: Package, edits: [Edit]) -> List<Text> {
+  _ = rewriting.apply(package, edits) catch e { return e.faults.map(fault => fault.message) }
+  []
 }
