@@ -13,9 +13,7 @@ spec fn is_name_in(package: Package, file: Size, at: Int) -> Bool {
     and Int(root) <= at <= Int(whole.last)
     and package.nodes.get(at) is some(node)
     and node.kind == :ident
-    and node.role != :sel
-    and node.referent is some(referent)
-    and referent.sort != :member
+    and node.referent is not none
 }
 
 // A local name has to lead to a declaration that was written for its symbol.
@@ -81,6 +79,10 @@ pub proof fn nothing_is_merged(
 fn is_bound(package: Package, meanings: Meanings, name: NodeId, symbol: Symbol) -> Bool {
   claim if result { refers_to(package, meanings, package.nodes[name], symbol) }
 
+  if package.level(name) != :local and symbol is :member(none, text) {
+    return package.sort(name) == :member and name.text == text
+  }
+
   if package.level(name) != :local { return code.symbol_of(package, name) == symbol }
   declaration = name.declaration else return false
   declaring = meanings.get(declaration.start) else return false
@@ -119,7 +121,7 @@ pub fn misbound(package: Package, file: Size, meanings: Meanings) -> List<Misbou
     }
 
     name = NodeId(at)
-    if not package.is_scoped(name) { continue }
+    if not package.is_name(name) { continue }
     mention = meanings.get(name.start) else continue
     found.add(name.start)
     var is_right = is_bound(package, meanings, name, mention.symbol)

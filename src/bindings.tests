@@ -1,7 +1,7 @@
 // Compares the check of names with a model of Go's scopes, on drawn functions and drawn edits.
 import random
 import ./code { Code }
-import ./samples { faults_of, find, package_of, package_of_files }
+import ./samples { expanded, faults_of, find, package_of, package_of_files }
 
 // Unless a local hides them, these are from another file, the universe and a dot import.
 const words: List<Text> = ["global", "true", "Pi"]
@@ -127,4 +127,41 @@ test "a variable can't be declared twice, with some of its uses for each" {
   again = code.quote(package, find(package, "a := 1"))
   expect faults_of(package, [code.replacing(package, find(package, "print(0)"), again)])
     == ["a would refer to another declaration"]
+}
+
+const with_members = `
+  type Inner struct{ n int }
+  func (Inner) M() {}
+  type Promoting struct{ Inner }
+  type Hiding struct{ Inner; n int }
+  func (Hiding) M() {}
+  var inner Inner; var promoting *Promoting; var hiding Hiding
+  `
+
+// Replaces the last `before` in `statement` with the declared name `after`.
+fn after_swapping(statement: Str, before: Str, after: Str) -> List<Text> {
+  package = package_of("{with_members}\nfunc f() \{ {statement} }")
+  other = code.quote(package, package.names[after][0]).referring()
+  faults_of(package, [code.replacing(package, find(package, before), other)])
+}
+
+test "a field or a method has to stay the same one when its operand changes" {
+  member = each("n", "M")
+  expect after_swapping("_ = inner.{member}", "inner", "promoting") == []
+  expect after_swapping("_ = inner.{member}", "inner", "hiding")
+    == ["{member} would refer to another declaration"]
+}
+
+test "so do the fields of a literal, and a method expression" {
+  expect after_swapping(`_ = Inner{n: 1}`, "Inner", "Hiding")
+    == ["n would refer to another declaration"]
+  expect after_swapping("_ = Inner.M", "Inner", "Promoting") == []
+  expect after_swapping("_ = Inner.M", "Inner", "Hiding")
+    == ["M would refer to another declaration"]
+}
+
+test "a type parameter's method may become any type's" {
+  wrapper = `func w[T interface{ M() }](v T) { v.M() }`
+  expect expanded("w", "{with_members}\n{wrapper}\nfunc f() \{ w(inner); w(hiding) }")
+    == "inner.M(); hiding.M()"
 }

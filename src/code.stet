@@ -10,9 +10,14 @@ pub type Symbol =
   | universe(Text)
   | import_of(path: Text)
   | dot_imported(path: Text, name: Text)
-  | unwritable  // a type argument that has no name at the call
+  | qualified(path: Text, name: Text)  // the Println in fmt.Println
+  | member(owner: Text?, name: Text)   // With no owner, it's any type argument's field or method.
+  | unwritable                         // a type argument that has no name at the call
 
 pub data Mention { offset: Size, name: Text, symbol: Symbol, may_declare: Bool }
+
+// Whether Go looks the name up in the scopes around it, where another could hide it.
+pub fn Mention.is_scoped(self) -> Bool { @symbol is not :qualified(..) | :member(..) }
 
 pub type Code { pub readonly text: Text = "", pub readonly mentions: List<Mention> = [] }
 
@@ -79,11 +84,16 @@ pub spec fn stands_for(symbol: Symbol, name: Node) -> Bool {
   referent = name.referent else return false
   match symbol {
     :local(declaration) => referent.level == :local and name.declaration == declaration
-    :package(text) => referent.level == :package and name.text == text
-    :universe(text) => referent.level == :universe and name.text == text
+    :package(text) => referent.level == :package and referent.sort != :member and name.text == text
+    :universe(text) =>
+      referent.level == :universe and referent.sort != :member and name.text == text
     :import_of(path) => referent.sort == :package_name and referent.path == path
-    :dot_imported(path, text) =>
-      referent.level == :imported and referent.path == path and name.text == text
+    :dot_imported(path, text) | :qualified(path, text) => referent.level == :imported
+      and referent.sort != :member
+      and referent.path == path
+      and name.text == text
+    :member(owner, text) =>
+      referent.sort == :member and name.text == text and (owner is none or owner == referent.owner)
     :copied(..) | :added(..) | :unwritable => false
   }
 }
@@ -92,16 +102,22 @@ pub fn symbol_of(package: Package, name: NodeId) -> Symbol {
   claim stands_for(result, package.nodes[name])
 
   referent = name.referent else panic("{name.text} refers to nothing")
+  if referent.sort is :member { return :member(owner: referent.owner, name: name.text) }
   match referent.level {
     :local => :local(name.declaration else panic("a local name has a declaration"))
     :package => :package(name.text)
     :universe => :universe(name.text)
     :imported if referent.sort is :package_name => :import_of(referent.path)
+    :imported if name.role is :sel => :qualified(referent.path, name.text)
     :imported => :dot_imported(referent.path, name.text)
   }
 }
 
-// Copies a stretch of a file, with `write_name` giving the code for each name in it.
+fn quote_name(package: Package, name: NodeId) -> Code {
+  Code.name(name.text, symbol_of(package, name), package.declares(name))
+}
+
+// Copies a stretch of a file, with `write_name` giving the code for each scoped name in it.
 pub fn rewritten<E>(
   package: Package,
   file: Size,
@@ -112,9 +128,9 @@ pub fn rewritten<E>(
   text = package.sources[file].text
   var code = Code(), done = start
   for name in package.nodes_between(file, start, end) {
-    if not package.is_scoped(name) { continue }
+    if not package.is_name(name) { continue }
     code.write(text[done..name.start])
-    code.append(write_name(name))
+    code.append(if package.is_scoped(name) { write_name(name) } else { quote_name(package, name) })
     done = name.end
   }
 
@@ -124,9 +140,7 @@ pub fn rewritten<E>(
 
 // Copies a stretch of a file as it is.
 pub fn quote_between(package: Package, file: Size, start: Size, end: Size) -> Code {
-  rewritten(package, file, start, end, name => {
-    Code.name(name.text, symbol_of(package, name), package.declares(name))
-  })
+  rewritten(package, file, start, end, name => quote_name(package, name))
 }
 
 pub fn quote(package: Package, node: NodeId) -> Code {

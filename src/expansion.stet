@@ -211,7 +211,11 @@ fn Site.expand(self, import_names: Map<Text, Text>) -> Plan {
     name = parameter.field.name else continue
     if passings[at] is :temporary { continue }
     copier.substitute(@package, name, passed[at])
-    incoming.extend(passed[at].value.code.mentions.map(mention => mention.name))
+    incoming.extend(
+      passed[at].value.code.mentions
+        .filter(mention => mention.is_scoped())
+        .map(mention => mention.name)
+    )
   }
 
   var namer = @namer(incoming)

@@ -4,7 +4,7 @@
 // Constants need the most care. Go works out `3 / 2.0` exactly, at compile time, where it would
 // have worked out `n / 2.0` in n's type.
 import ./code { Code }
-import ./golang { Shape }
+import ./golang { Embedded, Shape }
 import ./syntax { NodeId, Package }
 
 // How an expression's own type compares with the type of the place that it's for.
@@ -93,8 +93,9 @@ fn Value.as_operand(self, precedence: Int) -> Code {
   if @precedence < precedence { @code.between("(", ")") } else { @code }
 }
 
-pub fn Value.with_field(self, name: Str) -> Value {
-  code = @as_operand(primary_precedence).between("", ".{name}")
+pub fn Value.with_field(self, field: Embedded) -> Value {
+  var code = @as_operand(primary_precedence).between("", ".")
+  code.append(Code.name(field.name, :member(owner: field.owner, name: field.name)))
   Value { ..self, code, precedence: primary_precedence, is_constant: false }
 }
 

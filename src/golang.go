@@ -161,14 +161,21 @@ type describer struct {
 	file      *ast.File
 	tokens    *token.File
 	nodes     []SyntaxNode
-	objects   map[int]types.Object
+	objects   map[int]meaning
 	nameAt    map[token.Pos]int
+	owners    map[token.Pos]types.Type // by where a field or a method is used
 	types     []Type
 	typeIds   map[types.Type]int
 	alike     map[string][]types.Type
 	wanted    map[ast.Expr]types.Type
 	untyped   map[ast.Expr]*types.Basic
 	results   *types.Tuple // those of the function that's being described
+}
+
+// A meaning is what a name refers to. A field or a method that's used has an owner.
+type meaning struct {
+	object types.Object
+	owner  types.Type
 }
 
 func newDescriber(positions *token.FileSet) *describer {
@@ -182,8 +189,9 @@ func newDescriber(positions *token.FileSet) *describer {
 			Selections: map[*ast.SelectorExpr]*types.Selection{},
 			Instances:  map[*ast.Ident]types.Instance{},
 		},
-		objects: map[int]types.Object{},
+		objects: map[int]meaning{},
 		nameAt:  map[token.Pos]int{},
+		owners:  map[token.Pos]types.Type{},
 		typeIds: map[types.Type]int{},
 		alike:   map[string][]types.Type{},
 		wanted:  map[ast.Expr]types.Type{},
@@ -255,7 +263,7 @@ func (d *describer) add(node ast.Node, role Role, parent int) {
 		}
 	case *ast.ImportSpec:
 		if name := d.info.PkgNameOf(node); name != nil {
-			described.Text, d.objects[id] = name.Name(), name
+			described.Text, d.objects[id] = name.Name(), meaning{object: name}
 		}
 	case *ast.TypeSwitchStmt:
 		// go/types has a variable for each clause, and none for the name that declares them all.
@@ -265,7 +273,7 @@ func (d *describer) add(node ast.Node, role Role, parent int) {
 	case *ast.Ident:
 		d.nameAt[node.Pos()] = id
 		if object := cmp.Or(d.info.Uses[node], d.info.Defs[node]); object != nil && node.Name != "_" {
-			d.objects[id] = object
+			d.objects[id] = meaning{object, d.owners[node.Pos()]}
 		}
 	}
 	outerResults := d.results
@@ -317,8 +325,9 @@ func (d *describer) comments() (comments []Comment) {
 
 // resolveNames runs last, since a name may be declared after it's used.
 func (d *describer) resolveNames() {
-	for id, object := range d.objects {
-		referent := Referent{Sort: sortOf(object), Level: LevelLocal}
+	for id, meant := range d.objects {
+		object := meant.object
+		referent := Referent{Sort: sortOf(object), Level: LevelLocal, Owner: ownerName(meant.owner)}
 		if name, ok := object.(*types.PkgName); ok {
 			referent.Level, referent.Path = LevelImported, name.Imported().Path()
 		} else if object.Pkg() == nil {
@@ -335,6 +344,25 @@ func (d *describer) resolveNames() {
 		}
 		d.nodes[id].Referent = &referent
 	}
+}
+
+func ownerName(owner types.Type) *string {
+	name := ""
+	switch owner := types.Unalias(owner).(type) {
+	case *types.TypeParam:
+		return nil
+	case *types.Named:
+		declared := owner.Obj()
+		if name = declared.Name(); declared.Pkg() != nil && declared.Parent() == declared.Pkg().Scope() {
+			name = declared.Pkg().Path() + "." + name
+		}
+	}
+	return &name
+}
+
+func isField(object types.Object) bool {
+	variable, ok := object.(*types.Var)
+	return ok && variable.IsField()
 }
 
 func sortOf(object types.Object) Sort {
@@ -370,8 +398,20 @@ func (d *describer) addTypes(node ast.Node, described *SyntaxNode) {
 	}
 	switch node := node.(type) {
 	case *ast.SelectorExpr:
-		if selection := d.info.Selections[node]; selection != nil && selection.Kind() != types.MethodExpr {
-			described.Selection = implicitSteps(selection)
+		if selection := d.info.Selections[node]; selection != nil {
+			steps, owner := implicitSteps(selection)
+			d.owners[node.Sel.Pos()] = owner
+			if selection.Kind() != types.MethodExpr {
+				described.Selection = steps
+			}
+		}
+	case *ast.CompositeLit:
+		for _, element := range node.Elts {
+			if pair, ok := element.(*ast.KeyValueExpr); ok {
+				if field, ok := pair.Key.(*ast.Ident); ok && isField(d.info.Uses[field]) {
+					d.owners[field.Pos()], _ = pointee(d.info.TypeOf(node))
+				}
+			}
 		}
 	case *ast.CallExpr:
 		for t := range d.typeArguments(node.Fun).Types() {
@@ -572,8 +612,8 @@ func (d *describer) spelling(t types.Type, at token.Pos) *string {
 		}
 		return ""
 	})
-	meaning, err := types.Eval(d.positions, d.pkg, at, text)
-	if err != nil || !meaning.IsType() || !types.Identical(meaning.Type, t) {
+	found, err := types.Eval(d.positions, d.pkg, at, text)
+	if err != nil || !found.IsType() || !types.Identical(found.Type, t) {
 		return nil
 	}
 	return &text
@@ -586,13 +626,14 @@ func pointee(t types.Type) (types.Type, bool) {
 	return t, false
 }
 
-func implicitSteps(selection *types.Selection) *Selection {
+// implicitSteps also returns the type that they lead to, which has the field or the method.
+func implicitSteps(selection *types.Selection) (*Selection, types.Type) {
 	steps := Selection{IsMethod: selection.Kind() == types.MethodVal, Adjustment: AdjustmentAsIs}
 	t, isPointer := pointee(selection.Recv())
 	path := selection.Index()
 	for _, index := range path[:len(path)-1] {
 		field := t.Underlying().(*types.Struct).Field(index)
-		steps.Embedded = append(steps.Embedded, field.Name())
+		steps.Embedded = append(steps.Embedded, Embedded{Name: field.Name(), Owner: ownerName(t)})
 		steps.FollowsPointer = steps.FollowsPointer || isPointer
 		t, isPointer = pointee(field.Type())
 	}
@@ -605,7 +646,7 @@ func implicitSteps(selection *types.Selection) *Selection {
 	} else if wantsPointer && !isPointer {
 		steps.Adjustment = AdjustmentAddress
 	}
-	return &steps
+	return &steps, t
 }
 
 func (d *describer) typeId(t types.Type) int {

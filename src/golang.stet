@@ -115,8 +115,17 @@ pub type Level =
   | universe
   | imported  // an import, or something that another package declares
 
-// What a name refers to. `path` is the other package's, if it's imported.
-pub data Referent { sort: Sort, level: Level, declared_at: Size?, path: Text }
+// What a name refers to.
+pub data Referent {
+  sort: Sort,
+  level: Level,
+  declared_at: Size?,
+  path: Text,  // the other package's, if it's imported
+
+  // Where a field or a method is used, the type that Go found it in, without any type arguments.
+  // It's none for a type parameter, and empty for a type with no name and for any other name.
+  owner: Text?,
+}
 
 // A type's underlying form. `float` includes the complex types, and `parameter` is a type
 // parameter.
@@ -155,11 +164,14 @@ pub data Typing {
 // What Go does to the x in x.M to get the method's receiver.
 pub type Adjustment = as_is | address | pointee
 
+// `owner` is as in Referent.
+pub data Embedded { name: Text, owner: Text? }
+
 // The steps that x.name leaves unwritten.
 pub data Selection {
   is_method: Bool,
-  embedded: List<Text>,   // the embedded fields that lead to it
-  follows_pointer: Bool,  // whether x or one of those has to be dereferenced
+  embedded: List<Embedded>,  // the embedded fields that lead to it
+  follows_pointer: Bool,     // whether x or one of those has to be dereferenced
   adjustment: Adjustment,
 }
 

@@ -19,7 +19,9 @@ pub fn find(package: Package, call: NodeId, edits: [Edit]) -> List<NodeId> {
   var needed = Set<Text>()
   for change in edits {
     for mention in change.code.mentions {
-      if mention.symbol is not :local(_) | :copied(..) | :added(..) { needed.add(mention.name) }
+      if mention.is_scoped() and mention.symbol is not :local(_) | :copied(..) | :added(..) {
+        needed.add(mention.name)
+      }
     }
   }
 

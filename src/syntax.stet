@@ -181,13 +181,15 @@ pub fn Package.sort(self, name: NodeId) -> Sort? { name.referent?.sort }
 pub fn Package.level(self, name: NodeId) -> Level? { name.referent?.level }
 pub fn Package.declares(self, name: NodeId) -> Bool { name.declaration == name }
 
+// Whether a node is a name that refers to something, as the blank one and a package clause's don't.
+pub fn Package.is_name(self, node: NodeId) -> Bool {
+  node.kind is :ident and node.referent is not none
+}
+
 // Whether a name is looked up in the scopes around it, as a field or the Println in fmt.Println
 // isn't.
 pub fn Package.is_scoped(self, name: NodeId) -> Bool {
-  name.kind is :ident
-    and name.role is not :sel
-    and @sort(name) is some(sort)
-    and sort is not :member
+  @is_name(name) and name.role is not :sel and @sort(name) != :member
 }
 
 // Returns the places inside a node where a name is written.

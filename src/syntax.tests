@@ -1,3 +1,4 @@
+import ./golang { Embedded }
 import ./samples { find, package_of }
 
 test "nodes are in the order of the source, and hold their descendants" {
@@ -51,8 +52,13 @@ test "a selection has the steps that it leaves unwritten" {
     func (*In) M() {}
     func f(o *Out) { o.M() }
     `)
-  expect package.nodes[find(package, "o.M")].selection
-    == Selection { is_method: true, embedded: ["In"], follows_pointer: true, adjustment: :address }
+  expect package.nodes[find(package, "o.M")].selection == Selection {
+    is_method: true,
+    embedded: [Embedded { name: "In", owner: "..Out" }],
+    follows_pointer: true,
+    adjustment: :address,
+  }
+
   expect package.callee(find(package, "o.M()")) == find(package, "func (*In) M() \{}")
 }
 
