@@ -14,7 +14,9 @@ fn with_statement(statements: Str) -> Text {
   call = find(package, "w()")
   gotos = package.nodes.filter(node => node.text == "goto").map(node => node.children[0])
   anchor = Anchor.of(package, call, gotos)
-  body_of_f(rewriting.apply(package, anchor.edits(package, Code("println()"), call, Code("n"))))
+  statement = Code.name("println", :universe("println")).between("", "()")
+  n = code.quote(package, package.names["n"][0]).referring()
+  body_of_f(rewriting.apply(package, anchor.edits(package, statement, call, n)))
 }
 
 test "statements go just before the expression's own" {

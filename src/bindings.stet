@@ -36,10 +36,11 @@ spec fn is_use(package: Package, file: Size, meanings: Meanings, at: Int, symbol
 }
 
 pub spec fn are_kept(package: Package, file: Size, meanings: Meanings) -> Bool {
-  // Each name refers to what it was meant to,
+  // Each name was written with a meaning, and still has it,
   (every at in 0..package.nodes.size {
-    if is_name_in(package, file, at) and meanings.get(package.nodes[at].start) is some(mention) {
-      refers_to(package, meanings, package.nodes[at], mention.symbol)
+    if is_name_in(package, file, at) {
+      meanings.get(package.nodes[at].start) is some(mention)
+        and refers_to(package, meanings, package.nodes[at], mention.symbol)
     }
   })
     // none has been lost, as it would be inside a comment,
@@ -98,8 +99,9 @@ pub fn misbound(package: Package, file: Size, meanings: Meanings) -> List<Misbou
   for at in Int(root)..Int(root.last) + 1 {
     invariant if wrong.is_empty() {
       every i in 0..at {
-        if is_name_in(package, file, i) and meanings.get(package.nodes[i].start) is some(mention) {
-          refers_to(package, meanings, package.nodes[i], mention.symbol)
+        if is_name_in(package, file, i) {
+          meanings.get(package.nodes[i].start) is some(mention)
+            and refers_to(package, meanings, package.nodes[i], mention.symbol)
         }
       }
     }
@@ -122,7 +124,11 @@ pub fn misbound(package: Package, file: Size, meanings: Meanings) -> List<Misbou
 
     name = NodeId(at)
     if not package.is_name(name) { continue }
-    mention = meanings.get(name.start) else continue
+    mention = meanings.get(name.start) else {
+      wrong.push(Misbound { offset: name.start, name: name.text })
+      continue
+    }
+
     found.add(name.start)
     var is_right = is_bound(package, meanings, name, mention.symbol)
     is_local_use = package.level(name) == :local and not package.declares(name)

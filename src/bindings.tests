@@ -165,3 +165,29 @@ test "a type parameter's method may become any type's" {
   expect expanded("w", "{with_members}\n{wrapper}\nfunc f() \{ w(inner); w(hiding) }")
     == "inner.M(); hiding.M()"
 }
+
+test "a name can't be written without saying what it means" {
+  package = package_of(`var a = 1; var b = 0`)
+  expect faults_of(package, [code.replacing(package, find(package, "0"), Code("a"))])
+    == ["a would refer to another declaration"]
+}
+
+test "the names in a type argument are checked" {
+  package = package_of(`
+    import "io"
+    type Outer int
+    func w[T any]() {}
+    func f() {
+      type Local int
+      w[func(a Outer, b struct{ Local; n int }) io.Reader]()
+      _ = 0
+      { type Outer string; type Local string; _ = 1 }
+    }
+    `)
+  call = package.nodes[find(package, "w")].parent
+  spelling = package.nodes[package.nodes[call].parent].type_arguments[0] else panic("it has a name")
+  value = Code.spelled(spelling, call).between("[]", "\{}")
+  expect faults_of(package, [code.replacing(package, find(package, "0"), value)]) == []
+  expect faults_of(package, [code.replacing(package, find(package, "1"), value)])
+    == ["Outer would refer to another declaration", "Local would refer to another declaration"]
+}

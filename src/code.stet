@@ -1,4 +1,5 @@
 // Go source that remembers what each of its names is meant to refer to.
+import ./golang { Referent, Spelling }
 import ./syntax { Node, NodeId, Package }
 
 // A declaration, named in a way that survives an edit.
@@ -21,7 +22,7 @@ pub fn Mention.is_scoped(self) -> Bool { @symbol is not :qualified(..) | :member
 
 pub type Code { pub readonly text: Text = "", pub readonly mentions: List<Mention> = [] }
 
-// Returns code that has no names in it, or none that need checking.
+// Returns code that has no names in it.
 pub fn Code.new(take text: Text = "") -> Code { Code { text } }
 
 pub fn Code.name(name: Str, take symbol: Symbol, may_declare: Bool = false) -> Code {
@@ -102,15 +103,37 @@ pub fn symbol_of(package: Package, name: NodeId) -> Symbol {
   claim stands_for(result, package.nodes[name])
 
   referent = name.referent else panic("{name.text} refers to nothing")
-  if referent.sort is :member { return :member(owner: referent.owner, name: name.text) }
   match referent.level {
     :local => :local(name.declaration else panic("a local name has a declaration"))
-    :package => :package(name.text)
-    :universe => :universe(name.text)
-    :imported if referent.sort is :package_name => :import_of(referent.path)
-    :imported if name.role is :sel => :qualified(referent.path, name.text)
-    :imported => :dot_imported(referent.path, name.text)
+    else => outer_symbol(referent, name.text, name.role is :sel)
   }
+}
+
+fn outer_symbol(referent: Referent, name: Text, is_selected: Bool) -> Symbol {
+  if referent.sort is :member { return :member(owner: referent.owner, name: name) }
+  match referent.level {
+    :local => panic("{name} isn't from outside its function")
+    :package => :package(name)
+    :universe => :universe(name)
+    :imported if referent.sort is :package_name => :import_of(referent.path)
+    :imported if is_selected => :qualified(referent.path, name)
+    :imported => :dot_imported(referent.path, name)
+  }
+}
+
+// Returns one of a call's type arguments.
+pub fn Code.spelled(spelling: Spelling, call: NodeId) -> Code {
+  mentions = spelling.names.map(name => {
+    symbol: Symbol = match (name.referent.level, name.referent.declared_at) {
+      (:local, some(at)) => :local(NodeId(at))
+      (:local, none) => :added(name: name.text, call: call)
+      else => outer_symbol(name.referent, name.text, name.is_selected)
+    }
+
+    Mention { offset: name.offset, name: name.text, may_declare: symbol is :added(..), symbol }
+  })
+
+  Code { text: spelling.text, mentions }
 }
 
 fn quote_name(package: Package, name: NodeId) -> Code {

@@ -201,8 +201,8 @@ fn Site.expand(self, import_names: Map<Text, Text>) -> Plan {
   passings = @passings(passed)
   var incoming = Set.of(@body.free_names.map(name => name.text))
   incoming.extend(import_names.values())
-  for text in @call.type_arguments.filter_map(text => text) {
-    incoming.add_all(names.words_in(text))
+  for spelling in @call.type_arguments.filter_map(spelling => spelling) {
+    incoming.add_all(names.words_in(spelling.text))
   }
 
   destination = @destination(needed: incoming)

@@ -178,24 +178,36 @@ type meaning struct {
 	owner  types.Type
 }
 
+func newInfo() *types.Info {
+	return &types.Info{
+		Defs:       map[*ast.Ident]types.Object{},
+		Uses:       map[*ast.Ident]types.Object{},
+		Implicits:  map[ast.Node]types.Object{},
+		Types:      map[ast.Expr]types.TypeAndValue{},
+		Selections: map[*ast.SelectorExpr]*types.Selection{},
+		Instances:  map[*ast.Ident]types.Instance{},
+	}
+}
+
+// objectOf returns nil for the blank name, and the type for an embedded field.
+func objectOf(info *types.Info, name *ast.Ident) types.Object {
+	if name.Name == "_" {
+		return nil
+	}
+	return cmp.Or(info.Uses[name], info.Defs[name])
+}
+
 func newDescriber(positions *token.FileSet) *describer {
 	return &describer{
 		positions: positions,
-		info: &types.Info{
-			Defs:       map[*ast.Ident]types.Object{},
-			Uses:       map[*ast.Ident]types.Object{},
-			Implicits:  map[ast.Node]types.Object{},
-			Types:      map[ast.Expr]types.TypeAndValue{},
-			Selections: map[*ast.SelectorExpr]*types.Selection{},
-			Instances:  map[*ast.Ident]types.Instance{},
-		},
-		objects: map[int]meaning{},
-		nameAt:  map[token.Pos]int{},
-		owners:  map[token.Pos]types.Type{},
-		typeIds: map[types.Type]int{},
-		alike:   map[string][]types.Type{},
-		wanted:  map[ast.Expr]types.Type{},
-		untyped: map[ast.Expr]*types.Basic{},
+		info:      newInfo(),
+		objects:   map[int]meaning{},
+		nameAt:    map[token.Pos]int{},
+		owners:    map[token.Pos]types.Type{},
+		typeIds:   map[types.Type]int{},
+		alike:     map[string][]types.Type{},
+		wanted:    map[ast.Expr]types.Type{},
+		untyped:   map[ast.Expr]*types.Basic{},
 	}
 }
 
@@ -272,7 +284,7 @@ func (d *describer) add(node ast.Node, role Role, parent int) {
 		}
 	case *ast.Ident:
 		d.nameAt[node.Pos()] = id
-		if object := cmp.Or(d.info.Uses[node], d.info.Defs[node]); object != nil && node.Name != "_" {
+		if object := objectOf(d.info, node); object != nil {
 			d.objects[id] = meaning{object, d.owners[node.Pos()]}
 		}
 	}
@@ -326,24 +338,29 @@ func (d *describer) comments() (comments []Comment) {
 // resolveNames runs last, since a name may be declared after it's used.
 func (d *describer) resolveNames() {
 	for id, meant := range d.objects {
-		object := meant.object
-		referent := Referent{Sort: sortOf(object), Level: LevelLocal, Owner: ownerName(meant.owner)}
-		if name, ok := object.(*types.PkgName); ok {
-			referent.Level, referent.Path = LevelImported, name.Imported().Path()
-		} else if object.Pkg() == nil {
-			referent.Level = LevelUniverse
-		} else if object.Pkg() != d.pkg {
-			referent.Level, referent.Path = LevelImported, object.Pkg().Path()
-		} else {
-			if object.Parent() == d.pkg.Scope() || referent.Sort == SortMember || referent.Sort == SortFunction {
-				referent.Level = LevelPackage
-			}
-			if at, ok := d.nameAt[object.Pos()]; ok {
-				referent.DeclaredAt = &at
-			}
-		}
+		referent := d.referent(meant)
 		d.nodes[id].Referent = &referent
 	}
+}
+
+func (d *describer) referent(meant meaning) Referent {
+	object := meant.object
+	referent := Referent{Sort: sortOf(object), Level: LevelLocal, Owner: ownerName(meant.owner)}
+	if name, ok := object.(*types.PkgName); ok {
+		referent.Level, referent.Path = LevelImported, name.Imported().Path()
+	} else if object.Pkg() == nil {
+		referent.Level = LevelUniverse
+	} else if object.Pkg() != d.pkg {
+		referent.Level, referent.Path = LevelImported, object.Pkg().Path()
+	} else {
+		if object.Parent() == d.pkg.Scope() || referent.Sort == SortMember || referent.Sort == SortFunction {
+			referent.Level = LevelPackage
+		}
+		if at, ok := d.nameAt[object.Pos()]; ok {
+			referent.DeclaredAt = &at
+		}
+	}
+	return referent
 }
 
 func ownerName(owner types.Type) *string {
@@ -603,7 +620,7 @@ func (d *describer) typeArguments(function ast.Expr) *types.TypeList {
 }
 
 // spelling returns text that means the type t at a position, if the obvious text does.
-func (d *describer) spelling(t types.Type, at token.Pos) *string {
+func (d *describer) spelling(t types.Type, at token.Pos) *Spelling {
 	text := types.TypeString(t, func(other *types.Package) string {
 		for _, spec := range d.file.Imports {
 			if name := d.info.PkgNameOf(spec); name.Imported() == other && name.Name() != "_" {
@@ -612,11 +629,30 @@ func (d *describer) spelling(t types.Type, at token.Pos) *string {
 		}
 		return ""
 	})
-	found, err := types.Eval(d.positions, d.pkg, at, text)
-	if err != nil || !found.IsType() || !types.Identical(found.Type, t) {
+	expr, err := parser.ParseExprFrom(d.positions, "type", text, parser.SkipObjectResolution)
+	info := newInfo()
+	if err != nil || types.CheckExpr(d.positions, d.pkg, at, expr, info) != nil {
 		return nil
 	}
-	return &text
+	if found := info.Types[expr]; !found.IsType() || !types.Identical(found.Type, t) {
+		return nil
+	}
+	spelling := Spelling{Text: text}
+	selected := map[*ast.Ident]bool{}
+	for node := range ast.Preorder(expr) {
+		switch node := node.(type) {
+		case *ast.SelectorExpr:
+			selected[node.Sel] = true
+		case *ast.Ident:
+			if object := objectOf(info, node); object != nil {
+				spelling.Names = append(spelling.Names, SpelledName{
+					Offset: int(node.Pos() - expr.Pos()), Text: node.Name,
+					Referent: d.referent(meaning{object: object}), IsSelected: selected[node],
+				})
+			}
+		}
+	}
+	return &spelling
 }
 
 func pointee(t types.Type) (types.Type, bool) {

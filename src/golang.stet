@@ -175,6 +175,12 @@ pub data Selection {
   adjustment: Adjustment,
 }
 
+// A type as it's written at some place, with the names in it from left to right. A local name that
+// has no `declared_at` is declared by the type itself, as a function's parameter is.
+pub data Spelling { text: Text, names: List<SpelledName> }
+
+pub data SpelledName { offset: Size, text: Text, referent: Referent, is_selected: Bool }
+
 pub data SyntaxNode {
   kind: Kind,
   role: Role,
@@ -188,7 +194,7 @@ pub data SyntaxNode {
 
   // For a call to one of the package's generic functions, how to write each type argument at that
   // call. It's none if the type has no name there.
-  type_arguments: List<Text?>,
+  type_arguments: List<Spelling?>,
 }
 
 pub data Comment { start: Size, end: Size }

@@ -40,23 +40,19 @@ pub fn new(package: Package, added: [Import], file: Size, name: NodeId) -> Impor
   Import { file, path: path_of(package, name), name: chosen }
 }
 
-fn spec_text(added: Import) -> Text {
+fn spec_code(added: Import) -> Code {
   is_usual = added.path.cut_last('/').1 == added.name or added.path == added.name
-  if is_usual { "\"{added.path}\"" } else { "{added.name} \"{added.path}\"" }
+  name = if is_usual { Code() } else { Code.name(added.name, :import_of(added.path)) }
+  code.joined([name, Code("\"{added.path}\"")], " ")
 }
 
 // Returns the edits that add imports to one file. go/format sorts them.
 fn additions(package: Package, file: Size, added: [Import]) -> List<Edit> {
-  lines = added.map(each => "\n{spec_text(each)}").join("")
+  specs = code.joined(added.map(each => spec_code(each)), "\n")
   first = specs_in(package, file).first() else {
     end = package.end_with_comment(package.part(package.roots[file], :name))
-    declaration = if added.size == 1 {
-      "import {spec_text(added[0])}"
-    } else {
-      "import ({lines}\n)"
-    }
-
-    return [code.inserting(file, end, Code("\n\n{declaration}\n"))]
+    group = if added.size == 1 { specs } else { specs.between("(\n", "\n)") }
+    return [code.inserting(file, end, group.between("\n\nimport ", "\n"))]
   }
 
   declaration = first.parent
@@ -64,11 +60,11 @@ fn additions(package: Package, file: Size, added: [Import]) -> List<Edit> {
     opening = package.source(declaration).find('(') else panic("it ends with a parenthesis")
     after = declaration.start + opening + 1
     is_own_line = package.sources[file].text[after..].starts_with("\n")
-    return [code.inserting(file, after, Code(if is_own_line { lines } else { "{lines}\n" }))]
+    return [code.inserting(file, after, specs.between("\n", if is_own_line { "" } else { "\n" }))]
   }
 
   [
-    code.inserting(file, first.start, Code("({lines}\n")),
+    code.inserting(file, first.start, specs.between("(\n", "\n")),
     code.inserting(file, first.end, Code("\n)")),
   ]
 }

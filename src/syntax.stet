@@ -1,7 +1,7 @@
 // A checked Go package as one tree, and the ways to get around in it.
 import ./golang {
-  Comment, Go, Kind, Level, Mode, Problem, Referent, Role, Selection, Shape, Sort, Source, Type,
-  Typing,
+  Comment, Go, Kind, Level, Mode, Problem, Referent, Role, Selection, Shape, Sort, Source, Spelling,
+  Type, Typing,
 }
 
 pub type NodeId = index of Package.nodes
@@ -22,7 +22,7 @@ pub data Node {
   declaration: NodeId?,  // for a name that this package declares, the name in that declaration
   typing: Typing?,
   selection: Selection?,
-  type_arguments: List<Text?>,
+  type_arguments: List<Spelling?>,
 }
 
 pub data Package {

@@ -68,5 +68,7 @@ test "a type argument is spelled only if it has a name at the call" {
     func pair[A, B any](A, B) {}
     func f(d t.Duration) { n := 1; int := 2; pair(d, n + int) }
     `)
-  expect package.nodes[find(package, "pair(d, n + int)")].type_arguments == ["t.Duration", none]
+  expect package.nodes[find(package, "pair(d, n + int)")].type_arguments.map(
+    written => copy written?.text
+  ) == ["t.Duration", none]
 }
