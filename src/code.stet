@@ -20,7 +20,11 @@ pub data Mention { offset: Size, name: Text, symbol: Symbol, may_declare: Bool }
 // Whether Go looks the name up in the scopes around it, where another could hide it.
 pub fn Mention.is_scoped(self) -> Bool { @symbol is not :qualified(..) | :member(..) }
 
-pub type Code { pub readonly text: Text = "", pub readonly mentions: List<Mention> = [] }
+pub type Code {
+  pub readonly text: Text = "",
+  pub readonly mentions: List<Mention> = [],
+  pub readonly steps: List<NodeId> = [],  // the calls and receives that were copied here, in order
+}
 
 // Returns code that has no names in it.
 pub fn Code.new(take text: Text = "") -> Code { Code { text } }
@@ -34,7 +38,7 @@ pub fn Code.declaring(self) -> Code { @with_declaring(true) }
 pub fn Code.referring(self) -> Code { @with_declaring(false) }
 
 fn Code.with_declaring(self, may_declare: Bool) -> Code {
-  Code { text: @text, mentions: @mentions.map(mention => Mention { ..mention, may_declare }) }
+  Code { ..self, mentions: @mentions.map(mention => Mention { ..mention, may_declare }) }
 }
 
 pub fn Code.is_empty(self) -> Bool { @text.is_empty() }
@@ -46,6 +50,7 @@ pub fn Code.append(edit self, other: Code) {
     @mentions.push(Mention { ..mention, offset: @text.size + mention.offset })
   }
 
+  @steps.extend(other.steps)
   @text.add(other.text)
 }
 
@@ -59,7 +64,7 @@ pub fn Code.between(self, before: Str, after: Str) -> Code {
 pub fn Code.trimmed(self) -> Code {
   removed = @text.size - @text.trim_start().size
   mentions = @mentions.map(mention => Mention { ..mention, offset: mention.offset - removed })
-  Code { text: @text.trim(), mentions }
+  Code { text: @text.trim(), mentions, steps: @steps }
 }
 
 // Joins the parts that aren't empty.
@@ -150,11 +155,12 @@ pub fn rewritten<E>(
 ) -> Code {
   text = package.sources[file].text
   var code = Code(), done = start
-  for name in package.nodes_between(file, start, end) {
-    if not package.is_name(name) { continue }
-    code.write(text[done..name.start])
-    code.append(if package.is_scoped(name) { write_name(name) } else { quote_name(package, name) })
-    done = name.end
+  for node in package.nodes_between(file, start, end) {
+    if package.is_step(node) and node.end <= end { code.steps.push(node) }
+    if not package.is_name(node) { continue }
+    code.write(text[done..node.start])
+    code.append(if package.is_scoped(node) { write_name(node) } else { quote_name(package, node) })
+    done = node.end
   }
 
   code.write(text[done..end])

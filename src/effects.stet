@@ -140,6 +140,20 @@ fn Effects.is_private(self, package: Package, target: NodeId) -> Bool {
 // What a node and its children can do.
 pub fn Effects.purity(self, node: NodeId) -> Purity { @purities[Int(node)] }
 
+// Returns the calls and receives inside an expression that may change something, in the order that
+// they're written.
+pub fn Effects.actions_inside(self, package: Package, expression: NodeId) -> List<NodeId> {
+  var actions = List<NodeId>(), at = Int(expression) + 1
+  while at <= Int(expression.last) {
+    node = NodeId(at)
+    is_acting = @purity(node) is :acts
+    if is_acting and @own_purity(package, node) is :acts { actions.push(node) }
+    at = if is_acting { at + 1 } else { Int(node.last) + 1 }
+  }
+
+  actions
+}
+
 // What a node can do, apart from what its children do.
 pub fn Effects.own_purity(self, package: Package, node: NodeId) -> Purity {
   if not is_evaluated_inside(package, node) { return :fixed }

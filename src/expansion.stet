@@ -73,6 +73,11 @@ pub fn plan(
     package.callee(call) is some(function) and wrappers.may_be_expanded(package, function)
   }
 
+  // The new code has each of the arguments' side effects exactly once, and in their old order.
+  claim if succeeds and not result.only_prepares {
+    keeps_actions(result.edits, survey.effects.actions_inside(package, call))
+  }
+
   wrapper = survey.wrapper_called(package, call) else panic("it's a call to a wrapper")
   if wrapper.refusal is some(reason) { fail reason }
   site = Site { package, survey, additions, body: survey.bodies[wrapper.declaration], call, manner }
@@ -90,10 +95,20 @@ pub fn plan(
     return Plan { call, edits, start: call.top.start, end: call.top.end, only_prepares: true }
   }
 
+  if not keeps_actions(expansion.edits, survey.effects.actions_inside(package, call)) {
+    fail Reason.disturbs_actions
+  }
+
   Plan {
     ..expansion,
     imports: new_imports.filter(added => expansion.mentions(:import_of(added.path))),
   }
+}
+
+// Checks the code that was written, whatever arguments.plan decided. The edits are in their order.
+fn keeps_actions(edits: [Edit], actions: [NodeId]) -> Bool {
+  wanted = Set.of(actions)
+  edits.flat_map(change => change.code.steps).filter(step => wanted.has(step)) == actions
 }
 
 fn Plan.mentions(self, symbol: Symbol) -> Bool {

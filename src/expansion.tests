@@ -1,5 +1,6 @@
+import ./effects { Effects }
 import ./reasons { Reason }
-import ./samples { expanded, reason_for }
+import ./samples { expanded, package_of, reason_for }
 
 const helpers = `
   var count int
@@ -138,4 +139,21 @@ test "no comment is lost" {
     "func w(a int) \{\n// First.\nsend(a) // Second.\n}",
     "w(/* why */ x); print()",
   ) == "/* why */; // First.; send(x) // Second.; print()"
+}
+
+test "written code is rejected if it loses, repeats or reorders an argument's side effect" {
+  package = package_of(
+    helpers + `; var c chan int; var _ = send(next(), -<-c, len(c), func() int { return send() }())`
+  )
+  call = package.nodes[package.names["send"][1]].parent
+  actions = Effects.of(package).actions_inside(package, call)
+  expect actions.map(action => package.source(action))
+    == ["next()", "<-c", `func() int { return send() }()`]
+
+  quoted = package.parts(call, :args).map(argument => code.quote(package, argument))
+  order: List<Size> =
+    each([0, 1, 2, 3], [0, 1, 3], [2, 0, 2, 1, 3], [1, 0, 3], [0, 1], [0, 1, 1, 3], [])
+  written = code.joined(order.map(at => copy quoted[at]), ", ").between(" ", "").trimmed()
+  expect keeps_actions([code.replacing(package, call, written)], actions)
+    == (order.filter(at => at != 2) == [0, 1, 3])
 }

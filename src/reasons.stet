@@ -18,5 +18,6 @@ pub table Reason    | text: Str {
   labeled           | "it needs statements, which would come between a label and its statement"
   hidden_by_type    | "a local type hides a name that it needs"
   unwritable_type   | "one of its type arguments has no name here"
+  disturbs_actions  | "its arguments' side effects wouldn't each happen once, and in order"
   method_expression | "it's written as a method expression"
 }

@@ -242,6 +242,11 @@ pub fn Package.shape(self, expression: NodeId) -> Shape { @types[@type_of(expres
 // Returns the type of the function that's called, with any type arguments filled in.
 pub fn Package.signature(self, call: NodeId) -> read Type { @types[@type_of(@part(call, :fun))] }
 
+// Whether a node is a call of any kind, or a receive. No other expression can change anything.
+pub fn Package.is_step(self, node: NodeId) -> Bool {
+  node.kind is :call_expr or (node.kind is :unary_expr and node.text == "<-")
+}
+
 // Whether a node calls a function or a method, and isn't a conversion or a builtin.
 pub fn Package.is_function_call(self, node: NodeId) -> Bool {
   node.kind is :call_expr and @mode(@part(node, :fun)) == :value
