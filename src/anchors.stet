@@ -76,15 +76,9 @@ pub fn Anchor.earlier(self, package: Package, effects: Effects) -> List<NodeId> 
   if matters { found.sorted() } else { [] }
 }
 
-// Go leaves the order of conversions, slices and assertions open. Its compiler does them in turn
-// with the calls, so a program may depend on that. It reads variables last.
 fn add_ordered_parts(package: Package, facts: Effects, node: NodeId, edit found: List<NodeId>) {
   if facts.purity(node) is :fixed { return }
-  is_ordered = effects.is_sequenced(package, node)
-    or package.builtin_called(node) is not none
-    or (node.kind is :call_expr | :slice_expr | :type_assert_expr
-      and facts.own_purity(package, node) is not :fixed)
-  if is_ordered { return found.push(node) }
+  if facts.is_done_in_turn(package, node) { return found.push(node) }
   for child in node.children { add_ordered_parts(package, facts, child, edit found) }
 }
 

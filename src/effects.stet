@@ -232,6 +232,16 @@ pub fn is_sequenced(package: Package, node: NodeId) -> Bool {
   package.is_function_call(node) or is_receive(package, node) or is_logical(package, node)
 }
 
+// Go leaves the order of builtins, conversions, slices, assertions and map literals open. Its
+// compiler does them in turn with the calls, so a program may depend on that. It reads variables
+// last.
+pub fn Effects.is_done_in_turn(self, package: Package, node: NodeId) -> Bool {
+  is_sequenced(package, node)
+    or package.builtin_called(node) is not none
+    or (node.kind is :call_expr | :slice_expr | :type_assert_expr | :composite_lit
+      and @own_purity(package, node) is not :fixed)
+}
+
 // Whether an expression reads something outside all of its sequenced parts. `is_loose_name` says
 // whether a name stands for another expression that does.
 pub fn Effects.has_loose_read(

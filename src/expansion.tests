@@ -101,6 +101,11 @@ test "calls to the left still come first, and a call to the right still comes la
     == "result := count; send(result, next())"
 }
 
+test "a map literal to the left is still made first" {
+  expect with_wrapper(`func w() int { next(); return 1 }`, `send(map[int]int{1: count}[w()])`)
+    == `tmp := map[int]int{1: count}; next(); send(tmp[1])`
+}
+
 test "a local name changes if it would capture an argument or clash with another copy" {
   wrapper = `func w(a int) { for x := range 3 { send(a, x) }; n := a; send(n) }`
   expect with_wrapper(wrapper, "w(x); w(y)")
