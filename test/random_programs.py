@@ -10,34 +10,73 @@ import re
 import subprocess
 import sys
 
-PRELUDE = """package main
-
+PRELUDE = """
 type T struct{ n int }
 type Outer struct{ *T }
+type V struct{ n int }
+type Getter interface{ Get() int }
+type Number interface{ int | int8 | float64 }
+
+func (t *T) Get() int { return tick(t.n) }
+func (v V) Get() int  { return v.n + g }
 
 var g, h = 1, 2
 var shared = &T{3}
 var list = []int{4, 5, 6, 7}
+var grid = [2]int{8, 9}
+var table = map[int]int{}
+var getter Getter = V{1}
 
-func tick(n int) int { g, h, shared.n, list[1] = g+1, h+n, shared.n^n, g; print("t", n, " "); return g % 7 }
+func tick(n int) int {
+	g, h, shared.n, list[1], grid[g&1], table[g&3], getter = g+1, h+n, shared.n^n, g, h, n, V{g}
+	print("t", n, " ")
+	return g % 7
+}
 func peek() int      { return g + shared.n }
 func note(ns ...int) int { for _, n := range ns { print(n, ",") }; return len(ns) }
 func pair() (int, int) { return tick(1), tick(2) }
 func ready() chan int { c := make(chan int, 1); c <- tick(3); return c }
 func number(b bool) int { if b { return 1 }; return 0 }
-func run(f func()) { defer func() { println(recover() != nil, g, h, shared.n) }(); f() }
+func show(v any) int {
+	switch v := v.(type) {
+	case int: print("int ", v); return v
+	case int8: print("int8 ", v)
+	case float64: print("float64 ", v)
+	case bool: print("bool ", v)
+	case *T: print("*T ", v == nil)
+	case V: print("V ", v.n)
+	case [2]int: print("array ", v[0], v[1])
+	case nil: print("nil")
+	default: print("other")
+	}
+	return 1
+}
+func run(f func()) { defer func() { println(recover() != nil, g, h, shared.n, grid[0], grid[1], len(table)) }(); f() }
 """
-NAMES = ["a", "b", "c", "g", "h", "tmp", "result", "a2", "arg"]
-KINDS = ["int", "int", "int", "int", "int8", "float64", "bool", "*T"]
+NAMES = ["a", "b", "c", "g", "h", "tmp", "result", "a2", "arg", "bits", "utf8"]
+KINDS = ["int"] * 7 + ["int8", "float64", "bool", "*T", "[2]int", "map[int]int", "[]int", "Getter", "any"]
+NUMBERS = ["int", "int8", "float64"]  # what a generic function's N can be
+
+GLOBALS = {"g": "int", "h": "int", "shared": "*T", "list": "[]int", "grid": "[2]int",
+           "table": "map[int]int", "getter": "Getter"}
+
+# How each file writes a call that needs an import. The same name means different packages.
+FILES = {
+    "main.go": {'"math/bits"': "bits.Len8(uint8(%s))", '"unicode/utf8"': "utf8.RuneLen(rune(%s))"},
+    "b.go": {'utf8 "math/bits"': "utf8.OnesCount(uint(%s))"},
+    "c.go": {'bits "unicode/utf8"': "bits.RuneLen(rune(%s))"},
+    "d.go": {},
+}
 
 
 class Writer:
     """Writes one function. Its scopes map each variable's name to its type."""
 
-    def __init__(self, rng, wrappers, parameters, results, has_named_results=False):
-        self.rng, self.wrappers, self.results = rng, wrappers, results
+    def __init__(self, rng, file, wrappers, parameters, results, has_named_results=False):
+        self.rng, self.file, self.wrappers, self.results = rng, file, wrappers, results
         self.has_named_results = has_named_results
-        self.scopes = [{"g": "int", "h": "int", "shared": "*T"}, dict(parameters)]
+        self.kinds = KINDS + ["N"] * 4 * any(kind == "N" for _, kind in parameters)
+        self.scopes = [GLOBALS, dict(parameters)]
 
     def variables(self, kind):
         visible = {name: its for scope in self.scopes for name, its in scope.items()}
@@ -47,21 +86,34 @@ class Writer:
         return self.rng.choice(self.variables(kind) or [otherwise])
 
     def call(self, results, depth):
-        fitting = [each for each in self.wrappers if results is None or each["results"] == results]
+        number = self.rng.choice(NUMBERS + ["N"] * ("N" in self.kinds))
+
+        def filled(kinds):
+            return [number if kind == "N" else kind for kind in kinds]
+
+        fitting = [each for each in self.wrappers if results is None or filled(each["results"]) == results]
         if not fitting:
             return None
         wrapper = self.rng.choice(fitting)
-        kinds = wrapper["parameters"] + ["int"] * self.rng.randrange(3) * wrapper["is_variadic"]
-        arguments = ", ".join(self.argument(kind, depth - 1) for kind in kinds)
-        if kinds == ["int", "int"] and self.rng.random() < 0.1:
+        kinds = filled(wrapper["parameters"]) + ["int"] * self.rng.randrange(3) * wrapper["is_variadic"]
+        values, name = [self.argument(kind, depth - 1) for kind in kinds], wrapper["name"]
+        if wrapper["is_generic"] and self.rng.random() < 0.5:
+            name += f"[{number}]"
+        elif wrapper["is_generic"]:
+            values[0] = self.expression(number, depth - 1)
+        arguments = ", ".join(values)
+        if kinds == ["int", "int"] and not wrapper["is_generic"] and self.rng.random() < 0.1:
             arguments = "pair()"
         receiver = self.rng.choice([self.expression("*T", 1), "(Outer{shared})", "(*shared)"])
-        return f"{receiver + '.' if wrapper['is_method'] else ''}{wrapper['name']}({arguments})"
+        return f"{receiver + '.' if wrapper['is_method'] else ''}{name}({arguments})"
 
     def argument(self, kind, depth):
         constants = {"int": ["0", "3", "-2", "1 << 62"], "int8": ["100", "-1"],
-                     "float64": ["0", "1", "0.1"], "bool": ["true"], "*T": ["shared"]}
-        if self.rng.random() < 0.25:
+                     "float64": ["0", "1", "0.1"], "bool": ["true"], "*T": ["shared"], "N": ["0", "3"],
+                     "any": ["nil", "2", "2.0"], "map[int]int": ["table"]}
+        if kind in ("any", "Getter") and self.rng.random() < 0.5:
+            return self.expression(self.rng.choice(self.kinds) if kind == "any" else "*T", depth)
+        if kind in constants and self.rng.random() < 0.25:
             return self.rng.choice(constants[kind])
         return self.expression(kind, depth)
 
@@ -73,10 +125,15 @@ class Writer:
         if self.variables(kind) and (depth <= 0 or rng.random() < 0.3):
             return self.variable(kind, None)
         if depth < -1:
-            return {"int": "shared.n", "bool": "(shared.n > 2)", "*T": "shared"}.get(kind, f"{kind}(shared.n)")
+            return {"int": "shared.n", "bool": "(shared.n > 2)", "*T": "shared"}.get(kind, f"{kind}(int8(shared.n))")
 
         def inner(of=kind):
             return self.expression(of, depth - 1)
+
+        def imported():
+            visible = {name for scope in self.scopes for name in scope}
+            calls = [call for call in FILES[self.file].values() if call.split(".")[0] not in visible]
+            return rng.choice(calls or ["tick(%s)"]) % inner()
 
         choices = {
             "int": [
@@ -86,6 +143,9 @@ class Writer:
                 lambda: f"({inner()} / 2.0)", lambda: f"(- {inner()})", lambda: f"int({inner('int8')})",
                 lambda: f"number({inner('bool')})", lambda: f"note({inner()}, {inner()})",
                 lambda: f"func() int {{ {self.variable('int', 'shared.n')}++; return {inner()} }}()",
+                imported, imported, lambda: f"{inner('[2]int')}[{inner()}&1]", lambda: f"show({inner('any')})",
+                lambda: f"{inner('map[int]int')}[{inner()}&3]", lambda: f"{inner('Getter')}.Get()",
+                lambda: f"len({inner(rng.choice(['[]int', 'map[int]int']))})", lambda: f"{inner('[]int')}[0]",
             ],
             "int8": [lambda: f"int8({inner('int')})", lambda: f"({inner()} + {inner()})", lambda: f"({inner()} / 3)"],
             "float64": [lambda: f"float64({inner('int8')})", lambda: f"({inner()} / 2)", lambda: f"(- {inner()})"],
@@ -95,11 +155,18 @@ class Writer:
                 lambda: f"({inner()} {rng.choice(['&&', '||'])} {inner()})",
             ],
             "*T": [lambda: "shared", lambda: f"(&T{{{inner('int')}}})"],
+            "N": [lambda: f"N({inner('int8')})", lambda: f"({inner()} + {inner()})", lambda: f"({inner()} / 2)"],
+            "[2]int": [lambda: "grid", lambda: f"([2]int{{{inner('int')}, {inner('int')}}})"],
+            "[]int": [lambda: "list", lambda: "grid[:]", lambda: f"([]int{{{inner('int')}}})"],
+            "map[int]int": [lambda: "table", lambda: f"(map[int]int{{1: {inner('int')}}})"],
+            "Getter": [lambda: f"Getter({inner('*T')})", lambda: f"Getter(V{{{inner('int')}}})"],
+            "any": [lambda: f"any({inner(rng.choice(self.kinds))})"],
         }
         return rng.choice(choices[kind])()
 
     def observed(self, name, kind):
-        return f"print({name}.n)" if kind == "*T" else f"print({name})"
+        ways = {"*T": "print(%s.n)", "[]int": "print(%s[0])", "map[int]int": "print(%s[1])"}
+        return ways.get(kind, "show(%s)") % name
 
     def block(self, depth, declared=None, may_return=True):
         self.scopes.append(dict(declared or {}))
@@ -128,7 +195,7 @@ class Writer:
             other, values = rng.choice(others), self.call(["int", "int"], 2) or "pair()"
             scope[name] = scope[other] = "int"
             return f"{name}, {other} := {values}\nnote({name}, {other})"
-        kind = rng.choice(KINDS)
+        kind = rng.choice(self.kinds)
         value = self.expression(kind, 3)
         scope[name] = kind
         return rng.choice([f"{name} := ", f"var {name} = "]) + value + "\n" + self.observed(name, kind)
@@ -155,6 +222,7 @@ class Writer:
             lambda: f"{self.variable('int', 'shared.n')} {rng.choice(['=', '+='])} {number()}",
             lambda: f"{self.expression('*T', 1)}.n = {number()}", lambda: f"list[{number()}&3] = {number()}",
             lambda: f"note({self.call(['int', 'int'], 2) or ''})",
+            lambda: f"{self.variable(rng.choice(['[2]int', 'map[int]int']), None)}[{number()}&1] = {number()}",
         ]
         compound = [
             lambda: f"if {branches()}", lambda: f"if {branches()}", lambda: f"if {branches()} else if {branches()}",
@@ -167,50 +235,62 @@ class Writer:
         return rng.choice(simple + compound * (depth > 0))()
 
 
-def wrapper(rng, number, earlier):
+def wrapper(rng, file, number, earlier):
     names = rng.sample(NAMES, len(NAMES))
-    kinds = [rng.choice(KINDS) for _ in range(rng.randrange(4))]
-    results = rng.choice([[], ["int", "int"], [rng.choice(KINDS)], [rng.choice(KINDS)]])
+    is_method, is_generic = rng.choice([(True, False), (False, True)] + [(False, False)] * 3)
+    choices = KINDS + ["N"] * 6 * is_generic
+    kinds = ["N"] * is_generic + [rng.choice(choices) for _ in range(rng.randrange(4))]
+    results = rng.choice([[], ["int", "int"], [rng.choice(choices)], [rng.choice(choices)]])
     info = {"name": f"w{number}", "parameters": kinds, "results": results,
-            "is_method": rng.random() < 0.2, "is_variadic": rng.random() < 0.1}
+            "is_method": is_method, "is_generic": is_generic, "is_variadic": rng.random() < 0.1}
     parameters = [(names.pop(), kind) for kind in kinds]
     named = [(names.pop(), kind) for kind in results] if rng.random() < 0.2 else []
     receiver = [(names.pop(), "*T")] * info["is_method"]
-    writer = Writer(rng, earlier, parameters + named + receiver, results, bool(named))
+    writer = Writer(rng, file, earlier, parameters + named + receiver, results, bool(named))
     lines = ["note(rest...)"] * info["is_variadic"]
     lines += [writer.statement(2) for _ in range(rng.choice([0, 0, 0, 1, 1, 2, 3]))]
     lines.append(writer.exit() if results else writer.statement(0))
     signature = [f"{name} {kind}" for name, kind in parameters] + ["rest ...int"] * info["is_variadic"]
     returned = ", ".join([f"{name} {kind}" for name, kind in named] or results)
-    heading = "".join(f"({name} *T) " for name, _ in receiver) + f"{info['name']}({', '.join(signature)})"
-    return info, f"func {heading} ({returned}) {{\n" + "\n".join(lines) + "\n}\n"
+    heading = "".join(f"({name} *T) " for name, _ in receiver) + info["name"] + "[N Number]" * is_generic
+    return info, f"func {heading}({', '.join(signature)}) ({returned}) {{\n" + "\n".join(lines) + "\n}\n"
+
+
+def file_text(file, declarations):
+    text = "\n".join(declarations)
+    imports = [f"import {spec}\n" for spec, call in FILES[file].items() if call.split("(")[0] in text]
+    return "package main\n" + "".join(imports) + text
 
 
 def program(rng):
-    wrappers, texts = [], [PRELUDE]
+    wrappers, texts = [], {file: [] for file in FILES}
     for number in range(40):
-        info, text = wrapper(rng, number, wrappers[:number // 15 * 6])
+        file = rng.choice(list(FILES))
+        info, text = wrapper(rng, file, number, wrappers[:number // 15 * 6])
         wrappers.append(info)
-        texts.append(text)
+        texts[file].append(text)
     for number in range(40):
-        writer = Writer(rng, wrappers, [], [])
-        texts.append(f"func case{number}() {{\n" + "\n".join(writer.statement(1) for _ in range(4)) + "\n}\n")
-    texts.append("func main() {\n" + "".join(f"run(case{number})\n" for number in range(40)) + "}\n")
-    return "\n".join(texts), [("T." if each["is_method"] else "") + each["name"] for each in wrappers]
+        file = rng.choice(list(FILES))
+        writer = Writer(rng, file, wrappers, [], [])
+        texts[file].append(f"func case{number}() {{\n" + "\n".join(writer.statement(1) for _ in range(4)) + "\n}\n")
+    texts["main.go"] += [PRELUDE, "func main() {\n" + "".join(f"run(case{number})\n" for number in range(40)) + "}\n"]
+    names = [("T." if each["is_method"] else "") + each["name"] for each in wrappers]
+    return {file: file_text(file, declarations) for file, declarations in texts.items()}, names
 
 
 def output_of(folder):
-    subprocess.run(["go", "build", "-o", f"{folder}/run", f"{folder}/main.go"], check=True)
+    subprocess.run(["go", "build", "-o", f"{folder}/run", *(f"{folder}/{file}" for file in FILES)], check=True)
     return subprocess.run([f"{folder}/run"], check=True, capture_output=True, text=True).stderr.splitlines()
 
 
 def check(seed):
-    text, names = program(random.Random(seed))
+    texts, names = program(random.Random(seed))
     before, after = f"before{seed}", f"after{seed}"
     for folder in before, after:
         os.makedirs(folder, exist_ok=True)
-        with open(f"{folder}/main.go", "w") as file:
-            file.write(text)
+        for name, text in texts.items():
+            with open(f"{folder}/{name}", "w") as file:
+                file.write(text)
     run = subprocess.run([os.environ["PROGRAM"], "--write", after, *names], capture_output=True, text=True)
     assert run.returncode == 0, f"seed {seed}: {run.stderr}"
     for case, (old, new) in enumerate(zip(output_of(before), output_of(after), strict=True)):
@@ -218,8 +298,9 @@ def check(seed):
 
     # Leaving every call alone would also print the same, and the last checks mustn't hide mistakes.
     for reason in re.findall(r"left a call to \S+: (.*)", run.stderr):
-        is_repeated_case = "duplicate case 0" in reason  # Go refuses `case 0` twice, but not `case zero()`.
-        assert reason.startswith("it needs statements") or is_repeated_case, f"seed {seed}: {reason}"
+        # Go refuses `case 0` twice, but not `case zero()`, and there may be no room for a variable.
+        is_bad_constant = re.search(r"duplicate case .*constant|constant \d+.* overflows", reason)
+        assert reason.startswith("it needs statements") or is_bad_constant, f"seed {seed}: {reason}"
     assert sum(map(int, re.findall(r"expanded (\d+)", run.stderr))) > 100, run.stderr
 
 
