@@ -352,6 +352,7 @@ fn Site.finish(
     and @is_one_simple_statement()
     and not statements.text.has('\n')
     and not statements.text.contains("//")
+    and not has_bare_brace(statements.text)
   if not is_expression and not is_post {
     commented = code.joined([Code(comments.join("\n")), statements], "\n")
     return @hoist(edit namer, @call, commented, replaced, replacement)
@@ -367,6 +368,17 @@ fn Site.finish(
     start: replaced.start,
     end: replaced.end,
   }
+}
+
+// In a loop's header, the brace of a literal such as T{} would be taken for the start of the block.
+fn has_bare_brace(text: Str) -> Bool {
+  var depth = 0
+  for byte in text.bytes {
+    if byte == '{' and depth == 0 { return true }
+    depth += Int(byte is '(' | '[') - Int(byte is ')' | ']')
+  }
+
+  false
 }
 
 // Returns the comments in the code that's replaced, and in the wrapper's body, that weren't copied

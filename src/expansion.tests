@@ -162,3 +162,10 @@ test "written code is rejected if it loses, repeats or reorders an argument's si
   expect keeps_actions([code.replacing(package, call, written)], actions)
     == (order.filter(at => at != 2) == [0, 1, 3])
 }
+
+test "a composite literal isn't left bare in a loop's post statement" {
+  expect reason_with(`var t [1]int; func w() { t = [1]int{1} }`, `for ; ; w() {}`)
+    == Reason.loop_header.text
+  expect with_wrapper(`func w() { send([]int{1}...) }`, `for ; ; w() {}`)
+    == `for ; ; send([]int{1}...) { }`
+}

@@ -105,8 +105,9 @@ func Check(sources []Source) Checked {
 		file, err := parser.ParseFile(positions, source.Name, source.Text, mode)
 		var list scanner.ErrorList
 		errors.As(err, &list)
-		for _, e := range list {
-			result.Problems = append(result.Problems, Problem{File: index, Offset: e.Pos.Offset, Message: e.Msg})
+		for i, e := range list {
+			problem := Problem{File: index, Offset: e.Pos.Offset, Message: e.Msg, IsEcho: i > 0}
+			result.Problems = append(result.Problems, problem)
 		}
 		files = append(files, file)
 		fileIndex[positions.File(file.FileStart)] = index

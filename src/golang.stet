@@ -10,7 +10,13 @@ pub type Membership =
   | excluded     // It's assembly, is for another platform, or is a test in a package of its own.
 
 // A syntax error or a type error. `file` is an index into the sources that were checked.
-pub data Problem { file: Size, offset: Size, message: Text, is_unused_import: Bool }
+pub data Problem {
+  file: Size,
+  offset: Size,
+  message: Text,
+  is_unused_import: Bool,
+  is_echo: Bool = false,  // It follows a syntax error in its file, which may be its only cause.
+}
 
 // A node's type in go/ast. A `func_decl` begins at its comment, and its `func_type` after its name.
 pub type Kind =

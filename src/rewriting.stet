@@ -60,7 +60,9 @@ fn faults_in(package: Package, files: Map<Size, EditedFile>) -> List<Fault> {
 
   errors = package.problems.filter(problem => not problem.is_unused_import)
   if not errors.is_empty() {
-    return errors.map(problem => Fault {
+    // An echo would put the blame on an edit that has nothing wrong with it.
+    causes = errors[..1] + errors[1..].filter(problem => not problem.is_echo)
+    return causes.map(problem => Fault {
       file: problem.file,
       offset: files.get(problem.file).map(file => file.origin(problem.offset)) else problem.offset,
       message: problem.message,

@@ -40,3 +40,13 @@ test "a type error is traced to the edit that it's in" {
     faults: [Fault { file: 0, offset: 25, message: "undefined: missing" }],
   }
 }
+
+test "a syntax error isn't blamed on the edits after it" {
+  package = package_of("func f() \{\nprint(0)\nprint(1)\n}\nfunc g() \{\nfor \{\nprint(2)\n}\n}")
+  edits = [
+    code.replacing(package, find(package, "print(0)"), Code("}}")),
+    code.replacing(package, find(package, "2"), Code("3 4")),
+  ]
+
+  expect faults_of(package, edits).size == 1
+}
