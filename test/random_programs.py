@@ -51,7 +51,11 @@ func show(v any) int {
 	}
 	return 1
 }
-func run(f func()) { defer func() { println(recover() != nil, g, h, shared.n, grid[0], grid[1], len(table)) }(); f() }
+func maybe(n int) *T { if n&7 == 0 { return nil }; return shared }
+func each(n int) func(func(int) bool) {
+	return func(yield func(int) bool) { _ = yield(tick(n)) && yield(tick(n)) }
+}
+func run(f func() int) { defer func() { println(recover() != nil, g, h, shared.n, grid[0], grid[1], len(table)) }(); print(f()) }
 """
 NAMES = ["a", "b", "c", "g", "h", "tmp", "result", "a2", "arg", "bits", "utf8"]
 KINDS = ["int"] * 7 + ["int8", "float64", "bool", "*T", "[2]int", "map[int]int", "[]int", "Getter", "any"]
@@ -77,6 +81,9 @@ class Writer:
         self.has_named_results = has_named_results
         self.kinds = KINDS + ["N"] * 4 * any(kind == "N" for _, kind in parameters)
         self.scopes = [GLOBALS, dict(parameters)]
+        self.may_defer = False
+        self.labels = iter(["done", "L", "L2", "w0Done"] + [f"label{n}" for n in range(99)])
+        self.jumps = []  # the break and continue statements that may be written here
 
     def variables(self, kind):
         visible = {name: its for scope in self.scopes for name, its in scope.items()}
@@ -135,6 +142,13 @@ class Writer:
             calls = [call for call in FILES[self.file].values() if call.split(".")[0] not in visible]
             return rng.choice(calls or ["tick(%s)"]) % inner()
 
+        risks = [
+            lambda: f"(60 / ({inner()} & 7))", lambda: f"list[{inner()} & 7 / 7 * 4]", lambda: f"maybe({inner()}).n",
+            lambda: f"(shared.n << ({inner()}&7 - 1))", lambda: f"Getter({self.argument('Getter', depth - 1)}).(V).n",
+            lambda: f"len(list[{inner()} & 7 / 7 * 5:])",
+        ]
+        if kind == "int" and rng.random() < 0.04:
+            return rng.choice(risks)()
         choices = {
             "int": [
                 lambda: f"tick({rng.randrange(9)})", lambda: f"tick({inner()})", lambda: "peek()",
@@ -168,11 +182,13 @@ class Writer:
         ways = {"*T": "print(%s.n)", "[]int": "print(%s[0])", "map[int]int": "print(%s[1])"}
         return ways.get(kind, "show(%s)") % name
 
-    def block(self, depth, declared=None, may_return=True):
+    def block(self, depth, declared=None):
         self.scopes.append(dict(declared or {}))
         self.scopes.append({})
         lines = [self.statement(depth) for _ in range(self.rng.randrange(3))]
-        if may_return and self.results is not None and self.rng.random() < 0.5:
+        if self.jumps and self.rng.random() < 0.3:
+            lines.append(self.rng.choice(self.jumps))
+        elif self.rng.random() < 0.5:
             lines.append(self.exit())
         del self.scopes[-2:]
         return "\n".join(lines)
@@ -216,7 +232,45 @@ class Writer:
         def branches():
             return f"{self.expression('bool', 2)} {{\n{self.block(depth - 1)}\n}}"
 
+        def loop(header, first_lines):
+            label = next(self.labels)
+            self.jumps += ["break", "continue", f"break {label}", f"continue {label}"]
+            block = self.block(depth - 1, {name: "int"})
+            del self.jumps[-4:]
+            is_used = re.search(rf" {label}$", block, re.MULTILINE)
+            return f"{label}:\n" * bool(is_used) + f"for {header} {{\n{first_lines}\n{block}\n}}"
+
+        def three_part_loop():
+            start = number()
+            self.scopes.append({name: "int"})
+            post = rng.choice([f"{name} += {number()}", self.call(None, 2) or "", f"{name}++"])
+            header = f"{name}, turns := {start}, 0; turns < 2 && {self.expression('bool', 1)}; {post}"
+            self.scopes.pop()
+            return loop(header, f"turns++\nprint({name})")
+
+        def forward_jump():
+            label = next(self.labels)
+            return (f"{{\nif {self.expression('bool', 1)} {{\ngoto {label}\n}}\nnote({number()})\n"
+                    f"{label}:\nnote({number()})\n}}")
+
+        def backward_jump():
+            label = next(self.labels)
+            return f"{{\nturns := 0\n{label}:\nnote({number()})\nif turns++; turns < 2 {{\ngoto {label}\n}}\n}}"
+
+        def deferred():
+            if not self.may_defer:
+                return self.declaration()
+            return "defer " + rng.choice([
+                f"note({number()}, {number()})", self.call(None, 2),
+                f"func() {{ {self.variable('int', 'shared.n')}++; note({number()}) }}()"])
+
+        def type_switch():
+            return (f"switch {name} := any({self.expression('any', 2)}).(type) {{\n"
+                    f"case int:\nprint({name})\n{{\n{self.block(depth - 1, {name: 'int'})}\n}}\n"
+                    f"default:\n{{\n{self.block(depth - 1, {name: 'any'})}\n}}\n}}")
+
         simple = [
+            deferred,
             self.declaration, self.declaration, lambda: self.call(None, 3) or "tick(0)",
             lambda: self.call([], 3) or "tick(0)", lambda: f"note({number()}, {number()}, {number()})",
             lambda: f"{self.variable('int', 'shared.n')} {rng.choice(['=', '+='])} {number()}",
@@ -230,7 +284,11 @@ class Writer:
             lambda: with_init("if", lambda: f"{name} > 2 == {branches()}"),
             lambda: with_init("switch", lambda: f"{name} & {number()} {{\ncase 0:\n{self.block(depth - 1)}\n"
                               f"case {number()}:\n{self.block(depth - 1)}\n}}"),
-            lambda: f"for {name} := range {number()} & 3 {{\nprint({name})\n{self.block(depth - 1, {name: 'int'})}\n}}",
+            lambda: loop(f"{name} := range {number()} & 3", f"print({name})"),
+            lambda: loop(f"{name} := range each({number()})", f"print({name})"),
+            lambda: loop(f"_, {name} := range {self.expression(rng.choice(['[2]int', '[]int']), 2)}", f"print({name})"),
+            three_part_loop, forward_jump, backward_jump, type_switch,
+            lambda: f"select {{\ncase {name} := <-ready():\nprint({name})\n{{\n{self.block(depth - 1, {name: 'int'})}\n}}\n}}",
         ]
         return rng.choice(simple + compound * (depth > 0))()
 
@@ -256,6 +314,16 @@ def wrapper(rng, file, number, earlier):
     return info, f"func {heading}({', '.join(signature)}) ({returned}) {{\n" + "\n".join(lines) + "\n}\n"
 
 
+def case(rng, file, number, wrappers):
+    """Writes a function that calls the wrappers. Its deferred calls can see and change its result."""
+    result = rng.choice(NAMES)
+    writer = Writer(rng, file, wrappers, [(result, "int")], ["int"], has_named_results=True)
+    writer.may_defer = True
+    lines = [f"defer func() {{ print({result}) }}()"] * rng.randrange(2)
+    lines += [writer.statement(1) for _ in range(4)] + [writer.exit()]
+    return f"func case{number}() ({result} int) {{\n" + "\n".join(lines) + "\n}\n"
+
+
 def file_text(file, declarations):
     text = "\n".join(declarations)
     imports = [f"import {spec}\n" for spec, call in FILES[file].items() if call.split("(")[0] in text]
@@ -271,8 +339,7 @@ def program(rng):
         texts[file].append(text)
     for number in range(40):
         file = rng.choice(list(FILES))
-        writer = Writer(rng, file, wrappers, [], [])
-        texts[file].append(f"func case{number}() {{\n" + "\n".join(writer.statement(1) for _ in range(4)) + "\n}\n")
+        texts[file].append(case(rng, file, number, wrappers))
     texts["main.go"] += [PRELUDE, "func main() {\n" + "".join(f"run(case{number})\n" for number in range(40)) + "}\n"]
     names = [("T." if each["is_method"] else "") + each["name"] for each in wrappers]
     return {file: file_text(file, declarations) for file, declarations in texts.items()}, names
@@ -300,7 +367,7 @@ def check(seed):
     for reason in re.findall(r"left a call to \S+: (.*)", run.stderr):
         # Go refuses `case 0` twice, but not `case zero()`, and there may be no room for a variable.
         is_bad_constant = re.search(r"duplicate case .*constant|constant \d+.* overflows", reason)
-        assert reason.startswith("it needs statements") or is_bad_constant, f"seed {seed}: {reason}"
+        assert reason.startswith(("it needs statements", "a go or defer")) or is_bad_constant, f"seed {seed}: {reason}"
     assert sum(map(int, re.findall(r"expanded (\d+)", run.stderr))) > 100, run.stderr
 
 
