@@ -7,6 +7,7 @@ import ./effects { Purity }
 // One place where the body uses a parameter.
 pub data Use {
   position: Int,         // Uses with lower positions come earlier in the body.
+  waits_until: Int,      // A plain read here is done after the calls at positions up to this.
   is_certain: Bool,      // Every run of the body gets to it.
   may_repeat: Bool,      // One run may get to it again.
   follows_read: Bool,    // The body may read something, or panic, before it.
@@ -17,6 +18,7 @@ pub data Argument {
   purity: Purity,
   usages: List<Use>,
   needs_variable: Bool,  // Only a variable will do, as when the body assigns to the parameter.
+  has_loose_read: Bool,  // It has a plain read, which Go's compiler does after the calls beside it.
   is_simple: Bool,       // It's short, and two evaluations in a row give the very same value.
   is_droppable: Bool,    // The code still compiles without it.
 }
@@ -84,6 +86,22 @@ pub fn plan(arguments: [Argument]) -> List<Passing> {
     }
   }
 
+  // A plain read that waited for a later argument's side effect still does.
+  claim every j in 0..arguments.size {
+    every i in 0..j {
+      if arguments[i].has_loose_read
+          and arguments[i].purity != :fixed
+          and arguments[j].purity == :acts {
+        (result[i] == :temporary and result[j] == :temporary)
+          or (result[i] == :substituted
+            and result[j] == :substituted
+            and every early in arguments[i].usages {
+              every late in arguments[j].usages { late.position <= early.waits_until }
+            })
+      }
+    }
+  }
+
   // The body's parameter has a value wherever it's used, and is a variable if it has to be.
   claim every i in 0..arguments.size {
     (if result[i] == :dropped { arguments[i].usages.size == 0 })
@@ -100,7 +118,7 @@ pub fn plan(arguments: [Argument]) -> List<Passing> {
   // Once an argument acts, all those that aren't fixed have to keep their order. So they're either
   // all substituted or all temporaries.
   is_ordered = arguments.any(argument => argument.purity is :acts)
-  all_fit = are_used_in_order(arguments)
+  all_fit = are_used_in_order(arguments) and do_reads_wait(arguments)
   arguments.map(argument => {
     if argument.purity is :fixed {
       fixed_passing(argument)
@@ -152,6 +170,22 @@ fn are_used_in_order(arguments: [Argument]) -> Bool {
     }
 
     previous = usage.position
+  }
+
+  true
+}
+
+fn do_reads_wait(arguments: [Argument]) -> Bool {
+  for at, acting in arguments {
+    if acting.purity is not :acts { continue }
+    is_too_soon = arguments[..at].any(reading => {
+      reading.has_loose_read
+        and reading.usages.any(
+          early => acting.usages.any(late => late.position > early.waits_until)
+        )
+    })
+
+    if is_too_soon { return false }
   }
 
   true

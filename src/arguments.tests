@@ -1,9 +1,23 @@
 fn first_thing(position: Int) -> Use {
-  Use { position, is_certain: true, may_repeat: false, follows_read: false, follows_action: false }
+  Use {
+    position,
+    waits_until: position,
+    is_certain: true,
+    may_repeat: false,
+    follows_read: false,
+    follows_action: false,
+  }
 }
 
 fn argument(purity: Purity, take usages: List<Use>) -> Argument {
-  Argument { purity, usages, needs_variable: false, is_simple: false, is_droppable: false }
+  Argument {
+    purity,
+    usages,
+    needs_variable: false,
+    has_loose_read: false,
+    is_simple: false,
+    is_droppable: false,
+  }
 }
 
 test "calls are substituted only if the body uses them in their order" {

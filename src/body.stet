@@ -115,6 +115,19 @@ pub fn unit_of(package: Package, node: NodeId) -> NodeId {
   }
 }
 
+// Returns the nearest node around an operand that may need its value before Go goes any further.
+fn reader_of(package: Package, node: NodeId) -> NodeId {
+  is_put_off = node.kind is :ident | :paren_expr | :unary_expr | :binary_expr | :selector_expr
+    | :index_expr | :star_expr | :key_value_expr
+  if is_put_off
+      and not effects.is_sequenced(package, node)
+      and effects.evaluates_together(package, node.parent) {
+    reader_of(package, node.parent)
+  } else {
+    node
+  }
+}
+
 fn Timeline.usage(self, package: Package, name: NodeId) -> Use {
   unit = unit_of(package, name)
   var repeated: NodeId? = if @has_goto { @block } else { none }, inner = name
@@ -141,6 +154,7 @@ fn Timeline.usage(self, package: Package, name: NodeId) -> Use {
 
   Use {
     position: Int(name),
+    waits_until: Int(reader_of(package, name).last),
     is_certain: repeated is none and @is_certain(package, name, unit),
     may_repeat: repeated is not none,
     follows_read: @reads.any(node => node.last < name),

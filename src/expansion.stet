@@ -192,6 +192,7 @@ fn Site.passings(self, passed: [Operand]) -> List<Passing> {
       purity: operand.purity,
       usages: parameter.usages,
       needs_variable,
+      has_loose_read: operand.has_loose_read,
       is_simple: operand.is_simple,
       is_droppable: operand.is_droppable,
     })

@@ -86,6 +86,13 @@ test "a read gets a temporary if the body could change it first" {
   expect with_wrapper(wrapper, "w(count, x)") == "a := count; next(); send(a, x)"
 }
 
+test "a variable is still read after a later argument's call, as Go's compiler reads it" {
+  expect with_wrapper(`func w(a, b int) { n := a; send(n, b) }`, "w(count, next())")
+    == "a, b := count, next(); n := a; send(n, b)"
+  expect with_wrapper(`func w(a, b int) { send(-a, b) }`, "w(count, next())")
+    == "send(-count, next())"
+}
+
 test "a parameter that's changed or captured gets a variable" {
   expect with_wrapper(`func w(x int64) { x++; print(x) }`, "w(1)")
     == "var x2 int64 = 1; x2++; print(x2)"
