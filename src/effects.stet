@@ -171,6 +171,9 @@ pub fn Effects.own_purity(self, package: Package, node: NodeId) -> Purity {
     :composite_lit => reads_if(package.shape(node) is :map | :parameter)
     :unary_expr => if node.text == "<-" { :acts } else { :fixed }
     :binary_expr => reads_if(may_panic(package, node))
+    :switch_stmt => {
+      reads_if(package.child(node, :tag) is some(tag) and may_be_incomparable(package, tag))
+    }
     :call_expr => @call_purity(package, node)
     :send_stmt | :go_stmt | :defer_stmt | :select_stmt => :acts
     :range_stmt if package.shape(package.part(node, :x)) is :channel | :function | :parameter =>
@@ -195,9 +198,14 @@ fn may_panic(package: Package, operation: NodeId) -> Bool {
   if package.mode(right) is some(:constant | :nil) { return false }
   match operation.text {
     "/" | "%" | "<<" | ">>" => package.shape(right) is not :float
-    "==" | "!=" => package.shape(right) is :interface | :structure | :array | :parameter
+    "==" | "!=" => may_be_incomparable(package, right)
     else => false
   }
+}
+
+// Comparing two interfaces panics if they hold something like a slice.
+fn may_be_incomparable(package: Package, value: NodeId) -> Bool {
+  package.shape(value) is :interface | :structure | :array | :parameter
 }
 
 fn Effects.call_purity(self, package: Package, call: NodeId) -> Purity {

@@ -59,6 +59,7 @@ BODIES = [
     "copy(list, list[1:]); return a + b", "panic(a + b)", "p := &g; *p = 7; return a + b",
     "c := make(chan int, 1); c <- a; return <-c + b", "return 60/a + b", "return list[a] + b",
     "n := 0; p := &n; *p = a; return n + b", "s := grid[:]; s[1] = a; return b",
+    "var v any = []int{}; switch v { case v: }; return a + b",
     # Where it may not be reached.
     "if a > 0 { return b }; return 1", "if a > 9 { return b }; return 1", "if n := a; n > b { use() }; return 1",
     "if a < 9 { return 1 }; return b", "if a < 9 {} else if b > 0 { use() }; return 1",
