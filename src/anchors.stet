@@ -78,7 +78,7 @@ pub fn Anchor.earlier(self, package: Package, effects: Effects) -> List<NodeId> 
 
 fn add_ordered_parts(package: Package, facts: Effects, node: NodeId, edit found: List<NodeId>) {
   if facts.purity(node) is :fixed { return }
-  if facts.is_done_in_turn(package, node) { return found.push(node) }
+  if effects.is_done_in_turn(package, node) { return found.push(node) }
   for child in node.children { add_ordered_parts(package, facts, child, edit found) }
 }
 

@@ -121,6 +121,7 @@ fn reader_of(package: Package, node: NodeId) -> NodeId {
     | :index_expr | :star_expr | :key_value_expr
   if is_put_off
       and not effects.is_sequenced(package, node)
+      and not effects.is_boxed(package, node)
       and effects.evaluates_together(package, node.parent) {
     reader_of(package, node.parent)
   } else {

@@ -1,4 +1,5 @@
 // Works out what evaluating each piece of the package can do.
+import ./golang { Shape }
 import ./syntax { NodeId, Package }
 
 // From the most harmless to the least.
@@ -240,14 +241,43 @@ pub fn is_sequenced(package: Package, node: NodeId) -> Bool {
   package.is_function_call(node) or is_receive(package, node) or is_logical(package, node)
 }
 
-// Go leaves the order of builtins, conversions, slices, assertions and map literals open. Its
-// compiler does them in turn with the calls, so a program may depend on that. It reads variables
-// last.
-pub fn Effects.is_done_in_turn(self, package: Package, node: NodeId) -> Bool {
-  is_sequenced(package, node)
-    or package.builtin_called(node) is not none
-    or (node.kind is :call_expr | :slice_expr | :type_assert_expr | :composite_lit
-      and @own_purity(package, node) is not :fixed)
+// Go leaves the order of other expressions open. Its compiler does these in turn with the calls, so
+// a program may depend on that. It does the rest last, as it reads variables.
+pub fn is_done_in_turn(package: Package, node: NodeId) -> Bool {
+  if is_sequenced(package, node) or package.builtin_called(node) is not none { return true }
+  if is_boxed(package, node) and not is_place(package, node) { return true }
+  match node.kind {
+    :slice_expr => true
+    :composite_lit => package.shape(node) is :map | :parameter
+    :type_assert_expr => node.typing is not none and not is_one_pointer(package.shape(node))
+    :call_expr =>
+      package.shape(node) is :slice and package.shape(package.part(node, :args)) is :string
+    else => false
+  }
+}
+
+// Whether a value is put in an interface by way of a copy, which the compiler makes at once.
+pub fn is_boxed(package: Package, node: NodeId) -> Bool {
+  typing = node.typing else return false
+  is_converted = node.role is :args and package.mode(package.part(node.parent, :fun)) == :type_expr
+  wanted = if is_converted { package.type_of(node.parent) } else { typing.wanted else return false }
+  package.types[wanted].shape is :interface
+    and package.shape(node) is not :integer | :float | :string | :slice | :interface
+}
+
+// Whether an expression is a variable, or a part of one.
+fn is_place(package: Package, node: NodeId) -> Bool {
+  match node.kind {
+    :ident | :star_expr => true
+    :paren_expr => is_place(package, package.part(node, :x))
+    :selector_expr => node.selection?.is_method != true
+    :index_expr => package.shape(package.part(node, :x)) is not :map
+    else => false
+  }
+}
+
+fn is_one_pointer(shape: Shape) -> Bool {
+  shape is :pointer | :array_pointer | :map | :channel | :function
 }
 
 // Whether an expression reads something outside all of its sequenced parts. `is_loose_name` says

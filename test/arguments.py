@@ -19,6 +19,9 @@ var grid [4]int
 var table map[int]int
 var shared, missing *T
 var nobody Getter
+var text string
+var data []byte
+var number, pointer any
 
 func (t T) Get(n int) int { return tick(t.n + n) }
 func tick(n int) int { g++; list[1] += g; shared.n += g; table[1] += g; print("t", n, " "); return g & 3 }
@@ -27,8 +30,30 @@ func add(a, b int) int { return a + b }
 func use(ns ...int) int { for _, n := range ns { print(n, ",") }; return tick(0) }
 func ready() chan int { c := make(chan int, 1); c <- tick(3); return c }
 func twice(yield func(int) bool) { _ = yield(tick(4)) && yield(tick(5)) }
+func spoil() {
+	tick(9)
+	list, text, data, number, pointer = []int{7, 8}, "longer", []byte{7, 8}, 7, &T{7}
+}
+func show(v any, _ int) int {
+	switch v := v.(type) {
+	case int: return v
+	case bool: if v { return 1 }
+	case string: return len(v)
+	case []byte: return len(v)
+	case []int: return v[0]
+	case *[1]int: return v[0]
+	case *T: return v.n
+	case T: return v.n
+	case [3]int: return v[0]
+	case map[int]int: return v[0]
+	case func(int) int: return v(0)
+	}
+	return 0
+}
+func showAsIs[V any](v V, n int) int { return show(v, n) }
 func run(name string, f func(x int) int) {
 	g, list, grid, table, shared = 1, []int{1, 2, 3, 4}, [4]int{}, map[int]int{}, &T{1}
+	text, data, number, pointer = "a", []byte{1}, 1, &T{1}
 	defer func() { println(" ", recover() != nil, g, list[0], list[1], grid[1], table[1], shared.n) }()
 	print(name, ": ")
 	print(f(2))
@@ -82,16 +107,35 @@ BODIES = [
 
 CALLERS = ["return CALL", "return use(tick(7), CALL, tick(8)) + x", "CALL; return 0"]
 
+# Each of these is evaluated to the left of a call that changes it, and as the argument beside one.
+NEIGHBORS = [
+    "g", "-g + 1", "g > 1", "g > 1 && x > 0", "list[0]", "table[1]", "shared.n", "len(list)", "min(g, 9)",
+    "list[:1]", "append(list, 1)", "[]int{g}", "map[int]int{0: g}", "&T{g}", "text + text", "[]byte(text)",
+    "string(data)", "(*[1]int)(list)", "[1]int(list)[0]", "number.(int)", "pointer.(*T)", "shared.Get",
+    "make([]byte, g)", "int(int8(g))", "peek()", "<-ready()", "[3]int{g}", "shared", "*shared",
+]
+WRAPPERS = {f"w{n}": f"(a, b int) int {{ {body} }}" for n, body in enumerate(BODIES)} | {
+    "wSpoil": "() int { spoil(); return 0 }",
+    "wShow": "[V any](v V, n int) int { kept := v; return show(kept, n) }",
+    "wBox": "[V any](v V, n int) int { return show(v, n) }"}
+
+
+def statements():
+    """Yields the body of each case, and something to tell it by."""
+    for number, (n, a, b) in enumerate(itertools.product(range(len(BODIES)), ARGUMENTS, ARGUMENTS)):
+        # Seven doesn't divide by three, so each argument meets each caller on both sides.
+        yield CALLERS[number % len(CALLERS)].replace("CALL", f"w{n}({a}, {b})"), BODIES[n]
+    for neighbor in NEIGHBORS:
+        for call in "show(%s", "show(any(%s)", "showAsIs(%s", "wShow(%s":
+            yield f"return {call % neighbor}, wSpoil())", "a neighbor"
+        yield f"return wBox({neighbor}, func() int {{ spoil(); return 0 }}())", "a neighbor"
+
 
 def program():
-    cases = list(itertools.product(range(len(BODIES)), ARGUMENTS, ARGUMENTS))
-    lines = [PRELUDE] + [f"func w{n}(a, b int) int {{ {body} }}" for n, body in enumerate(BODIES)]
-    runs = []
-    for number, (n, a, b) in enumerate(cases):
-        # A body's 49 pairs don't divide by 3, so each argument meets each caller on both sides.
-        statement = CALLERS[number % len(CALLERS)].replace("CALL", f"w{n}({a}, {b})")
+    lines, runs = [PRELUDE] + [f"func {name}{rest}" for name, rest in WRAPPERS.items()], []
+    for number, (statement, note) in enumerate(statements()):
         lines.append(f"func case{number}(x int) int {{ {statement} }}")
-        runs.append(f'{{"{statement} with {BODIES[n]}", case{number}}},')
+        runs.append(f'{{"{statement} with {note}", case{number}}},')
     lines += ["var cases = []struct{ name string; f func(int) int }{", *runs, "}"]
     return "\n".join(lines) + "\nfunc main() { for _, c := range cases { run(c.name, c.f) } }\n"
 
@@ -105,8 +149,9 @@ os.makedirs("tool", exist_ok=True)
 with open("tool/main.go", "w") as file:
     file.write(program())
 before = output()
-names = [f"w{n}" for n in range(len(BODIES))]
-report = subprocess.run([os.environ["PROGRAM"], "--write", "tool", *names], capture_output=True, text=True).stderr
+report = subprocess.run([os.environ["PROGRAM"], "--write", "tool", *WRAPPERS], capture_output=True, text=True).stderr
 changed = [f"{old}\n{new}" for old, new in zip(before, output(), strict=True) if old != new]
 assert not changed, f"{len(changed)} cases changed:\n" + "\n".join(changed)
-assert report.splitlines() == [f"{name}: expanded 49 calls, and removed it" for name in names], report
+counts = {"wSpoil": 4 * len(NEIGHBORS), "wShow": len(NEIGHBORS), "wBox": len(NEIGHBORS)}
+assert report.splitlines() == [
+    f"{name}: expanded {counts.get(name, len(ARGUMENTS) ** 2)} calls, and removed it" for name in WRAPPERS], report
