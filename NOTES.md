@@ -38,7 +38,8 @@
 **Names**
 - A name that must change gets a number, as in `err2`. The wrapper's variable gives way, unless the
   caller's hides a package or a global that the wrapper needs. Then the caller's is renamed.
-- Such a renaming, or the unpacking of `w(pair())`, stays even if the call is then left alone.
+- Such a renaming, the unpacking of `w(pair())`, or the variable that an array gets in `len(w())` or
+  `range w()`, stays even if the call is then left alone.
 
 **Removal**
 - A method stays if it's exported, or if an interface in the package has a method of that name.

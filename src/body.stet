@@ -169,6 +169,7 @@ fn Timeline.is_certain(self, package: Package, name: NodeId, unit: NodeId) -> Bo
   while at.parent != @block {
     is_always = if at > unit {
       effects.is_evaluated_inside(package, at.parent)
+        and not effects.is_only_measured(package, at)
         and not (effects.is_logical(package, at.parent) and at.role is :y)
     } else {
       match at.parent.kind {

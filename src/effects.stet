@@ -99,6 +99,18 @@ pub fn is_evaluated_inside(package: Package, node: NodeId) -> Bool {
   node.kind is not :func_lit and package.mode(node) is not some(:constant | :type_expr)
 }
 
+// Whether an expression may be an array that's wanted only for its length, which its type gives.
+pub fn is_only_measured(package: Package, node: NodeId) -> Bool {
+  is_measured = match node.parent.kind {
+    :call_expr => node.role is :args and package.builtin_called(node.parent) is some("len" | "cap")
+    :range_stmt =>
+      node.role is :x and package.parts(node.parent, :value).all(value => value.text == "_")
+    else => false
+  }
+
+  is_measured and package.shape(node) is :array | :array_pointer | :parameter
+}
+
 fn Effects.note_variable(edit self, package: Package, name: NodeId, declaration: NodeId) {
   if name == declaration {
     // A return statement assigns to the named results.

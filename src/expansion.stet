@@ -86,6 +86,7 @@ pub fn plan(
     return site.unpack(inner)
   }
 
+  if site.measured_array() is some(array) { return site.save(array) }
   (import_names, new_imports) = site.imports()
   expansion = site.expand(import_names)
   if expansion.mentions(:unwritable) { fail Reason.unwritable_type }
@@ -171,6 +172,25 @@ fn Site.unpack(self, inner: NodeId) -> Plan {
   names = code.joined(variables, ", ")
   statement = code.assignment(names.declaring(), ":=", code.quote(@package, inner))
   Plan { ..@hoist(edit namer, inner, statement, inner, names), only_prepares: true }
+}
+
+// Go evaluates the array in len(a) or `for i := range a` only while there's a call in it. This
+// returns such an array around the call, if there is one.
+fn Site.measured_array(self) -> NodeId? {
+  unit = body.unit_of(@package, @call)
+  ([@call] + @package.ancestors(@call)).first_where(
+    at => at >= unit and effects.is_only_measured(@package, at)
+  )
+}
+
+// Prepares len(w()) by making it `tmp := w()` and `len(tmp)`.
+fn Site.save(self, array: NodeId) -> Plan {
+  claim if succeeds { result.call == @call and result.only_prepares }
+
+  var namer = @namer(Set())
+  name = @new_name(edit namer, "tmp")
+  statement = code.assignment(name.declaring(), ":=", code.quote(@package, array))
+  Plan { ..@hoist(edit namer, array, statement, array, name), only_prepares: true }
 }
 
 fn Site.passings(self, passed: [Operand]) -> List<Passing> {

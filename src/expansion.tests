@@ -176,3 +176,12 @@ test "a composite literal isn't left bare in a loop's post statement" {
   expect with_wrapper(`func w() { send([]int{1}...) }`, `for ; ; w() {}`)
     == `for ; ; send([]int{1}...) { }`
 }
+
+test "an array is still evaluated where only its length is wanted" {
+  expect with_wrapper(`func w(a *[2]int) [2]int { return *a }`, `var a *[2]int; print(len(w(a)))`)
+    == `var a *[2]int; tmp := *a; print(len(tmp))`
+  expect with_wrapper(`var all [][2]int; func w(a int) int { return a }`, `for range all[w(x)] {}`)
+    == `tmp := all[x]; for range tmp { }`
+  expect with_wrapper(`var all [][2]int; func w[A [2]int](a A) { print(len(a)) }`, `w(all[x])`)
+    == `a := all[x]; print(len(a))`
+}

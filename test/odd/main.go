@@ -36,6 +36,7 @@ func wLater(n int) func() int         { return func() int { n++; return n } }
 func wAddress(n int) *int             { return &n }
 func wSpoil(a [2]int) int             { a[0] = 9; return a[0] }
 func wLength(a [2]int) int            { return len(a) }
+func wFollow(p *[2]int) [2]int        { return *p }
 func wSame(s []int) bool              { return &s[0] == &s[:1][0] }
 func wSwap(a, b int) (int, int)       { return b, a }
 func wIgnore(int)                     {}
@@ -133,6 +134,12 @@ func main() {
 	var missing *[2]int
 	fmt.Println(panics(func() { wIgnore(list[5]) }), panics(func() { n = wDie("no") + next() }))
 	fmt.Println(panics(func() { fmt.Println(wLength(*missing)) }))
+	fmt.Println(panics(func() { fmt.Println(len(wFollow(missing))) }))
+	fmt.Println(panics(func() {
+		for i := range wFollow(missing) {
+			fmt.Println(i)
+		}
+	}))
 
 	var later []func() int
 outer:
