@@ -28,6 +28,8 @@
 - `go w()`, `defer w()`, `T.w(x)` and calls inside constant expressions are left alone. So is a call
   that would need a type argument written where the type has no name, or whose caller hides a needed
   name with a type.
+- A generic wrapper that subtracts, multiplies or divides constants, as in `-T(0)`, is left alone
+  where T is a float.
 - A wrapper in a file with a build constraint is expanded only in that file.
 
 **Order**

@@ -82,6 +82,7 @@ pub fn plan(
   if wrapper.refusal is some(reason) { fail reason }
   site = Site { package, survey, additions, body: survey.bodies[wrapper.declaration], call, manner }
   site.check_place()
+  if site.folds_floats() { fail Reason.folds_floats }
   if package.parts(call, :args) is [inner] and package.shape(inner) is :tuple {
     return site.unpack(inner)
   }
@@ -150,6 +151,22 @@ fn Site.check_place(self) {
   if home != @call.file and @survey.conditional_files.has(@package.sources[home].name) {
     fail Reason.other_platforms
   }
+}
+
+// In a generic wrapper T(0) isn't a constant, but float64(0) is, and -float64(0) isn't negative.
+fn Site.folds_floats(self) -> Bool {
+  values = Map<NodeId, Value>()
+  substitution = Substitution { package: @package, values }
+  for at, parameter in @body.type_parameters {
+    if @call.type_arguments[at]?.shape != :float { continue }
+    for name in @package.uses_of(parameter) {
+      if name.role is not :fun { continue }
+      operation = @package.with_parens(name.parent).parent
+      if operation.text is "-" | "*" | "/" and substitution.is_constant(operation) { return true }
+    }
+  }
+
+  false
 }
 
 fn Site.namer(self, take incoming: Set<Text>) -> Namer {

@@ -185,3 +185,11 @@ test "an array is still evaluated where only its length is wanted" {
   expect with_wrapper(`var all [][2]int; func w[A [2]int](a A) { print(len(a)) }`, `w(all[x])`)
     == `a := all[x]; print(len(a))`
 }
+
+test "a generic wrapper isn't expanded if that would lose a negative zero" {
+  wrapper = "func w[T int | float64]() T \{ return {each("-T(0)", "T(0) * -1")} }"
+  expect reason_with(wrapper, "print(w[float64]())") == Reason.folds_floats.text
+  expect reason_with(wrapper, "print(w[int]())") == "none"
+  expect with_wrapper(`func w[T float64](a T) T { return T(2) * a }`, "print(w(float64(x)))")
+    == "print(float64(2) * float64(x))"
+}
