@@ -192,6 +192,15 @@ pub fn removing(package: Package, node: NodeId) -> Edit { removing_up_to(package
 
 // Removes a declaration in the same way, with any comment on the rest of its line.
 pub fn removing_with_comment(package: Package, node: NodeId) -> Edit {
+  // Comments between it and its semicolon go too, or that would be left on its own.
+  text = package.sources[node.file].text
+  var end = node.end
+  for comment in package.comments_between(node.file, node.end, text.size) {
+    if not text[end..comment.start].is_blank() { break }
+    end = comment.end
+    if text[end..].trim_start().starts_with(";") { return removing_up_to(package, node, end) }
+  }
+
   removing_up_to(package, node, package.end_with_comment(node))
 }
 

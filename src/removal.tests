@@ -15,8 +15,8 @@ test "a wrapper goes with its comment, and so do the imports that only it used" 
 }
 
 test "a wrapper goes with its semicolon" {
-  expect files_after("w", [each(`func w() {}; var v int`, `func w() {} ; var v int`)])
-    == ["package main\n\nvar v int\n"]
+  gap = each("", " ", " /* one */ ", "/* one *//* two */")
+  expect files_after("w", ["func w() \{}{gap}; var v int"]) == ["package main\n\nvar v int\n"]
 }
 
 test "a wrapper goes if only other unused wrappers use it" {
