@@ -30,6 +30,7 @@
   name with a type.
 - A generic wrapper that subtracts, multiplies or divides constants, as in `-T(0)`, is left alone
   where T is a float.
+- A call is left alone if its expansion would change the order that package-level variables are set in.
 - A wrapper in a file with a build constraint is expanded only in that file.
 
 **Order**

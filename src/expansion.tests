@@ -193,3 +193,16 @@ test "a generic wrapper isn't expanded if that would lose a negative zero" {
   expect with_wrapper(`func w[T float64](a T) T { return T(2) * a }`, "print(w(float64(x)))")
     == "print(float64(2) * float64(x))"
 }
+
+test "a call is left if expanding it would set the package's variables in another order" {
+  text = `
+    type T struct{}
+    func (T) m() int { return late }
+    func w[V interface{ m() int }](v V) int { return v.m() }
+    func next() int { print(); return 1 }
+    var early, late = w(T{}), next()
+    func f() { print(w(T{}), w(T{})) }
+    `
+  expect reason_for("w", text).ends_with("the package's variables would be set in another order")
+  expect expanded("w", text) == `print(T{}.m(), T{}.m())`
+}

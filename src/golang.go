@@ -143,7 +143,21 @@ func Check(sources []Source) Checked {
 	}
 	d.resolveNames()
 	result.Nodes, result.Types = d.nodes, d.types
+	result.Initializers = ranks(d.info.InitOrder)
 	return result
+}
+
+func ranks(initializers []*types.Initializer) (ranks []int) {
+	var places []token.Pos
+	for _, each := range initializers {
+		places = append(places, each.Lhs[0].Pos())
+	}
+	sorted := slices.Sorted(slices.Values(places))
+	for _, place := range places {
+		rank, _ := slices.BinarySearch(sorted, place)
+		ranks = append(ranks, rank)
+	}
+	return ranks
 }
 
 func Format(text string) string {

@@ -212,6 +212,10 @@ pub data Checked {
   nodes: List<SyntaxNode>,
   types: List<Type>,
   comments: List<List<Comment>>,
+
+  // The initializers of package-level variables, in the order that they run. Each is numbered by
+  // its place among them in the source.
+  initializers: List<Size>,
 }
 
 pub port Go {

@@ -80,9 +80,11 @@ fn faults_in(package: Package, files: Map<Size, EditedFile>) -> List<Fault> {
   faults
 }
 
-// Fails unless the result passes type checking, and each name means what its edit says it does.
+// Fails unless the result passes type checking, each name means what its edit says it does, and the
+// package's variables are set in the same order.
 pub fn apply(package: Package, edits: [Edit]) -> Package {
   claim if succeeds { result.problems.all(problem => problem.is_unused_import) }
+  claim if succeeds { result.initializers == package.initializers }
   claim if succeeds {
     every file, written in edited_files(package, edits) {
       bindings.are_kept(result, file, written.meanings())
@@ -96,5 +98,13 @@ pub fn apply(package: Package, edits: [Edit]) -> Package {
   changed = Package.load(sources)
   faults = faults_in(changed, files)
   if not faults.is_empty() { fail Rejected { faults } }
+
+  // Go orders them by what they name, and a generic wrapper's copy names its type argument's
+  // methods.
+  if changed.initializers != package.initializers {
+    message = "the package's variables would be set in another order"
+    fail Rejected { faults: [Fault { file: 0, offset: 0, message }] }
+  }
+
   changed
 }

@@ -33,6 +33,7 @@ pub data Package {
   nodes: List<Node>,
   roots: List<NodeId>,
   types: List<Type>,
+  initializers: List<Size>,
   names: Map<Text, List<NodeId>>,  // where each name is written, in order
 }
 
@@ -76,6 +77,7 @@ pub fn Package.load(take sources: List<Source>) -> Package {
     nodes,
     roots,
     types: checked.types,
+    initializers: checked.initializers,
     names,
   }
 }
