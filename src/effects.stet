@@ -60,7 +60,51 @@ pub fn counts_as_use(package: Package, name: NodeId) -> Bool {
   not is_target(package, place)
 }
 
+// Whether a node is a channel operation, a go or defer statement, or a call to anything but one of
+// the `quiet` functions. Assignments and builtins aren't counted here.
+spec fn is_action(package: Package, quiet: Set<NodeId>, node: NodeId) -> Bool {
+  Int(node) < package.nodes.size
+    and is_evaluated_inside(package, node)
+    and match package.nodes[node].kind {
+      :send_stmt | :select_stmt | :go_stmt | :defer_stmt => true
+      :unary_expr => package.nodes[node].text == "<-"
+      :call_expr => {
+        package.is_function_call(node)
+          and not (package.callee(node) is some(callee) and quiet.has(callee))
+      }
+      else => false
+    }
+}
+
+// Whether none of the functions has an action in it, so that they call only each other.
+spec fn are_quiet(package: Package, quiet: Set<NodeId>) -> Bool {
+  every function in quiet {
+    Int(function) < package.nodes.size and every node: NodeId {
+      if function <= node <= package.nodes[function].last { not is_action(package, quiet, node) }
+    }
+  }
+}
+
+// Whether a node is marked as acting if it's an action, or if it evaluates a child that's marked.
+spec fn is_marked(package: Package, quiet: Set<NodeId>, purities: [Purity], node: NodeId) -> Bool {
+  purities[Int(node)] == :acts
+    or not is_evaluated_inside(package, node)
+    or (not is_action(package, quiet, node) and every child in package.nodes[node].children {
+      if child > node { purities.get(Int(child)) != :acts }
+    })
+}
+
+spec fn Effects.misses_no_action(self, package: Package) -> Bool {
+  are_quiet(package, @quiet_functions)
+    and @purities.size == package.nodes.size
+    and every node: NodeId {
+      if Int(node) < package.nodes.size { is_marked(package, @quiet_functions, @purities, node) }
+    }
+}
+
 pub fn Effects.of(package: Package) -> Effects {
+  claim result.misses_no_action(package)
+
   var effects = Effects {}
   for name: NodeId, node in package.nodes {
     declaration = node.declaration else continue
@@ -68,30 +112,81 @@ pub fn Effects.of(package: Package) -> Effects {
     effects.note_variable(package, name, declaration)
   }
 
-  // A wrapper around a quiet function is quiet too, so this takes a pass for each layer.
+  effects.find_quiet_functions(package)
+  effects.purities = effects.all_purities(package)
+  effects
+}
+
+fn Effects.has_no_action(self, package: Package, function: NodeId) -> Bool {
+  claim if result {
+    Int(function) < package.nodes.size and every node: NodeId {
+      if function <= node <= package.nodes[function].last {
+        not is_action(package, @quiet_functions, node)
+      }
+    }
+  }
+
+  for at in Int(function)..Int(function.last) + 1 {
+    invariant every node: NodeId {
+      if Int(function) <= Int(node) < at { not is_action(package, @quiet_functions, node) }
+    }
+
+    if @own_purity(package, NodeId(at)) is :acts { return false }
+  }
+
+  true
+}
+
+// A wrapper around a quiet function is quiet too, so this may take a pass for each layer.
+fn Effects.find_quiet_functions(edit self, package: Package) {
+  proved require are_quiet(package, @quiet_functions)
+  claim are_quiet(package, @quiet_functions)
+
   var others = package.functions().filter(function => package.child(function, :body) is not none)
   loop {
-    quiet = others.filter(function => {
-      package.subtree(function).all(node => effects.own_purity(package, node) is not :acts)
-    })
+    invariant are_quiet(package, @quiet_functions)
 
-    if quiet.is_empty() { break }
-    effects.quiet_functions.extend(quiet)
-    others.retain(function => not effects.quiet_functions.has(function))
+    for function in others {
+      invariant are_quiet(package, @quiet_functions)
+
+      if @has_no_action(package, function) { @quiet_functions.add(function) }
+    }
+
+    if others.all(function => not @quiet_functions.has(function)) { return }
+    others.retain(function => not @quiet_functions.has(function))
+  }
+}
+
+fn Effects.all_purities(self, package: Package) -> List<Purity> {
+  claim result.size == package.nodes.size
+  claim every node: NodeId {
+    if Int(node) < package.nodes.size { is_marked(package, @quiet_functions, result, node) }
   }
 
   var purities = List.filled(package.nodes.size, Purity.fixed)
   for index in reverse 0..package.nodes.size {
+    invariant every done: NodeId {
+      if index <= Int(done) < package.nodes.size {
+        is_marked(package, @quiet_functions, purities, done)
+      }
+    }
+
     node = NodeId(index)
     if not is_evaluated_inside(package, node) { continue }
-    purities[index] = effects.own_purity(package, node)
-    for child in node.children {
-      purities[index] = stronger(purities[index], purities[Int(child)])
+    var purity = @own_purity(package, node)
+    for at, child in node.children {
+      invariant if purity != :acts {
+        not is_action(package, @quiet_functions, node)
+          and every i in 0..at { purities.get(Int(package.nodes[node].children[i])) != :acts }
+      }
+
+      purity = stronger(purity, purities[Int(child)])
     }
+
+    purities[index] = purity
   }
 
-  effects.purities = purities
-  effects
+  purities
 }
 
 // Whether evaluating a node evaluates its children.
@@ -169,6 +264,8 @@ pub fn Effects.actions_inside(self, package: Package, expression: NodeId) -> Lis
 
 // What a node can do, apart from what its children do.
 pub fn Effects.own_purity(self, package: Package, node: NodeId) -> Purity {
+  claim if is_action(package, @quiet_functions, node) { result == :acts }
+
   if not is_evaluated_inside(package, node) { return :fixed }
   match node.kind {
     :ident => {
