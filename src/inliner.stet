@@ -4,7 +4,7 @@ import ./code { Edit }
 import ./expansion { Additions, Manner, Plan }
 import ./golang { Go, Source }
 import ./imports
-import ./removal { Unchecked }
+import ./removal { Unchecked, Usage }
 import ./rewriting { Fault }
 import ./survey { Survey }
 import ./syntax { NodeId, Package }
@@ -100,9 +100,15 @@ fn Inliner.advance(edit self) -> Bool {
 }
 
 fn Inliner.removals(self) -> List<Edit> {
-  @survey.wrappers.keys()
-    .filter(function => removal.reason_to_keep(@package, @unchecked, function) is none)
-    .map(function => code.removing_with_comment(@package, function))
+  usage = Usage.of(@package)
+  var edits = List<Edit>()
+  for function, _ in @survey.wrappers {
+    if removal.reason_to_keep(@package, usage, @unchecked, function) is none {
+      edits.push(removal.removing(@package, @unchecked, function))
+    }
+  }
+
+  edits
 }
 
 spec fn is_allowed(package: Package, plan: Plan) -> Bool {
@@ -236,9 +242,11 @@ fn Inliner.report(self) -> List<Text> {
     lines.push("{position}: left a call to {@name_called(call)}: {@left[call]}")
   }
 
+  usage = Usage.of(@package)
   var endings = Map<Text, Text>()
   for function, wrapper in @survey.wrappers {
-    reason = removal.reason_to_keep(@package, @unchecked, function) else panic("it would be gone")
+    reason =
+      removal.reason_to_keep(@package, usage, @unchecked, function) else panic("it would be gone")
     endings[wrapper.name] = "kept it: {reason}"
   }
 

@@ -2,19 +2,9 @@
 // since its value may be called later.
 import ./syntax { NodeId, Package }
 
-// Whether a node is a use of a function's name.
-spec fn is_use_of(package: Package, at: Int, function: NodeId) -> Bool {
-  package.nodes.get(at) is some(node)
-    and node.declaration is some(declaration)
-    and Int(declaration) != at
-    and package.nodes.get(Int(declaration)) is some(name)
-    and name.parent == function
-    and package.is_function(function)
-}
-
 spec fn names(package: Package, caller: NodeId, callee: NodeId) -> Bool {
   package.is_function(caller)
-    and any at in Int(caller)..=Int(package.nodes[caller].last) { is_use_of(package, at, callee) }
+    and any at in Int(caller)..=Int(package.nodes[caller].last) { package.is_use_of(at, callee) }
 }
 
 pub spec data Chain { functions: List<NodeId> }
@@ -53,13 +43,10 @@ fn named_by(package: Package, function: NodeId) -> Set<NodeId> {
   var named = Set<NodeId>()
   for at in Int(function)..Int(function.last) + 1 {
     invariant every callee: NodeId {
-      named.has(callee) == any earlier in Int(function)..at { is_use_of(package, earlier, callee) }
+      named.has(callee) == any earlier in Int(function)..at { package.is_use_of(earlier, callee) }
     }
 
-    declaration = package.nodes[at].declaration else continue
-    if Int(declaration) != at and declaration.parent.kind is :func_decl {
-      named.add(declaration.parent)
-    }
+    if package.function_used(NodeId(at)) is some(callee) { named.add(callee) }
   }
 
   named

@@ -127,6 +127,28 @@ pub spec fn Package.is_function(self, node: NodeId) -> Bool {
   @nodes.get(Int(node)) is some(found) and found.kind == :func_decl
 }
 
+// Whether a node is a use of a function's name.
+pub spec fn Package.is_use_of(self, at: Int, function: NodeId) -> Bool {
+  @nodes.get(at) is some(node)
+    and node.declaration is some(declaration)
+    and Int(declaration) != at
+    and @nodes.get(Int(declaration)) is some(name)
+    and name.parent == function
+    and @is_function(function)
+}
+
+// Returns the function whose name a node uses, if it does.
+pub fn Package.function_used(self, node: NodeId) -> NodeId? {
+  claim every function: NodeId { (result == function) == @is_use_of(Int(node), function) }
+
+  declaration = try node.declaration
+  if declaration != node and declaration.parent.kind is :func_decl {
+    declaration.parent
+  } else {
+    none
+  }
+}
+
 pub fn Package.child(self, node: NodeId, role: Role) -> NodeId? {
   node.children[try node.children.find_where(child => child.role == role)]
 }
