@@ -235,13 +235,22 @@ fn Inliner.format(edit self) -> Bool {
   true
 }
 
+fn Inliner.explanation(self, call: NodeId) -> Text {
+  position = @package.position(call.file, call.start)
+  "{position}: left a call to {@name_called(call)}: {@left[call]}"
+}
+
 fn Inliner.report(self) -> List<Text> {
-  var lines = List<Text>()
-  for call in @survey.calls(@package) {
-    position = @package.position(call.file, call.start)
-    lines.push("{position}: left a call to {@name_called(call)}: {@left[call]}")
+  // Each call that's left has its line.
+  claim every call: NodeId {
+    if @survey.is_call_to_wrapper(@package, call) { result.has(@explanation(call)) }
   }
 
+  @survey.calls(@package).map(call => @explanation(call)) + @summaries()
+}
+
+// Returns a line for each wrapper.
+fn Inliner.summaries(self) -> List<Text> {
   usage = Usage.of(@package)
   var endings = Map<Text, Text>()
   for function, wrapper in @survey.wrappers {
@@ -250,6 +259,7 @@ fn Inliner.report(self) -> List<Text> {
     endings[wrapper.name] = "kept it: {reason}"
   }
 
+  var lines = List<Text>()
   for name in @survey.names {
     calls = (@expanded.get(name) else 0).with_noun("call", "calls")
     lines.push("{name}: expanded {calls}, and {endings.get(name) else "removed it"}")

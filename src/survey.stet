@@ -54,10 +54,23 @@ pub fn Survey.wrapper_called(self, package: Package, node: NodeId) -> read Wrapp
   @wrappers.get(try package.callee(node))
 }
 
+pub spec fn Survey.is_call_to_wrapper(self, package: Package, node: NodeId) -> Bool {
+  package.nodes.get(Int(node)) is some(found)
+    and found.kind == :call_expr
+    and package.callee(node) is some(function)
+    and @wrappers.has(function)
+}
+
 // Returns the calls to wrappers, from left to right, with each after those in its arguments.
 pub fn Survey.calls(self, package: Package) -> List<NodeId> {
+  claim every node: NodeId { result.has(node) == @is_call_to_wrapper(package, node) }
+
   var calls = List<NodeId>()
   for id: NodeId, node in package.nodes {
+    invariant every other: NodeId {
+      calls.has(other) == (Int(other) < Int(id) and @is_call_to_wrapper(package, other))
+    }
+
     if node.kind is :call_expr and @wrapper_called(package, id) is not none { calls.push(id) }
   }
 
