@@ -136,6 +136,8 @@ func Check(sources []Source) Checked {
 	if slices.ContainsFunc(result.Problems, func(p Problem) bool { return !p.IsUnusedImport }) {
 		return result
 	}
+	// This is only a guess at the number of nodes, but it saves copying them as the list grows.
+	d.nodes = make([]SyntaxNode, 0, len(d.info.Types)+len(d.info.Defs)+len(d.info.Uses))
 	for _, file := range files {
 		d.file, d.tokens = file, positions.File(file.FileStart)
 		d.add(file, RoleOther, len(d.nodes))
@@ -378,18 +380,21 @@ func (d *describer) referent(meant meaning) Referent {
 	return referent
 }
 
+var noName = ""
+
 func ownerName(owner types.Type) *string {
-	name := ""
 	switch owner := types.Unalias(owner).(type) {
 	case *types.TypeParam:
 		return nil
 	case *types.Named:
 		declared := owner.Obj()
-		if name = declared.Name(); declared.Pkg() != nil && declared.Parent() == declared.Pkg().Scope() {
+		name := declared.Name()
+		if declared.Pkg() != nil && declared.Parent() == declared.Pkg().Scope() {
 			name = declared.Pkg().Path() + "." + name
 		}
+		return &name
 	}
-	return &name
+	return &noName
 }
 
 func isField(object types.Object) bool {
