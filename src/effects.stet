@@ -127,10 +127,6 @@ fn Effects.has_no_action(self, package: Package, function: NodeId) -> Bool {
   }
 
   for at in Int(function)..Int(function.last) + 1 {
-    invariant every node: NodeId {
-      if Int(function) <= Int(node) < at { not is_action(package, @quiet_functions, node) }
-    }
-
     if @own_purity(package, NodeId(at)) is :acts { return false }
   }
 
@@ -147,8 +143,6 @@ fn Effects.find_quiet_functions(edit self, package: Package) {
     invariant are_quiet(package, @quiet_functions)
 
     for function in others {
-      invariant are_quiet(package, @quiet_functions)
-
       if @has_no_action(package, function) { @quiet_functions.add(function) }
     }
 

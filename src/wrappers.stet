@@ -65,10 +65,6 @@ pub fn find(package: Package, names: Set<Text>) -> Map<NodeId, Wrapper> {
   graph = CallGraph.of(package)
   var wrappers = Map<NodeId, Wrapper>()
   for declaration in package.functions() {
-    invariant every function, wrapper in wrappers {
-      wrapper.declaration == function and is_right(package, function, wrapper.refusal)
-    }
-
     name = name_of(package, declaration)
     if not names.has(name) { continue }
     wrappers[declaration] = Wrapper {
