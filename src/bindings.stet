@@ -62,7 +62,7 @@ pub spec fn are_kept(package: Package, file: Size, meanings: Meanings) -> Bool {
     }
 }
 
-// No name is captured, and no two variables become one.
+// Two local names share a declaration exactly if they were meant to.
 pub proof fn nothing_is_merged(
   package: Package,
   file: Size,

@@ -62,6 +62,10 @@ pub fn find(package: Package, names: Set<Text>) -> Map<NodeId, Wrapper> {
     wrapper.declaration == function and is_right(package, function, wrapper.refusal)
   }
 
+  claim every function in package.functions() {
+    result.has(function) == names.has(name_of(package, function))
+  }
+
   graph = CallGraph.of(package)
   var wrappers = Map<NodeId, Wrapper>()
   for declaration in package.functions() {
