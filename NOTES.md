@@ -6,6 +6,8 @@
 - **What is "self-contained"?** Here it's a package that imports only Go's standard library.
 - **Does a `defer` in a function literal inside the wrapper count as deferring work?** Here it does,
   since that reading never expands too much.
+- **Must an order that Go leaves open be kept?** Here the standard compiler's is, as far as "Order"
+  below says. Keeping every quirk of it would mean leaving many harmless calls alone.
 
 ## Rules that must always hold
 1. An argument with side effects is evaluated exactly once, and in its original order.
@@ -30,12 +32,14 @@
   name with a type.
 - A generic wrapper that subtracts, multiplies or divides constants, as in `-T(0)`, is left alone
   where T is a float.
-- A call is left alone if its expansion would change the order that package-level variables are set in.
+- A call is left alone if expanding it would have package-level variables set in another order.
 - A wrapper in a file with a build constraint is expanded only in that file.
 
 **Order**
 - Where Go leaves the order open, as in `count + next()`, the result follows the standard compiler,
-  which reads variables after the calls beside them.
+  which reads variables after the calls beside them. The compiler also copies some operands early,
+  by their size and layout, when it compares structs or arrays or puts a value in an interface. Only
+  the common cases of that are followed, so such an operand may be read on the other side of a call.
 - If two things could panic with no side effect between them, the other one may now panic first.
 
 **Names**
