@@ -206,3 +206,14 @@ test "a call is left if expanding it would set the package's variables in anothe
   expect reason_for("w", text).ends_with("the package's variables would be set in another order")
   expect expanded("w", text) == `print(T{}.m(), T{}.m())`
 }
+
+test "a generic function can change a slice or a map that it's given" {
+  expect with_wrapper(
+    `func w[S ~[]int](s S, a int) { s[0] = 9; send(a) }`,
+    `s := []int{1}; w(s, s[0])`,
+  ) == `s := []int{1}; s2, a := s, s[0]; s2[0] = 9; send(a)`
+  expect with_wrapper(
+    `func bump[M ~map[int]int](m M) int { m[0]++; return m[0] }; func w(a, b int) { send(b, a) }`,
+    `m := map[int]int{}; w(bump(m), bump(m))`,
+  ) == `m := map[int]int{}; a, b := bump(m), bump(m); send(b, a)`
+}
