@@ -21,7 +21,7 @@ pub type Effects {
   purities: List<Purity> = [],
 }
 
-// Returns the largest expression around a variable's name that's stored inside that variable.
+// Returns the largest expression around a variable's name that may be stored inside it.
 fn whole_place(package: Package, place: NodeId) -> NodeId {
   is_inside = place.role is :x and match place.parent.kind {
     :paren_expr => true
@@ -233,7 +233,12 @@ fn Effects.is_shared(self, package: Package, name: NodeId) -> Bool {
 // Whether an assignment to `target` is one that only its own function can see.
 fn Effects.is_private(self, package: Package, target: NodeId) -> Bool {
   var root = target
-  while package.child(root, :x) is some(inner) { root = inner }
+  while package.child(root, :x) is some(inner) {
+    // A type parameter may stand for an array, but also for a slice, a map or a pointer.
+    if root.kind is :index_expr and package.shape(inner) is :parameter { return false }
+    root = inner
+  }
+
   root.kind is :ident
     and whole_place(package, root) == target
     and (package.declares(root) or not @is_shared(package, root))
