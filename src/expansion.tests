@@ -217,3 +217,19 @@ test "a generic function can change a slice or a map that it's given" {
     `m := map[int]int{}; w(bump(m), bump(m))`,
   ) == `m := map[int]int{}; a, b := bump(m), bump(m); send(b, a)`
 }
+
+test "a generic unsafe.Sizeof doesn't evaluate its operand" {
+  expect with_wrapper(
+    `import "unsafe"; func w[T any](a T) uintptr { return unsafe.Sizeof(a) }`,
+    "print(w(next()))",
+  ) == "a := next(); print(unsafe.Sizeof(a))"
+  expect reason_with(
+    `import "unsafe"; func w[T any](a T) T { next(); return a }`,
+    `}; func g[T any](a T) { print(unsafe.Sizeof(w(a)))`,
+  ) == Reason.not_evaluated.text
+}
+
+test "an array that's only measured isn't evaluated for the sake of an argument" {
+  expect with_wrapper(`var all [][2]int; func w(a int) { print(len(all[a])) }`, `w(min(x, y))`)
+    == `a := min(x, y); print(len(all[a]))`
+}
