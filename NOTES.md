@@ -27,9 +27,9 @@
 - A call that needs statements is left alone on the right of `&&` or `||`, in a loop's condition or
   post statement, in a case, outside any function, after the first variable of a `var` group, and in
   the header of a labeled statement that has an init statement or that a goto names.
-- `go w()`, `defer w()`, `T.w(x)` and calls inside constant expressions are left alone. So is a call
-  that would need a type argument written where the type has no name, or whose caller hides a needed
-  name with a type.
+- `go w()`, `defer w()`, `T.w(x)` and calls inside constant expressions or `unsafe.Sizeof` are left
+  alone. So is a call that would need a type argument written where the type has no name, or whose
+  caller hides a needed name with a type.
 - A generic wrapper that subtracts, multiplies or divides constants, as in `-T(0)`, is left alone
   where T is a float.
 - A call is left alone if expanding it would have package-level variables set in another order.

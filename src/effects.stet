@@ -185,7 +185,15 @@ fn Effects.all_purities(self, package: Package) -> List<Purity> {
 
 // Whether evaluating a node evaluates its children.
 pub fn is_evaluated_inside(package: Package, node: NodeId) -> Bool {
-  node.kind is not :func_lit and package.mode(node) is not some(:constant | :type_expr)
+  node.kind is not :func_lit
+    and package.mode(node) is not some(:constant | :type_expr)
+    and not is_size(package, node)
+}
+
+// These never evaluate their operands, even in generic code, where they aren't constants.
+pub fn is_size(package: Package, node: NodeId) -> Bool {
+  node.kind is :call_expr
+    and package.builtin_called(node) is some("Sizeof" | "Alignof" | "Offsetof")
 }
 
 // Whether an expression may be an array that's wanted only for its length, which its type gives.

@@ -87,7 +87,7 @@ pub fn plan(
     return site.unpack(inner)
   }
 
-  if site.measured_array() is some(array) { return site.save(array) }
+  if site.measured_array(call) is some(array) { return site.save(array) }
   (import_names, new_imports) = site.imports()
   expansion = site.expand(import_names)
   if expansion.mentions(:unwritable) { fail Reason.unwritable_type }
@@ -137,8 +137,10 @@ fn Site.imports(self) -> (Map<Text, Text>, List<Import>) {
 
 fn Site.check_place(self) {
   if @call.role is :call { fail Reason.go_or_defer }
-  if @package.ancestors(@call).any(outer => @package.mode(outer) == :constant) {
-    fail Reason.not_evaluated
+  for outer in @package.ancestors(@call) {
+    if @package.mode(outer) == :constant or effects.is_size(@package, outer) {
+      fail Reason.not_evaluated
+    }
   }
 
   is_method = @package.child(@body.declaration, :recv) is not none
@@ -192,10 +194,10 @@ fn Site.unpack(self, inner: NodeId) -> Plan {
 }
 
 // Go evaluates the array in len(a) or `for i := range a` only while there's a call in it. This
-// returns such an array around the call, if there is one.
-fn Site.measured_array(self) -> NodeId? {
-  unit = body.unit_of(@package, @call)
-  ([@call] + @package.ancestors(@call)).first_where(
+// returns such an array around a node, if there is one.
+fn Site.measured_array(self, node: NodeId) -> NodeId? {
+  unit = body.unit_of(@package, node)
+  ([node] + @package.ancestors(node)).first_where(
     at => at >= unit and effects.is_only_measured(@package, at)
   )
 }
@@ -223,7 +225,10 @@ fn Site.passings(self, passed: [Operand]) -> List<Passing> {
     needs_variable = parameter.field.name is some(name)
       and (@survey.effects.has_identity(name)
         or (@manner is :careful and not parameter.mentions.is_empty())
-        or parameter.mentions.any(place => substitution.fit(place) is :in_variable))
+        or parameter.mentions.any(place => {
+          substitution.fit(place) is :in_variable
+            or (not operand.is_simple and @measured_array(place) is not none)
+        }))
 
     described.push(Argument {
       purity: operand.purity,

@@ -8,7 +8,7 @@ pub table Reason    | text: Str {
   declares_type     | "it declares a type, and each copy would be a different type"
   has_no_body       | "it has no body in Go"
   go_or_defer       | "a go or defer statement needs a call"
-  not_evaluated     | "it's inside a constant expression, so it never runs"
+  not_evaluated     | "it's inside an expression that Go doesn't evaluate, so it never runs"
   other_platforms   | "its file isn't built everywhere that this one is"
   short_circuit     | "it needs statements, but runs only if the left side of its && or || allows"
   loop_header       | "it needs statements, but runs each time around its loop"
