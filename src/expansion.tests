@@ -233,3 +233,11 @@ test "an array that's only measured isn't evaluated for the sake of an argument"
   expect with_wrapper(`var all [][2]int; func w(a int) { print(len(all[a])) }`, `w(min(x, y))`)
     == `a := min(x, y); print(len(all[a]))`
 }
+
+test "a generic function that's passed or returned keeps its type arguments" {
+  half = `func half[T int | float64](n T) T { return n / 2 }; `
+  expect with_wrapper(half + `func w(f func(float64) float64) { print(f(1)) }`, "w(half)")
+    == "print(half[float64](1))"
+  expect with_wrapper(half + `func w() func(float64) float64 { return half }`, "print(w()(1))")
+    == "var result func(float64) float64; result = half; print(result(1))"
+}
