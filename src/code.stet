@@ -126,8 +126,9 @@ fn outer_symbol(referent: Referent, name: Text, is_selected: Bool) -> Symbol {
   }
 }
 
-// Returns one of a call's type arguments.
-pub fn Code.spelled(spelling: Spelling, call: NodeId) -> Code {
+// Returns one of the type arguments of a call, or of a function that's passed.
+pub fn Code.spelled(written: Spelling?, call: NodeId) -> Code {
+  spelling = written else return Code.name("_", :unwritable)
   mentions = spelling.names.map(name => {
     symbol: Symbol = match (name.referent.level, name.referent.declared_at) {
       (:local, some(at)) => :local(NodeId(at))

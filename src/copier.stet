@@ -82,8 +82,8 @@ pub fn Copier.name(self, package: Package, name: NodeId) -> Code {
   if package.level(name) != :local { return Code.name(name.text, code.symbol_of(package, name)) }
   declaration = name.declaration else panic("a local name has a declaration")
   if @body.type_parameters.find(declaration) is some(at) {
-    spelling = @call.type_arguments[at] else return Code.name(name.text, :unwritable)
-    (text, written) = (spelling.text, Code.spelled(spelling, @call))
+    written = Code.spelled(@call.type_arguments[at], @call)
+    text = written.text
     needs_parens =
       text.starts_with("<-") or (name.role is :fun | :x and fitting.is_ambiguous_type(text))
     return if needs_parens { written.between("(", ")") } else { written }

@@ -18,7 +18,9 @@ fn Site.destination(self, needed: Set<Text>) -> Destination {
     return if @is_tail_call() and not is_straight { :tail } else { :discarded }
   }
 
-  returned = if is_straight and not @body.has_escaping_result {
+  // A generic function may get its type arguments from being returned, or assigned.
+  is_inferred = @body.returns.any(exit => exit.children.any(value => @package.is_inferred(value)))
+  returned = if is_straight and not @body.has_escaping_result and not is_inferred {
     @body.returns.last()?.children else []
   } else {
     []

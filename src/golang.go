@@ -432,6 +432,9 @@ func (d *describer) addTypes(node ast.Node, described *SyntaxNode) {
 	d.noteWantedTypes(node)
 	if expr, ok := node.(ast.Expr); ok {
 		described.Typing = d.typing(expr)
+		if described.Role == RoleArgs || described.Role == RoleResults {
+			described.TypeArguments = d.spellings(d.inferredArguments(expr), expr.Pos())
+		}
 	}
 	switch node := node.(type) {
 	case *ast.SelectorExpr:
@@ -451,9 +454,7 @@ func (d *describer) addTypes(node ast.Node, described *SyntaxNode) {
 			}
 		}
 	case *ast.CallExpr:
-		for t := range d.typeArguments(node.Fun).Types() {
-			described.TypeArguments = append(described.TypeArguments, d.spelling(t, node.Pos()))
-		}
+		described.TypeArguments = d.spellings(d.typeArguments(node.Fun), node.Pos())
 	}
 }
 
@@ -637,6 +638,29 @@ func (d *describer) typeArguments(function ast.Expr) *types.TypeList {
 		}
 	}
 	return d.info.Instances[name].TypeArgs
+}
+
+// inferredArguments returns all of a generic function's type arguments, if some are left unwritten.
+func (d *describer) inferredArguments(function ast.Expr) *types.TypeList {
+	written := 0
+	switch function := function.(type) {
+	case *ast.IndexExpr:
+		written = 1
+	case *ast.IndexListExpr:
+		written = len(function.Indices)
+	}
+	instance := d.info.Instances[calledName(function)]
+	if _, ok := instance.Type.(*types.Signature); !ok || instance.TypeArgs.Len() == written {
+		return nil
+	}
+	return instance.TypeArgs
+}
+
+func (d *describer) spellings(list *types.TypeList, at token.Pos) (spellings []*Spelling) {
+	for t := range list.Types() {
+		spellings = append(spellings, d.spelling(t, at))
+	}
+	return spellings
 }
 
 // spelling returns text that means the type t at a position, if the obvious text does.

@@ -199,7 +199,8 @@ pub data SyntaxNode {
   selection: Selection?,
 
   // For a call to one of the package's generic functions, how to write each type argument at that
-  // call. It's none if the type has no name there.
+  // call. It's none if the type has no name there. Any generic function that's passed or returned
+  // has them too, if Go had to infer some.
   type_arguments: List<Spelling?>,
 }
 

@@ -42,10 +42,21 @@ pub fn of_call(package: Package, survey: Survey, call: NodeId, slice_type: Code?
   operands
 }
 
+// Copies an argument. A generic function gets the type arguments that Go inferred from its
+// parameter, since it could infer others anywhere else.
+fn written_out(package: Package, argument: NodeId) -> Code {
+  if not package.is_inferred(argument) { return code.quote(package, argument) }
+  is_indexed = argument.kind is :index_expr | :index_list_expr
+  var function = code.quote(package, if is_indexed { argument.children[0] } else { argument })
+  types = argument.type_arguments.map(spelling => Code.spelled(spelling, argument))
+  function.append(code.joined(types, ", ").between("[", "]"))
+  function
+}
+
 fn operand(package: Package, survey: Survey, argument: NodeId, wanted: Size) -> Operand {
   expression = package.without_parens(argument)
   var result = Operand {
-    value: Value.of(package, expression, code.quote(package, expression), wanted),
+    value: Value.of(package, expression, written_out(package, expression), wanted),
     purity: survey.effects.purity(expression),
     has_loose_read: survey.effects.has_loose_read(package, expression, _ => false),
     is_simple: is_simple(package, expression),
@@ -85,7 +96,7 @@ fn receiver(package: Package, survey: Survey, x: NodeId, selection: Selection) -
 }
 
 fn packed(package: Package, survey: Survey, arguments: [NodeId], slice_type: Code) -> Operand {
-  elements = code.joined(arguments.map(argument => code.quote(package, argument)), ", ")
+  elements = code.joined(arguments.map(argument => written_out(package, argument)), ", ")
   var value = Value {
     code: slice_type,
     form: :exact,

@@ -276,6 +276,11 @@ pub fn Package.is_function_call(self, node: NodeId) -> Bool {
   node.kind is :call_expr and @mode(@part(node, :fun)) == :value
 }
 
+// Whether an argument or a result is a generic function that gets type arguments from its place.
+pub fn Package.is_inferred(self, value: NodeId) -> Bool {
+  value.kind is not :call_expr and not value.type_arguments.is_empty()
+}
+
 // Returns the name of the builtin function that a node calls, if it calls one.
 pub fn Package.builtin_called(self, node: NodeId) -> Str? {
   function = @without_parens(try @child(node, :fun))
