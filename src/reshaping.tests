@@ -1,4 +1,4 @@
-import ./samples { expanded }
+import ./samples { expanded, reason_for }
 
 fn with_wrapper(wrapper: Str, statements: Str) -> Text {
   expanded(
@@ -95,4 +95,16 @@ test "a bare return whose results are discarded needs no branch" {
   wrapper = "func w(a int) (n int) \{\nif a > n \{\nprint()\nreturn\n}\nreturn\n}"
   expect with_wrapper(wrapper, each("w(x); return 0", "_ = w(x); return 0"))
     == `var n int; if x > n { print() }; return 0`
+}
+
+test "a result that's returned from an iterator's loop isn't handed over until the iterator ends" {
+  wrapper = `var all func(func() bool); func w() int { for range all { return 1 }; return 2 }`
+  copied = "var result int; wDone: switch \{ default: for range all \{ result = 1; break wDone }; "
+    + "result = 2 }"
+  expect with_wrapper(wrapper, "x = w(); return x") == "{copied}; x = result; return x"
+  expect with_wrapper(wrapper, "return w()") == "{copied}; return result"
+  expect reason_for(
+    "w",
+    `func w() (n int) { for range func(func() bool) { n++ } { return 1 }; return }; func f() { w() }`,
+  ) == "an iterator could still change its results after it returns"
 }
