@@ -24,6 +24,7 @@
   without calling them. Calls through interfaces and variables aren't followed, or expanded.
 - A wrapper is also refused if it calls `recover`, `runtime.Caller` or `runtime.Callers`, declares a
   type, or has no body. Deeper looks at the stack, such as a logger's line numbers, will change.
+- So is one that returns from a loop over an iterator, if a pointer or a closure can see its results.
 - A call that needs statements is left alone on the right of `&&` or `||`, in a loop's condition or
   post statement, in a case, outside any function, after the first variable of a `var` group, and in
   the header of a labeled statement that has an init statement or that a goto names.

@@ -16,6 +16,7 @@ pub data Body {
   results: List<Field>,
   returns: List<NodeId>,      // its own, and not those of function literals
   has_escaping_result: Bool,  // A pointer or a closure can see one of its named results.
+  returns_in_iterator: Bool,  // A return is in a loop over a function, which then goes on running.
   free_names: List<NodeId>,   // the names in it that refer to something outside it
 }
 
@@ -29,6 +30,12 @@ fn fields_of(package: Package, list: NodeId?) -> List<Field> {
   }
 
   fields
+}
+
+fn is_in_iterator(package: Package, statement: NodeId) -> Bool {
+  package.ancestors(statement).any(outer => {
+    outer.kind is :range_stmt and package.shape(package.part(outer, :x)) is :function | :parameter
+  })
 }
 
 pub fn Body.of(package: Package, effects: Effects, declaration: NodeId) -> Body {
@@ -71,6 +78,7 @@ pub fn Body.of(package: Package, effects: Effects, declaration: NodeId) -> Body 
     results,
     returns,
     has_escaping_result,
+    returns_in_iterator: returns.any(statement => is_in_iterator(package, statement)),
     free_names,
   }
 }

@@ -44,6 +44,8 @@ fn Site.is_passed_on(self, inner_call: NodeId) -> Bool {
 }
 
 fn Site.is_tail_call(self) -> Bool {
+  // The caller's results would be set too soon, if the iterator looked at them or panicked.
+  if @body.returns_in_iterator and not @body.results.is_empty() { return false }
   caller = @package.function_of(@call) else return false
   typed = @package.child(caller, :name) else caller
   if @package.types[@package.type_of(typed)].results != @package.signature(@call).results {
@@ -73,6 +75,7 @@ fn Site.plain_targets(self, needed: Set<Text>) -> List<NodeId>? {
   for at, name in names {
     if name.text == "_" { continue }
     if name.kind is not :ident or @package.type_of(name) != results[at] { return none }
+    if @body.returns_in_iterator and not @package.declares(name) { return none }
 
     // A new variable has to be declared before the body, so it mustn't hide anything from it.
     hides = needed.has(name.text) or not @package.mentions(name.text, @call).is_empty()

@@ -82,6 +82,7 @@ pub fn plan(
   if wrapper.refusal is some(reason) { fail reason }
   site = Site { package, survey, additions, body: survey.bodies[wrapper.declaration], call, manner }
   site.check_place()
+  if site.body.returns_in_iterator and site.body.has_escaping_result { fail Reason.iterator }
   if site.folds_floats() { fail Reason.folds_floats }
   if package.parts(call, :args) is [inner] and package.shape(inner) is :tuple {
     return site.unpack(inner)
