@@ -241,3 +241,19 @@ test "a generic function that's passed or returned keeps its type arguments" {
   expect with_wrapper(half + `func w() func(float64) float64 { return half }`, "print(w()(1))")
     == "var result func(float64) float64; result = half; print(result(1))"
 }
+
+test "an expression isn't made constant if Go would then work it out differently" {
+  wrapper = each(
+    `func w[T float64]() T { return -(T(0) + T(0)) }`,
+    `func w[T int]() float64 { return -float64(T(0)) }`,
+    `func w[T int]() bool { return 1<<T(64) == 0 }`,
+    `func w[T [2]int]() int { var p *T; return len(*p) }`,
+  )
+
+  expect with_wrapper(wrapper, "print(w())") == "unchanged"
+}
+
+test "several constant results keep their types in min and max" {
+  expect with_wrapper(`func w() (int, int) { return 1, 3 }`, "print(max(w()) / 2.0)")
+    == "print(max(int(1), int(3)) / 2.0)"
+}
