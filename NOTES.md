@@ -31,8 +31,8 @@
 - `go w()`, `defer w()`, `T.w(x)` and calls inside constant expressions or `unsafe.Sizeof` are left
   alone. So is a call that would need a type argument written where the type has no name, or whose
   caller hides a needed name with a type.
-- A generic wrapper that subtracts, multiplies or divides constants, as in `-T(0)`, is left alone
-  where T is a float.
+- A call is left alone if it can't be expanded without making a new constant that Go might work out
+  differently, as with `-T(0)` for a float, `1<<T(64) - 1`, or `len(*p)` for a generic array.
 - A call is left alone if expanding it would have package-level variables set in another order.
 - A wrapper in a file with a build constraint is expanded only in that file.
 

@@ -1,5 +1,6 @@
 // Go source that remembers what each of its names is meant to refer to.
 import ./golang { Referent, Spelling }
+import ./hazards
 import ./syntax { Node, NodeId, Package }
 
 // A declaration, named in a way that survives an edit.
@@ -24,6 +25,7 @@ pub type Code {
   pub readonly text: Text = "",
   pub readonly mentions: List<Mention> = [],
   pub readonly steps: List<NodeId> = [],  // the calls and receives that were copied here, in order
+  pub readonly hazards: List<Size> = [],  // the offset of each hazard that was copied here
 }
 
 // Returns code that has no names in it.
@@ -50,6 +52,7 @@ pub fn Code.append(edit self, other: Code) {
     @mentions.push(Mention { ..mention, offset: @text.size + mention.offset })
   }
 
+  for offset in other.hazards { @hazards.push(@text.size + offset) }
   @steps.extend(other.steps)
   @text.add(other.text)
 }
@@ -64,7 +67,7 @@ pub fn Code.between(self, before: Str, after: Str) -> Code {
 pub fn Code.trimmed(self) -> Code {
   removed = @text.size - @text.trim_start().size
   mentions = @mentions.map(mention => Mention { ..mention, offset: mention.offset - removed })
-  Code { text: @text.trim(), mentions, steps: @steps }
+  Code { text: @text.trim(), mentions, steps: @steps, hazards: @hazards.map(at => at - removed) }
 }
 
 // Joins the parts that aren't empty.
@@ -158,6 +161,10 @@ pub fn rewritten<E>(
   var code = Code(), done = start
   for node in package.nodes_between(file, start, end) {
     if package.is_step(node) and node.end <= end { code.steps.push(node) }
+    if hazards.at(package, node) is not none {
+      code.hazards.push(code.text.size + node.start - done)
+    }
+
     if not package.is_name(node) { continue }
     code.write(text[done..node.start])
     code.append(if package.is_scoped(node) { write_name(node) } else { quote_name(package, node) })

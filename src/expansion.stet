@@ -83,7 +83,6 @@ pub fn plan(
   site = Site { package, survey, additions, body: survey.bodies[wrapper.declaration], call, manner }
   site.check_place()
   if site.body.returns_in_iterator and site.body.has_escaping_result { fail Reason.iterator }
-  if site.folds_floats() { fail Reason.folds_floats }
   if package.parts(call, :args) is [inner] and package.shape(inner) is :tuple {
     return site.unpack(inner)
   }
@@ -154,22 +153,6 @@ fn Site.check_place(self) {
   if home != @call.file and @survey.conditional_files.has(@package.sources[home].name) {
     fail Reason.other_platforms
   }
-}
-
-// In a generic wrapper T(0) isn't a constant, but float64(0) is, and -float64(0) isn't negative.
-fn Site.folds_floats(self) -> Bool {
-  values = Map<NodeId, Value>()
-  substitution = Substitution { package: @package, values }
-  for at, parameter in @body.type_parameters {
-    if @call.type_arguments[at]?.shape != :float { continue }
-    for name in @package.uses_of(parameter) {
-      if name.role is not :fun { continue }
-      operation = @package.with_parens(name.parent).parent
-      if operation.text is "-" | "*" | "/" and substitution.is_constant(operation) { return true }
-    }
-  }
-
-  false
 }
 
 fn Site.namer(self, take incoming: Set<Text>) -> Namer {
@@ -333,10 +316,13 @@ fn Site.expand_in_place(self, copier: Copier, edit namer: Namer, take lines: Lis
   }
 
   if last.children.size > 1 {
+    // These builtins make an untyped constant out of untyped constants.
+    is_folded = @package.builtin_called(@holder()) is some("min" | "max" | "complex")
     var values = List<Code>()
     for at, returned in last.children {
       value = copier.result(@package, returned, at)
-      typed = if value.has_own_type() { value } else { @converted(copier, value, at) }
+      is_typed = if is_folded { value.form is :exact } else { value.has_own_type() }
+      typed = if is_typed { value } else { @converted(copier, value, at) }
       values.push(typed.code_for(@package, @call))
     }
 

@@ -1,4 +1,5 @@
 import ./effects { Effects }
+import ./hazards { Hazard }
 import ./reasons { Reason }
 import ./samples { expanded, package_of, reason_for }
 
@@ -188,7 +189,8 @@ test "an array is still evaluated where only its length is wanted" {
 
 test "a generic wrapper isn't expanded if that would lose a negative zero" {
   wrapper = "func w[T int | float64]() T \{ return {each("-T(0)", "T(0) * -1")} }"
-  expect reason_with(wrapper, "print(w[float64]())") == Reason.folds_floats.text
+  expect reason_with(wrapper, "print(w[float64]())")
+    == "the result wouldn't pass the checks: {Hazard.float_operation.harm}"
   expect reason_with(wrapper, "print(w[int]())") == "none"
   expect with_wrapper(`func w[T float64](a T) T { return T(2) * a }`, "print(w(float64(x)))")
     == "print(float64(2) * float64(x))"

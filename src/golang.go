@@ -681,7 +681,7 @@ func (d *describer) spelling(t types.Type, at token.Pos) *Spelling {
 	if found := info.Types[expr]; !found.IsType() || !types.Identical(found.Type, t) {
 		return nil
 	}
-	spelling := Spelling{Text: text, Shape: shapeOf(t)}
+	spelling := Spelling{Text: text}
 	selected := map[*ast.Ident]bool{}
 	for node := range ast.Preorder(expr) {
 		switch node := node.(type) {

@@ -183,7 +183,7 @@ pub data Selection {
 
 // A type as it's written at some place, with the names in it from left to right. A local name that
 // has no `declared_at` is declared by the type itself, as a function's parameter is.
-pub data Spelling { text: Text, shape: Shape, names: List<SpelledName> }
+pub data Spelling { text: Text, names: List<SpelledName> }
 
 pub data SpelledName { offset: Size, text: Text, referent: Referent, is_selected: Bool }
 

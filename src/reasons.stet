@@ -20,6 +20,5 @@ pub table Reason    | text: Str {
   hidden_by_type    | "a local type hides a name that it needs"
   unwritable_type   | "one of its type arguments has no name here"
   disturbs_actions  | "its arguments' side effects wouldn't each happen once, and in order"
-  folds_floats      | "its arithmetic on floats would be done at compile time, where there's no -0"
   method_expression | "it's written as a method expression"
 }

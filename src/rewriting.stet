@@ -2,6 +2,7 @@
 // worked out, so this is what keeps a mistake there from changing what a name means.
 import ./bindings { Meanings }
 import ./code { Code, Edit }
+import ./hazards
 import ./syntax { NodeId, Package }
 
 // Something that's wrong with the result. `offset` is in the file as it was before the edits, and
@@ -58,6 +59,12 @@ fn faults_in(package: Package, files: Map<Size, EditedFile>) -> List<Fault> {
     every file, written in files { bindings.are_kept(package, file, written.meanings()) }
   }
 
+  claim if result.is_empty() {
+    every file, written in files {
+      hazards.added(package, file, written.code.hazards).is_empty()
+    }
+  }
+
   errors = package.problems.filter(problem => not problem.is_unused_import)
   if not errors.is_empty() {
     // An echo would put the blame on an edit that has nothing wrong with it.
@@ -75,19 +82,28 @@ fn faults_in(package: Package, files: Map<Size, EditedFile>) -> List<Fault> {
       message = "{mention.name} would refer to another declaration"
       faults.push(Fault { file, offset: result_file.origin(mention.offset), message })
     }
+
+    for found in hazards.added(package, file, result_file.code.hazards) {
+      faults.push(Fault {
+        file,
+        offset: result_file.origin(found.offset),
+        message: found.hazard.harm,
+      })
+    }
   }
 
   faults
 }
 
-// Fails unless the result passes type checking, each name means what its edit says it does, and the
-// package's variables are set in the same order.
+// Fails unless the result passes type checking, each name means what its edit says it does, no
+// hazard has been added, and the package's variables are set in the same order.
 pub fn apply(package: Package, edits: [Edit]) -> Package {
   claim if succeeds { result.problems.all(problem => problem.is_unused_import) }
   claim if succeeds { result.initializers == package.initializers }
   claim if succeeds {
     every file, written in edited_files(package, edits) {
       bindings.are_kept(result, file, written.meanings())
+        and hazards.added(result, file, written.code.hazards).is_empty()
     }
   }
 

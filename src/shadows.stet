@@ -44,7 +44,8 @@ pub fn renaming(package: Package, declarations: [NodeId], wrappers_need: Set<Tex
 
     for name in [declaration] + package.uses_of(declaration) {
       renamed = Code.name(new_name, :local(declaration), name == declaration)
-      edits.push(code.replacing(package, name, renamed))
+      written = code.rewritten(package, name.file, name.start, name.end, _ => copy renamed)
+      edits.push(code.replacing(package, name, written))
     }
   }
 
