@@ -259,3 +259,9 @@ test "several constant results keep their types in min and max" {
   expect with_wrapper(`func w() (int, int) { return 1, 3 }`, "print(max(w()) / 2.0)")
     == "print(max(int(1), int(3)) / 2.0)"
 }
+
+test "a generic type's literal isn't put in a header, where go/format would drop its parentheses" {
+  wrapper = `type L[T any] []T; func w(a int) L[int] { return L[int]{a} }`
+  expect with_wrapper(wrapper, `for range w(x) {}`)
+    == `a := x; result := L[int]{a}; for range result { }`
+}

@@ -213,3 +213,11 @@ test "each call that's left is explained at its place, and just the unused wrapp
     line => "{line.cut(':').0}: {line.cut_text(", and ").1 else ""}"
   ) == endings
 }
+
+test "a file that go/format would break is refused" {
+  text = "package p\ntype L[T any] []T\nfunc w() \{}\nfunc f() \{ for range (L[int]\{}) \{} }"
+  sources = [Source { name: "a.go", text }]
+  expect run(sources, ["w"]) fails InvalidInput {
+    messages: ["go/format would break a.go, as it does if a generic type's literal is in a header"],
+  }
+}
