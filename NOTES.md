@@ -58,7 +58,8 @@
 - An import that falls out of use is removed, or becomes `_` if importing it registers something.
 
 **Files and the report**
-- Only the files that are edited are formatted.
+- Only the files that are edited are formatted. go/format breaks `if (L[int]{} == x)`, so no
+  expansion writes that, and if such a file already has it, the command exits with 1.
 - `--write` saves nothing if a file to be changed was edited meanwhile, or is a symbolic link. Each
   file is replaced whole, but a crash or a failure while saving can leave some old and some new.
 - The report's line numbers are those of the result. Its counts include calls inside other wrappers.

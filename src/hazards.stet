@@ -9,6 +9,7 @@ pub table Hazard  | harm: Str {
   float_operation | "arithmetic on floats would be done at compile time, where there's no -0"
   untyped_shift   | "a shift would be done at compile time, where no bits are lost"
   measured_array  | "an array would be measured without being evaluated"
+  parentheses     | "go/format would drop the parentheses around a generic type's literal"
 }
 
 pub data Found { offset: Size, hazard: Hazard }
@@ -16,6 +17,10 @@ pub data Found { offset: Size, hazard: Hazard }
 pub fn at(package: Package, node: NodeId) -> Hazard? {
   if node.kind is :call_expr | :range_stmt and node.children.any(x => is_skipped(package, x)) {
     return :measured_array
+  }
+
+  if node.kind is :paren_expr and is_header(package, node) and has_generic_literal(package, node) {
+    return :parentheses
   }
 
   if package.mode(node) != :constant { return none }
@@ -29,6 +34,19 @@ fn is_skipped(package: Package, array: NodeId) -> Bool {
   package.without_parens(array).kind is not :ident
     and effects.is_only_measured(package, array)
     and package.shape(array) is not :parameter
+}
+
+// go/format takes the parentheses off these, and overlooks that `if L[int]{}.ok` needs them.
+fn is_header(package: Package, node: NodeId) -> Bool {
+  node.role is :cond | :tag or (node.role is :x and node.parent.kind is :range_stmt)
+}
+
+fn has_generic_literal(package: Package, node: NodeId) -> Bool {
+  if node.kind is :composite_lit {
+    return package.child(node, :type_expr)?.kind is some(:index_expr | :index_list_expr)
+  }
+
+  node.children.any(child => child.role is :x | :y | :fun and has_generic_literal(package, child))
 }
 
 // Returns the hazards in an edited file, apart from those that were copied to the given offsets.

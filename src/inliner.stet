@@ -230,7 +230,17 @@ fn Inliner.format(edit self) -> Bool {
   if @unformatted.is_empty() { return false }
   var sources = copy @package.sources
   for file in @unformatted { sources[file].text = Go.format(sources[file].text) }
-  @move_to(Package.load(sources))
+  formatted = Package.load(sources)
+  if formatted.problems.first() is some(problem) {
+    name = sources[problem.file].name
+    fail InvalidInput {
+      messages: [
+        "go/format would break {name}, as it does if a generic type's literal is in a header",
+      ],
+    }
+  }
+
+  @move_to(formatted)
   @unformatted = Set()
   true
 }
