@@ -1,5 +1,7 @@
 import ./effects { Effects }
+import ./golang { Source }
 import ./hazards { Hazard }
+import ./inliner
 import ./reasons { Reason }
 import ./samples { expanded, package_of, reason_for }
 
@@ -264,4 +266,31 @@ test "a generic type's literal isn't put in a header, where go/format would drop
   wrapper = `type L[T any] []T; func w(a int) L[int] { return L[int]{a} }`
   expect with_wrapper(wrapper, `for range w(x) {}`)
     == `a := x; result := L[int]{a}; for range result { }`
+}
+
+test "a function that does nothing in this build may have side effects in another" {
+  sources = [
+    Source {
+      name: "a.go",
+      text: `package p; func w(a, b int) { print(b, a) }; func f() { w(n(1), n(2)) }`,
+    },
+    Source {
+      name: "b.go",
+      text: "//go:build !debug\n\npackage p; func n(a int) int \{ return a }",
+    },
+  ]
+
+  expect inliner.run(sources, ["w"]).changes[0].after.contains("a, b := n(1), n(2)")
+}
+
+test "a loop whose variable is captured isn't copied to a file for another version of Go" {
+  sources = [
+    Source {
+      name: "a.go",
+      text: `package p; func w(s []int) { for i := range s { go func() { print(i) }() } }`,
+    },
+    Source { name: "b.go", text: "//go:build go1.18\n\npackage p; func f() \{ w(nil) }" },
+  ]
+
+  expect inliner.run(sources, ["w"]).changes.is_empty()
 }

@@ -67,3 +67,12 @@ test "a wrapper for one platform isn't copied into a file for all of them" {
   expect outcome.changes.is_empty()
     and outcome.report[0] == "a.go:1:20: left a call to w: {Reason.other_platforms.text}"
 }
+
+test "an old-style build constraint counts too" {
+  sources = [
+    Source { name: "a.go", text: `package p; var V = w()` },
+    Source { name: "b.go", text: "// +build !plan9\n\npackage p; func w() int \{ return 1 }" },
+  ]
+
+  expect inliner.run(sources, ["w"]).changes.is_empty()
+}
