@@ -34,7 +34,10 @@
 - A call is left alone if it can't be expanded without making a new constant that Go might work out
   differently, as with `-T(0)` for a float, `1<<T(64) - 1`, or `len(*p)` for a generic array.
 - A call is left alone if expanding it would have package-level variables set in another order.
-- A wrapper in a file with a build constraint is expanded only in that file.
+- A wrapper in a file with a build constraint is expanded only in that file. Any function in such
+  a file is taken to have side effects, since another build's may.
+- A wrapper isn't expanded in a file with a constraint such as `go1.21` if a pointer or a closure can
+  see one of its loop variables, which Go 1.22 stopped sharing between turns.
 
 **Order**
 - Where Go leaves the order open, as in `count + next()`, the result follows the standard compiler,

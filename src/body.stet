@@ -14,10 +14,11 @@ pub data Body {
   type_parameters: List<NodeId>,  // its own, or those of its receiver's type
   parameters: List<Parameter>,    // A method's receiver comes first.
   results: List<Field>,
-  returns: List<NodeId>,      // its own, and not those of function literals
+  returns: List<NodeId>,  // its own, and not those of function literals
   has_escaping_result: Bool,  // A pointer or a closure can see one of its named results.
+  has_escaping_loop_variable: Bool,  // The same goes for a variable that a loop declares.
   returns_in_iterator: Bool,  // A return is in a loop over a function, which then goes on running.
-  free_names: List<NodeId>,   // the names in it that refer to something outside it
+  free_names: List<NodeId>,  // the names in it that refer to something outside it
 }
 
 fn fields_of(package: Package, list: NodeId?) -> List<Field> {
@@ -78,6 +79,9 @@ pub fn Body.of(package: Package, effects: Effects, declaration: NodeId) -> Body 
     results,
     returns,
     has_escaping_result,
+    has_escaping_loop_variable: package.subtree(block).any(name => {
+      effects.escapes(name) and package.scope_of(name).kind is :for_stmt | :range_stmt
+    }),
     returns_in_iterator: returns.any(statement => is_in_iterator(package, statement)),
     free_names,
   }

@@ -102,7 +102,8 @@ spec fn Effects.misses_no_action(self, package: Package) -> Bool {
     }
 }
 
-pub fn Effects.of(package: Package) -> Effects {
+// `conditional_files` has the names of those that other builds leave out.
+pub fn Effects.of(package: Package, conditional_files: Set<Text> = Set()) -> Effects {
   claim result.misses_no_action(package)
 
   var effects = Effects {}
@@ -112,7 +113,7 @@ pub fn Effects.of(package: Package) -> Effects {
     effects.note_variable(package, name, declaration)
   }
 
-  effects.find_quiet_functions(package)
+  effects.find_quiet_functions(package, conditional_files)
   effects.purities = effects.all_purities(package)
   effects
 }
@@ -134,11 +135,16 @@ fn Effects.has_no_action(self, package: Package, function: NodeId) -> Bool {
 }
 
 // A wrapper around a quiet function is quiet too, so this may take a pass for each layer.
-fn Effects.find_quiet_functions(edit self, package: Package) {
+fn Effects.find_quiet_functions(edit self, package: Package, conditional_files: Set<Text>) {
   proved require are_quiet(package, @quiet_functions)
   claim are_quiet(package, @quiet_functions)
 
-  var others = package.functions().filter(function => package.child(function, :body) is not none)
+  // Another build may have a function of the same name that does act.
+  var others = package.functions().filter(function => {
+    package.child(function, :body) is not none
+      and not conditional_files.has(package.sources[function.file].name)
+  })
+
   loop {
     invariant are_quiet(package, @quiet_functions)
 

@@ -153,6 +153,10 @@ fn Site.check_place(self) {
   if home != @call.file and @survey.conditional_files.has(@package.sources[home].name) {
     fail Reason.other_platforms
   }
+
+  // Before Go 1.22, all the turns of a loop shared its variables.
+  is_same_version = @package.roots[home].text == @package.roots[@call.file].text
+  if @body.has_escaping_loop_variable and not is_same_version { fail Reason.other_version }
 }
 
 fn Site.namer(self, take incoming: Set<Text>) -> Namer {

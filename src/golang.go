@@ -7,6 +7,7 @@ import (
 	"fmt"
 	"go/ast"
 	"go/build"
+	"go/build/constraint"
 	"go/constant"
 	"go/format"
 	"go/importer"
@@ -87,8 +88,13 @@ func Classify(source Source) Membership {
 	}
 	context.GOOS, context.GOARCH = "none", "none"
 	matchesAnywhere, _ := context.MatchFile(".", source.Name)
-	if !matchesAnywhere || strings.Contains(source.Text[:file.Package-1], "//go:build") {
+	if !matchesAnywhere {
 		return MembershipConditional
+	}
+	for line := range strings.Lines(source.Text[:file.Package-1]) {
+		if line = strings.Trim(line, "\uFEFF \t\r\n"); constraint.IsGoBuild(line) || constraint.IsPlusBuild(line) {
+			return MembershipConditional
+		}
 	}
 	return MembershipAlways
 }
@@ -323,6 +329,8 @@ func (d *describer) add(node ast.Node, role Role, parent int) {
 
 func textOf(node ast.Node) string {
 	switch node := node.(type) {
+	case *ast.File:
+		return node.GoVersion
 	case *ast.Ident:
 		return node.Name
 	case *ast.UnaryExpr:

@@ -193,7 +193,10 @@ pub data SyntaxNode {
   parent: Size,  // A file is its own parent.
   start: Size,
   end: Size,
-  text: Text,  // its name, operator or keyword, or "..." for a call that spreads a slice
+
+  // Its name, operator or keyword. It's "..." for a call that spreads a slice, and a file's is the
+  // version of Go that its build constraint asks for, if any.
+  text: Text,
   referent: Referent?,
   typing: Typing?,
   selection: Selection?,

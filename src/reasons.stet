@@ -11,6 +11,7 @@ pub table Reason    | text: Str {
   go_or_defer       | "a go or defer statement needs a call"
   not_evaluated     | "it's inside an expression that Go doesn't evaluate, so it never runs"
   other_platforms   | "its file isn't built everywhere that this one is"
+  other_version     | "its loop's variable may be shared differently in this file's version of Go"
   short_circuit     | "it needs statements, but runs only if the left side of its && or || allows"
   loop_header       | "it needs statements, but runs each time around its loop"
   case_label        | "it needs statements, but is part of a case"

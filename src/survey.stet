@@ -30,7 +30,7 @@ pub fn Survey.of(
 ) -> Survey {
   claim result.describes(package)
 
-  effects = Effects.of(package)
+  effects = Effects.of(package, conditional_files)
   by_declaration = wrappers.find(package, names)
   var bodies = Map<NodeId, Body>()
   for function, wrapper in by_declaration {
