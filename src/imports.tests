@@ -38,3 +38,8 @@ test "an import that falls out of use is removed, unless it registers something"
   after = files_after("w", [`func w(any) {}`, `import "image/png"; func f() { w(png.BestSpeed) }`])
   expect after[1].contains(`import _ "image/png"`)
 }
+
+test "unsafe stays imported while a linkname needs it" {
+  text = "import \"unsafe\"\n//go:linkname f\nfunc f() \{}\nfunc w(unsafe.Pointer) \{}"
+  expect files_after("w", [text])[0].contains(`import _ "unsafe"`)
+}

@@ -76,3 +76,10 @@ test "an old-style build constraint counts too" {
 
   expect inliner.run(sources, ["w"]).changes.is_empty()
 }
+
+test "a wrapper's own directives go with it, and its file's stay" {
+  expect files_after("w", ["//go:noinline\n\n// w is.\nfunc w() \{}\n\nvar v int"])
+    == ["package main\n\nvar v int\n"]
+  expect files_after("w", ["// w is.\n//go:generate stringer\nfunc w() \{}\n\nvar v int"])
+    == ["package main\n\n//go:generate stringer\n\nvar v int\n"]
+}

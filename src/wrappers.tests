@@ -25,3 +25,8 @@ test "a function that depends on having a frame of its own is refused" {
   expect refusal_of("f", `func f()`) == :has_no_body
   expect refusal_of("f", `func f(recover func()) { recover() }`) is none
 }
+
+test "a function is refused if a directive changes what its calls do" {
+  expect refusal_of("f", "//go:uintptrescapes\nfunc f(p uintptr) \{}") is not none
+  expect refusal_of("f", "//go:noinline\nfunc f(p uintptr) \{}") is none
+}
