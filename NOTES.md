@@ -23,7 +23,7 @@
 - A function is recursive if it can reach itself through functions and methods that it names, even
   without calling them. Calls through interfaces and variables aren't followed, or expanded.
 - A wrapper is also refused if it calls `recover`, `runtime.Caller` or `runtime.Callers`, declares a
-  type, or has no body. Deeper looks at the stack, such as a logger's line numbers, will change.
+  type, has no body, or has a directive of its own other than `//go:noinline`, `nosplit` or `fix`.
 - So is one that returns from a loop over an iterator, if a pointer or a closure can see its results.
 - A call that needs statements is left alone on the right of `&&` or `||`, in a loop's condition or
   post statement, in a case, outside any function, after the first variable of a `var` group, and in
@@ -57,8 +57,10 @@
   `main`, `init` and exported functions in test files always stay.
 - Assembly, files for other platforms and tests in package `p_test` aren't checked or changed. A
   wrapper stays if one of them, or a `//go:linkname`, has its name. Other tests are expanded.
-- A wrapper's doc comment goes with it. Comments in its body are copied to each call.
-- An import that falls out of use is removed, or becomes `_` if importing it registers something.
+- A wrapper's doc comment and its own directives go with it, but a `//go:generate` or a
+  `//go:linkname` stays. Comments in its body are copied to each call.
+- An import that falls out of use is removed. It becomes `_` if it's one that registers something,
+  such as image/png, or is an `unsafe` that a `//go:linkname` needs.
 
 **Files and the report**
 - Only the files that are edited are formatted. go/format breaks `if (L[int]{} == x)`, so no

@@ -1,5 +1,6 @@
 // Gives a file the imports that an expansion needs, and takes away those that it no longer uses.
 import ./code { Code, Edit }
+import ./directives
 import ./names
 import ./syntax { NodeId, Package }
 
@@ -84,6 +85,13 @@ fn registers_something(path: Str) -> Bool {
     | "crypto/sha1" | "crypto/sha256" | "crypto/sha512" | "crypto/sha3" | "embed"
 }
 
+// Go allows //go:linkname only in a file that imports unsafe.
+fn matters_unused(package: Package, spec: NodeId) -> Bool {
+  path = path_of(package, spec)
+  registers_something(path)
+    or (path == "unsafe" and not directives.linknames(package, spec.file).is_empty())
+}
+
 // Returns the edits that take out the imports that nothing uses.
 pub fn pruning(package: Package) -> List<Edit> {
   var edits = List<Edit>()
@@ -95,7 +103,7 @@ pub fn pruning(package: Package) -> List<Edit> {
     })
 
     for declaration, specs in unused.group_by(spec => spec.parent) {
-      kept = specs.filter(spec => registers_something(path_of(package, spec)))
+      kept = specs.filter(spec => matters_unused(package, spec))
       if kept.is_empty() and specs.size == declaration.children.size {
         edits.push(code.removing_with_comment(package, declaration))
         continue

@@ -104,7 +104,7 @@ fn Inliner.removals(self) -> List<Edit> {
   var edits = List<Edit>()
   for function, _ in @survey.wrappers {
     if removal.reason_to_keep(@package, usage, @unchecked, function) is none {
-      edits.push(removal.removing(@package, @unchecked, function))
+      edits.append(removal.removing(@package, @unchecked, function))
     }
   }
 

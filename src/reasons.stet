@@ -7,6 +7,7 @@ pub table Reason    | text: Str {
   inspects_stack    | "it looks at the call stack, which would have one frame fewer"
   declares_type     | "it declares a type, and each copy would be a different type"
   has_no_body       | "it has no body in Go"
+  has_directive     | "it has a //go: directive, which wouldn't apply to a copy"
   iterator          | "an iterator could still change its results after it returns"
   go_or_defer       | "a go or defer statement needs a call"
   not_evaluated     | "it's inside an expression that Go doesn't evaluate, so it never runs"

@@ -1,6 +1,7 @@
 // Decides whether a wrapper can be removed.
 import unicode
-import ./code { Edit }
+import ./code { Code, Edit }
+import ./directives
 import ./golang { Source }
 import ./names
 import ./syntax { NodeId, Package }
@@ -20,10 +21,8 @@ pub fn Unchecked.of(package: Package, excluded: [Source]) -> Unchecked {
   }
 
   for file, source in package.sources {
-    for comment in package.comments[file] {
-      directive =
-        source.text[comment.start..comment.end].strip_prefix("//go:linkname ") else continue
-      for word in names.words_in(directive) { _ = files.get_or_insert(word, source.name) }
+    for directive in directives.linknames(package, file) {
+      for word in names.words_in(directive.arguments) { _ = files.get_or_insert(word, source.name) }
     }
   }
 
@@ -116,9 +115,20 @@ pub fn reason_to_keep(
   if is_public and not is_command { "it's exported, so another package may use it" } else { none }
 }
 
-// Returns the edit that takes a function out, along with its comment.
-pub fn removing(package: Package, unchecked: Unchecked, function: NodeId) -> Edit {
+// Returns the edits that take a function out, along with its comment and its own directives.
+pub fn removing(package: Package, unchecked: Unchecked, function: NodeId) -> List<Edit> {
   proved require may_be_removed(package, unchecked, function)
 
-  code.removing_with_comment(package, function)
+  (file, text) = (function.file, package.sources[function.file].text[..])
+  var edits = List<Edit>(), kept = Code()
+  for directive in directives.above(package, function) {
+    is_in_comment = directive.start >= function.start
+    if directive.is_for_file() and is_in_comment {
+      kept.write("{text[directive.start..directive.end]}\n")
+    } else if not directive.is_for_file() and not is_in_comment {
+      edits.push(Edit { file, start: directive.start, end: directive.end, code: Code() })
+    }
+  }
+
+  edits + [Edit { ..code.removing_with_comment(package, function), code: kept }]
 }

@@ -1,4 +1,5 @@
 // Finds the functions that the user chose, and decides which of them may be expanded at all.
+import ./directives
 import ./reasons { Reason }
 import ./recursion { CallGraph }
 import ./syntax { NodeId, Package }
@@ -51,6 +52,10 @@ fn refusal(package: Package, graph: CallGraph, function: NodeId) -> Reason? {
   if package.child(function, :body) is none { return :has_no_body }
   for at in Int(function)..Int(function.last) + 1 {
     if obstacle(package, NodeId(at)) is some(reason) { return reason }
+  }
+
+  if directives.above(package, function).any(found => found.changes_calls()) {
+    return :has_directive
   }
 
   none
