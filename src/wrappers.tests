@@ -30,3 +30,14 @@ test "a function is refused if a directive changes what its calls do" {
   expect refusal_of("f", "//go:uintptrescapes\nfunc f(p uintptr) \{}") is not none
   expect refusal_of("f", "//go:noinline\nfunc f(p uintptr) \{}") is none
 }
+
+test "recursion is found through a type parameter's method" {
+  text = `
+    type T int
+    func (t T) m() { w(t) }
+    func w[V interface{ m() }](v V) { v.m() }
+    func (t T) other() { w(t) }
+    `
+  expect refusal_of(each("T.m", "w"), text) == :recursive
+  expect refusal_of("T.other", text) is none
+}
