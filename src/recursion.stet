@@ -1,10 +1,28 @@
 // Finds out whether a function can reach itself. A function that's only named counts as called,
-// since its value may be called later.
+// since its value may be called later. A type parameter's method stands for every method of that
+// name, since expanding a generic wrapper could turn it into any of them.
 import ./syntax { NodeId, Package }
+
+fn method_name(package: Package, function: NodeId) -> Text? {
+  _ = try package.child(function, :recv)
+  package.part(function, :name).text
+}
+
+spec fn is_method_named(package: Package, function: NodeId, name: Text) -> Bool {
+  package.is_function(function) and method_name(package, function) == name
+}
+
+spec fn may_mean(package: Package, at: Int, function: NodeId) -> Bool {
+  package.is_use_of(at, function)
+    or (package.nodes.get(at) is some(node)
+      and node.referent is some(referent)
+      and referent.owner is none
+      and is_method_named(package, function, node.text))
+}
 
 spec fn names(package: Package, caller: NodeId, callee: NodeId) -> Bool {
   package.is_function(caller)
-    and any at in Int(caller)..=Int(package.nodes[caller].last) { package.is_use_of(at, callee) }
+    and any at in Int(caller)..=Int(package.nodes[caller].last) { may_mean(package, at, callee) }
 }
 
 pub spec data Chain { functions: List<NodeId> }
