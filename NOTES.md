@@ -21,7 +21,8 @@
 ## Other rules
 **Which calls are expanded**
 - A function is recursive if it can reach itself through functions and methods that it names, even
-  without calling them. Calls through interfaces and variables aren't followed, or expanded.
+  without calling them. A type parameter's method counts as every method of that name. Calls through
+  interfaces and variables aren't followed, or expanded.
 - A wrapper is also refused if it calls `recover`, `runtime.Caller` or `runtime.Callers`, declares a
   type, has no body, or has a directive of its own other than `//go:noinline`, `nosplit` or `fix`.
 - So is one that returns from a loop over an iterator, if a pointer or a closure can see its results.

@@ -54,17 +54,51 @@ pub spec fn CallGraph.describes(self, package: Package) -> Bool {
   }
 }
 
-fn named_by(package: Package, function: NodeId) -> Set<NodeId> {
-  proved require package.is_function(function)
+type Methods { by_name: Map<Text, Set<NodeId>> }
+
+spec fn Methods.describes(self, package: Package) -> Bool {
+  every name: Text {
+    every function: NodeId {
+      is_method_named(package, function, name)
+        == (@by_name.get(name) is some(all) and all.has(function))
+    }
+  }
+}
+
+fn Methods.of(package: Package) -> Methods {
+  claim result.describes(package)
+
+  var by_name = Map<Text, Set<NodeId>>()
+  for id: NodeId, node in package.nodes {
+    invariant every name: Text {
+      every function: NodeId {
+        (Int(function) < Int(id) and is_method_named(package, function, name))
+          == (by_name.get(name) is some(all) and all.has(function))
+      }
+    }
+
+    if node.kind is :func_decl and method_name(package, id) is some(name) {
+      by_name.get_or_insert(name, Set()).add(id)
+    }
+  }
+
+  Methods { by_name }
+}
+
+fn named_by(package: Package, methods: Methods, function: NodeId) -> Set<NodeId> {
+  proved require package.is_function(function) and methods.describes(package)
   claim every callee: NodeId { result.has(callee) == names(package, function, callee) }
 
   var named = Set<NodeId>()
   for at in Int(function)..Int(function.last) + 1 {
     invariant every callee: NodeId {
-      named.has(callee) == any earlier in Int(function)..at { package.is_use_of(earlier, callee) }
+      named.has(callee) == any earlier in Int(function)..at { may_mean(package, earlier, callee) }
     }
 
-    if package.function_used(NodeId(at)) is some(callee) { named.add(callee) }
+    node = NodeId(at)
+    if package.function_used(node) is some(callee) { named.add(callee) }
+    is_abstract = node.referent is some(referent) and referent.owner is none
+    if is_abstract and methods.by_name.get(node.text) is some(all) { named.add_all(all) }
   }
 
   named
@@ -73,6 +107,7 @@ fn named_by(package: Package, function: NodeId) -> Set<NodeId> {
 pub fn CallGraph.of(package: Package) -> CallGraph {
   claim result.describes(package)
 
+  methods = Methods.of(package)
   var named = Map<NodeId, Set<NodeId>>()
   for id: NodeId, node in package.nodes {
     invariant every caller: NodeId {
@@ -83,7 +118,7 @@ pub fn CallGraph.of(package: Package) -> CallGraph {
       every callee: NodeId { all.has(callee) == names(package, caller, callee) }
     }
 
-    if node.kind is :func_decl { named[id] = named_by(package, id) }
+    if node.kind is :func_decl { named[id] = named_by(package, methods, id) }
   }
 
   CallGraph { named }
