@@ -60,14 +60,15 @@ pub fn counts_as_use(package: Package, name: NodeId) -> Bool {
   not is_target(package, place)
 }
 
-// Whether a node is a channel operation, a go or defer statement, or a call to anything but one of
-// the `quiet` functions. Assignments and builtins aren't counted here.
+// Whether a node is a channel operation, a go or defer statement, a loop over an iterator, or a
+// call to anything but one of the `quiet` functions. Assignments and builtins aren't counted here.
 spec fn is_action(package: Package, quiet: Set<NodeId>, node: NodeId) -> Bool {
   Int(node) < package.nodes.size
     and is_evaluated_inside(package, node)
     and match package.nodes[node].kind {
       :send_stmt | :select_stmt | :go_stmt | :defer_stmt => true
       :unary_expr => package.nodes[node].text == "<-"
+      :range_stmt => package.shape(package.part(node, :x)) is :channel | :function | :parameter
       :call_expr => {
         package.is_function_call(node)
           and not (package.callee(node) is some(callee) and quiet.has(callee))
