@@ -8,6 +8,16 @@
   since that reading never expands too much.
 - **Must an order that Go leaves open be kept?** Here the standard compiler's is, as far as "Order"
   below says. Keeping every quirk of it would mean leaving many harmless calls alone.
+- **Is a function recursive if it reaches itself only through an interface or a variable?** Here it
+  isn't, and it's expanded one level. Counting those would refuse most methods that forward a call.
+- **Should a wrapper be refused if something that it calls looks at the stack?** Here it isn't, so a
+  wrapper around `log.Output(2, …)` logs another line afterward. Known loggers could be refused.
+- **Must other platforms' builds be checked?** Here only this machine's is. A type, a constant or a
+  package-level name that differs elsewhere could make the result wrong there.
+- **Must `--write` be all or nothing?** Here it isn't. A crash can leave temporary files, and calls to
+  a wrapper that's gone. Preventing that would take a journal in the package's folder.
+- **Should an unused import stay for the sake of what it imports?** Here it goes, so removing the last
+  use of crypto/x509 also unregisters SHA-256. Keeping it as `_` would clutter many files.
 
 ## Rules that must always hold
 1. An argument with side effects is evaluated exactly once, and in its original order.
@@ -45,7 +55,9 @@
   which reads variables after the calls beside them. The compiler also copies some operands early,
   by their size and layout, when it compares structs or arrays or puts a value in an interface. Only
   the common cases of that are followed, so such an operand may be read on the other side of a call.
-- If two things could panic with no side effect between them, the other one may now panic first.
+- If two things could panic with no side effect between them, the other one may now panic first. A
+  loop that never ends and has no side effect may also come before such a panic.
+- If a map literal has the same key twice, and one becomes a constant, the other value may win.
 
 **Names**
 - A name that must change gets a number, as in `err2`. The wrapper's variable gives way, unless the
