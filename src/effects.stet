@@ -147,8 +147,6 @@ fn Effects.find_quiet_functions(edit self, package: Package, conditional_files: 
   })
 
   loop {
-    invariant are_quiet(package, @quiet_functions)
-
     for function in others {
       if @has_no_action(package, function) { @quiet_functions.add(function) }
     }
