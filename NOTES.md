@@ -1,21 +1,8 @@
 # Notes
 
 ## Open questions about the spec
-- **Should an exported wrapper be removed?** Outside package main, other packages may call it, and
-  the command can't see them. So its calls are expanded, but it's kept, and the report says why.
-- **What is "self-contained"?** Here it's a package that imports only Go's standard library.
-- **Does a `defer` in a function literal inside the wrapper count as deferring work?** Here it does,
-  since that reading never expands too much.
-- **Must an order that Go leaves open be kept?** Here the standard compiler's is, as far as "Order"
-  below says. Keeping every quirk of it would mean leaving many harmless calls alone.
-- **Is a function recursive if it reaches itself only through an interface or a variable?** Here it
-  isn't, and it's expanded one level. Counting those would refuse most methods that forward a call.
 - **Should a wrapper be refused if something that it calls looks at the stack?** Here it isn't, so a
   wrapper around `log.Output(2, …)` logs another line afterward. Known loggers could be refused.
-- **Must other platforms' builds be checked?** Here only this machine's is. A type, a constant or a
-  package-level name that differs elsewhere could make the result wrong there.
-- **Must `--write` be all or nothing?** Here it isn't. A crash can leave temporary files, and calls to
-  a wrapper that's gone. Preventing that would take a journal in the package's folder.
 - **Should an unused import stay for the sake of what it imports?** Here it goes, so removing the last
   use of crypto/x509 also unregisters SHA-256. Keeping it as `_` would clutter many files.
 
@@ -30,9 +17,12 @@
 
 ## Other rules
 **Which calls are expanded**
+- A package is self-contained if it imports only Go's standard library.
 - A function is recursive if it can reach itself through functions and methods that it names, even
   without calling them. A type parameter's method counts as every method of that name. Calls through
-  interfaces and variables aren't followed, or expanded.
+  interfaces and variables aren't followed, or expanded, so a function that reaches itself only that
+  way isn't recursive, and is expanded one level.
+- A `defer` in a function literal inside the wrapper counts as deferring work.
 - A wrapper is also refused if it calls `recover`, `runtime.Caller` or `runtime.Callers`, declares a
   type, has no body, or has a directive of its own other than `//go:noinline`, `nosplit` or `fix`.
 - So is one that returns from a loop over an iterator, if a pointer or a closure can see its results.
@@ -51,6 +41,7 @@
   see one of its loop variables, which Go 1.22 stopped sharing between turns.
 
 **Order**
+- An order that Go leaves open is kept only as far as these lines say.
 - Where Go leaves the order open, as in `count + next()`, the result follows the standard compiler,
   which reads variables after the calls beside them. The compiler also copies some operands early,
   by their size and layout, when it compares structs or arrays or puts a value in an interface. Only
@@ -66,6 +57,7 @@
   `range w()`, stays even if the call is then left alone.
 
 **Removal**
+- Outside package main, an exported wrapper's calls are expanded, but it stays, and the report says why.
 - A method stays if it's exported, or if an interface in the package has a method of that name.
   `main`, `init` and exported functions in test files always stay.
 - Assembly, files for other platforms and tests in package `p_test` aren't checked or changed. A
@@ -78,6 +70,7 @@
 **Files and the report**
 - Only the files that are edited are formatted. go/format breaks `if (L[int]{} == x)`, so no
   expansion writes that, and if such a file already has it, the command exits with 1.
-- `--write` saves nothing if a file to be changed was edited meanwhile, or is a symbolic link. Each
-  file is replaced whole, but a crash or a failure while saving can leave some old and some new.
+- Only this machine's build is checked.
+- `--write` saves nothing if a file to be changed was edited meanwhile, or is a symbolic link. It
+  replaces each file whole, but isn't all or nothing.
 - The report's line numbers are those of the result. Its counts include calls inside other wrappers.
