@@ -1,4 +1,4 @@
-import ./samples { package_of }
+import ./samples { expanded, package_of }
 
 fn refusal_of(take name: Text, text: Str) -> Reason? {
   wrappers = find(package_of(text), Set.of([name])).values()
@@ -40,4 +40,54 @@ test "recursion is found through a type parameter's method" {
     `
   expect refusal_of(each("T.m", "w"), text) == :recursive
   expect refusal_of("T.other", text) is none
+}
+
+test "a wrapper is refused if a log call skips it" {
+  text = `
+    import ("fmt"; "log")
+    func logf(f string, a ...any) { log.Output(2, fmt.Sprintf(f, a...)) }
+    func drain() { logf("draining %d", 1) }
+    func main() { log.SetFlags(log.Lshortfile); drain() }
+    `
+  expect refusal_of("logf", text) == :inspects_stack
+  expect refusal_of("drain", text) is none
+}
+
+test "a wrapper beyond those that are skipped is still expanded" {
+  text = `
+    import ("log"; "os")
+    var logger = log.New(os.Stdout, "", log.Lshortfile)
+    func emit(level, text string) { logger.Output(3, level+text) }
+    func info(text string) { emit("I ", text) }
+    func f() { announce("db-1") }
+    func announce(host string) { info("draining " + host) }
+    `
+  expect refusal_of(each("emit", "info"), text) == :inspects_stack
+  expect expanded("emit info announce", text) == `info("draining " + "db-1")`
+}
+
+test "if the count isn't a constant, every function that can reach the call is skipped" {
+  text = `
+    import "runtime"
+    func who(skip int) string {
+      pc, _, _, _ := runtime.Caller(skip)
+      return runtime.FuncForPC(pc).Name()
+    }
+    func note(text string) { println(who(2), text) }
+    func drain() { note("draining"); other() }
+    func other() {}
+    func main() { drain() }
+    `
+  expect refusal_of(each("who", "note", "drain"), text) == :inspects_stack
+  expect refusal_of("other", text) is none
+}
+
+test "a test's helper is refused, and its callers aren't" {
+  text = `
+    import "testing"
+    func check(t *testing.T, ok bool) { t.Helper(); if !ok { t.Error("bad") } }
+    func step(t *testing.T) { check(t, false) }
+    `
+  expect refusal_of("check", text) == :inspects_stack
+  expect refusal_of("step", text) is none
 }
