@@ -1,8 +1,11 @@
 # Notes
 
 ## Open questions about the spec
-- **Should a wrapper be refused if something that it calls looks at the stack?** Here it isn't, so a
-  wrapper around `log.Output(2, …)` logs another line afterward. Known loggers could be refused.
+- **Should a log call's count follow variables and interfaces?** Here it doesn't, as for recursion.
+  So if `info` calls `var logf = func(…) { log.Output(3, …) }`, or runs a callback that logs like
+  that, `info` is expanded and another line is logged. Following them would refuse many more.
+- **Should a call be left inside a function that calls `Helper`?** Here it isn't. If the wrapper has
+  a `t.Error`, its copy is then in a helper, so the test names that helper's caller.
 - **Should an unused import stay for the sake of what it imports?** Here it goes, so removing the last
   use of crypto/x509 also unregisters SHA-256. Keeping it as `_` would clutter many files.
 
@@ -14,6 +17,7 @@
 5. My program does what it did before.
 6. A wrapper is removed only if nothing uses it, and each call that's left is explained.
 7. My files don't change unless I ask for that.
+8. A log call of the kinds under "The call stack" still points at the same statement, or at its copy.
 
 ## Other rules
 **Which calls are expanded**
@@ -39,6 +43,15 @@
   a file is taken to have side effects, since another build's may.
 - A wrapper isn't expanded in a file with a constraint such as `go1.21` if a pointer or a closure can
   see one of its loop variables, which Go 1.22 stopped sharing between turns.
+
+**The call stack**
+- `runtime.Caller(n)` skips n functions. `runtime.Callers(n, …)`, `log.Output(n, …)` and a
+  `log.Logger`'s `Output(n, …)` skip n−1. They're counted from the function that has the call, then
+  those that name it, and so on, as for recursion. A function literal is part of its function.
+- If n isn't a constant, or one of those four is named without being called, every function that can
+  reach it is skipped.
+- A wrapper is refused if it's skipped, or itself calls package testing's `Helper`. Those further out
+  are expanded. A type parameter's `Helper` or `Output(int, string)` counts as the library's.
 
 **Order**
 - An order that Go leaves open is kept only as far as these lines say.

@@ -68,7 +68,7 @@ pub fn plan(
     survey.wrapper_called(package, call) is some(called) and called.refusal is none
   }
 
-  // so there's none for a function that's recursive or defers work.
+  // so there's none for a function that's recursive, defers work or is skipped by a log call.
   claim if succeeds {
     package.callee(call) is some(function) and wrappers.may_be_expanded(package, function)
   }

@@ -116,7 +116,7 @@ spec fn is_allowed(package: Package, plan: Plan) -> Bool {
 }
 
 fn carry_out(package: Package, plans: [Plan]) -> Package {
-  // No round expands a function that's recursive or defers work.
+  // No round expands a function that's recursive, defers work or is skipped by a log call.
   proved require every plan in plans { is_allowed(package, plan) }
 
   edits = plans.flat_map(plan => plan.edits)

@@ -1,6 +1,7 @@
-// Finds out whether a function can reach itself. A function that's only named counts as called,
-// since its value may be called later. A type parameter's method stands for every method of that
-// name, since expanding a generic wrapper could turn it into any of them.
+// Finds out whether a function can reach itself, and how far it is from others. A function that's
+// only named counts as called, since its value may be called later. A type parameter's method
+// stands for every method of that name, since expanding a generic wrapper could turn it into any of
+// them.
 import ./syntax { NodeId, Package }
 
 fn method_name(package: Package, function: NodeId) -> Text? {
@@ -229,4 +230,161 @@ pub fn CallGraph.has_cycle_through(self, package: Package, function: NodeId) -> 
   }
 
   reached.has(function)
+}
+
+// Whether it takes fewer than `limit` steps to get from `first` to `last`, where a step goes from a
+// function to one that it names.
+pub spec fn is_nearer(package: Package, first: NodeId, last: NodeId, limit: Int) -> Bool {
+  (first == last and limit > 0) or any chain: Chain {
+    leads(package, chain.functions, first, last) and chain.functions.size <= limit
+  }
+}
+
+// Whether the distances begin at `function`, and no step from one function to another beats them.
+spec fn has_no_shortcut(package: Package, function: NodeId, distances: Map<NodeId, Int>) -> Bool {
+  distances.get(function) == 0 and every caller, before in distances {
+    every callee: NodeId {
+      if names(package, caller, callee) {
+        distances.get(callee) is some(after) and after <= before + 1
+      }
+    }
+  }
+}
+
+proof fn chain_is_no_shortcut(
+  package: Package,
+  distances: Map<NodeId, Int>,
+  chain: [NodeId],
+  first: NodeId,
+  last: NodeId,
+) {
+  require has_no_shortcut(package, first, distances) and leads(package, chain, first, last)
+  claim distances.get(last) is some(distance) and distance < chain.size
+  decreases chain.size
+
+  if chain.size > 2 {
+    chain_is_no_shortcut(package, distances, chain[..chain.size - 1], first, chain[chain.size - 2])
+  }
+}
+
+proof fn nearer_by(package: Package, chain: Chain, first: NodeId, last: NodeId, limit: Int) {
+  require leads(package, chain.functions, first, last) and chain.functions.size <= limit
+  claim is_nearer(package, first, last, limit)
+}
+
+proof fn nearer_next(package: Package, first: NodeId, caller: NodeId, callee: NodeId, limit: Int) {
+  require is_nearer(package, first, caller, limit) and names(package, caller, callee)
+  claim is_nearer(package, first, callee, limit + 1)
+
+  if caller == first {
+    nearer_by(package, Chain { functions: [first, callee] }, first, callee, limit + 1)
+  } else {
+    prove every chain: Chain {
+      if leads(package, chain.functions, first, caller) and chain.functions.size <= limit {
+        is_nearer(package, first, callee, limit + 1)
+      }
+    } by {
+      nearer_by(package, Chain { functions: chain.functions + [callee] }, first, callee, limit + 1)
+    }
+  }
+}
+
+// Returns the fewest steps to each function that can be reached, which is 0 for `function` itself.
+pub fn CallGraph.distances_from(self, package: Package, function: NodeId) -> Map<NodeId, Int> {
+  proved require @describes(package)
+  claim every other: NodeId {
+    every limit: Int {
+      is_nearer(package, function, other, limit)
+        == (result.get(other) is some(distance) and distance < limit)
+    }
+  }
+
+  var distances = Map<NodeId, Int>(), latest = Set<NodeId>(), steps = 0
+  distances[function] = 0
+  latest.add(function)
+  while not latest.is_empty() {
+    invariant distances.get(function) == 0
+    invariant every other, distance in distances {
+      distance <= steps and is_nearer(package, function, other, distance + 1)
+    }
+
+    invariant every other in latest { distances.get(other) == steps }
+    invariant every caller, before in distances {
+      every callee: NodeId {
+        if names(package, caller, callee) and not latest.has(caller) {
+          distances.get(callee) is some(after) and after <= before + 1
+        }
+      }
+    }
+
+    named = @named_by_any(package, latest)
+    prove every caller in latest {
+      every callee: NodeId {
+        if names(package, caller, callee) { named.has(callee) }
+      }
+    }
+
+    next = named.filter(callee => not distances.has(callee))
+    prove every callee in named { next.has(callee) or distances.has(callee) }
+    prove every callee in next { is_nearer(package, function, callee, steps + 2) } by {
+      prove every caller in latest {
+        if names(package, caller, callee) { is_nearer(package, function, callee, steps + 2) }
+      } by {
+        nearer_next(package, function, caller, callee, steps + 1)
+      }
+    }
+
+    prove every caller in latest {
+      every callee: NodeId {
+        if names(package, caller, callee) { next.has(callee) or distances.has(callee) }
+      }
+    }
+
+    steps += 1
+    spec earlier = distances
+    for callee in next {
+      invariant every other: NodeId {
+        distances.get(other)
+          == if next.has(other) and not _rest.has(other) { steps } else { earlier.get(other) }
+      }
+
+      distances[callee] = steps
+    }
+
+    prove every other, distance in earlier { distances.get(other) == distance }
+    prove every other in next { distances.get(other) == steps }
+    prove every other, _ in distances { earlier.has(other) or next.has(other) }
+    latest = next
+  }
+
+  prove every other: NodeId {
+    every chain: Chain {
+      if leads(package, chain.functions, function, other) {
+        distances.get(other) is some(distance) and distance < chain.functions.size
+      }
+    }
+  } by {
+    chain_is_no_shortcut(package, distances, chain.functions, function, other)
+  }
+
+  distances
+}
+
+fn CallGraph.named_by_any(self, package: Package, callers: Set<NodeId>) -> Set<NodeId> {
+  proved require @describes(package)
+  claim every callee: NodeId {
+    result.has(callee) == any caller in callers { names(package, caller, callee) }
+  }
+
+  var named = Set<NodeId>()
+  for caller in callers {
+    invariant every callee: NodeId {
+      named.has(callee)
+        == any done in callers { not _rest.has(done) and names(package, done, callee) }
+    }
+
+    if @named.get(caller) is some(all) { named.add_all(all) }
+  }
+
+  named
 }

@@ -2,6 +2,7 @@
 import ./directives
 import ./reasons { Reason }
 import ./recursion { CallGraph }
+import ./stack { Skips }
 import ./syntax { NodeId, Package }
 
 // `name` is as the user gives it: retry for a function, and Client.Get for a method.
@@ -32,20 +33,23 @@ spec fn defers(package: Package, function: NodeId) -> Bool {
   }
 }
 
-// What the spec asks of any function that's expanded.
+// What must hold of any function that's expanded.
 pub spec fn may_be_expanded(package: Package, function: NodeId) -> Bool {
-  not recursion.is_recursive(package, function) and not defers(package, function)
+  not recursion.is_recursive(package, function)
+    and not defers(package, function)
+    and not stack.is_skipped(package, function)
 }
 
-// A function that's recursive or defers work is refused, and neither is ever a false excuse.
+// A function that's recursive, defers work or is skipped by a log call is refused, and neither of
+// the first two is ever a false excuse.
 pub spec fn is_right(package: Package, function: NodeId, refusal: Reason?) -> Bool {
   (refusal == :recursive) == recursion.is_recursive(package, function)
     and (if refusal == :defers { defers(package, function) })
     and (if refusal is none { may_be_expanded(package, function) })
 }
 
-fn refusal(package: Package, graph: CallGraph, function: NodeId) -> Reason? {
-  proved require graph.describes(package)
+fn refusal(package: Package, graph: CallGraph, skips: Skips, function: NodeId) -> Reason? {
+  proved require graph.describes(package) and skips.describes(package)
   claim is_right(package, function, result)
 
   if graph.has_cycle_through(package, function) { return :recursive }
@@ -58,6 +62,8 @@ fn refusal(package: Package, graph: CallGraph, function: NodeId) -> Reason? {
     return :has_directive
   }
 
+  is_helper = package.subtree(function).any(name => stack.is_test_helper(package, name))
+  if is_helper or skips.include(package, graph, function) { return :inspects_stack }
   none
 }
 
@@ -71,7 +77,7 @@ pub fn find(package: Package, names: Set<Text>) -> Map<NodeId, Wrapper> {
     result.has(function) == names.has(name_of(package, function))
   }
 
-  graph = CallGraph.of(package)
+  (graph, skips) = (CallGraph.of(package), Skips.of(package))
   var wrappers = Map<NodeId, Wrapper>()
   for declaration in package.functions() {
     name = name_of(package, declaration)
@@ -79,7 +85,7 @@ pub fn find(package: Package, names: Set<Text>) -> Map<NodeId, Wrapper> {
     wrappers[declaration] = Wrapper {
       name,
       declaration,
-      refusal: refusal(package, graph, declaration),
+      refusal: refusal(package, graph, skips, declaration),
     }
   }
 
