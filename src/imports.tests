@@ -43,3 +43,16 @@ test "unsafe stays imported while a linkname needs it" {
   text = "import \"unsafe\"\n//go:linkname f\nfunc f() \{}\nfunc w(unsafe.Pointer) \{}"
   expect files_after("w", [text])[0].contains(`import _ "unsafe"`)
 }
+
+test "an import stays as _ if it imports something that registers" {
+  text = `
+    import (
+      "crypto"
+      "crypto/x509"
+    )
+    func main() { println(crypto.SHA256.Available()) }
+    func parse(der []byte) (any, error) { return x509.ParseCertificate(der) }
+    `
+  expect files_after("parse", [text])[0]
+    .contains("import (\n\t\"crypto\"\n\t_ \"crypto/x509\"\n)\n")
+}
