@@ -6,8 +6,6 @@
   that, `info` is expanded and another line is logged. Following them would refuse many more.
 - **Should a call be left inside a function that calls `Helper`?** Here it isn't. If the wrapper has
   a `t.Error`, its copy is then in a helper, so the test names that helper's caller.
-- **Should an unused import stay for the sake of what it imports?** Here it goes, so removing the last
-  use of crypto/x509 also unregisters SHA-256. Keeping it as `_` would clutter many files.
 
 ## Rules that must always hold
 1. An argument with side effects is evaluated exactly once, and in its original order.
@@ -18,6 +16,7 @@
 6. A wrapper is removed only if nothing uses it, and each call that's left is explained.
 7. My files don't change unless I ask for that.
 8. A log call of the kinds under "The call stack" still points at the same statement, or at its copy.
+9. Dropping an import never loses one of the known registrations.
 
 ## Other rules
 **Which calls are expanded**
@@ -77,8 +76,12 @@
   wrapper stays if one of them, or a `//go:linkname`, has its name. Other tests are expanded.
 - A wrapper's doc comment and its own directives go with it, but a `//go:generate` or a
   `//go:linkname` stays. Comments in its body are copied to each call.
-- An import that falls out of use is removed. It becomes `_` if it's one that registers something,
-  such as image/png, or is an `unsafe` that a `//go:linkname` needs.
+- An import that falls out of use is removed. It becomes `_` if it's an `unsafe` that a `//go:linkname`
+  needs, or is known to register something: expvar, net/http/pprof, embed, image/gif, jpeg and png,
+  and crypto/md5, sha1, sha256, sha512 and sha3.
+- It also becomes `_` if it imports any of those, directly or not, unless they're all brought in by
+  imports that remain in use in files that every build has. A test file isn't such a file. An import
+  that was already `_` counts as in use, and one that's only now becoming `_` doesn't.
 
 **Files and the report**
 - Only the files that are edited are formatted. go/format breaks `if (L[int]{} == x)`, so no

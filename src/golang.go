@@ -168,6 +168,27 @@ func ranks(initializers []*types.Initializer) (ranks []int) {
 	return ranks
 }
 
+func LinkedBy(path string) []string {
+	lock.Lock()
+	defer lock.Unlock()
+	first, err := library.Import(path)
+	if err != nil {
+		panic(err)
+	}
+	var paths []string
+	var visit func(*types.Package)
+	visit = func(pkg *types.Package) {
+		if !slices.Contains(paths, pkg.Path()) {
+			paths = append(paths, pkg.Path())
+			for _, imported := range pkg.Imports() {
+				visit(imported)
+			}
+		}
+	}
+	visit(first)
+	return paths
+}
+
 func Format(text string) string {
 	formatted, err := format.Source([]byte(text))
 	if err != nil {

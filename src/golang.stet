@@ -231,6 +231,10 @@ pub port Go {
   // Runs go/parser and go/types on the files of one package.
   check(sources: [Source]) readonly -> Checked
 
+  // Returns the path of a standard package that `check` has imported, and of all that it imports,
+  // directly or not.
+  linked_by(path: Str) readonly -> List<Text>
+
   // Runs go/format on a file that's known to parse.
   format(text: Str) readonly -> Text
 }

@@ -1,6 +1,7 @@
 // Gives a file the imports that an expansion needs, and takes away those that it no longer uses.
 import ./code { Code, Edit }
 import ./directives
+import ./golang { Go }
 import ./names
 import ./syntax { NodeId, Package }
 
@@ -85,39 +86,71 @@ fn registers_something(path: Str) -> Bool {
     | "crypto/sha1" | "crypto/sha256" | "crypto/sha512" | "crypto/sha3" | "embed"
 }
 
+// Returns those of them that an import brings in.
+fn registrars_of(path: Str) -> List<Text> {
+  Go.linked_by(path).filter(linked => registers_something(linked))
+}
+
+// Returns those that every build will have, whatever becomes of the unused imports.
+fn sure_registrars(
+  package: Package,
+  conditional_files: Set<Text>,
+  unused: Set<NodeId>,
+) -> Set<Text> {
+  var paths = Set<Text>()
+  for file, source in package.sources {
+    if conditional_files.has(source.name) or source.name.ends_with("_test.go") { continue }
+    for spec in specs_in(package, file) {
+      if not unused.has(spec) { paths.add(path_of(package, spec)) }
+    }
+  }
+
+  Set.of(paths.keys().flat_map(path => registrars_of(path)))
+}
+
 // Go allows //go:linkname only in a file that imports unsafe.
-fn matters_unused(package: Package, spec: NodeId) -> Bool {
+fn matters_unused(package: Package, sure: Set<Text>, spec: NodeId) -> Bool {
   path = path_of(package, spec)
   registers_something(path)
+    or registrars_of(path).any(registrar => not sure.has(registrar))
     or (path == "unsafe" and not directives.linknames(package, spec.file).is_empty())
 }
 
-// Returns the edits that take out the imports that nothing uses.
-pub fn pruning(package: Package) -> List<Edit> {
-  var edits = List<Edit>()
+fn unused_specs(package: Package) -> List<NodeId> {
+  var unused = List<NodeId>()
   for file, problems in package.problems
       .filter(problem => problem.is_unused_import)
       .group_by(p => p.file) {
-    unused = specs_in(package, file).filter(spec => {
+    unused.append(specs_in(package, file).filter(spec => {
       problems.any(problem => spec.start <= problem.offset < spec.end)
-    })
+    }))
+  }
 
-    for declaration, specs in unused.group_by(spec => spec.parent) {
-      kept = specs.filter(spec => matters_unused(package, spec))
-      if kept.is_empty() and specs.size == declaration.children.size {
-        edits.push(code.removing_with_comment(package, declaration))
-        continue
-      }
+  unused
+}
 
-      for spec in specs {
-        edits.push(
-          if kept.has(spec) {
-            code.replacing(package, spec, Code("_ \"{path_of(package, spec)}\""))
-          } else {
-            code.removing_with_comment(package, spec)
-          }
-        )
-      }
+// Returns the edits that take out the imports that nothing uses. `conditional_files` has the names
+// of those that other builds leave out.
+pub fn pruning(package: Package, conditional_files: Set<Text>) -> List<Edit> {
+  unused = unused_specs(package)
+  if unused.is_empty() { return [] }
+  sure = sure_registrars(package, conditional_files, Set.of(unused))
+  var edits = List<Edit>()
+  for declaration, specs in unused.group_by(spec => spec.parent) {
+    kept = specs.filter(spec => matters_unused(package, sure, spec))
+    if kept.is_empty() and specs.size == declaration.children.size {
+      edits.push(code.removing_with_comment(package, declaration))
+      continue
+    }
+
+    for spec in specs {
+      edits.push(
+        if kept.has(spec) {
+          code.replacing(package, spec, Code("_ \"{path_of(package, spec)}\""))
+        } else {
+          code.removing_with_comment(package, spec)
+        }
+      )
     }
   }
 

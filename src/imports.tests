@@ -56,3 +56,17 @@ test "an import stays as _ if it imports something that registers" {
   expect files_after("parse", [text])[0]
     .contains("import (\n\t\"crypto\"\n\t_ \"crypto/x509\"\n)\n")
 }
+
+test "such an import goes if others that remain bring in all that it registers" {
+  falling = `import "crypto/hmac"; func w() { _ = hmac.New }`
+  other = each(`import "crypto/rsa"; var _ rsa.PublicKey`, `import _ "crypto/rsa"`)
+  expect files_after("w", [falling, other])[0] == "package main\n"
+}
+
+test "two imports that fall out of use together don't count on each other" {
+  texts = [
+    `import "crypto/hmac"; func w() { _ = hmac.New }`,
+    `import "crypto/rsa"; func v(rsa.PublicKey) {}`,
+  ]
+  expect files_after("w v", texts).all(text => text.contains("import _"))
+}

@@ -96,7 +96,10 @@ fn Inliner.move_to(edit self, take package: Package) {
 // Takes the next step, and returns false once there's none. So the last step is a round that
 // expands nothing, and it explains the calls that are left in the finished text.
 fn Inliner.advance(edit self) -> Bool {
-  @expand() or @tidy(@removals()) or @tidy(imports.pruning(@package)) or @format()
+  @expand()
+    or @tidy(@removals())
+    or @tidy(imports.pruning(@package, @survey.conditional_files))
+    or @format()
 }
 
 fn Inliner.removals(self) -> List<Edit> {
