@@ -70,3 +70,13 @@ test "two imports that fall out of use together don't count on each other" {
   ]
   expect files_after("w v", texts).all(text => text.contains("import _"))
 }
+
+const dotted =
+  `import . "strings"; var quiet = ToLower("A"); func w(s string) string { return ToUpper(s) }`
+
+test "a name from a dot import gets its package's name in a file without that import" {
+  expect files_after("w", [dotted, `func main() { println(w("a")) }`]) == [
+    "package main\n\nimport . \"strings\"\n\nvar quiet = ToLower(\"A\")\n",
+    "package main\n\nimport \"strings\"\n\nfunc main() \{ println(strings.ToUpper(\"a\")) }\n",
+  ]
+}
