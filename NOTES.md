@@ -67,6 +67,8 @@
   caller's hides a package or a global that the wrapper needs. Then the caller's is renamed.
 - Such a renaming, the unpacking of `w(pair())`, or the variable that an array gets in `len(w())` or
   `range w()`, stays even if the call is then left alone.
+- A name from a dot import is written as `strings.ToUpper` in a file without that dot import, which
+  gets an ordinary one. That's numbered if another import or a package-level declaration has its name.
 
 **Removal**
 - Outside package main, an exported wrapper's calls are expanded, but it stays, and the report says why.
@@ -76,9 +78,9 @@
   wrapper stays if one of them, or a `//go:linkname`, has its name. Other tests are expanded.
 - A wrapper's doc comment and its own directives go with it, but a `//go:generate` or a
   `//go:linkname` stays. Comments in its body are copied to each call.
-- An import that falls out of use is removed. It becomes `_` if it's an `unsafe` that a `//go:linkname`
-  needs, or is known to register something: expvar, net/http/pprof, embed, image/gif, jpeg and png,
-  and crypto/md5, sha1, sha256, sha512 and sha3.
+- An import that falls out of use, even a dot import, is removed. It becomes `_` if it's an `unsafe`
+  that a `//go:linkname` needs, or is known to register something: expvar, net/http/pprof, embed,
+  image/gif, jpeg and png, and crypto/md5, sha1, sha256, sha512 and sha3.
 - It also becomes `_` if it imports any of those, directly or not, unless they're all brought in by
   imports that remain in use in files that every build has. A test file isn't such a file. An import
   that was already `_` counts as in use, and one that's only now becoming `_` doesn't.

@@ -3,6 +3,7 @@ import ./body { Body, Field }
 import ./code { Code, Edit }
 import ./effects { Effects }
 import ./fitting { Substitution, Value }
+import ./imports
 import ./operands { Operand }
 import ./syntax { NodeId, Package }
 
@@ -75,8 +76,10 @@ pub fn Copier.code(self, package: Package, node: NodeId) -> Code {
 
 // Returns the code for one of the names in the wrapper.
 pub fn Copier.name(self, package: Package, name: NodeId) -> Code {
-  if name.referent is some(referent) and referent.sort is :package_name {
-    return Code.name(@import_names[referent.path], :import_of(referent.path))
+  if name.referent is some(referent) and imports.is_needed_for(package, @call.file, name) {
+    qualifier = Code.name(@import_names[referent.path], :import_of(referent.path))
+    if referent.sort is :package_name { return qualifier }
+    return code.joined([qualifier, Code.name(name.text, :qualified(referent.path, name.text))], ".")
   }
 
   if package.level(name) != :local { return Code.name(name.text, code.symbol_of(package, name)) }

@@ -123,7 +123,7 @@ fn Site.imports(self) -> (Map<Text, Text>, List<Import>) {
   var import_names = Map<Text, Text>(), added = copy @additions.imports
   for name in @body.free_names {
     some(referent) = name.referent else panic("a free name refers to something")
-    if referent.sort is not :package_name { continue }
+    if not imports.is_needed_for(@package, @call.file, name) { continue }
     if imports.existing(@package, added, @call.file, referent.path) is some(found) {
       import_names[referent.path] = found.name
     } else {

@@ -29,17 +29,44 @@ pub fn existing(package: Package, added: [Import], file: Size, path: Str) -> Imp
   copy added.first_where(other => other.file == file and other.path == path)
 }
 
-// Returns a new import for the package that `name` refers to, under that name if it's free.
+// Whether a copy of a scoped name needs an ordinary import in a file. A package's name does, and so
+// does a name from a dot import that the file doesn't have.
+pub fn is_needed_for(package: Package, file: Size, name: NodeId) -> Bool {
+  package.level(name) == :imported
+    and (package.sort(name) == :package_name or not specs_in(package, file).any(spec => {
+      spec.text == "." and path_of(package, spec) == path_of(package, name)
+    }))
+}
+
+// Returns the name that a standard package declares, which is rand for math/rand/v2.
+fn declared_name(path: Str) -> Str {
+  (above, some(last)) = path.cut_last('/') else return path
+  is_version = last.strip_prefix("v")?.to_u64() is not none
+  if is_version { declared_name(above) } else { last }
+}
+
+fn is_declared_by(package: Package, name: Str) -> Bool {
+  places = package.names.get(name) else return false
+  places.any(place => package.is_scoped(place) and package.level(place) == :package)
+}
+
+// Returns a new import for the package that `name` refers to or comes from. It's under that name,
+// or else the package's own, if that's free.
 pub fn new(package: Package, added: [Import], file: Size, name: NodeId) -> Import {
+  path = path_of(package, name)
+  is_dotted = package.sort(name) != :package_name
+  wanted = if is_dotted { declared_name(path) } else { name.text[..] }
   var taken = Set.of(specs_in(package, file).map(spec => spec.text))
   taken.extend(added.filter(other => other.file == file).map(other => other.name))
-  chosen = if taken.has(name.text) {
-    names.numbered(name.text, other => taken.has(other) or package.names.has(other))
+
+  // Go doesn't let the package declare the name of an ordinary import, but a dot import has none.
+  chosen: Text = if taken.has(wanted) or (is_dotted and is_declared_by(package, wanted)) {
+    names.numbered(wanted, other => taken.has(other) or package.names.has(other))
   } else {
-    name.text
+    wanted
   }
 
-  Import { file, path: path_of(package, name), name: chosen }
+  Import { file, path, name: chosen }
 }
 
 fn spec_code(added: Import) -> Code {

@@ -80,3 +80,20 @@ test "a name from a dot import gets its package's name in a file without that im
     "package main\n\nimport \"strings\"\n\nfunc main() \{ println(strings.ToUpper(\"a\")) }\n",
   ]
 }
+
+test "a file with the same dot import keeps the name as it is" {
+  expect files_after("w", [dotted, `import . "strings"; var v = Clone(w("a"))`])[1]
+    == "package main\n\nimport . \"strings\"\n\nvar v = Clone(ToUpper(\"a\"))\n"
+}
+
+test "a dot import's package gets another name if the package declares its own" {
+  after = files_after("w", [dotted, `var strings = w("a")`])[1]
+  expect after.contains(`import strings2 "strings"`) and after.contains(`strings2.ToUpper("a")`)
+}
+
+test "a package with a version keeps its name, and a dot import can become _" {
+  text = `import (. "image/jpeg"; . "math/rand/v2"); func w() int { return IntN(DefaultQuality) }`
+  after = files_after("w", [text, `var v = w()`])
+  expect after[0] == "package main\n\nimport (\n\t_ \"image/jpeg\"\n)\n"
+  expect after[1].contains("rand.IntN(jpeg.DefaultQuality)")
+}
