@@ -294,3 +294,10 @@ test "a loop whose variable is captured isn't copied to a file for another versi
 
   expect inliner.run(sources, ["w"]).changes.is_empty()
 }
+
+test "a type that ends in a function's parameters is put in parentheses for a conversion" {
+  expect with_wrapper(`func w() []func() { return nil }`, "print(len(w()))")
+    == "print(len(([]func())(nil)))"
+  expect with_wrapper(`func w() []func() int { return nil }`, "print(len(w()))")
+    == "print(len([]func() int(nil)))"
+}
