@@ -87,8 +87,9 @@ pub fn Copier.name(self, package: Package, name: NodeId) -> Code {
   if @body.type_parameters.find(declaration) is some(at) {
     written = Code.spelled(@call.type_arguments[at], @call)
     text = written.text
-    needs_parens =
-      text.starts_with("<-") or (name.role is :fun | :x and fitting.is_ambiguous_type(text))
+    needs_parens = text.starts_with("<-")
+      or (name.role is :fun | :x and fitting.has_ambiguous_start(text))
+      or (ends_conversion_type(package, name) and fitting.has_ambiguous_end(text))
     return if needs_parens { written.between("(", ")") } else { written }
   }
 
@@ -98,6 +99,11 @@ pub fn Copier.name(self, package: Package, name: NodeId) -> Code {
 
   text = @renames.get(declaration) else name.text
   Code.name(text, :copied(name: declaration, call: @call), name == declaration)
+}
+
+// Whether a type is just before a conversion's operand, as the T in T(x) or []T(x) is.
+fn ends_conversion_type(package: Package, node: NodeId) -> Bool {
+  node.role is :fun or (node.end == node.parent.end and ends_conversion_type(package, node.parent))
 }
 
 pub fn Copier.is_substituted(self, parameter: NodeId) -> Bool { @operands.has(parameter) }

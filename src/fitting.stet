@@ -77,14 +77,29 @@ pub fn Value.of(package: Package, expression: NodeId, take code: Code, wanted: S
   }
 }
 
-// Whether a type needs parentheses to be used in a conversion, as in (*T)(p).
-pub fn is_ambiguous_type(text: Str) -> Bool {
+// Whether a type's start needs parentheses in a conversion, as in (*T)(p).
+pub fn has_ambiguous_start(text: Str) -> Bool {
   ["*", "<-", "func(", "func ", "chan ", "chan<"].any(prefix => text.starts_with(prefix))
+}
+
+// Whether a type ends in a function's parameters, so that the (nil) in []func()(nil) would be taken
+// for its results. A tag or a comment could hide a parenthesis, so with one of those it may.
+pub fn has_ambiguous_end(text: Str) -> Bool {
+  if not text.ends_with(")") { return false }
+  if text.find_in(ascii_set("\"`/")) is not none { return true }
+  var depth = 0
+  for at, byte in reverse text.bytes {
+    depth += Int(byte == ')') - Int(byte == '(')
+    if depth == 0 { return text.bytes[..at].trim_end().ends_with("func") }
+  }
+
+  panic("a type's parentheses are balanced")
 }
 
 // Returns the value in an explicit conversion to the type that's written as `type_code`.
 pub fn Value.converted(self, type_code: Code) -> Value {
-  var code = if is_ambiguous_type(type_code.text) { type_code.between("(", ")") } else { type_code }
+  is_ambiguous = has_ambiguous_start(type_code.text) or has_ambiguous_end(type_code.text)
+  var code = if is_ambiguous { type_code.between("(", ")") } else { type_code }
   code.append(@code.between("(", ")"))
   Value { ..self, code, form: :exact, precedence: primary_precedence, has_composite: false }
 }
