@@ -16,10 +16,22 @@ const tool = `
 
   `
 
+const hooks = `
+  package main
+
+  func main() {
+  	println(len(hooks()))
+  }
+
+  func hooks() []func() { return nil }
+
+  `
+
 fn with_tool(scene: fn()) {
   files = [
     ("tool/main.go", tool.bytes),
     ("tool/old.go/notes", "".bytes),
+    ("spaced/my tool.go", hooks.bytes),
     ("bad/a.go", "package p\nvar x = y".bytes),
   ]
   scenarios.run(main, autostart: false, files: files, scene)
@@ -32,6 +44,14 @@ test "the changes are printed as a diff" with scenarios {
     expect result.stdout.starts_with("--- a/main.go\n+++ b/main.go\n@@")
     expect result.stdout.contains("-\tprint(twice(4))\n+\tprint(4 * 2)\n")
     expect read_file("tool/main.go") == tool
+  })
+}
+
+test "the headers of a file whose name has a space end with a tab" with scenarios {
+  with_tool(() => {
+    result = run_command("spaced hooks")
+    expect result.stdout.starts_with("--- a/my tool.go\t\n+++ b/my tool.go\t\n@@ -1,7 +1,5 @@\n")
+    expect result.stdout.contains("\n+\tprintln(len(([]func())(nil)))\n")
   })
 }
 
