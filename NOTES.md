@@ -91,4 +91,5 @@
 - Only this machine's build is checked.
 - `--write` saves nothing if a file to be changed was edited meanwhile, or is a symbolic link. It
   replaces each file whole, but isn't all or nothing.
+- In the diff, the two header lines of a file whose name has a space end with a tab, as git's do.
 - The report's line numbers are those of the result. Its counts include calls inside other wrappers.

@@ -41,7 +41,9 @@ fn read_sources(folder: Path) -> List<Source> {
 
 fn print_diff(changes: [Change]) {
   for change in changes {
-    header = "--- a/{change.name}\n+++ b/{change.name}\n"
+    // patch takes a name to end at its first space, unless a tab follows it.
+    name = if change.name.has(' ') { "{change.name}\t" } else { change.name }
+    header = "--- a/{name}\n+++ b/{name}\n"
     io.write_stdout(concat([header, diff.unified(change.before, change.after, context: 3)]))
   }
 }
