@@ -20,6 +20,15 @@ diff patched/main.go repair/main.go
 test "$(ls -l repair/main.go | cut -c 1-10)" = -rw-r-----
 go run repair/main.go | diff before -
 
+# If the report is lost, it exits with 2, and what it had printed or saved stays.
+cp -R "$example/repair" unreported
+"$PROGRAM" unreported $names > unreported.diff 2> /dev/full && code=0 || code=$?
+test $code = 2
+diff changes.diff unreported.diff
+"$PROGRAM" --write unreported $names 2> /dev/full && code=0 || code=$?
+test $code = 2
+diff repair/main.go unreported/main.go
+
 # The standard library can be somewhere else.
 mkdir -p go/src/fmt elsewhere
 echo 'package fmt; func OnlyHere() {}' > go/src/fmt/fmt.go
