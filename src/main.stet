@@ -82,6 +82,11 @@ fn run(options: Options) {
 }
 
 fn main() -> u8 {
+  // It never reports success if something that it wrote to standard error was lost.
+  claim if result == 0 {
+    every Stderr.write(_) returned outcome { outcome is :done }
+  }
+
   options = cli.read<Options>(program) catch e { return cli.report(e) }
   if options.goroot is some(root) { Go.use_root(grants.readable(root.path())) }
   run(options) catch e {
