@@ -92,4 +92,5 @@
 - `--write` saves nothing if a file to be changed was edited meanwhile, or is a symbolic link. It
   replaces each file whole, but isn't all or nothing.
 - In the diff, the two header lines of a file whose name has a space end with a tab, as git's do.
+- If the report can't be written, the command exits with 2. Files that were already saved stay saved.
 - The report's line numbers are those of the result. Its counts include calls inside other wrappers.

@@ -48,6 +48,33 @@ fn print_diff(changes: [Change]) {
   }
 }
 
+// Keeps what's written to standard error.
+type Transcript { bytes: List<u8> = [] }
+
+Transcript is Stderr {
+  fn write(edit self, bytes: [u8]) -> Stderr.write {
+    @bytes.extend(bytes)
+    :done
+  }
+}
+
+// Returns what io.print_error would write. It makes a line safe for a terminal, but doesn't say if
+// the line was lost.
+fn printable(lines: [Text]) -> List<u8> {
+  var transcript = Transcript {}
+  with Stderr = edit transcript {
+    for line in lines { io.print_error(line) }
+  }
+
+  transcript.bytes
+}
+
+fn print_report(report: [u8]) {
+  claim if succeeds { Stderr.write(report) returned :done }
+
+  if Stderr.write(report) is :failed(reason) { fail io.error("standard error", reason) }
+}
+
 // The files are written out in large batches before they're put in place, so a full disk is
 // unlikely to leave some old and some new.
 fn save(folder: Path, changes: [Change]) {
@@ -78,14 +105,12 @@ fn run(options: Options) {
   _lock = if options.write { io.lock("{folder}/") } else { none }
   outcome = inliner.run(read_sources(folder), options.names)
   if options.write { save(folder, outcome.changes) } else { print_diff(outcome.changes) }
-  for line in outcome.report { io.print_error(line) }
+  print_report(printable(outcome.report))
 }
 
 fn main() -> u8 {
-  // It never reports success if something that it wrote to standard error was lost.
-  claim if result == 0 {
-    every Stderr.write(_) returned outcome { outcome is :done }
-  }
+  // A run never ends with 0 unless its report got out.
+  claim result != 0 or run never called or print_report returned _
 
   options = cli.read<Options>(program) catch e { return cli.report(e) }
   if options.goroot is some(root) { Go.use_root(grants.readable(root.path())) }

@@ -88,3 +88,7 @@ test "nothing is saved if one of the files was edited meanwhile"
   expect save("tool", changes) fails io.Error { reason: :changed, .. }
   expect io.read_text("tool/a.go") == "now" and io.read_text("tool/b.go") == "now"
 }
+
+test "the report can't send a terminal a command" {
+  expect printable(["a\u{7}.go: \"\\n\"", "b"]) == "a\\x07.go: \"\\n\"\nb\n".bytes
+}
