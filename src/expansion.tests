@@ -301,3 +301,33 @@ test "a type that ends in a function's parameters is put in parentheses for a co
   expect with_wrapper(`func w() []func() int { return nil }`, "print(len(w()))")
     == "print(len([]func() int(nil)))"
 }
+
+test "a call inside a literal's field keeps its order" {
+  wrapper = `type Job struct{ id int }; func w(a, b Job) int { return b.id - a.id }`
+  expect with_wrapper(wrapper, `n := w(Job{id: next()}, Job{id: next()}); println(n)`)
+    == `a, b := Job{id: next()}, Job{id: next()}; n := b.id - a.id; println(n)`
+}
+
+test "a function keeps its order, whichever kind of node is its only side effect" {
+  statement = each(
+    "jobs <- n",
+    "<-jobs",
+    "count = n",
+    "count++",
+    "close(jobs)",
+    "go func() \{}()",
+    "defer func() \{}()",
+    "select \{ case jobs <- n: default: }",
+    "select \{}",
+    "for range jobs \{}",
+    "for count = range n \{}",
+  )
+
+  wrapper = """
+    var jobs = make(chan int, 2)
+    func post(n int) int \{ {statement}; return n }
+    func w(a, b int) int \{ return b - a }
+    """
+  expect with_wrapper(wrapper, "n := w(post(1), post(2)); println(n, <-jobs, <-jobs)")
+    == "a, b := post(1), post(2); n := b - a; println(n, <-jobs, <-jobs)"
+}
