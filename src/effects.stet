@@ -60,11 +60,22 @@ pub fn counts_as_use(package: Package, name: NodeId) -> Bool {
   not is_target(package, place)
 }
 
+// The only nodes in which Go runs nothing: a function literal, a constant, a type, and a question
+// to package unsafe about a type's layout. The claims use this and not is_evaluated_inside, so that
+// one slip can't change both them and the code.
+spec fn runs_nothing(package: Package, node: NodeId) -> Bool {
+  package.nodes.get(Int(node)) is some(found)
+    and (found.kind == :func_lit
+      or found.typing?.mode is some(:constant | :type_expr)
+      or (found.kind == :call_expr
+        and package.builtin_called(node) is some("Sizeof" | "Alignof" | "Offsetof")))
+}
+
 // Whether a node is a channel operation, a go or defer statement, a loop over an iterator, or a
 // call to anything but one of the `quiet` functions. Assignments and builtins aren't counted here.
 spec fn is_action(package: Package, quiet: Set<NodeId>, node: NodeId) -> Bool {
   Int(node) < package.nodes.size
-    and is_evaluated_inside(package, node)
+    and not runs_nothing(package, node)
     and match package.nodes[node].kind {
       :send_stmt | :select_stmt | :go_stmt | :defer_stmt => true
       :unary_expr => package.nodes[node].text == "<-"
@@ -89,7 +100,7 @@ spec fn are_quiet(package: Package, quiet: Set<NodeId>) -> Bool {
 // Whether a node is marked as acting if it's an action, or if it evaluates a child that's marked.
 spec fn is_marked(package: Package, quiet: Set<NodeId>, purities: [Purity], node: NodeId) -> Bool {
   purities[Int(node)] == :acts
-    or not is_evaluated_inside(package, node)
+    or runs_nothing(package, node)
     or (not is_action(package, quiet, node) and every child in package.nodes[node].children {
       if child > node { purities.get(Int(child)) != :acts }
     })
@@ -190,6 +201,8 @@ fn Effects.all_purities(self, package: Package) -> List<Purity> {
 
 // Whether evaluating a node evaluates its children.
 pub fn is_evaluated_inside(package: Package, node: NodeId) -> Bool {
+  claim result == not runs_nothing(package, node)
+
   node.kind is not :func_lit
     and package.mode(node) is not some(:constant | :type_expr)
     and not is_size(package, node)
