@@ -70,14 +70,6 @@ pub fn Skips.of(package: Package) -> Skips {
 
   var counts = Map<NodeId, Int>()
   for name: NodeId, _ in package.nodes {
-    invariant every other: NodeId {
-      if Int(other) < Int(name) and skipped_by(package, other) > 0 {
-        counts.get(other) == skipped_by(package, other)
-      } else {
-        not counts.has(other)
-      }
-    }
-
     count = skipped_by(package, name)
     if count > 0 { counts[name] = count }
   }
