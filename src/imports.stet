@@ -9,9 +9,10 @@ pub data Import { file: Size, path: Text, name: Text }
 
 // Returns a file's import specs. The text of each is the name that it declares.
 fn specs_in(package: Package, file: Size) -> List<NodeId> {
-  package.roots[file].children
-    .filter(child => child.text == "import" and child.kind is :gen_decl)
-    .flat_map(declaration => declaration.children)
+  // They come right after the package's name, and a file may have thousands of other declarations.
+  declarations = package.roots[file].children[1..]
+  count = declarations.partition_point(declaration => declaration.text == "import")
+  declarations[..count].flat_map(declaration => declaration.children)
 }
 
 fn path_of(package: Package, spec: NodeId) -> Str {
