@@ -1,11 +1,9 @@
 # Notes
 
 ## Open questions about the spec
-- **Should a log call's count follow variables and interfaces?** Here it doesn't, as for recursion.
-  So if `info` calls `var logf = func(…) { log.Output(3, …) }`, or runs a callback that logs like
-  that, `info` is expanded and another line is logged. Following them would refuse many more.
-- **Should a call be left inside a function that calls `Helper`?** Here it isn't. If the wrapper has
-  a `t.Error`, its copy is then in a helper, so the test names that helper's caller.
+- **Is a `log.Logger`'s `Fatal` one of "package log's"?** Here it is, since it never returns either.
+- **Does a return surely fail if it gives a call to a chosen wrapper that does?** Here it doesn't. So
+  `return failure("no name")` keeps a call from being folded, even if `failure` just calls `errors.New`.
 
 ## Rules that must always hold
 1. An argument with side effects is evaluated exactly once, and in its original order.
@@ -17,6 +15,7 @@
 7. My files don't change unless I ask for that.
 8. A log call of the kinds under "The call stack" still points at the same statement, or at its copy.
 9. Dropping an import never loses one of the known registrations.
+10. A folded handler runs exactly when it ran before, once, and sees the same values.
 
 ## Other rules
 **Which calls are expanded**
@@ -49,8 +48,46 @@
   those that name it, and so on, as for recursion. A function literal is part of its function.
 - If n isn't a constant, or one of those four is named without being called, every function that can
   reach it is skipped.
+- A count isn't followed through variables or interfaces. So if `info` calls
+  `var logf = func(…) { log.Output(3, …) }`, it's expanded, and another line is logged.
 - A wrapper is refused if it's skipped, or itself calls package testing's `Helper`. Those further out
   are expanded. A type parameter's `Helper` or `Output(int, string)` counts as the library's.
+- A call inside a function that calls `Helper` is expanded. If the wrapper has a `t.Error`, the test
+  then names that function's caller.
+
+**Which calls `--fold` folds**
+- A call is *checked* if it's the whole right side of a `:=` or `=` that's an `if`'s init statement,
+  or comes right before an `if` that has none. The condition is `v != nil` or `!v`, for a variable v
+  that the call sets, and there's no `else`. v is a plain name, and not a field.
+- The `if`'s block, its *handler*, has at most four statements. Nested ones count, even in a header
+  or a function literal, but a label, a case and the braces of a body don't. It ends with `return`,
+  `break`, `continue`, or a call to `panic`, `os.Exit`, or log's `Fatal`, `Fatalf` or `Fatalln`.
+- A checked call is folded if its wrapper ends with a return and has earlier ones, which all *surely
+  fail*. A bare return gives the named results. A return surely fails if it gives v:
+  - `false` for `!v`, or else a call to `errors.New` or `fmt.Errorf`, or `&T{…}`.
+  - An unexported package-level variable that's declared with one of those, and is never assigned and
+    never has its address taken. It doesn't count if it's declared in a file with a build constraint,
+    is named in a file that isn't checked, or could be read by a method before it's been set.
+  - A local variable x inside the block of `if x != nil` or `if !x`, with no assignment to x since the
+    test. If a pointer or a closure could change x, there must be no side effect at all since then.
+- A call is expanded as it is without `--fold` if an early return is in a loop over an iterator, the
+  handler declares a type, another of the call's results might be stored over v, or the folded code
+  wouldn't pass the checks, as when a `goto` in the handler would jump over a variable.
+- A checked call inside a wrapper is folded in that wrapper's copies too, however long its handler
+  gets there. The wrapper's own calls can still be folded.
+
+**What a folded call becomes**
+- Each early return becomes a copy of the handler. The returned values stand for the call's variables
+  as arguments do for parameters, so one with a side effect that isn't wanted is assigned to `_`.
+- A copy still assigns to a field or an element, and to a variable that could be seen from outside it
+  or whose type isn't the result's. Any other variable that it needs is its own.
+- A `break` or `continue` that needs a label gets its statement's, or else `outer`, numbered if taken.
+- The last return becomes the caller's assignment. The check goes if that gives v `true`, or a `nil`
+  that's still nil in v, as a nil pointer in an interface isn't.
+- A variable that nothing reads once its checks are gone is neither declared nor assigned, even by
+  other statements, and its name is free. Where it can't be taken out, as when a closure or a `range`
+  sets it, it stays, with a `_ = err`.
+- Comments in and before a check that goes, apart from its handler's, are moved above the new code.
 
 **Order**
 - An order that Go leaves open is kept only as far as these lines say.
@@ -94,3 +131,4 @@
 - In the diff, the two header lines of a file whose name has a space end with a tab, as git's do.
 - If the report can't be written, the command exits with 2. Files that were already saved stay saved.
 - The report's line numbers are those of the result. Its counts include calls inside other wrappers.
+- If any of a wrapper's calls were folded, its line says how many, as in `expanded 3 calls (2 folded)`.
