@@ -288,6 +288,13 @@ pub fn Package.builtin_called(self, node: NodeId) -> Str? {
   (@child(function, :sel) else function).text
 }
 
+// Whether a node calls a function or a method of a standard package that has one of some names.
+pub fn Package.calls_library(self, node: NodeId, path: Str, names: [Str]) -> Bool {
+  function = @without_parens(@child(node, :fun) else return false)
+  name = @child(function, :sel) else function
+  name.referent?.path == path and names.has(name.text)
+}
+
 // Returns the declaration of the package's function or method that a call names.
 pub fn Package.callee(self, call: NodeId) -> NodeId? {
   var function = @without_parens(try @child(call, :fun))
