@@ -69,7 +69,8 @@
     never has its address taken. It doesn't count if it's declared in a file with a build constraint,
     is named in a file that isn't checked, or could be read by a method before it's been set.
   - A local variable x inside the block of `if x != nil` or `if !x`, with no assignment to x since the
-    test. If a pointer or a closure could change x, there must be no side effect at all since then.
+    test. If a pointer or a closure could change x, there must be no side effect since then, apart
+    from assigning to other variables by name.
 - A call is expanded as it is without `--fold` if an early return is in a loop over an iterator, the
   handler declares a type, another of the call's results might be stored over v, or the folded code
   wouldn't pass the checks, as when a `goto` in the handler would jump over a variable.

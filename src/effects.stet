@@ -54,6 +54,15 @@ fn has_address_taken(package: Package, place: NodeId) -> Bool {
   }
 }
 
+// These say what a mention of a variable does to it, or to a part of it.
+pub fn is_assigned_at(package: Package, name: NodeId) -> Bool {
+  is_target(package, whole_place(package, name))
+}
+
+pub fn is_addressed_at(package: Package, name: NodeId) -> Bool {
+  has_address_taken(package, whole_place(package, name))
+}
+
 // Whether a mention of a variable keeps Go from calling it "declared and not used".
 pub fn counts_as_use(package: Package, name: NodeId) -> Bool {
   place = package.with_parens(name)
@@ -233,9 +242,8 @@ fn Effects.note_variable(edit self, package: Package, name: NodeId, declaration:
     return
   }
 
-  place = whole_place(package, name)
-  if is_target(package, place) { @assigned.add(declaration) }
-  if has_address_taken(package, place) { @addressed.add(declaration) }
+  if is_assigned_at(package, name) { @assigned.add(declaration) }
+  if is_addressed_at(package, name) { @addressed.add(declaration) }
   if package.function_of(name) != package.function_of(declaration) { @captured.add(declaration) }
 }
 

@@ -364,6 +364,10 @@ func textOf(node ast.Node) string {
 		return node.Tok.String()
 	case *ast.GenDecl:
 		return node.Tok.String()
+	case *ast.TypeSpec:
+		if node.Assign.IsValid() {
+			return "="
+		}
 	case *ast.CallExpr:
 		if node.Ellipsis.IsValid() {
 			return "..."

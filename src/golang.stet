@@ -194,8 +194,8 @@ pub data SyntaxNode {
   start: Size,
   end: Size,
 
-  // Its name, operator or keyword. It's "..." for a call that spreads a slice, and a file's is the
-  // version of Go that its build constraint asks for, if any.
+  // Its name, operator or keyword. It's "..." for a call that spreads a slice, and "=" for an
+  // alias. A file's is the version of Go that its build constraint asks for, if any.
   text: Text,
   referent: Referent?,
   typing: Typing?,

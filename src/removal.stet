@@ -8,7 +8,7 @@ import ./syntax { NodeId, Package }
 
 // The words in places that the type checker doesn't look at, each with the name of a file that has
 // it.
-pub type Unchecked { files: Map<Text, Text> }
+pub type Unchecked { pub readonly files: Map<Text, Text> }
 
 // `excluded` has the files that aren't part of the package as it's built here.
 pub fn Unchecked.of(package: Package, excluded: [Source]) -> Unchecked {
@@ -70,7 +70,7 @@ spec fn is_plain(package: Package, function: NodeId) -> Bool {
     and name.text != "main"
 }
 
-fn is_exported(name: Str) -> Bool { unicode.is_upper(name.char_list()[0]) }
+pub fn is_exported(name: Str) -> Bool { unicode.is_upper(name.char_list()[0]) }
 
 fn is_in_interface(package: Package, name: NodeId) -> Bool {
   name.role is :names and name.parent.parent.parent.kind is :interface_type
