@@ -92,28 +92,29 @@ pub fn Body.is_straight(self, package: Package) -> Bool {
   @returns.all(statement => statement == @block.children.last())
 }
 
-// Where a body does things that an argument mustn't be moved past.
-data Timeline {
+// Where a block does things that an argument mustn't be moved past.
+pub type Timeline {
   block: NodeId,
   actions: List<NodeId>,
   reads: List<NodeId>,
-  first_return: NodeId?,
+  first_exit: NodeId?,
   has_goto: Bool,
 }
 
-fn Timeline.of(
+// `first_exit` is the first statement that could skip the rest of the block.
+pub fn Timeline.of(
   package: Package,
   effects: Effects,
   block: NodeId,
-  first_return: NodeId?,
+  first_exit: NodeId?,
 ) -> Timeline {
-  function = block.parent
+  function = package.function_of(block)
   nodes = package.subtree(block).filter(node => package.function_of(node) == function)
   Timeline {
     block,
     actions: nodes.filter(node => effects.own_purity(package, node) is :acts),
     reads: nodes.filter(node => effects.own_purity(package, node) is :reads),
-    first_return,
+    first_exit,
     has_goto: nodes.any(node => node.kind is :branch_stmt and node.text == "goto"),
   }
 }
@@ -141,10 +142,11 @@ fn reader_of(package: Package, node: NodeId) -> NodeId {
   }
 }
 
-fn Timeline.usage(self, package: Package, name: NodeId) -> Use {
+pub fn Timeline.usage(self, package: Package, name: NodeId) -> Use {
   unit = unit_of(package, name)
   var repeated: NodeId? = if @has_goto { @block } else { none }, inner = name
   for outer in package.ancestors(name) {
+    if outer == @block { break }
     is_loop = match outer.kind {
       :for_stmt => inner.role is not :init
       :range_stmt => inner.role is not :x
@@ -176,7 +178,7 @@ fn Timeline.usage(self, package: Package, name: NodeId) -> Use {
 }
 
 fn Timeline.is_certain(self, package: Package, name: NodeId, unit: NodeId) -> Bool {
-  if @first_return is some(exit) and exit.last < name { return false }
+  if @first_exit is some(exit) and exit.last < name { return false }
   var at = name
   while at.parent != @block {
     is_always = if at > unit {

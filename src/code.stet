@@ -45,6 +45,11 @@ fn Code.with_declaring(self, may_declare: Bool) -> Code {
 
 pub fn Code.is_empty(self) -> Bool { @text.is_empty() }
 
+// Returns the names in it that a declaration could hide.
+pub fn Code.scoped_names(self) -> List<Text> {
+  @mentions.filter(mention => mention.is_scoped()).map(mention => mention.name)
+}
+
 pub fn Code.write(edit self, text: Str) { @text.add(text) }
 
 pub fn Code.append(edit self, other: Code) {
@@ -186,6 +191,25 @@ pub fn quote(package: Package, node: NodeId) -> Code {
 
 // Replaces a stretch of a file, or inserts code if the stretch is empty.
 pub data Edit { file: Size, start: Size, end: Size, code: Code }
+
+// Returns what's inside a block's braces, with edits made. `copied` gives the code between two
+// offsets.
+pub fn inside(
+  package: Package,
+  block: NodeId,
+  edits: [Edit],
+  copied: fn(Size, Size) -> Code,
+) -> Code {
+  var result = Code(), done = block.start + 1
+  for change in edits.sorted_by(change => (change.start, change.end)) {
+    result.append(copied(done, change.start))
+    result.append(change.code)
+    done = change.end
+  }
+
+  result.append(copied(done, block.end - 1))
+  result.trimmed()
+}
 
 pub fn replacing(package: Package, node: NodeId, take code: Code) -> Edit {
   Edit { file: node.file, start: node.start, end: node.end, code }

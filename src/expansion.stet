@@ -231,9 +231,16 @@ fn Site.passings(self, passed: [Operand]) -> List<Passing> {
   arguments.plan(described)
 }
 
-fn Site.expand(self, import_names: Map<Text, Text>) -> Plan {
-  claim if succeeds { result.call == @call }
+// How the arguments get into the body.
+data Binding {
+  copier: Copier,
+  passed: List<Operand>,
+  passings: List<Passing>,
+  outer_names: Set<Text>,     // those that the wrapper's code will take from around it
+  argument_names: Set<Text>,  // those in the arguments that are substituted
+}
 
+fn Site.bind(self, import_names: Map<Text, Text>) -> Binding {
   var copier = Copier(@survey.effects, @body, @call)
   copier.import_names = import_names
   last_type = @body.parameters.last()?.field.type_expr
@@ -245,29 +252,33 @@ fn Site.expand(self, import_names: Map<Text, Text>) -> Plan {
 
   passed = operands.of_call(@package, @survey, @call, slice_type)
   passings = @passings(passed)
-  var incoming = Set.of(@body.free_names.map(name => name.text))
-  incoming.extend(import_names.values())
+  var outer_names = Set.of(@body.free_names.map(name => name.text)), argument_names = Set<Text>()
+  outer_names.extend(import_names.values())
   for spelling in @call.type_arguments.filter_map(spelling => spelling) {
-    incoming.add_all(names.words_in(spelling.text))
+    outer_names.add_all(names.words_in(spelling.text))
   }
 
-  destination = @destination(needed: incoming)
-  if destination is :targets(targets) { incoming.extend(targets.map(name => name.text)) }
   for at, parameter in @body.parameters {
     name = parameter.field.name else continue
     if passings[at] is :temporary { continue }
     copier.substitute(@package, name, passed[at])
-    incoming.extend(
-      passed[at].value.code.mentions
-        .filter(mention => mention.is_scoped())
-        .map(mention => mention.name)
-    )
+    argument_names.extend(passed[at].value.code.scoped_names())
   }
 
+  Binding { copier, passed, passings, outer_names, argument_names }
+}
+
+fn Site.expand(self, import_names: Map<Text, Text>) -> Plan {
+  claim if succeeds { result.call == @call }
+
+  binding = @bind(import_names)
+  var copier = binding.copier, incoming = binding.outer_names.union(binding.argument_names)
+  destination = @destination(needed: binding.outer_names)
+  if destination is :targets(targets) { incoming.extend(targets.map(name => name.text)) }
   var namer = @namer(incoming)
   layout = @layout(copier, destination, edit namer)
   copier.renames = @renames(copier, layout, edit namer)
-  var lines = [@temporaries(copier, passed, passings)] + @unread_variables(copier)
+  var lines = [@temporaries(copier, binding.passed, binding.passings)] + @unread_variables(copier)
   named_results = @declare_named_results(copier, edit namer, edit lines)
   if destination is :in_place { return @expand_in_place(copier, edit namer, lines) }
 
@@ -380,7 +391,7 @@ fn Site.finish(
   claim if succeeds { result.call == @call }
 
   statements = code.joined(lines, "\n")
-  comments = @lost_comments(replaced, "{statements.text}\n{replacement.text}")
+  comments = @lost_comments(replaced.start, replaced.end, "{statements.text}\n{replacement.text}")
   is_expression = statements.is_empty() and not replacement.is_empty()
   is_post = replaced.role is :post
     and @is_one_simple_statement()
@@ -415,13 +426,17 @@ fn has_bare_brace(text: Str) -> Bool {
   false
 }
 
-// Returns the comments in the code that's replaced, and in the wrapper's body, that weren't copied
-// along with the code around them.
-fn Site.lost_comments(self, replaced: NodeId, written: Str) -> List<Text> {
+// Returns the comments in the stretch that's replaced, and in the wrapper's body, that weren't
+// copied along with the code around them.
+fn Site.lost_comments(self, start: Size, end: Size, written: Str) -> List<Text> {
   var lost = List<Text>()
-  for node in [replaced, @body.block] {
-    for comment in @package.comments_between(node.file, node.start, node.end) {
-      text = @package.sources[node.file].text[comment.start..comment.end]
+  block = @body.block
+  for (file, from_offset, to_offset) in [
+    (@call.file, start, end),
+    (block.file, block.start, block.end),
+  ] {
+    for comment in @package.comments_between(file, from_offset, to_offset) {
+      text = @package.sources[file].text[comment.start..comment.end]
       if not written.contains(text) { lost.push(text) }
     }
   }

@@ -128,7 +128,7 @@ fn packed(package: Package, survey: Survey, arguments: [NodeId], slice_type: Cod
   }
 }
 
-fn is_simple(package: Package, expression: NodeId) -> Bool {
+pub fn is_simple(package: Package, expression: NodeId) -> Bool {
   if package.mode(expression) == :constant { return true }
   match expression.kind {
     :ident => true

@@ -211,13 +211,5 @@ pub fn statements(package: Package, returns: Returns, layout: Layout) -> Code {
     )
   }
 
-  var result = Code(), done = block.start + 1
-  for change in edits.sorted_by(change => (change.start, change.end)) {
-    result.append(copier.code_between(package, done, change.start))
-    result.append(change.code)
-    done = change.end
-  }
-
-  result.append(copier.code_between(package, done, block.end - 1))
-  result.trimmed()
+  code.inside(package, block, edits, (start, end) => copier.code_between(package, start, end))
 }
