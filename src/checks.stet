@@ -37,6 +37,38 @@ pub fn Check.of(package: Package, call: NodeId) -> Check? {
   Check { call, assignment, statement, handler, targets, tested, test }
 }
 
+pub fn Check.variables(self) -> List<NodeId> {
+  @targets.filter_map(target => if target is :variable(variable) { some(variable) } else { none })
+}
+
+pub fn Check.tested_variable(self) -> NodeId {
+  :variable(variable) = @targets[@tested] else panic("only a variable is tested")
+  variable
+}
+
+pub fn Check.target_node(self, package: Package, at: Size) -> NodeId {
+  package.without_parens(@assignment.children[at])
+}
+
+// Whether a target that isn't blank has the very type of the result that it gets.
+pub fn Check.has_result_type(self, package: Package, at: Size) -> Bool {
+  package.type_of(@target_node(package, at)) == package.signature(@call).results[at]
+}
+
+// Whether a node is in the condition or the handler.
+pub fn Check.holds(self, package: Package, node: NodeId) -> Bool {
+  @assignment.last < node <= @statement.last
+}
+
+// Returns the break, continue and goto statements that leave the handler.
+pub fn Check.jumps(self, package: Package) -> List<NodeId> {
+  package.subtree(@handler).filter(node => {
+    node.kind is :branch_stmt
+      and node.text != "fallthrough"
+      and not package.contains(@handler, package.jump_target(node))
+  })
+}
+
 // Returns the if that has a statement as its init, or that has none and comes right after it.
 fn if_after(package: Package, statement: NodeId) -> NodeId? {
   outer = statement.parent

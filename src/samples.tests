@@ -1,5 +1,9 @@
 // Helpers that build small packages for the tests.
 import ./code { Edit }
+import ./failures
+import ./folds { Fold }
+import ./sentinels { Sentinels }
+import ./survey { Survey }
 import ./golang { Go, Source }
 import ./inliner { Outcome }
 import ./rewriting
@@ -17,6 +21,13 @@ pub fn find(package: Package, text: Str) -> NodeId {
   nodes = package.subtree(package.roots[0])
   at = nodes.find_last_where(node => package.source(node) == text) else panic("no {text}")
   nodes[at]
+}
+
+// Returns the folds for the calls to w.
+pub fn folds_in(package: Package) -> List<Fold> {
+  survey = Survey.of(package, Set.of(["w"]), Set())
+  known = Set.of(failures.find(package, survey, Sentinels { tests: Map() }))
+  survey.calls(package).filter_map(call => Fold.of(package, survey, known, call))
 }
 
 pub fn outcome_of(names: Str, text: Str) -> Outcome {

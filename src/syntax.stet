@@ -193,6 +193,21 @@ pub fn Package.function_of(self, node: NodeId) -> NodeId? {
   ancestors[try ancestors.find_where(at => at.kind is :func_decl | :func_lit)]
 }
 
+// Returns the statement that a break, a continue or a goto acts on.
+pub fn Package.jump_target(self, jump: NodeId) -> NodeId {
+  if @child(jump, :label)?.declaration is some(label) { return label.parent.children[1] }
+  @nearest_target(jump, jump.text) else panic("a {jump.text} is inside what it acts on")
+}
+
+// Returns the statement that a break or a continue with no label would act on, if it were at
+// `node`.
+pub fn Package.nearest_target(self, node: NodeId, keyword: Str) -> NodeId? {
+  @ancestors(node).first_where(outer => {
+    outer.kind is :for_stmt | :range_stmt
+      or (keyword == "break" and outer.kind is :switch_stmt | :type_switch_stmt | :select_stmt)
+  })
+}
+
 pub fn Package.without_parens(self, node: NodeId) -> NodeId {
   if node.kind is :paren_expr { @without_parens(@part(node, :x)) } else { node }
 }

@@ -1,0 +1,55 @@
+// Decides whether a call can be folded, so that each of its wrapper's early returns becomes a copy
+// of its handler.
+import ./body { Body }
+import ./checks { Check }
+import ./effects { Effects }
+import ./failures { Failure }
+import ./survey { Survey }
+import ./syntax { NodeId, Package }
+
+pub data Fold {
+  check: Check,
+  last: NodeId,       // the return that the wrapper ends with
+  keeps_check: Bool,  // That return may fail too.
+}
+
+// `known` has what's known of the wrappers' early returns.
+pub fn Fold.of(package: Package, survey: Survey, known: Set<Failure>, call: NodeId) -> Fold? {
+  check = try Check.of(package, call)
+  wrapper = try survey.wrapper_called(package, call)
+  if not known.has(Failure { wrapper: wrapper.name, result: check.tested, test: check.test }) {
+    return none
+  }
+
+  body = try survey.bodies.get(wrapper.declaration)
+  last = try failures.last_return(package, body)
+
+  // An iterator goes on running after a return, and the handler would have to wait for it.
+  if body.returns_in_iterator or may_be_overwritten(package, survey.effects, check) { return none }
+
+  // Each copy would be a different type.
+  if package.subtree(check.handler).any(node => node.kind is :type_spec) { return none }
+  Fold { keeps_check: not succeeds_at(package, body, check, last), check, last }
+}
+
+// Whether a later result could be stored over the tested one, as in `err, *p = w()`.
+fn may_be_overwritten(package: Package, facts: Effects, check: Check) -> Bool {
+  variable = check.tested_variable()
+  (package.level(variable) != :local or facts.escapes(variable))
+    and check.targets[check.tested + 1..].has(:place)
+}
+
+// Whether a return gives the tested variable nil, or true.
+fn succeeds_at(package: Package, body: Body, check: Check, exit: NodeId) -> Bool {
+  if exit.children.size < body.results.size { return false }
+  value = package.without_parens(exit.children[check.tested])
+  if check.test is :is_false {
+    return value.text == "true" and package.level(value) == :universe
+  }
+
+  // An interface that holds a nil pointer isn't nil.
+  result = package.types[package.signature(check.call).results[check.tested]]
+  package.mode(value) == :nil
+    and (result.shape is :interface
+      or package.shape(check.target_node(package, check.tested)) is not :interface)
+}
