@@ -10,7 +10,7 @@ pub type Anchor {
   pub readonly unit: NodeId,  // the whole expression or simple statement around it
   statement: NodeId,          // the statement that the new ones go before
   init: NodeId?,              // that statement's init statement, if it has to run first
-  needs_braces: Bool,
+  pub readonly needs_braces: Bool,
 }
 
 // Fails unless the expression is evaluated exactly once each time its statement runs. `gotos` has

@@ -128,6 +128,15 @@ pub fn unit_of(package: Package, node: NodeId) -> NodeId {
   }
 }
 
+// Go evaluates the array in len(a) or `for i := range a` only while there's a call in it. This
+// returns such an array around a node, if there is one.
+pub fn measured_array(package: Package, node: NodeId) -> NodeId? {
+  unit = unit_of(package, node)
+  ([node] + package.ancestors(node)).first_where(
+    at => at >= unit and effects.is_only_measured(package, at)
+  )
+}
+
 // Returns the nearest node around an operand that may need its value before Go goes any further.
 fn reader_of(package: Package, node: NodeId) -> NodeId {
   is_put_off = node.kind is :ident | :paren_expr | :unary_expr | :binary_expr | :selector_expr

@@ -75,6 +75,15 @@ pub fn Code.trimmed(self) -> Code {
   Code { text: @text.trim(), mentions, steps: @steps, hazards: @hazards.map(at => at - removed) }
 }
 
+// Returns it for the place of a statement, so that a comment at its end can't swallow what follows.
+pub fn Code.ended(self, package: Package, statement: NodeId) -> Code {
+  last_line = @text.cut_last('\n').1 else @text
+  may_swallow = last_line.contains("//") and not package.rest_of_line(statement).is_blank()
+  @between("", if may_swallow { "\n" } else { "" })
+}
+
+pub fn Code.has(self, symbol: Symbol) -> Bool { @mentions.any(mention => mention.symbol == symbol) }
+
 // Joins the parts that aren't empty.
 pub fn joined(parts: [Code], separator: Str) -> Code {
   var code = Code()

@@ -182,6 +182,21 @@ pub fn Copier.result(self, package: Package, returned: NodeId, index: Size) -> V
   value
 }
 
+// Describes it in the same way, for a handler that will take it as an argument.
+pub fn Copier.operand(self, package: Package, returned: NodeId, index: Size) -> Operand {
+  expression = package.without_parens(returned)
+  arguments = @mentioned_operands(package, expression)
+  var purity = @effects.purity(expression)
+  for argument in arguments { purity = effects.stronger(purity, argument.purity) }
+  Operand {
+    value: @result(package, returned, index),
+    purity,
+    has_loose_read: @has_loose_read(package, expression),
+    is_simple: operands.is_simple(package, expression) and arguments.all(each => each.is_simple),
+    is_droppable: @is_droppable(package, expression) or @effects.is_idle(package, expression),
+  }
+}
+
 fn Copier.mentioned_operands(self, package: Package, node: NodeId) -> List<Operand> {
   package.subtree(node).filter_map(name => copy @operands.get(try name.declaration))
 }

@@ -281,6 +281,12 @@ fn Effects.is_private(self, package: Package, target: NodeId) -> Bool {
 // What a node and its children can do.
 pub fn Effects.purity(self, node: NodeId) -> Purity { @purities[Int(node)] }
 
+// Whether an expression does nothing and names nothing local, as T{} or errDown doesn't.
+pub fn Effects.is_idle(self, package: Package, expression: NodeId) -> Bool {
+  (expression.kind is :ident or @purity(expression) is :fixed)
+    and package.subtree(expression).all(name => package.level(name) != :local)
+}
+
 // Returns the calls and receives inside an expression that may change something, in the order that
 // they're written.
 pub fn Effects.actions_inside(self, package: Package, expression: NodeId) -> List<NodeId> {

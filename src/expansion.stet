@@ -1,5 +1,5 @@
 // Plans the edits that replace one call with its wrapper's body.
-part declarations, destinations
+part declarations, destinations, folding
 
 import ./anchors { Anchor }
 import ./arguments { Argument, Passing }
@@ -7,6 +7,9 @@ import ./body { Body }
 import ./code { Code, Edit, Symbol }
 import ./copier { Copier }
 import ./effects
+import ./fates { Fates }
+import ./folds { Fold }
+import ./handlers { Given, Handler }
 import ./fitting { Substitution, Value }
 import ./imports { Import }
 import ./names { Namer, Reserved }
@@ -28,6 +31,7 @@ pub data Plan {
   declared: List<Text> = [],   // the names that it adds to the caller's block
   imports: List<Import> = [],  // those that it needs added
   only_prepares: Bool = false,
+  is_folded: Bool = false,
 }
 
 // What the round's earlier plans add.
@@ -51,13 +55,16 @@ data Site {
   manner: Manner,
 }
 
-// Fails with the reason to leave the call alone.
+// Fails with the reason to leave the call alone. If it has a fold that can't be written, the plan
+// is the usual one.
 pub fn plan(
   package: Package,
   survey: Survey,
   additions: Additions,
   call: NodeId,
   manner: Manner,
+  fold: Fold?,
+  fates: Fates,
 ) -> Plan {
   proved require survey.describes(package)
 
@@ -87,17 +94,36 @@ pub fn plan(
     return site.unpack(inner)
   }
 
-  if site.measured_array(call) is some(array) { return site.save(array) }
+  if body.measured_array(package, call) is some(array) { return site.save(array) }
   (import_names, new_imports) = site.imports()
-  expansion = site.expand(import_names)
-  if expansion.mentions(:unwritable) { fail Reason.unwritable_type }
-  hiding = shadows.find(package, call, expansion.edits)
-  if not hiding.is_empty() {
-    edits = shadows.renaming(package, hiding, survey.free_names)
-    return Plan { call, edits, start: call.top.start, end: call.top.end, only_prepares: true }
+
+  // This comes first even for a fold, so that a call that would be left alone still is.
+  usual = site.completed(site.expand(import_names), new_imports)
+  wanted = fold else return usual
+  site.completed(site.fold(wanted, fates, import_names), new_imports) catch _ { usual }
+}
+
+// Returns a plan with the imports that it needs, or else the renaming that has to come before it.
+fn Site.completed(self, expansion: Plan, new_imports: [Import]) -> Plan {
+  claim if succeeds and expansion.call == @call { result.call == @call }
+  claim if succeeds and not result.only_prepares {
+    keeps_actions(result.edits, @survey.effects.actions_inside(@package, @call))
   }
 
-  if not keeps_actions(expansion.edits, survey.effects.actions_inside(package, call)) {
+  if expansion.mentions(:unwritable) { fail Reason.unwritable_type }
+  hiding = shadows.find(@package, @call, expansion.edits)
+  if not hiding.is_empty() {
+    edits = shadows.renaming(@package, hiding, @survey.free_names)
+    return Plan {
+      call: @call,
+      edits,
+      start: @call.top.start,
+      end: @call.top.end,
+      only_prepares: true,
+    }
+  }
+
+  if not keeps_actions(expansion.edits, @survey.effects.actions_inside(@package, @call)) {
     fail Reason.disturbs_actions
   }
 
@@ -113,9 +139,7 @@ fn keeps_actions(edits: [Edit], actions: [NodeId]) -> Bool {
   edits.flat_map(change => change.code.steps).filter(step => wanted.has(step)) == actions
 }
 
-fn Plan.mentions(self, symbol: Symbol) -> Bool {
-  @edits.any(change => change.code.mentions.any(mention => mention.symbol == symbol))
-}
+fn Plan.mentions(self, symbol: Symbol) -> Bool { @edits.any(change => change.code.has(symbol)) }
 
 // Returns what the caller's file will call each package that the wrapper uses, by its path, and the
 // imports that it doesn't have yet.
@@ -181,15 +205,6 @@ fn Site.unpack(self, inner: NodeId) -> Plan {
   Plan { ..@hoist(edit namer, inner, statement, inner, names), only_prepares: true }
 }
 
-// Go evaluates the array in len(a) or `for i := range a` only while there's a call in it. This
-// returns such an array around a node, if there is one.
-fn Site.measured_array(self, node: NodeId) -> NodeId? {
-  unit = body.unit_of(@package, node)
-  ([node] + @package.ancestors(node)).first_where(
-    at => at >= unit and effects.is_only_measured(@package, at)
-  )
-}
-
 // Prepares len(w()) by making it `tmp := w()` and `len(tmp)`.
 fn Site.save(self, array: NodeId) -> Plan {
   claim if succeeds { result.call == @call and result.only_prepares }
@@ -215,7 +230,7 @@ fn Site.passings(self, passed: [Operand]) -> List<Passing> {
         or (@manner is :careful and not parameter.mentions.is_empty())
         or parameter.mentions.any(place => {
           substitution.fit(place) is :in_variable
-            or (not operand.is_simple and @measured_array(place) is not none)
+            or (not operand.is_simple and body.measured_array(@package, place) is not none)
         }))
 
     described.push(Argument {

@@ -1,5 +1,5 @@
 // Decides what becomes of the variables that folded calls set.
-import ./checks { Check }
+import ./checks { Check, Target }
 import ./effects { Effects }
 import ./folds { Fold }
 import ./syntax { NodeId, Package }
@@ -48,17 +48,42 @@ fn fate_of(package: Package, facts: Effects, folds: Map<NodeId, Fold>, variable:
     fate.is_private = names.all(name => fold.check.holds(package, name))
   }
 
-  for name in names.filter(name => effects.counts_as_use(package, name)) {
-    own = package.ancestors(name)
-      .filter_map(outer => folds.get(outer))
-      .first_where(fold => fold.check.holds(package, name) and fold.check.variables().has(variable))
+  for name in names {
+    own = package.ancestors(name).first_where(outer => {
+      folds.get(outer) is some(fold)
+        and fold.check.holds(package, name)
+        and fold.check.variables().has(variable)
+    })
+
     match own {
-      some(fold) => if fold.keeps_check { fate.is_read_by_check = true }
-      none => fate.is_read_elsewhere = true
+      some(statement) => if folds[statement].keeps_check { fate.is_read_by_check = true }
+      none => if effects.counts_as_use(package, name) { fate.is_read_elsewhere = true }
     }
   }
 
   fate
+}
+
+// Whether nothing is assigned to a target any more.
+pub fn Fates.is_unwanted(self, target: Target) -> Bool {
+  match target {
+    :blank => true
+    :variable(variable) => @by_variable[variable].is_dropped()
+    :place => false
+  }
+}
+
+// Returns those of a call's variables whose declarations go.
+pub fn Fates.freed(self, check: Check) -> Set<NodeId> {
+  Set.of(check.variables().filter(variable => @by_variable[variable].is_dropped()))
+}
+
+// Returns those of a call's variables that stay, though Go would call them unused.
+pub fn Fates.unread(self, package: Package, check: Check) -> List<NodeId> {
+  check.variables().filter(variable => {
+    fate = @by_variable[variable]
+    not fate.is_read() and not fate.is_dropped() and variable.parent.kind is not :field
+  })
 }
 
 // Whether a copy of a handler has to assign to one of its call's targets, and not just have a value

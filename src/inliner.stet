@@ -2,6 +2,10 @@
 // and checks the package again, so the next one sees the calls that were inside a wrapper.
 import ./code { Edit }
 import ./expansion { Additions, Manner, Plan }
+import ./failures { Failure }
+import ./fates { Fates }
+import ./schedule { Schedule }
+import ./sentinels { Sentinels }
 import ./golang { Go, Source }
 import ./imports
 import ./removal { Unchecked, Usage }
@@ -17,18 +21,24 @@ pub data Outcome { changes: List<Change>, report: List<Text> }
 
 pub data InvalidInput { messages: List<Text> }
 
+// What to try next for a call that may be folded.
+type Attempt = careful_fold | no_fold
+
 type Inliner {
   package: Package,
   survey: Survey,
   unchecked: Unchecked,
+  may_fold: Bool,
   expanded: Map<Text, Int> = Map(),  // how many calls, for each wrapper
+  folded: Map<Text, Int> = Map(),  // how many of those
   unformatted: Set<Size> = Set(),  // the files that were edited since they were last formatted
   left: Map<NodeId, Text> = Map(),  // why each call was left alone in the latest round
   first_faults: Map<NodeId, Text> = Map(),  // why the direct plans for some calls were rejected
+  fold_attempts: Map<NodeId, Attempt> = Map(),  // for the calls whose first folds didn't work
 }
   claim @survey.describes(@package)
 
-pub fn run(sources: [Source], names: [Text]) -> Outcome {
+pub fn run(sources: [Source], names: [Text], may_fold: Bool = false) -> Outcome {
   var members = List<Source>(), excluded = List<Source>(), conditional_files = Set<Text>()
   for source in sources {
     membership = Go.classify(source)
@@ -44,6 +54,7 @@ pub fn run(sources: [Source], names: [Text]) -> Outcome {
     survey: Survey.of(package, Set.of(names), conditional_files),
     unchecked: Unchecked.of(package, excluded),
     package,
+    may_fold,
   }
 
   inliner.check_names()
@@ -131,18 +142,32 @@ fn carry_out(package: Package, plans: [Plan]) -> Package {
 fn Inliner.expand(edit self) -> Bool {
   @left = Map()
   @first_faults = Map()
+  @fold_attempts = Map()
   calls = @survey.calls(@package)
+  known = @failures()
   var postponed = Set<NodeId>()
   loop {
-    plans = @plans(calls.filter(call => not @left.has(call) and not postponed.has(call)))
+    pending = calls.filter(call => not @left.has(call))
+    foldable = pending.filter(call => @fold_attempts.get(call) != :no_fold)
+    schedule = Schedule.of(@package, @survey, known, foldable)
+    ready =
+      pending.filter(call => not postponed.has(call) and not schedule.holds_back(@package, call))
+    plans = @plans(ready, schedule, Fates.of(@package, @survey.effects, schedule.folds.values()))
+
+    // The other plans took it that those calls would be folded.
+    if schedule.folds.any((call, _) => @left.has(call) or @fold_attempts.get(call) == :no_fold) {
+      continue
+    }
+
     if plans.is_empty() { return false }
     changed = carry_out(@package, plans) catch rejected {
-      @set_back(plans, rejected.faults, edit postponed)
+      @set_back(schedule, plans, rejected.faults, edit postponed)
       continue
     }
 
     for plan in plans {
       if not plan.only_prepares { @expanded.increment(@name_called(plan.call)) }
+      if plan.is_folded { @folded.increment(@name_called(plan.call)) }
     }
 
     @move_to(changed)
@@ -150,22 +175,33 @@ fn Inliner.expand(edit self) -> Bool {
   }
 }
 
+fn Inliner.failures(self) -> Set<Failure> {
+  if not @may_fold { return Set() }
+  Set.of(failures.find(@package, @survey, Sentinels.of(@package, @survey, @unchecked)))
+}
+
 fn Inliner.name_called(self, call: NodeId) -> Text {
   (@survey.wrapper_called(@package, call) else panic("it's a call to a wrapper")).name
 }
 
 // Returns plans that don't overlap, and notes the calls that are refused.
-fn Inliner.plans(edit self, calls: [NodeId]) -> List<Plan> {
+fn Inliner.plans(edit self, calls: [NodeId], schedule: Schedule, fates: Fates) -> List<Plan> {
   claim identical(@package, old @package)
   claim every plan in result { is_allowed(@package, plan) }
 
   var plans = List<Plan>(), busy_until = (0, 0), additions = Additions {}
   for call in calls {
     if (call.file, call.start) < busy_until { continue }
-    manner: Manner = if @first_faults.has(call) { :careful } else { :direct }
-    plan = expansion.plan(@package, @survey, additions, call, manner) catch reason {
+    fold = schedule.folds.get(call)
+    is_careful = @first_faults.has(call) or @fold_attempts.get(call) == :careful_fold
+    manner: Manner = if is_careful { :careful } else { :direct }
+    plan = expansion.plan(@package, @survey, additions, call, manner, fold, fates) catch reason {
       @left[call] = @first_faults.get(call) else reason.text
       continue
+    }
+
+    if fold is not none and not plan.is_folded and not plan.only_prepares {
+      @fold_attempts[call] = :no_fold
     }
 
     if (call.file, plan.start) < busy_until { continue }
@@ -177,9 +213,16 @@ fn Inliner.plans(edit self, calls: [NodeId]) -> List<Plan> {
   plans
 }
 
-// Has the plans that caused the faults made more carefully, or given up if they already were. If it
-// isn't clear which did, this postpones half of the suspects, so that the next attempt can tell.
-fn Inliner.set_back(edit self, plans: [Plan], faults: [Fault], edit postponed: Set<NodeId>) {
+// Has the plans that caused the faults made more carefully, or given up if they already were. A
+// fold gives way to the usual plans. If it isn't clear which did, this postpones half of the
+// suspects, so that the next attempt can tell.
+fn Inliner.set_back(
+  edit self,
+  schedule: Schedule,
+  plans: [Plan],
+  faults: [Fault],
+  edit postponed: Set<NodeId>,
+) {
   var blamed = Map<NodeId, Text>(), unclear = List<NodeId>()
   for fault in faults {
     suspects = @suspects(plans, fault)
@@ -191,7 +234,9 @@ fn Inliner.set_back(edit self, plans: [Plan], faults: [Fault], edit postponed: S
   postponed = Set()
   for call, message in blamed {
     explanation = "the result wouldn't pass the checks: {message}"
-    if @first_faults.has(call) {
+    if schedule.folds.has(call) {
+      @fold_attempts[call] = if @fold_attempts.has(call) { :no_fold } else { :careful_fold }
+    } else if @first_faults.has(call) {
       @left[call] = explanation
     } else {
       @first_faults[call] = explanation
@@ -275,7 +320,8 @@ fn Inliner.summaries(self) -> List<Text> {
   var lines = List<Text>()
   for name in @survey.names {
     calls = (@expanded.get(name) else 0).with_noun("call", "calls")
-    lines.push("{name}: expanded {calls}, and {endings.get(name) else "removed it"}")
+    folded = @folded.get(name).map(count => " ({count.with_commas()} folded)") else ""
+    lines.push("{name}: expanded {calls}{folded}, and {endings.get(name) else "removed it"}")
   }
 
   lines

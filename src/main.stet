@@ -1,4 +1,4 @@
-// inline-wrappers [--write] [--goroot DIR] DIR NAME...
+// inline-wrappers [--write] [--fold] [--goroot DIR] DIR NAME...
 //
 // Expands the calls to the named functions in the Go package in DIR. It prints the changes as a
 // diff, or saves them, and gives its report on standard error.
@@ -19,11 +19,16 @@ data Options {
   folder: cli.File,   // the package's folder
   names: Names,       // a function, or a method as Type.Method
   write: Bool,        // save the changes, in place of printing a diff
+  fold: Bool,         // handle each failure where it happens, with a copy of the caller's check
   goroot: cli.File?,  // where Go is installed, if that isn't under /usr
 }
 
 Options is cli.Cli {
-  folder as "DIR", names as "NAME", write as "-w --write", goroot as "--goroot DIR"
+  folder as "DIR",
+  names as "NAME",
+  write as "-w --write",
+  fold as "--fold",
+  goroot as "--goroot DIR"
 }
 
 fn read_sources(folder: Path) -> List<Source> {
@@ -94,7 +99,7 @@ fn run(options: Options) {
   // No file changes without --write, or before the whole package has been expanded and checked.
   claim if not options.write { save never called }
   claim before save(_, changes) {
-    any inliner.run(_, _) returned outcome { changes == outcome.changes }
+    any inliner.run(_, _, _) returned outcome { changes == outcome.changes }
   }
 
   claim never uses files except [files.read, io.lock, save]
@@ -103,7 +108,7 @@ fn run(options: Options) {
 
   // Two runs that write take turns, so that the second works on what the first saved.
   _lock = if options.write { io.lock("{folder}/") } else { none }
-  outcome = inliner.run(read_sources(folder), options.names)
+  outcome = inliner.run(read_sources(folder), options.names, options.fold)
   if options.write { save(folder, outcome.changes) } else { print_diff(outcome.changes) }
   print_report(printable(outcome.report))
 }

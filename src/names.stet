@@ -45,7 +45,8 @@ pub fn numbered(base: Str, is_taken: fn(Text) -> Bool) -> Text {
   "{stem}{free}"
 }
 
-fn unused(take base: Text, is_taken: fn(Text) -> Bool) -> Text {
+// Returns `base`, with a number after it if it's taken.
+pub fn unused(take base: Text, is_taken: fn(Text) -> Bool) -> Text {
   if is_taken(base) { numbered(base, is_taken) } else { base }
 }
 
@@ -54,8 +55,9 @@ pub data Namer {
   wrappers_need: read Set<Text>,  // the names that any wrapper takes from outside itself
   call: NodeId,
   wrapper: NodeId,
-  incoming: Set<Text>,        // the names that the expansion will write inside the wrapper's scopes
+  incoming: Set<Text>,  // the names that the expansion will write inside the wrapper's scopes
   declared: List<Text> = [],  // the names that it will declare in the caller's block
+  freed: Set<NodeId> = Set(),  // the caller's declarations that this round takes away
 }
 
 // Whether declaring a name beside the call could clash with, or hide, something that's needed
@@ -67,7 +69,9 @@ fn Namer.is_taken_at_call(self, package: Package, name: Text) -> Bool {
     or package.mentions(name, @call.top).any(mention => {
       package.is_scoped(mention) and match mention.declaration {
         some(declaration) if package.level(mention) == :local => {
-          mention == declaration and package.contains(package.scope_of(declaration), @call)
+          mention == declaration
+            and not @freed.has(declaration)
+            and package.contains(package.scope_of(declaration), @call)
         }
         else => true
       }

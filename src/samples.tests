@@ -30,10 +30,11 @@ pub fn folds_in(package: Package) -> List<Fold> {
   survey.calls(package).filter_map(call => Fold.of(package, survey, known, call))
 }
 
-pub fn outcome_of(names: Str, text: Str) -> Outcome {
+pub fn outcome_of(names: Str, text: Str, may_fold: Bool = false) -> Outcome {
   inliner.run(
     [Source { name: "a.go", text: "package main\n{text}\n" }],
     names.words().map(name => copy name),
+    may_fold,
   )
 }
 
@@ -47,8 +48,8 @@ pub fn body_of_f(package: Package) -> Text {
 }
 
 // Expands the wrappers in `names`, and returns the body of f.
-pub fn expanded(names: Str, text: Str) -> Text {
-  after = outcome_of(names, text).changes.first()?.after else return "unchanged"
+pub fn expanded(names: Str, text: Str, may_fold: Bool = false) -> Text {
+  after = outcome_of(names, text, may_fold).changes.first()?.after else return "unchanged"
   package = Package.load([Source { name: "a.go", text: after }])
   expect package.problems == []
   body_of_f(package)

@@ -1,0 +1,253 @@
+// Plans a folded call. The wrapper's statements stay as they are, each early return becomes a copy
+// of the handler, and the last return becomes the caller's assignment.
+part of expansion
+
+// What's needed to write one folded call.
+data Folding {
+  fold: read Fold,
+  fates: read Fates,
+  copier: Copier,
+  handler: Handler,
+  named_results: List<Code>,  // as in Returns
+}
+
+fn Site.fold(self, fold: Fold, fates: Fates, import_names: Map<Text, Text>) -> Plan {
+  claim if succeeds { result.call == @call }
+
+  check = fold.check
+
+  // One of the wrapper's loops could catch these.
+  if not check.jumps(@package).is_empty() { fail Reason.labeled }
+  anchor = Anchor.of(@package, @call, @survey.gotos.get(@call.top) else [])
+
+  // In `m[next()], err = w()`, next has to be called first, and only once.
+  if not anchor.earlier(@package, @survey.effects).is_empty() {
+    var namer = @namer(Set())
+    saving = @hoist(edit namer, @call, Code(), @call, code.quote(@package, @call))
+    return Plan { ..saving, only_prepares: true }
+  }
+
+  must_assign = List.filled_by(check.targets.size, at => fates.must_assign(@package, check, at))
+  handler = Handler.of(@package, @survey.effects, check, must_assign, @manner is :careful)
+  binding = @bind(import_names)
+  var copier = binding.copier
+  var namer = @namer(
+    binding.outer_names
+      .union(binding.argument_names)
+      .union(handler.outer_names)
+      .union(handler.own_names)
+  )
+  namer.freed = fates.freed(check)
+  copier.renames = @renames(copier, :flat, edit namer)
+  lines = [@temporaries(copier, binding.passed, binding.passings)] + @unread_variables(copier)
+  var declarations = List<Code>()
+  named_results = @declare_named_results(copier, edit namer, edit declarations)
+  statements = @folded_body(Folding { fold, fates, copier, handler, named_results }, edit namer)
+
+  // A named result may have been given only by bare returns, and not be wanted.
+  declarations.retain(line => statements.has(line.mentions[0].symbol))
+  whole = code.joined(lines + declarations + [statements], "\n")
+  change = @replacing_check(fold, whole, anchor.needs_braces)
+  Plan {
+    call: @call,
+    edits: [change],
+    start: change.start,
+    end: check.statement.end,
+    declared: namer.declared,
+    is_folded: true,
+  }
+}
+
+// Returns the edit that puts statements in the place of the assignment, and of its check unless
+// that stays where it is.
+fn Site.replacing_check(self, fold: Fold, statements: Code, needs_braces: Bool) -> Edit {
+  check = fold.check
+  is_init = check.assignment.role is :init
+  start = if is_init { check.statement.start } else { check.assignment.start }
+  last = if fold.keeps_check and not is_init { check.assignment } else { check.statement }
+  comments = @lost_comments(start, last.end, statements.text)
+  whole = code.joined([Code(comments.join("\n")), statements], "\n")
+  written = if needs_braces { whole.between("\{\n", "\n}") } else { whole.ended(@package, last) }
+  Edit { file: @call.file, start, end: last.end, code: written }
+}
+
+fn Site.folded_body(self, folding: Folding, edit namer: Namer) -> Code {
+  var edits = List<Edit>()
+  for exit in @body.returns {
+    replacement = if exit == folding.fold.last {
+      @folded_ending(folding, edit namer)
+    } else {
+      @folded_exit(folding, exit, edit namer)
+    }
+
+    edits.push(
+      if replacement.is_empty() {
+        code.removing(@package, exit)
+      } else {
+        code.replacing(@package, exit, replacement.ended(@package, exit))
+      }
+    )
+  }
+
+  code.inside(@package, @body.block, edits, (start, end) => {
+    folding.copier.code_between(@package, start, end)
+  })
+}
+
+// Returns what an early return becomes.
+fn Site.folded_exit(self, folding: Folding, exit: NodeId, edit namer: Namer) -> Code {
+  var lines = List<Code>(), neighbors = Set<Text>()
+  given = @given(folding, exit, edit namer, edit lines)
+  for name in @copied_declarations(folding.copier) {
+    scope = @package.scope_of(name)
+    if scope == exit.parent or scope.kind is :type_switch_stmt {
+      neighbors.add(folding.copier.name(@package, name).text)
+    }
+  }
+
+  whole = code.joined(lines + [folding.handler.copy_for(@package, exit, given, neighbors)], "\n")
+
+  // What it declares mustn't be there for any later statement, or for a goto to jump over.
+  ends_block = exit.last == exit.parent.last and exit.parent.kind is not :labeled_stmt
+  is_open = not ends_block and whole.mentions.any(mention => mention.may_declare)
+  if is_open { whole.between("\{\n", "\n}") } else { whole }
+}
+
+// Returns what the last return becomes. If the call was an if's init, that includes the check.
+fn Site.folded_ending(self, folding: Folding, edit namer: Namer) -> Code {
+  (check, exit) = (folding.fold.check, folding.fold.last)
+  var lines = List<Code>(), targets = List<Code>(), values = List<Code>()
+  is_passed_on = exit.children.size == 1
+    and @body.results.size > 1
+    and @is_passed_on(exit.children[0])
+    and not @body.has_escaping_result
+  given = if is_passed_on { [] } else { @given(folding, exit, edit namer, edit lines) }
+  if is_passed_on { values.push(folding.copier.code(@package, exit.children[0])) }
+  for at, target in check.targets {
+    is_blank = folding.fates.is_unwanted(target)
+    if not is_passed_on {
+      each = given[at]
+      if is_blank and each.operand.is_droppable { continue }
+      value = if is_blank { each.typed() } else { each.assigned_to(@package, check, at) }
+      values.push(value.code_for(@package, @call))
+    }
+
+    targets.push(
+      if is_blank { Code("_") } else { code.quote(@package, check.assignment.children[at]) }
+    )
+  }
+
+  left = code.joined(targets, ", ")
+  operator = if left.mentions.any(mention => mention.may_declare) { ":=" } else { "=" }
+  assignment = if left.is_empty() {
+    left
+  } else {
+    code.assignment(left, operator, code.joined(values, ", "))
+  }
+
+  unread = folding.fates.unread(@package, check).map(variable => {
+    code.assignment(Code("_"), "=", Code.name(variable.text, :local(variable)))
+  })
+
+  if check.assignment.role is not :init or not folding.fold.keeps_check {
+    return code.joined(lines + [assignment] + unread, "\n")
+  }
+
+  var statement = assignment.between("if ", "")
+  statement.append(
+    code.quote_between(@package, @call.file, check.assignment.end, check.statement.end)
+  )
+  code.joined(lines + unread + [statement], "\n")
+}
+
+// Returns the values that a return gives, and adds any statements that have to come first.
+fn Site.given(
+  self,
+  folding: Folding,
+  exit: NodeId,
+  edit namer: Namer,
+  edit lines: List<Code>,
+) -> List<Given> {
+  copier = folding.copier
+  types = @body.results.map(result => copier.code(@package, result.type_expr))
+  values = code.joined(exit.children.map(value => copier.code(@package, value)), ", ")
+  if values.is_empty() or @body.has_escaping_result {
+    // Something else can see the named results, so they have to be set as the return would set
+    // them.
+    variables = code.joined(folding.named_results, ", ")
+    if not values.is_empty() and values != variables {
+      lines.push(code.assignment(variables, "=", values))
+    }
+
+    return List.filled_by(types.size, at => Given {
+      operand: @named_result(folding, exit, at),
+      type_code: types[at],
+    })
+  }
+
+  // A generic function may get its type arguments from being returned, or assigned.
+  if exit.children.size == types.size
+      and not exit.children.any(value => @package.is_inferred(value)) {
+    return List.filled_by(types.size, at => Given {
+      operand: @returned(folding, exit, at),
+      type_code: types[at],
+    })
+  }
+
+  var given = List<Given>()
+  for at, type_code in types {
+    variable = @new_name(edit namer, "result")
+    lines.push(code.variable(variable.declaring(), type_code))
+    given.push(Given { operand: @variable_operand(variable, at), type_code })
+  }
+
+  lines.push(
+    code.assignment(code.joined(given.map(each => each.operand.value.code), ", "), "=", values)
+  )
+  given
+}
+
+// Describes a variable that holds the call's result number `at`.
+fn Site.variable_operand(self, take variable: Code, at: Size) -> Operand {
+  shape = @package.types[@package.signature(@call).results[at]].shape
+  Operand {
+    value: Value { code: variable, form: :exact, shape, precedence: fitting.primary_precedence },
+    purity: :fixed,
+    has_loose_read: false,
+    is_simple: true,
+    is_droppable: false,
+  }
+}
+
+fn Site.named_result(self, folding: Folding, exit: NodeId, at: Size) -> Operand {
+  var operand = @variable_operand(folding.named_results[at], at)
+  name = @body.results[at].name
+    else return Operand { ..operand, is_droppable: not @body.has_escaping_result }
+
+  if @survey.effects.escapes(name) { (operand.purity, operand.has_loose_read) = (:reads, true) }
+  operand.is_droppable = folding.copier.is_read_elsewhere(@package, name)
+    or (@package.uses_of(name).is_empty() and not @body.has_escaping_result)
+    or @is_given_later(folding, exit, name)
+  operand
+}
+
+fn Site.returned(self, folding: Folding, exit: NodeId, at: Size) -> Operand {
+  var operand = folding.copier.operand(@package, exit.children[at], at)
+  if @package.without_parens(exit.children[at]).declaration is some(variable)
+      and not folding.copier.is_substituted(variable)
+      and @is_given_later(folding, exit, variable) {
+    operand.is_droppable = true
+  }
+
+  operand
+}
+
+// Whether one of the wrapper's variables will be read by the last return, so that Go won't call it
+// unused if an earlier one leaves it out.
+fn Site.is_given_later(self, folding: Folding, exit: NodeId, variable: NodeId) -> Bool {
+  last = folding.fold.last
+  gives_named = last.children.is_empty() or @body.has_escaping_result
+  exit != last
+    and (last.children.any(value => @package.without_parens(value).declaration == variable)
+      or (gives_named and @body.results.any(result => result.name == variable)))
+}

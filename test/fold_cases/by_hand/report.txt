@@ -1,0 +1,1 @@
+parsePort: expanded 1 call (1 folded), and removed it

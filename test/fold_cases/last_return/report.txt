@@ -1,0 +1,1 @@
+enter: expanded 1 call (1 folded), and removed it

@@ -1,0 +1,1 @@
+parsePort: expanded 1 call, and removed it
