@@ -4,12 +4,13 @@ part declarations, destinations, folding
 import ./anchors { Anchor }
 import ./arguments { Argument, Passing }
 import ./body { Body }
+import ./checks { Check }
 import ./code { Code, Edit, Symbol }
 import ./copier { Copier }
 import ./effects
 import ./fates { Fates }
 import ./folds { Fold }
-import ./handlers { Given, Handler }
+import ./handlers { Given, Handler, Setting }
 import ./fitting { Substitution, Value }
 import ./imports { Import }
 import ./names { Namer, Reserved }
@@ -26,20 +27,29 @@ import ./wrappers
 pub data Plan {
   call: NodeId,
   edits: List<Edit>,
-  start: Size,  // No other plan may change the call's file from here to `end` in the same round.
+
+  // No other plan may change the call's file from `start` to `end` in the same round. Only a label
+  // is added outside that stretch.
+  start: Size,
   end: Size,
-  declared: List<Text> = [],   // the names that it adds to the caller's block
-  imports: List<Import> = [],  // those that it needs added
+  declared: List<Text> = [],          // the names that it adds to the caller's block
+  imports: List<Import> = [],         // those that it needs added
+  labels: Map<NodeId, Text> = Map(),  // those that it needs on the statements around the call
   only_prepares: Bool = false,
   is_folded: Bool = false,
 }
 
 // What the round's earlier plans add.
-pub data Additions { names: Reserved = Reserved(), imports: List<Import> = [] }
+pub data Additions {
+  names: Reserved = Reserved(),
+  imports: List<Import> = [],
+  labels: Map<NodeId, Text> = Map(),
+}
 
 pub fn Additions.add(edit self, package: Package, plan: Plan) {
   for name in plan.declared { @names.add(package, plan.call, name) }
   @imports.extend(plan.imports)
+  for statement, name in plan.labels { @labels[statement] = name }
 }
 
 // A careful plan passes everything through variables. It's for when the direct one doesn't compile,

@@ -9,15 +9,13 @@ data Folding {
   copier: Copier,
   handler: Handler,
   named_results: List<Code>,  // as in Returns
+  labels: Map<NodeId, Text>,  // those that the caller's statements are given
 }
 
 fn Site.fold(self, fold: Fold, fates: Fates, import_names: Map<Text, Text>) -> Plan {
   claim if succeeds { result.call == @call }
 
   check = fold.check
-
-  // One of the wrapper's loops could catch these.
-  if not check.jumps(@package).is_empty() { fail Reason.labeled }
   anchor = Anchor.of(@package, @call, @survey.gotos.get(@call.top) else [])
 
   // In `m[next()], err = w()`, next has to be called first, and only once.
@@ -42,7 +40,9 @@ fn Site.fold(self, fold: Fold, fates: Fates, import_names: Map<Text, Text>) -> P
   lines = [@temporaries(copier, binding.passed, binding.passings)] + @unread_variables(copier)
   var declarations = List<Code>()
   named_results = @declare_named_results(copier, edit namer, edit declarations)
-  statements = @folded_body(Folding { fold, fates, copier, handler, named_results }, edit namer)
+  labels = @labels(check, edit namer)
+  folding = Folding { fold, fates, copier, handler, named_results, labels }
+  statements = @folded_body(folding, edit namer)
 
   // A named result may have been given only by bare returns, and not be wanted.
   declarations.retain(line => statements.has(line.mentions[0].symbol))
@@ -50,12 +50,53 @@ fn Site.fold(self, fold: Fold, fates: Fates, import_names: Map<Text, Text>) -> P
   change = @replacing_check(fold, whole, anchor.needs_braces)
   Plan {
     call: @call,
-    edits: [change],
+    edits: @labeling(labels) + [change],
     start: change.start,
     end: check.statement.end,
     declared: namer.declared,
+    labels,
     is_folded: true,
   }
+}
+
+// Returns the handler's jumps that one of the wrapper's statements would catch, in the place of the
+// return `exit`.
+fn Site.caught_jumps(self, check: Check, exit: NodeId) -> List<NodeId> {
+  check.jumps(@package).filter(jump => {
+    jump.children.is_empty() and @package.nearest_target(exit, jump.text) is not none
+  })
+}
+
+// Returns a label for each of the caller's statements that needs one and has none.
+fn Site.labels(self, check: Check, edit namer: Namer) -> Map<NodeId, Text> {
+  var labels = Map<NodeId, Text>()
+  for jump in @body.returns.flat_map(exit => @caught_jumps(check, exit)) {
+    statement = @package.jump_target(jump)
+    if statement.parent.kind is :labeled_stmt or labels.has(statement) { continue }
+    labels[statement] = @additions.labels.get(statement) else namer.fresh_label(@package, "outer")
+  }
+
+  labels
+}
+
+// Returns the edits that add those labels that no earlier plan of the round does.
+fn Site.labeling(self, labels: Map<NodeId, Text>) -> List<Edit> {
+  var edits = List<Edit>()
+  for statement, _ in labels {
+    if @additions.labels.has(statement) { continue }
+    label = @label_of(statement, labels).declaring()
+    edits.push(code.inserting(statement.file, statement.start, label.between("", ":\n")))
+  }
+
+  edits
+}
+
+fn Site.label_of(self, statement: NodeId, labels: Map<NodeId, Text>) -> Code {
+  if labels.get(statement) is some(name) {
+    return Code.name(name, :added(name: name, call: statement))
+  }
+
+  code.quote(@package, @package.part(statement.parent, :label)).referring()
 }
 
 // Returns the edit that puts statements in the place of the assignment, and of its check unless
@@ -96,16 +137,26 @@ fn Site.folded_body(self, folding: Folding, edit namer: Namer) -> Code {
 
 // Returns what an early return becomes.
 fn Site.folded_exit(self, folding: Folding, exit: NodeId, edit namer: Namer) -> Code {
-  var lines = List<Code>(), neighbors = Set<Text>()
+  var lines = List<Code>(), setting = Setting { exit }
+  check = folding.fold.check
   given = @given(folding, exit, edit namer, edit lines)
   for name in @copied_declarations(folding.copier) {
     scope = @package.scope_of(name)
     if scope == exit.parent or scope.kind is :type_switch_stmt {
-      neighbors.add(folding.copier.name(@package, name).text)
+      setting.neighbors.add(folding.copier.name(@package, name).text)
     }
   }
 
-  whole = code.joined(lines + [folding.handler.copy_for(@package, exit, given, neighbors)], "\n")
+  for jump in @caught_jumps(check, exit) {
+    setting.jumps[jump] = @label_of(@package.jump_target(jump), folding.labels)
+  }
+
+  for statement in @package.subtree(check.handler).filter(node => node.kind is :labeled_stmt) {
+    label = @package.part(statement, :label)
+    setting.labels[label] = namer.fresh_label(@package, label.text)
+  }
+
+  whole = code.joined(lines + [folding.handler.copy_for(@package, setting, given)], "\n")
 
   // What it declares mustn't be there for any later statement, or for a goto to jump over.
   ends_block = exit.last == exit.parent.last and exit.parent.kind is not :labeled_stmt

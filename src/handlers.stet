@@ -27,6 +27,14 @@ pub fn Given.assigned_to(self, package: Package, check: Check, at: Size) -> Valu
   if is_converted { @operand.value } else { @typed() }
 }
 
+// Where one copy of a handler goes.
+pub data Setting {
+  exit: NodeId,                       // the return that it replaces
+  neighbors: Set<Text> = Set(),       // the names that are declared in that return's block
+  jumps: Map<NodeId, Code> = Map(),   // the label for each break or continue that needs one there
+  labels: Map<NodeId, Text> = Map(),  // new names for the handler's own labels
+}
+
 // What all the copies of one handler have in common.
 pub type Handler {
   check: read Check,
@@ -161,10 +169,10 @@ fn Handler.variables(
   package: Package,
   given: [Given],
   passings: [Passing],
-  exit: NodeId,
-  neighbors: Set<Text>,
+  setting: Setting,
 ) -> Map<NodeId, Code> {
-  var taken = neighbors.union(@outer_names).union(@own_names), variables = Map<NodeId, Code>()
+  var taken = setting.neighbors.union(@outer_names).union(@own_names)
+  var variables = Map<NodeId, Code>()
   for each in given { taken.extend(each.typed().code.scoped_names()) }
   for at, target in @check.targets {
     :variable(variable) = target else continue
@@ -175,7 +183,7 @@ fn Handler.variables(
     name = names.unused(variable.text, name => taken.has(name))
     taken.add(name)
     variables[variable] =
-      Code.name(name, :copied(name: @check.target_node(package, at), call: exit))
+      Code.name(name, :copied(name: @check.target_node(package, at), call: setting.exit))
   }
 
   variables
@@ -222,20 +230,17 @@ fn Handler.assignments(
   code.joined(before + [assignment] + after, "\n")
 }
 
-// Returns the statements that take the place of the return `exit`. `neighbors` has the names that
-// its block declares.
-pub fn Handler.copy_for(
-  self,
-  package: Package,
-  exit: NodeId,
-  given: [Given],
-  neighbors: Set<Text>,
-) -> Code {
+// Returns the statements that take the place of a return.
+pub fn Handler.copy_for(self, package: Package, setting: Setting, given: [Given]) -> Code {
   passings = @passings(package, given)
-  variables = @variables(package, given, passings, exit, neighbors)
+  variables = @variables(package, given, passings, setting)
   values = @values(given, at => passings[at] is :substituted)
   substitution = Substitution { package, values }
-  statements = code.inside(package, @check.handler, [], (start, end) => {
+  labeling = setting.jumps.map((jump, label) => {
+    code.inserting(jump.file, jump.end, label.between(" ", ""))
+  })
+
+  statements = code.inside(package, @check.handler, labeling, (start, end) => {
     code.rewritten(package, @check.handler.file, start, end, name => {
       declaration = name.declaration else return Code.name(name.text, code.symbol_of(package, name))
       if variables.get(declaration) is some(variable) { return copy variable }
@@ -245,12 +250,12 @@ pub fn Handler.copy_for(
       }
 
       symbol: Symbol = if package.contains(@check.handler, declaration) {
-        :copied(name: declaration, call: exit)
+        :copied(name: declaration, call: setting.exit)
       } else {
         code.symbol_of(package, name)
       }
 
-      Code.name(name.text, symbol, name == declaration)
+      Code.name(setting.labels.get(declaration) else name.text, symbol, name == declaration)
     })
   })
 

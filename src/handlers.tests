@@ -140,3 +140,45 @@ test "a call that can't be folded is expanded as usual, and the report counts th
     == ["w: expanded 2 calls (1 folded), and removed it"]
   expect outcome_of("w", text).report == ["w: expanded 2 calls, and removed it"]
 }
+
+const searching = `
+  func w(a int) error {
+    if a < 0 { return bad }
+    switch a { case 1: return bad }
+    for range a { return bad }
+    return nil
+  }
+  `
+
+test "a break or a continue gets a label where the wrapper would catch it" {
+  expect folded(searching, "for x > 0 \{\nif err := w(x); err != nil \{ continue }\n}")
+    == `outer: for x > 0 { if x < 0 { continue }; switch x { case 1: continue }; for range x { continue outer } }`
+  expect folded(
+    searching,
+    "own: for x > 0 \{\nif err := w(x); err != nil \{ break }\ncontinue own\n}",
+  ).contains(`{ break }; switch x { case 1: break own }; for range x { break own }`)
+  expect folded(positive, "for x > 0 \{\nif _, err := w(x); err != nil \{ break }\n}")
+    == `for x > 0 { if x < 0 { break } }`
+}
+
+test "a statement gets one label, which no other has" {
+  check = `if err := w(x); err != nil { break }`
+  after = folded(searching, "for x > 0 \{\n{check}\n{check}\n}\nswitch \{\ndefault:\n{check}\n}")
+  expect after.starts_with("outer: for") and after.contains("outer2: switch")
+  expect after.count("break outer ") == 4 and after.count("break outer2 ") == 2
+}
+
+test "a call in a statement's header is expanded before that gets its label" {
+  text = program(
+    "{searching}\nfunc a() int \{ return b() }\nfunc b() int \{ print(); return 1 }",
+    "switch y := x; a() \{\ncase y:\nif err := w(x); err != nil \{ break }\n}",
+  )
+
+  expect expanded("w a b", text, may_fold: true)
+    .starts_with("\{ y := x; print(); outer: switch 1 \{")
+}
+
+test "each copy has its own of the handler's labels" {
+  after = folded(searching, "if err := w(x); err != nil \{\nspin: for \{ break spin }\nreturn\n}")
+  expect after.count(each("break spin2", "break spin3", "break spin4")) == 1
+}

@@ -21,9 +21,6 @@ pub data Outcome { changes: List<Change>, report: List<Text> }
 
 pub data InvalidInput { messages: List<Text> }
 
-// What to try next for a call that may be folded.
-type Attempt = careful_fold | no_fold
-
 type Inliner {
   package: Package,
   survey: Survey,
@@ -34,7 +31,8 @@ type Inliner {
   unformatted: Set<Size> = Set(),  // the files that were edited since they were last formatted
   left: Map<NodeId, Text> = Map(),  // why each call was left alone in the latest round
   first_faults: Map<NodeId, Text> = Map(),  // why the direct plans for some calls were rejected
-  fold_attempts: Map<NodeId, Attempt> = Map(),  // for the calls whose first folds didn't work
+  careful_folds: Set<NodeId> = Set(),  // the calls whose direct folds were rejected
+  unfoldable: Set<NodeId> = Set(),  // those whose folds were given up
 }
   claim @survey.describes(@package)
 
@@ -142,23 +140,20 @@ fn carry_out(package: Package, plans: [Plan]) -> Package {
 fn Inliner.expand(edit self) -> Bool {
   @left = Map()
   @first_faults = Map()
-  @fold_attempts = Map()
+  @careful_folds = Set()
+  @unfoldable = Set()
   calls = @survey.calls(@package)
   known = @failures()
   var postponed = Set<NodeId>()
   loop {
     pending = calls.filter(call => not @left.has(call))
-    foldable = pending.filter(call => @fold_attempts.get(call) != :no_fold)
-    schedule = Schedule.of(@package, @survey, known, foldable)
-    ready =
-      pending.filter(call => not postponed.has(call) and not schedule.holds_back(@package, call))
+    schedule = Schedule.of(@package, @survey, known, pending, @unfoldable)
+    ready = pending.filter(call => not postponed.has(call) and not schedule.waiting.has(call))
+    ruled_out = (@left.size, @unfoldable.size)
     plans = @plans(ready, schedule, Fates.of(@package, @survey.effects, schedule.folds.values()))
 
-    // The other plans took it that those calls would be folded.
-    if schedule.folds.any((call, _) => @left.has(call) or @fold_attempts.get(call) == :no_fold) {
-      continue
-    }
-
+    // The schedule may have counted on a call that has just been ruled out.
+    if not schedule.folds.is_empty() and (@left.size, @unfoldable.size) != ruled_out { continue }
     if plans.is_empty() { return false }
     changed = carry_out(@package, plans) catch rejected {
       @set_back(schedule, plans, rejected.faults, edit postponed)
@@ -193,16 +188,14 @@ fn Inliner.plans(edit self, calls: [NodeId], schedule: Schedule, fates: Fates) -
   for call in calls {
     if (call.file, call.start) < busy_until { continue }
     fold = schedule.folds.get(call)
-    is_careful = @first_faults.has(call) or @fold_attempts.get(call) == :careful_fold
+    is_careful = if fold is none { @first_faults.has(call) } else { @careful_folds.has(call) }
     manner: Manner = if is_careful { :careful } else { :direct }
     plan = expansion.plan(@package, @survey, additions, call, manner, fold, fates) catch reason {
       @left[call] = @first_faults.get(call) else reason.text
       continue
     }
 
-    if fold is not none and not plan.is_folded and not plan.only_prepares {
-      @fold_attempts[call] = :no_fold
-    }
+    if fold is not none and not plan.is_folded and not plan.only_prepares { @unfoldable.add(call) }
 
     if (call.file, plan.start) < busy_until { continue }
     busy_until = (call.file, plan.end)
@@ -235,7 +228,7 @@ fn Inliner.set_back(
   for call, message in blamed {
     explanation = "the result wouldn't pass the checks: {message}"
     if schedule.folds.has(call) {
-      @fold_attempts[call] = if @fold_attempts.has(call) { :no_fold } else { :careful_fold }
+      if @careful_folds.has(call) { @unfoldable.add(call) } else { @careful_folds.add(call) }
     } else if @first_faults.has(call) {
       @left[call] = explanation
     } else {
