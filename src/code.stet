@@ -100,6 +100,12 @@ pub fn assignment(targets: Code, operator: Str, values: Code) -> Code {
   joined([targets, Code(operator), values], " ")
 }
 
+// Returns an assignment that has := if any of its targets is new.
+pub fn setting(targets: Code, values: Code) -> Code {
+  declares = targets.mentions.any(mention => mention.may_declare)
+  assignment(targets, if declares { ":=" } else { "=" }, values)
+}
+
 pub fn variable(name: Code, type_code: Code) -> Code { joined([Code("var"), name, type_code], " ") }
 
 // Whether a name refers to the declaration that a symbol stands for.

@@ -2,6 +2,9 @@
 import ./checks { Check, Target }
 import ./effects { Effects }
 import ./folds { Fold }
+import ./code { Edit }
+import ./leftovers
+import ./survey { Survey }
 import ./syntax { NodeId, Package }
 
 // A variable's own checks are those of the folded calls that set it.
@@ -11,17 +14,25 @@ pub data Fate {
   is_read_elsewhere: Bool = false,  // Something reads it outside its own checks.
   is_read_by_check: Bool = false,   // One of its own checks stays, and reads it.
   is_private: Bool = false,         // One call declares it, and only that call's check names it.
+  is_pinned: Bool = false,          // Something that sets it can't do without it.
+  leftovers: List<NodeId> = [],     // where other statements declare it or assign to it
 }
 
 pub fn Fate.is_read(self) -> Bool { @is_read_elsewhere or @is_read_by_check }
 
 // Whether it's neither declared nor assigned any more.
-pub fn Fate.is_dropped(self) -> Bool { not @is_read() and @is_private }
+pub fn Fate.is_dropped(self) -> Bool {
+  not @is_read() and (@is_private or not (@is_exposed or @is_pinned))
+}
 
-// Has a fate for each variable that the round's folds set, by its declaration.
-pub data Fates { by_variable: Map<NodeId, Fate> = Map() }
+// These hold only if all the folds that they were worked out for are carried out together.
+pub data Fates {
+  by_variable: Map<NodeId, Fate> = Map(),  // for each that the folds set, by its declaration
+  freed: Set<NodeId> = Set(),              // those whose declarations go
+}
 
-pub fn Fates.of(package: Package, facts: Effects, folds: [Fold]) -> Fates {
+// `careful` has the calls whose folds have to keep what they can.
+pub fn Fates.of(package: Package, survey: Survey, folds: [Fold], careful: Set<NodeId>) -> Fates {
   var by_statement = Map<NodeId, Fold>(), fates = Fates {}
   for fold in folds {
     by_statement[fold.check.assignment] = fold
@@ -30,38 +41,68 @@ pub fn Fates.of(package: Package, facts: Effects, folds: [Fold]) -> Fates {
 
   for variable in folds.flat_map(fold => fold.check.variables()) {
     if fates.by_variable.has(variable) { continue }
-    fates.by_variable[variable] = fate_of(package, facts, by_statement, variable)
+    fate = fate_of(package, survey, by_statement, careful, variable)
+    if fate.is_dropped() and variable.parent.kind is not :field { fates.freed.add(variable) }
+    fates.by_variable[variable] = fate
   }
 
   fates
 }
 
 // `folds` has each fold twice, by its assignment and by its if.
-fn fate_of(package: Package, facts: Effects, folds: Map<NodeId, Fold>, variable: NodeId) -> Fate {
+fn fate_of(
+  package: Package,
+  survey: Survey,
+  folds: Map<NodeId, Fold>,
+  careful: Set<NodeId>,
+  variable: NodeId,
+) -> Fate {
   if package.level(variable) != :local or variable.parent.parent.role is :results {
     return Fate { is_exposed: true, is_read_elsewhere: true }
   }
 
-  names = package.uses_of(variable)
-  var fate = Fate { is_exposed: facts.escapes(variable) }
+  var names = package.uses_of(variable)
+  var fate = Fate { is_exposed: survey.effects.escapes(variable) }
   if folds.get(variable.parent) is some(fold) {
     fate.is_private = names.all(name => fold.check.holds(package, name))
   }
 
+  if variable.parent.kind is not :field { names.push(variable) }
   for name in names {
-    own = package.ancestors(name).first_where(outer => {
-      folds.get(outer) is some(fold)
-        and fold.check.holds(package, name)
-        and fold.check.variables().has(variable)
-    })
+    is_read = name != variable and effects.counts_as_use(package, name)
+    around = package.ancestors(name).first_where(outer => folds.has(outer)) else {
+      if is_read {
+        fate.is_read_elsewhere = true
+      } else if leftovers.can_take_out(package, survey, name) {
+        fate.leftovers.push(name)
+      } else {
+        fate.is_pinned = true
+      }
 
-    match own {
-      some(statement) => if folds[statement].keeps_check { fate.is_read_by_check = true }
-      none => if effects.counts_as_use(package, name) { fate.is_read_elsewhere = true }
+      continue
+    }
+
+    check = folds[around].check
+    own = check.targets.find(:variable(variable))
+    if own is not none and check.holds(package, name) {
+      if folds[around].keeps_check { fate.is_read_by_check = true }
+    } else if is_read {
+      fate.is_read_elsewhere = true
+    } else {
+      is_plain = own is some(at)
+        and package.with_parens(name).parent == check.assignment
+        and check.has_result_type(package, at)
+      if not is_plain or careful.has(check.call) { fate.is_pinned = true }
     }
   }
 
   fate
+}
+
+// Returns the edits that take the dropped variables out of the statements that aren't folded.
+pub fn Fates.edits(self, package: Package, facts: Effects) -> List<Edit> {
+  dropped = @by_variable.values().filter(fate => fate.is_dropped())
+  leftovers.taking_out(package, facts, dropped.flat_map(fate => fate.leftovers))
 }
 
 // Whether nothing is assigned to a target any more.
@@ -71,11 +112,6 @@ pub fn Fates.is_unwanted(self, target: Target) -> Bool {
     :variable(variable) => @by_variable[variable].is_dropped()
     :place => false
   }
-}
-
-// Returns those of a call's variables whose declarations go.
-pub fn Fates.freed(self, check: Check) -> Set<NodeId> {
-  Set.of(check.variables().filter(variable => @by_variable[variable].is_dropped()))
 }
 
 // Returns those of a call's variables that stay, though Go would call them unused.

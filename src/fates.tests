@@ -10,7 +10,7 @@ const prelude = `
 fn first_target(statements: Str) -> Text {
   package = package_of("{prelude}\nfunc f(t T) (named int) \{\n{statements}\nreturn\n}")
   all = folds_in(package)
-  fates = Fates.of(package, Effects.of(package), all)
+  fates = Fates.of(package, Survey.of(package, Set.of(["w"]), Set()), all, Set())
   check = all[all.size - 1].check
   if fates.must_assign(package, check, 0) { return "assigned in a copy" }
   if fates.by_variable[check.variables()[0]].is_dropped() { "dropped" } else { "kept" }

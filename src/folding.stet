@@ -35,7 +35,7 @@ fn Site.fold(self, fold: Fold, fates: Fates, import_names: Map<Text, Text>) -> P
       .union(handler.outer_names)
       .union(handler.own_names)
   )
-  namer.freed = fates.freed(check)
+  namer.freed = fates.freed
   copier.renames = @renames(copier, :flat, edit namer)
   lines = [@temporaries(copier, binding.passed, binding.passings)] + @unread_variables(copier)
   var declarations = List<Code>()
@@ -189,13 +189,7 @@ fn Site.folded_ending(self, folding: Folding, edit namer: Namer) -> Code {
   }
 
   left = code.joined(targets, ", ")
-  operator = if left.mentions.any(mention => mention.may_declare) { ":=" } else { "=" }
-  assignment = if left.is_empty() {
-    left
-  } else {
-    code.assignment(left, operator, code.joined(values, ", "))
-  }
-
+  assignment = if left.is_empty() { left } else { code.setting(left, code.joined(values, ", ")) }
   unread = folding.fates.unread(@package, check).map(variable => {
     code.assignment(Code("_"), "=", Code.name(variable.text, :local(variable)))
   })

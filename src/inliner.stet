@@ -127,12 +127,13 @@ spec fn is_allowed(package: Package, plan: Plan) -> Bool {
   package.callee(plan.call) is some(function) and wrappers.may_be_expanded(package, function)
 }
 
-fn carry_out(package: Package, plans: [Plan]) -> Package {
+fn carry_out(package: Package, plans: [Plan], tidying: [Edit]) -> Package {
   // No round expands a function that's recursive, defers work or is skipped by a log call.
   proved require every plan in plans { is_allowed(package, plan) }
 
   edits = plans.flat_map(plan => plan.edits)
     + imports.adding(package, plans.flat_map(plan => plan.imports))
+    + tidying
   rewriting.apply(package, edits)
 }
 
@@ -147,15 +148,15 @@ fn Inliner.expand(edit self) -> Bool {
   var postponed = Set<NodeId>()
   loop {
     pending = calls.filter(call => not @left.has(call))
-    schedule = Schedule.of(@package, @survey, known, pending, @unfoldable)
-    ready = pending.filter(call => not postponed.has(call) and not schedule.waiting.has(call))
+    var schedule = Schedule.of(@package, @survey, known, pending, @unfoldable)
     ruled_out = (@left.size, @unfoldable.size)
-    plans = @plans(ready, schedule, Fates.of(@package, @survey.effects, schedule.folds.values()))
+    (plans, tidying) =
+      @settled_plans(pending.filter(call => not postponed.has(call)), edit schedule)
 
     // The schedule may have counted on a call that has just been ruled out.
     if not schedule.folds.is_empty() and (@left.size, @unfoldable.size) != ruled_out { continue }
     if plans.is_empty() { return false }
-    changed = carry_out(@package, plans) catch rejected {
+    changed = carry_out(@package, plans, tidying) catch rejected {
       @set_back(schedule, plans, rejected.faults, edit postponed)
       continue
     }
@@ -177,6 +178,28 @@ fn Inliner.failures(self) -> Set<Failure> {
 
 fn Inliner.name_called(self, call: NodeId) -> Text {
   (@survey.wrapper_called(@package, call) else panic("it's a call to a wrapper")).name
+}
+
+// Returns the plans for a round, and the edits that take out the variables that its folds drop.
+fn Inliner.settled_plans(
+  edit self,
+  calls: [NodeId],
+  edit schedule: Schedule,
+) -> (List<Plan>, List<Edit>) {
+  claim identical(@package, old @package)
+  claim every plan in result.0 { is_allowed(@package, plan) }
+
+  loop {
+    fates = Fates.of(@package, @survey, schedule.current(), @careful_folds)
+    plans = @plans(calls.filter(call => schedule.is_ready(call)), schedule, fates)
+
+    // If a fold needs preparing for, the others wait, since they may have counted on it.
+    if plans.any(plan => plan.only_prepares and schedule.folds.has(plan.call)) {
+      return (plans.filter(plan => plan.only_prepares), [])
+    }
+
+    if not schedule.settle(fates, plans) { return (plans, fates.edits(@package, @survey.effects)) }
+  }
 }
 
 // Returns plans that don't overlap, and notes the calls that are refused.

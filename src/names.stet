@@ -57,7 +57,7 @@ pub data Namer {
   wrapper: NodeId,
   incoming: Set<Text>,  // the names that the expansion will write inside the wrapper's scopes
   declared: List<Text> = [],  // the names that it will declare in the caller's block
-  freed: Set<NodeId> = Set(),  // the caller's declarations that this round takes away
+  freed: read Set<NodeId>? = none,  // the caller's declarations that this round takes away
 }
 
 // Whether declaring a name beside the call could clash with, or hide, something that's needed
@@ -70,7 +70,7 @@ fn Namer.is_taken_at_call(self, package: Package, name: Text) -> Bool {
       package.is_scoped(mention) and match mention.declaration {
         some(declaration) if package.level(mention) == :local => {
           mention == declaration
-            and not @freed.has(declaration)
+            and @freed?.has(declaration) != true
             and package.contains(package.scope_of(declaration), @call)
         }
         else => true

@@ -1,13 +1,16 @@
 // Decides which calls a round folds, and which have to wait for a later one.
 import ./checks { Check }
 import ./failures { Failure }
+import ./expansion { Plan }
+import ./fates { Fates }
 import ./folds { Fold }
 import ./survey { Survey }
 import ./syntax { NodeId, Package }
 
 pub type Schedule {
   pub readonly folds: Map<NodeId, Fold> = Map(),  // by call
-  pub readonly waiting: Set<NodeId> = Set(),
+  waiting: Set<NodeId> = Set(),  // the calls that something else has to come before
+  put_off: Set<NodeId> = Set(),  // the folds that the round turned out to have no room for
 }
 
 // `calls` has those that aren't known to be left, in the order of Survey.calls. Those in
@@ -43,4 +46,36 @@ fn may_label_too_soon(package: Package, check: Check, pending: Set<NodeId>) -> B
       part.role is not :body and package.subtree(part).any(node => pending.has(node))
     })
   })
+}
+
+// Returns the folds that are still meant to be carried out in this round.
+pub fn Schedule.current(self) -> List<Fold> {
+  @folds.values().filter(fold => not @put_off.has(fold.check.call))
+}
+
+pub fn Schedule.is_ready(self, call: NodeId) -> Bool {
+  not @waiting.has(call) and not @put_off.has(call)
+}
+
+// Puts off the folds that got no plan, and returns whether there were any, in which case the fates
+// and the plans are out of date.
+pub fn Schedule.settle(edit self, fates: Fates, plans: [Plan]) -> Bool {
+  planned = Set.of(plans.map(plan => plan.call))
+  current = @current()
+  missed = current.filter(fold => not planned.has(fold.check.call))
+  @put_off.extend(missed.map(fold => fold.check.call))
+
+  // A variable can be dropped only if all its checks go at once. So those folds wait for each
+  // other, unless that would leave the round with nothing to do.
+  shared = Set.of(missed.flat_map(fold => fold.check.variables()))
+  partners = Set.of(
+    current
+      .filter(
+        fold => fold.check.variables()
+          .any(variable => shared.has(variable) and fates.by_variable[variable].is_dropped())
+      )
+      .map(fold => fold.check.call)
+  )
+  if not partners.has_all(planned) { @put_off.add_all(partners) }
+  not missed.is_empty()
 }

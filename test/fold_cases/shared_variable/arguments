@@ -1,0 +1,1 @@
+--fold checkUp hostPath
