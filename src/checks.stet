@@ -1,7 +1,7 @@
 // Finds the calls whose callers test them for failure at once, and give up if they failed.
 import ./syntax { NodeId, Package }
 
-const max_handler_size = 4  // This limit comes from the ticket for --fold.
+pub const max_handler_size = 4  // This limit comes from the ticket for --fold.
 
 pub type Test = not_nil | is_false
 
@@ -115,7 +115,7 @@ fn is_exit(package: Package, statement: NodeId) -> Bool {
 }
 
 // Returns how many statements a block has, counting nested ones.
-fn size_of(package: Package, block: NodeId) -> Int {
+pub fn size_of(package: Package, block: NodeId) -> Int {
   package.subtree(block).count(node => match node.kind {
     :block_stmt => node.parent.kind is :block_stmt | :case_clause | :comm_clause | :labeled_stmt
     :expr_stmt | :send_stmt | :assign_stmt => node.role is not :assign | :comm

@@ -16,6 +16,13 @@ pub fn last_return(package: Package, body: Body) -> NodeId? {
   if statement.kind is :return_stmt and body.returns.size > 1 { statement } else { none }
 }
 
+// Returns the wrapper whose last return gives just a call, if there is one.
+pub fn wrapper_ending_in(package: Package, survey: Survey, call: NodeId) -> NodeId? {
+  exit = package.with_parens(call).parent
+  is_last = last_return(package, try survey.bodies.get(call.top)) == exit
+  if is_last and exit.children.size == 1 { call.top } else { none }
+}
+
 pub fn find(package: Package, survey: Survey, sentinels: Sentinels) -> List<Failure> {
   var found = List<Failure>()
   for function, body in survey.bodies {

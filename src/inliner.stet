@@ -27,12 +27,16 @@ type Inliner {
   unchecked: Unchecked,
   may_fold: Bool,
   expanded: Map<Text, Int> = Map(),  // how many calls, for each wrapper
-  folded: Map<Text, Int> = Map(),  // how many of those
-  unformatted: Set<Size> = Set(),  // the files that were edited since they were last formatted
-  left: Map<NodeId, Text> = Map(),  // why each call was left alone in the latest round
+  folded: Map<Text, Int> = Map(),    // how many of those
+  unformatted: Set<Size> = Set(),    // the files that were edited since they were last formatted
+
+  // It's kept from round to round, since a return may not look like a failure once it's been
+  // copied.
+  known: Set<Failure> = Set(),
+  left: Map<NodeId, Text> = Map(),          // why each call was left alone in the latest round
   first_faults: Map<NodeId, Text> = Map(),  // why the direct plans for some calls were rejected
-  careful_folds: Set<NodeId> = Set(),  // the calls whose direct folds were rejected
-  unfoldable: Set<NodeId> = Set(),  // those whose folds were given up
+  careful_folds: Set<NodeId> = Set(),       // the calls whose direct folds were rejected
+  unfoldable: Set<NodeId> = Set(),          // those whose folds were given up
 }
   claim @survey.describes(@package)
 
@@ -144,11 +148,11 @@ fn Inliner.expand(edit self) -> Bool {
   @careful_folds = Set()
   @unfoldable = Set()
   calls = @survey.calls(@package)
-  known = @failures()
+  if @may_fold { @note_failures() }
   var postponed = Set<NodeId>()
   loop {
     pending = calls.filter(call => not @left.has(call))
-    var schedule = Schedule.of(@package, @survey, known, pending, @unfoldable)
+    var schedule = Schedule.of(@package, @survey, @known, pending, @unfoldable)
     ruled_out = (@left.size, @unfoldable.size)
     (plans, tidying) =
       @settled_plans(pending.filter(call => not postponed.has(call)), edit schedule)
@@ -161,19 +165,28 @@ fn Inliner.expand(edit self) -> Bool {
       continue
     }
 
-    for plan in plans {
-      if not plan.only_prepares { @expanded.increment(@name_called(plan.call)) }
-      if plan.is_folded { @folded.increment(@name_called(plan.call)) }
-    }
-
+    @note_done(plans)
     @move_to(changed)
     return true
   }
 }
 
-fn Inliner.failures(self) -> Set<Failure> {
-  if not @may_fold { return Set() }
-  Set.of(failures.find(@package, @survey, Sentinels.of(@package, @survey, @unchecked)))
+fn Inliner.note_failures(edit self) {
+  @known.extend(failures.find(@package, @survey, Sentinels.of(@package, @survey, @unchecked)))
+}
+
+fn Inliner.note_done(edit self, plans: [Plan]) {
+  for plan in plans {
+    if plan.only_prepares { continue }
+    @expanded.increment(@name_called(plan.call))
+    if plan.is_folded { @folded.increment(@name_called(plan.call)) }
+
+    // That wrapper may have new early returns.
+    if failures.wrapper_ending_in(@package, @survey, plan.call) is some(function) {
+      name = @survey.wrappers[function].name
+      @known.retain(failure => failure.wrapper != name)
+    }
+  }
 }
 
 fn Inliner.name_called(self, call: NodeId) -> Text {

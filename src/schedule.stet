@@ -1,4 +1,5 @@
 // Decides which calls a round folds, and which have to wait for a later one.
+import ./body { Body }
 import ./checks { Check }
 import ./failures { Failure }
 import ./expansion { Plan }
@@ -36,7 +37,41 @@ pub fn Schedule.of(
     }
   }
 
+  schedule.order_layers(package, survey, calls)
   schedule
+}
+
+// Has calls wait, so that expanding one layer of wrappers doesn't keep another from being folded.
+fn Schedule.order_layers(edit self, package: Package, survey: Survey, calls: [NodeId]) {
+  var inner_checks = Map<NodeId, List<Check>>(), folded_wrappers = Set<NodeId>()
+  for call, fold in @folds {
+    if survey.bodies.has(call.top) { inner_checks.get_or_insert(call.top, []).push(fold.check) }
+    folded_wrappers.add(package.callee(call) else panic("it's a call to a wrapper"))
+  }
+
+  for call in calls {
+    wrapper = package.callee(call) else panic("it's a call to a wrapper")
+    spoils_check = inner_checks.get(wrapper) is some(inside)
+      and inside.any(
+        check => not stays_checked(package, survey.bodies[wrapper], check, @folds.get(call))
+      )
+
+    // This call's returns would become early ones of the wrapper that it's in, and they may not
+    // fail.
+    spoils_wrapper = failures.wrapper_ending_in(package, survey, call) is some(outer)
+      and folded_wrappers.has(outer)
+    if spoils_check or spoils_wrapper { @waiting.add(call) }
+  }
+}
+
+// Whether a check inside a wrapper will still be one in the copy for a call with the fold `outer`.
+fn stays_checked(package: Package, body: Body, inner: Check, outer: Fold?) -> Bool {
+  count = body.returns.count(exit => package.contains(inner.handler, exit))
+  fold = outer else return count == 0
+
+  // A return becomes a copy of the outer handler, after a statement or two that set its variables.
+  growth = count * (checks.size_of(package, fold.check.handler) + 1)
+  checks.size_of(package, inner.handler) + growth <= checks.max_handler_size
 }
 
 // A label could keep statements from going before a loop or a switch, so its header goes first.
