@@ -350,15 +350,15 @@ def output_of(folder):
     return subprocess.run([f"{folder}/run"], check=True, capture_output=True, text=True).stderr.splitlines()
 
 
-def check(seed):
-    texts, names = program(random.Random(seed))
+def check(seed, texts, names, options=()):
+    """Returns the report."""
     before, after = f"before{seed}", f"after{seed}"
     for folder in before, after:
         os.makedirs(folder, exist_ok=True)
         for name, text in texts.items():
             with open(f"{folder}/{name}", "w") as file:
                 file.write(text)
-    run = subprocess.run([os.environ["PROGRAM"], "--write", after, *names], capture_output=True, text=True)
+    run = subprocess.run([os.environ["PROGRAM"], "--write", *options, after, *names], capture_output=True, text=True)
     assert run.returncode == 0, f"seed {seed}: {run.stderr}"
     for case, (old, new) in enumerate(zip(output_of(before), output_of(after), strict=True)):
         assert old == new, f"seed {seed}: case{case} printed\n{old}\nand now prints\n{new}"
@@ -369,8 +369,14 @@ def check(seed):
         is_bad_constant = re.search(r"duplicate case .*constant|constant \d+.* overflows", reason)
         assert reason.startswith(("it needs statements", "a go or defer")) or is_bad_constant, f"seed {seed}: {reason}"
     assert sum(map(int, re.findall(r"expanded (\d+)", run.stderr))) > 100, run.stderr
+    return run.stderr
 
 
-first, count = map(int, sys.argv[1:] or [0, 5])
-for each_seed in range(first, first + count):
-    check(each_seed)
+def seeds():
+    first, count = map(int, sys.argv[1:] or [0, 5])
+    return range(first, first + count)
+
+
+if __name__ == "__main__":
+    for each_seed in seeds():
+        check(each_seed, *program(random.Random(each_seed)))
