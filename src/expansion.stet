@@ -60,6 +60,7 @@ data Site {
   package: read Package,
   survey: read Survey,
   additions: read Additions,
+  fates: read Fates,
   body: read Body,
   call: NodeId,
   manner: Manner,
@@ -97,7 +98,16 @@ pub fn plan(
 
   wrapper = survey.wrapper_called(package, call) else panic("it's a call to a wrapper")
   if wrapper.refusal is some(reason) { fail reason }
-  site = Site { package, survey, additions, body: survey.bodies[wrapper.declaration], call, manner }
+  site = Site {
+    package,
+    survey,
+    additions,
+    fates,
+    body: survey.bodies[wrapper.declaration],
+    call,
+    manner,
+  }
+
   site.check_place()
   if site.body.returns_in_iterator and site.body.has_escaping_result { fail Reason.iterator }
   if package.parts(call, :args) is [inner] and package.shape(inner) is :tuple {
@@ -110,7 +120,7 @@ pub fn plan(
   // This comes first even for a fold, so that a call that would be left alone still is.
   usual = site.completed(site.expand(import_names), new_imports)
   wanted = fold else return usual
-  site.completed(site.fold(wanted, fates, import_names), new_imports) catch _ { usual }
+  site.completed(site.fold(wanted, import_names), new_imports) catch _ { usual }
 }
 
 // Returns a plan with the imports that it needs, or else the renaming that has to come before it.
@@ -275,7 +285,11 @@ fn Site.bind(self, import_names: Map<Text, Text>) -> Binding {
     none
   }
 
-  passed = operands.of_call(@package, @survey, @call, slice_type)
+  var passed = operands.of_call(@package, @survey, @call, slice_type)
+  for edit operand in passed {
+    if @fates.may_be_last_use(operand.value.code) { operand.is_droppable = false }
+  }
+
   passings = @passings(passed)
   var outer_names = Set.of(@body.free_names.map(name => name.text)), argument_names = Set<Text>()
   outer_names.extend(import_names.values())

@@ -2,7 +2,7 @@
 import ./checks { Check, Target }
 import ./effects { Effects }
 import ./folds { Fold }
-import ./code { Edit }
+import ./code { Code, Edit }
 import ./leftovers
 import ./survey { Survey }
 import ./syntax { NodeId, Package }
@@ -13,6 +13,7 @@ pub data Fate {
   is_exposed: Bool = false,
   is_read_elsewhere: Bool = false,  // Something reads it outside its own checks.
   is_read_by_check: Bool = false,   // One of its own checks stays, and reads it.
+  is_used_for_good: Bool = false,   // It has a use that no expansion will take away.
   is_private: Bool = false,         // One call declares it, and only that call's check names it.
   is_pinned: Bool = false,          // Something that sets it can't do without it.
   leftovers: List<NodeId> = [],     // where other statements declare it or assign to it
@@ -58,45 +59,52 @@ fn fate_of(
   variable: NodeId,
 ) -> Fate {
   if package.level(variable) != :local or variable.parent.parent.role is :results {
-    return Fate { is_exposed: true, is_read_elsewhere: true }
+    return Fate { is_exposed: true, is_read_elsewhere: true, is_used_for_good: true }
   }
 
+  is_parameter = variable.parent.kind is :field
   var names = package.uses_of(variable)
-  var fate = Fate { is_exposed: survey.effects.escapes(variable) }
+  var fate = Fate { is_exposed: survey.effects.escapes(variable), is_used_for_good: is_parameter }
   if folds.get(variable.parent) is some(fold) {
     fate.is_private = names.all(name => fold.check.holds(package, name))
   }
 
-  if variable.parent.kind is not :field { names.push(variable) }
+  if not is_parameter { names.push(variable) }
   for name in names {
-    is_read = name != variable and effects.counts_as_use(package, name)
-    around = package.ancestors(name).first_where(outer => folds.has(outer)) else {
-      if is_read {
-        fate.is_read_elsewhere = true
-      } else if leftovers.can_take_out(package, survey, name) {
-        fate.leftovers.push(name)
-      } else {
-        fate.is_pinned = true
+    ancestors = package.ancestors(name)
+    around = ancestors.first_where(outer => folds.has(outer))
+    fold: read Fold? = folds.get(around else name)
+    at = fold?.check.targets.find(:variable(variable))
+    if fold is some(own) and at is not none and own.check.holds(package, name) {
+      if own.keeps_check {
+        (fate.is_read_by_check, fate.is_used_for_good) = (true, true)
       }
-
-      continue
-    }
-
-    check = folds[around].check
-    own = check.targets.find(:variable(variable))
-    if own is not none and check.holds(package, name) {
-      if folds[around].keeps_check { fate.is_read_by_check = true }
-    } else if is_read {
+    } else if name != variable and effects.counts_as_use(package, name) {
       fate.is_read_elsewhere = true
+      if ancestors.all(outer => survey.wrapper_called(package, outer) is none) {
+        fate.is_used_for_good = true
+      }
+    } else if fold is some(setter) {
+      is_plain = at is some(result)
+        and package.with_parens(name).parent == setter.check.assignment
+        and setter.check.has_result_type(package, result)
+      if not is_plain or careful.has(setter.check.call) { fate.is_pinned = true }
+    } else if leftovers.can_take_out(package, survey, name) {
+      fate.leftovers.push(name)
     } else {
-      is_plain = own is some(at)
-        and package.with_parens(name).parent == check.assignment
-        and check.has_result_type(package, at)
-      if not is_plain or careful.has(check.call) { fate.is_pinned = true }
+      fate.is_pinned = true
     }
   }
 
   fate
+}
+
+// Whether an argument names a variable that Go might call unused without it, once its checks have
+// gone.
+pub fn Fates.may_be_last_use(self, argument: Code) -> Bool {
+  argument.mentions.any(mention => {
+    mention.symbol is :local(variable) and @by_variable.get(variable)?.is_used_for_good == false
+  })
 }
 
 // Returns the edits that take the dropped variables out of the statements that aren't folded.

@@ -5,14 +5,13 @@ part of expansion
 // What's needed to write one folded call.
 data Folding {
   fold: read Fold,
-  fates: read Fates,
   copier: Copier,
   handler: Handler,
   named_results: List<Code>,  // as in Returns
   labels: Map<NodeId, Text>,  // those that the caller's statements are given
 }
 
-fn Site.fold(self, fold: Fold, fates: Fates, import_names: Map<Text, Text>) -> Plan {
+fn Site.fold(self, fold: Fold, import_names: Map<Text, Text>) -> Plan {
   claim if succeeds { result.call == @call }
 
   check = fold.check
@@ -25,7 +24,7 @@ fn Site.fold(self, fold: Fold, fates: Fates, import_names: Map<Text, Text>) -> P
     return Plan { ..saving, only_prepares: true }
   }
 
-  must_assign = List.filled_by(check.targets.size, at => fates.must_assign(@package, check, at))
+  must_assign = List.filled_by(check.targets.size, at => @fates.must_assign(@package, check, at))
   handler = Handler.of(@package, @survey.effects, check, must_assign, @manner is :careful)
   binding = @bind(import_names)
   var copier = binding.copier
@@ -35,13 +34,13 @@ fn Site.fold(self, fold: Fold, fates: Fates, import_names: Map<Text, Text>) -> P
       .union(handler.outer_names)
       .union(handler.own_names)
   )
-  namer.freed = fates.freed
+  namer.freed = @fates.freed
   copier.renames = @renames(copier, :flat, edit namer)
   lines = [@temporaries(copier, binding.passed, binding.passings)] + @unread_variables(copier)
   var declarations = List<Code>()
   named_results = @declare_named_results(copier, edit namer, edit declarations)
   labels = @labels(check, edit namer)
-  folding = Folding { fold, fates, copier, handler, named_results, labels }
+  folding = Folding { fold, copier, handler, named_results, labels }
   statements = @folded_body(folding, edit namer)
 
   // A named result may have been given only by bare returns, and not be wanted.
@@ -175,7 +174,7 @@ fn Site.folded_ending(self, folding: Folding, edit namer: Namer) -> Code {
   given = if is_passed_on { [] } else { @given(folding, exit, edit namer, edit lines) }
   if is_passed_on { values.push(folding.copier.code(@package, exit.children[0])) }
   for at, target in check.targets {
-    is_blank = folding.fates.is_unwanted(target)
+    is_blank = @fates.is_unwanted(target)
     if not is_passed_on {
       each = given[at]
       if is_blank and each.operand.is_droppable { continue }
@@ -190,7 +189,7 @@ fn Site.folded_ending(self, folding: Folding, edit namer: Namer) -> Code {
 
   left = code.joined(targets, ", ")
   assignment = if left.is_empty() { left } else { code.setting(left, code.joined(values, ", ")) }
-  unread = folding.fates.unread(@package, check).map(variable => {
+  unread = @fates.unread(@package, check).map(variable => {
     code.assignment(Code("_"), "=", Code.name(variable.text, :local(variable)))
   })
 

@@ -55,3 +55,9 @@ test "a fold waits for another that shares its variable" {
     + "\nfunc f() error \{ a, err := w(1); {check}; a, err = w(same(a)); {check}; return nil }"
   expect expanded("w same", text, may_fold: true).starts_with("{first}; a := n; ")
 }
+
+test "an argument isn't dropped if it's the last use of a variable whose check goes" {
+  text = "{prelude}\nfunc ignore(error) \{}\nfunc f() error \{ _, err := w(); {check}; ignore(err); return nil }"
+  expect expanded("w ignore", text, may_fold: true)
+    == "{numbered}; _, err := n, error(nil); _ = err; return nil"
+}
