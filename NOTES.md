@@ -66,8 +66,8 @@
   fail*. A bare return gives the named results. A return surely fails if it gives v:
   - `false` for `!v`, or else a call to `errors.New` or `fmt.Errorf`, or `&T{…}`.
   - An unexported package-level variable that's declared with one of those, and is never assigned and
-    never has its address taken. It doesn't count if it's declared in a file with a build constraint,
-    is named in a file that isn't checked, or could be read by a method before it's been set.
+    never has its address taken. It doesn't count if it's declared in another file that has a build
+    constraint, is named in a file that isn't checked, or could be read by a method before it's set.
   - A local variable x inside the block of `if x != nil` or `if !x`, with no assignment to x since the
     test. If a pointer or a closure could change x, there must be no side effect since then, apart
     from assigning to other variables by name.

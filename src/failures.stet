@@ -30,7 +30,7 @@ pub fn find(package: Package, survey: Survey, sentinels: Sentinels) -> List<Fail
     for result in 0..body.results.size {
       for test in Test.all {
         all_fail = body.returns.all(exit => {
-          exit == last or surely_fails(package, survey.effects, sentinels, body, exit, result, test)
+          exit == last or surely_fails(package, survey, sentinels, body, exit, result, test)
         })
 
         if all_fail {
@@ -45,7 +45,7 @@ pub fn find(package: Package, survey: Survey, sentinels: Sentinels) -> List<Fail
 
 fn surely_fails(
   package: Package,
-  facts: Effects,
+  survey: Survey,
   sentinels: Sentinels,
   body: Body,
   exit: NodeId,
@@ -54,12 +54,18 @@ fn surely_fails(
 ) -> Bool {
   value = given(package, body, exit, result) else return false
   variable = value.declaration else return test_met_by(package, value) == test
-  sentinels.tests.get(variable) == test or package.ancestors(exit).any(block => {
+  if package.level(variable) != :local {
+    // Another build may have a variable of the same name that holds something else.
+    is_always_there = variable.file == exit.file
+      or not survey.conditional_files.has(package.sources[variable.file].name)
+    return is_always_there and sentinels.tests.get(variable) == test
+  }
+
+  package.ancestors(exit).any(block => {
     block.role is :body
       and block.parent.kind is :if_stmt
       and checks.test_in(package, block.parent) == (variable, test)
-      and package.level(variable) == :local
-      and not may_have_changed(package, facts, variable, block, exit)
+      and not may_have_changed(package, survey.effects, variable, block, exit)
   })
 }
 

@@ -98,6 +98,7 @@ test "but not if anything could give it another value" {
   expect tests_met("var bad = &T\{}; {wrapper}".replace("bad", "Bad")) == []
   expect tests_met("var bad = &T\{}; {wrapper}", unchecked: "bad = nil") == []
   expect tests_met(wrapper, other: `var bad = &T{}`) == []
+  expect tests_met("", other: "var bad = &T\{}; {wrapper}") == [:not_nil]
 }
 
 test "or if a method could read it before it's set" {

@@ -41,7 +41,6 @@ pub fn Sentinels.of(package: Package, survey: Survey, unchecked: Unchecked) -> S
       and not reached.names.has(name)
       and not removal.is_exported(name.text)
       and not unchecked.files.has(name.text)
-      and not survey.conditional_files.has(package.sources[name.file].name)
       and not package.uses_of(name).any(place => {
         effects.is_assigned_at(package, place) or effects.is_addressed_at(package, place)
       })
