@@ -108,6 +108,11 @@ pub fn plan(arguments: [Argument]) -> List<Passing> {
       and (if result[i] == :substituted { not arguments[i].needs_variable })
   }
 
+  // It gets that variable even if the body never uses it.
+  claim every i in 0..arguments.size {
+    if arguments[i].needs_variable { result[i] == :temporary }
+  }
+
   // A constant, or a variable that no call can change, doesn't get a temporary without a need.
   claim every i in 0..arguments.size {
     if arguments[i].purity == :fixed and arguments[i].is_simple and arguments[i].usages.size > 0 {

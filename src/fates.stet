@@ -50,6 +50,24 @@ pub fn Fates.of(package: Package, survey: Survey, folds: [Fold], careful: Set<No
   fates
 }
 
+spec fn is_outside_read(
+  package: Package,
+  folds: Map<NodeId, Fold>,
+  variable: NodeId,
+  name: NodeId,
+) -> Bool {
+  name != variable
+    and effects.counts_as_use(package, name)
+    and package.ancestors(name).all(outer => not folds.has(outer))
+}
+
+fn fold_around(package: Package, folds: Map<NodeId, Fold>, name: NodeId) -> read Fold? {
+  from folds
+  claim if package.ancestors(name).all(outer => not folds.has(outer)) { result is none }
+
+  folds.get(try package.ancestors(name).first_where(outer => folds.has(outer)))
+}
+
 // `folds` has each fold twice, by its assignment and by its if.
 fn fate_of(
   package: Package,
@@ -58,6 +76,14 @@ fn fate_of(
   careful: Set<NodeId>,
   variable: NodeId,
 ) -> Fate {
+  // A package-level variable is never dropped,
+  claim if package.level(variable) != :local { not result.is_dropped() }
+
+  // and nor is one that's read outside the folded calls and their checks.
+  claim every name in package.uses_of(variable) {
+    if is_outside_read(package, folds, variable, name) { not result.is_dropped() }
+  }
+
   if package.level(variable) != :local or variable.parent.parent.role is :results {
     return Fate { is_exposed: true, is_read_elsewhere: true, is_used_for_good: true }
   }
@@ -70,10 +96,12 @@ fn fate_of(
   }
 
   if not is_parameter { names.push(variable) }
-  for name in names {
-    ancestors = package.ancestors(name)
-    around = ancestors.first_where(outer => folds.has(outer))
-    fold: read Fold? = folds.get(around else name)
+  for done, name in names {
+    invariant every i in 0..done {
+      if is_outside_read(package, folds, variable, names[i]) { fate.is_read_elsewhere }
+    }
+
+    fold = fold_around(package, folds, name)
     at = fold?.check.targets.find(:variable(variable))
     if fold is some(own) and at is not none and own.check.holds(package, name) {
       if own.keeps_check {
@@ -81,7 +109,7 @@ fn fate_of(
       }
     } else if name != variable and effects.counts_as_use(package, name) {
       fate.is_read_elsewhere = true
-      if ancestors.all(outer => survey.wrapper_called(package, outer) is none) {
+      if package.ancestors(name).all(outer => survey.wrapper_called(package, outer) is none) {
         fate.is_used_for_good = true
       }
     } else if fold is some(setter) {

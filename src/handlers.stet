@@ -136,31 +136,54 @@ fn Handler.values(self, given: [Given], is_wanted: fn(Size) -> Bool) -> Map<Node
   values
 }
 
-fn Handler.passings(self, package: Package, given: [Given]) -> List<Passing> {
-  values = @values(given, at => not @must_assign[at])
-  substitution = Substitution { package, values }
-  var described = List<Argument>()
-  for at, each in given {
-    (operand, places) = (each.operand, @mentions(package, at))
-    needs_variable = @must_assign[at] or places.any(place => {
-      @is_careful
-        or @disturbs(package, each)
-        or @needs_variable_at(package, place)
-        or substitution.fit(place) is :in_variable
-    })
+fn Handler.argument(
+  self,
+  package: Package,
+  values: Map<NodeId, Value>,
+  given: Given,
+  at: Size,
+) -> Argument {
+  claim if @must_assign[at] { result.needs_variable }
+  claim if given.operand.purity == :acts { result.purity == :acts }
+  claim result.usages.size == @mentions(package, at).size
 
-    is_unwanted = places.is_empty() and not needs_variable and operand.is_droppable
-    described.push(Argument {
-      purity: if is_unwanted { :fixed } else { operand.purity },
-      usages: places.map(place => @timeline.usage(package, place)),
-      needs_variable,
-      has_loose_read: operand.has_loose_read,
-      is_simple: operand.is_simple,
-      is_droppable: operand.is_droppable,
-    })
+  (operand, places) = (given.operand, @mentions(package, at))
+  needs_variable = @must_assign[at] or places.any(place => {
+    @is_careful
+      or @disturbs(package, given)
+      or @needs_variable_at(package, place)
+      or Substitution { package, values }.fit(place) is :in_variable
+  })
+
+  // A variable such as errDown needn't be read if nothing wants it.
+  is_unwanted = places.is_empty() and not needs_variable and operand.is_droppable
+  Argument {
+    purity: if is_unwanted and operand.purity is :reads { :fixed } else { operand.purity },
+    usages: places.map(place => @timeline.usage(package, place)),
+    needs_variable,
+    has_loose_read: operand.has_loose_read,
+    is_simple: operand.is_simple,
+    is_droppable: operand.is_droppable,
+  }
+}
+
+fn Handler.passings(self, package: Package, given: [Given]) -> List<Passing> {
+  claim result.size == given.size
+
+  // What could be seen from outside a copy is always assigned, even if the handler never names it.
+  claim every at in 0..given.size {
+    if @must_assign[at] { result[at] == :temporary }
   }
 
-  arguments.plan(described)
+  // A returned value with side effects is never left out, or written twice.
+  claim every at in 0..given.size {
+    if given[at].operand.purity == :acts {
+      result[at] == :temporary or (result[at] == :substituted and @mentions(package, at).size == 1)
+    }
+  }
+
+  values = @values(given, at => not @must_assign[at])
+  arguments.plan(List.filled_by(given.size, at => @argument(package, values, given[at], at)))
 }
 
 // Returns the variables that a copy declares, by the declarations of those that they stand for.
