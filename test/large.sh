@@ -22,3 +22,25 @@ GO
 grep -qx 'outer: expanded 10,000 calls, and removed it' report
 test "$(grep -c 'left a call to inner: it needs statements' report)" = 5000
 test -z "$(gofmt -l tool)"
+
+# With --fold, one loop has 2,000 checked calls that share a variable and a label, and 2,000 other
+# functions have one each.
+mkdir checked
+{
+  cat <<'GO'
+package main
+func inner(n int) bool { if n < 0 { return false }; return true }
+func outer(n int) (int, bool) { for range n { if ok := inner(n); !ok { return 0, ok } }; return n, true }
+func main() {
+n, ok := 0, true
+for n > 0 {
+GO
+  yes 'if n, ok = outer(n); !ok { continue }' | head -n 2000
+  echo '}}'
+  seq 2000 | sed 's/.*/func f&(n int) int {\nm, ok := outer(n)\nif !ok {\nreturn 0\n}\nreturn m\n}/'
+} > checked/main.go
+
+"$PROGRAM" --write --fold checked outer inner 2> report
+grep -qx 'outer: expanded 4,000 calls (4,000 folded), and removed it' report
+grep -qx 'inner: expanded 4,001 calls (4,001 folded), and removed it' report
+test "$(grep -cw ok checked/main.go)" = 0
