@@ -82,7 +82,8 @@
   as arguments do for parameters, so one with a side effect that isn't wanted is assigned to `_`.
 - A copy still assigns to a field or an element, and to a variable that could be seen from outside it
   or whose type isn't the result's. Any other variable that it needs is its own.
-- A `break` or `continue` that needs a label gets its statement's, or else `outer`, numbered if taken.
+- A `break` or `continue` that needs a label gets its statement's, or else `outer`. That's numbered
+  if a label, a variable or a function that's named there has taken it.
 - The last return becomes the caller's assignment. The check goes if that gives v `true`, or a `nil`
   that's still nil in v, as a nil pointer in an interface isn't.
 - A variable that nothing reads once its checks are gone is neither declared nor assigned, even by
@@ -133,3 +134,4 @@
 - If the report can't be written, the command exits with 2. Files that were already saved stay saved.
 - The report's line numbers are those of the result. Its counts include calls inside other wrappers.
 - If any of a wrapper's calls were folded, its line says how many, as in `expanded 3 calls (2 folded)`.
+  A call that's folded inside a wrapper before that's copied counts once, so the totals can be lower.
