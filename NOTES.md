@@ -1,9 +1,10 @@
 # Notes
 
 ## Open questions about the spec
-- **Is a `log.Logger`'s `Fatal` one of "package log's"?** Here it is, since it never returns either.
-- **Does a return surely fail if it gives a call to a chosen wrapper that does?** Here it doesn't. So
-  `return failure("no name")` keeps a call from being folded, even if `failure` just calls `errors.New`.
+- **Is a parameter a flag if the wrapper assigns to it, or takes its address?** Here it isn't, even in
+  an `if` that comes before that. So all of its tests stay.
+- **Does a comment on the line above a settled `if` go with it?** Here it stays, since it isn't in the
+  `if`, and may be about what follows too.
 
 ## Rules that must always hold
 1. An argument with side effects is evaluated exactly once, and in its original order.
@@ -16,6 +17,8 @@
 8. A log call of the kinds under "The call stack" still points at the same statement, or at its copy.
 9. Dropping an import never loses one of the known registrations.
 10. A folded handler runs exactly when it ran before, once, and sees the same values.
+11. A branch that can run is never dropped.
+12. A call that has no flag comes out as it would if flags weren't looked for.
 
 ## Other rules
 **Which calls are expanded**
@@ -55,16 +58,42 @@
 - A call inside a function that calls `Helper` is expanded. If the wrapper has a `t.Error`, the test
   then names that function's caller.
 
+**Flags**
+- A *flag* is a parameter that the call, as its author wrote it, gives Go's own `true` or `false`, or
+  an outer wrapper's flag. Parentheses don't matter, and a receiver can be one. A named constant,
+  `!force`, a call that gives `true`, and one of a variadic parameter's values aren't flags.
+- Flags count in the condition of an `if` or an `else if`, even in a function literal, alone or under
+  `!`, `&&`, `||` and parentheses. Anywhere else, as in `force == true` or a `switch`, they're just values.
+- If flags settle a condition, the branch that runs takes the place of the `if`, after any init
+  statement. A settled `else if` becomes the `else`, or gives way to what follows it. Otherwise they
+  drop out of the condition, along with any parentheses that only they called for.
+- A part of a condition that ran before, and could have a side effect or panic, still runs. So with
+  `force` false, `if check() && force` becomes `_ = check()`, and `check() && force || busy` keeps
+  its `false`.
+- If the branch that runs ends with a return, the rest of that block goes. If a `goto` can still get
+  in there, it goes only up to the first label.
+- A branch's variable gets a number if it would clash without the braces. The braces stay if a `goto`
+  would jump over it.
+- A label or a variable that only dropped code used goes too, as it does for a folded call.
+- Comments in code that goes go with it, as does one that ends its last line.
+- What's left is expanded, and folded, as if the wrapper had been written that way. But a wrapper is
+  refused for what's in any of its branches.
+- If what's left can't pass the checks, as when package-level variables would be set in another order,
+  the call is expanded with all of its branches.
+
 **Which calls `--fold` folds**
 - A call is *checked* if it's the whole right side of a `:=` or `=` that's an `if`'s init statement,
   or comes right before an `if` that has none. The condition is `v != nil` or `!v`, for a variable v
   that the call sets, and there's no `else`. v is a plain name, and not a field.
 - The `if`'s block, its *handler*, has at most four statements. Nested ones count, even in a header
   or a function literal, but a label, a case and the braces of a body don't. It ends with `return`,
-  `break`, `continue`, or a call to `panic`, `os.Exit`, or log's `Fatal`, `Fatalf` or `Fatalln`.
+  `break`, `continue`, or a call to `panic`, `os.Exit`, or the `Fatal`, `Fatalf` or `Fatalln` of
+  package log or of a `log.Logger`.
 - A checked call is folded if its wrapper ends with a return and has earlier ones, which all *surely
-  fail*. A bare return gives the named results. A return surely fails if it gives v:
-  - `false` for `!v`, or else a call to `errors.New` or `fmt.Errorf`, or `&T{…}`.
+  fail*, or which flags took away. A bare return gives the named results. A return surely fails if it
+  gives v:
+  - `false` for `!v`, or else a call to `errors.New` or `fmt.Errorf`, or `&T{…}`. A call to a chosen
+    wrapper doesn't count, even if that just calls `errors.New`.
   - An unexported package-level variable that's declared with one of those, and is never assigned and
     never has its address taken. It doesn't count if it's declared in another file that has a build
     constraint, is named in a file that isn't checked, or could be read by a method before it's set.
@@ -89,6 +118,8 @@
 - A variable that nothing reads once its checks are gone is neither declared nor assigned, even by
   other statements, and its name is free. Where it can't be taken out, as when a closure or a `range`
   sets it, it stays, with a `_ = err`.
+- If flags leave no copy of a handler, that goes for the variables that only it read, too. Its
+  comments go with it, and so does a label that only it named.
 - Comments in and before a check that goes, apart from its handler's, are moved above the new code.
 
 **Order**
@@ -132,6 +163,7 @@
   replaces each file whole, but isn't all or nothing.
 - In the diff, the two header lines of a file whose name has a space end with a tab, as git's do.
 - If the report can't be written, the command exits with 2. Files that were already saved stay saved.
-- The report's line numbers are those of the result. Its counts include calls inside other wrappers.
+- The report's line numbers are those of the result. Its counts include calls inside other wrappers,
+  but not the copies of those that flags dropped.
 - If any of a wrapper's calls were folded, its line says how many, as in `expanded 3 calls (2 folded)`.
   A call that's folded inside a wrapper before that's copied counts once, so the totals can be lower.
