@@ -287,6 +287,23 @@ pub fn Effects.is_idle(self, package: Package, expression: NodeId) -> Bool {
     and package.subtree(expression).all(name => package.level(name) != :local)
 }
 
+// Whether an expression has no side effect and can't panic, though it may read what others change.
+pub fn Effects.is_harmless(self, package: Package, expression: NodeId) -> Bool {
+  if @purity(expression) is :fixed { return true }
+  only_looks = match expression.kind {
+    :ident => true
+    :call_expr => package.builtin_called(expression) is some("len" | "cap")
+    :index_expr => {
+      package.shape(package.part(expression, :x)) is :map
+        and package.shape(expression.children[1]) is :boolean | :integer | :string | :pointer
+    }
+    else => false
+  }
+
+  (only_looks or @own_purity(package, expression) is :fixed)
+    and expression.children.all(child => @is_harmless(package, child))
+}
+
 // Returns the calls and receives inside an expression that may change something, in the order that
 // they're written.
 pub fn Effects.actions_inside(self, package: Package, expression: NodeId) -> List<NodeId> {
