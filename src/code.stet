@@ -1,7 +1,7 @@
 // Go source that remembers what each of its names is meant to refer to.
 import ./golang { Referent, Spelling }
 import ./hazards
-import ./syntax { Node, NodeId, Package }
+import ./syntax { Mark, Node, NodeId, Package }
 
 // A declaration, named in a way that survives an edit.
 pub type Symbol =
@@ -26,6 +26,7 @@ pub type Code {
   pub readonly mentions: List<Mention> = [],
   pub readonly steps: List<NodeId> = [],  // the calls and receives that were copied here, in order
   pub readonly hazards: List<Size> = [],  // the offset of each hazard that was copied here
+  pub readonly marks: List<Mark> = [],    // those of the calls that were copied here
 }
 
 // Returns code that has no names in it.
@@ -52,12 +53,23 @@ pub fn Code.scoped_names(self) -> List<Text> {
 
 pub fn Code.write(edit self, text: Str) { @text.add(text) }
 
+// Adds a stretch of a file that has no names in it.
+fn Code.write_from(edit self, package: Package, file: Size, start: Size, end: Size) {
+  @marks.append(moved(package.marks_between(file, start, end), @text.size - start))
+  @text.add(package.sources[file].text[start..end])
+}
+
+fn moved(marks: [Mark], distance: Int) -> List<Mark> {
+  marks.map(mark => Mark { ..mark, offset: mark.offset + distance })
+}
+
 pub fn Code.append(edit self, other: Code) {
   for mention in other.mentions {
     @mentions.push(Mention { ..mention, offset: @text.size + mention.offset })
   }
 
   for offset in other.hazards { @hazards.push(@text.size + offset) }
+  @marks.append(moved(other.marks, @text.size))
   @steps.extend(other.steps)
   @text.add(other.text)
 }
@@ -72,7 +84,13 @@ pub fn Code.between(self, before: Str, after: Str) -> Code {
 pub fn Code.trimmed(self) -> Code {
   removed = @text.size - @text.trim_start().size
   mentions = @mentions.map(mention => Mention { ..mention, offset: mention.offset - removed })
-  Code { text: @text.trim(), mentions, steps: @steps, hazards: @hazards.map(at => at - removed) }
+  Code {
+    text: @text.trim(),
+    mentions,
+    steps: @steps,
+    hazards: @hazards.map(at => at - removed),
+    marks: moved(@marks, -removed),
+  }
 }
 
 // Returns it for the place of a statement, so that a comment at its end can't swallow what follows.
@@ -177,7 +195,6 @@ pub fn rewritten<E>(
   end: Size,
   write_name: fn(NodeId) -> Code fails E,
 ) -> Code {
-  text = package.sources[file].text
   var code = Code(), done = start
   for node in package.nodes_between(file, start, end) {
     if package.is_step(node) and node.end <= end { code.steps.push(node) }
@@ -186,12 +203,12 @@ pub fn rewritten<E>(
     }
 
     if not package.is_name(node) { continue }
-    code.write(text[done..node.start])
+    code.write_from(package, file, done, node.start)
     code.append(if package.is_scoped(node) { write_name(node) } else { quote_name(package, node) })
     done = node.end
   }
 
-  code.write(text[done..end])
+  code.write_from(package, file, done, end)
   code
 }
 

@@ -252,6 +252,11 @@ pub fn Effects.has_identity(self, declaration: NodeId) -> Bool {
   @assigned.has(declaration) or @escapes(declaration)
 }
 
+// Whether a local variable keeps the value that it began with.
+pub fn Effects.is_steady(self, declaration: NodeId) -> Bool {
+  not @assigned.has(declaration) and not @addressed.has(declaration)
+}
+
 pub fn Effects.escapes(self, declaration: NodeId) -> Bool {
   @addressed.has(declaration) or @captured.has(declaration)
 }

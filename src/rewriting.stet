@@ -108,10 +108,13 @@ pub fn apply(package: Package, edits: [Edit]) -> Package {
   }
 
   files = edited_files(package, edits)
-  var sources = copy package.sources
-  for file, written in files { sources[file].text = written.code.text }
+  var sources = copy package.sources, marks = copy package.marks
+  for file, written in files {
+    sources[file].text = written.code.text
+    marks[file] = written.code.marks
+  }
 
-  changed = Package.load(sources)
+  changed = Package { ..Package.load(sources), marks }
   faults = faults_in(changed, files)
   if not faults.is_empty() { fail Rejected { faults } }
 

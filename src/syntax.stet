@@ -25,10 +25,15 @@ pub data Node {
   type_arguments: List<Spelling?>,
 }
 
+// Says that a call passes a flag. `offset` is that of its closing parenthesis, and `operand` is 0
+// for its receiver, 1 for its first argument, and so on.
+pub data Mark { offset: Size, operand: Size, value: Bool }
+
 pub data Package {
   sources: List<Source>,
   line_starts: List<List<Size>>,
   comments: List<List<Comment>>,
+  marks: List<List<Mark>>,  // for each file, in order
   problems: List<Problem>,
   nodes: List<Node>,
   roots: List<NodeId>,
@@ -71,6 +76,7 @@ pub fn Package.load(take sources: List<Source>) -> Package {
 
   Package {
     line_starts: sources.map(source => line_starts(source.text)),
+    marks: sources.map(_ => List<Mark>()),
     sources,
     comments: checked.comments,
     problems: checked.problems,
@@ -117,6 +123,12 @@ pub fn Package.comments_between(self, file: Size, start: Size, end: Size) -> [Co
       comment => comment.start < end
     )
   ]
+}
+
+pub fn Package.marks_between(self, file: Size, start: Size, end: Size) -> [Mark] {
+  all = @marks[file]
+  later = all[all.partition_point(mark => mark.offset < start)..]
+  later[..later.partition_point(mark => mark.offset < end)]
 }
 
 pub fn Package.functions(self) -> List<NodeId> {
