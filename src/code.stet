@@ -224,23 +224,27 @@ pub fn quote(package: Package, node: NodeId) -> Code {
 // Replaces a stretch of a file, or inserts code if the stretch is empty.
 pub data Edit { file: Size, start: Size, end: Size, code: Code }
 
-// Returns what's inside a block's braces, with edits made. `copied` gives the code between two
-// offsets.
-pub fn inside(
-  package: Package,
-  block: NodeId,
-  edits: [Edit],
-  copied: fn(Size, Size) -> Code,
-) -> Code {
-  var result = Code(), done = block.start + 1
+// Returns a stretch of a file with edits made. `copied` gives the code between two offsets.
+pub fn spliced(start: Size, end: Size, edits: [Edit], copied: fn(Size, Size) -> Code) -> Code {
+  var result = Code(), done = start
   for change in edits.sorted_by(change => (change.start, change.end)) {
     result.append(copied(done, change.start))
     result.append(change.code)
     done = change.end
   }
 
-  result.append(copied(done, block.end - 1))
-  result.trimmed()
+  result.append(copied(done, end))
+  result
+}
+
+// Does that for what's inside a block's braces.
+pub fn inside(
+  package: Package,
+  block: NodeId,
+  edits: [Edit],
+  copied: fn(Size, Size) -> Code,
+) -> Code {
+  spliced(block.start + 1, block.end - 1, edits, copied).trimmed()
 }
 
 pub fn replacing(package: Package, node: NodeId, take code: Code) -> Edit {

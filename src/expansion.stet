@@ -103,13 +103,14 @@ pub fn plan(
     survey,
     additions,
     fates,
-    body: survey.bodies[wrapper.declaration],
+    body: survey.bodies[survey.copied_for(package, call)],
     call,
     manner,
   }
 
-  site.check_place()
-  if site.body.returns_in_iterator and site.body.has_escaping_result { fail Reason.iterator }
+  // A wrapper is refused for what's in any of its branches, even those that flags take away.
+  site.check_place(survey.bodies[wrapper.declaration])
+  site.check_place(site.body)
   if package.parts(call, :args) is [inner] and package.shape(inner) is :tuple {
     return site.unpack(inner)
   }
@@ -179,7 +180,7 @@ fn Site.imports(self) -> (Map<Text, Text>, List<Import>) {
   (import_names, added.split_off(@additions.imports.size))
 }
 
-fn Site.check_place(self) {
+fn Site.check_place(self, wrapper: Body) {
   if @call.role is :call { fail Reason.go_or_defer }
   for outer in @package.ancestors(@call) {
     if @package.mode(outer) == :constant or effects.is_size(@package, outer) {
@@ -187,20 +188,21 @@ fn Site.check_place(self) {
     }
   }
 
-  is_method = @package.child(@body.declaration, :recv) is not none
+  is_method = @package.child(wrapper.declaration, :recv) is not none
   if is_method and @package.without_parens(@package.part(@call, :fun)).selection is none {
     fail Reason.method_expression
   }
 
   // Another platform may have a wrapper of the same name that does something else.
-  home = @body.declaration.file
+  home = wrapper.declaration.file
   if home != @call.file and @survey.conditional_files.has(@package.sources[home].name) {
     fail Reason.other_platforms
   }
 
   // Before Go 1.22, all the turns of a loop shared its variables.
   is_same_version = @package.roots[home].text == @package.roots[@call.file].text
-  if @body.has_escaping_loop_variable and not is_same_version { fail Reason.other_version }
+  if wrapper.has_escaping_loop_variable and not is_same_version { fail Reason.other_version }
+  if wrapper.returns_in_iterator and wrapper.has_escaping_result { fail Reason.iterator }
 }
 
 fn Site.namer(self, take incoming: Set<Text>) -> Namer {
@@ -344,7 +346,8 @@ fn Site.layout(self, copier: Copier, destination: Destination, edit namer: Namer
   })
 
   if @manner is :direct and guards is some(found) { return :nested(found) }
-  name = namer.fresh_label(@package, "{@package.part(@body.declaration, :name).text}Done")
+  wrapper = @package.callee(@call) else panic("it's a call to a wrapper")
+  name = namer.fresh_label(@package, "{@package.part(wrapper, :name).text}Done")
   :labeled(Code.name(name, :added(name: name, call: @call)))
 }
 

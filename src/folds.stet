@@ -16,7 +16,7 @@ pub data Fold {
 // `known` has what's known of the wrappers' early returns.
 pub fn Fold.of(package: Package, survey: Survey, known: Set<Failure>, call: NodeId) -> Fold? {
   check = try Check.of(package, call)
-  wrapper = try survey.wrapper_called(package, call)
+  wrapper = survey.wrappers[survey.copied_for(package, call)]
   if not known.has(Failure { wrapper: wrapper.name, result: check.tested, test: check.test }) {
     return none
   }

@@ -4,6 +4,7 @@ import ./code { Edit }
 import ./expansion { Additions, Manner, Plan }
 import ./failures { Failure }
 import ./fates { Fates }
+import ./flags { Choice }
 import ./schedule { Schedule }
 import ./sentinels { Sentinels }
 import ./golang { Go, Source }
@@ -12,6 +13,7 @@ import ./removal { Unchecked, Usage }
 import ./rewriting { Fault }
 import ./survey { Survey }
 import ./syntax { NodeId, Package }
+import ./variants { Variant }
 import ./wrappers
 
 pub data Change { name: Text, before: Text, after: Text }
@@ -28,7 +30,9 @@ type Inliner {
   may_fold: Bool,
   expanded: Map<Text, Int> = Map(),  // how many calls, for each wrapper
   folded: Map<Text, Int> = Map(),    // how many of those
-  unformatted: Set<Size> = Set(),    // the files that were edited since they were last formatted
+  unedited: List<Source>,            // the files as they were read, or last formatted
+  variant_names: Map<Text, Choice> = Map(),
+  choices: Set<Choice> = Set(),  // all that calls have made, whether or not they got a variant
 
   // It's kept from round to round, since a return may not look like a failure once it's been
   // copied.
@@ -51,12 +55,14 @@ pub fn run(sources: [Source], names: [Text], may_fold: Bool = false) -> Outcome 
     if membership is :excluded { excluded.push(plain) } else { members.push(plain) }
   }
 
-  package = load(members)
+  var package = load(members)
+  flags.mark_literals(edit package)
   var inliner = Inliner {
     survey: Survey.of(package, Set.of(names), conditional_files),
     unchecked: Unchecked.of(package, excluded),
     package,
     may_fold,
+    unedited: members,
   }
 
   inliner.check_names()
@@ -98,21 +104,37 @@ fn Inliner.check_names(self) {
 }
 
 fn Inliner.move_to(edit self, take package: Package) {
-  for file, source in package.sources {
-    if source.text != @package.sources[file].text { @unformatted.add(file) }
-  }
-
-  @survey = Survey.of(package, @survey.names, @survey.conditional_files)
+  @survey = Survey.of(package, @survey.names, @survey.conditional_files, @variant_names)
   @package = package
 }
 
 // Takes the next step, and returns false once there's none. So the last step is a round that
 // expands nothing, and it explains the calls that are left in the finished text.
 fn Inliner.advance(edit self) -> Bool {
-  @expand()
+  @add_variants()
+    or @expand()
+    or @tidy(variants.removing(@package, @survey))
     or @tidy(@removals())
     or @tidy(imports.pruning(@package, @survey.conditional_files))
     or @format()
+}
+
+// Adds the variants that calls need, and returns whether they needed any. If one can't pass the
+// checks, its calls get the wrapper's whole body.
+fn Inliner.add_variants(edit self) -> Bool {
+  var batch = List<Variant>()
+  for call in @survey.calls(@package) {
+    choice = @survey.choice(@package, call) else continue
+    if @choices.has(choice) { continue }
+    @choices.add(choice)
+    variant = Variant.of(@package, @survey, call, choice, @choices.size) else continue
+    @variant_names[variant.name] = choice
+    batch.push(variant)
+  }
+
+  if batch.is_empty() { return false }
+  @move_to(variants.added(@package, batch))
+  true
 }
 
 fn Inliner.removals(self) -> List<Edit> {
@@ -304,9 +326,12 @@ fn Inliner.tidy(edit self, edits: [Edit]) -> Bool {
 
 // Formats the files that were edited, and returns whether there were any.
 fn Inliner.format(edit self) -> Bool {
-  if @unformatted.is_empty() { return false }
+  if @package.sources == @unedited { return false }
   var sources = copy @package.sources
-  for file in @unformatted { sources[file].text = Go.format(sources[file].text) }
+  for file, before in @unedited {
+    if sources[file] != before { sources[file].text = Go.format(sources[file].text) }
+  }
+
   formatted = Package.load(sources)
   if formatted.problems.first() is some(problem) {
     name = sources[problem.file].name
@@ -318,7 +343,7 @@ fn Inliner.format(edit self) -> Bool {
   }
 
   @move_to(formatted)
-  @unformatted = Set()
+  @unedited = sources
   true
 }
 

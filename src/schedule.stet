@@ -46,11 +46,11 @@ fn Schedule.order_layers(edit self, package: Package, survey: Survey, calls: [No
   var inner_checks = Map<NodeId, List<Check>>(), folded_wrappers = Set<NodeId>()
   for call, fold in @folds {
     if survey.bodies.has(call.top) { inner_checks.get_or_insert(call.top, []).push(fold.check) }
-    folded_wrappers.add(package.callee(call) else panic("it's a call to a wrapper"))
+    folded_wrappers.add(survey.copied_for(package, call))
   }
 
   for call in calls {
-    wrapper = package.callee(call) else panic("it's a call to a wrapper")
+    wrapper = survey.copied_for(package, call)
     spoils_check = inner_checks.get(wrapper) is some(inside)
       and inside.any(
         check => not stays_checked(package, survey.bodies[wrapper], check, @folds.get(call))

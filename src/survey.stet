@@ -1,16 +1,19 @@
 // Everything that's known about the package before any of its calls is looked at.
 import ./body { Body }
 import ./effects { Effects }
+import ./flags { Choice }
 import ./syntax { NodeId, Package }
 import ./wrappers { Wrapper }
 
 // The maps' keys are the wrappers' declarations. A wrapper that's refused has no body here.
+// A variant, which variants.stet describes, counts as a wrapper of its own.
 pub data Survey {
   names: Set<Text>,  // of the wrappers
   conditional_files: Set<Text>,
   effects: Effects,
   wrappers: Map<NodeId, Wrapper>,
   bodies: Map<NodeId, Body>,
+  variants: Map<Choice, NodeId>,
   free_names: Set<Text>,  // the names that any wrapper takes from outside itself
   // the labels that goto statements name, by top-level declaration
   gotos: Map<NodeId, List<NodeId>>,
@@ -27,14 +30,16 @@ pub fn Survey.of(
   package: Package,
   take names: Set<Text>,
   take conditional_files: Set<Text>,
+  variant_names: Map<Text, Choice> = Map(),
 ) -> Survey {
   claim result.describes(package)
 
   effects = Effects.of(package, conditional_files)
-  by_declaration = wrappers.find(package, names)
-  var bodies = Map<NodeId, Body>()
+  by_declaration = wrappers.find(package, names.union(Set.of(variant_names.keys())))
+  var bodies = Map<NodeId, Body>(), variants = Map<Choice, NodeId>()
   for function, wrapper in by_declaration {
     if wrapper.refusal is none { bodies[function] = Body.of(package, effects, function) }
+    if variant_names.get(wrapper.name) is some(choice) { variants[choice] = function }
   }
 
   var free_names = Set<Text>(), gotos = Map<NodeId, List<NodeId>>()
@@ -45,13 +50,39 @@ pub fn Survey.of(
     }
   }
 
-  Survey { names, conditional_files, effects, wrappers: by_declaration, bodies, free_names, gotos }
+  Survey {
+    names,
+    conditional_files,
+    effects,
+    wrappers: by_declaration,
+    bodies,
+    variants,
+    free_names,
+    gotos,
+  }
 }
 
 pub fn Survey.wrapper_called(self, package: Package, node: NodeId) -> read Wrapper? {
   from self
 
   @wrappers.get(try package.callee(node))
+}
+
+// Returns the flags that a call gives, unless it has none or its wrapper is refused.
+pub fn Survey.choice(self, package: Package, call: NodeId) -> Choice? {
+  wrapper = try @wrapper_called(package, call)
+  Choice.of(package, wrapper.name, try @bodies.get(wrapper.declaration), call)
+}
+
+// Returns the function whose body a call to a wrapper is to be replaced with.
+pub fn Survey.copied_for(self, package: Package, call: NodeId) -> NodeId {
+  if @choice(package, call) is some(choice)
+      and @variants.get(choice) is some(variant)
+      and @bodies.has(variant) {
+    return variant
+  }
+
+  package.callee(call) else panic("it's a call to a wrapper")
 }
 
 pub spec fn Survey.is_call_to_wrapper(self, package: Package, node: NodeId) -> Bool {

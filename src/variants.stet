@@ -1,0 +1,203 @@
+// Writes a variant of a wrapper, which has just the branches that some flags pick.
+//
+// It goes in the package beside its wrapper, so it's checked, and its calls are expanded, as if its
+// author had written it. Nothing names it. The calls with those flags are given copies of its body,
+// and then it's taken out again.
+import ./code { Code, Edit, Symbol }
+import ./conditions { Condition }
+import ./flags { Choice }
+import ./names
+import ./pruning { Pruning }
+import ./rewriting
+import ./survey { Survey }
+import ./syntax { NodeId, Package }
+
+// `name` is as in wrappers.Wrapper.
+pub data Variant { name: Text, addition: Edit }
+
+// Returns the one for a call's choice, unless that would change nothing. Each needs its own
+// `number`.
+pub fn Variant.of(
+  package: Package,
+  survey: Survey,
+  call: NodeId,
+  choice: Choice,
+  number: Size,
+) -> Variant? {
+  body = survey.bodies[package.callee(call) else panic("it's a call to a wrapper")]
+  values = choice.flags(survey.effects, body)
+  pruning = Pruning.of(package, survey.effects, body.declaration, values)
+  if pruning.conditions.is_empty() { return none }
+
+  old_name = package.part(body.declaration, :name).text
+  name = names.unused("{old_name}_variant{number}", name => package.names.has(name))
+  declaration = Writer { package, pruning, function: body.declaration, call, name }.declaration()
+  Variant {
+    name: choice.wrapper.trim_suffix(old_name) + name,
+    addition: code.inserting(body.block.file, body.block.end, declaration.between("\n", "")),
+  }
+}
+
+// Returns the package with those of the variants that pass the checks.
+pub fn added(package: Package, variants: [Variant]) -> Package {
+  with_all(package, variants) catch _ {
+    with_all(package, passing(package, variants)) catch _ {
+      panic("one variant can't break another")
+    }
+  }
+}
+
+fn with_all(package: Package, variants: [Variant]) -> Package {
+  rewriting.apply(package, variants.map(variant => variant.addition))
+}
+
+// Returns those that pass, given that they don't all. It searches by halves, since each attempt
+// checks the whole package.
+fn passing(package: Package, variants: [Variant]) -> List<Variant> {
+  if variants.size == 1 { return [] }
+  half = variants.size / 2
+  [variants[..half], variants[half..]].flat_map(part => {
+    _ = with_all(package, part) catch _ { return passing(package, part) }
+    copy part
+  })
+}
+
+// Returns the edits that take out exactly what the variants added.
+pub fn removing(package: Package, survey: Survey) -> List<Edit> {
+  survey.variants.values().map(function => {
+    Edit { file: function.file, start: function.start - 1, end: function.end, code: Code() }
+  })
+}
+
+data Writer {
+  package: read Package,
+  pruning: read Pruning,
+  function: NodeId,
+  call: NodeId,  // one of those that it's for, which sets its local names apart from any others
+  name: Str,
+}
+
+fn Writer.declaration(self) -> Code {
+  body = @package.part(@function, :body)
+  var heading = Code("func ")
+  if @package.child(@function, :recv) is some(receiver) { heading.append(@code(receiver)) }
+  old_name = @package.part(@function, :name)
+  symbol: Symbol = match code.symbol_of(@package, old_name) {
+    :member(owner, _) => :member(owner: owner, name: @name)
+    else => :package(@name)
+  }
+
+  code.joined(
+    [heading, Code.name(@name, symbol), @code(@package.part(@function, :type_expr)), @code(body)],
+    " ",
+  )
+}
+
+// Copies a stretch of the wrapper that has nothing to prune.
+fn Writer.copied(self, start: Size, end: Size) -> Code {
+  code.rewritten(@package, @function.file, start, end, name => {
+    if @package.level(name) != :local {
+      return Code.name(name.text, code.symbol_of(@package, name))
+    }
+
+    declaration = name.declaration else panic("a local name has a declaration")
+    Code.name(name.text, :copied(name: declaration, call: @call), name == declaration)
+  })
+}
+
+// Returns what's left of a node that's kept.
+fn Writer.code(self, node: NodeId) -> Code {
+  code.spliced(node.start, node.end, @edits(node), (start, end) => @copied(start, end))
+}
+
+// Returns what's left inside a block's braces.
+fn Writer.inside(self, block: NodeId) -> Code {
+  code.inside(@package, block, @child_edits(block), (start, end) => @copied(start, end))
+}
+
+fn Writer.edits(self, node: NodeId) -> List<Edit> {
+  if @pruning.is_settled(node) { return [@settling(node)] }
+  edits = @child_edits(node)
+
+  // A block shouldn't be left with a blank line at either end.
+  has_new_end = node.kind is :block_stmt and edits.any(change => {
+    change.code.is_empty()
+      and (change.start <= node.children[0].start
+        or change.end >= node.children[node.children.size - 1].end)
+  })
+
+  if not has_new_end { return edits }
+  statements = code.inside(@package, node, edits, (start, end) => @copied(start, end))
+  [code.replacing(@package, node, braced(statements))]
+}
+
+fn braced(statements: Code) -> Code { code.joined([Code("\{"), statements, Code("}")], "\n") }
+
+fn Writer.child_edits(self, node: NodeId) -> List<Edit> {
+  node.children.flat_map(child => {
+    if child.role is :cond and @pruning.conditions.get(node) is some(condition) {
+      [code.replacing(@package, child, @condition(condition, is_negated: false))]
+    } else {
+      @edits(child)
+    }
+  })
+}
+
+fn Writer.condition(self, condition: Condition, is_negated: Bool) -> Code {
+  match condition {
+    :known(node, _) | :other(node, _) => @code(node)
+    :negation(_, inner) => @condition(inner, is_negated: true).between("!", "")
+    :pair(node, _, left, right) => {
+      operator = @copied(node.children[0].end, node.children[1].start)
+      code.joined([@condition(left, false), operator, @condition(right, false)], "")
+    }
+    :group(node, inner) => {
+      (old_inner, new_inner) = (node.children[0], inner.node())
+      keeps_parens = new_inner == old_inner
+        or inner is :pair(..)
+        or (is_negated and new_inner.kind is :binary_expr)
+        or @package.subtree(new_inner).any(part => part.kind is :composite_lit)
+      if not keeps_parens { return @condition(inner, is_negated) }
+      (opening, closing) = (@copied(node.start, old_inner.start), @copied(old_inner.end, node.end))
+      code.joined([opening, @condition(inner, false), closing], "")
+    }
+  }
+}
+
+// Returns what a settled if does before it goes on to a branch.
+fn Writer.prelude(self, statement: NodeId) -> Code {
+  init = @package.child(statement, :init).map(init => @code(init)) else Code()
+  work = @pruning.conditions[statement].work() else return init
+  code.joined([init, @condition(work, is_negated: false).between("_ = ", "")], "\n")
+}
+
+// Returns the edit for a settled if, which takes in any settled ones that it gives way to.
+fn Writer.settling(self, statement: NodeId) -> Edit {
+  var lines = List<Code>(), next: NodeId? = statement
+  while next is some(settled) and @pruning.is_settled(settled) {
+    lines.push(@prelude(settled))
+    next = @pruning.branch(@package, settled)
+  }
+
+  is_else = statement.role is :else_branch
+  if next is some(branch) {
+    if is_else and lines.all(line => line.is_empty()) {
+      return code.replacing(@package, statement, @code(branch))
+    }
+
+    lines.push(if branch.kind is :block_stmt { @inside(branch) } else { @code(branch) })
+  }
+
+  whole = code.joined(lines, "\n")
+  if whole.is_empty() and is_else {
+    start = @package.part(statement.parent, :body).end
+    return Edit { file: statement.file, start, end: statement.end, code: whole }
+  }
+
+  if whole.is_empty() { return code.removing_with_comment(@package, statement) }
+  code.replacing(
+    @package,
+    statement,
+    if is_else { braced(whole) } else { whole.ended(@package, statement) },
+  )
+}

@@ -1,0 +1,140 @@
+import ./samples { expanded, files_after, outcome_of, reason_for }
+
+const prelude = "var count int\ntype T struct\{ n int }\nfunc ask() bool \{ print(); return true }"
+
+// Returns what a wrapper's statements come to, where `on` and `off` are flags.
+fn pruned(statements: Str) -> Text {
+  expanded(
+    "w",
+    """
+      {prelude}
+      func w(on, off, a bool, n int) \{
+      {statements}
+      }
+      func f(a bool, n int) \{
+      w(true, false, a, n)
+      n++
+      }
+      """,
+  )
+    .trim_suffix("n++")
+    .trim_suffix("; ")
+}
+
+test "the branch that runs takes the place of a settled if" {
+  expect pruned(`if on { print(1); print(2) } else { print(3) }`) == "print(1); print(2)"
+  expect pruned(`if a && off { print(1) } else { print(2) }`) == "print(2)"
+  expect pruned(`if off { print(1) }; print(on)`) == "print(true)"
+  expect pruned(`if on { if !off { print(1) } }`) == "print(1)"
+  expect pruned(`go func() { if off { print(1) }; print(2) }()`) == `go func() { print(2) }()`
+  expect pruned(`switch n { case 1: if off { print(1) }; case 2: if on { print(2) } }`)
+    == `switch n { case 1: case 2: print(2) }`
+}
+
+test "a settled else if becomes the else, or gives way to what follows it" {
+  (rest, left) = each(
+    (`if on { print(2) } else { print(3) }`, ` else { print(2) }`),
+    (`if off { print(2) } else { print(3) }`, ` else { print(3) }`),
+    (`if off { print(2) } else if !on { print(3) }`, ""),
+    (`if off { print(2) } else if on && n > 0 { print(3) }`, ` else if n > 0 { print(3) }`),
+    (`if print(2); off { print(3) } else if n > 0 {}`, ` else { print(2); if n > 0 { } }`),
+  )
+
+  expect pruned("if a \{ print(1) } else {rest}") == "if a \{ print(1) }{left}"
+  expect pruned(`if off { print(1) } else if a { print(2) }`) == `if a { print(2) }`
+}
+
+test "flags drop out of another condition, with the parentheses that only they needed" {
+  (before, after) = each(
+    ("!off && n > 0", "n > 0"),
+    ("(off || n > 0) && a", "n > 0 && a"),
+    ("!(off || a)", "!a"),
+    ("!((off || n > 0) && on)", "!(n > 0)"),
+    ("(off || a || n > 0) && ask()", "(a || n > 0) && ask()"),
+    ("a && (on && T\{n} == T\{})", "a && (T\{n} == T\{})"),
+    ("on == a", "true == a"),
+  )
+
+  expect pruned("if {before} \{ print() }") == "if {after} \{ print() }"
+}
+
+test "what ran before the branch was picked still does" {
+  expect pruned(`if print(1); on { print(2) }`) == "print(1); print(2)"
+  expect pruned(`if ask() && off { print(1) } else { print(2) }`) == "_ = ask(); print(2)"
+  expect pruned(`if off && ask() || count > 0 && off { print(1) }`) == ""
+  expect pruned(`if ask() && off || a { print(1) }`) == `if ask() && false || a { print(1) }`
+}
+
+test "comments stay or go with their code, and no blank line is left at a block's end" {
+  wrapper = """
+    func w(on bool) \{
+    \tfor \{
+    \t\tif !on \{ // goes
+    \t\t} // goes
+
+    \t\t// above
+    \t\tif on /* goes */ \{ // first
+    \t\t\tprint(1) // last
+    \t\t} else \{
+    \t\t\t// goes
+    \t\t}
+
+    \t\tif !on \{
+    \t\t}
+    \t}
+    }
+    """
+
+  expect files_after("w", ["func f() \{\nw(true)\n}\n{wrapper}"]) == [
+    "package main\n\nfunc f() \{\n\tfor \{\n\t\t// above\n\t\t// first\n\t\tprint(1) // last\n\t}\n}\n",
+  ]
+}
+
+test "what's left is expanded as if it had been written that way" {
+  wrapper = `func (T) w(on bool, n int) bool { if on { return n > 0 } else { return false } }`
+  expect expanded(
+    "T.w",
+    "{prelude}\n{wrapper}\nfunc f(t T, n int) \{ print(ask() && t.w(true, n)) }",
+  ) == "print(ask() && n > 0)"
+}
+
+test "a call that only comes to have a true has no flag" {
+  text =
+    `func yes() bool { return true }; func w(on bool) { if on { print() } }; func f() { w(yes()) }`
+  expect expanded("w yes", text) == `if true { print() }`
+}
+
+test "a wrapper is refused for what's in a branch that wouldn't run" {
+  (statement, reason) = each(
+    ("defer print()", "it defers work"),
+    ("w(false)", "it's recursive"),
+    (
+      "_ = &n; for range all \{ return }",
+      "an iterator could still change its results after it returns",
+    ),
+  )
+
+  wrapper = "var all func(func() bool)\nfunc w(on bool) (n int) \{ if on \{ {statement} }; return }"
+  expect reason_for("w", "{wrapper}\nfunc f() \{ w(false) }") == reason
+}
+
+test "a wrapper that stays is left exactly as it was, and so is a call that's left" {
+  home = `func w(on bool)  bool { if on { print() }; return on }; var v = w`
+  after = files_after("w", [home, `func f() { w(false); for w(true) {} }`])
+  expect after[0] == "package main\n{home}\n"
+  expect after[1].contains("for w(true)") and not after[1].contains("print")
+  expect outcome_of("w", "{home}\nfunc f() \{ w(false) }").report
+    == ["w: expanded 1 call, and kept it: it's still used at a.go:10:9"]
+}
+
+test "every branch stays if the package's variables would otherwise be set in another order" {
+  expect expanded(
+    "w",
+    `
+      var first = f()
+      var second = func() int { print(); return 0 }()
+      func w(on bool) { if on { print(second) } }
+      func f() int { w(false); return 1 }
+      `,
+  ) == `if false { print(second) }; return 1`
+}
