@@ -11,8 +11,7 @@ pub data Failure { wrapper: Text, result: Size, test: Test }
 
 // Returns the statement that a body ends with, if that's a return and there are earlier ones.
 pub fn last_return(package: Package, body: Body) -> NodeId? {
-  var statement = try body.block.children.last()
-  while statement.kind is :labeled_stmt { statement = statement.children[1] }
+  statement = package.without_labels(try body.block.children.last())
   if statement.kind is :return_stmt and body.returns.size > 1 { statement } else { none }
 }
 

@@ -6,6 +6,8 @@ import ./syntax { NodeId, Package }
 pub type Pruning {
   facts: read Effects,
   flags: read Map<NodeId, Bool>,
+  kept: Set<NodeId> = Set(),     // the nodes, apart from a flagged condition's operators
+  targets: Set<NodeId> = Set(),  // the labels that the jumps among those name
 
   // What's left of each condition that has a flag, by its if.
   pub readonly conditions: Map<NodeId, Condition> = Map(),
@@ -23,6 +25,9 @@ pub fn Pruning.of(
   pruning
 }
 
+pub fn Pruning.is_kept(self, node: NodeId) -> Bool { @kept.has(node) }
+pub fn Pruning.is_target(self, label: NodeId) -> Bool { @targets.has(label) }
+
 pub fn Pruning.is_settled(self, node: NodeId) -> Bool { @conditions.get(node)?.value() is not none }
 
 // Returns the block or the `else if` that a settled if goes on to, if there is one.
@@ -33,6 +38,11 @@ pub fn Pruning.branch(self, package: Package, statement: NodeId) -> NodeId? {
 
 // Goes through the code that's kept, in order.
 fn Pruning.visit(edit self, package: Package, node: NodeId) {
+  @kept.add(node)
+  if node.kind is :branch_stmt and package.child(node, :label)?.declaration is some(label) {
+    @targets.add(label)
+  }
+
   if node.kind is :if_stmt {
     condition = Condition.of(package, @facts, @flags, package.part(node, :cond))
     if condition.leaves().any(leaf => leaf is :known(..)) {
@@ -40,7 +50,16 @@ fn Pruning.visit(edit self, package: Package, node: NodeId) {
     }
   }
 
-  for child in node.children { @visit(package, child) }
+  var has_returned = false
+  for child in node.children {
+    if has_returned and not (child.kind is :labeled_stmt and @is_jumped_to(package, child)) {
+      continue
+    }
+
+    @visit(package, child)
+    statement = package.without_labels(child)
+    has_returned = @is_settled(statement) and @ends_with_return(package, statement)
+  }
 }
 
 fn Pruning.visit_test(edit self, package: Package, statement: NodeId, condition: Condition) {
@@ -54,4 +73,23 @@ fn Pruning.visit_test(edit self, package: Package, statement: NodeId, condition:
       @visit(package, child)
     }
   }
+}
+
+// Whether a goto that's been visited leads to a statement, or to a later one in its block.
+fn Pruning.is_jumped_to(self, package: Package, statement: NodeId) -> Bool {
+  @targets.any(label => statement < label <= statement.parent.last)
+}
+
+// Whether what's left of a statement or a branch ends with a return.
+fn Pruning.ends_with_return(self, package: Package, node: NodeId) -> Bool {
+  if node.kind is :return_stmt { return true }
+  last = if @is_settled(node) {
+    @branch(package, node)
+  } else if node.kind is :block_stmt {
+    copy node.children.last_where(statement => @kept.has(statement))
+  } else {
+    none
+  }
+
+  last is some(statement) and @ends_with_return(package, package.without_labels(statement))
 }

@@ -224,6 +224,10 @@ pub fn Package.without_parens(self, node: NodeId) -> NodeId {
   if node.kind is :paren_expr { @without_parens(@part(node, :x)) } else { node }
 }
 
+pub fn Package.without_labels(self, node: NodeId) -> NodeId {
+  if node.kind is :labeled_stmt { @without_labels(node.children[1]) } else { node }
+}
+
 pub fn Package.with_parens(self, node: NodeId) -> NodeId {
   if node.parent.kind is :paren_expr { @with_parens(node.parent) } else { node }
 }

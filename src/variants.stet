@@ -134,13 +134,34 @@ fn Writer.edits(self, node: NodeId) -> List<Edit> {
 fn braced(statements: Code) -> Code { code.joined([Code("\{"), statements, Code("}")], "\n") }
 
 fn Writer.child_edits(self, node: NodeId) -> List<Edit> {
-  node.children.flat_map(child => {
+  var edits = List<Edit>()
+  for at, child in node.children {
     if child.role is :cond and @pruning.conditions.get(node) is some(condition) {
-      [code.replacing(@package, child, @condition(condition, is_negated: false))]
+      edits.push(code.replacing(@package, child, @condition(condition, is_negated: false)))
+    } else if not @pruning.is_kept(child) {
+      edits.push(@cutting(child, previous: node.children[at - 1]))
+    } else if node.kind is :labeled_stmt and at == 0 and not @pruning.is_target(child) {
+      // Go refuses a label that nothing names.
+      edits.push(Edit { file: node.file, start: node.start, end: @after_colon(node), code: Code() })
     } else {
-      @edits(child)
+      edits.append(@edits(child))
     }
-  })
+  }
+
+  edits
+}
+
+// Returns where the statement or the comment after a label begins.
+fn Writer.after_colon(self, labeled: NodeId) -> Size {
+  gap = @package.sources[labeled.file].text[labeled.start..labeled.children[1].start]
+  labeled.children[1].start - (gap.cut(':').1 else panic("a label has one")).trim_start().size
+}
+
+// Takes out a statement that comes after a return, and the comments around it.
+fn Writer.cutting(self, statement: NodeId, previous: NodeId) -> Edit {
+  is_last = statement.parent.kind is :block_stmt and statement.last == statement.parent.last
+  end = if is_last { statement.parent.end - 1 } else { @package.end_with_comment(statement) }
+  Edit { file: statement.file, start: @package.end_with_comment(previous), end, code: Code() }
 }
 
 fn Writer.condition(self, condition: Condition, is_negated: Bool) -> Code {
@@ -192,6 +213,13 @@ fn Writer.settling(self, statement: NodeId) -> Edit {
   if whole.is_empty() and is_else {
     start = @package.part(statement.parent, :body).end
     return Edit { file: statement.file, start, end: statement.end, code: whole }
+  }
+
+  // A label needs a statement, unless it's the last thing in a block.
+  if whole.is_empty()
+      and statement.parent.kind is :labeled_stmt
+      and statement.parent.role is not :list {
+    return code.replacing(@package, statement, Code(";"))
   }
 
   if whole.is_empty() { return code.removing_with_comment(@package, statement) }

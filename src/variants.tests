@@ -65,6 +65,40 @@ test "what ran before the branch was picked still does" {
   expect pruned(`if ask() && off || a { print(1) }`) == `if ask() && false || a { print(1) }`
 }
 
+test "if the branch that runs ends with a return, the rest of its block goes" {
+  expect pruned(`if on { print(1); return }; print(2)`) == "print(1)"
+  expect pruned(`if off {} else if on { if on { return }; print(1) }; print(2)`) == ""
+  expect pruned(`if a { if on { return }; print(1) }; print(2)`) == `if !a { print(2) }`
+  expect pruned(`if a {} else if on { return }; print(1)`).contains("print(1)")
+  expect pruned(`if on { if a { return } }; print(1)`) == `if !a { print(1) }`
+  expect pruned(`func() { switch { case ask(): if on { return }; fallthrough; default: } }()`)
+    == `func() { switch { case ask(): return; default: } }()`
+}
+
+test "but not what a goto can still get to" {
+  rest = `if on { return }; print(1); again: print(2); last: if ask() { goto again }`
+  expect pruned("if a \{ goto last }; {rest}")
+    == "wDone: switch \{ default: if a \{ goto last }; break wDone; "
+      + `again: print(2); last: if ask() { goto again } }`
+  expect pruned("if off \{ goto last }; {rest}") == ""
+}
+
+test "a label goes with the last jump to it, and otherwise stays" {
+  expect pruned(`outer: for range n { for { if off { break outer } } }`)
+    == `for range n { for { } }`
+  expect pruned(`again: if off { print() }; if ask() { goto again }`)
+    == `again: if ask() { goto again }`
+  expect pruned(`switch { case a: goto end; end: if off { print() }; case ask(): }`)
+    == `switch { case a: goto end; end: ;; case ask(): }`
+}
+
+test "comments after a return go too" {
+  wrapper =
+    "func w(on bool) int \{\nif on \{\nprint()\nreturn 1\n}\n// goes\nreturn 2 // goes\n// goes\n}"
+  expect files_after("w", ["func f() int \{\nreturn w(true)\n}\n{wrapper}"])
+    == ["package main\n\nfunc f() int \{\n\tprint()\n\treturn 1\n}\n"]
+}
+
 test "comments stay or go with their code, and no blank line is left at a block's end" {
   wrapper = """
     func w(on bool) \{
