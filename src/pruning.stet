@@ -1,6 +1,7 @@
 // Decides which parts of a wrapper are left, given its flags.
 import ./conditions { Condition }
 import ./effects { Effects }
+import ./names
 import ./syntax { NodeId, Package }
 
 pub type Pruning {
@@ -11,6 +12,9 @@ pub type Pruning {
 
   // What's left of each condition that has a flag, by its if.
   pub readonly conditions: Map<NodeId, Condition> = Map(),
+
+  // For each scope that loses its braces, the one around it that it becomes part of.
+  merged: Map<NodeId, NodeId> = Map(),
 }
 
 // `flags` has the value of each, by its declaration.
@@ -73,6 +77,82 @@ fn Pruning.visit_test(edit self, package: Package, statement: NodeId, condition:
       @visit(package, child)
     }
   }
+
+  if is_settled { @merge_scopes(package, statement) }
+}
+
+fn Pruning.merge_scopes(edit self, package: Package, statement: NodeId) {
+  if @branch(package, statement) is some(branch)
+      and (branch.kind is :block_stmt or @is_settled(branch)) {
+    @merged[branch] = statement
+  }
+
+  // A goto can't jump over a new variable unless that's in a block of its own.
+  outer = package.scope_of(statement)
+  is_jumped_over = @targets.any(label => statement.last < label <= outer.last)
+    and @declarations(package, statement).any(name => {
+      package.sort(name) == :variable and @home(package.scope_of(name)) == statement
+    })
+
+  if statement.role is not :else_branch and not is_jumped_over { @merged[statement] = outer }
+}
+
+// Whether what takes a settled if's place is a block of its own.
+pub fn Pruning.needs_braces(self, statement: NodeId) -> Bool { not @merged.has(statement) }
+
+// Returns the scope that another ends up as.
+fn Pruning.home(self, scope: NodeId) -> NodeId { @home(@merged.get(scope) else return scope) }
+
+// Returns the local names that what's kept of a node declares, apart from labels.
+fn Pruning.declarations(self, package: Package, node: NodeId) -> List<NodeId> {
+  package.subtree(node).filter(name => {
+    @kept.has(name)
+      and package.declares(name)
+      and package.level(name) == :local
+      and package.sort(name) != :label
+  })
+}
+
+// Returns new names for the declarations that would clash once their braces are gone.
+pub fn Pruning.renames(self, package: Package, function: NodeId) -> Map<NodeId, Text> {
+  var renames = Map<NodeId, Text>(), taken = Set<Text>()
+  for declaration in @declarations(package, function) {
+    if not @merged.has(package.scope_of(declaration)) or not @clashes(package, declaration) {
+      continue
+    }
+
+    name = names.numbered(
+      declaration.text,
+      name => taken.has(name) or not package.mentions(name, function).is_empty(),
+    )
+    taken.add(name)
+    renames[declaration] = name
+  }
+
+  renames
+}
+
+fn Pruning.clashes(self, package: Package, declaration: NodeId) -> Bool {
+  home = @home(package.scope_of(declaration))
+  package.mentions(declaration.text, declaration.top).any(name => {
+    is_rival = @kept.has(name)
+      and package.is_scoped(name)
+      and package.sort(name) != :label
+      and name.declaration != declaration
+    if not is_rival { return false }
+
+    // It would hide something that's named after it.
+    other = name.declaration else return declaration < name <= home.last
+    if not package.contains(home, other) and declaration < name <= home.last { return true }
+    if name != other or package.level(name) != :local { return false }
+
+    // A bare return names the results, and a type switch declares its variable in each clause.
+    scope = package.scope_of(other)
+    is_implied = other.parent.parent.role is :results or other.parent.role is :assign
+    (is_implied and package.contains(scope, home))
+      or scope == home
+      or (@home(scope) == home and other < declaration)
+  })
 }
 
 // Whether a goto that's been visited leads to a statement, or to a later one in its block.

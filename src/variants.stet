@@ -31,7 +31,9 @@ pub fn Variant.of(
 
   old_name = package.part(body.declaration, :name).text
   name = names.unused("{old_name}_variant{number}", name => package.names.has(name))
-  declaration = Writer { package, pruning, function: body.declaration, call, name }.declaration()
+  renames = pruning.renames(package, body.declaration)
+  declaration =
+    Writer { package, pruning, function: body.declaration, call, name, renames }.declaration()
   Variant {
     name: choice.wrapper.trim_suffix(old_name) + name,
     addition: code.inserting(body.block.file, body.block.end, declaration.between("\n", "")),
@@ -75,6 +77,7 @@ data Writer {
   function: NodeId,
   call: NodeId,  // one of those that it's for, which sets its local names apart from any others
   name: Str,
+  renames: Map<NodeId, Text>,
 }
 
 fn Writer.declaration(self) -> Code {
@@ -101,7 +104,11 @@ fn Writer.copied(self, start: Size, end: Size) -> Code {
     }
 
     declaration = name.declaration else panic("a local name has a declaration")
-    Code.name(name.text, :copied(name: declaration, call: @call), name == declaration)
+    Code.name(
+      @renames.get(declaration) else name.text,
+      :copied(name: declaration, call: @call),
+      name == declaration,
+    )
   })
 }
 
@@ -226,6 +233,6 @@ fn Writer.settling(self, statement: NodeId) -> Edit {
   code.replacing(
     @package,
     statement,
-    if is_else { braced(whole) } else { whole.ended(@package, statement) },
+    if @pruning.needs_braces(statement) { braced(whole) } else { whole.ended(@package, statement) },
   )
 }

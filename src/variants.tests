@@ -92,6 +92,34 @@ test "a label goes with the last jump to it, and otherwise stays" {
     == `switch { case a: goto end; end: ;; case ask(): }`
 }
 
+test "a branch's variable gets a number only if it would clash without the braces" {
+  expect pruned(`if on { x := 1; print(x) }; for x := range n { print(x) }`)
+    == `x := 1; print(x); for x := range n { print(x) }`
+  expect pruned(`if on { x := 1; print(x) }; if on { x := 2; print(x) }`)
+    == "x := 1; print(x); x2 := 2; print(x2)"
+  expect pruned(`if on { x := 1; print(x) }; x := 2; print(x)`)
+    == "x2 := 1; print(x2); x := 2; print(x)"
+  expect pruned(`if x := 1; on { x := x; print(x) }`) == "x := 1; x2 := x; print(x2)"
+  expect pruned(`if on { const count = 1; print(count) }; count++`)
+    == "const count2 = 1; print(count2); count++"
+  expect pruned(`if a {} else if x := 1; on { x := x; print(x) }`)
+    == `if a { } else { x := 1; x2 := x; print(x2) }`
+}
+
+test "that includes a clash with a name that's only implied" {
+  expect pruned(`switch x := any(n).(type) { case int: print(x); if on { x := 1; print(x) } }`)
+    == `switch x := any(n).(type) { case int: print(x); x2 := 1; print(x2) }`
+  expect pruned(`_ = func() (x int) { for { if on { x := 1; print(x) }; return } }`)
+    == `_ = func() (x int) { for { x2 := 1; print(x2); return } }`
+}
+
+test "the braces stay if a goto would jump over a variable" {
+  expect pruned(`if on { if a { goto end }; x := 1; print(x) }; end: print()`)
+    == `{ if a { goto end }; x := 1; print(x) }; end: print()`
+  expect pruned(`if a { goto end }; if on { print(1) }; end: print()`)
+    == `if a { goto end }; print(1); end: print()`
+}
+
 test "comments after a return go too" {
   wrapper =
     "func w(on bool) int \{\nif on \{\nprint()\nreturn 1\n}\n// goes\nreturn 2 // goes\n// goes\n}"
