@@ -138,7 +138,12 @@ pub fn Fates.may_be_last_use(self, argument: Code) -> Bool {
 // Returns the edits that take the dropped variables out of the statements that aren't folded.
 pub fn Fates.edits(self, package: Package, facts: Effects) -> List<Edit> {
   dropped = @by_variable.values().filter(fate => fate.is_dropped())
-  leftovers.taking_out(package, facts, dropped.flat_map(fate => fate.leftovers))
+  leftovers.taking_out(
+    package,
+    facts,
+    dropped.flat_map(fate => fate.leftovers),
+    node => code.quote(package, node),
+  )
 }
 
 // Whether nothing is assigned to a target any more.

@@ -1,4 +1,4 @@
-// Takes the variables that folding drops out of the other statements that declare or assign them.
+// Takes the variables that folding or flags drop out of the statements that declare or assign them.
 import ./code { Code, Edit }
 import ./effects { Effects }
 import ./survey { Survey }
@@ -18,10 +18,16 @@ pub fn can_take_out(package: Package, survey: Survey, name: NodeId) -> Bool {
     and package.subtree(statement).all(node => survey.wrapper_called(package, node) is none)
 }
 
-pub fn taking_out(package: Package, facts: Effects, names: [NodeId]) -> List<Edit> {
+// `copied` gives the code for each part of a statement that stays.
+pub fn taking_out(
+  package: Package,
+  facts: Effects,
+  names: [NodeId],
+  copied: fn(NodeId) -> Code,
+) -> List<Edit> {
   var rewritten = Map<NodeId, Code>()
   for statement, group in names.group_by(name => statement_of(package, name)) {
-    rewritten[statement] = without(package, facts, statement, group)
+    rewritten[statement] = without(package, facts, statement, group, copied)
   }
 
   var edits = List<Edit>()
@@ -42,7 +48,13 @@ pub fn taking_out(package: Package, facts: Effects, names: [NodeId]) -> List<Edi
 }
 
 // Returns what's left of an assignment, or of one spec of a var declaration.
-fn without(package: Package, facts: Effects, statement: NodeId, names: [NodeId]) -> Code {
+fn without(
+  package: Package,
+  facts: Effects,
+  statement: NodeId,
+  names: [NodeId],
+  copied: fn(NodeId) -> Code,
+) -> Code {
   is_spec = statement.kind is :value_spec
   old_targets = package.parts(statement, if is_spec { :names } else { :lhs })
   old_values = package.parts(statement, if is_spec { :values } else { :rhs })
@@ -55,14 +67,13 @@ fn without(package: Package, facts: Effects, statement: NodeId, names: [NodeId])
       continue
     }
 
-    targets.push(if is_gone { Code("_") } else { code.quote(package, target) })
-    if at < old_values.size { values.push(code.quote(package, old_values[at])) }
+    targets.push(if is_gone { Code("_") } else { copied(target) })
+    if at < old_values.size { values.push(copied(old_values[at])) }
   }
 
   (left, right) = (code.joined(targets, ", "), code.joined(values, ", "))
   if left.is_empty() { return left }
   if not is_spec { return code.setting(left, right) }
-  type_code =
-    package.child(statement, :type_expr).map(node => code.quote(package, node)) else Code()
+  type_code = package.child(statement, :type_expr).map(node => copied(node)) else Code()
   code.joined([code.joined([left, type_code], " "), right], " = ")
 }

@@ -15,6 +15,11 @@ pub type Pruning {
 
   // For each scope that loses its braces, the one around it that it becomes part of.
   merged: Map<NodeId, NodeId> = Map(),
+
+  // The variables that only dropped code read, which Go would refuse. They go too, unless a range
+  // sets them.
+  unread: Set<NodeId> = Set(),
+  pinned: Set<NodeId> = Set(),
 }
 
 // `flags` has the value of each, by its declaration.
@@ -26,6 +31,7 @@ pub fn Pruning.of(
 ) -> Pruning {
   var pruning = Pruning { facts, flags }
   pruning.visit(package, function)
+  pruning.find_unread(package, function)
   pruning
 }
 
@@ -113,6 +119,35 @@ fn Pruning.declarations(self, package: Package, node: NodeId) -> List<NodeId> {
   })
 }
 
+fn Pruning.find_unread(edit self, package: Package, function: NodeId) {
+  for variable in @declarations(package, function) {
+    if package.sort(variable) != :variable or variable.parent.kind is :field { continue }
+    mentions = package.uses_of(variable).filter(name => @kept.has(name))
+    if mentions.any(name => is_read_at(package, name)) { continue }
+    if ([variable] + mentions).any(name => package.with_parens(name).parent.kind is :range_stmt) {
+      @pinned.add(variable)
+    } else {
+      @unread.add(variable)
+    }
+  }
+}
+
+// Go counts n++ and n += 1 as reading n.
+fn is_read_at(package: Package, name: NodeId) -> Bool {
+  statement = package.with_parens(name).parent
+  effects.counts_as_use(package, name)
+    or (statement.kind is not :range_stmt and statement.text is not "=" | ":=")
+}
+
+// Whether a node names a variable that goes, and one that stays though nothing reads it.
+pub fn Pruning.is_taken_out(self, package: Package, name: NodeId) -> Bool {
+  name.declaration is some(variable) and @unread.has(variable)
+}
+
+pub fn Pruning.is_pinned(self, package: Package, name: NodeId) -> Bool {
+  name.declaration is some(variable) and @pinned.has(variable)
+}
+
 // Returns new names for the declarations that would clash once their braces are gone.
 pub fn Pruning.renames(self, package: Package, function: NodeId) -> Map<NodeId, Text> {
   var renames = Map<NodeId, Text>(), taken = Set<Text>()
@@ -136,6 +171,7 @@ fn Pruning.clashes(self, package: Package, declaration: NodeId) -> Bool {
   home = @home(package.scope_of(declaration))
   package.mentions(declaration.text, declaration.top).any(name => {
     is_rival = @kept.has(name)
+      and not @is_taken_out(package, name)
       and package.is_scoped(name)
       and package.sort(name) != :label
       and name.declaration != declaration

@@ -5,7 +5,9 @@
 // and then it's taken out again.
 import ./code { Code, Edit, Symbol }
 import ./conditions { Condition }
+import ./effects { Effects }
 import ./flags { Choice }
+import ./leftovers
 import ./names
 import ./pruning { Pruning }
 import ./rewriting
@@ -32,8 +34,16 @@ pub fn Variant.of(
   old_name = package.part(body.declaration, :name).text
   name = names.unused("{old_name}_variant{number}", name => package.names.has(name))
   renames = pruning.renames(package, body.declaration)
-  declaration =
-    Writer { package, pruning, function: body.declaration, call, name, renames }.declaration()
+  declaration = Writer {
+    package,
+    facts: survey.effects,
+    pruning,
+    function: body.declaration,
+    call,
+    name,
+    renames,
+  }.declaration()
+
   Variant {
     name: choice.wrapper.trim_suffix(old_name) + name,
     addition: code.inserting(body.block.file, body.block.end, declaration.between("\n", "")),
@@ -73,6 +83,7 @@ pub fn removing(package: Package, survey: Survey) -> List<Edit> {
 
 data Writer {
   package: read Package,
+  facts: read Effects,
   pruning: read Pruning,
   function: NodeId,
   call: NodeId,  // one of those that it's for, which sets its local names apart from any others
@@ -124,6 +135,8 @@ fn Writer.inside(self, block: NodeId) -> Code {
 
 fn Writer.edits(self, node: NodeId) -> List<Edit> {
   if @pruning.is_settled(node) { return [@settling(node)] }
+  if node.kind is :assign_stmt | :gen_decl { return @declaring_edits(node) }
+  if node.kind is :range_stmt { return @range_edits(node) }
   edits = @child_edits(node)
 
   // A block shouldn't be left with a blank line at either end.
@@ -136,6 +149,40 @@ fn Writer.edits(self, node: NodeId) -> List<Edit> {
   if not has_new_end { return edits }
   statements = code.inside(@package, node, edits, (start, end) => @copied(start, end))
   [code.replacing(@package, node, braced(statements))]
+}
+
+// Takes the variables that go out of an assignment or a declaration.
+fn Writer.declaring_edits(self, node: NodeId) -> List<Edit> {
+  var names = List<NodeId>(), edits = List<Edit>()
+  for part in if node.kind is :gen_decl { copy node.children } else { [node] } {
+    gone = part.children
+      .map(child => @package.without_parens(child))
+      .filter(name => @pruning.is_taken_out(@package, name))
+    if gone.is_empty() { edits.append(@child_edits(part)) }
+    names.extend(gone)
+  }
+
+  // A type switch can't have a blank variable.
+  if node.role is :assign and not names.is_empty() {
+    return [code.replacing(@package, node, @code(@package.part(node, :rhs)))]
+  }
+
+  edits + leftovers.taking_out(@package, @facts, names, part => @code(part))
+}
+
+// Begins a loop with `_ = i` for each of its variables that nothing reads any more.
+fn Writer.range_edits(self, statement: NodeId) -> List<Edit> {
+  var edits = @child_edits(statement)
+  pinned = statement.children.filter(
+    name => name.role is :key | :value
+      and @pruning.is_pinned(@package, @package.without_parens(name))
+  )
+  if pinned.is_empty() { return edits }
+
+  body = @package.part(statement, :body)
+  lines = pinned.map(name => @code(name).referring().between("_ = ", "")) + [@inside(body)]
+  edits.retain(change => change.start < body.start)
+  edits + [code.replacing(@package, body, braced(code.joined(lines, "\n")))]
 }
 
 fn braced(statements: Code) -> Code { code.joined([Code("\{"), statements, Code("}")], "\n") }

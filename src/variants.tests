@@ -120,6 +120,33 @@ test "the braces stay if a goto would jump over a variable" {
     == `if a { goto end }; print(1); end: print()`
 }
 
+test "a variable that only dropped code read goes too, but what set it still runs" {
+  (before, after) = each(
+    (`x := 1; x = 2; if off { print(x) }`, ""),
+    (
+      `var x T; var y, z = ask(), 1; if off { print(x.n, y) }; print(z)`,
+      "var _, z = ask(), 1; print(z)",
+    ),
+    (`if ok := ask(); !ok && off { return }; print()`, "_ = ask(); print()"),
+    (`if ok := ask(); ok && off || a { print() }`, "if _ = ask(); a \{ print() }"),
+    (`x := n; y := x; if off { print(y) }`, "x := n; _ = x"),
+    (`x := ask(); if on { return }; print(x)`, "_ = ask()"),
+    (
+      `switch x := any(n).(type) { case int: if off { print(x) } }`,
+      `switch any(n).(type) { case int: }`,
+    ),
+    (`x := 1; if on { x := 2; print(x) } else { print(x) }`, "x := 2; print(x)"),
+  )
+
+  expect pruned(before) == after
+}
+
+test "it stays if it's counted up, or a range sets it" {
+  expect pruned(`x := 0; x++; if off { print(x) }`) == "x := 0; x++"
+  expect pruned(`for i, c := range "ab" { if off { print(i) }; print(c) }`)
+    == `for i, c := range "ab" { _ = i; print(c) }`
+}
+
 test "comments after a return go too" {
   wrapper =
     "func w(on bool) int \{\nif on \{\nprint()\nreturn 1\n}\n// goes\nreturn 2 // goes\n// goes\n}"
