@@ -247,6 +247,11 @@ pub fn inside(
   spliced(block.start + 1, block.end - 1, edits, copied).trimmed()
 }
 
+// Returns an edit that adds a mark, and no text.
+pub fn marking(file: Size, mark: Mark) -> Edit {
+  inserting(file, mark.offset, Code { marks: [Mark { ..mark, offset: 0 }] })
+}
+
 pub fn replacing(package: Package, node: NodeId, take code: Code) -> Edit {
   Edit { file: node.file, start: node.start, end: node.end, code }
 }

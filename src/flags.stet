@@ -9,34 +9,28 @@ import ./syntax { Mark, NodeId, Package }
 
 // Marks the calls that are given a plain true or false.
 pub fn mark_literals(edit package: Package) {
-  literals = ["true", "false"].flat_map(text => copy package.names.get(text) else [])
-  mark(
-    edit package,
-    literals
-      .filter(name => package.level(name) == :universe)
-      .map(name => (name, name.text == "true")),
-  )
-}
-
-// `names` has some that stand for flags, with their values.
-fn mark(edit package: Package, names: [(NodeId, Bool)]) {
-  for (name, value) in names {
-    (call, operand) = passed_by(package, name) else continue
-    (file, offset) = (call.file, call.end - 1)
-    package.marks[file].push(Mark { offset, operand, value })
+  for name in ["true", "false"].flat_map(text => copy package.names.get(text) else []) {
+    if package.level(name) != :universe { continue }
+    mark = mark_for(package, name, name.text == "true") else continue
+    file = name.file
+    package.marks[file].push(mark)
   }
 
   for edit marks in package.marks { marks.sort_by(mark => mark.offset) }
 }
 
-// Returns the call that has an expression as an operand, and its number as in Mark.
-fn passed_by(package: Package, expression: NodeId) -> (NodeId, Size)? {
-  whole = package.with_parens(expression)
+// Returns the mark for the call that a flag is passed to, if it's passed to one.
+pub fn mark_for(package: Package, flag: NodeId, value: Bool) -> Mark? {
+  whole = package.with_parens(flag)
+  if whole.role is :args {
+    // The first of a call's children is its function.
+    operand = try whole.parent.children.find(whole)
+    return Mark { offset: whole.parent.end - 1, operand, value }
+  }
 
-  // The first of a call's children is its function.
-  if whole.role is :args { return (whole.parent, try whole.parent.children.find(whole)) }
   method = package.with_parens(whole.parent)
-  if whole.parent.selection is not none and method.role is :fun { (method.parent, 0) } else { none }
+  if whole.parent.selection is none or method.role is not :fun { return none }
+  Mark { offset: method.parent.end - 1, operand: 0, value }
 }
 
 // The flags that a call gives a wrapper. There's a value, or none, for each of Body.parameters.

@@ -13,6 +13,7 @@ import ./removal { Unchecked, Usage }
 import ./rewriting { Fault }
 import ./survey { Survey }
 import ./syntax { NodeId, Package }
+import ./tally { Tally }
 import ./variants { Variant }
 import ./wrappers
 
@@ -28,9 +29,9 @@ type Inliner {
   survey: Survey,
   unchecked: Unchecked,
   may_fold: Bool,
-  expanded: Map<Text, Int> = Map(),  // how many calls, for each wrapper
-  folded: Map<Text, Int> = Map(),    // how many of those
-  unedited: List<Source>,            // the files as they were read, or last formatted
+  expanded: Tally = Tally(),
+  folded: Tally = Tally(),
+  unedited: List<Source>,  // the files as they were read, or last formatted
   variant_names: Map<Text, Choice> = Map(),
   choices: Set<Choice> = Set(),  // all that calls have made, whether or not they got a variant
 
@@ -200,8 +201,10 @@ fn Inliner.note_failures(edit self) {
 fn Inliner.note_done(edit self, plans: [Plan]) {
   for plan in plans {
     if plan.only_prepares { continue }
-    @expanded.increment(@name_called(plan.call))
-    if plan.is_folded { @folded.increment(@name_called(plan.call)) }
+    host = @survey.wrappers.get(plan.call.top)?.name else ""
+    origin = @variant_names.get(host)?.wrapper else host
+    @expanded.add(@name_called(plan.call), host, origin)
+    if plan.is_folded { @folded.add(@name_called(plan.call), host, origin) }
 
     // That wrapper may have new early returns.
     if failures.wrapper_ending_in(@package, @survey, plan.call) is some(function) {

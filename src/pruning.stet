@@ -1,8 +1,9 @@
 // Decides which parts of a wrapper are left, given its flags.
 import ./conditions { Condition }
 import ./effects { Effects }
+import ./flags
 import ./names
-import ./syntax { NodeId, Package }
+import ./syntax { Mark, NodeId, Package }
 
 pub type Pruning {
   facts: read Effects,
@@ -13,6 +14,9 @@ pub type Pruning {
   // What's left of each condition that has a flag, by its if.
   pub readonly conditions: Map<NodeId, Condition> = Map(),
 
+  // The marks for the flags that it passes on, by the places where it names them.
+  pub readonly marks: Map<NodeId, Mark> = Map(),
+
   // For each scope that loses its braces, the one around it that it becomes part of.
   merged: Map<NodeId, NodeId> = Map(),
 
@@ -22,14 +26,14 @@ pub type Pruning {
   pinned: Set<NodeId> = Set(),
 }
 
-// `flags` has the value of each, by its declaration.
+// `values` has that of each flag, by its declaration.
 pub fn Pruning.of(
   package: Package,
   facts: Effects,
   function: NodeId,
-  flags: Map<NodeId, Bool>,
+  values: Map<NodeId, Bool>,
 ) -> Pruning {
-  var pruning = Pruning { facts, flags }
+  var pruning = Pruning { facts, flags: values }
   pruning.visit(package, function)
   pruning.find_unread(package, function)
   pruning
@@ -51,6 +55,12 @@ fn Pruning.visit(edit self, package: Package, node: NodeId) {
   @kept.add(node)
   if node.kind is :branch_stmt and package.child(node, :label)?.declaration is some(label) {
     @targets.add(label)
+  }
+
+  if node.declaration is some(name)
+      and @flags.get(name) is some(value)
+      and flags.mark_for(package, node, value) is some(mark) {
+    @marks[node] = mark
   }
 
   if node.kind is :if_stmt {

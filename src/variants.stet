@@ -29,7 +29,7 @@ pub fn Variant.of(
   body = survey.bodies[package.callee(call) else panic("it's a call to a wrapper")]
   values = choice.flags(survey.effects, body)
   pruning = Pruning.of(package, survey.effects, body.declaration, values)
-  if pruning.conditions.is_empty() { return none }
+  if pruning.conditions.is_empty() and pruning.marks.is_empty() { return none }
 
   old_name = package.part(body.declaration, :name).text
   name = names.unused("{old_name}_variant{number}", name => package.names.has(name))
@@ -135,6 +135,7 @@ fn Writer.inside(self, block: NodeId) -> Code {
 
 fn Writer.edits(self, node: NodeId) -> List<Edit> {
   if @pruning.is_settled(node) { return [@settling(node)] }
+  if @pruning.marks.get(node) is some(mark) { return [code.marking(node.file, mark)] }
   if node.kind is :assign_stmt | :gen_decl { return @declaring_edits(node) }
   if node.kind is :range_stmt { return @range_edits(node) }
   edits = @child_edits(node)

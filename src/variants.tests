@@ -187,6 +187,45 @@ test "what's left is expanded as if it had been written that way" {
   ) == "print(ask() && n > 0)"
 }
 
+const mode = `func mode(dry bool) string { if dry { return "plan" }; return "apply" }`
+
+test "a flag is passed on through any number of layers" {
+  text = "{mode}\n" + `
+    func show(dry bool) { print(mode(dry)) }
+    func outer(dry bool) { show((dry)) }
+    func later(dry bool) { go func() { print(dry, mode(dry)) }() }
+    func f(a bool) { outer(true); show(false); later(true) }
+    `
+  expect expanded("mode show outer later", text)
+    == `print("plan"); print("apply"); dry := true; go func() { print(dry, "plan") }()`
+}
+
+test "it can be a receiver, or go to a wrapper that a parameter or a type argument names" {
+  text = "{mode}\n" + `
+    type B bool
+    func (b B) m(other bool) { if b { print(1) }; if other { print(2) } }
+    func direct(b B) { b.m(true) }
+    func generic[T interface{ m(bool) }](t T, on bool) { t.m(on) }
+    func apply(g func(bool) string) { print(g(true)) }
+    func f(b B) { direct(false); generic(b, false); apply(mode) }
+    `
+  expect expanded("mode B.m direct generic apply", text)
+    == `print(2); if b { print(1) }; print("plan")`
+}
+
+test "what's made from a flag, or may have been changed, isn't passed on as one" {
+  inner = `func inner(on bool) { if on { print() } }; func f() { w(true) }`
+  expect expanded("w inner", "{inner}\nfunc w(on bool) \{ inner(!on) }") == `if !true { print() }`
+  expect expanded("w inner", "{inner}\nfunc w(on bool) \{ on = false; inner(on) }")
+    == `on := true; on = false; if on { print() }`
+}
+
+test "a call inside a wrapper counts once, however many variants that has" {
+  text = "{mode}\nfunc w(dry bool) \{ print(mode(dry)) }\nfunc f() \{ w(true); w(false) }"
+  expect outcome_of("mode w", text).report
+    == ["mode: expanded 3 calls, and removed it", "w: expanded 2 calls, and removed it"]
+}
+
 test "a call that only comes to have a true has no flag" {
   text =
     `func yes() bool { return true }; func w(on bool) { if on { print() } }; func f() { w(yes()) }`
