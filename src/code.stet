@@ -277,6 +277,17 @@ pub fn removing_with_comment(package: Package, node: NodeId) -> Edit {
   removing_up_to(package, node, package.end_with_comment(node))
 }
 
+// Removes a statement's label, up to whatever follows its colon.
+pub fn removing_label(package: Package, labeled: NodeId) -> Edit {
+  rest = package.source(labeled).cut(':').1 else panic("a label has one")
+  Edit {
+    file: labeled.file,
+    start: labeled.start,
+    end: labeled.end - rest.trim_start().size,
+    code: Code(),
+  }
+}
+
 fn removing_up_to(package: Package, node: NodeId, end: Size) -> Edit {
   text = package.sources[node.file].text
   is_alone = text[..node.start].trim_chars(ascii_set(" \t")).ends_with("\n")

@@ -9,10 +9,14 @@ import ./syntax { NodeId, Package }
 // Says that each of a wrapper's early returns gives one of its results a value that meets a test.
 pub data Failure { wrapper: Text, result: Size, test: Test }
 
-// Returns the statement that a body ends with, if that's a return and there are earlier ones.
+// Returns the statement that a body ends with, if that's a return.
 pub fn last_return(package: Package, body: Body) -> NodeId? {
   statement = package.without_labels(try body.block.children.last())
-  if statement.kind is :return_stmt and body.returns.size > 1 { statement } else { none }
+  if statement.kind is :return_stmt { statement } else { none }
+}
+
+pub fn has_early_return(package: Package, body: Body) -> Bool {
+  body.returns.any(exit => exit != last_return(package, body))
 }
 
 // Returns the wrapper whose last return gives just a call, if there is one.
@@ -22,10 +26,18 @@ pub fn wrapper_ending_in(package: Package, survey: Survey, call: NodeId) -> Node
   if is_last and exit.children.size == 1 { call.top } else { none }
 }
 
-pub fn find(package: Package, survey: Survey, sentinels: Sentinels) -> List<Failure> {
+// A wrapper with no early return counts only if it's in `had_returns`, so that flags took them
+// away.
+pub fn find(
+  package: Package,
+  survey: Survey,
+  sentinels: Sentinels,
+  had_returns: Set<Text> = Set(),
+) -> List<Failure> {
   var found = List<Failure>()
   for function, body in survey.bodies {
     last = last_return(package, body) else continue
+    if body.returns.size == 1 and not had_returns.has(survey.wrappers[function].name) { continue }
     for result in 0..body.results.size {
       for test in Test.all {
         all_fail = body.returns.all(exit => {

@@ -1,4 +1,5 @@
-// Decides what becomes of the variables that folded calls set.
+// Decides what becomes of the variables that folded calls set, and of what only a dropped handler
+// names.
 import ./checks { Check, Target }
 import ./effects { Effects }
 import ./folds { Fold }
@@ -28,8 +29,9 @@ pub fn Fate.is_dropped(self) -> Bool {
 
 // These hold only if all the folds that they were worked out for are carried out together.
 pub data Fates {
-  by_variable: Map<NodeId, Fate> = Map(),  // for each that the folds set, by its declaration
+  by_variable: Map<NodeId, Fate> = Map(),  // for each of those, by its declaration
   freed: Set<NodeId> = Set(),              // those whose declarations go
+  unused_labels: Set<NodeId> = Set(),
 }
 
 // `careful` has the calls whose folds have to keep what they can.
@@ -40,7 +42,14 @@ pub fn Fates.of(package: Package, survey: Survey, folds: [Fold], careful: Set<No
     by_statement[fold.check.statement] = fold
   }
 
-  for variable in folds.flat_map(fold => fold.check.variables()) {
+  for label in folds.flat_map(fold => fold.abandoned(package)) {
+    if package.sort(label) == :label
+        and package.uses_of(label).all(name => is_in_dropped_check(package, by_statement, name)) {
+      fates.unused_labels.add(label)
+    }
+  }
+
+  for variable in folds.flat_map(fold => variables_of(package, fold)) {
     if fates.by_variable.has(variable) { continue }
     fate = fate_of(package, survey, by_statement, careful, variable)
     if fate.is_dropped() and variable.parent.kind is not :field { fates.freed.add(variable) }
@@ -48,6 +57,17 @@ pub fn Fates.of(package: Package, survey: Survey, folds: [Fold], careful: Set<No
   }
 
   fates
+}
+
+fn variables_of(package: Package, fold: Fold) -> List<NodeId> {
+  abandoned = fold.abandoned(package).filter(name => package.sort(name) == :variable)
+  Set.of(fold.check.variables() + abandoned).keys()
+}
+
+fn is_in_dropped_check(package: Package, folds: Map<NodeId, Fold>, name: NodeId) -> Bool {
+  fold_around(package, folds, name) is some(fold)
+    and fold.drops_handler
+    and fold.check.holds(package, name)
 }
 
 spec fn is_outside_read(
@@ -101,6 +121,7 @@ fn fate_of(
       if is_outside_read(package, folds, variable, names[i]) { fate.is_read_elsewhere }
     }
 
+    if is_in_dropped_check(package, folds, name) { continue }
     fold = fold_around(package, folds, name)
     at = fold?.check.targets.find(:variable(variable))
     if fold is some(own) and at is not none and own.check.holds(package, name) {
@@ -135,10 +156,11 @@ pub fn Fates.may_be_last_use(self, argument: Code) -> Bool {
   })
 }
 
-// Returns the edits that take the dropped variables out of the statements that aren't folded.
+// Returns the edits that take the dropped variables out of the statements that aren't folded, and
+// the labels that nothing names any more.
 pub fn Fates.edits(self, package: Package, facts: Effects) -> List<Edit> {
   dropped = @by_variable.values().filter(fate => fate.is_dropped())
-  leftovers.taking_out(
+  @unused_labels.map(label => code.removing_label(package, label.parent)) + leftovers.taking_out(
     package,
     facts,
     dropped.flat_map(fate => fate.leftovers),
@@ -155,9 +177,9 @@ pub fn Fates.is_unwanted(self, target: Target) -> Bool {
   }
 }
 
-// Returns those of a call's variables that stay, though Go would call them unused.
-pub fn Fates.unread(self, package: Package, check: Check) -> List<NodeId> {
-  check.variables().filter(variable => {
+// Returns those of a fold's variables that stay, though Go would call them unused.
+pub fn Fates.unread(self, package: Package, fold: Fold) -> List<NodeId> {
+  variables_of(package, fold).filter(variable => {
     fate = @by_variable[variable]
     not fate.is_read() and not fate.is_dropped() and variable.parent.kind is not :field
   })

@@ -105,7 +105,8 @@ fn Site.replacing_check(self, fold: Fold, statements: Code, needs_braces: Bool) 
   is_init = check.assignment.role is :init
   start = if is_init { check.statement.start } else { check.assignment.start }
   last = if fold.keeps_check and not is_init { check.assignment } else { check.statement }
-  comments = @lost_comments(start, last.end, statements.text)
+  end = if fold.drops_handler { check.handler.start } else { last.end }
+  comments = @lost_comments(start, end, statements.text)
   whole = code.joined([Code(comments.join("\n")), statements], "\n")
   written = if needs_braces { whole.between("\{\n", "\n}") } else { whole.ended(@package, last) }
   Edit { file: @call.file, start, end: last.end, code: written }
@@ -189,7 +190,7 @@ fn Site.folded_ending(self, folding: Folding, edit namer: Namer) -> Code {
 
   left = code.joined(targets, ", ")
   assignment = if left.is_empty() { left } else { code.setting(left, code.joined(values, ", ")) }
-  unread = @fates.unread(@package, check).map(variable => {
+  unread = @fates.unread(@package, folding.fold).map(variable => {
     code.assignment(Code("_"), "=", Code.name(variable.text, :local(variable)))
   })
 

@@ -9,8 +9,20 @@ import ./syntax { NodeId, Package }
 
 pub data Fold {
   check: Check,
-  last: NodeId,       // the return that the wrapper ends with
-  keeps_check: Bool,  // That return may fail too.
+  last: NodeId,         // the return that the wrapper ends with
+  keeps_check: Bool,    // That return may fail too.
+  drops_handler: Bool,  // It can't, and flags took away the others.
+}
+
+// Returns the local variables and labels from outside that a handler names, if it's dropped.
+pub fn Fold.abandoned(self, package: Package) -> List<NodeId> {
+  if not @drops_handler { return [] }
+  package.subtree(@check.handler).filter_map(name => name.declaration).filter(declaration => {
+    package.level(declaration) == :local
+      and package.sort(declaration) is some(:variable | :label)
+      and declaration.parent.kind is not :field
+      and not package.contains(@check.handler, declaration)
+  })
 }
 
 // `known` has what's known of the wrappers' early returns.
@@ -28,8 +40,13 @@ pub fn Fold.of(package: Package, survey: Survey, known: Set<Failure>, call: Node
   if body.returns_in_iterator or may_be_overwritten(package, survey.effects, check) { return none }
 
   // Each copy would be a different type.
-  if package.subtree(check.handler).any(node => node.kind is :type_spec) { return none }
-  Fold { keeps_check: not succeeds_at(package, body, check, last), check, last }
+  is_copied = body.returns.size > 1
+  if is_copied and package.subtree(check.handler).any(node => node.kind is :type_spec) {
+    return none
+  }
+
+  keeps_check = not succeeds_at(package, body, check, last)
+  Fold { check, last, keeps_check, drops_handler: not is_copied and not keeps_check }
 }
 
 // Whether a later result could be stored over the tested one, as in `err, *p = w()`.

@@ -182,3 +182,48 @@ test "each copy has its own of the handler's labels" {
   after = folded(searching, "if err := w(x); err != nil \{\nspin: for \{ break spin }\nreturn\n}")
   expect after.count(each("break spin2", "break spin3", "break spin4")) == 1
 }
+
+const forced =
+  `func w(a int, force bool) error { if !force && a > 0 { return bad }; print(); return nil }`
+
+test "what flags leave of a wrapper decides whether its call is folded" {
+  wrapper = `func w(a int, skip bool) error { if skip && a > 1 { return nil }; if a > 0 { return bad }; return nil }`
+  expect folded(wrapper, `if err := w(x, false); err != nil { return err }`)
+    == `if x > 0 { return bad }`
+  expect folded(wrapper, `if err := w(x, true); err != nil { return err }`).contains("err != nil")
+}
+
+test "it's folded even if they take away every early return" {
+  expect folded(forced, "if err := w(x, true); err != nil \{\n// goes\nreturn err\n}") == "print()"
+  wrapper = `func w(on bool) error { if on { return bad } else { return nil } }`
+  expect folded(wrapper, `if err := w(true); err != nil { return err }`)
+    == `if err := bad; err != nil { return err }`
+
+  // It never had any.
+  wrapper2 = `func w(on bool) error { if on { print() }; return nil }`
+  expect folded(wrapper2, `if err := w(true); err != nil { return err }`)
+    == `print(); if err := error(nil); err != nil { return err }`
+}
+
+test "that goes for the early returns of a wrapper inside it" {
+  layers = each(
+    `func v(a int, force bool) error { return w(a, force) }`,
+    `func v(a int, force bool) error { if err := w(a, force); err != nil { return err }; return nil }`,
+  )
+
+  outer = `func u(a int, force bool) error { return v(a, force) }`
+  text = program("{forced}\n{layers}\n{outer}", `if err := u(x, true); err != nil { return err }`)
+  expect expanded("u v w", text, may_fold: true) == "print(); return nil"
+}
+
+test "a variable or a label that only dropped handlers name goes with them" {
+  (before, after) = each(
+    ("n := next(); CHECK \{ panic(n) }; CHECK \{ panic(n) }", "_ = next(); print(); print()"),
+    ("n := next(); CHECK \{ panic(n) }; print(n)", "n := next(); print(); print(n)"),
+    ("n := next(); if err := w(n, true); err != nil \{ panic(n) }", "n := next(); _ = n; print()"),
+    ("for n := range 3 \{ CHECK \{ panic(n) } }", "for n := range 3 \{ print(); _ = n }"),
+    ("outer: for \{ for \{ CHECK \{ break outer } } }", "for \{ for \{ print() } }"),
+  )
+
+  expect folded(forced, before.replace("CHECK", "if err := w(x, true); err != nil")) == after
+}

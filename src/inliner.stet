@@ -38,6 +38,8 @@ type Inliner {
   // It's kept from round to round, since a return may not look like a failure once it's been
   // copied.
   known: Set<Failure> = Set(),
+  // the wrappers and variants that flags may have taken early returns from
+  had_returns: Set<Text> = Set(),
   left: Map<NodeId, Text> = Map(),          // why each call was left alone in the latest round
   first_faults: Map<NodeId, Text> = Map(),  // why the direct plans for some calls were rejected
   careful_folds: Set<NodeId> = Set(),       // the calls whose direct folds were rejected
@@ -130,12 +132,21 @@ fn Inliner.add_variants(edit self) -> Bool {
     @choices.add(choice)
     variant = Variant.of(@package, @survey, call, choice, @choices.size) else continue
     @variant_names[variant.name] = choice
+    if @has_or_had_returns(@package.callee(call) else panic("it's a call to a wrapper")) {
+      @had_returns.add(variant.name)
+    }
+
     batch.push(variant)
   }
 
   if batch.is_empty() { return false }
   @move_to(variants.added(@package, batch))
   true
+}
+
+fn Inliner.has_or_had_returns(self, function: NodeId) -> Bool {
+  failures.has_early_return(@package, @survey.bodies[function])
+    or @had_returns.has(@survey.wrappers[function].name)
 }
 
 fn Inliner.removals(self) -> List<Edit> {
@@ -195,7 +206,8 @@ fn Inliner.expand(edit self) -> Bool {
 }
 
 fn Inliner.note_failures(edit self) {
-  @known.extend(failures.find(@package, @survey, Sentinels.of(@package, @survey, @unchecked)))
+  sentinels = Sentinels.of(@package, @survey, @unchecked)
+  @known.extend(failures.find(@package, @survey, sentinels, @had_returns))
 }
 
 fn Inliner.note_done(edit self, plans: [Plan]) {
@@ -210,6 +222,10 @@ fn Inliner.note_done(edit self, plans: [Plan]) {
     if failures.wrapper_ending_in(@package, @survey, plan.call) is some(function) {
       name = @survey.wrappers[function].name
       @known.retain(failure => failure.wrapper != name)
+
+      // Or it would have had them, but for flags.
+      copied = @survey.wrappers[@survey.copied_for(@package, plan.call)]
+      if @had_returns.has(copied.name) { @had_returns.add(name) }
     }
   }
 }

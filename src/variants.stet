@@ -197,19 +197,13 @@ fn Writer.child_edits(self, node: NodeId) -> List<Edit> {
       edits.push(@cutting(child, previous: node.children[at - 1]))
     } else if node.kind is :labeled_stmt and at == 0 and not @pruning.is_target(child) {
       // Go refuses a label that nothing names.
-      edits.push(Edit { file: node.file, start: node.start, end: @after_colon(node), code: Code() })
+      edits.push(code.removing_label(@package, node))
     } else {
       edits.append(@edits(child))
     }
   }
 
   edits
-}
-
-// Returns where the statement or the comment after a label begins.
-fn Writer.after_colon(self, labeled: NodeId) -> Size {
-  gap = @package.sources[labeled.file].text[labeled.start..labeled.children[1].start]
-  labeled.children[1].start - (gap.cut(':').1 else panic("a label has one")).trim_start().size
 }
 
 // Takes out a statement that comes after a return, and the comments around it.
