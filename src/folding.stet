@@ -108,6 +108,10 @@ fn Site.replacing_check(self, fold: Fold, statements: Code, needs_braces: Bool) 
   end = if fold.drops_handler { check.handler.start } else { last.end }
   comments = @lost_comments(start, end, statements.text)
   whole = code.joined([Code(comments.join("\n")), statements], "\n")
+  if whole.is_empty() and not needs_braces {
+    return Edit { ..code.removing(@package, last), start }
+  }
+
   written = if needs_braces { whole.between("\{\n", "\n}") } else { whole.ended(@package, last) }
   Edit { file: @call.file, start, end: last.end, code: written }
 }

@@ -1,8 +1,9 @@
 #!/bin/sh
-# Runs the built program, $PROGRAM, on each package in fold_cases/, and runs that before and after.
+# Runs the built program, $PROGRAM, on each package in fold_cases/ and flag_cases/, and runs that
+# before and after.
 set -eu
 
-for case in "$(dirname "$0")"/fold_cases/*; do
+for case in "$(dirname "$0")"/*_cases/*; do
   rm -rf p
   mkdir p
   cp "$case/main.go" p

@@ -1,0 +1,1 @@
+stop: expanded 2 calls, and removed it

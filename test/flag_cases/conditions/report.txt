@@ -1,0 +1,1 @@
+evict: expanded 2 calls, and removed it

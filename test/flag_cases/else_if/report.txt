@@ -1,0 +1,1 @@
+reboot: expanded 2 calls, and removed it

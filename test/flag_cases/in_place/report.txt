@@ -1,0 +1,1 @@
+mode: expanded 2 calls, and removed it

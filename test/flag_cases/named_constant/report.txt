@@ -1,0 +1,1 @@
+say: expanded 3 calls, and removed it
