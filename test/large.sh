@@ -44,3 +44,20 @@ GO
 grep -qx 'outer: expanded 4,000 calls (4,000 folded), and removed it' report
 grep -qx 'inner: expanded 4,001 calls (4,001 folded), and removed it' report
 test "$(grep -cw ok checked/main.go)" = 0
+
+# 2,000 wrappers are each called with both values of a flag, which they pass on through two more.
+mkdir flagged
+{
+  cat <<'GO'
+package main
+func inner(n int, force bool) { if force { print("kill"); return }; print(n) }
+func middle(n int, force bool) { if n > 0 && !force { print("wait") }; inner(n, force) }
+func main() {}
+GO
+  seq 2000 | sed 's/.*/func w&(n int, force bool) {\nmiddle(n, force)\n}\nfunc f&(n int) {\nw&(n, true)\nw&(n, false)\n}/'
+} > flagged/main.go
+
+"$PROGRAM" --write flagged inner middle $(seq 2000 | sed 's/^/w/') 2> report
+test "$(grep -c 'removed it' report)" = 2002
+test "$(grep -c kill flagged/main.go)" = 2000
+test "$(grep -cwE 'true|false|force' flagged/main.go)" = 0

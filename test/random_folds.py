@@ -181,6 +181,7 @@ def program(rng):
     return {file: plain.file_text(file, declarations) for file, declarations in texts.items()}, names
 
 
-for seed in plain.seeds():
-    report = plain.check(seed, *program(random.Random(seed)), ["--fold"])
-    assert sum(map(int, re.findall(r"\((\d+) folded", report))) > 40, report
+if __name__ == "__main__":
+    for seed in plain.seeds():
+        report = plain.check(seed, *program(random.Random(seed)), ["--fold"])
+        assert sum(map(int, re.findall(r"\((\d+) folded", report))) > 40, report
