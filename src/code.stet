@@ -81,6 +81,9 @@ pub fn Code.between(self, before: Str, after: Str) -> Code {
   code
 }
 
+// Returns statements as a block.
+pub fn Code.braced(self) -> Code { joined([Code("\{"), self, Code("}")], "\n") }
+
 pub fn Code.trimmed(self) -> Code {
   removed = @text.size - @text.trim_start().size
   mentions = @mentions.map(mention => Mention { ..mention, offset: mention.offset - removed })

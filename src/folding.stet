@@ -112,7 +112,7 @@ fn Site.replacing_check(self, fold: Fold, statements: Code, needs_braces: Bool) 
     return Edit { ..code.removing(@package, last), start }
   }
 
-  written = if needs_braces { whole.between("\{\n", "\n}") } else { whole.ended(@package, last) }
+  written = if needs_braces { whole.braced() } else { whole.ended(@package, last) }
   Edit { file: @call.file, start, end: last.end, code: written }
 }
 

@@ -227,3 +227,11 @@ test "a variable or a label that only dropped handlers name goes with them" {
 
   expect folded(forced, before.replace("CHECK", "if err := w(x, true); err != nil")) == after
 }
+
+test "a fold that comes to nothing leaves no blank line" {
+  wrapper = `func w(on bool) error { if !on { return bad }; return nil }`
+  check = `if err := w(true); err != nil { return err }`
+  text = program(wrapper, "{check}\nif x > 0 \{\n} else {check}")
+  after = outcome_of("w", text, may_fold: true).changes[0].after
+  expect after.ends_with("(out error) \{\n\tif x > 0 \{\n\t} else \{\n\t}\n\treturn nil\n}\n")
+}

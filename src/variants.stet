@@ -149,7 +149,7 @@ fn Writer.edits(self, node: NodeId) -> List<Edit> {
 
   if not has_new_end { return edits }
   statements = code.inside(@package, node, edits, (start, end) => @copied(start, end))
-  [code.replacing(@package, node, braced(statements))]
+  [code.replacing(@package, node, statements.braced())]
 }
 
 // Takes the variables that go out of an assignment or a declaration.
@@ -183,10 +183,8 @@ fn Writer.range_edits(self, statement: NodeId) -> List<Edit> {
   body = @package.part(statement, :body)
   lines = pinned.map(name => @code(name).referring().between("_ = ", "")) + [@inside(body)]
   edits.retain(change => change.start < body.start)
-  edits + [code.replacing(@package, body, braced(code.joined(lines, "\n")))]
+  edits + [code.replacing(@package, body, code.joined(lines, "\n").braced())]
 }
-
-fn braced(statements: Code) -> Code { code.joined([Code("\{"), statements, Code("}")], "\n") }
 
 fn Writer.child_edits(self, node: NodeId) -> List<Edit> {
   var edits = List<Edit>()
@@ -275,6 +273,10 @@ fn Writer.settling(self, statement: NodeId) -> Edit {
   code.replacing(
     @package,
     statement,
-    if @pruning.needs_braces(statement) { braced(whole) } else { whole.ended(@package, statement) },
+    if @pruning.needs_braces(statement) {
+      whole.braced()
+    } else {
+      whole.ended(@package, statement)
+    },
   )
 }
