@@ -74,8 +74,10 @@
   in there, it goes only up to the first label.
 - A branch's variable gets a number if it would clash without the braces. The braces stay if a `goto`
   would jump over it.
-- A label or a variable that only dropped code used goes too, as it does for a folded call.
-- Comments in code that goes go with it, as does one that ends its last line.
+- A label that only dropped code named goes too. So does a variable that only dropped code read, though
+  a value that does something or names a local is still assigned to `_`. If a `range` sets the
+  variable, it stays, with a `_ = i`.
+- Comments in code that goes go with it. If a whole statement goes, so does one that ends its last line.
 - What's left is expanded, and folded, as if the wrapper had been written that way. But a wrapper is
   refused for what's in any of its branches.
 - If what's left can't pass the checks, as when package-level variables would be set in another order,
@@ -101,8 +103,8 @@
     test. If a pointer or a closure could change x, there must be no side effect since then, apart
     from assigning to other variables by name.
 - A call is expanded as it is without `--fold` if an early return is in a loop over an iterator, the
-  handler declares a type, another of the call's results might be stored over v, or the folded code
-  wouldn't pass the checks, as when a `goto` in the handler would jump over a variable.
+  handler declares a type and would be copied, another of the call's results might be stored over v,
+  or the folded code wouldn't pass the checks, as when a `goto` in the handler would jump over a variable.
 - A checked call inside a wrapper is folded in that wrapper's copies too, however long its handler
   gets there. The wrapper's own calls can still be folded.
 
@@ -164,6 +166,6 @@
 - In the diff, the two header lines of a file whose name has a space end with a tab, as git's do.
 - If the report can't be written, the command exits with 2. Files that were already saved stay saved.
 - The report's line numbers are those of the result. Its counts include calls inside other wrappers,
-  but not the copies of those that flags dropped.
+  and their copies, apart from those in a branch that flags dropped.
 - If any of a wrapper's calls were folded, its line says how many, as in `expanded 3 calls (2 folded)`.
   A call that's folded inside a wrapper before that's copied counts once, so the totals can be lower.
