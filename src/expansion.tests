@@ -331,3 +331,23 @@ test "a function keeps its order, whichever kind of node is its only side effect
   expect with_wrapper(wrapper, "n := w(post(1), post(2)); println(n, <-jobs, <-jobs)")
     == "a, b := post(1), post(2); n := b - a; println(n, <-jobs, <-jobs)"
 }
+
+test "a range's variable is copied inside a closure, since the loop may go on meanwhile" {
+  wrapper = `var release chan bool; func w(host string) { <-release; println("restart", host) }`
+  expect with_wrapper(wrapper, `for _, host := range []string{"db-1"} { go func() { w(host) }() }`)
+    == `for _, host := range []string{"db-1"} { `
+      + `go func() { host2 := host; <-release; println("restart", host2) }() }`
+}
+
+test "a parallel table test still checks each of its rows" {
+  text = "//go:build go1.21\n\n" + `
+    package p
+    import "testing"
+    func check(t *testing.T, port int) { t.Parallel(); if port < 0 { t.Error("bad port", port) } }
+    func TestPorts(t *testing.T) {
+      for _, port := range []int{-1, 80} { t.Run("", func(t *testing.T) { check(t, port) }) }
+    }
+    `
+  after = inliner.run([Source { name: "a_test.go", text }], ["check"]).changes[0].after
+  expect after.contains("port2 := port\n\t\t\tt.Parallel()\n\t\t\tif port2 < 0 \{")
+}
