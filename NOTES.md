@@ -19,6 +19,7 @@
 10. A folded handler runs exactly when it ran before, once, and sees the same values.
 11. A branch that can run is never dropped.
 12. A call that has no flag comes out as it would if flags weren't looked for.
+13. An argument has the value that it had at the call, in any version of Go.
 
 ## Other rules
 **Which calls are expanded**
@@ -125,6 +126,8 @@
 - Comments in and before a check that goes, apart from its handler's, are moved above the new code.
 
 **Order**
+- A `range` variable that a closure names counts as one that may change, as it can before Go 1.22. So
+  it may get a needless copy in a newer module.
 - An order that Go leaves open is kept only as far as these lines say.
 - Where Go leaves the order open, as in `count + next()`, the result follows the standard compiler,
   which reads variables after the calls beside them. The compiler also copies some operands early,

@@ -237,8 +237,12 @@ pub fn is_only_measured(package: Package, node: NodeId) -> Bool {
 
 fn Effects.note_variable(edit self, package: Package, name: NodeId, declaration: NodeId) {
   if name == declaration {
-    // A return statement assigns to the named results.
-    if name.parent.parent.role is :results { @assigned.add(declaration) }
+    // A return statement assigns to the named results. Before Go 1.22, each turn of a range assigns
+    // to the variables that it declares.
+    if name.parent.parent.role is :results or name.parent.kind is :range_stmt {
+      @assigned.add(declaration)
+    }
+
     return
   }
 
