@@ -351,3 +351,9 @@ test "a parallel table test still checks each of its rows" {
   after = inliner.run([Source { name: "a_test.go", text }], ["check"]).changes[0].after
   expect after.contains("port2 := port\n\t\t\tt.Parallel()\n\t\t\tif port2 < 0 \{")
 }
+
+test "an argument that isn't used is still put in its interface before the next one's call" {
+  wrapper = `type T struct{ n int }; var xs []int; func w(v any, b int) { print(b) }`
+  expect with_wrapper(wrapper, "w(&T\{xs[count]}, next())")
+    == `_, b := any(&T{xs[count]}), next(); print(b)`
+}
