@@ -19,7 +19,8 @@
 10. A folded handler runs exactly when it ran before, once, and sees the same values.
 11. A branch that can run is never dropped.
 12. A call that has no flag comes out as it would if flags weren't looked for.
-13. An argument has the value that it had at the call, in any version of Go.
+13. An argument has the value that it had at the call, in any version of Go, and leaving it
+    unused adds no panic.
 
 ## Other rules
 **Which calls are expanded**
@@ -133,6 +134,8 @@
   which reads variables after the calls beside them. The compiler also copies some operands early,
   by their size and layout, when it compares structs or arrays or puts a value in an interface. Only
   the common cases of that are followed, so such an operand may be read on the other side of a call.
+- A value that's assigned to `_` keeps its conversion where that could decide a panic, as in
+  `_, b := any(&T{xs[n]}), next()`. For a variable that goes, that's written `interface{}(…)`.
 - If two things could panic with no side effect between them, the other one may now panic first. A
   loop that never ends and has no side effect may also come before such a panic.
 - If a map literal has the same key twice, and one becomes a constant, the other value may win.

@@ -45,23 +45,20 @@ fn Site.temporaries(self, copier: Copier, passed: [Operand], passings: [Passing]
   for at, parameter in @body.parameters {
     if passings[at] is not :temporary { continue }
     value = passed[at].value
+    type_code = copier.type_code(@package, parameter.field.type_expr)
+    var needs_type = not value.has_own_type()
     if parameter.field.name is some(name) and not parameter.mentions.is_empty() {
       operator = ":="
       targets.push(copier.name(@package, name))
-      if not value.has_own_type() {
-        type_code = copier.type_code(@package, parameter.field.type_expr)
-        if is_alone {
-          return code.assignment(code.variable(targets[0], type_code), "=", value.code)
-        }
-
-        values.push(value.converted(type_code).code)
-        continue
+      if needs_type and is_alone {
+        return code.assignment(code.variable(targets[0], type_code), "=", value.code)
       }
     } else {
       targets.push(Code("_"))
+      needs_type = operands.needs_type_unused(passed, at)
     }
 
-    values.push(value.code)
+    values.push(if needs_type { value.converted(type_code).code } else { value.code })
   }
 
   if targets.is_empty() { return Code() }

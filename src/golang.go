@@ -617,8 +617,12 @@ func (d *describer) noteWantedTypes(node ast.Node) {
 		}
 	case *ast.ValueSpec:
 		if node.Type != nil && len(node.Names) == len(node.Values) {
-			for _, value := range node.Values {
-				want(value, d.info.TypeOf(node.Type))
+			t := d.info.TypeOf(node.Type)
+			for i, value := range node.Values {
+				// The compiler puts nothing in a blank interface, which the values after it could notice.
+				if node.Names[i].Name != "_" || !types.IsInterface(t) || i == len(node.Values)-1 {
+					want(value, t)
+				}
 			}
 		}
 	case *ast.KeyValueExpr:

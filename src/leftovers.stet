@@ -47,6 +47,15 @@ pub fn taking_out(
   edits
 }
 
+// Whether the first of some values is read before the others' calls only because its target is an
+// interface, as in operands.needs_type_unused. Any other interface does as well.
+fn is_boxed_early(package: Package, facts: Effects, target: NodeId, values: [NodeId]) -> Bool {
+  package.shape(target) is :interface
+    and package.shape(values[0]) is not :interface
+    and facts.has_loose_read(package, values[0], _ => false)
+    and values[1..].any(later => facts.purity(later) is :acts)
+}
+
 // Returns what's left of an assignment, or of one spec of a var declaration.
 fn without(
   package: Package,
@@ -68,7 +77,9 @@ fn without(
     }
 
     targets.push(if is_gone { Code("_") } else { copied(target) })
-    if at < old_values.size { values.push(copied(old_values[at])) }
+    value = copied(old_values.get(at) else continue)
+    is_boxed = is_gone and are_paired and is_boxed_early(package, facts, target, old_values[at..])
+    values.push(if is_boxed { value.between("interface\{}(", ")") } else { value })
   }
 
   (left, right) = (code.joined(targets, ", "), code.joined(values, ", "))

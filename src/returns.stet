@@ -2,6 +2,7 @@
 import ./code { Code }
 import ./copier { Copier }
 import ./effects
+import ./operands
 import ./syntax { NodeId, Package }
 
 pub type Delivery =
@@ -17,10 +18,27 @@ pub data Returns {
 // One of the values that a return statement gives.
 data Returned { code: Code, is_droppable: Bool, is_statement: Bool }
 
-fn Returns.explicit(self, package: Package, returned: NodeId) -> Returned {
-  expression = package.without_parens(returned)
+// Returns the code for a return statement's value number `at`.
+fn Returns.written(self, package: Package, values: [NodeId], at: Size) -> Code {
+  results = @copier.body.results
+  is_discarded = @delivery is :assigned(targets)
+    and targets[at] is none
+    and values.size == results.size
+    and not @copier.body.has_escaping_result
+  if is_discarded {
+    given = List.filled_by(values.size, each => @copier.operand(package, values[each], each))
+    if operands.needs_type_unused(given, at) {
+      return given[at].value.converted(@copier.code(package, results[at].type_expr)).code
+    }
+  }
+
+  @copier.code(package, values[at])
+}
+
+fn Returns.explicit(self, package: Package, values: [NodeId], at: Size) -> Returned {
+  expression = package.without_parens(values[at])
   Returned {
-    code: @copier.code(package, returned),
+    code: @written(package, values, at),
     is_droppable: @copier.is_droppable(package, expression),
     is_statement: package.is_function_call(expression) or effects.is_receive(package, expression),
   }
@@ -28,7 +46,7 @@ fn Returns.explicit(self, package: Package, returned: NodeId) -> Returned {
 
 // Returns the statements that take the place of a return statement.
 pub fn Returns.code(self, package: Package, statement: NodeId) -> Code {
-  values = statement.children.map(returned => @explicit(package, returned))
+  values = List.filled_by(statement.children.size, at => @explicit(package, statement.children, at))
   if not values.is_empty() and not @copier.body.has_escaping_result { return @deliver(values) }
 
   var variables = List<Returned>()
