@@ -1,3 +1,5 @@
+import ./golang { Source }
+import ./inliner
 import ./reasons { Reason }
 import ./samples { expanded, files_after, reason_for }
 
@@ -28,4 +30,32 @@ test "a type argument with no name at the call matters only if it has to be writ
   text = generics + `; func f(b Box[int], xs []int) { int := 1; b.reset(); print(first(xs), int) }`
   expect expanded("Box.reset first", text) == "int := 1; b.reset(); print(xs[0], int)"
   expect reason_for("Box.reset first", text) == Reason.unwritable_type.text
+}
+
+// Expands w in a file whose text goes after its package clause, and returns what that comes to.
+fn file_after(name: Str, text: Str, may_fold: Bool = false) -> Text {
+  sources = [Source { name, text: "package p\n\n{text}\n" }]
+  inliner.run(sources, ["w"], may_fold).changes[0].after.trim_prefix("package p\n\n").trim()
+}
+
+test "a wrapper's comment doesn't turn an example off" {
+  wrapper = "func w(host string) error \{\nprintln(host)\n// Halting can't fail.\nreturn nil\n}"
+  expect file_after("a_test.go", "{wrapper}\nfunc Example() \{\nw(`db-1`)\n// Output: db-2\n}")
+    == "func Example() \{\n\tprintln(`db-1`)\n\t// Output: db-2\n}"
+}
+
+test "nor on, though other functions still get it" {
+  comment = "// output: one line for each disk\n"
+  (file, heading, is_example) = each(
+    ("a_test.go", "Example()", true),
+    ("a_test.go", "Example_wipe()", true),
+    ("a_test.go", "ExampleHost_Wipe()", true),
+    ("a_test.go", "TestWipe()", false),
+    ("a_test.go", "Examples()", false),
+    ("a_test.go", "Example(n int)", false),
+    ("a.go", "Example()", false),
+  )
+
+  expect file_after(file, "func w() \{\n{comment}println()\n}\nfunc {heading} \{\nw()\n}")
+    == "func {heading} \{\n{if is_example { "" } else { "\t{comment}" }}\tprintln()\n}"
 }
