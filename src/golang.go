@@ -9,6 +9,7 @@ import (
 	"go/build"
 	"go/build/constraint"
 	"go/constant"
+	"go/doc"
 	"go/format"
 	"go/importer"
 	"go/parser"
@@ -144,15 +145,29 @@ func Check(sources []Source) Checked {
 	}
 	// This is only a guess at the number of nodes, but it saves copying them as the list grows.
 	d.nodes = make([]SyntaxNode, 0, len(d.info.Types)+len(d.info.Defs)+len(d.info.Uses))
-	for _, file := range files {
+	for index, file := range files {
 		d.file, d.tokens = file, positions.File(file.FileStart)
 		d.add(file, RoleOther, len(d.nodes))
 		result.Comments = append(result.Comments, d.comments())
+		if strings.HasSuffix(sources[index].Name, "_test.go") {
+			result.Examples = append(result.Examples, examples(index, file)...)
+		}
 	}
 	d.resolveNames()
 	result.Nodes, result.Types = d.nodes, d.types
 	result.Initializers = ranks(d.info.InitOrder)
 	return result
+}
+
+func examples(index int, file *ast.File) (examples []Example) {
+	for _, each := range doc.Examples(file) {
+		example := Example{File: index, Name: "Example" + each.Name, IsUnordered: each.Unordered}
+		if each.Output != "" || each.EmptyOutput {
+			example.Output = &each.Output
+		}
+		examples = append(examples, example)
+	}
+	return examples
 }
 
 func ranks(initializers []*types.Initializer) (ranks []int) {

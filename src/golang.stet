@@ -209,6 +209,10 @@ pub data SyntaxNode {
 
 pub data Comment { start: Size, end: Size }
 
+// A function of a test file that `go test` takes for an example. It's run only if its last comment
+// gives its output.
+pub data Example { file: Size, name: Text, output: Text?, is_unordered: Bool }
+
 // `nodes` has each file in turn, with every node before its children, and `comments` has a list for
 // each file. Both are empty if there's a problem other than an unused import.
 pub data Checked {
@@ -220,6 +224,7 @@ pub data Checked {
   // The initializers of package-level variables, in the order that they run. Each is numbered by
   // its place among them in the source.
   initializers: List<Size>,
+  examples: List<Example>,
 }
 
 pub port Go {

@@ -100,6 +100,9 @@ fn faults_in(package: Package, files: Map<Size, EditedFile>) -> List<Fault> {
 pub fn apply(package: Package, edits: [Edit]) -> Package {
   claim if succeeds { result.problems.all(problem => problem.is_unused_import) }
   claim if succeeds { result.initializers == package.initializers }
+
+  // `go test` runs the same examples, and expects the same output of them.
+  claim if succeeds { result.examples == package.examples }
   claim if succeeds {
     every file, written in edited_files(package, edits) {
       bindings.are_kept(result, file, written.meanings())

@@ -1,7 +1,7 @@
 // A checked Go package as one tree, and the ways to get around in it.
 import ./golang {
-  Comment, Go, Kind, Level, Mode, Problem, Referent, Role, Selection, Shape, Sort, Source, Spelling,
-  Type, Typing,
+  Comment, Example, Go, Kind, Level, Mode, Problem, Referent, Role, Selection, Shape, Sort, Source,
+  Spelling, Type, Typing,
 }
 
 pub type NodeId = index of Package.nodes
@@ -39,6 +39,7 @@ pub data Package {
   roots: List<NodeId>,
   types: List<Type>,
   initializers: List<Size>,
+  examples: List<Example>,
   names: Map<Text, List<NodeId>>,  // where each name is written, in order
 }
 
@@ -84,6 +85,7 @@ pub fn Package.load(take sources: List<Source>) -> Package {
     roots,
     types: checked.types,
     initializers: checked.initializers,
+    examples: checked.examples,
     names,
   }
 }
