@@ -21,6 +21,7 @@
 12. A call that has no flag comes out as it would if flags weren't looked for.
 13. An argument has the value that it had at the call, in any version of Go, and leaving it
     unused adds no panic.
+14. `go test` runs the same examples as before, and expects the same output of them.
 
 ## Other rules
 **Which calls are expanded**
@@ -155,13 +156,20 @@
 - Assembly, files for other platforms and tests in package `p_test` aren't checked or changed. A
   wrapper stays if one of them, or a `//go:linkname`, has its name. Other tests are expanded.
 - A wrapper's doc comment and its own directives go with it, but a `//go:generate` or a
-  `//go:linkname` stays. Comments in its body are copied to each call.
+  `//go:linkname` stays. Comments in its body are copied to each call outside an example.
 - An import that falls out of use, even a dot import, is removed. It becomes `_` if it's an `unsafe`
   that a `//go:linkname` needs, or is known to register something: expvar, net/http/pprof, embed,
   image/gif, jpeg and png, and crypto/md5, sha1, sha256, sha512 and sha3.
 - It also becomes `_` if it imports any of those, directly or not, unless they're all brought in by
   imports that remain in use in files that every build has. A test file isn't such a file. An import
   that was already `_` counts as in use, and one that's only now becoming `_` doesn't.
+
+**Examples**
+- An *example* is what `go test` takes for one: a function such as `Example` or `ExampleHost_Stop`, in a
+  test file, with no parameters or results. A call in it is expanded as if its wrapper had no comments.
+- If a call comes to nothing between another comment and `// Output:`, a blank line keeps them apart.
+  A call is left alone if the example's own comments would come to mean something else in any other way.
+- If go/format would change an expected output, by indenting a `/* … */`, the command exits with 1.
 
 **Files and the report**
 - Only the files that are edited are formatted. go/format breaks `if (L[int]{} == x)`, so no

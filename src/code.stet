@@ -280,6 +280,25 @@ pub fn removing_with_comment(package: Package, node: NodeId) -> Edit {
   removing_up_to(package, node, package.end_with_comment(node))
 }
 
+// Removes the comments in a stretch of a file, along with the lines that they have to themselves.
+pub fn removing_comments(package: Package, file: Size, start: Size, end: Size) -> List<Edit> {
+  text = package.sources[file].text[..end]
+  package.comments_between(file, start, end).map(comment => {
+    if is_alone(text, comment.start, comment.end) {
+      return Edit { file, start: comment.start, end: comment.end + 1, code: Code() }
+    }
+
+    // To Go, a comment is a line break if it has one, and otherwise a space.
+    space = if text[comment.start..comment.end].has('\n') { "\n" } else { " " }
+    Edit { file, start: comment.start, end: comment.end, code: Code(space) }
+  })
+}
+
+// Whether a stretch of some text has its lines to itself.
+fn is_alone(text: Str, start: Size, end: Size) -> Bool {
+  text[..start].trim_chars(ascii_set(" \t")).ends_with("\n") and text[end..].starts_with("\n")
+}
+
 // Removes a statement's label, up to whatever follows its colon.
 pub fn removing_label(package: Package, labeled: NodeId) -> Edit {
   rest = package.source(labeled).cut(':').1 else panic("a label has one")
@@ -293,12 +312,17 @@ pub fn removing_label(package: Package, labeled: NodeId) -> Edit {
 
 fn removing_up_to(package: Package, node: NodeId, end: Size) -> Edit {
   text = package.sources[node.file].text
-  is_alone = text[..node.start].trim_chars(ascii_set(" \t")).ends_with("\n")
-    and text[end..].starts_with("\n")
 
   // A semicolon may follow a statement or a declaration, but not stand alone among declarations.
   rest = text[end..].bytes
   after = rest.skip(0, ascii_set(" \t"))
-  ending_size = if is_alone { 1 } else if rest.get(after) == ';' { after + 1 } else { 0 }
+  ending_size = if is_alone(text, node.start, end) {
+    1
+  } else if rest.get(after) == ';' {
+    after + 1
+  } else {
+    0
+  }
+
   Edit { file: node.file, start: node.start, end: end + ending_size, code: Code() }
 }

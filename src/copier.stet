@@ -2,6 +2,7 @@
 import ./body { Body, Field }
 import ./code { Code, Edit }
 import ./effects { Effects }
+import ./examples
 import ./fitting { Substitution, Value }
 import ./imports
 import ./operands { Operand }
@@ -12,6 +13,7 @@ pub type Copier {
   effects: read Effects,
   pub readonly body: read Body,
   call: NodeId,
+  pub readonly keeps_comments: Bool,
   operands: Map<NodeId, Operand> = Map(),  // for the parameters that are substituted
   values: Map<NodeId, Value> = Map(),
   shortcuts: List<Edit> = [],  // in order, where more than the parameter's name is replaced
@@ -19,8 +21,8 @@ pub type Copier {
   pub renames: Map<NodeId, Text> = Map(),
 }
 
-pub fn Copier.new(effects: Effects, body: Body, call: NodeId) -> Copier {
-  Copier { effects, body, call }
+pub fn Copier.new(package: Package, effects: Effects, body: Body, call: NodeId) -> Copier {
+  Copier { effects, body, call, keeps_comments: not examples.contain(package, call) }
 }
 
 pub fn Copier.substitute(edit self, package: Package, parameter: NodeId, take operand: Operand) {
@@ -49,17 +51,25 @@ fn Copier.substitution(self, package: Package) -> Substitution {
 }
 
 pub fn Copier.code_between(self, package: Package, start: Size, end: Size) -> Code {
-  file = @body.block.file
-  var result = Code(), done = start
-  for shortcut in @shortcuts {
-    if shortcut.start < start or shortcut.end > end { continue }
-    result.append(code.rewritten(package, file, done, shortcut.start, name => @name(package, name)))
-    result.append(shortcut.code)
-    done = shortcut.end
-  }
+  shortcuts = @shortcuts.filter(shortcut => start <= shortcut.start and shortcut.end <= end)
+  code.spliced(start, end, shortcuts, (from_offset, to_offset) => {
+    @stretch(package, from_offset, to_offset)
+  })
+}
 
-  result.append(code.rewritten(package, file, done, end, name => @name(package, name)))
-  result
+// Copies a stretch that has no shortcuts.
+fn Copier.stretch(self, package: Package, start: Size, end: Size) -> Code {
+  file = @body.block.file
+  cuts = if @keeps_comments { [] } else { code.removing_comments(package, file, start, end) }
+  code.spliced(start, end, cuts, (from_offset, to_offset) => {
+    code.rewritten(package, file, from_offset, to_offset, name => @name(package, name))
+  })
+}
+
+// Returns the edit that leaves one of the wrapper's statements out of the copy.
+pub fn Copier.removing(self, package: Package, statement: NodeId) -> Edit {
+  if @keeps_comments { return code.removing(package, statement) }
+  code.removing_with_comment(package, statement)
 }
 
 pub fn Copier.type_code(self, package: Package, type_expr: NodeId) -> Code {

@@ -8,6 +8,7 @@ import ./checks { Check }
 import ./code { Code, Edit, Symbol }
 import ./copier { Copier }
 import ./effects
+import ./examples
 import ./fates { Fates }
 import ./folds { Fold }
 import ./handlers { Given, Handler, Setting }
@@ -278,7 +279,7 @@ data Binding {
 }
 
 fn Site.bind(self, import_names: Map<Text, Text>) -> Binding {
-  var copier = Copier(@survey.effects, @body, @call)
+  var copier = Copier(@package, @survey.effects, @body, @call)
   copier.import_names = import_names
   last_type = @body.parameters.last()?.field.type_expr
   slice_type = if last_type is some(at) and at.kind is :ellipsis {
@@ -442,7 +443,9 @@ fn Site.finish(
     and not has_bare_brace(statements.text)
   if not is_expression and not is_post {
     commented = code.joined([Code(comments.join("\n")), statements], "\n")
-    return @hoist(edit namer, @call, commented, replaced, replacement)
+    var plan = @hoist(edit namer, @call, commented, replaced, replacement)
+    if statements.is_empty() { plan.edits.append(examples.parting(@package, replaced)) }
+    return plan
   }
 
   whole = code.joined(
@@ -469,14 +472,13 @@ fn has_bare_brace(text: Str) -> Bool {
 }
 
 // Returns the comments in the stretch that's replaced, and in the wrapper's body, that weren't
-// copied along with the code around them.
+// copied along with the code around them. An example gets none of the wrapper's.
 fn Site.lost_comments(self, start: Size, end: Size, written: Str) -> List<Text> {
   var lost = List<Text>()
   block = @body.block
-  for (file, from_offset, to_offset) in [
-    (@call.file, start, end),
-    (block.file, block.start, block.end),
-  ] {
+  var stretches: List<(Size, Size, Size)> = [(@call.file, start, end)]
+  if not examples.contain(@package, @call) { stretches.push((block.file, block.start, block.end)) }
+  for (file, from_offset, to_offset) in stretches {
     for comment in @package.comments_between(file, from_offset, to_offset) {
       text = @package.sources[file].text[comment.start..comment.end]
       if not written.contains(text) { lost.push(text) }

@@ -127,7 +127,7 @@ fn Site.folded_body(self, folding: Folding, edit namer: Namer) -> Code {
 
     edits.push(
       if replacement.is_empty() {
-        code.removing(@package, exit)
+        folding.copier.removing(@package, exit)
       } else {
         code.replacing(@package, exit, replacement.ended(@package, exit))
       }

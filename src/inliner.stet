@@ -361,6 +361,14 @@ fn Inliner.format(edit self) -> Bool {
     }
   }
 
+  for at, example in @package.examples {
+    if formatted.examples[at] != example {
+      fail InvalidInput {
+        messages: ["go/format would change the output that {example.name} expects"],
+      }
+    }
+  }
+
   @move_to(formatted)
   @unedited = sources
   true

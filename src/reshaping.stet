@@ -116,7 +116,8 @@ fn is_bare(package: Package, returns: Returns, guard: NodeId) -> Bool {
   block = package.part(guard, :body)
   block.children.size == 1
     and returns.code(package, block.children[0]).is_empty()
-    and package.comments_between(block.file, block.start, block.end).is_empty()
+    and (not returns.copier.keeps_comments
+      or package.comments_between(block.file, block.start, block.end).is_empty())
 }
 
 table opposite(comparison: Str) -> Str? {
@@ -159,7 +160,12 @@ fn negated(package: Package, returns: Returns, condition: NodeId) -> Code {
 fn guard_edits(package: Package, returns: Returns, guard: Guard) -> List<Edit> {
   (statement, next) = (guard.statement, guard.rest[0])
   file = statement.file
-  gap = package.sources[file].text[statement.end..next.start]
+  gap = if returns.copier.keeps_comments {
+    package.sources[file].text[statement.end..next.start]
+  } else {
+    ""
+  }
+
   end = next.start - gap.trim_start().size
   closing =
     code.inserting(file, package.end_with_comment(guard.rest[guard.rest.size - 1]), Code("\n}"))
@@ -204,7 +210,7 @@ pub fn statements(package: Package, returns: Returns, layout: Layout) -> Code {
 
     edits.push(
       if replacement.is_empty() {
-        code.removing(package, statement)
+        copier.removing(package, statement)
       } else {
         code.replacing(package, statement, replacement)
       }

@@ -2,6 +2,8 @@
 // worked out, so this is what keeps a mistake there from changing what a name means.
 import ./bindings { Meanings }
 import ./code { Code, Edit }
+import ./examples
+import ./golang { Example }
 import ./hazards
 import ./syntax { NodeId, Package }
 
@@ -95,8 +97,17 @@ fn faults_in(package: Package, files: Map<Size, EditedFile>) -> List<Fault> {
   faults
 }
 
+fn example_faults(package: Package, kept: Set<Example>) -> List<Fault> {
+  package.examples.filter(example => not kept.has(example)).map(example => Fault {
+    file: example.file,
+    offset: examples.name_of(package, example).start,
+    message: "go test would no longer expect the same of {example.name}",
+  })
+}
+
 // Fails unless the result passes type checking, each name means what its edit says it does, no
-// hazard has been added, and the package's variables are set in the same order.
+// hazard has been added, the examples expect the same, and the package's variables are set in the
+// same order.
 pub fn apply(package: Package, edits: [Edit]) -> Package {
   claim if succeeds { result.problems.all(problem => problem.is_unused_import) }
   claim if succeeds { result.initializers == package.initializers }
@@ -120,6 +131,10 @@ pub fn apply(package: Package, edits: [Edit]) -> Package {
   changed = Package { ..Package.load(sources), marks }
   faults = faults_in(changed, files)
   if not faults.is_empty() { fail Rejected { faults } }
+
+  if changed.examples != package.examples {
+    fail Rejected { faults: example_faults(package, Set.of(changed.examples)) }
+  }
 
   // Go orders them by what they name, and a generic wrapper's copy names its type argument's
   // methods.
