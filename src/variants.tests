@@ -1,3 +1,4 @@
+import ./golang { Go }
 import ./samples { expanded, files_after, outcome_of, reason_for }
 
 const prelude = "var count int\ntype T struct\{ n int }\nfunc ask() bool \{ print(); return true }"
@@ -265,4 +266,74 @@ test "every branch stays if the package's variables would otherwise be set in an
       func f() int { w(false); return 1 }
       `,
   ) == `if false { print(second) }; return 1`
+}
+
+const stop = `
+  func stop(host string, force bool) error {
+    if force { print("kill", host); return errProtected }
+    print("halt", host)
+    return nil
+  }
+  `
+
+test "a branch goes if it can't matter which of the package's variables is set first" {
+  outcome = outcome_of(
+    "stop",
+    `
+      import "errors"
+      var commands = map[string]func() error{"drain": drain, "rotate": rotate}
+      var errProtected = errors.New("protected")
+      func drain() error { return stop("db-1", false) }
+      func rotate() error { return stop("db-2", false) }
+      `
+      + "\n{stop}",
+  )
+
+  expect not outcome.changes[0].after.contains("kill")
+  expect outcome.report == ["stop: expanded 2 calls, and removed it"]
+}
+
+const reordered =
+  "the result wouldn't pass the checks: " + "the package's variables would be set in another order"
+
+test "one that stays is reported at its place in the result" {
+  outcome = outcome_of(
+    "stop",
+    `
+      var first = drain()
+      var errProtected = load()
+      func load() error { print("loading"); return nil }
+      func drain() error { return stop("db-1", false) }
+      `
+      + "\n{stop}",
+  )
+
+  expect outcome.changes[0].after.lines()[7] == "\tif false \{"
+  expect outcome.report == [
+    "a.go:8:2: kept a ruled-out branch of stop: {reordered}",
+    "stop: expanded 1 call, and removed it",
+  ]
+}
+
+test "40 commands take only a few checks of the package, whether or not their order matters" {
+  (command, signal, kills) =
+    each(("Command\{Run: run#}", `"KILL"`, 0), ("start(run#)", "load()", 40))
+  one = "var cmd# = {command}\nvar signal# = {signal}\n" + `
+    func stop#(host string, force bool) { if force { println("kill", signal#) }; println(host) }
+    func run#() { stop#("db-1", false); stop#("db-2", false); stop#("db-3", false) }
+    `
+  numbers = List.filled_by(40, at => "{at + 1}")
+  outcome = outcome_of(
+    numbers.map(number => "stop{number}").join(" "),
+    `
+      type Command struct{ Run func() }
+      func start(run func()) int { run(); return 0 }
+      func load() string { print(); return "KILL" }
+      `
+      + numbers.map(number => "\n{one.replace("#", number)}").join(""),
+  )
+
+  expect outcome.changes[0].after.count("kill") == kills
+  expect outcome.report.size == kills + 40
+  expect Go.check.calls.size < 20
 }
