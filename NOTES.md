@@ -42,7 +42,8 @@
   caller hides a needed name with a type.
 - A call is left alone if it can't be expanded without making a new constant that Go might work out
   differently, as with `-T(0)` for a float, `1<<T(64) - 1`, or `len(*p)` for a generic array.
-- A call is left alone if expanding it would have package-level variables set in another order.
+- A call is left alone if expanding it would have package-level variables set in another order, and
+  that could matter, as "Order" says.
 - A wrapper in a file with a build constraint is expanded only in that file. Any function in such
   a file is taken to have side effects, since another build's may.
 - A wrapper isn't expanded in a file with a constraint such as `go1.21` if a pointer or a closure can
@@ -140,6 +141,11 @@
 - If two things could panic with no side effect between them, the other one may now panic first. A
   loop that never ends and has no side effect may also come before such a panic.
 - If a map literal has the same key twice, and one becomes a constant, the other value may win.
+- Package-level variables keep their order, apart from those whose values are *idle*. Such a value is
+  made of constants, functions, literals, `errors.New`, and the package's variables that nothing
+  assigns to or takes the address of. It calls nothing else, and can't panic.
+- An idle variable can pass any other, unless that one, or an earlier one that isn't idle, could get to
+  it. They're taken to get to all that they name, and to every method of the types among that.
 
 **Names**
 - A name that must change gets a number, as in `err2`. The wrapper's variable gives way, unless the

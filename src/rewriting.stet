@@ -6,6 +6,7 @@ import ./examples
 import ./golang { Example }
 import ./hazards
 import ./syntax { NodeId, Package }
+import ./variables
 
 // Something that's wrong with the result. `offset` is in the file as it was before the edits, and
 // is the start of an edit if the fault is in that edit's code.
@@ -107,10 +108,10 @@ fn example_faults(package: Package, kept: Set<Example>) -> List<Fault> {
 
 // Fails unless the result passes type checking, each name means what its edit says it does, no
 // hazard has been added, the examples expect the same, and the package's variables are set in the
-// same order.
+// same order, as far as that could matter.
 pub fn apply(package: Package, edits: [Edit]) -> Package {
   claim if succeeds { result.problems.all(problem => problem.is_unused_import) }
-  claim if succeeds { result.initializers == package.initializers }
+  claim if succeeds { variables.are_set_as_if(result, package.initializers) }
 
   // `go test` runs the same examples, and expects the same output of them.
   claim if succeeds { result.examples == package.examples }
@@ -136,9 +137,9 @@ pub fn apply(package: Package, edits: [Edit]) -> Package {
     fail Rejected { faults: example_faults(package, Set.of(changed.examples)) }
   }
 
-  // Go orders them by what they name, and a generic wrapper's copy names its type argument's
-  // methods.
-  if changed.initializers != package.initializers {
+  // Go orders them by what they name. A dropped branch takes names away, and a generic wrapper's
+  // copy adds its type argument's methods.
+  if not variables.are_set_as_if(changed, package.initializers) {
     message = "the package's variables would be set in another order"
     fail Rejected { faults: [Fault { file: 0, offset: 0, message }] }
   }

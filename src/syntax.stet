@@ -137,6 +137,24 @@ pub fn Package.functions(self) -> List<NodeId> {
   @roots.flat_map(root => root.children.filter(child => child.kind is :func_decl))
 }
 
+// Returns each type's methods, by the name in its declaration.
+pub fn Package.methods(self) -> Map<NodeId, List<NodeId>> {
+  var methods = Map<NodeId, List<NodeId>>()
+  for function in @functions() {
+    receiver = @child(function, :recv) else continue
+    methods.get_or_insert(@type_of_receiver(receiver.children[0]), []).push(function)
+  }
+
+  methods
+}
+
+// Returns the declaration of the type that a receiver names, past any aliases.
+fn Package.type_of_receiver(self, holder: NodeId) -> NodeId {
+  name = @subtree(@part(holder, :type_expr)).filter(node => node.kind is :ident)[0]
+  declaration = name.declaration else panic("a receiver's type is the package's own")
+  if declaration.parent.text == "=" { @type_of_receiver(declaration.parent) } else { declaration }
+}
+
 pub spec fn Package.is_function(self, node: NodeId) -> Bool {
   @nodes.get(Int(node)) is some(found) and found.kind == :func_decl
 }
