@@ -5,12 +5,13 @@ import ./expansion { Additions, Manner, Plan }
 import ./failures { Failure }
 import ./fates { Fates }
 import ./flags { Choice }
+import ./forecast
 import ./schedule { Schedule }
 import ./sentinels { Sentinels }
 import ./golang { Go, Source }
 import ./imports
 import ./removal { Unchecked, Usage }
-import ./rewriting { Fault }
+import ./rewriting { Fault, Rejected }
 import ./survey { Survey }
 import ./syntax { NodeId, Package }
 import ./tally { Tally }
@@ -195,7 +196,7 @@ fn Inliner.expand(edit self) -> Bool {
     if not schedule.folds.is_empty() and (@left.size, @unfoldable.size) != ruled_out { continue }
     if plans.is_empty() { return false }
     changed = carry_out(@package, plans, tidying) catch rejected {
-      @set_back(schedule, plans, rejected.faults, edit postponed)
+      @set_back(schedule, plans, @traced(rejected, plans), edit postponed)
       continue
     }
 
@@ -281,6 +282,13 @@ fn Inliner.plans(edit self, calls: [NodeId], schedule: Schedule, fates: Fates) -
   }
 
   plans
+}
+
+// Returns the faults, with one in the order of the package's variables put at the calls to blame.
+fn Inliner.traced(self, rejected: Rejected, plans: [Plan]) -> List<Fault> {
+  culprits = forecast.culprits(@package, rejected.leeway else return rejected.faults, plans)
+  if culprits.is_empty() { return rejected.faults }
+  culprits.map(call => Fault { ..rejected.faults[0], file: call.file, offset: call.start })
 }
 
 // Has the plans that caused the faults made more carefully, or given up if they already were. A

@@ -6,13 +6,14 @@ import ./examples
 import ./golang { Example }
 import ./hazards
 import ./syntax { NodeId, Package }
-import ./variables
+import ./variables { Leeway }
 
 // Something that's wrong with the result. `offset` is in the file as it was before the edits, and
 // is the start of an edit if the fault is in that edit's code.
 pub data Fault { file: Size, offset: Size, message: Text }
 
-pub data Rejected { faults: List<Fault> }
+// If the fault is the order of the package's variables, `leeway` says which orders would have done.
+pub data Rejected { faults: List<Fault>, leeway: Leeway? = none }
 
 // From `at` on, the new file was copied from `origin` in the old, or was written by an edit there.
 data Stretch { at: Size, origin: Size, is_copied: Bool }
@@ -141,7 +142,8 @@ pub fn apply(package: Package, edits: [Edit]) -> Package {
   // copy adds its type argument's methods.
   if not variables.are_set_as_if(changed, package.initializers) {
     message = "the package's variables would be set in another order"
-    fail Rejected { faults: [Fault { file: 0, offset: 0, message }] }
+    leeway = Leeway.of(changed, package.initializers)
+    fail Rejected { faults: [Fault { file: 0, offset: 0, message }], leeway }
   }
 
   changed

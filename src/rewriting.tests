@@ -38,6 +38,7 @@ test "a type error is traced to the edit that it's in" {
   zero = find(package, "0")
   expect apply(package, [code.replacing(package, zero, Code("1 + missing"))]) fails Rejected {
     faults: [Fault { file: 0, offset: 25, message: "undefined: missing" }],
+    leeway: none,
   }
 }
 
