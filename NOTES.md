@@ -1,10 +1,7 @@
 # Notes
 
 ## Open questions about the spec
-- **Is a parameter a flag if the wrapper assigns to it, or takes its address?** Here it isn't, even in
-  an `if` that comes before that. So all of its tests stay.
-- **Does a comment on the line above a settled `if` go with it?** Here it stays, since it isn't in the
-  `if`, and may be about what follows too.
+None.
 
 ## Rules that must always hold
 1. An argument with side effects is evaluated exactly once, and in its original order.
@@ -22,6 +19,7 @@
 13. An argument has the value that it had at the call, in any version of Go, and leaving it
     unused adds no panic.
 14. `go test` runs the same examples as before, and expects the same output of them.
+15. A branch that an expanded call's flags rule out is gone or reported.
 
 ## Other rules
 **Which calls are expanded**
@@ -66,6 +64,8 @@
 - A *flag* is a parameter that the call, as its author wrote it, gives Go's own `true` or `false`, or
   an outer wrapper's flag. Parentheses don't matter, and a receiver can be one. A named constant,
   `!force`, a call that gives `true`, and one of a variadic parameter's values aren't flags.
+- Nor is a parameter that the wrapper assigns to, or takes the address of, even in an `if` that comes
+  before that. So all of its tests stay.
 - Flags count in the condition of an `if` or an `else if`, even in a function literal, alone or under
   `!`, `&&`, `||` and parentheses. Anywhere else, as in `force == true` or a `switch`, they're just values.
 - If flags settle a condition, the branch that runs takes the place of the `if`, after any init
@@ -82,10 +82,15 @@
   a value that does something or names a local is still assigned to `_`. If a `range` sets the
   variable, it stays, with a `_ = i`.
 - Comments in code that goes go with it. If a whole statement goes, so does one that ends its last line.
+  A comment on the line above a settled `if` stays, since it may be about what follows too.
 - What's left is expanded, and folded, as if the wrapper had been written that way. But a wrapper is
   refused for what's in any of its branches.
-- If what's left can't pass the checks, as when package-level variables would be set in another order,
-  the call is expanded with all of its branches.
+- If what's left can't pass the checks, as when package-level variables would be set in an order that
+  could matter, the call is expanded with all of its branches. So are the inner calls that it passes
+  its flags on to. If one call is enough to keep the order, that's the last, and the others lose theirs.
+- The report then has a line for each `if` in the result that has a ruled-out branch, or whose return
+  rules out what follows it. It names the wrapper whose copy brought that `if`, and gives the `if`'s place.
+  These lines come after those for the calls that are left.
 
 **Which calls `--fold` folds**
 - A call is *checked* if it's the whole right side of a `:=` or `=` that's an `if`'s init statement,

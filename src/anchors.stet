@@ -108,9 +108,12 @@ pub fn Anchor.edits(
 
   var edits = List<Edit>()
   if @init is some(init) {
-    keyword = if @statement.kind is :if_stmt { "if" } else { "switch" }
+    // It's copied, since an if may have marks.
+    keyword_end = @statement.start
+      + if @statement.kind is :if_stmt { "if".size } else { "switch".size }
+    var moved = statements.between("\n", "\n")
+    moved.append(code.quote_between(package, file, @statement.start, keyword_end).between("", " "))
     edits.push(Edit { file, start: @statement.start, end: init.start, code: Code("\{\n") })
-    moved = statements.between("\n", "\n{keyword} ")
     edits.push(Edit { file, start: init.end, end: @unit.start, code: moved })
   } else {
     opening = if @needs_braces { "\{\n" } else { "" }

@@ -1,7 +1,7 @@
 // Go source that remembers what each of its names is meant to refer to.
 import ./golang { Referent, Spelling }
 import ./hazards
-import ./syntax { Mark, Node, NodeId, Package }
+import ./syntax { Mark, Node, NodeId, Note, Package }
 
 // A declaration, named in a way that survives an edit.
 pub type Symbol =
@@ -26,7 +26,7 @@ pub type Code {
   pub readonly mentions: List<Mention> = [],
   pub readonly steps: List<NodeId> = [],  // the calls and receives that were copied here, in order
   pub readonly hazards: List<Size> = [],  // the offset of each hazard that was copied here
-  pub readonly marks: List<Mark> = [],    // those of the calls that were copied here
+  pub readonly marks: List<Mark> = [],    // those of the nodes that were copied here
 }
 
 // Returns code that has no names in it.
@@ -35,6 +35,9 @@ pub fn Code.new(take text: Text = "") -> Code { Code { text } }
 pub fn Code.name(name: Str, take symbol: Symbol, may_declare: Bool = false) -> Code {
   Code { text: name, mentions: [Mention { offset: 0, name, symbol, may_declare }] }
 }
+
+// Returns a mark for whatever is written next.
+pub fn Code.noted(take note: Note) -> Code { Code { marks: [Mark { offset: 0, note }] } }
 
 // These return a name as it's written where it's declared, and where it's used.
 pub fn Code.declaring(self) -> Code { @with_declaring(true) }
@@ -252,7 +255,7 @@ pub fn inside(
 
 // Returns an edit that adds a mark, and no text.
 pub fn marking(file: Size, mark: Mark) -> Edit {
-  inserting(file, mark.offset, Code { marks: [Mark { ..mark, offset: 0 }] })
+  inserting(file, mark.offset, Code.noted(mark.note))
 }
 
 pub fn replacing(package: Package, node: NodeId, take code: Code) -> Edit {

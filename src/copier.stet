@@ -6,7 +6,7 @@ import ./examples
 import ./fitting { Substitution, Value }
 import ./imports
 import ./operands { Operand }
-import ./syntax { NodeId, Package }
+import ./syntax { Mark, NodeId, Package }
 
 // The maps' keys are the declarations of the wrapper's own names.
 pub type Copier {
@@ -16,7 +16,7 @@ pub type Copier {
   pub readonly keeps_comments: Bool,
   operands: Map<NodeId, Operand> = Map(),  // for the parameters that are substituted
   values: Map<NodeId, Value> = Map(),
-  shortcuts: List<Edit> = [],  // in order, where more than the parameter's name is replaced
+  shortcuts: List<Edit> = [],  // where more than a parameter's name is replaced, or a mark is added
   pub import_names: Map<Text, Text> = Map(),  // what the caller's file calls each package, by path
   pub renames: Map<NodeId, Text> = Map(),
 }
@@ -30,9 +30,13 @@ pub fn Copier.substitute(edit self, package: Package, parameter: NodeId, take op
     if shortcut(package, name, operand) is some(found) { @shortcuts.push(found) }
   }
 
-  @shortcuts.sort_by(found => found.start)
   @values[parameter] = operand.value
   @operands[parameter] = operand
+}
+
+// Has the copy get a mark that the wrapper doesn't have.
+pub fn Copier.mark(edit self, package: Package, mark: Mark) {
+  @shortcuts.push(code.marking(@body.block.file, mark))
 }
 
 // Gives x in place of *&x, and log(a, b) in place of log([]any{a, b}...).
@@ -51,7 +55,7 @@ fn Copier.substitution(self, package: Package) -> Substitution {
 }
 
 pub fn Copier.code_between(self, package: Package, start: Size, end: Size) -> Code {
-  shortcuts = @shortcuts.filter(shortcut => start <= shortcut.start and shortcut.end <= end)
+  shortcuts = @shortcuts.filter(shortcut => start <= shortcut.start < end and shortcut.end <= end)
   code.spliced(start, end, shortcuts, (from_offset, to_offset) => {
     @stretch(package, from_offset, to_offset)
   })

@@ -14,7 +14,7 @@ fn flags_in(package: Package) -> List<Text> {
   survey = Survey.of(package, Set.of(["w", "T.w"]), Set())
   survey.calls(package).map(call => {
     body = survey.bodies[package.callee(call) else panic("it's a call to w")]
-    flags = Choice.of(package, "w", body, call)?.flags(survey.effects, body) else Map()
+    flags = Choice.of(package, "w", body, call)?.flags(package, survey.effects, body) else Map()
     flags.map((name, value) => "{name.text}={value}").join(" ")
   })
 }

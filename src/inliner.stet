@@ -20,7 +20,8 @@ import ./wrappers
 
 pub data Change { name: Text, before: Text, after: Text }
 
-// `report` has a line for each call that's left, and then one for each wrapper.
+// `report` has a line for each call that's left, then one for each ruled-out branch that's kept,
+// and then one for each wrapper.
 pub data Outcome { changes: List<Change>, report: List<Text> }
 
 pub data InvalidInput { messages: List<Text> }
@@ -34,7 +35,7 @@ type Inliner {
   folded: Tally = Tally(),
   unedited: List<Source>,  // the files as they were read, or last formatted
   variant_names: Map<Text, Choice> = Map(),
-  choices: Set<Choice> = Set(),  // all that calls have made, whether or not they got a variant
+  choices: Set<Choice> = Set(),  // those that have a variant in the package, or need none
 
   // It's kept from round to round, since a return may not look like a failure once it's been
   // copied.
@@ -117,21 +118,21 @@ fn Inliner.move_to(edit self, take package: Package) {
 fn Inliner.advance(edit self) -> Bool {
   @add_variants()
     or @expand()
-    or @tidy(variants.removing(@package, @survey))
+    or @remove_variants()
     or @tidy(@removals())
     or @tidy(imports.pruning(@package, @survey.conditional_files))
     or @format()
 }
 
 // Adds the variants that calls need, and returns whether they needed any. If one can't pass the
-// checks, its calls get the wrapper's whole body.
+// checks, its calls' flags are given up.
 fn Inliner.add_variants(edit self) -> Bool {
   var batch = List<Variant>()
   for call in @survey.calls(@package) {
     choice = @survey.choice(@package, call) else continue
     if @choices.has(choice) { continue }
     @choices.add(choice)
-    variant = Variant.of(@package, @survey, call, choice, @choices.size) else continue
+    variant = Variant.of(@package, @survey, call, choice, @variant_names.size + 1) else continue
     @variant_names[variant.name] = choice
     if @has_or_had_returns(@package.callee(call) else panic("it's a call to a wrapper")) {
       @had_returns.add(variant.name)
@@ -141,8 +142,39 @@ fn Inliner.add_variants(edit self) -> Bool {
   }
 
   if batch.is_empty() { return false }
-  @move_to(variants.added(@package, batch))
+  (changed, faults) = variants.added(@package, batch)
+  @move_to(changed)
+  var failed = Map<Choice, Text>(), reasons = Map<NodeId, Text>()
+  for name, fault in faults {
+    failed[@variant_names[name]] = "what's left without it wouldn't pass the checks: {fault}"
+  }
+
+  for call in @survey.calls(@package) {
+    reasons[call] = failed.get(@survey.choice(@package, call) else continue) else continue
+  }
+
+  @choices.retain(choice => not failed.has(choice))
+  @give_up(reasons)
   true
+}
+
+// Takes the variants out, and returns whether there were any. The calls that couldn't be expanded
+// from them have their flags given up.
+fn Inliner.remove_variants(edit self) -> Bool {
+  var reasons = Map<NodeId, Text>()
+  for call, reason in @left {
+    if @survey.copied_for(@package, call) != @package.callee(call) { reasons[call] = reason }
+  }
+
+  @choices.retain(choice => not @survey.variants.has(choice))
+  @give_up(reasons)
+  @tidy(variants.removing(@package, @survey))
+}
+
+// Has some calls get their wrappers' whole bodies, with the ruled-out branches marked for the
+// report.
+fn Inliner.give_up(edit self, reasons: Map<NodeId, Text>) {
+  if not reasons.is_empty() { @move_to(flags.given_up(@package, reasons)) }
 }
 
 fn Inliner.has_or_had_returns(self, function: NodeId) -> Bool {
@@ -359,7 +391,7 @@ fn Inliner.format(edit self) -> Bool {
     if sources[file] != before { sources[file].text = Go.format(sources[file].text) }
   }
 
-  formatted = Package.load(sources)
+  var formatted = Package.load(sources)
   if formatted.problems.first() is some(problem) {
     name = sources[problem.file].name
     fail InvalidInput {
@@ -377,6 +409,7 @@ fn Inliner.format(edit self) -> Bool {
     }
   }
 
+  formatted.marks = flags.carried(@package, formatted)
   @move_to(formatted)
   @unedited = sources
   true
@@ -393,7 +426,21 @@ fn Inliner.report(self) -> List<Text> {
     if @survey.is_call_to_wrapper(@package, call) { result.has(@explanation(call)) }
   }
 
-  @survey.calls(@package).map(call => @explanation(call)) + @summaries()
+  @survey.calls(@package).map(call => @explanation(call)) + @kept_branches() + @summaries()
+}
+
+fn Inliner.kept_branches(self) -> List<Text> {
+  var lines = Set<Text>()
+  for file, marks in @package.marks {
+    for mark in marks {
+      :ruled_out(wrapper, reason) = mark.note else continue
+      lines.add(
+        "{@package.position(file, mark.offset)}: kept a ruled-out branch of {wrapper}: {reason}"
+      )
+    }
+  }
+
+  lines.keys()
 }
 
 // Returns a line for each wrapper.

@@ -14,6 +14,9 @@ pub type Pruning {
   // What's left of each condition that has a flag, by its if.
   pub readonly conditions: Map<NodeId, Condition> = Map(),
 
+  // The settled ifs that a branch, or the rest of a block, goes from.
+  pub readonly cutting: Set<NodeId> = Set(),
+
   // The marks for the flags that it passes on, by the places where it names them.
   pub readonly marks: Map<NodeId, Mark> = Map(),
 
@@ -70,15 +73,18 @@ fn Pruning.visit(edit self, package: Package, node: NodeId) {
     }
   }
 
-  var has_returned = false
+  var returning: NodeId? = none
   for child in node.children {
-    if has_returned and not (child.kind is :labeled_stmt and @is_jumped_to(package, child)) {
+    if returning is some(settled)
+        and not (child.kind is :labeled_stmt and @is_jumped_to(package, child)) {
+      @cutting.add(settled)
       continue
     }
 
     @visit(package, child)
     statement = package.without_labels(child)
     has_returned = @is_settled(statement) and @ends_with_return(package, statement)
+    returning = if has_returned { statement } else { none }
   }
 }
 
@@ -91,6 +97,8 @@ fn Pruning.visit_test(edit self, package: Package, statement: NodeId, condition:
       for leaf in evaluated?.leaves() else [] { @visit(package, leaf.node()) }
     } else if child.role is :init or not is_settled or child == @branch(package, statement) {
       @visit(package, child)
+    } else {
+      @cutting.add(statement)
     }
   }
 

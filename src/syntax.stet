@@ -25,9 +25,16 @@ pub data Node {
   type_arguments: List<Spelling?>,
 }
 
-// Says that a call passes a flag. `offset` is that of its closing parenthesis, and `operand` is 0
-// for its receiver, 1 for its first argument, and so on.
-pub data Mark { offset: Size, operand: Size, value: Bool }
+// What's known about some code that its text doesn't say.
+pub type Note =
+  // A call passes a flag. `operand` is 0 for its receiver, 1 for its first argument, and so on. If
+  // there's a setback, the flag has been given up for that reason, and picks no branch.
+  | flag(operand: Size, value: Bool, setback: Text?)
+  | parameters  // An assignment declares the variables for a wrapper's parameters.
+  | ruled_out(wrapper: Text, reason: Text)  // An if has a branch that flags rule out.
+
+// `offset` is the place for the marks of the node that it's about, as in Package.mark_offset.
+pub data Mark { offset: Size, note: Note }
 
 pub data Package {
   sources: List<Source>,
@@ -131,6 +138,21 @@ pub fn Package.marks_between(self, file: Size, start: Size, end: Size) -> [Mark]
   all = @marks[file]
   later = all[all.partition_point(mark => mark.offset < start)..]
   later[..later.partition_point(mark => mark.offset < end)]
+}
+
+// Returns the place for a node's marks, if it's of a kind that can have any.
+pub fn Package.mark_offset(self, node: NodeId) -> Size? {
+  match node.kind {
+    :call_expr => node.end - 1
+    :assign_stmt => node.children[0].end
+    :if_stmt => node.start
+    else => none
+  }
+}
+
+pub fn Package.notes(self, node: NodeId) -> List<Note> {
+  offset = @mark_offset(node) else return []
+  @marks_between(node.file, offset, offset + 1).map(mark => mark.note)
 }
 
 pub fn Package.functions(self) -> List<NodeId> {

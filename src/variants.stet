@@ -10,7 +10,7 @@ import ./flags { Choice }
 import ./leftovers
 import ./names
 import ./pruning { Pruning }
-import ./rewriting
+import ./rewriting { Rejected }
 import ./survey { Survey }
 import ./syntax { NodeId, Package }
 
@@ -27,7 +27,7 @@ pub fn Variant.of(
   number: Size,
 ) -> Variant? {
   body = survey.bodies[package.callee(call) else panic("it's a call to a wrapper")]
-  values = choice.flags(survey.effects, body)
+  values = choice.flags(package, survey.effects, body)
   pruning = Pruning.of(package, survey.effects, body.declaration, values)
   if pruning.conditions.is_empty() and pruning.marks.is_empty() { return none }
 
@@ -50,28 +50,44 @@ pub fn Variant.of(
   }
 }
 
-// Returns the package with those of the variants that pass the checks.
-pub fn added(package: Package, variants: [Variant]) -> Package {
-  with_all(package, variants) catch _ {
-    with_all(package, passing(package, variants)) catch _ {
+// Returns the package with those of the variants that pass the checks, and what's wrong with each
+// of the others, by its name.
+pub fn added(package: Package, variants: [Variant]) -> (Package, Map<Text, Text>) {
+  var faults = Map<Text, Text>()
+  changed = with_all(package, variants) catch rejected {
+    find_faults(package, variants, rejected, edit faults)
+    with_all(package, variants.filter(variant => not faults.has(variant.name))) catch _ {
       panic("one variant can't break another")
     }
   }
+
+  (changed, faults)
 }
 
 fn with_all(package: Package, variants: [Variant]) -> Package {
   rewriting.apply(package, variants.map(variant => variant.addition))
 }
 
-// Returns those that pass, given that they don't all. It searches by halves, since each attempt
-// checks the whole package.
-fn passing(package: Package, variants: [Variant]) -> List<Variant> {
-  if variants.size == 1 { return [] }
+// Finds those that fail, given that they were rejected together. It searches by halves, since each
+// attempt checks the whole package.
+fn find_faults(
+  package: Package,
+  variants: [Variant],
+  rejected: Rejected,
+  edit faults: Map<Text, Text>,
+) {
+  if variants is [variant] {
+    faults[variant.name] = rejected.faults[0].message
+    return
+  }
+
   half = variants.size / 2
-  [variants[..half], variants[half..]].flat_map(part => {
-    _ = with_all(package, part) catch _ { return passing(package, part) }
-    copy part
-  })
+  for part in [variants[..half], variants[half..]] {
+    _ = with_all(package, part) catch again {
+      find_faults(package, part, again, edit faults)
+      continue
+    }
+  }
 }
 
 // Returns the edits that take out exactly what the variants added.

@@ -337,3 +337,61 @@ test "40 commands take only a few checks of the package, whether or not their or
   expect outcome.report.size == kills + 40
   expect Go.check.calls.size < 20
 }
+
+// Returns each line of the result that the report says has a ruled-out branch, with whose that is.
+fn reported(names: Str, text: Str) -> List<Text> {
+  outcome = outcome_of(names, text)
+  lines = outcome.changes[0].after.lines()
+  outcome.report.filter_map(line => {
+    (place, rest) = line.cut_text(": kept a ruled-out branch of ")
+    wrapper = (try rest).cut(':').0
+    number = place.split(':').get(1)?.to_int() else panic("a place has a line")
+    "{wrapper}: {lines[number - 1].trim()}"
+  })
+}
+
+// No variant of a wrapper can do without this, since `_ = 1<<63 | 1<<count` overflows.
+const mask = `var mask uint64; mask = 1<<63 | 1<<count; if off { print(mask) }`
+
+test "a branch that stays since the rest wouldn't compile is reported with that reason" {
+  text = "{prelude}\nfunc w(off bool) \{ {mask} }\nfunc f() \{ w(false) }"
+  expect outcome_of("w", text).report[0].starts_with(
+    "a.go:11:2: kept a ruled-out branch of w: what's left without it wouldn't pass the checks: "
+  )
+}
+
+test "so is each other one that the call's flags rule out, and none that they don't" {
+  (statements, more) = each(
+    (`if on { print(1) }; if ask() || off { print(2) }`, List<Text>()),
+    (`if on { print(1) } else { print(2) }`, ["w: if true \{"]),
+    (`if on { print(1); return }; print(2)`, ["w: if true \{"]),
+    (`if ask() {} else if off { if off { print(1) } }`, ["w: } else if false \{"]),
+    (`if print(); twice(count) > 0 && off { print(1) }`, ["w: if n+n > 0 && false \{"]),
+    (`inner(off); inner(!on)`, ["inner: if false \{"]),
+  )
+
+  text = """
+    {prelude}
+    func twice(n int) int \{ n++; return n + n }
+    func inner(off bool) \{ if off \{ print(1) } }
+    func w(on, off bool) \{ {mask}; {statements} }
+    func f() \{ w(true, false); count++ }
+    """
+  expect reported("w inner twice", text) == ["w: if false \{"] + more
+}
+
+test "each copy of a branch that stays is reported, and none that's gone with its wrapper" {
+  text = "{prelude}\nfunc w(off bool) \{ {mask} }\nfunc outer() \{ w(false) }\n"
+  expect reported("w outer", text + "func f() \{ outer(); outer() }").size == 2
+  expect reported("w outer", text).is_empty()
+}
+
+test "a flag still counts once an inner wrapper has taken it in a variable" {
+  text = `
+    func inner(on bool) { go func() { if on { print("kill") } }() }
+    func w(on bool) { inner(on) }
+    func apply(g func(bool)) { g(false) }
+    func f() { apply(w) }
+    `
+  expect not expanded("inner w apply", text).contains("kill")
+}
