@@ -1,5 +1,6 @@
 // Draws packages, and checks the report and the removals against nothing but the result's text.
 import random
+import ./golang { Go }
 import ./reasons { Reason }
 
 data Function {
@@ -220,4 +221,24 @@ test "a file that go/format would break is refused" {
   expect run(sources, ["w"]) fails InvalidInput {
     messages: ["go/format would break a.go, as it does if a generic type's literal is in a header"],
   }
+}
+
+// Returns functions that have nothing to do with any wrapper. Each # in `pattern` is a number.
+fn bystanders(pattern: Str) -> Text {
+  List.filled_by(200, n => pattern.replace("#+1", "{(n + 1) % 200}").replace("#", "{n}")).join("\n")
+}
+
+// Returns how many times over Go has been asked to check some text, in all.
+fn times_checked(text: Str) -> Int {
+  Go.check.calls.sum(call => call.args.sources.sum(source => source.text.size)) / text.size
+}
+
+test "a table's rows don't each take a check of the whole package" {
+  rows = List.filled_by(20, n => "\{ptr({n}), ptr(`db`)},\n").join("")
+  text = "package p\nfunc ptr[T any](v T) *T \{ return &v }\n"
+    + "type Host struct\{ Port *int; Name *string }\nfunc f() any \{ return []Host\{\n{rows}} }\n"
+    + bystanders("func f#(n int) int \{\nn++\nreturn n*2 + len(`# is one of many, and long`)\n}")
+  expect run([Source { name: "a.go", text }], ["ptr"]).report
+    == ["ptr: expanded 40 calls, and removed it"]
+  expect times_checked(text) < 12
 }
