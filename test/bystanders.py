@@ -1,0 +1,87 @@
+#!/usr/bin/env python3
+"""Checks that code which never names a wrapper neither changes a result nor makes it slow.
+
+Each shape takes a round for each of its 200 calls. Beside 30,000 other lines, it has to come out as
+it does alone, and take about as long as it does alone plus a single call beside those lines.
+"""
+import os
+import random
+import resource
+import subprocess
+import tempfile
+
+import random_folds
+import random_programs
+
+PRELUDE = """package main
+
+import "log"
+
+type Host struct { Port *int; Name *string }
+
+func ptr[T any](v T) *T { return &v }
+func same(s string) string { return s }
+func say(s string) { log.Print(s) }
+func next(n int) int { log.Print(n); return n + 1 }
+func pick(n int, on bool) int { if on { return next(n) }; return n }
+func (h Host) with(n int) Host { h.Port = &n; return h }
+"""
+NAMES = ["ptr", "same", "say", "next", "pick", "Host.with"]
+
+
+def numbered(pattern, count, separator=""):
+    return separator.join(pattern.replace("#+1", str(n + 1)).replace("#", str(n)) for n in range(count))
+
+
+SHAPES = {
+    "table": "_ = []Host{\n" + numbered('{ptr(#), ptr("db-#")},\n', 100) + "}",
+    "sum": "println(" + numbered('same("#")', 200, " + ") + ")",
+    "switch": "switch len(``) + *new(int) {\n" + numbered('case #:\nlog := "#"\nsay(log)\n', 200) + "}",
+    "effects": "_ = map[int]int{\n" + numbered("next(#): pick(#, true),\n", 70) + "}",
+    "methods": "_ = Host{}" + numbered(".with(#)", 200),
+    "nested": "println(" + "next(" * 200 + "0" + ")" * 200 + ")",
+}
+
+# Each has a use for main to make, and the lines. They're in main's file if they don't start one.
+OTHERS = {
+    "apart": ("", "package main\n" + numbered("func f#(n int) int {\nn++\nreturn n * 2\n}\n\n", 6000)),
+    "beside": ("", numbered("var v# = f#(1)\n\nfunc f#(n int) int {\nreturn n * 2\n}\n", 6000)),
+    "called": ("f0(1)", "package main\nfunc f6000(int) int { main(); return 0 }\n"
+               + numbered("func f#(n int) int {\nn++\nreturn f#+1(n)\n}\n\n", 6000)),
+    "methods": ("", "package main\n" + numbered("func (h Host) m#(n int) int {\nn++\nreturn n * 2\n}\n\n", 6000)),
+}
+
+
+def expand(files, names, options=()):
+    """Returns what the files come to, the report, and the processor time that that took."""
+    folder = tempfile.mkdtemp(dir=".")
+    for name, text in files.items():
+        with open(f"{folder}/{name}", "w") as file:
+            file.write(text)
+    start = resource.getrusage(resource.RUSAGE_CHILDREN).ru_utime
+    run = subprocess.run([os.environ["PROGRAM"], "--write", *options, folder, *names], capture_output=True, text=True)
+    assert run.returncode == 0, run.stderr
+    seconds = resource.getrusage(resource.RUSAGE_CHILDREN).ru_utime - start
+    return {name: open(f"{folder}/{name}").read() for name in files}, run.stderr, seconds
+
+
+def package(statement, use, lines):
+    main = f"{PRELUDE}\nfunc main() {{\n{use}\n{statement}\n}}\n\n"
+    return {"main.go": main, "rest.go": lines} if lines.startswith("package") else {"main.go": main + lines}
+
+
+for (shape, statement), kind in zip(SHAPES.items(), [*OTHERS, *OTHERS]):
+    use, lines = OTHERS[kind]
+    alone, report, own_time = expand(package(statement, use, "package main\nfunc f0(int) int { panic(0) }"), NAMES)
+    base_time = expand(package("say(``)", use, lines), NAMES)[2]
+    result, other_report, time = expand(package(statement, use, lines), NAMES)
+    assert result["main.go"].startswith(alone["main.go"]) and other_report == report, f"{shape}, {kind}"
+    assert time < 3 * (own_time + base_time), f"{shape}, {kind}: {time:.1f} s, against {own_time + base_time:.1f}"
+
+# Random programs have the most ways for one function to bear on how another is expanded.
+for seed in random_programs.seeds():
+    program, options = [(random_programs.program, []), (random_folds.program, ["--fold"])][seed % 2]
+    files, names = program(random.Random(seed))
+    alone, report, _ = expand(files, names, options)
+    result, other_report, _ = expand(files | {"rest.go": OTHERS["apart"][1]}, names, options)
+    assert all(result[name] == alone[name] for name in files) and other_report == report, f"seed {seed}"
