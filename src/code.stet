@@ -223,6 +223,23 @@ pub fn quote_between(package: Package, file: Size, start: Size, end: Size) -> Co
   rewritten(package, file, start, end, name => quote_name(package, name))
 }
 
+// Copies it with local names of its own, which `call` sets apart from those of any other copy.
+pub fn copy_between(
+  package: Package,
+  file: Size,
+  start: Size,
+  end: Size,
+  call: NodeId,
+  renames: Map<NodeId, Text>,
+) -> Code {
+  rewritten(package, file, start, end, name => {
+    if package.level(name) != :local { return Code.name(name.text, symbol_of(package, name)) }
+    declaration = name.declaration else panic("a local name has a declaration")
+    text = renames.get(declaration) else name.text
+    Code.name(text, :copied(name: declaration, call: call), name == declaration)
+  })
+}
+
 pub fn quote(package: Package, node: NodeId) -> Code {
   quote_between(package, node.file, node.start, node.end)
 }

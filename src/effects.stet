@@ -287,6 +287,8 @@ fn Effects.is_private(self, package: Package, target: NodeId) -> Bool {
     and (package.declares(root) or not @is_shared(package, root))
 }
 
+pub fn Effects.is_quiet(self, function: NodeId) -> Bool { @quiet_functions.has(function) }
+
 // What a node and its children can do.
 pub fn Effects.purity(self, node: NodeId) -> Purity { @purities[Int(node)] }
 

@@ -1,6 +1,7 @@
 // Expands the wrappers in a package, in rounds. Each round changes the calls that don't overlap,
 // and checks the package again, so the next one sees the calls that were inside a wrapper.
 import ./code { Edit }
+import ./excerpts { Excerpt, Extent }
 import ./expansion { Additions, Manner, Plan }
 import ./failures { Failure }
 import ./fates { Fates }
@@ -26,6 +27,9 @@ pub data Outcome { changes: List<Change>, report: List<Text> }
 
 pub data InvalidInput { messages: List<Text> }
 
+// What an excerpt can't tell about the package that it's from.
+data Whole { sentinels: Set<Text> }
+
 type Inliner {
   package: Package,
   survey: Survey,
@@ -33,7 +37,9 @@ type Inliner {
   may_fold: Bool,
   expanded: Tally = Tally(),
   folded: Tally = Tally(),
-  unedited: List<Source>,  // the files as they were read, or last formatted
+  unedited: List<Source>,     // the files as they were read, or last formatted
+  extent: Extent? = :narrow,  // that of the next excerpt, unless even a wide one has failed
+  whole: Whole? = none,       // It's there if the package is an excerpt.
   variant_names: Map<Text, Choice> = Map(),
   choices: Set<Choice> = Set(),  // those that have a variant in the package, or need none
 
@@ -116,9 +122,13 @@ fn Inliner.move_to(edit self, take package: Package) {
 // Takes the next step, and returns false once there's none. So the last step is a round that
 // expands nothing, and it explains the calls that are left in the finished text.
 fn Inliner.advance(edit self) -> Bool {
-  @add_variants()
-    or @expand()
-    or @remove_variants()
+  if @add_variants() { return true }
+  if @expand() {
+    @expand_in_excerpt()
+    return true
+  }
+
+  @remove_variants()
     or @tidy(@removals())
     or @tidy(imports.pruning(@package, @survey.conditional_files))
     or @format()
@@ -227,6 +237,9 @@ fn Inliner.expand(edit self) -> Bool {
     // The schedule may have counted on a call that has just been ruled out.
     if not schedule.folds.is_empty() and (@left.size, @unfoldable.size) != ruled_out { continue }
     if plans.is_empty() { return false }
+
+    // A new import's name depends on the whole package.
+    if @whole is not none and plans.any(plan => not plan.imports.is_empty()) { return false }
     changed = carry_out(@package, plans, tidying) catch rejected {
       @set_back(schedule, plans, @traced(rejected, plans), edit postponed)
       continue
@@ -238,8 +251,61 @@ fn Inliner.expand(edit self) -> Bool {
   }
 }
 
+// Does the next rounds in an excerpt, if the package is large enough to need one. If their results
+// don't pass the checks in the whole package, it's as if they hadn't been done.
+fn Inliner.expand_in_excerpt(edit self) {
+  extent = @extent else return
+  if @survey.calls(@package).is_empty() { return }
+  excerpt = Excerpt.of(@package, @survey, extent) else return
+  package = excerpt.load(@package, @survey)
+  if not package.problems.all(problem => problem.is_unused_import) { return }
+  var inner = Inliner {
+    ..self,
+    survey: Survey.of(package, @survey.names, @survey.conditional_files, @variant_names),
+    package,
+    whole: Whole { sentinels: @sentinel_names() },
+  }
+
+  var has_changed = false
+  outlook = inner.outlook()
+  while not inner.needs_variant() and inner.outlook() == outlook and inner.expand() {
+    has_changed = true
+  }
+
+  if not has_changed { return }
+  edits = excerpt.edits(@package, excerpts.declarations(inner.package))
+  changed = rewriting.apply(@package, edits) catch _ {
+    @extent = if extent is :narrow { :wide } else { none }
+    return
+  }
+
+  (@expanded, @folded) = (inner.expanded, inner.folded)
+  (@known, @had_returns) = (inner.known, inner.had_returns)
+  @move_to(changed)
+}
+
+fn Inliner.needs_variant(self) -> Bool {
+  @survey.calls(@package).any(call => {
+    @survey.choice(@package, call) is some(choice) and not @choices.has(choice)
+  })
+}
+
+// If either of these changes in an excerpt, what it took over from the whole may be out of date.
+fn Inliner.outlook(self) -> (Size, Set<Text>) {
+  (@package.functions().count(function => @survey.effects.is_quiet(function)), @sentinel_names())
+}
+
+fn Inliner.sentinel_names(self) -> Set<Text> {
+  if not @may_fold { return Set() }
+  Set.of(Sentinels.of(@package, @survey, @unchecked).tests.keys().map(name => name.text))
+}
+
 fn Inliner.note_failures(edit self) {
-  sentinels = Sentinels.of(@package, @survey, @unchecked)
+  var sentinels = Sentinels.of(@package, @survey, @unchecked)
+  if @whole is some(whole) {
+    sentinels.tests.retain((name, _) => whole.sentinels.has(name.text))
+  }
+
   @known.extend(failures.find(@package, @survey, sentinels, @had_returns))
 }
 

@@ -125,18 +125,7 @@ fn Writer.declaration(self) -> Code {
 
 // Copies a stretch of the wrapper that has nothing to prune.
 fn Writer.copied(self, start: Size, end: Size) -> Code {
-  code.rewritten(@package, @function.file, start, end, name => {
-    if @package.level(name) != :local {
-      return Code.name(name.text, code.symbol_of(@package, name))
-    }
-
-    declaration = name.declaration else panic("a local name has a declaration")
-    Code.name(
-      @renames.get(declaration) else name.text,
-      :copied(name: declaration, call: @call),
-      name == declaration,
-    )
-  })
+  code.copy_between(@package, @function.file, start, end, @call, @renames)
 }
 
 // Returns what's left of a node that's kept.

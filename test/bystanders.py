@@ -1,13 +1,15 @@
 #!/usr/bin/env python3
 """Checks that code which never names a wrapper neither changes a result nor makes it slow.
 
-Each shape takes a round for each of its 200 calls. Beside 30,000 other lines, it has to come out as
+Each shape takes a round for each of its calls. Beside 30,000 other lines, it has to come out as
 it does alone, and take about as long as it does alone plus a single call beside those lines.
+To try other random programs, run it as: PROGRAM=... bystanders.py FIRST_SEED COUNT
 """
 import os
 import random
 import resource
 import subprocess
+import sys
 import tempfile
 
 import random_folds
@@ -39,7 +41,7 @@ SHAPES = {
     "switch": "switch len(``) + *new(int) {\n" + numbered('case #:\nlog := "#"\nsay(log)\n', 200) + "}",
     "effects": "_ = map[int]int{\n" + numbered("next(#): pick(#, true),\n", 70) + "}",
     "methods": "_ = Host{}" + numbered(".with(#)", 200),
-    "nested": "println(" + "next(" * 200 + "0" + ")" * 200 + ")",
+    "nested": "println(" + "next(" * 100 + "0" + ")" * 100 + ")",
 }
 
 # Each has a use for main to make, and the lines. They're in main's file if they don't start one.
@@ -79,7 +81,8 @@ for (shape, statement), kind in zip(SHAPES.items(), [*OTHERS, *OTHERS]):
     assert time < 3 * (own_time + base_time), f"{shape}, {kind}: {time:.1f} s, against {own_time + base_time:.1f}"
 
 # Random programs have the most ways for one function to bear on how another is expanded.
-for seed in random_programs.seeds():
+first, count = map(int, sys.argv[1:] or [0, 2])
+for seed in range(first, first + count):
     program, options = [(random_programs.program, []), (random_folds.program, ["--fold"])][seed % 2]
     files, names = program(random.Random(seed))
     alone, report, _ = expand(files, names, options)

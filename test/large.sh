@@ -61,3 +61,17 @@ GO
 test "$(grep -c 'removed it' report)" = 2002
 test "$(grep -c kill flagged/main.go)" = 2000
 test "$(grep -cwE 'true|false|force' flagged/main.go)" = 0
+
+# One literal has 200 calls that each take a round, beside 100,000 lines that never name their wrapper.
+mkdir table
+{
+  echo 'package main; func ptr[T any](v T) *T { return &v }'
+  echo 'type Host struct{ Port *int; Name *string }; func main() { _ = []Host{'
+  seq 100 | sed 's/.*/{ptr(&), ptr("db-&")},/'
+  echo '}}'
+} > table/main.go
+{ echo 'package main'; seq 20000 | sed 's/.*/func f&(n int) int {\nn++\nreturn n * 2\n}\n/'; } > table/rest.go
+
+"$PROGRAM" --write table ptr 2> report
+grep -qx 'ptr: expanded 200 calls, and removed it' report
+grep -q '{&v199, &v200},' table/main.go
