@@ -8,8 +8,8 @@ import ./survey { Survey }
 import ./syntax { NodeId, Package }
 import ./variables
 
-// A narrow excerpt has only a stub for a function that's neither a wrapper nor calls one. A wide
-// one has all the code that the order of the package's variables depends on.
+// A narrow excerpt has only stubs for the functions and literals outside the wrappers and what
+// calls them. A wide one has all the code that the order of the package's variables depends on.
 pub type Extent = narrow | wide
 
 // It takes a few milliseconds to check this many nodes, so leaving out fewer isn't worth it.
@@ -19,46 +19,75 @@ const least_saving = 2000
 pub type Excerpt {
   hosts: Set<NodeId>,  // the wrappers, and whatever calls one
   kept: Set<NodeId> = Set(),
-  stubs: Set<NodeId> = Set(),  // those among them that lose their bodies
+  stubbing: Map<NodeId, List<Edit>> = Map(),  // for each of those that isn't kept whole
 }
 
-// Returns none unless it would be less than half of the package.
-pub fn Excerpt.of(package: Package, survey: Survey, extent: Extent) -> Excerpt? {
+// Returns one that's less than half of the package, if there is one, and it as a package of its
+// own.
+pub fn cut(package: Package, survey: Survey, extent: Extent) -> (Excerpt, Package)? {
+  // Only type checking can tell whether another package's interface asks for an exported method.
+  for keeps_exported in [false, true] {
+    excerpt = try Excerpt.of(package, survey, extent, keeps_exported)
+    loaded = excerpt.load(package, survey)
+    if loaded.problems.all(problem => problem.is_unused_import) { return (excerpt, loaded) }
+  }
+
+  none
+}
+
+fn Excerpt.of(package: Package, survey: Survey, extent: Extent, keeps_exported: Bool) -> Excerpt? {
   hosts = survey.wrappers.keys() + survey.calls(package).map(call => call.top)
   var excerpt = Excerpt { hosts: Set.of(hosts) }, pending = hosts, size = 0
   if extent is :wide {
     pending.extend(variables.specs(package).map(spec => spec.top))
   }
 
-  var methods = Methods { by_type: package.methods() }
+  var methods = Methods { by_type: package.methods(), keeps_exported }
   while pending.pop() is some(declaration) {
     if excerpt.kept.has(declaration) { continue }
     excerpt.kept.add(declaration)
-    var end = Int(declaration.last) + 1
-    if extent is :narrow
-        and not excerpt.hosts.has(declaration)
-        and package.child(declaration, :body) is some(body) {
-      excerpt.stubs.add(declaration)
-      end = Int(body)
+    is_whole = extent is :wide or excerpt.hosts.has(declaration)
+    var at = Int(declaration)
+    while at <= Int(declaration.last) {
+      node = NodeId(at)
+      if not is_whole and stubbing_from(package, survey, node) is some(change) {
+        excerpt.stubbing.get_or_insert(declaration, []).push(change)
+        at = Int(node.parent.last) + 1
+        continue
+      }
+
+      (at, size) = (at + 1, size + 1)
+      if package.level(node) != :package { continue }
+      if node.declaration is some(named) { pending.push(named.top) }
+      pending.extend(methods.needed_for(package, node))
     }
 
-    size += end - Int(declaration)
     if size > min(package.nodes.size / 2, package.nodes.size - least_saving) { return none }
-    for at in Int(declaration)..end {
-      name = NodeId(at)
-      if package.level(name) != :package { continue }
-      if name.declaration is some(named) { pending.push(named.top) }
-      pending.extend(methods.needed_for(package, name))
-    }
   }
 
   excerpt
 }
 
-// A type needs the methods that an interface could ask for. Those are its exported ones, and those
-// whose names are in the excerpt.
+// If a node is a function's body or a literal's first element, returns the edit that leaves out the
+// rest of that function or literal.
+fn stubbing_from(package: Package, survey: Survey, node: NodeId) -> Edit? {
+  outer = node.parent
+  if node.role is :body {
+    // All that matters about a body is whether it has side effects, as a select does.
+    keyword = if survey.effects.is_quiet(outer) { "for" } else { "select" }
+    return code.replacing(package, node, Code("\{ {keyword} \{} }"))
+  }
+
+  // The elements of a [...]T{} give it its type.
+  if outer.kind is not :composite_lit or node.role is :type_expr { return none }
+  if package.child(outer, :type_expr)?.children.first()?.kind == :ellipsis { return none }
+  Edit { file: node.file, start: node.start, end: outer.end - 1, code: Code() }
+}
+
+// A type needs the methods that an interface could ask for, as far as the excerpt has their names.
 type Methods {
   by_type: Map<NodeId, List<NodeId>>,
+  keeps_exported: Bool,
   seen: Set<Text> = Set(),
   waiting: Map<Text, List<NodeId>> = Map(),  // the other methods of the excerpt's types, by name
 }
@@ -69,7 +98,7 @@ fn Methods.needed_for(edit self, package: Package, name: NodeId) -> List<NodeId>
   var needed = @waiting.swap_remove(name.text) else []
   for method in @by_type.get(name) else return needed {
     text = package.part(method, :name).text
-    if removal.is_exported(text) or @seen.has(text) {
+    if @seen.has(text) or (@keeps_exported and removal.is_exported(text)) {
       needed.push(method)
     } else {
       @waiting.get_or_insert(text, []).push(method)
@@ -79,8 +108,7 @@ fn Methods.needed_for(edit self, package: Package, name: NodeId) -> List<NodeId>
   needed
 }
 
-// Returns it as a package of its own, whose unused imports are still there.
-pub fn Excerpt.load(self, package: Package, survey: Survey) -> Package {
+fn Excerpt.load(self, package: Package, survey: Survey) -> Package {
   var sources = copy package.sources, marks = copy package.marks
   for file, source in package.sources {
     written = code.spliced(0, source.text.size, @cuts(package, survey, file), (start, end) => {
@@ -100,11 +128,8 @@ fn Excerpt.cuts(self, package: Package, survey: Survey, file: Size) -> List<Edit
   var edits = List<Edit>()
   for at in 1..parts.size {
     declaration = parts[at]
-    if @stubs.has(declaration) {
-      // All that matters about its body is whether that has side effects, as a select does.
-      keyword = if survey.effects.is_quiet(declaration) { "for" } else { "select" }
-      body = package.part(declaration, :body)
-      edits.push(code.replacing(package, body, Code("\{ {keyword} \{} }")))
+    if @stubbing.get(declaration) is some(changes) {
+      edits.extend(changes)
     } else if survey.wrappers.get(declaration)?.refusal is not none {
       // Any directive keeps it refused, even if the cause, such as its recursion, is left out.
       edits.push(code.inserting(file, declaration.start, Code("//go:refused\n")))

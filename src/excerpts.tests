@@ -90,6 +90,18 @@ test "a type keeps the methods that an interface needs" {
   )
 }
 
+test "a variable keeps its type when its literal is a stub" {
+  _ = result_of(
+    "",
+    `
+      type T struct{ run func() int }
+      var sized, keyed, made = [...]T{{}, {run: one}}, map[string]T{"a": {one}}, func() int { return one() }
+      func one() int { return 1 }
+      func f() { _, _, _, _ = ptr(1), ptr[[2]T](sized), ptr(keyed), ptr(made) }
+      `,
+  )
+}
+
 test "a call that needs an import, or a new variant, waits for the whole package" {
   after = result_of(
     "upper apply mode",

@@ -1,7 +1,7 @@
 // Expands the wrappers in a package, in rounds. Each round changes the calls that don't overlap,
 // and checks the package again, so the next one sees the calls that were inside a wrapper.
 import ./code { Edit }
-import ./excerpts { Excerpt, Extent }
+import ./excerpts { Extent }
 import ./expansion { Additions, Manner, Plan }
 import ./failures { Failure }
 import ./fates { Fates }
@@ -256,9 +256,7 @@ fn Inliner.expand(edit self) -> Bool {
 fn Inliner.expand_in_excerpt(edit self) {
   extent = @extent else return
   if @survey.calls(@package).is_empty() { return }
-  excerpt = Excerpt.of(@package, @survey, extent) else return
-  package = excerpt.load(@package, @survey)
-  if not package.problems.all(problem => problem.is_unused_import) { return }
+  (excerpt, package) = excerpts.cut(@package, @survey, extent) else return
   var inner = Inliner {
     ..self,
     survey: Survey.of(package, @survey.names, @survey.conditional_files, @variant_names),

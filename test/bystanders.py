@@ -50,7 +50,9 @@ OTHERS = {
     "beside": ("", numbered("var v# = f#(1)\n\nfunc f#(n int) int {\nreturn n * 2\n}\n", 6000)),
     "called": ("f0(1)", "package main\nfunc f6000(int) int { main(); return 0 }\n"
                + numbered("func f#(n int) int {\nn++\nreturn f#+1(n)\n}\n\n", 6000)),
-    "methods": ("", "package main\n" + numbered("func (h Host) m#(n int) int {\nn++\nreturn n * 2\n}\n\n", 6000)),
+    "methods": ("", "package main\n" + numbered("func (h Host) M#(n int) int {\nn++\nreturn n * 2\n}\n\n", 6000)),
+    "listed": ("_ = all", f"package main\nvar all = []any{{{numbered('f#, ', 6000)}}}\n"
+               + numbered("func f#(n int) int {\nn++\nreturn n * 2\n}\n\n", 6000)),
 }
 
 
@@ -74,7 +76,7 @@ def package(statement, use, lines):
 
 for (shape, statement), kind in zip(SHAPES.items(), [*OTHERS, *OTHERS]):
     use, lines = OTHERS[kind]
-    alone, report, own_time = expand(package(statement, use, "package main\nfunc f0(int) int { panic(0) }"), NAMES)
+    alone, report, own_time = expand(package(statement, use, "package main\nvar all []any\nfunc f0(int) int { panic(0) }"), NAMES)
     base_time = expand(package("say(``)", use, lines), NAMES)[2]
     result, other_report, time = expand(package(statement, use, lines), NAMES)
     assert result["main.go"].startswith(alone["main.go"]) and other_report == report, f"{shape}, {kind}"
