@@ -14,7 +14,7 @@ import ./imports
 import ./removal { Unchecked, Usage }
 import ./rewriting { Fault, Rejected }
 import ./survey { Survey }
-import ./syntax { NodeId, Package }
+import ./syntax { Mark, NodeId, Package }
 import ./tally { Tally }
 import ./variants { Variant }
 import ./wrappers
@@ -490,21 +490,32 @@ fn Inliner.report(self) -> List<Text> {
     if @survey.is_call_to_wrapper(@package, call) { result.has(@explanation(call)) }
   }
 
-  @survey.calls(@package).map(call => @explanation(call)) + @kept_branches() + @summaries()
+  // So does each branch that's marked as ruled out.
+  claim @are_all_warned_of(result)
+
+  @survey.calls(@package).map(call => @explanation(call)) + @warnings() + @summaries()
 }
 
-fn Inliner.kept_branches(self) -> List<Text> {
-  var lines = Set<Text>()
-  for file, marks in @package.marks {
-    for mark in marks {
-      :ruled_out(wrapper, reason) = mark.note else continue
-      lines.add(
-        "{@package.position(file, mark.offset)}: kept a ruled-out branch of {wrapper}: {reason}"
-      )
+// Returns the line for a mark, if it says that a ruled-out branch was kept.
+fn Inliner.warning(self, file: Size, mark: Mark) -> Text? {
+  :ruled_out(wrapper, reason) = mark.note else return none
+  "{@package.position(file, mark.offset)}: kept a ruled-out branch of {wrapper}: {reason}"
+}
+
+fn Inliner.warnings(self) -> List<Text> {
+  claim @are_all_warned_of(result)
+
+  var lines = List<Text>()
+  for file, marks in @package.marks { lines.append(marks.filter_map(mark => @warning(file, mark))) }
+  lines
+}
+
+spec fn Inliner.are_all_warned_of(self, lines: [Text]) -> Bool {
+  every file in 0..@package.marks.size {
+    every mark in @package.marks[file] {
+      if mark.note is :ruled_out(..) { @warning(file, mark) is some(line) and lines.has(line) }
     }
   }
-
-  lines.keys()
 }
 
 // Returns a line for each wrapper.
