@@ -10,13 +10,14 @@ PRELUDE = """package main
 
 type Box struct{ n int }
 
-var entered, release, done = make(chan bool), make(chan bool), make(chan bool)
-var started int
+// Each goroutine waits on a channel of its own, so that they go on in the order that they started.
+var entered, done = make(chan chan bool), make(chan bool)
+var releases []chan bool
 
 func (b *Box) bump() { b.n++ }
-func wait() { entered <- true; <-release }
-func start(f func()) { started++; go func() { f(); done <- true }(); <-entered }
-func finish() { for ; started > 0; started-- { release <- true; <-done } }
+func wait() { release := make(chan bool); entered <- release; <-release }
+func start(f func()) { go func() { f(); done <- true }(); releases = append(releases, <-entered) }
+func finish() { for _, release := range releases { release <- true; <-done }; releases = nil }
 func ready() chan int { c := make(chan int, 2); c <- 1; c <- 2; close(c); return c }
 
 func plain(n int) { wait(); print(n) }
