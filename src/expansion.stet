@@ -284,7 +284,7 @@ data Binding {
 // and for the calls that they would have been passed on to.
 fn Site.setback_marks(self) -> List<Mark> {
   reason = flags.setback(@package, @call) else return []
-  wrapper = (@survey.wrapper_called(@package, @call) else panic("it's a call to a wrapper")).name
+  wrapper = @survey.name_called(@package, @call)
   choice = Choice.of(@package, wrapper, @body, @call, with_given_up: true) else return []
   values = choice.flags(@package, @survey.effects, @body)
   pruning = Pruning.of(@package, @survey.effects, @body.declaration, values)

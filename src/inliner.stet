@@ -1,22 +1,22 @@
 // Expands the wrappers in a package, in rounds. Each round changes the calls that don't overlap,
 // and checks the package again, so the next one sees the calls that were inside a wrapper.
+import ./catalog { Catalog }
 import ./code { Edit }
 import ./excerpts { Extent }
 import ./expansion { Additions, Manner, Plan }
-import ./failures { Failure }
 import ./fates { Fates }
-import ./flags { Choice }
+import ./flags
 import ./forecast
 import ./schedule { Schedule }
 import ./sentinels { Sentinels }
 import ./golang { Go, Source }
 import ./imports
+import ./progress { Progress }
 import ./removal { Unchecked, Usage }
 import ./rewriting { Fault, Rejected }
 import ./survey { Survey }
 import ./syntax { Mark, NodeId, Package }
-import ./tally { Tally }
-import ./variants { Variant }
+import ./variants
 import ./wrappers
 
 pub data Change { name: Text, before: Text, after: Text }
@@ -35,23 +35,15 @@ type Inliner {
   survey: Survey,
   unchecked: Unchecked,
   may_fold: Bool,
-  expanded: Tally = Tally(),
-  folded: Tally = Tally(),
-  unedited: List<Source>,     // the files as they were read, or last formatted
+  catalog: Catalog = Catalog(),
+  progress: Progress = Progress(),
+  unedited: List<Source>,  // the files as they were read, or last formatted
   extent: Extent? = :narrow,  // that of the next excerpt, unless even a wide one has failed
-  whole: Whole? = none,       // It's there if the package is an excerpt.
-  variant_names: Map<Text, Choice> = Map(),
-  choices: Set<Choice> = Set(),  // those that have a variant in the package, or need none
-
-  // It's kept from round to round, since a return may not look like a failure once it's been
-  // copied.
-  known: Set<Failure> = Set(),
-  // the wrappers and variants that flags may have taken early returns from
-  had_returns: Set<Text> = Set(),
-  left: Map<NodeId, Text> = Map(),          // why each call was left alone in the latest round
+  whole: Whole? = none,  // It's there if the package is an excerpt.
+  left: Map<NodeId, Text> = Map(),  // why each call was left alone in the latest round
   first_faults: Map<NodeId, Text> = Map(),  // why the direct plans for some calls were rejected
-  careful_folds: Set<NodeId> = Set(),       // the calls whose direct folds were rejected
-  unfoldable: Set<NodeId> = Set(),          // those whose folds were given up
+  careful_folds: Set<NodeId> = Set(),  // the calls whose direct folds were rejected
+  unfoldable: Set<NodeId> = Set(),  // those whose folds were given up
 }
   claim @survey.describes(@package)
 
@@ -115,7 +107,7 @@ fn Inliner.check_names(self) {
 }
 
 fn Inliner.move_to(edit self, take package: Package) {
-  @survey = Survey.of(package, @survey.names, @survey.conditional_files, @variant_names)
+  @survey = Survey.of(package, @survey.names, @survey.conditional_files, @catalog.names)
   @package = package
 }
 
@@ -137,34 +129,12 @@ fn Inliner.advance(edit self) -> Bool {
 // Adds the variants that calls need, and returns whether they needed any. If one can't pass the
 // checks, its calls' flags are given up.
 fn Inliner.add_variants(edit self) -> Bool {
-  var batch = List<Variant>()
-  for call in @survey.calls(@package) {
-    choice = @survey.choice(@package, call) else continue
-    if @choices.has(choice) { continue }
-    @choices.add(choice)
-    variant = Variant.of(@package, @survey, call, choice, @variant_names.size + 1) else continue
-    @variant_names[variant.name] = choice
-    if @has_or_had_returns(@package.callee(call) else panic("it's a call to a wrapper")) {
-      @had_returns.add(variant.name)
-    }
-
-    batch.push(variant)
-  }
-
+  batch = @catalog.write_missing(@package, @survey)
   if batch.is_empty() { return false }
+  for variant in batch { @progress.note_variant(@package, @survey, variant) }
   (changed, faults) = variants.added(@package, batch)
   @move_to(changed)
-  var failed = Map<Choice, Text>(), reasons = Map<NodeId, Text>()
-  for name, fault in faults {
-    failed[@variant_names[name]] = "what's left without it wouldn't pass the checks: {fault}"
-  }
-
-  for call in @survey.calls(@package) {
-    reasons[call] = failed.get(@survey.choice(@package, call) else continue) else continue
-  }
-
-  @choices.retain(choice => not failed.has(choice))
-  @give_up(reasons)
+  @give_up(@catalog.strike_failed(@package, @survey, faults))
   true
 }
 
@@ -176,7 +146,7 @@ fn Inliner.remove_variants(edit self) -> Bool {
     if @survey.copied_for(@package, call) != @package.callee(call) { reasons[call] = reason }
   }
 
-  @choices.retain(choice => not @survey.variants.has(choice))
+  @catalog.strike_all(@survey)
   @give_up(reasons)
   @tidy(variants.removing(@package, @survey))
 }
@@ -185,11 +155,6 @@ fn Inliner.remove_variants(edit self) -> Bool {
 // report.
 fn Inliner.give_up(edit self, reasons: Map<NodeId, Text>) {
   if not reasons.is_empty() { @move_to(flags.given_up(@package, reasons)) }
-}
-
-fn Inliner.has_or_had_returns(self, function: NodeId) -> Bool {
-  failures.has_early_return(@package, @survey.bodies[function])
-    or @had_returns.has(@survey.wrappers[function].name)
 }
 
 fn Inliner.removals(self) -> List<Edit> {
@@ -229,7 +194,7 @@ fn Inliner.expand(edit self) -> Bool {
   var postponed = Set<NodeId>()
   loop {
     pending = calls.filter(call => not @left.has(call))
-    var schedule = Schedule.of(@package, @survey, @known, pending, @unfoldable)
+    var schedule = Schedule.of(@package, @survey, @progress.known, pending, @unfoldable)
     ruled_out = (@left.size, @unfoldable.size)
     (plans, tidying) =
       @settled_plans(pending.filter(call => not postponed.has(call)), edit schedule)
@@ -245,7 +210,7 @@ fn Inliner.expand(edit self) -> Bool {
       continue
     }
 
-    @note_done(plans)
+    @progress.note_done(@package, @survey, @catalog, plans)
     @move_to(changed)
     return true
   }
@@ -259,14 +224,16 @@ fn Inliner.expand_in_excerpt(edit self) {
   (excerpt, package) = excerpts.cut(@package, @survey, extent) else return
   var inner = Inliner {
     ..self,
-    survey: Survey.of(package, @survey.names, @survey.conditional_files, @variant_names),
+    survey: Survey.of(package, @survey.names, @survey.conditional_files, @catalog.names),
     package,
     whole: Whole { sentinels: @sentinel_names() },
   }
 
   var has_changed = false
   outlook = inner.outlook()
-  while not inner.needs_variant() and inner.outlook() == outlook and inner.expand() {
+  while inner.catalog.serves_all(inner.package, inner.survey)
+      and inner.outlook() == outlook
+      and inner.expand() {
     has_changed = true
   }
 
@@ -277,15 +244,8 @@ fn Inliner.expand_in_excerpt(edit self) {
     return
   }
 
-  (@expanded, @folded) = (inner.expanded, inner.folded)
-  (@known, @had_returns) = (inner.known, inner.had_returns)
+  @progress = inner.progress
   @move_to(changed)
-}
-
-fn Inliner.needs_variant(self) -> Bool {
-  @survey.calls(@package).any(call => {
-    @survey.choice(@package, call) is some(choice) and not @choices.has(choice)
-  })
 }
 
 // If either of these changes in an excerpt, what it took over from the whole may be out of date.
@@ -304,31 +264,7 @@ fn Inliner.note_failures(edit self) {
     sentinels.tests.retain((name, _) => whole.sentinels.has(name.text))
   }
 
-  @known.extend(failures.find(@package, @survey, sentinels, @had_returns))
-}
-
-fn Inliner.note_done(edit self, plans: [Plan]) {
-  for plan in plans {
-    if plan.only_prepares { continue }
-    host = @survey.wrappers.get(plan.call.top)?.name else ""
-    origin = @variant_names.get(host)?.wrapper else host
-    @expanded.add(@name_called(plan.call), host, origin)
-    if plan.is_folded { @folded.add(@name_called(plan.call), host, origin) }
-
-    // That wrapper may have new early returns.
-    if failures.wrapper_ending_in(@package, @survey, plan.call) is some(function) {
-      name = @survey.wrappers[function].name
-      @known.retain(failure => failure.wrapper != name)
-
-      // Or it would have had them, but for flags.
-      copied = @survey.wrappers[@survey.copied_for(@package, plan.call)]
-      if @had_returns.has(copied.name) { @had_returns.add(name) }
-    }
-  }
-}
-
-fn Inliner.name_called(self, call: NodeId) -> Text {
-  (@survey.wrapper_called(@package, call) else panic("it's a call to a wrapper")).name
+  @progress.note_failures(@package, @survey, sentinels)
 }
 
 // Returns the plans for a round, and the edits that take out the variables that its folds drop.
@@ -481,7 +417,7 @@ fn Inliner.format(edit self) -> Bool {
 
 fn Inliner.explanation(self, call: NodeId) -> Text {
   position = @package.position(call.file, call.start)
-  "{position}: left a call to {@name_called(call)}: {@left[call]}"
+  "{position}: left a call to {@survey.name_called(@package, call)}: {@left[call]}"
 }
 
 fn Inliner.report(self) -> List<Text> {
@@ -530,8 +466,8 @@ fn Inliner.summaries(self) -> List<Text> {
 
   var lines = List<Text>()
   for name in @survey.names {
-    calls = (@expanded.get(name) else 0).with_noun("call", "calls")
-    folded = @folded.get(name).map(count => " ({count.with_commas()} folded)") else ""
+    calls = (@progress.expanded.get(name) else 0).with_noun("call", "calls")
+    folded = @progress.folded.get(name).map(count => " ({count.with_commas()} folded)") else ""
     lines.push("{name}: expanded {calls}{folded}, and {endings.get(name) else "removed it"}")
   }
 

@@ -68,6 +68,10 @@ pub fn Survey.wrapper_called(self, package: Package, node: NodeId) -> read Wrapp
   @wrappers.get(try package.callee(node))
 }
 
+pub fn Survey.name_called(self, package: Package, call: NodeId) -> Text {
+  (@wrapper_called(package, call) else panic("it's a call to a wrapper")).name
+}
+
 // Returns the flags that a call gives, unless it has none or its wrapper is refused.
 pub fn Survey.choice(self, package: Package, call: NodeId) -> Choice? {
   wrapper = try @wrapper_called(package, call)

@@ -14,8 +14,8 @@ import ./rewriting { Rejected }
 import ./survey { Survey }
 import ./syntax { NodeId, Package }
 
-// `name` is as in wrappers.Wrapper.
-pub data Variant { name: Text, addition: Edit }
+// `name` is as in wrappers.Wrapper, and `original` is the wrapper's declaration.
+pub data Variant { name: Text, original: NodeId, addition: Edit }
 
 // Returns the one for a call's choice, unless that would change nothing. Each needs its own
 // `number`.
@@ -46,6 +46,7 @@ pub fn Variant.of(
 
   Variant {
     name: choice.wrapper.trim_suffix(old_name) + name,
+    original: body.declaration,
     addition: code.inserting(body.block.file, body.block.end, declaration.between("\n", "")),
   }
 }
