@@ -7,22 +7,22 @@ import ./expansion { Additions, Manner, Plan }
 import ./fates { Fates }
 import ./flags
 import ./forecast
+import ./formatting
 import ./schedule { Schedule }
 import ./sentinels { Sentinels }
 import ./golang { Go, Source }
 import ./imports
 import ./progress { Progress }
 import ./removal { Unchecked, Usage }
+import ./report { Report }
 import ./rewriting { Fault, Rejected }
 import ./survey { Survey }
-import ./syntax { Mark, NodeId, Package }
+import ./syntax { NodeId, Package }
 import ./variants
 import ./wrappers
 
 pub data Change { name: Text, before: Text, after: Text }
 
-// `report` has a line for each call that's left, then one for each ruled-out branch that's kept,
-// and then one for each wrapper.
 pub data Outcome { changes: List<Change>, report: List<Text> }
 
 pub data InvalidInput { messages: List<Text> }
@@ -386,90 +386,17 @@ fn Inliner.tidy(edit self, edits: [Edit]) -> Bool {
 // Formats the files that were edited, and returns whether there were any.
 fn Inliner.format(edit self) -> Bool {
   if @package.sources == @unedited { return false }
-  var sources = copy @package.sources
-  for file, before in @unedited {
-    if sources[file] != before { sources[file].text = Go.format(sources[file].text) }
-  }
-
-  var formatted = Package.load(sources)
-  if formatted.problems.first() is some(problem) {
-    name = sources[problem.file].name
-    fail InvalidInput {
-      messages: [
-        "go/format would break {name}, as it does if a generic type's literal is in a header",
-      ],
-    }
-  }
-
-  for at, example in @package.examples {
-    if formatted.examples[at] != example {
-      fail InvalidInput {
-        messages: ["go/format would change the output that {example.name} expects"],
-      }
-    }
-  }
-
-  formatted.marks = flags.carried(@package, formatted)
-  @move_to(formatted)
-  @unedited = sources
+  @move_to(formatting.formatted(@package, @unedited))
+  @unedited = @package.sources
   true
 }
 
-fn Inliner.explanation(self, call: NodeId) -> Text {
-  position = @package.position(call.file, call.start)
-  "{position}: left a call to {@survey.name_called(@package, call)}: {@left[call]}"
-}
-
 fn Inliner.report(self) -> List<Text> {
-  // Each call that's left has its line.
-  claim every call: NodeId {
-    if @survey.is_call_to_wrapper(@package, call) { result.has(@explanation(call)) }
-  }
-
-  // So does each branch that's marked as ruled out.
-  claim @are_all_warned_of(result)
-
-  @survey.calls(@package).map(call => @explanation(call)) + @warnings() + @summaries()
-}
-
-// Returns the line for a mark, if it says that a ruled-out branch was kept.
-fn Inliner.warning(self, file: Size, mark: Mark) -> Text? {
-  :ruled_out(wrapper, reason) = mark.note else return none
-  "{@package.position(file, mark.offset)}: kept a ruled-out branch of {wrapper}: {reason}"
-}
-
-fn Inliner.warnings(self) -> List<Text> {
-  claim @are_all_warned_of(result)
-
-  var lines = List<Text>()
-  for file, marks in @package.marks { lines.append(marks.filter_map(mark => @warning(file, mark))) }
-  lines
-}
-
-spec fn Inliner.are_all_warned_of(self, lines: [Text]) -> Bool {
-  every file in 0..@package.marks.size {
-    every mark in @package.marks[file] {
-      if mark.note is :ruled_out(..) { @warning(file, mark) is some(line) and lines.has(line) }
-    }
-  }
-}
-
-// Returns a line for each wrapper.
-fn Inliner.summaries(self) -> List<Text> {
-  usage = Usage.of(@package)
-  var endings = Map<Text, Text>()
-  for function, wrapper in @survey.wrappers {
-    reason =
-      removal.reason_to_keep(@package, usage, @unchecked, function) else panic("it would be gone")
-    endings[wrapper.name] = "kept it: {reason}"
-  }
-
-  var lines = List<Text>()
-  for name in @survey.names {
-    calls = (@progress.expanded.get(name) else 0).with_noun("call", "calls")
-    folded = @progress.folded.get(name).map(count => " ({count.with_commas()} folded)") else ""
-    lines.push("{name}: expanded {calls}{folded}, and {endings.get(name) else "removed it"}")
-  }
-
-  lines
+  Report {
+    package: @package,
+    survey: @survey,
+    unchecked: @unchecked,
+    progress: @progress,
+    left: @left,
+  }.lines()
 }
