@@ -3,23 +3,19 @@
 import ./catalog { Catalog }
 import ./code { Edit }
 import ./excerpts { Extent }
-import ./expansion { Additions, Manner, Plan }
-import ./fates { Fates }
 import ./flags
-import ./forecast
 import ./formatting
-import ./schedule { Schedule }
 import ./sentinels { Sentinels }
 import ./golang { Go, Source }
 import ./imports
 import ./progress { Progress }
 import ./removal { Unchecked, Usage }
 import ./report { Report }
-import ./rewriting { Fault, Rejected }
+import ./rewriting
+import ./rounds
 import ./survey { Survey }
 import ./syntax { NodeId, Package }
 import ./variants
-import ./wrappers
 
 pub data Change { name: Text, before: Text, after: Text }
 
@@ -37,13 +33,9 @@ type Inliner {
   may_fold: Bool,
   catalog: Catalog = Catalog(),
   progress: Progress = Progress(),
-  unedited: List<Source>,  // the files as they were read, or last formatted
+  unedited: List<Source>,     // the files as they were read, or last formatted
   extent: Extent? = :narrow,  // that of the next excerpt, unless even a wide one has failed
-  whole: Whole? = none,  // It's there if the package is an excerpt.
-  left: Map<NodeId, Text> = Map(),  // why each call was left alone in the latest round
-  first_faults: Map<NodeId, Text> = Map(),  // why the direct plans for some calls were rejected
-  careful_folds: Set<NodeId> = Set(),  // the calls whose direct folds were rejected
-  unfoldable: Set<NodeId> = Set(),  // those whose folds were given up
+  whole: Whole? = none,       // It's there if the package is an excerpt.
 }
   claim @survey.describes(@package)
 
@@ -69,7 +61,7 @@ pub fn run(sources: [Source], names: [Text], may_fold: Bool = false) -> Outcome 
   }
 
   inliner.check_names()
-  while inliner.advance() {}
+  left = inliner.finish()
   if inliner.package.problems.first() is some(problem) {
     panic("the finished package doesn't pass type checking: {problem.message}")
   }
@@ -81,7 +73,7 @@ pub fn run(sources: [Source], names: [Text], may_fold: Bool = false) -> Outcome 
     changes.push(Change { name: result.name, before: original.text, after: result.text })
   }
 
-  Outcome { changes, report: inliner.report() }
+  Outcome { changes, report: inliner.report(left) }
 }
 
 fn load(sources: [Source]) -> Package {
@@ -111,19 +103,22 @@ fn Inliner.move_to(edit self, take package: Package) {
   @package = package
 }
 
-// Takes the next step, and returns false once there's none. So the last step is a round that
-// expands nothing, and it explains the calls that are left in the finished text.
-fn Inliner.advance(edit self) -> Bool {
-  if @add_variants() { return true }
-  if @expand() {
-    @expand_in_excerpt()
-    return true
-  }
+// Takes steps until there's none to take, and returns why each call that's left was left. The last
+// round expands nothing, so its reasons are about the finished text.
+fn Inliner.finish(edit self) -> Map<NodeId, Text> {
+  loop {
+    if @add_variants() { continue }
+    left = @expand() else {
+      @expand_in_excerpt()
+      continue
+    }
 
-  @remove_variants()
-    or @tidy(@removals())
-    or @tidy(imports.pruning(@package, @survey.conditional_files))
-    or @format()
+    has_changed = @remove_variants(left)
+      or @tidy(@removals())
+      or @tidy(imports.pruning(@package, @survey.conditional_files))
+      or @format()
+    if not has_changed { return left }
+  }
 }
 
 // Adds the variants that calls need, and returns whether they needed any. If one can't pass the
@@ -140,9 +135,9 @@ fn Inliner.add_variants(edit self) -> Bool {
 
 // Takes the variants out, and returns whether there were any. The calls that couldn't be expanded
 // from them have their flags given up.
-fn Inliner.remove_variants(edit self) -> Bool {
+fn Inliner.remove_variants(edit self, left: Map<NodeId, Text>) -> Bool {
   var reasons = Map<NodeId, Text>()
-  for call, reason in @left {
+  for call, reason in left {
     if @survey.copied_for(@package, call) != @package.callee(call) { reasons[call] = reason }
   }
 
@@ -169,50 +164,18 @@ fn Inliner.removals(self) -> List<Edit> {
   edits
 }
 
-spec fn is_allowed(package: Package, plan: Plan) -> Bool {
-  package.callee(plan.call) is some(function) and wrappers.may_be_expanded(package, function)
-}
-
-fn carry_out(package: Package, plans: [Plan], tidying: [Edit]) -> Package {
-  // No round expands a function that's recursive, defers work or is skipped by a log call.
-  proved require every plan in plans { is_allowed(package, plan) }
-
-  edits = plans.flat_map(plan => plan.edits)
-    + imports.adding(package, plans.flat_map(plan => plan.imports))
-    + tidying
-  rewriting.apply(package, edits)
-}
-
-// Does one round, and returns whether it changed anything.
-fn Inliner.expand(edit self) -> Bool {
-  @left = Map()
-  @first_faults = Map()
-  @careful_folds = Set()
-  @unfoldable = Set()
-  calls = @survey.calls(@package)
+// Does one round. If that changes nothing, it returns why each call was left alone.
+fn Inliner.expand(edit self) -> Map<NodeId, Text>? {
   if @may_fold { @note_failures() }
-  var postponed = Set<NodeId>()
-  loop {
-    pending = calls.filter(call => not @left.has(call))
-    var schedule = Schedule.of(@package, @survey, @progress.known, pending, @unfoldable)
-    ruled_out = (@left.size, @unfoldable.size)
-    (plans, tidying) =
-      @settled_plans(pending.filter(call => not postponed.has(call)), edit schedule)
 
-    // The schedule may have counted on a call that has just been ruled out.
-    if not schedule.folds.is_empty() and (@left.size, @unfoldable.size) != ruled_out { continue }
-    if plans.is_empty() { return false }
-
-    // A new import's name depends on the whole package.
-    if @whole is not none and plans.any(plan => not plan.imports.is_empty()) { return false }
-    changed = carry_out(@package, plans, tidying) catch rejected {
-      @set_back(schedule, plans, @traced(rejected, plans), edit postponed)
-      continue
+  // A new import's name depends on the whole package.
+  match take rounds.run(@package, @survey, @progress.known, may_import: @whole is none) {
+    :unchanged(left) => left
+    :changed(package, plans) => {
+      @progress.note_done(@package, @survey, @catalog, plans)
+      @move_to(package)
+      none
     }
-
-    @progress.note_done(@package, @survey, @catalog, plans)
-    @move_to(changed)
-    return true
   }
 }
 
@@ -233,7 +196,7 @@ fn Inliner.expand_in_excerpt(edit self) {
   outlook = inner.outlook()
   while inner.catalog.serves_all(inner.package, inner.survey)
       and inner.outlook() == outlook
-      and inner.expand() {
+      and inner.expand() is none {
     has_changed = true
   }
 
@@ -267,111 +230,6 @@ fn Inliner.note_failures(edit self) {
   @progress.note_failures(@package, @survey, sentinels)
 }
 
-// Returns the plans for a round, and the edits that take out the variables that its folds drop.
-fn Inliner.settled_plans(
-  edit self,
-  calls: [NodeId],
-  edit schedule: Schedule,
-) -> (List<Plan>, List<Edit>) {
-  claim identical(@package, old @package)
-  claim every plan in result.0 { is_allowed(@package, plan) }
-
-  loop {
-    fates = Fates.of(@package, @survey, schedule.current(), @careful_folds)
-    plans = @plans(calls.filter(call => schedule.is_ready(call)), schedule, fates)
-
-    // If a fold needs preparing for, the others wait, since they may have counted on it.
-    if plans.any(plan => plan.only_prepares and schedule.folds.has(plan.call)) {
-      return (plans.filter(plan => plan.only_prepares), [])
-    }
-
-    if not schedule.settle(fates, plans) { return (plans, fates.edits(@package, @survey.effects)) }
-  }
-}
-
-// Returns plans that don't overlap, and notes the calls that are refused.
-fn Inliner.plans(edit self, calls: [NodeId], schedule: Schedule, fates: Fates) -> List<Plan> {
-  claim identical(@package, old @package)
-  claim every plan in result { is_allowed(@package, plan) }
-
-  var plans = List<Plan>(), busy_until = (0, 0), additions = Additions {}
-  for call in calls {
-    if (call.file, call.start) < busy_until { continue }
-    fold = schedule.folds.get(call)
-    is_careful = if fold is none { @first_faults.has(call) } else { @careful_folds.has(call) }
-    manner: Manner = if is_careful { :careful } else { :direct }
-    plan = expansion.plan(@package, @survey, additions, call, manner, fold, fates) catch reason {
-      @left[call] = @first_faults.get(call) else reason.text
-      continue
-    }
-
-    if fold is not none and not plan.is_folded and not plan.only_prepares { @unfoldable.add(call) }
-
-    if (call.file, plan.start) < busy_until { continue }
-    busy_until = (call.file, plan.end)
-    additions.add(@package, plan)
-    plans.push(plan)
-  }
-
-  plans
-}
-
-// Returns the faults, with one in the order of the package's variables put at the calls to blame.
-fn Inliner.traced(self, rejected: Rejected, plans: [Plan]) -> List<Fault> {
-  culprits = forecast.culprits(@package, rejected.leeway else return rejected.faults, plans)
-  if culprits.is_empty() { return rejected.faults }
-  culprits.map(call => Fault { ..rejected.faults[0], file: call.file, offset: call.start })
-}
-
-// Has the plans that caused the faults made more carefully, or given up if they already were. A
-// fold gives way to the usual plans. If it isn't clear which did, this postpones half of the
-// suspects, so that the next attempt can tell.
-fn Inliner.set_back(
-  edit self,
-  schedule: Schedule,
-  plans: [Plan],
-  faults: [Fault],
-  edit postponed: Set<NodeId>,
-) {
-  var blamed = Map<NodeId, Text>(), unclear = List<NodeId>()
-  for fault in faults {
-    suspects = @suspects(plans, fault)
-    if suspects.size == 1 { _ = blamed.get_or_insert(suspects[0], fault.message) }
-    if unclear.is_empty() { unclear = suspects }
-  }
-
-  if blamed.is_empty() { return postponed.extend(unclear[unclear.size / 2..]) }
-  postponed = Set()
-  for call, message in blamed {
-    explanation = "the result wouldn't pass the checks: {message}"
-    if schedule.folds.has(call) {
-      if @careful_folds.has(call) { @unfoldable.add(call) } else { @careful_folds.add(call) }
-    } else if @first_faults.has(call) {
-      @left[call] = explanation
-    } else {
-      @first_faults[call] = explanation
-    }
-  }
-}
-
-// Returns the calls whose plans are nearest to a fault: around it, in its declaration, or anywhere.
-fn Inliner.suspects(self, plans: [Plan], fault: Fault) -> List<NodeId> {
-  var around = List<NodeId>(), nearby = List<NodeId>()
-  for plan in plans {
-    if plan.call.file != fault.file { continue }
-    if plan.start <= fault.offset < plan.end { around.push(plan.call) }
-    if plan.call.top.start <= fault.offset < plan.call.top.end { nearby.push(plan.call) }
-  }
-
-  if not around.is_empty() {
-    around
-  } else if not nearby.is_empty() {
-    nearby
-  } else {
-    plans.map(plan => plan.call)
-  }
-}
-
 // Makes edits that only take away what isn't used, and returns whether there were any.
 fn Inliner.tidy(edit self, edits: [Edit]) -> Bool {
   if edits.is_empty() { return false }
@@ -391,12 +249,12 @@ fn Inliner.format(edit self) -> Bool {
   true
 }
 
-fn Inliner.report(self) -> List<Text> {
+fn Inliner.report(self, left: Map<NodeId, Text>) -> List<Text> {
   Report {
     package: @package,
     survey: @survey,
     unchecked: @unchecked,
     progress: @progress,
-    left: @left,
+    left,
   }.lines()
 }
