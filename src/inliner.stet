@@ -2,17 +2,19 @@
 // and checks the package again, so the next one sees the calls that were inside a wrapper.
 import ./catalog { Catalog }
 import ./code { Edit }
+import ./excerpt_rounds
 import ./excerpts { Extent }
 import ./flags
 import ./formatting
-import ./sentinels { Sentinels }
 import ./golang { Go, Source }
 import ./imports
+import ./job { Job }
 import ./progress { Progress }
 import ./removal { Unchecked, Usage }
 import ./report { Report }
 import ./rewriting
 import ./rounds
+import ./sentinels { Sentinels }
 import ./survey { Survey }
 import ./syntax { NodeId, Package }
 import ./variants
@@ -23,19 +25,14 @@ pub data Outcome { changes: List<Change>, report: List<Text> }
 
 pub data InvalidInput { messages: List<Text> }
 
-// What an excerpt can't tell about the package that it's from.
-data Whole { sentinels: Set<Text> }
-
+// Each field lasts for the whole run. What lasts for one round is in rounds.Round, and what lasts
+// for one excerpt is in excerpt_rounds.Trial.
 type Inliner {
-  package: Package,
+  job: Job,
+  package: Package,  // as the latest step left it
   survey: Survey,
-  unchecked: Unchecked,
-  may_fold: Bool,
   catalog: Catalog = Catalog(),
   progress: Progress = Progress(),
-  unedited: List<Source>,     // the files as they were read, or last formatted
-  extent: Extent? = :narrow,  // that of the next excerpt, unless even a wide one has failed
-  whole: Whole? = none,       // It's there if the package is an excerpt.
 }
   claim @survey.describes(@package)
 
@@ -52,12 +49,17 @@ pub fn run(sources: [Source], names: [Text], may_fold: Bool = false) -> Outcome 
 
   var package = load(members)
   flags.mark_literals(edit package)
-  var inliner = Inliner {
-    survey: Survey.of(package, Set.of(names), conditional_files),
-    unchecked: Unchecked.of(package, excluded),
-    package,
+  job = Job {
+    names: Set.of(names),
     may_fold,
-    unedited: members,
+    conditional_files,
+    unchecked: Unchecked.of(package, excluded),
+  }
+
+  var inliner = Inliner {
+    survey: Survey.of(package, job.names, job.conditional_files),
+    job,
+    package,
   }
 
   inliner.check_names()
@@ -92,33 +94,63 @@ fn load(sources: [Source]) -> Package {
 
 fn Inliner.check_names(self) {
   found = Set.of(@survey.wrappers.values().map(wrapper => wrapper.name))
-  unknown = @survey.names.difference(found).keys()
+  unknown = @job.names.difference(found).keys()
   if not unknown.is_empty() {
     fail InvalidInput { messages: unknown.map(name => "the package has no function named {name}") }
   }
 }
 
 fn Inliner.move_to(edit self, take package: Package) {
-  @survey = Survey.of(package, @survey.names, @survey.conditional_files, @catalog.names)
+  @survey = Survey.of(package, @job.names, @job.conditional_files, @catalog.names)
   @package = package
 }
 
 // Takes steps until there's none to take, and returns why each call that's left was left. The last
 // round expands nothing, so its reasons are about the finished text.
 fn Inliner.finish(edit self) -> Map<NodeId, Text> {
+  var unedited = copy @package.sources
+  var extent: Extent? = :narrow  // that of the next excerpt, unless even a wide one has failed
   loop {
     if @add_variants() { continue }
-    left = @expand() else {
-      @expand_in_excerpt()
-      continue
+    match take @round() {
+      :changed(package, plans) => {
+        @progress.note_done(@package, @survey, @catalog, plans)
+        @move_to(package)
+        if extent is some(current) { extent = @expand_in_excerpt(current) }
+      }
+      :unchanged(left) => {
+        has_changed = @remove_variants(left)
+          or @tidy(@removals())
+          or @tidy(imports.pruning(@package, @job.conditional_files))
+          or @format(edit unedited)
+        if not has_changed { return left }
+      }
     }
-
-    has_changed = @remove_variants(left)
-      or @tidy(@removals())
-      or @tidy(imports.pruning(@package, @survey.conditional_files))
-      or @format()
-    if not has_changed { return left }
   }
+}
+
+fn Inliner.round(edit self) -> rounds.Ending {
+  if @job.may_fold {
+    @progress.note_failures(@package, @survey, Sentinels.of(@package, @survey, @job.unchecked))
+  }
+
+  rounds.run(@package, @survey, @progress.known, may_import: true)
+}
+
+// Does the next rounds in an excerpt, if the package is large enough to need one, and returns the
+// extent for the next excerpt. If their results don't pass the checks, it's as if they hadn't been
+// done.
+fn Inliner.expand_in_excerpt(edit self, extent: Extent) -> Extent? {
+  done = excerpt_rounds.run(@job, @catalog, @package, @survey, @progress, extent) catch _ {
+    return if extent is :narrow { :wide } else { none }
+  }
+
+  if take done is some((package, progress)) {
+    @progress = progress
+    @move_to(package)
+  }
+
+  extent
 }
 
 // Adds the variants that calls need, and returns whether they needed any. If one can't pass the
@@ -156,78 +188,12 @@ fn Inliner.removals(self) -> List<Edit> {
   usage = Usage.of(@package)
   var edits = List<Edit>()
   for function, _ in @survey.wrappers {
-    if removal.reason_to_keep(@package, usage, @unchecked, function) is none {
-      edits.append(removal.removing(@package, @unchecked, function))
+    if removal.reason_to_keep(@package, usage, @job.unchecked, function) is none {
+      edits.append(removal.removing(@package, @job.unchecked, function))
     }
   }
 
   edits
-}
-
-// Does one round. If that changes nothing, it returns why each call was left alone.
-fn Inliner.expand(edit self) -> Map<NodeId, Text>? {
-  if @may_fold { @note_failures() }
-
-  // A new import's name depends on the whole package.
-  match take rounds.run(@package, @survey, @progress.known, may_import: @whole is none) {
-    :unchanged(left) => left
-    :changed(package, plans) => {
-      @progress.note_done(@package, @survey, @catalog, plans)
-      @move_to(package)
-      none
-    }
-  }
-}
-
-// Does the next rounds in an excerpt, if the package is large enough to need one. If their results
-// don't pass the checks in the whole package, it's as if they hadn't been done.
-fn Inliner.expand_in_excerpt(edit self) {
-  extent = @extent else return
-  if @survey.calls(@package).is_empty() { return }
-  (excerpt, package) = excerpts.cut(@package, @survey, extent) else return
-  var inner = Inliner {
-    ..self,
-    survey: Survey.of(package, @survey.names, @survey.conditional_files, @catalog.names),
-    package,
-    whole: Whole { sentinels: @sentinel_names() },
-  }
-
-  var has_changed = false
-  outlook = inner.outlook()
-  while inner.catalog.serves_all(inner.package, inner.survey)
-      and inner.outlook() == outlook
-      and inner.expand() is none {
-    has_changed = true
-  }
-
-  if not has_changed { return }
-  edits = excerpt.edits(@package, excerpts.declarations(inner.package))
-  changed = rewriting.apply(@package, edits) catch _ {
-    @extent = if extent is :narrow { :wide } else { none }
-    return
-  }
-
-  @progress = inner.progress
-  @move_to(changed)
-}
-
-// If either of these changes in an excerpt, what it took over from the whole may be out of date.
-fn Inliner.outlook(self) -> (Size, Set<Text>) {
-  (@package.functions().count(function => @survey.effects.is_quiet(function)), @sentinel_names())
-}
-
-fn Inliner.sentinel_names(self) -> Set<Text> {
-  if not @may_fold { return Set() }
-  Set.of(Sentinels.of(@package, @survey, @unchecked).tests.keys().map(name => name.text))
-}
-
-fn Inliner.note_failures(edit self) {
-  var sentinels = Sentinels.of(@package, @survey, @unchecked)
-  if @whole is some(whole) {
-    sentinels.tests.retain((name, _) => whole.sentinels.has(name.text))
-  }
-
-  @progress.note_failures(@package, @survey, sentinels)
 }
 
 // Makes edits that only take away what isn't used, and returns whether there were any.
@@ -241,20 +207,14 @@ fn Inliner.tidy(edit self, edits: [Edit]) -> Bool {
   true
 }
 
-// Formats the files that were edited, and returns whether there were any.
-fn Inliner.format(edit self) -> Bool {
-  if @package.sources == @unedited { return false }
-  @move_to(formatting.formatted(@package, @unedited))
-  @unedited = @package.sources
+// Formats the files that differ from `unedited`, and returns whether there were any.
+fn Inliner.format(edit self, edit unedited: List<Source>) -> Bool {
+  if @package.sources == unedited { return false }
+  @move_to(formatting.formatted(@package, unedited))
+  unedited = copy @package.sources
   true
 }
 
 fn Inliner.report(self, left: Map<NodeId, Text>) -> List<Text> {
-  Report {
-    package: @package,
-    survey: @survey,
-    unchecked: @unchecked,
-    progress: @progress,
-    left,
-  }.lines()
+  Report { job: @job, package: @package, survey: @survey, progress: @progress, left }.lines()
 }

@@ -1,13 +1,14 @@
 // Writes the report on a finished package.
+import ./job { Job }
 import ./progress { Progress }
-import ./removal { Unchecked, Usage }
+import ./removal { Usage }
 import ./survey { Survey }
 import ./syntax { Mark, NodeId, Package }
 
 pub data Report {
+  job: read Job,
   package: read Package,
   survey: read Survey,
-  unchecked: read Unchecked,
   progress: read Progress,
   left: read Map<NodeId, Text>,  // why the last round left each call alone
 }
@@ -58,13 +59,13 @@ fn Report.summaries(self) -> List<Text> {
   usage = Usage.of(@package)
   var endings = Map<Text, Text>()
   for function, wrapper in @survey.wrappers {
-    reason =
-      removal.reason_to_keep(@package, usage, @unchecked, function) else panic("it would be gone")
+    reason = removal.reason_to_keep(@package, usage, @job.unchecked, function)
+      else panic("it would be gone")
     endings[wrapper.name] = "kept it: {reason}"
   }
 
   var lines = List<Text>()
-  for name in @survey.names {
+  for name in @job.names {
     calls = (@progress.expanded.get(name) else 0).with_noun("call", "calls")
     folded = @progress.folded.get(name).map(count => " ({count.with_commas()} folded)") else ""
     lines.push("{name}: expanded {calls}{folded}, and {endings.get(name) else "removed it"}")

@@ -31,3 +31,10 @@ pub fn Sentinels.of(package: Package, survey: Survey, unchecked: Unchecked) -> S
 
   Sentinels { tests }
 }
+
+// Returns just those that have one of some names.
+pub fn Sentinels.among(take self, package: Package, names: Set<Text>) -> Sentinels {
+  var tests = @tests
+  tests.retain((name, _) => names.has(name.text))
+  Sentinels { tests }
+}

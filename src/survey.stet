@@ -8,7 +8,6 @@ import ./wrappers { Wrapper }
 // The maps' keys are the wrappers' declarations. A wrapper that's refused has no body here.
 // A variant, which variants.stet describes, counts as a wrapper of its own.
 pub data Survey {
-  names: Set<Text>,  // of the wrappers
   conditional_files: Set<Text>,
   effects: Effects,
   wrappers: Map<NodeId, Wrapper>,
@@ -28,7 +27,7 @@ pub spec fn Survey.describes(self, package: Package) -> Bool {
 
 pub fn Survey.of(
   package: Package,
-  take names: Set<Text>,
+  names: Set<Text>,
   take conditional_files: Set<Text>,
   variant_names: Map<Text, Choice> = Map(),
 ) -> Survey {
@@ -51,7 +50,6 @@ pub fn Survey.of(
   }
 
   Survey {
-    names,
     conditional_files,
     effects,
     wrappers: by_declaration,
