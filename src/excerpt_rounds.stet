@@ -7,7 +7,7 @@ import ./excerpts { Extent }
 import ./job { Job }
 import ./progress { Progress }
 import ./rewriting
-import ./rounds
+import ./rounds { Whole }
 import ./sentinels { Sentinels }
 import ./survey { Survey }
 import ./syntax { Package }
@@ -16,37 +16,41 @@ import ./syntax { Package }
 type Trial {
   job: read Job,
   catalog: read Catalog,
+  whole: Whole,
   whole_sentinels: Set<Text>,  // Code that the excerpt leaves out may assign to any others.
   package: Package,
   survey: Survey,
   progress: Progress,
 }
-  claim @survey.describes(@package)
+  claim @survey.describes(@package) and @whole.survey.describes(@whole.package)
+  claim @survey.heeds(@whole.survey)
 
 // Returns the whole package after those rounds, and the progress by then. It's none if the package
 // needs no excerpt, or no round changed it. It fails if the results don't pass the checks.
 pub fn run(
   job: Job,
   catalog: Catalog,
-  whole: Package,
-  whole_survey: Survey,
+  whole: Whole,
   progress: Progress,
   extent: Extent,
 ) -> (Package, Progress)? {
-  if whole_survey.calls(whole).is_empty() { return none }
-  (excerpt, package) = try excerpts.cut(whole, whole_survey, extent)
+  proved require whole.survey.describes(whole.package)
+
+  if whole.survey.calls(whole.package).is_empty() { return none }
+  (excerpt, package) = try excerpts.cut(whole.package, whole.survey, extent)
   var trial = Trial {
     job,
     catalog,
-    whole_sentinels: sentinel_names(job, whole, whole_survey),
-    survey: Survey.of(package, job.names, job.conditional_files, catalog.names),
+    whole,
+    whole_sentinels: sentinel_names(job, whole.package, whole.survey),
+    survey: Survey.of(package, job.names, job.conditional_files, catalog.names, whole.survey),
     package,
     progress,
   }
 
   if not trial.expand_all() { return none }
-  edits = excerpt.edits(whole, excerpts.declarations(trial.package))
-  (rewriting.apply(whole, edits), trial.progress)
+  edits = excerpt.edits(whole.package, excerpts.declarations(trial.package))
+  (rewriting.apply(whole.package, edits), trial.progress)
 }
 
 // Does as many rounds as it can, and returns whether any changed the excerpt.
@@ -67,10 +71,15 @@ fn Trial.expand(edit self) -> Bool {
     @progress.note_failures(@package, @survey, sentinels)
   }
 
-  :changed(package, plans) =
-    rounds.run(@package, @survey, @progress.known, may_import: false) else return false
+  :changed(package, plans) = rounds.run(
+    @package,
+    @survey,
+    proof_only(@whole),
+    @progress.known,
+    may_import: false,
+  ) else return false
   @progress.note_done(@package, @survey, @catalog, plans)
-  @survey = Survey.of(package, @job.names, @job.conditional_files, @catalog.names)
+  @survey = Survey.of(package, @job.names, @job.conditional_files, @catalog.names, @whole.survey)
   @package = package
   true
 }

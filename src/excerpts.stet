@@ -28,7 +28,7 @@ pub fn cut(package: Package, survey: Survey, extent: Extent) -> (Excerpt, Packag
   // Only type checking can tell whether another package's interface asks for an exported method.
   for keeps_exported in [false, true] {
     excerpt = try Excerpt.of(package, survey, extent, keeps_exported)
-    loaded = excerpt.load(package, survey)
+    loaded = excerpt.load(package)
     if loaded.problems.all(problem => problem.is_unused_import) { return (excerpt, loaded) }
   }
 
@@ -108,10 +108,10 @@ fn Methods.needed_for(edit self, package: Package, name: NodeId) -> List<NodeId>
   needed
 }
 
-fn Excerpt.load(self, package: Package, survey: Survey) -> Package {
+fn Excerpt.load(self, package: Package) -> Package {
   var sources = copy package.sources, marks = copy package.marks
   for file, source in package.sources {
-    written = code.spliced(0, source.text.size, @cuts(package, survey, file), (start, end) => {
+    written = code.spliced(0, source.text.size, @cuts(package, file), (start, end) => {
       code.quote_between(package, file, start, end)
     })
 
@@ -122,7 +122,7 @@ fn Excerpt.load(self, package: Package, survey: Survey) -> Package {
   Package { ..Package.load(sources), marks }
 }
 
-fn Excerpt.cuts(self, package: Package, survey: Survey, file: Size) -> List<Edit> {
+fn Excerpt.cuts(self, package: Package, file: Size) -> List<Edit> {
   parts = package.roots[file].children
   needs_imports = parts.any(part => @kept.has(part))
   var edits = List<Edit>()
@@ -130,9 +130,6 @@ fn Excerpt.cuts(self, package: Package, survey: Survey, file: Size) -> List<Edit
     declaration = parts[at]
     if @stubbing.get(declaration) is some(changes) {
       edits.extend(changes)
-    } else if survey.wrappers.get(declaration)?.refusal is not none {
-      // Any directive keeps it refused, even if the cause, such as its recursion, is left out.
-      edits.push(code.inserting(file, declaration.start, Code("//go:refused\n")))
     } else if not @kept.has(declaration)
         and not (is_import(package, declaration) and needs_imports) {
       edits.push(Edit { file, start: parts[at - 1].end, end: declaration.end, code: Code() })

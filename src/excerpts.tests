@@ -63,6 +63,21 @@ test "a wrapper stays refused if the cause is in a stub" {
   expect after.contains(", w())")
 }
 
+test "and another function of its name doesn't" {
+  // New names keep clear of those that a wrapper needs, unless it's refused.
+  cause = each("defer print()", "other()")
+  after = result_of(
+    "init",
+    "import \"log\"\nvar v2, v3 int\nfunc init() \{ {cause}; print(v2) }\n" + `
+      func init() { print(v3) }
+      func other() { log.Output(3, "") }
+      func f() { print(ptr(1), ptr(2), ptr(3)) }
+      `,
+  )
+
+  expect after.contains("print(&v, &v2, &v4)")
+}
+
 test "a variable that's assigned outside the excerpt doesn't surely fail in it" {
   (statement, is_folded) = each(("errDown = nil", false), ("_ = errDown", true))
   after = result_of(

@@ -13,7 +13,7 @@ import ./progress { Progress }
 import ./removal { Unchecked, Usage }
 import ./report { Report }
 import ./rewriting
-import ./rounds
+import ./rounds { Whole }
 import ./sentinels { Sentinels }
 import ./survey { Survey }
 import ./syntax { NodeId, Package }
@@ -134,14 +134,16 @@ fn Inliner.round(edit self) -> rounds.Ending {
     @progress.note_failures(@package, @survey, Sentinels.of(@package, @survey, @job.unchecked))
   }
 
-  rounds.run(@package, @survey, @progress.known, may_import: true)
+  whole: ProofOnly<Whole> = proof_only(Whole { package: @package, survey: @survey })
+  rounds.run(@package, @survey, whole, @progress.known, may_import: true)
 }
 
 // Does the next rounds in an excerpt, if the package is large enough to need one, and returns the
 // extent for the next excerpt. If their results don't pass the checks, it's as if they hadn't been
 // done.
 fn Inliner.expand_in_excerpt(edit self, extent: Extent) -> Extent? {
-  done = excerpt_rounds.run(@job, @catalog, @package, @survey, @progress, extent) catch _ {
+  whole = Whole { package: @package, survey: @survey }
+  done = excerpt_rounds.run(@job, @catalog, whole, @progress, extent) catch _ {
     return if extent is :narrow { :wide } else { none }
   }
 

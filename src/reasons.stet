@@ -8,6 +8,7 @@ pub table Reason    | text: Str {
   declares_type     | "it declares a type, and each copy would be a different type"
   has_no_body       | "it has no body in Go"
   has_directive     | "it has a //go: directive, which wouldn't apply to a copy"
+  refused_in_whole  | "it's refused for something that this excerpt of the package leaves out"
   iterator          | "an iterator could still change its results after it returns"
   go_or_defer       | "a go or defer statement needs a call"
   not_evaluated     | "it's inside an expression that Go doesn't evaluate, so it never runs"

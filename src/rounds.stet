@@ -18,6 +18,18 @@ pub type Ending =
   | changed(Package, List<Plan>)        // the result, and the plans that were carried out
   | unchanged(left: Map<NodeId, Text>)  // why each call was left alone
 
+// The package as the user has it, which a round's own package either is or is an excerpt of.
+pub data Whole { package: read Package, survey: read Survey }
+
+// Whether it has a function of some name that it doesn't refuse, and is right not to.
+spec fn Whole.allows(self, name: Text) -> Bool {
+  any function, wrapper in @survey.wrappers {
+    wrappers.name_of(@package, function) == name
+      and wrapper.refusal is none
+      and wrappers.may_be_expanded(@package, function)
+  }
+}
+
 // One of a call's two plans, which are its fold and the usual one.
 data Way { call: NodeId, is_fold: Bool }
 
@@ -34,8 +46,15 @@ type Round {
 
 // It folds the calls to the wrappers whose failures are `known`. Unless it `may_import`, it stops
 // with nothing changed as soon as a plan needs a new import.
-pub fn run(package: Package, survey: Survey, known: Set<Failure>, may_import: Bool) -> Ending {
-  proved require survey.describes(package)
+pub fn run(
+  package: Package,
+  survey: Survey,
+  whole: ProofOnly<Whole>,
+  known: Set<Failure>,
+  may_import: Bool,
+) -> Ending {
+  proved require survey.describes(package) and whole.survey.describes(whole.package)
+  proved require survey.heeds(whole.survey)
 
   var round = Round { package, survey }
   calls = survey.calls(package)
@@ -51,7 +70,7 @@ pub fn run(package: Package, survey: Survey, known: Set<Failure>, may_import: Bo
     lacks_import = not may_import and plans.any(plan => not plan.imports.is_empty())
     if plans.is_empty() or lacks_import { return :unchanged(round.left) }
 
-    changed = carry_out(package, plans, tidying) catch rejected {
+    changed = carry_out(package, whole, plans, tidying) catch rejected {
       round.set_back(schedule, plans, traced(package, rejected, plans))
       continue
     }
@@ -70,9 +89,22 @@ spec fn is_allowed(package: Package, plan: Plan) -> Bool {
   package.callee(plan.call) is some(function) and wrappers.may_be_expanded(package, function)
 }
 
-fn carry_out(package: Package, plans: [Plan], tidying: [Edit]) -> Package {
+spec fn is_unrefused(package: Package, survey: Survey, plan: Plan) -> Bool {
+  package.callee(plan.call) is some(function)
+    and survey.wrappers.get(function) is some(called)
+    and called.refusal is none
+}
+
+spec fn is_allowed_in(whole: Whole, package: Package, plan: Plan) -> Bool {
+  package.callee(plan.call) is some(function) and whole.allows(wrappers.name_of(package, function))
+}
+
+fn carry_out(package: Package, whole: ProofOnly<Whole>, plans: [Plan], tidying: [Edit]) -> Package {
   // No round expands a function that's recursive, defers work or is skipped by a log call.
   proved require every plan in plans { is_allowed(package, plan) }
+
+  // Nor does one in an excerpt expand a wrapper that the whole package refused.
+  proved require every plan in plans { is_allowed_in(whole, package, plan) }
 
   edits = plans.flat_map(plan => plan.edits)
     + imports.adding(package, plans.flat_map(plan => plan.imports))
@@ -86,8 +118,10 @@ fn Round.settled_plans(
   calls: [NodeId],
   edit schedule: Schedule,
 ) -> (List<Plan>, List<Edit>) {
-  claim identical(@package, old @package)
-  claim every plan in result.0 { is_allowed(@package, plan) }
+  claim identical(@package, old @package) and identical(@survey, old @survey)
+  claim every plan in result.0 {
+    is_allowed(@package, plan) and is_unrefused(@package, @survey, plan)
+  }
 
   careful_folds = Set.of(@faults.keys().filter(way => way.is_fold).map(way => way.call))
   loop {
@@ -105,8 +139,10 @@ fn Round.settled_plans(
 
 // Returns plans that don't overlap, and notes the calls that are refused.
 fn Round.plans(edit self, calls: [NodeId], schedule: Schedule, fates: Fates) -> List<Plan> {
-  claim identical(@package, old @package)
-  claim every plan in result { is_allowed(@package, plan) }
+  claim identical(@package, old @package) and identical(@survey, old @survey)
+  claim every plan in result {
+    is_allowed(@package, plan) and is_unrefused(@package, @survey, plan)
+  }
 
   var plans = List<Plan>(), busy_until = (0, 0), additions = Additions {}
   for call in calls {

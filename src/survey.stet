@@ -21,20 +21,38 @@ pub data Survey {
 // Whether its verdicts on the wrappers are about this package, and not one from an earlier round.
 pub spec fn Survey.describes(self, package: Package) -> Bool {
   every function, wrapper in @wrappers {
-    wrapper.declaration == function and wrappers.is_right(package, function, wrapper.refusal)
+    wrapper.declaration == function
+      and wrapper.name == wrappers.name_of(package, function)
+      and wrappers.is_right(package, function, wrapper.refusal)
   }
 }
 
+// Whether it refuses each wrapper that the survey of the whole package refuses. That's the same
+// survey, unless the package is an excerpt.
+pub spec fn Survey.heeds(self, whole: Survey) -> Bool {
+  every _, wrapper in @wrappers {
+    if wrapper.refusal is none { whole.allows(wrapper.name) }
+  }
+}
+
+pub spec fn Survey.allows(self, name: Text) -> Bool {
+  any _, wrapper in @wrappers { wrapper.name == name and wrapper.refusal is none }
+}
+
+// `whole` is given if the package is an excerpt.
 pub fn Survey.of(
   package: Package,
   names: Set<Text>,
   take conditional_files: Set<Text>,
   variant_names: Map<Text, Choice> = Map(),
+  whole: read Survey? = none,
 ) -> Survey {
   claim result.describes(package)
+  claim if whole is some(outer) { result.heeds(outer) }
 
   effects = Effects.of(package, conditional_files)
-  by_declaration = wrappers.find(package, names.union(Set.of(variant_names.keys())))
+  by_declaration =
+    wrappers.find(package, names.union(Set.of(variant_names.keys())), whole?.wrappers.values())
   var bodies = Map<NodeId, Body>(), variants = Map<Choice, NodeId>()
   for function, wrapper in by_declaration {
     if wrapper.refusal is none { bodies[function] = Body.of(package, effects, function) }

@@ -8,7 +8,7 @@ import ./syntax { NodeId, Package }
 // `name` is as the user gives it: retry for a function, and Client.Get for a method.
 pub data Wrapper { name: Text, declaration: NodeId, refusal: Reason? }
 
-fn name_of(package: Package, function: NodeId) -> Text {
+pub fn name_of(package: Package, function: NodeId) -> Text {
   name = package.part(function, :name).text
   receiver = package.child(function, :recv) else return name
   type_expr = package.part(receiver.children[0], :type_expr)
@@ -67,14 +67,45 @@ fn refusal(package: Package, graph: CallGraph, skips: Skips, function: NodeId) -
   none
 }
 
-// Returns a wrapper for each of the names that the package declares, by its declaration.
-pub fn find(package: Package, names: Set<Text>) -> Map<NodeId, Wrapper> {
+// Whether one of some wrappers has a name, and isn't refused.
+pub spec fn allow(verdicts: [Wrapper], name: Text) -> Bool {
+  any wrapper in verdicts { wrapper.name == name and wrapper.refusal is none }
+}
+
+// Keeps an excerpt's wrapper number `at` refused, even if the cause, such as its recursion, is left
+// out. Its name alone wouldn't pick its verdict, since several functions can be called init.
+fn inherited_refusal(whole: [Wrapper], at: Size, name: Text) -> Reason? {
+  claim result is none | some(:refused_in_whole)
+  claim if result is none { allow(whole, name) }
+
+  if whole[at].name != name {
+    panic("an excerpt has all of the package's wrappers, in order")
+  }
+
+  if whole[at].refusal is none { none } else { :refused_in_whole }
+}
+
+// Returns a wrapper for each of the names that the package declares, by its declaration. If the
+// package is an excerpt, `whole` has those that were found in the whole package, in order.
+pub fn find(
+  package: Package,
+  names: Set<Text>,
+  whole: List<Wrapper>? = none,
+) -> Map<NodeId, Wrapper> {
   claim every function, wrapper in result {
-    wrapper.declaration == function and is_right(package, function, wrapper.refusal)
+    wrapper.declaration == function
+      and wrapper.name == name_of(package, function)
+      and is_right(package, function, wrapper.refusal)
   }
 
   claim every function in package.functions() {
     result.has(function) == names.has(name_of(package, function))
+  }
+
+  claim if whole is some(verdicts) {
+    every _, wrapper in result {
+      if wrapper.refusal is none { allow(verdicts, wrapper.name) }
+    }
   }
 
   (graph, skips) = (CallGraph.of(package), Skips.of(package))
@@ -82,11 +113,12 @@ pub fn find(package: Package, names: Set<Text>) -> Map<NodeId, Wrapper> {
   for declaration in package.functions() {
     name = name_of(package, declaration)
     if not names.has(name) { continue }
-    wrappers[declaration] = Wrapper {
-      name,
-      declaration,
-      refusal: refusal(package, graph, skips, declaration),
+    var reason = refusal(package, graph, skips, declaration)
+    if reason is none and whole is some(verdicts) {
+      reason = inherited_refusal(verdicts, wrappers.size, name)
     }
+
+    wrappers[declaration] = Wrapper { name, declaration, refusal: reason }
   }
 
   wrappers
