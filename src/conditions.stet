@@ -2,11 +2,11 @@
 import ./effects { Effects }
 import ./syntax { NodeId, Package }
 
-// Each case begins with the expression that it stands for. Something is idle if evaluating it can
-// neither have a side effect nor panic.
+// Each case begins with the expression that it stands for. Something is harmless if evaluating it
+// can neither have a side effect nor panic.
 pub type Condition =
-  | known(NodeId, value: Bool)    // a flag, or something idle that flags settle
-  | other(NodeId, is_idle: Bool)  // anything that isn't made with !, &&, || or parentheses
+  | known(NodeId, value: Bool)        // a flag, or something harmless that flags settle
+  | other(NodeId, is_harmless: Bool)  // anything that isn't made with !, &&, || or parentheses
   | group(NodeId, Condition)
   | negation(NodeId, Condition)
   // && stops at false, and || at true.
@@ -62,7 +62,7 @@ spec fn gives(condition: Condition, truths: Set<NodeId>) -> Bool {
   }
 }
 
-// The parts that aren't idle that Go evaluates in such a run, in order.
+// The parts that aren't harmless that Go evaluates in such a run, in order.
 spec fn steps(condition: Condition, truths: Set<NodeId>) -> [NodeId] {
   match condition {
     :known(..) | :other(_, true) => []
@@ -112,7 +112,7 @@ pub fn Condition.work(self) -> Condition? {
   }
 }
 
-// Returns it without the flags, apart from any that are needed beside a part that isn't idle.
+// Returns it without the flags, apart from any that are needed beside a part that isn't harmless.
 pub fn Condition.simplified(self) -> Condition {
   // In every run it gives what it gave, and does what it did, in the same order.
   claim every truths: Set<NodeId> { gives(result, truths) == gives(self, truths) }

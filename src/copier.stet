@@ -207,7 +207,8 @@ pub fn Copier.operand(self, package: Package, returned: NodeId, index: Size) -> 
     purity,
     has_loose_read: @has_loose_read(package, expression),
     is_simple: operands.is_simple(package, expression) and arguments.all(each => each.is_simple),
-    is_droppable: @is_droppable(package, expression) or @effects.is_idle(package, expression),
+    is_droppable: @is_droppable(package, expression)
+      or @effects.can_be_omitted(package, expression),
   }
 }
 

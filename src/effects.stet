@@ -292,8 +292,9 @@ pub fn Effects.is_quiet(self, function: NodeId) -> Bool { @quiet_functions.has(f
 // What a node and its children can do.
 pub fn Effects.purity(self, node: NodeId) -> Purity { @purities[Int(node)] }
 
-// Whether an expression does nothing and names nothing local, as T{} or errDown doesn't.
-pub fn Effects.is_idle(self, package: Package, expression: NodeId) -> Bool {
+// Whether an unwanted value can be left out, since it does nothing and names nothing local. T{} and
+// errDown can.
+pub fn Effects.can_be_omitted(self, package: Package, expression: NodeId) -> Bool {
   (expression.kind is :ident or @purity(expression) is :fixed)
     and package.subtree(expression).all(name => package.level(name) != :local)
 }

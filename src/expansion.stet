@@ -392,11 +392,11 @@ fn Site.expand_in_place(self, copier: Copier, edit namer: Namer, take lines: Lis
 
   if last.children.size > 1 {
     // These builtins make an untyped constant out of untyped constants.
-    is_folded = @package.builtin_called(@holder()) is some("min" | "max" | "complex")
+    may_stay_untyped = @package.builtin_called(@holder()) is some("min" | "max" | "complex")
     var values = List<Code>()
     for at, returned in last.children {
       value = copier.result(@package, returned, at)
-      is_typed = if is_folded { value.form is :exact } else { value.has_own_type() }
+      is_typed = if may_stay_untyped { value.form is :exact } else { value.has_own_type() }
       typed = if is_typed { value } else { @converted(copier, value, at) }
       values.push(typed.code_for(@package, @call))
     }

@@ -214,23 +214,23 @@ pub fn Substitution.fit(self, place: NodeId) -> Fit {
   if not value.is_constant { return @fit_by_type(place, value) }
 
   // These are the operations around it that Go will now do at compile time, innermost first.
-  var folded = List<NodeId>(), at = whole
+  var operations = List<NodeId>(), at = whole
   while @is_constant(at.parent) {
-    folded.push(at.parent)
+    operations.push(at.parent)
     at = @package.with_parens(at.parent)
   }
 
-  if @changes_when_folded(place, value, folded) { return :in_variable }
+  if @changes_at_compile_time(place, value, operations) { return :in_variable }
   if value.form is :exact { return :as_is }
-  if folded.is_empty() and not @takes_other_type(whole) { return @fit_by_type(place, value) }
+  if operations.is_empty() and not @takes_other_type(whole) { return @fit_by_type(place, value) }
   if value.form is not :by_default { return :converted }
   if value.shape is not :integer {
     return if @takes_other_type(at) { :converted } else { :as_is }
   }
 
   // Arithmetic on untyped integers doesn't wrap, and is only the same if it stays small.
-  arithmetic_count = folded.find_where(node => not @is_arithmetic(node)) else folded.size
-  arithmetic = folded[..arithmetic_count].last() else place
+  arithmetic_count = operations.find_where(node => not @is_arithmetic(node)) else operations.size
+  arithmetic = operations[..arithmetic_count].last() else place
   is_same = @small_integer(arithmetic) is not none
     and not @takes_other_type(@package.with_parens(arithmetic))
   if is_same { :as_is } else { :converted }
@@ -241,12 +241,17 @@ fn Substitution.is_arithmetic(self, node: NodeId) -> Bool {
 }
 
 // Constant floats have no -0, and a constant shift keeps the bits that would have been lost.
-fn Substitution.changes_when_folded(self, place: NodeId, value: Value, folded: [NodeId]) -> Bool {
-  if value.shape is :float { return not folded.is_empty() }
-  for at, node in folded {
+fn Substitution.changes_at_compile_time(
+  self,
+  place: NodeId,
+  value: Value,
+  operations: [NodeId],
+) -> Bool {
+  if value.shape is :float { return not operations.is_empty() }
+  for at, node in operations {
     may_be_float = @package.shape(node) is :float
       or (@package.shape(node) is :parameter and @package.type_of(node) != @package.type_of(place))
-    if (may_be_float or @is_shift(node)) and at < folded.size - 1 { return true }
+    if (may_be_float or @is_shift(node)) and at < operations.size - 1 { return true }
   }
 
   false

@@ -35,7 +35,7 @@ test "constant arithmetic is left untyped only while it's small and whole" {
   expect fit_of("1 << 62", "int", "print(a * 4 / 8)") == :converted
 }
 
-test "a constant stays in a variable if folding it could change the answer" {
+test "a constant stays in a variable if arithmetic at compile time could change the answer" {
   expect fit_of("0", "float64", "print(-a)") == :in_variable
   expect fit_of("0", "int", "print(-float64(a))") == :in_variable
   expect fit_of("64", "int", "print(uint64(1<<a - 1))") == :in_variable

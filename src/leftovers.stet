@@ -72,7 +72,8 @@ fn without(
   for at, target in old_targets {
     is_gone = names.has(package.without_parens(target))
     if is_gone
-        and (old_values.is_empty() or (are_paired and facts.is_idle(package, old_values[at]))) {
+        and (old_values.is_empty()
+          or (are_paired and facts.can_be_omitted(package, old_values[at]))) {
       continue
     }
 

@@ -92,8 +92,9 @@ pub fn guards(package: Package, body: Body, does_nothing: fn(NodeId) -> Bool) ->
   if has_awkward_jump(package, body) { return none }
   var found = List<Guard>(), pending: List<List<NodeId>> = [body.block.children]
   while pending.pop() is some(all) {
-    is_idle = all.last() is some(last) and last.kind is :return_stmt and does_nothing(last)
-    statements = all[..all.size - Int(is_idle)]
+    ends_in_empty_return =
+      all.last() is some(last) and last.kind is :return_stmt and does_nothing(last)
+    statements = all[..all.size - Int(ends_in_empty_return)]
     at = statements.find_where(statement => has_return(package, body, statement)) else continue
     (statement, rest) = (statements[at], statements[at + 1..])
     if statement.kind is :return_stmt and at == all.size - 1 { continue }

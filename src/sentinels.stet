@@ -20,13 +20,13 @@ pub fn Sentinels.of(package: Package, survey: Survey, unchecked: Unchecked) -> S
     // interface. Only an initializer that acts can make one.
     if survey.effects.purity(value) is :acts { _ = reached.add(package, value) }
     test = failures.test_met_by(package, value) else continue
-    is_steady = package.declares(name)
+    always_holds_it = package.declares(name)
       and not reached.names.has(name)
       and not removal.is_exported(name.text)
       and not unchecked.files.has(name.text)
-      and variables.is_steady(package, name)
+      and variables.is_only_read(package, name)
 
-    if is_steady { tests[name] = test }
+    if always_holds_it { tests[name] = test }
   }
 
   Sentinels { tests }

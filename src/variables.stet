@@ -27,8 +27,8 @@ pub fn initializers(package: Package) -> List<Initializer> {
   written
 }
 
-// Whether a variable keeps the value that it's given, as far as the package's own code goes.
-pub fn is_steady(package: Package, name: NodeId) -> Bool {
+// Whether the package's own code never assigns to a package-level variable, or takes its address.
+pub fn is_only_read(package: Package, name: NodeId) -> Bool {
   not package.uses_of(name).any(place => {
     effects.is_assigned_at(package, place) or effects.is_addressed_at(package, place)
   })
@@ -39,7 +39,7 @@ pub fn is_steady(package: Package, name: NodeId) -> Bool {
 fn is_idle(package: Package, facts: Effects, value: NodeId) -> Bool {
   if not effects.is_evaluated_inside(package, value) { return true }
   is_plain = facts.own_purity(package, value) is :fixed or match value.kind {
-    :ident => value.declaration is some(variable) and is_steady(package, variable)
+    :ident => value.declaration is some(variable) and is_only_read(package, variable)
     :call_expr => package.calls_library(value, "errors", ["New"])
     :composite_lit => value.children.all(pair => {
       pair.kind is not :key_value_expr or package.mode(pair.children[0]) == :constant

@@ -5,7 +5,7 @@ const prelude = `
   type T struct{ run func() }
   type Kind int
   const (_ Kind = iota; second)
-  var steady, changed, list, pointer = 1, 2, []int{1}, &T{}
+  var unchanged, changed, list, pointer = 1, 2, []int{1}, &T{}
   var _, _ = errors.New, os.Args
   func (T) m() {}
   func f() { changed++ }
@@ -24,7 +24,7 @@ test "a value that only names things is idle" {
       `"KILL"`,
       `map[string]func(){"f": f}`,
       `[]*T{{run: f}, {func() { f() }}}`,
-      `[]any{steady, &changed, T.m, T{}.m, Kind(1)}`,
+      `[]any{unchanged, &changed, T.m, T{}.m, Kind(1)}`,
       `errors.New("no")`,
     )
   )
@@ -39,7 +39,7 @@ test "one that calls, may panic or reads what may change isn't" {
       "list[0]",
       "pointer.run",
       "pointer.m",
-      "1 / steady",
+      "1 / unchanged",
       `map[any]int{any(list): 1}`,
       `errors.New(os.Args[0])`,
     )
