@@ -1,5 +1,5 @@
 // Plans the edits that replace one call with its wrapper's body.
-part declarations, destinations, folding
+part declarations, destinations, fold_writing
 
 import ./anchors { Anchor }
 import ./arguments { Argument, Passing }
@@ -11,7 +11,7 @@ import ./effects
 import ./examples
 import ./fates { Fates }
 import ./flags { Choice }
-import ./folds { Fold }
+import ./foldable { Fold }
 import ./handlers { Given, Handler, Setting }
 import ./fitting { Substitution, Value }
 import ./imports { Import }

@@ -2,7 +2,7 @@
 // names.
 import ./checks { Check, Target }
 import ./effects { Effects }
-import ./folds { Fold }
+import ./foldable { Fold }
 import ./code { Code, Edit }
 import ./leftovers
 import ./survey { Survey }

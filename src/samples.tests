@@ -1,7 +1,7 @@
 // Helpers that build small packages for the tests.
 import ./code { Edit }
 import ./failures
-import ./folds { Fold }
+import ./foldable { Fold }
 import ./sentinels { Sentinels }
 import ./survey { Survey }
 import ./golang { Go, Source }

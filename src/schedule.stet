@@ -4,7 +4,7 @@ import ./checks { Check }
 import ./failures { Failure }
 import ./expansion { Plan }
 import ./fates { Fates }
-import ./folds { Fold }
+import ./foldable { Fold }
 import ./survey { Survey }
 import ./syntax { NodeId, Package }
 
