@@ -1,7 +1,8 @@
 // Go source that remembers what each of its names is meant to refer to.
 import ./golang { Referent, Spelling }
 import ./hazards
-import ./syntax { Mark, Node, NodeId, Note, Package }
+import ./marks { Mark, Note }
+import ./syntax { Node, NodeId, Package }
 
 // A declaration, named in a way that survives an edit.
 pub type Symbol =
@@ -37,7 +38,7 @@ pub fn Code.name(name: Str, take symbol: Symbol, may_declare: Bool = false) -> C
 }
 
 // Returns a mark for whatever is written next.
-pub fn Code.noted(take note: Note) -> Code { Code { marks: [Mark { offset: 0, note }] } }
+pub fn Code.noted(take note: Note) -> Code { Code { marks: [Mark.at_start(note)] } }
 
 // These return a name as it's written where it's declared, and where it's used.
 pub fn Code.declaring(self) -> Code { @with_declaring(true) }
@@ -58,12 +59,8 @@ pub fn Code.write(edit self, text: Str) { @text.add(text) }
 
 // Adds a stretch of a file that has no names in it.
 fn Code.write_from(edit self, package: Package, file: Size, start: Size, end: Size) {
-  @marks.append(moved(package.marks_between(file, start, end), @text.size - start))
+  @marks.append(marks.moved(marks.between(package, file, start, end), @text.size - start))
   @text.add(package.sources[file].text[start..end])
-}
-
-fn moved(marks: [Mark], distance: Int) -> List<Mark> {
-  marks.map(mark => Mark { ..mark, offset: mark.offset + distance })
 }
 
 pub fn Code.append(edit self, other: Code) {
@@ -72,7 +69,7 @@ pub fn Code.append(edit self, other: Code) {
   }
 
   for offset in other.hazards { @hazards.push(@text.size + offset) }
-  @marks.append(moved(other.marks, @text.size))
+  @marks.append(marks.moved(other.marks, @text.size))
   @steps.extend(other.steps)
   @text.add(other.text)
 }
@@ -95,7 +92,7 @@ pub fn Code.trimmed(self) -> Code {
     mentions,
     steps: @steps,
     hazards: @hazards.map(at => at - removed),
-    marks: moved(@marks, -removed),
+    marks: marks.moved(@marks, -removed),
   }
 }
 

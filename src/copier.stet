@@ -5,8 +5,9 @@ import ./effects { Effects }
 import ./examples
 import ./fitting { Substitution, Value }
 import ./imports
+import ./marks { Mark }
 import ./operands { Operand }
-import ./syntax { Mark, NodeId, Package }
+import ./syntax { NodeId, Package }
 
 // The maps' keys are the declarations of the wrapper's own names.
 pub type Copier {

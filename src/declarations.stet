@@ -62,7 +62,7 @@ fn Site.temporaries(self, copier: Copier, passed: [Operand], passings: [Passing]
   }
 
   if targets.is_empty() { return Code() }
-  targets[0].append(Code.noted(:parameters))
+  marks.mark_assignment(edit targets, :parameters)
   code.assignment(code.joined(targets, ", "), operator, code.joined(values, ", "))
 }
 

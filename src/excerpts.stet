@@ -3,6 +3,7 @@
 // Each round checks a whole package, and a long statement can take hundreds of rounds. So those are
 // done in an excerpt, and then its results are put back in the package, and checked there.
 import ./code { Code, Edit }
+import ./marks { NewFile }
 import ./removal
 import ./survey { Survey }
 import ./syntax { NodeId, Package }
@@ -109,17 +110,16 @@ fn Methods.needed_for(edit self, package: Package, name: NodeId) -> List<NodeId>
 }
 
 fn Excerpt.load(self, package: Package) -> Package {
-  var sources = copy package.sources, marks = copy package.marks
-  for file, source in package.sources {
-    written = code.spliced(0, source.text.size, @cuts(package, file), (start, end) => {
+  texts = List.filled_by(package.sources.size, file => {
+    code.spliced(0, package.sources[file].text.size, @cuts(package, file), (start, end) => {
       code.quote_between(package, file, start, end)
     })
+  })
 
-    sources[file].text = written.text
-    marks[file] = written.marks
-  }
-
-  Package { ..Package.load(sources), marks }
+  marks.load_edited(package, List.filled_by(texts.size, file => NewFile {
+    file,
+    code: texts[file],
+  }))
 }
 
 fn Excerpt.cuts(self, package: Package, file: Size) -> List<Edit> {

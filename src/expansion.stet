@@ -15,6 +15,7 @@ import ./foldable { Fold }
 import ./handlers { Given, Handler, Setting }
 import ./fitting { Substitution, Value }
 import ./imports { Import }
+import ./marks { Mark }
 import ./names { Namer, Reserved }
 import ./operands { Operand }
 import ./pruning { Pruning }
@@ -23,7 +24,7 @@ import ./reshaping { Layout }
 import ./returns { Delivery, Returns }
 import ./shadows
 import ./survey { Survey }
-import ./syntax { Mark, NodeId, Package }
+import ./syntax { NodeId, Package }
 import ./wrappers
 
 // A plan that only prepares leaves the call there, for a later round to expand.
@@ -288,10 +289,8 @@ fn Site.setback_marks(self) -> List<Mark> {
   choice = Choice.of(@package, wrapper, @body, @call, with_given_up: true) else return []
   values = choice.flags(@package, @survey.effects, @body)
   pruning = Pruning.of(@package, @survey.effects, @body.declaration, values)
-  pruning.cutting.map(statement => Mark {
-    offset: statement.start,
-    note: :ruled_out(wrapper, reason),
-  }) + pruning.marks.values().map(mark => flags.with_setback(mark, reason))
+  pruning.cutting.map(statement => Mark.on(@package, statement, :ruled_out(wrapper, reason)))
+    + pruning.marks.values().map(mark => mark.with_note(flags.with_setback(mark.note, reason)))
 }
 
 fn Site.bind(self, import_names: Map<Text, Text>) -> Binding {

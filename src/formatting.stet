@@ -1,7 +1,7 @@
 // Runs go/format on the files that were edited, and checks that it broke nothing.
-import ./flags
 import ./golang { Go, Source }
 import ./inliner { InvalidInput }
+import ./marks
 import ./syntax { Package }
 
 // `unedited` has the files as they were read, or last formatted.
@@ -11,7 +11,7 @@ pub fn formatted(package: Package, unedited: [Source]) -> Package {
     if sources[file] != before { sources[file].text = Go.format(sources[file].text) }
   }
 
-  var result = Package.load(sources)
+  result = marks.load_formatted(package, sources)
   if result.problems.first() is some(problem) {
     name = result.sources[problem.file].name
     fail InvalidInput {
@@ -29,6 +29,5 @@ pub fn formatted(package: Package, unedited: [Source]) -> Package {
     }
   }
 
-  result.marks = flags.carried(package, result)
   result
 }

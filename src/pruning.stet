@@ -2,8 +2,9 @@
 import ./conditions { Condition }
 import ./effects { Effects }
 import ./flags
+import ./marks { Mark }
 import ./names
-import ./syntax { Mark, NodeId, Package }
+import ./syntax { NodeId, Package }
 
 pub type Pruning {
   facts: read Effects,

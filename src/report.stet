@@ -1,9 +1,10 @@
 // Writes the report on a finished package.
 import ./job { Job }
+import ./marks { Mark }
 import ./progress { Progress }
 import ./removal { Usage }
 import ./survey { Survey }
-import ./syntax { Mark, NodeId, Package }
+import ./syntax { NodeId, Package }
 
 pub data Report {
   job: read Job,

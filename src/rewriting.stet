@@ -5,7 +5,8 @@ import ./code { Code, Edit }
 import ./examples
 import ./golang { Example }
 import ./hazards
-import ./syntax { NodeId, Package }
+import ./marks { NewFile }
+import ./syntax { Package }
 import ./variables { Leeway }
 
 // Something that's wrong with the result. `offset` is in the file as it was before the edits, and
@@ -124,13 +125,8 @@ pub fn apply(package: Package, edits: [Edit]) -> Package {
   }
 
   files = edited_files(package, edits)
-  var sources = copy package.sources, marks = copy package.marks
-  for file, written in files {
-    sources[file].text = written.code.text
-    marks[file] = written.code.marks
-  }
-
-  changed = Package { ..Package.load(sources), marks }
+  changed =
+    marks.load_edited(package, files.map((file, written) => NewFile { file, code: written.code }))
   faults = faults_in(changed, files)
   if not faults.is_empty() { fail Rejected { faults } }
 

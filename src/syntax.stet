@@ -3,6 +3,7 @@ import ./golang {
   Comment, Example, Go, Kind, Level, Mode, Problem, Referent, Role, Selection, Shape, Sort, Source,
   Spelling, Type, Typing,
 }
+import ./marks { Mark }
 
 pub type NodeId = index of Package.nodes
 
@@ -25,17 +26,6 @@ pub data Node {
   type_arguments: List<Spelling?>,
 }
 
-// What's known about some code that its text doesn't say.
-pub type Note =
-  // A call passes a flag. `operand` is 0 for its receiver, 1 for its first argument, and so on. If
-  // there's a setback, the flag has been given up for that reason, and picks no branch.
-  | flag(operand: Size, value: Bool, setback: Text?)
-  | parameters  // An assignment declares the variables for a wrapper's parameters.
-  | ruled_out(wrapper: Text, reason: Text)  // An if has a branch that flags rule out.
-
-// `offset` is the place for the marks of the node that it's about, as in Package.mark_offset.
-pub data Mark { offset: Size, note: Note }
-
 pub data Package {
   sources: List<Source>,
   line_starts: List<List<Size>>,
@@ -50,6 +40,7 @@ pub data Package {
   names: Map<Text, List<NodeId>>,  // where each name is written, in order
 }
 
+// It has no marks. To keep those of a package that was changed, marks.stet loads it.
 pub fn Package.load(take sources: List<Source>) -> Package {
   checked = Go.check(sources)
   var nodes = List<Node>(), roots = List<NodeId>(), names = Map<Text, List<NodeId>>()
@@ -132,27 +123,6 @@ pub fn Package.comments_between(self, file: Size, start: Size, end: Size) -> [Co
       comment => comment.start < end
     )
   ]
-}
-
-pub fn Package.marks_between(self, file: Size, start: Size, end: Size) -> [Mark] {
-  all = @marks[file]
-  later = all[all.partition_point(mark => mark.offset < start)..]
-  later[..later.partition_point(mark => mark.offset < end)]
-}
-
-// Returns the place for a node's marks, if it's of a kind that can have any.
-pub fn Package.mark_offset(self, node: NodeId) -> Size? {
-  match node.kind {
-    :call_expr => node.end - 1
-    :assign_stmt => node.children[0].end
-    :if_stmt => node.start
-    else => none
-  }
-}
-
-pub fn Package.notes(self, node: NodeId) -> List<Note> {
-  offset = @mark_offset(node) else return []
-  @marks_between(node.file, offset, offset + 1).map(mark => mark.note)
 }
 
 pub fn Package.functions(self) -> List<NodeId> {
