@@ -10,15 +10,14 @@ import ./copier { Copier }
 import ./effects
 import ./examples
 import ./fates { Fates }
-import ./flags { Choice }
 import ./foldable { Fold }
 import ./handlers { Given, Handler, Setting }
 import ./fitting { Substitution, Value }
 import ./imports { Import }
-import ./marks { Mark }
+import ./marks
 import ./names { Namer, Reserved }
 import ./operands { Operand }
-import ./pruning { Pruning }
+import ./pruning
 import ./reasons { Reason }
 import ./reshaping { Layout }
 import ./returns { Delivery, Returns }
@@ -281,22 +280,10 @@ data Binding {
   argument_names: Set<Text>,  // those in the arguments that are substituted
 }
 
-// If the call's flags were given up, returns marks for the branches that they would have ruled out,
-// and for the calls that they would have been passed on to.
-fn Site.setback_marks(self) -> List<Mark> {
-  reason = flags.setback(@package, @call) else return []
-  wrapper = @survey.name_called(@package, @call)
-  choice = Choice.of(@package, wrapper, @body, @call, with_given_up: true) else return []
-  values = choice.flags(@package, @survey.effects, @body)
-  pruning = Pruning.of(@package, @survey.effects, @body.declaration, values)
-  pruning.cutting.map(statement => Mark.on(@package, statement, :ruled_out(wrapper, reason)))
-    + pruning.marks.values().map(mark => mark.with_note(flags.with_setback(mark.note, reason)))
-}
-
 fn Site.bind(self, import_names: Map<Text, Text>) -> Binding {
   var copier = Copier(@package, @survey.effects, @body, @call)
   copier.import_names = import_names
-  for mark in @setback_marks() { copier.mark(@package, mark) }
+  for mark in pruning.setback_marks(@package, @survey, @body, @call) { copier.mark(@package, mark) }
   last_type = @body.parameters.last()?.field.type_expr
   slice_type = if last_type is some(at) and at.kind is :ellipsis {
     copier.type_code(@package, at)

@@ -1,14 +1,16 @@
 // Decides which parts of a wrapper are left, given its flags.
+import ./body { Body }
 import ./conditions { Condition }
 import ./effects { Effects }
-import ./flags
+import ./flags { Choice }
 import ./marks { Mark }
 import ./names
+import ./survey { Survey }
 import ./syntax { NodeId, Package }
 
 pub type Pruning {
   facts: read Effects,
-  flags: read Map<NodeId, Bool>,
+  flags: Map<NodeId, Bool>,      // the value of each, by its declaration
   kept: Set<NodeId> = Set(),     // the nodes, apart from a flagged condition's operators
   targets: Set<NodeId> = Set(),  // the labels that the jumps among those name
 
@@ -16,7 +18,7 @@ pub type Pruning {
   pub readonly conditions: Map<NodeId, Condition> = Map(),
 
   // The settled ifs that a branch, or the rest of a block, goes from.
-  pub readonly cutting: Set<NodeId> = Set(),
+  cutting: Set<NodeId> = Set(),
 
   // The marks for the flags that it passes on, by the places where it names them.
   pub readonly marks: Map<NodeId, Mark> = Map(),
@@ -30,17 +32,22 @@ pub type Pruning {
   pinned: Set<NodeId> = Set(),
 }
 
-// `values` has that of each flag, by its declaration.
-pub fn Pruning.of(
-  package: Package,
-  facts: Effects,
-  function: NodeId,
-  values: Map<NodeId, Bool>,
-) -> Pruning {
-  var pruning = Pruning { facts, flags: values }
-  pruning.visit(package, function)
-  pruning.find_unread(package, function)
+pub fn Pruning.of(package: Package, facts: Effects, body: Body, choice: Choice) -> Pruning {
+  var pruning = Pruning { facts, flags: choice.flags(package, facts, body) }
+  pruning.visit(package, body.declaration)
+  pruning.find_unread(package, body.declaration)
   pruning
+}
+
+// If a call's flags were given up, returns marks for its copy of `body`. They're on the branches
+// that the flags would have ruled out, and on the calls that they would have been passed on to.
+pub fn setback_marks(package: Package, survey: Survey, body: Body, call: NodeId) -> List<Mark> {
+  reason = flags.setback(package, call) else return []
+  wrapper = survey.name_called(package, call)
+  choice = Choice.of(package, wrapper, body, call, with_given_up: true) else return []
+  pruning = Pruning.of(package, survey.effects, body, choice)
+  pruning.cutting.map(statement => Mark.on(package, statement, :ruled_out(wrapper, reason)))
+    + pruning.marks.values().map(mark => mark.with_note(flags.with_setback(mark.note, reason)))
 }
 
 pub fn Pruning.is_kept(self, node: NodeId) -> Bool { @kept.has(node) }

@@ -27,8 +27,7 @@ pub fn Variant.of(
   number: Size,
 ) -> Variant? {
   body = survey.bodies[package.callee(call) else panic("it's a call to a wrapper")]
-  values = choice.flags(package, survey.effects, body)
-  pruning = Pruning.of(package, survey.effects, body.declaration, values)
+  pruning = Pruning.of(package, survey.effects, body, choice)
   if pruning.conditions.is_empty() and pruning.marks.is_empty() { return none }
 
   old_name = package.part(body.declaration, :name).text
