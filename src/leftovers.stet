@@ -47,15 +47,6 @@ pub fn taking_out(
   edits
 }
 
-// Whether the first of some values is read before the others' calls only because its target is an
-// interface, as in operands.needs_type_unused. Any other interface does as well.
-fn is_boxed_early(package: Package, facts: Effects, target: NodeId, values: [NodeId]) -> Bool {
-  package.shape(target) is :interface
-    and package.shape(values[0]) is not :interface
-    and facts.has_loose_read(package, values[0], _ => false)
-    and values[1..].any(later => facts.purity(later) is :acts)
-}
-
 // Returns what's left of an assignment, or of one spec of a var declaration.
 fn without(
   package: Package,
@@ -79,8 +70,19 @@ fn without(
 
     targets.push(if is_gone { Code("_") } else { copied(target) })
     value = copied(old_values.get(at) else continue)
-    is_boxed = is_gone and are_paired and is_boxed_early(package, facts, target, old_values[at..])
-    values.push(if is_boxed { value.between("interface\{}(", ")") } else { value })
+    is_boxed = is_gone
+      and are_paired
+      and package.shape(target) is :interface
+      and package.shape(old_values[at]) is not :interface
+    needs_interface = is_boxed
+      and effects.needs_interface_unused(
+        facts.has_loose_read(package, old_values[at], _ => false),
+        old_values[at + 1..],
+        later => facts.purity(later),
+      )
+
+    // Any interface does as well as the variable's own.
+    values.push(if needs_interface { value.between("interface\{}(", ")") } else { value })
   }
 
   (left, right) = (code.joined(targets, ", "), code.joined(values, ", "))

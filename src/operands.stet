@@ -19,15 +19,19 @@ pub data Operand {
   elements: Code? = none,
 }
 
-// Whether one of a list of values has to be converted to its type even if it's assigned to _. Go's
-// compiler makes the reads in what goes in an interface before the calls to its right, and an
-// untyped shift is worked out in the type that it's given. Either can decide whether there's a
+// Whether one of a list of values has to be converted to its type even if it's assigned to _. An
+// untyped shift is worked out in the type that it's given, which can decide whether there's a
 // panic.
 pub fn needs_type_unused(operands: [Operand], at: Size) -> Bool {
   operand = operands[at]
-  not operand.value.has_own_type() and operand.has_loose_read and match operand.value.shape {
-    :interface => operands[at + 1..].any(later => later.purity is :acts)
-    :integer | :parameter => true
+  if operand.value.has_own_type() { return false }
+  match operand.value.shape {
+    :interface => effects.needs_interface_unused(
+      operand.has_loose_read,
+      operands[at + 1..],
+      later => later.purity,
+    )
+    :integer | :parameter => operand.has_loose_read
     else => false
   }
 }
