@@ -87,6 +87,12 @@ pub fn Body.of(package: Package, effects: Effects, declaration: NodeId) -> Body 
   }
 }
 
+// Whether one of its returns gives its results by way of their variables. It does if it's bare, or
+// if something else can see them.
+pub fn Body.returns_variables(self, package: Package, exit: NodeId) -> Bool {
+  exit.children.is_empty() or @has_escaping_result
+}
+
 // Whether the body has no return statement, apart from one at its very end.
 pub fn Body.is_straight(self, package: Package) -> Bool {
   @returns.all(statement => statement == @block.children.last())

@@ -89,6 +89,11 @@ pub fn Copier.code(self, package: Package, node: NodeId) -> Code {
   @code_between(package, node.start, node.end)
 }
 
+// Returns the list of expressions in one of the wrapper's return statements.
+pub fn Copier.returned_values(self, package: Package, exit: NodeId) -> Code {
+  code.joined(exit.children.map(value => @code(package, value)), ", ")
+}
+
 // Returns the code for one of the names in the wrapper.
 pub fn Copier.name(self, package: Package, name: NodeId) -> Code {
   if name.referent is some(referent) and imports.is_needed_for(package, @call.file, name) {

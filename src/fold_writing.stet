@@ -219,15 +219,8 @@ fn Site.given(
 ) -> List<Given> {
   copier = folding.copier
   types = @body.results.map(result => copier.code(@package, result.type_expr))
-  values = code.joined(exit.children.map(value => copier.code(@package, value)), ", ")
-  if values.is_empty() or @body.has_escaping_result {
-    // Something else can see the named results, so they have to be set as the return would set
-    // them.
-    variables = code.joined(folding.named_results, ", ")
-    if not values.is_empty() and values != variables {
-      lines.push(code.assignment(variables, "=", values))
-    }
-
+  if @body.returns_variables(@package, exit) {
+    lines.push(returns.setting_results(@package, copier, folding.named_results, exit))
     return List.filled_by(types.size, at => Given {
       operand: @named_result(folding, exit, at),
       type_code: types[at],
@@ -250,9 +243,8 @@ fn Site.given(
     given.push(Given { operand: @variable_operand(variable, at), type_code })
   }
 
-  lines.push(
-    code.assignment(code.joined(given.map(each => each.operand.value.code), ", "), "=", values)
-  )
+  variables = code.joined(given.map(each => each.operand.value.code), ", ")
+  lines.push(code.assignment(variables, "=", copier.returned_values(@package, exit)))
   given
 }
 
@@ -295,7 +287,7 @@ fn Site.returned(self, folding: Folding, exit: NodeId, at: Size) -> Operand {
 // unused if an earlier one leaves it out.
 fn Site.is_given_later(self, folding: Folding, exit: NodeId, variable: NodeId) -> Bool {
   last = folding.fold.last
-  gives_named = last.children.is_empty() or @body.has_escaping_result
+  gives_named = @body.returns_variables(@package, last)
   exit != last
     and (last.children.any(value => @package.without_parens(value).declaration == variable)
       or (gives_named and @body.results.any(result => result.name == variable)))

@@ -21,10 +21,8 @@ data Returned { code: Code, is_droppable: Bool, is_statement: Bool }
 // Returns the code for a return statement's value number `at`.
 fn Returns.written(self, package: Package, values: [NodeId], at: Size) -> Code {
   results = @copier.body.results
-  is_discarded = @delivery is :assigned(targets)
-    and targets[at] is none
-    and values.size == results.size
-    and not @copier.body.has_escaping_result
+  is_discarded =
+    @delivery is :assigned(targets) and targets[at] is none and values.size == results.size
   if is_discarded {
     given = List.filled_by(values.size, each => @copier.operand(package, values[each], each))
     if operands.needs_type_unused(given, at) {
@@ -46,8 +44,11 @@ fn Returns.explicit(self, package: Package, values: [NodeId], at: Size) -> Retur
 
 // Returns the statements that take the place of a return statement.
 pub fn Returns.code(self, package: Package, statement: NodeId) -> Code {
-  values = List.filled_by(statement.children.size, at => @explicit(package, statement.children, at))
-  if not values.is_empty() and not @copier.body.has_escaping_result { return @deliver(values) }
+  if not @copier.body.returns_variables(package, statement) {
+    return @deliver(
+      List.filled_by(statement.children.size, at => @explicit(package, statement.children, at))
+    )
+  }
 
   var variables = List<Returned>()
   for at, code in @named_results {
@@ -56,15 +57,25 @@ pub fn Returns.code(self, package: Package, statement: NodeId) -> Code {
     variables.push(Returned { code, is_droppable, is_statement: false })
   }
 
-  // Something else can see the named results, so they have to be set as the return would set them.
-  (names, given) = (list_of(variables), list_of(values))
-  setting = if given.is_empty() or given == names {
+  setting = setting_results(package, @copier, @named_results, statement)
+  code.joined([setting, @deliver(variables)], "\n")
+}
+
+// Returns the assignment, if any, that sets the named results as a return would. It's for one that
+// gives its results by way of their variables.
+pub fn setting_results(
+  package: Package,
+  copier: Copier,
+  named_results: [Code],
+  exit: NodeId,
+) -> Code {
+  variables = code.joined(named_results, ", ")
+  values = copier.returned_values(package, exit)
+  if values.is_empty() or values == variables {
     Code()
   } else {
-    code.assignment(names, "=", given)
+    code.assignment(variables, "=", values)
   }
-
-  code.joined([setting, @deliver(variables)], "\n")
 }
 
 // Whether a return statement needs no code at all when its results are discarded.
