@@ -244,17 +244,52 @@ pub fn quote(package: Package, node: NodeId) -> Code {
 // Replaces a stretch of a file, or inserts code if the stretch is empty.
 pub data Edit { file: Size, start: Size, end: Size, code: Code }
 
-// Returns a stretch of a file with edits made. `copied` gives the code between two offsets.
-pub fn spliced(start: Size, end: Size, edits: [Edit], copied: fn(Size, Size) -> Code) -> Code {
-  var result = Code(), done = start
+// From `at` on, the new code was copied from `origin` in the old, or was written by an edit there.
+data Stretch { at: Size, origin: Size, is_copied: Bool }
+
+// Code with edits made, which can tell where each part of it came from.
+pub type Spliced { pub readonly code: Code, stretches: List<Stretch> }
+
+// Makes edits in a stretch of a file. `copied` gives the code between two offsets.
+fn Spliced.of(start: Size, end: Size, edits: [Edit], copied: fn(Size, Size) -> Code) -> Spliced {
+  var result = Code(), stretches = List<Stretch>(), done = start
   for change in edits.sorted_by(change => (change.start, change.end)) {
+    if change.start < done { panic("two edits overlap") }
+    stretches.push(Stretch { at: result.text.size, origin: done, is_copied: true })
     result.append(copied(done, change.start))
+    stretches.push(Stretch { at: result.text.size, origin: change.start, is_copied: false })
     result.append(change.code)
     done = change.end
   }
 
+  stretches.push(Stretch { at: result.text.size, origin: done, is_copied: true })
   result.append(copied(done, end))
-  result
+  Spliced { code: result, stretches }
+}
+
+// Returns the offset in the old file that one in the new code came from.
+pub fn Spliced.origin(self, offset: Size) -> Size {
+  stretch = @stretches[@stretches.partition_point(stretch => stretch.at <= offset) - 1]
+  if stretch.is_copied { stretch.origin + offset - stretch.at } else { stretch.origin }
+}
+
+// Returns each of the files that some edits are in, with those made.
+pub fn edited_files(package: Package, edits: [Edit]) -> Map<Size, Spliced> {
+  claim every change in edits { result.has(change.file) }
+
+  var files = Map<Size, Spliced>()
+  for file, file_edits in edits.group_by(change => change.file) {
+    files[file] = Spliced.of(0, package.sources[file].text.size, file_edits, (start, end) => {
+      quote_between(package, file, start, end)
+    })
+  }
+
+  files
+}
+
+// Returns a stretch of a file with edits made, as in Spliced.of.
+pub fn spliced(start: Size, end: Size, edits: [Edit], copied: fn(Size, Size) -> Code) -> Code {
+  Spliced.of(start, end, edits, copied).code
 }
 
 // Does that for what's inside a block's braces.

@@ -3,7 +3,7 @@
 // Each round checks a whole package, and a long statement can take hundreds of rounds. So those are
 // done in an excerpt, and then its results are put back in the package, and checked there.
 import ./code { Code, Edit }
-import ./marks { NewFile }
+import ./marks
 import ./removal
 import ./survey { Survey }
 import ./syntax { NodeId, Package }
@@ -110,16 +110,8 @@ fn Methods.needed_for(edit self, package: Package, name: NodeId) -> List<NodeId>
 }
 
 fn Excerpt.load(self, package: Package) -> Package {
-  texts = List.filled_by(package.sources.size, file => {
-    code.spliced(0, package.sources[file].text.size, @cuts(package, file), (start, end) => {
-      code.quote_between(package, file, start, end)
-    })
-  })
-
-  marks.load_edited(package, List.filled_by(texts.size, file => NewFile {
-    file,
-    code: texts[file],
-  }))
+  cuts = package.roots.flat_map(root => @cuts(package, package.nodes[root].file))
+  marks.load_edited(package, code.edited_files(package, cuts))
 }
 
 fn Excerpt.cuts(self, package: Package, file: Size) -> List<Edit> {

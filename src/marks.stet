@@ -2,7 +2,7 @@
 //
 // Only this module knows where a node's marks sit, and gets them into a package that's loaded
 // again.
-import ./code { Code }
+import ./code { Code, Spliced }
 import ./golang { Source }
 import ./syntax { NodeId, Package }
 
@@ -74,15 +74,12 @@ pub fn revised(package: Package, nodes: [NodeId], revise: fn(NodeId, Note) -> No
   Package { ..package, marks }
 }
 
-// All the new code of one of a package's files.
-pub data NewFile { file: Size, code: read Code }
-
 // Loads a package again with some of its files replaced. They bring their own marks.
-pub fn load_edited(package: Package, files: [NewFile]) -> Package {
+pub fn load_edited(package: Package, files: Map<Size, Spliced>) -> Package {
   var sources = copy package.sources, marks = copy package.marks
-  for each in files {
-    sources[each.file].text = each.code.text
-    marks[each.file] = each.code.marks
+  for file, written in files {
+    sources[file].text = written.code.text
+    marks[file] = written.code.marks
   }
 
   Package { ..Package.load(sources), marks }

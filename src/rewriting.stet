@@ -1,11 +1,11 @@
 // Applies edits to a package, and checks the result. Nothing is proved about how the edits were
 // worked out, so this is what keeps a mistake there from changing what a name means.
 import ./bindings { Meanings }
-import ./code { Code, Edit }
+import ./code { Edit, Spliced }
 import ./examples
 import ./golang { Example }
 import ./hazards
-import ./marks { NewFile }
+import ./marks
 import ./syntax { Package }
 import ./variables { Leeway }
 
@@ -16,52 +16,15 @@ pub data Fault { file: Size, offset: Size, message: Text }
 // If the fault is the order of the package's variables, `leeway` says which orders would have done.
 pub data Rejected { faults: List<Fault>, leeway: Leeway? = none }
 
-// From `at` on, the new file was copied from `origin` in the old, or was written by an edit there.
-data Stretch { at: Size, origin: Size, is_copied: Bool }
-
-data EditedFile { code: Code, stretches: List<Stretch> }
-
-fn edited(package: Package, file: Size, edits: [Edit]) -> EditedFile {
-  var result = Code(), stretches = List<Stretch>(), done = 0
-  for change in edits.sorted_by(change => (change.start, change.end)) {
-    if change.start < done { panic("two edits overlap") }
-    stretches.push(Stretch { at: result.text.size, origin: done, is_copied: true })
-    result.append(code.quote_between(package, file, done, change.start))
-    stretches.push(Stretch { at: result.text.size, origin: change.start, is_copied: false })
-    result.append(change.code)
-    done = change.end
-  }
-
-  stretches.push(Stretch { at: result.text.size, origin: done, is_copied: true })
-  result.append(code.quote_between(package, file, done, package.sources[file].text.size))
-  EditedFile { code: result, stretches }
-}
-
-fn edited_files(package: Package, edits: [Edit]) -> Map<Size, EditedFile> {
-  claim every change in edits { result.has(change.file) }
-
-  var files = Map<Size, EditedFile>()
-  for file, file_edits in edits.group_by(change => change.file) {
-    files[file] = edited(package, file, file_edits)
-  }
-
-  files
-}
-
-fn EditedFile.origin(self, offset: Size) -> Size {
-  stretch = @stretches[@stretches.partition_point(stretch => stretch.at <= offset) - 1]
-  if stretch.is_copied { stretch.origin + offset - stretch.at } else { stretch.origin }
-}
-
-fn EditedFile.meanings(self) -> Meanings {
-  Map.of(@code.mentions, mention => (mention.offset, copy mention))
+fn meanings(written: Spliced) -> Meanings {
+  Map.of(written.code.mentions, mention => (mention.offset, copy mention))
 }
 
 // Imports that fall out of use are allowed, since a later expansion may need them again.
-fn faults_in(package: Package, files: Map<Size, EditedFile>) -> List<Fault> {
+fn faults_in(package: Package, files: Map<Size, Spliced>) -> List<Fault> {
   claim if result.is_empty() { package.problems.all(problem => problem.is_unused_import) }
   claim if result.is_empty() {
-    every file, written in files { bindings.are_kept(package, file, written.meanings()) }
+    every file, written in files { bindings.are_kept(package, file, meanings(written)) }
   }
 
   claim if result.is_empty() {
@@ -83,7 +46,7 @@ fn faults_in(package: Package, files: Map<Size, EditedFile>) -> List<Fault> {
 
   var faults = List<Fault>()
   for file, result_file in files {
-    for mention in bindings.misbound(package, file, result_file.meanings()) {
+    for mention in bindings.misbound(package, file, meanings(result_file)) {
       message = "{mention.name} would refer to another declaration"
       faults.push(Fault { file, offset: result_file.origin(mention.offset), message })
     }
@@ -118,15 +81,14 @@ pub fn apply(package: Package, edits: [Edit]) -> Package {
   // `go test` runs the same examples, and expects the same output of them.
   claim if succeeds { result.examples == package.examples }
   claim if succeeds {
-    every file, written in edited_files(package, edits) {
-      bindings.are_kept(result, file, written.meanings())
+    every file, written in code.edited_files(package, edits) {
+      bindings.are_kept(result, file, meanings(written))
         and hazards.added(result, file, written.code.hazards).is_empty()
     }
   }
 
-  files = edited_files(package, edits)
-  changed =
-    marks.load_edited(package, files.map((file, written) => NewFile { file, code: written.code }))
+  files = code.edited_files(package, edits)
+  changed = marks.load_edited(package, files)
   faults = faults_in(changed, files)
   if not faults.is_empty() { fail Rejected { faults } }
 

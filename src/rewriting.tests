@@ -1,3 +1,4 @@
+import ./code { Code }
 import ./samples { faults_of, find, package_of }
 
 // Replaces the 0 in `text` with a copy of its last `moved`.
