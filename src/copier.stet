@@ -1,8 +1,8 @@
 // Copies parts of a wrapper for one call, with the arguments in the places of its parameters.
-import ./body { Body, Field }
+import ./body { Body }
 import ./code { Code, Edit }
+import ./comments { Comments }
 import ./effects { Effects }
-import ./examples
 import ./fitting { Substitution, Value }
 import ./imports
 import ./marks { Mark }
@@ -14,7 +14,7 @@ pub type Copier {
   effects: read Effects,
   pub readonly body: read Body,
   call: NodeId,
-  pub readonly keeps_comments: Bool,
+  pub readonly comments: Comments,
   operands: Map<NodeId, Operand> = Map(),  // for the parameters that are substituted
   values: Map<NodeId, Value> = Map(),
   shortcuts: List<Edit> = [],  // where more than a parameter's name is replaced, or a mark is added
@@ -22,8 +22,8 @@ pub type Copier {
   pub renames: Map<NodeId, Text> = Map(),
 }
 
-pub fn Copier.new(package: Package, effects: Effects, body: Body, call: NodeId) -> Copier {
-  Copier { effects, body, call, keeps_comments: not examples.contain(package, call) }
+pub fn Copier.new(effects: Effects, body: Body, call: NodeId, comments: Comments) -> Copier {
+  Copier { effects, body, call, comments }
 }
 
 pub fn Copier.substitute(edit self, package: Package, parameter: NodeId, take operand: Operand) {
@@ -65,16 +65,9 @@ pub fn Copier.code_between(self, package: Package, start: Size, end: Size) -> Co
 // Copies a stretch that has no shortcuts.
 fn Copier.stretch(self, package: Package, start: Size, end: Size) -> Code {
   file = @body.block.file
-  cuts = if @keeps_comments { [] } else { code.removing_comments(package, file, start, end) }
-  code.spliced(start, end, cuts, (from_offset, to_offset) => {
+  code.spliced(start, end, @comments.cuts(package, start, end), (from_offset, to_offset) => {
     code.rewritten(package, file, from_offset, to_offset, name => @name(package, name))
   })
-}
-
-// Returns the edit that leaves one of the wrapper's statements out of the copy.
-pub fn Copier.removing(self, package: Package, statement: NodeId) -> Edit {
-  if @keeps_comments { return code.removing(package, statement) }
-  code.removing_with_comment(package, statement)
 }
 
 pub fn Copier.type_code(self, package: Package, type_expr: NodeId) -> Code {

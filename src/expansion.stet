@@ -6,6 +6,7 @@ import ./arguments { Argument, Passing }
 import ./body { Body }
 import ./checks { Check }
 import ./code { Code, Edit, Symbol }
+import ./comments { Comments }
 import ./copier { Copier }
 import ./effects
 import ./examples
@@ -65,6 +66,7 @@ data Site {
   additions: read Additions,
   fates: read Fates,
   body: read Body,
+  comments: Comments,
   call: NodeId,
   manner: Manner,
 }
@@ -101,12 +103,14 @@ pub fn plan(
 
   wrapper = survey.wrapper_called(package, call) else panic("it's a call to a wrapper")
   if wrapper.refusal is some(reason) { fail reason }
+  copied = survey.copied_for(package, call)
   site = Site {
     package,
     survey,
     additions,
     fates,
-    body: survey.bodies[survey.copied_for(package, call)],
+    body: survey.bodies[copied],
+    comments: Comments.of(package, copied, call),
     call,
     manner,
   }
@@ -281,7 +285,7 @@ data Binding {
 }
 
 fn Site.bind(self, import_names: Map<Text, Text>) -> Binding {
-  var copier = Copier(@package, @survey.effects, @body, @call)
+  var copier = Copier(@survey.effects, @body, @call, @comments)
   copier.import_names = import_names
   for mark in pruning.setback_marks(@package, @survey, @body, @call) { copier.mark(@package, mark) }
   last_type = @body.parameters.last()?.field.type_expr
@@ -474,18 +478,15 @@ fn has_bare_brace(text: Str) -> Bool {
   false
 }
 
-// Returns the comments in the stretch that's replaced, and in the wrapper's body, that weren't
-// copied along with the code around them. An example gets none of the wrapper's.
+// Returns the comments in the stretch that's replaced, and those that the copy gets of the
+// wrapper's body, that weren't copied along with the code around them.
 fn Site.lost_comments(self, start: Size, end: Size, written: Str) -> List<Text> {
+  own = @package.comments_between(@call.file, start, end).map(comment => (@call.file, copy comment))
+  copied = @comments.inside(@package, @body.block).map(comment => (@body.block.file, copy comment))
   var lost = List<Text>()
-  block = @body.block
-  var stretches: List<(Size, Size, Size)> = [(@call.file, start, end)]
-  if not examples.contain(@package, @call) { stretches.push((block.file, block.start, block.end)) }
-  for (file, from_offset, to_offset) in stretches {
-    for comment in @package.comments_between(file, from_offset, to_offset) {
-      text = @package.sources[file].text[comment.start..comment.end]
-      if not written.contains(text) { lost.push(text) }
-    }
+  for (file, comment) in own + copied {
+    text = @package.sources[file].text[comment.start..comment.end]
+    if not written.contains(text) { lost.push(text) }
   }
 
   lost

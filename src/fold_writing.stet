@@ -127,7 +127,7 @@ fn Site.folded_body(self, folding: Folding, edit namer: Namer) -> Code {
 
     edits.push(
       if replacement.is_empty() {
-        folding.copier.removing(@package, exit)
+        folding.copier.comments.removing(@package, exit)
       } else {
         code.replacing(@package, exit, replacement.ended(@package, exit))
       }

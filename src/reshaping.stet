@@ -117,8 +117,7 @@ fn is_bare(package: Package, returns: Returns, guard: NodeId) -> Bool {
   block = package.part(guard, :body)
   block.children.size == 1
     and returns.code(package, block.children[0]).is_empty()
-    and (not returns.copier.keeps_comments
-      or package.comments_between(block.file, block.start, block.end).is_empty())
+    and returns.copier.comments.inside(package, block).is_empty()
 }
 
 table opposite(comparison: Str) -> Str? {
@@ -161,12 +160,7 @@ fn negated(package: Package, returns: Returns, condition: NodeId) -> Code {
 fn guard_edits(package: Package, returns: Returns, guard: Guard) -> List<Edit> {
   (statement, next) = (guard.statement, guard.rest[0])
   file = statement.file
-  gap = if returns.copier.keeps_comments {
-    package.sources[file].text[statement.end..next.start]
-  } else {
-    ""
-  }
-
+  gap = returns.copier.comments.gap(package, statement, next)
   end = next.start - gap.trim_start().size
   closing =
     code.inserting(file, package.end_with_comment(guard.rest[guard.rest.size - 1]), Code("\n}"))
@@ -211,7 +205,7 @@ pub fn statements(package: Package, returns: Returns, layout: Layout) -> Code {
 
     edits.push(
       if replacement.is_empty() {
-        copier.removing(package, statement)
+        copier.comments.removing(package, statement)
       } else {
         code.replacing(package, statement, replacement)
       }
