@@ -442,15 +442,11 @@ pub fn is_boxed(package: Package, node: NodeId) -> Bool {
     and package.shape(node) is not :integer | :float | :string | :slice | :interface
 }
 
-// Whether a value that was put in an interface still has to be, once nothing uses it. The compiler
-// makes its reads before the calls to its right only if it is, and that can decide whether there's
-// a panic. `later` has the values to its right.
-pub fn needs_interface_unused<T>(
-  has_loose_read: Bool,
-  later: [T],
-  purity_of: fn(T) -> Purity,
-) -> Bool {
-  has_loose_read and later.any(value => purity_of(value) is :acts)
+// Whether a value that was put in an interface still has to be, once nothing uses it. Only then
+// does the compiler make its reads before the calls to its right, which can decide whether there's
+// a panic. `later` has the purity of each value to its right.
+pub fn needs_interface_unused(has_loose_read: Bool, later: [Purity]) -> Bool {
+  has_loose_read and later.has(:acts)
 }
 
 // Whether an expression is a variable, or a part of one.

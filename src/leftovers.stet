@@ -77,8 +77,7 @@ fn without(
     needs_interface = is_boxed
       and effects.needs_interface_unused(
         facts.has_loose_read(package, old_values[at], _ => false),
-        old_values[at + 1..],
-        later => facts.purity(later),
+        old_values[at + 1..].map(later => facts.purity(later)),
       )
 
     // Any interface does as well as the variable's own.

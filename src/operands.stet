@@ -26,11 +26,10 @@ pub fn needs_type_unused(operands: [Operand], at: Size) -> Bool {
   operand = operands[at]
   if operand.value.has_own_type() { return false }
   match operand.value.shape {
-    :interface => effects.needs_interface_unused(
-      operand.has_loose_read,
-      operands[at + 1..],
-      later => later.purity,
-    )
+    :interface => {
+      later = operands[at + 1..].map(each => each.purity)
+      effects.needs_interface_unused(operand.has_loose_read, later)
+    }
     :integer | :parameter => operand.has_loose_read
     else => false
   }
