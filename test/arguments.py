@@ -5,8 +5,8 @@ The proof about arguments starts from what each one can do, and when the body us
 seldom let an argument be substituted, so these are each about as near to that edge as they can be.
 """
 import itertools
-import os
-import subprocess
+
+import compare
 
 PRELUDE = """package main
 
@@ -140,18 +140,7 @@ def program():
     return "\n".join(lines) + "\nfunc main() { for _, c := range cases { run(c.name, c.f) } }\n"
 
 
-def output():
-    subprocess.run(["go", "build", "-o", "run", "tool/main.go"], check=True)
-    return subprocess.run(["./run"], check=True, capture_output=True, text=True).stderr.splitlines()
-
-
-os.makedirs("tool", exist_ok=True)
-with open("tool/main.go", "w") as file:
-    file.write(program())
-before = output()
-report = subprocess.run([os.environ["PROGRAM"], "--write", "tool", *WRAPPERS], capture_output=True, text=True).stderr
-changed = [f"{old}\n{new}" for old, new in zip(before, output(), strict=True) if old != new]
-assert not changed, f"{len(changed)} cases changed:\n" + "\n".join(changed)
+report = compare.check_files({"main.go": program()}, WRAPPERS).report
 counts = {"wSpoil": 4 * len(NEIGHBORS), "wShow": len(NEIGHBORS), "wBox": len(NEIGHBORS)}
 assert report.splitlines() == [
     f"{name}: expanded {counts.get(name, len(ARGUMENTS) ** 2)} calls, and removed it" for name in WRAPPERS], report

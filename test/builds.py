@@ -40,4 +40,4 @@ names = [f"w{number}" for number in range(len(LOOPS))]
 for module, constraint, left in ("1.24", "go1.18", 3), ("1.21", "go1.22 && !other", 3), ("1.24", "!other", 0):
     files = {"main.go": file("", MAIN + "\n".join(f"func {name}() {{ {loop} }}" for name, loop in zip(names, LOOPS))),
              "a.go": file(f"//go:build {constraint}", f"func run() {{ {'(); '.join(names)}() }}")}
-    assert len(reasons := compare.check_files(files, names, version=module)[1]) == left, reasons
+    assert len(reasons := compare.check_files(files, names, version=module).reasons) == left, reasons

@@ -5,15 +5,12 @@ Each shape takes a round for each of its calls. Beside 30,000 other lines, it ha
 it does alone, and take about as long as it does alone plus a single call beside those lines.
 To try other random programs, run it as: PROGRAM=... bystanders.py FIRST_SEED COUNT
 """
-import os
 import random
-import resource
-import subprocess
 import sys
-import tempfile
 
 import random_folds
 import random_programs
+from packages import Package
 
 PRELUDE = """package main
 
@@ -56,37 +53,27 @@ OTHERS = {
 }
 
 
-def expand(files, names, options=()):
-    """Returns what the files come to, the report, and the processor time that that took."""
-    folder = tempfile.mkdtemp(dir=".")
-    for name, text in files.items():
-        with open(f"{folder}/{name}", "w") as file:
-            file.write(text)
-    start = resource.getrusage(resource.RUSAGE_CHILDREN).ru_utime
-    run = subprocess.run([os.environ["PROGRAM"], "--write", *options, folder, *names], capture_output=True, text=True)
-    assert run.returncode == 0, run.stderr
-    seconds = resource.getrusage(resource.RUSAGE_CHILDREN).ru_utime - start
-    return {name: open(f"{folder}/{name}").read() for name in files}, run.stderr, seconds
-
-
-def package(statement, use, lines):
+def files_of(statement, use, lines):
     main = f"{PRELUDE}\nfunc main() {{\n{use}\n{statement}\n}}\n\n"
     return {"main.go": main, "rest.go": lines} if lines.startswith("package") else {"main.go": main + lines}
 
 
 for (shape, statement), kind in zip(SHAPES.items(), [*OTHERS, *OTHERS]):
     use, lines = OTHERS[kind]
-    alone, report, own_time = expand(package(statement, use, "package main\nvar all []any\nfunc f0(int) int { panic(0) }"), NAMES)
-    base_time = expand(package("say(``)", use, lines), NAMES)[2]
-    result, other_report, time = expand(package(statement, use, lines), NAMES)
-    assert result["main.go"].startswith(alone["main.go"]) and other_report == report, f"{shape}, {kind}"
-    assert time < 3 * (own_time + base_time), f"{shape}, {kind}: {time:.1f} s, against {own_time + base_time:.1f}"
+    alone = Package(files_of(statement, use, "package main\nvar all []any\nfunc f0(int) int { panic(0) }")).expand(NAMES)
+    single = Package(files_of("say(``)", use, lines)).expand(NAMES)
+    beside = Package(files_of(statement, use, lines)).expand(NAMES)
+    assert beside.package.read("main.go").startswith(alone.package.read("main.go")), f"{shape}, {kind}"
+    assert beside.report == alone.report, f"{shape}, {kind}"
+    fair = alone.seconds + single.seconds
+    assert beside.seconds < 3 * fair, f"{shape}, {kind}: {beside.seconds:.1f} s, against {fair:.1f}"
 
 # Random programs have the most ways for one function to bear on how another is expanded.
 first, count = map(int, sys.argv[1:] or [0, 2])
 for seed in range(first, first + count):
     program, options = [(random_programs.program, []), (random_folds.program, ["--fold"])][seed % 2]
     files, names = program(random.Random(seed))
-    alone, report, _ = expand(files, names, options)
-    result, other_report, _ = expand(files | {"rest.go": OTHERS["apart"][1]}, names, options)
-    assert all(result[name] == alone[name] for name in files) and other_report == report, f"seed {seed}"
+    alone = Package(files).expand(names, options)
+    beside = Package(files | {"rest.go": OTHERS["apart"][1]}).expand(names, options)
+    assert all(beside.package.read(name) == alone.package.read(name) for name in files), f"seed {seed}"
+    assert beside.report == alone.report, f"seed {seed}"

@@ -54,4 +54,4 @@ runs = [f"runCase(`{case}`, func() {{ defer finish(); {case} }})" for case in ca
 main = "\n".join(["package main", compare.RUNNER, "func main() {", *runs, "}"])
 for version, constraint in ("1.24", ""), ("1.21", ""), ("1.24", "//go:build go1.21\n\n"):
     files = {"wrappers.go": PRELUDE, "main.go": constraint + main}
-    assert (reasons := compare.check_files(files, NAMES, version=version, options=["--fold"])[1]) == [], reasons
+    assert (reasons := compare.check_files(files, NAMES, version=version, options=["--fold"]).reasons) == [], reasons

@@ -56,4 +56,4 @@ def cases(ways, operations):
 
 
 compare.check(PRELUDE, [*cases(FORCED, OPERATIONS), *cases(PANICKING, TYPED)])
-assert (reasons := compare.check(PRELUDE, [*cases(PLAIN, OPERATIONS), *cases(FORCED, TYPED)])) == [], reasons
+assert (reasons := compare.check(PRELUDE, [*cases(PLAIN, OPERATIONS), *cases(FORCED, TYPED)]).reasons) == [], reasons

@@ -32,4 +32,4 @@ def cases():
             yield tuple("".join(parts.get(c, c) for c in text.replace("CONVERT", convert)) for text in way)
 
 
-assert (reasons := compare.check(PRELUDE, list(cases()))) == [], (len(reasons), set(reasons))
+assert (reasons := compare.check(PRELUDE, list(cases())).reasons) == [], (len(reasons), set(reasons))

@@ -25,10 +25,9 @@ for number, (directive, place, before, after) in enumerate(
     staying[name] = [] if directive in HARMLESS else [directive.replace("#", str(number))]
 files["main.go"] = "package main\nfunc main() {\n" + "\n".join(calls) + "\n}\n"
 
-folder, reasons = compare.check_files(files, [f"w{number}" for number in range(len(staying))])
-assert len(reasons) == len(BINDING) * len(PLACES) * len(BEFORE) * len(AFTER), set(reasons)
+result = compare.check_files(files, [f"w{number}" for number in range(len(staying))])
+assert len(result.reasons) == len(BINDING) * len(PLACES) * len(BEFORE) * len(AFTER), set(result.reasons)
 for name, directives in staying.items():
-    with open(f"{folder}/{name}") as file:
-        text = file.read()
+    text = result.package.read(name)
     assert [line for line in text.splitlines() if line.startswith("//go:")] == directives, text
     assert all((comment in text) == (comment in files[name]) for comment in ["Aside", "Beside"]), text

@@ -34,11 +34,10 @@ def check(callers, declarations=""):
         files[f"f{number}.go"] = f"package main\n{heading}\nfunc f{number}() {{ {before}; println(w{number}(2)) }}\n"
     calls = "; ".join(f"f{number}()" for number in range(len(cases)))
     files["main.go"] = f"package main\n{declarations}\nfunc main() {{ {calls} }}\n"
-    folder, reasons = compare.check_files(files, [f"w{number}" for number in range(len(cases))])
-    assert reasons == [], (len(reasons), set(reasons))
+    result = compare.check_files(files, [f"w{number}" for number in range(len(cases))])
+    assert result.reasons == [], (len(result.reasons), set(result.reasons))
     for number in range(len(cases)):
-        with open(f"{folder}/w{number}.go") as file:
-            assert file.read() == "package main\n"
+        assert result.package.read(f"w{number}.go") == "package main\n"
 
 
 check(CALLERS + [('import "{path}"; var _ = {name}.{value}', ""), ('import {name} "errors"; var _ = {name}.New', "")])

@@ -4,9 +4,9 @@
 Each kind of comment is put at each place in a wrapper, and around its call.
 """
 import itertools
-import os
 import re
-import subprocess
+
+from packages import Package
 
 COMMENTS = ["// A note.", "// output: other", "/* Unordered output: other */", "/*\nA note.\n*/"]
 
@@ -38,9 +38,9 @@ def cases():
         yield wrapper, caller.replace("CALL", call).replace("ENDING", ending)
 
 
-def results():
+def results(package):
     """Returns what `go test` says of each example that it runs."""
-    run = subprocess.run(["go", "test", "-v", "-vet=off"], cwd="p", capture_output=True, text=True)
+    run = package.go("test", "-v", "-vet=off", may_fail=True)
     assert "=== RUN" in run.stdout, run.stderr
     reports = re.sub(r" \(\d+\.\d+s\)", "", run.stdout[:run.stdout.index("\nFAIL\n") + 1]).split("=== RUN")[1:]
     return {report.split()[0]: report for report in reports}
@@ -51,13 +51,10 @@ for number, (wrapper, body) in enumerate(cases()):
     names.append(f"w{number}")
     lines.append(f"func w{number}" + re.sub("@\n|~", "", wrapper))
     lines.append(f"func Example_n{number}() {{\n{body.replace('W(', f'w{number}(').strip()}\n}}")
-os.mkdir("p")
-for name, text in ("go.mod", "module p\ngo 1.24"), ("a_test.go", "\n\n".join(lines)):
-    with open(f"p/{name}", "w") as file:
-        file.write(text + "\n")
-before = results()
-run = subprocess.run([os.environ["PROGRAM"], "--write", "--fold", "p", *names], capture_output=True, text=True)
-assert run.returncode == 0 and run.stderr.count("removed it") == len(names), run.stderr
-after = results()
+package = Package({"a_test.go": "\n\n".join(lines) + "\n"})
+before = results(package)
+report = package.expand(names, ["--fold"]).report
+assert report.count("removed it") == len(names), report
+after = results(package)
 changed = [name for name in before | after if before.get(name) != after.get(name)]
 assert not changed, f"{len(changed)} of {len(names) - 1} examples changed: {changed[:10]}"

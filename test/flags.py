@@ -3,7 +3,6 @@
 
 Each has to do what it did, and no branch that the flags alone rule out may be left.
 """
-import glob
 import itertools
 
 import compare
@@ -77,8 +76,8 @@ BODIES = [
 bodies = [test(*each) for each in conditions()] + [body.replace("DEAD", 'print("dead")') for body in BODIES]
 cases = [(f"func w#(on, a, b bool, p *bool) int {{\n{body}\n}}", "each(func(a, b bool, p *bool) { print(w#(true, a, b, p)) })")
          for body in bodies]
-assert compare.check(PRELUDE, cases) == []
+result = compare.check(PRELUDE, cases)
+assert result.reasons == []
 
 # main has each case's old text as its title.
-with open(glob.glob("tmp*/main.go")[0]) as result:
-    assert '"dead"' not in result.read().partition("func main() {")[0]
+assert '"dead"' not in result.package.read("main.go").partition("func main() {")[0]

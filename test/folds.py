@@ -97,8 +97,8 @@ bodies = sorted({caller.replace("HANDLER", handler) for caller in CALLERS for ha
 wanted = [("(a int) " + wrapper, body, True) for wrapper, body in itertools.product(WRAPPERS, bodies)]
 wanted += [("(a int) " + wrapper, body, False) for wrapper, body in itertools.product(UNFOLDABLE, bodies[::5])]
 wanted += OTHERS
-assert compare.check(PRELUDE, [case(wrapper, body) for wrapper, body, _ in wanted], options=["--fold"]) == []
-with open("report") as report:
-    folded = set(map(int, re.findall(r"w(\d+): expanded 1 call \(1 folded\), and removed it", report.read())))
+result = compare.check(PRELUDE, [case(wrapper, body) for wrapper, body, _ in wanted], options=["--fold"])
+assert result.reasons == []
+folded = set(map(int, re.findall(r"w(\d+): expanded 1 call \(1 folded\), and removed it", result.report)))
 wrong = [each for number, each in enumerate(wanted) if each[2] != (number in folded)]
 assert not wrong, f"{len(wrong)} cases were wrongly folded or not, such as {wrong[:5]}"

@@ -37,4 +37,4 @@ def cases():
                 yield f"func w#{wrapper}", call
 
 
-assert (reasons := compare.check(PRELUDE, list(cases()))) == [], reasons
+assert (reasons := compare.check(PRELUDE, list(cases())).reasons) == [], reasons

@@ -32,4 +32,4 @@ def cases():
             yield f"func w#(a {kind}) {{ {header.replace('V', 'a')} }}", f"w#({kind}{{X: 1}})"
 
 
-assert (reasons := compare.check(PRELUDE, list(cases()))) == [], reasons
+assert (reasons := compare.check(PRELUDE, list(cases())).reasons) == [], reasons

@@ -36,5 +36,5 @@ def cases(wrappers):
             for wrapper in wrappers for iterator in ITERATORS for caller in CALLERS]
 
 
-reasons = compare.check(PRELUDE, cases(WRAPPERS + [WATCHING_ITS_RESULT]))
+reasons = compare.check(PRELUDE, cases(WRAPPERS + [WATCHING_ITS_RESULT])).reasons
 assert reasons == ["an iterator could still change its results after it returns"] * len(cases([WATCHING_ITS_RESULT]))

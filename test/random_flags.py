@@ -89,11 +89,10 @@ def check(seed, program, options):
     texts, names = program(rng)
     texts = {file: re.split(r"(?m)^func ", text)[0] + with_flags(rng, text) for file, text in texts.items()}
     assert sum(text.count('"dead"') for text in texts.values()) > 5
-    plain.check(seed, texts, names, options)
+    result = plain.check(seed, texts, names, options)
     for file in texts:
-        with open(f"after{seed}/{file}") as result:
-            for function in re.findall(r"(?ms)^func case.*?^}", result.read()):
-                assert '"dead"' not in function, f"seed {seed}: {function}"
+        for function in re.findall(r"(?ms)^func case.*?^}", result.package.read(file)):
+            assert '"dead"' not in function, f"seed {seed}: {function}"
 
 
 plain.Writer, folds.Writer = PlainWriter, FoldWriter

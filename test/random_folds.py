@@ -183,5 +183,5 @@ def program(rng):
 
 if __name__ == "__main__":
     for seed in plain.seeds():
-        report = plain.check(seed, *program(random.Random(seed)), ["--fold"])
+        report = plain.check(seed, *program(random.Random(seed)), ["--fold"]).report
         assert sum(map(int, re.findall(r"\((\d+) folded", report))) > 40, report

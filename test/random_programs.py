@@ -4,11 +4,11 @@
 The programs share a few names everywhere, and log every side effect. To try others than the usual
 ones, run it as: PROGRAM=... random_programs.py FIRST_SEED COUNT
 """
-import os
 import random
 import re
-import subprocess
 import sys
+
+import compare
 
 PRELUDE = """
 type T struct{ n int }
@@ -345,31 +345,18 @@ def program(rng):
     return {file: file_text(file, declarations) for file, declarations in texts.items()}, names
 
 
-def output_of(folder):
-    subprocess.run(["go", "build", "-o", f"{folder}/run", *(f"{folder}/{file}" for file in FILES)], check=True)
-    return subprocess.run([f"{folder}/run"], check=True, capture_output=True, text=True).stderr.splitlines()
-
-
 def check(seed, texts, names, options=()):
-    """Returns the report."""
-    before, after = f"before{seed}", f"after{seed}"
-    for folder in before, after:
-        os.makedirs(folder, exist_ok=True)
-        for name, text in texts.items():
-            with open(f"{folder}/{name}", "w") as file:
-                file.write(text)
-    run = subprocess.run([os.environ["PROGRAM"], "--write", *options, after, *names], capture_output=True, text=True)
-    assert run.returncode == 0, f"seed {seed}: {run.stderr}"
-    for case, (old, new) in enumerate(zip(output_of(before), output_of(after), strict=True)):
-        assert old == new, f"seed {seed}: case{case} printed\n{old}\nand now prints\n{new}"
+    """Returns the Result."""
+    print("seed", seed, file=sys.stderr)  # for the message, if it fails
+    result = compare.check_files(texts, names, options=options)
 
     # Leaving every call alone would also print the same, and the last checks mustn't hide mistakes.
-    for reason in re.findall(r"left a call to \S+: (.*)", run.stderr):
+    for reason in result.reasons:
         # Go refuses `case 0` twice, but not `case zero()`, and there may be no room for a variable.
         is_bad_constant = re.search(r"duplicate case .*constant|constant \d+.* overflows", reason)
         assert reason.startswith(("it needs statements", "a go or defer")) or is_bad_constant, f"seed {seed}: {reason}"
-    assert sum(map(int, re.findall(r"expanded (\d+)", run.stderr))) > 100, run.stderr
-    return run.stderr
+    assert sum(map(int, re.findall(r"expanded (\d+)", result.report))) > 100, result.report
+    return result
 
 
 def seeds():

@@ -81,9 +81,9 @@ def check(seed):
     variables.insert(rng.randrange(len(variables)), 'var _ = say("once", 0)')
     ending = f"func count(b bool) int {{ if b {{ return 1 }}; return 0 }}\nfunc main() {{ println({', '.join(looks)}) }}\n"
     text = "\n".join([PRELUDE, *variables, *code, ending])
-    folder, reasons = compare.check_files({"main.go": text}, re.findall(r"func (\w+w\d\w*)\(", text))
-    with open(f"{folder}/main.go") as result, open("report") as report:
-        lines, places = result.read().splitlines(), re.findall(r"main.go:(\d+):(\d+): kept a ruled-out", report.read())
+    result = compare.check_files({"main.go": text}, re.findall(r"func (\w+w\d\w*)\(", text))
+    lines, reasons = result.package.read("main.go").splitlines(), result.reasons
+    places = re.findall(r"main.go:(\d+):(\d+): kept a ruled-out", result.report)
     dead = sum(line.count('"dead"') for line in lines)
     assert reasons == [] and dead == len(set(places)) == len(places), f"seed {seed}: {dead} stay, {len(places)} reported"
     assert all(re.match(r"if !?(false|force)", lines[int(line) - 1][int(column) - 1:]) for line, column in places), seed

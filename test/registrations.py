@@ -1,23 +1,21 @@
 #!/usr/bin/env python3
 """Lets each standard package fall out of use, and asks Go what each build still links."""
 import itertools
-import os
 import re
-import subprocess
-import tempfile
+
+from packages import Package
 
 KNOWN = {"expvar", "net/http/pprof", "image/gif", "image/jpeg", "image/png", "crypto/md5", "crypto/sha1",
          "crypto/sha256", "crypto/sha512", "crypto/sha3", "embed"}
 
 
-def go_list(*arguments, folder=".", **variables):
-    return subprocess.run(["go", "list", *arguments], cwd=folder, env=os.environ | {"CGO_ENABLED": "0"} | variables,
-                          check=True, capture_output=True, text=True).stdout.splitlines()
+def go_list(package, *arguments, **variables):
+    return package.go("list", *arguments, CGO_ENABLED="0", **variables).stdout.splitlines()
 
 
 # For each package, a statement that uses it as p, and the known ones that it brings in.
 USES, BRINGS = {}, {}
-for line in go_list("-f", '{{.ImportPath}}|{{.Dir}}|{{join .GoFiles " "}}|{{join .Deps " "}}', "std"):
+for line in go_list(Package({}), "-f", '{{.ImportPath}}|{{.Dir}}|{{join .GoFiles " "}}|{{join .Deps " "}}', "std"):
     path, folder, names, dependencies = line.split("|")
     text = "".join(open(f"{folder}/{name}").read() for name in names.split())
     found = re.search(r"^func ([A-Z]\w*)\(|^type ([A-Z]\w*) struct", text, re.M)
@@ -29,20 +27,16 @@ assert KNOWN <= USES.keys()
 
 def dropping(paths, others={}):
     """Removes a wrapper that has a file's only use of each path. Returns the paths that stay as _."""
-    folder = tempfile.mkdtemp(dir=".")
     files = {f"w{n}.go": f'package p\nimport p "{path}"\nfunc w{n}() {{ {USES[path]} }}\n' for n, path in enumerate(paths)}
-    for name, text in (files | others | {"go.mod": "module sample\ngo 1.24\n"}).items():
-        with open(f"{folder}/{name}", "w") as file:
-            file.write(text)
+    package = Package(files | others)
 
     def linked():
-        return [KNOWN & set(go_list("-deps", folder=folder, GOOS=system)) for system in ("linux", "windows")]
+        return [KNOWN & set(go_list(package, "-deps", GOOS=system)) for system in ("linux", "windows")]
 
     before = linked()
-    subprocess.run([os.environ["PROGRAM"], "--write", folder, *(name[:-3] for name in files)],
-                   check=True, capture_output=True)
+    package.expand([name[:-3] for name in files])
     assert linked() == before, (others, before, linked())
-    return [path for name in files for path in re.findall('import _ "(.*)"', open(f"{folder}/{name}").read())]
+    return [path for name in files for path in re.findall('import _ "(.*)"', package.read(name))]
 
 
 assert dropping(list(USES)) == [path for path in USES if BRINGS[path]]

@@ -56,6 +56,6 @@ for (look, extra, is_readable), (count, is_constant), skipped in itertools.produ
     left += max(skipped, "runtime" in look) if is_readable and is_constant else len(LAYERS)
 
 # Just the calls to the wrappers that are skipped, or that use package runtime themselves, are left.
-reasons = compare.check(PRELUDE, cases, [name for name, _, _ in LAYERS])
+reasons = compare.check(PRELUDE, cases, [name for name, _, _ in LAYERS]).reasons
 assert set(reasons) == {"it looks at the call stack, which would have one frame fewer"}, set(reasons)
 assert len(reasons) == left, (len(reasons), left)

@@ -34,6 +34,6 @@ def cases():
 
 
 # Just the calls inside unsafe's operands are left.
-reasons = compare.check(PRELUDE, list(cases()))
+reasons = compare.check(PRELUDE, list(cases())).reasons
 assert all(reason.endswith("so it never runs") for reason in reasons), set(reasons)
 assert len(reasons) == sum("unsafe" in place for place in PLACES) * len(ARGUMENTS) * len(BODIES), len(reasons)

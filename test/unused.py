@@ -65,4 +65,4 @@ def cases():
 
 
 for options in [], ["--fold"]:
-    assert (reasons := compare.check(PRELUDE, list(cases()), options=options)) == [], reasons
+    assert (reasons := compare.check(PRELUDE, list(cases()), options=options).reasons) == [], reasons

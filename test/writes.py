@@ -34,4 +34,4 @@ def cases():
                        f"v := {value}; w#(f#(v, 0), f#(v, 0))")
 
 
-assert compare.check(PRELUDE, list(cases())) == []
+assert compare.check(PRELUDE, list(cases())).reasons == []
