@@ -68,6 +68,10 @@ class FoldWriter(Tests, folds.Writer):
         condition, value = self.condition(1)
         return f"if {condition} {{\n" + 'print("dead")\n' * (value is False) + f"{super().guard()}\n}}"
 
+    def handler_statement(self):
+        """Here a handler may have a checked call of its own."""
+        return self.statement(0)
+
 
 def with_flags(rng, text):
     """Adds the three parameters to a file's wrappers, and their arguments to its calls."""
@@ -84,9 +88,12 @@ def with_flags(rng, text):
     return "".join(map(in_function, re.split(r"(?m)^(?=func \w|func \(\w+ \*T\) )", text)[1:]))
 
 
-def check(seed, program, options):
+def check(seed):
     rng = random.Random(seed)
-    texts, names = program(rng)
+    if seed % 2 == 0:
+        (texts, names), options = plain.program(rng, PlainWriter), []
+    else:
+        (texts, names), options = folds.program(rng, FoldWriter, PlainWriter), ["--fold"]
     texts = {file: re.split(r"(?m)^func ", text)[0] + with_flags(rng, text) for file, text in texts.items()}
     assert sum(text.count('"dead"') for text in texts.values()) > 5
     result = plain.check(seed, texts, names, options)
@@ -95,6 +102,5 @@ def check(seed, program, options):
             assert '"dead"' not in function, f"seed {seed}: {function}"
 
 
-plain.Writer, folds.Writer = PlainWriter, FoldWriter
 for each_seed in plain.seeds():
-    check(each_seed, *[(plain.program, []), (folds.program, ["--fold"])][each_seed % 2])
+    check(each_seed)

@@ -71,11 +71,15 @@ class Writer(plain.Writer):
         text = f"if {self.expression('int', 1)}&3 == 1 {{\n{self.exit()}\n}}"
         return rng.choice(["%s", "%s", "for range 2 {\ntick(4)\n%s\n}", "switch {\ndefault:\n%s\n}"]) % text
 
+    def handler_statement(self):
+        """Returns a simple statement that isn't a checked call."""
+        return super().statement(0)
+
     def handler(self, tested, kind, unused):
         rng = self.rng
         self.scopes.append({})
         lines = [self.observed(*rng.choice(unused + [(tested, kind)])) for _ in range(rng.randrange(2))]
-        lines += [super(Writer, self).statement(0) for _ in range(rng.choice([0, 0, 1]))]
+        lines += [self.handler_statement() for _ in range(rng.choice([0, 0, 1]))]
         is_passed_on = kind == self.failure != "bool" and tested not in self.scopes[-1] and len(lines) < 2
         endings = [self.exit(tested if is_passed_on and rng.random() < 0.5 else None)] * 4
         lines.append(rng.choice(endings + self.jumps * 2 + [f"panic(note({self.expression('int', 1)}))"]))
@@ -133,7 +137,7 @@ class Writer(plain.Writer):
         return self.checked_call()
 
 
-def failing_wrapper(rng, file, number, earlier):
+def failing_wrapper(rng, writer_class, file, number, earlier):
     names = rng.sample(sorted(set(NAMES)), 7)
     kinds = [rng.choice(plain.KINDS) for _ in range(rng.randrange(3))]
     results = [rng.choice(plain.KINDS) for _ in range(rng.randrange(3))] + [rng.choice(["error"] * 3 + ["bool", "*E"])]
@@ -141,7 +145,7 @@ def failing_wrapper(rng, file, number, earlier):
             "is_method": False, "is_generic": False, "is_variadic": False}
     parameters = [(names.pop(), kind) for kind in kinds]
     named = [(names.pop(), kind) for kind in results] if rng.random() < 0.3 else []
-    writer = Writer(rng, file, earlier, parameters + named, results)
+    writer = writer_class(rng, file, earlier, parameters + named, results)
     writer.failure = results[-1]
     lines = [f"{name} = {writer.expression(kind, 0)}" for name, kind in named[:-1]]
     if named and writer.failure == "error":
@@ -154,25 +158,26 @@ def failing_wrapper(rng, file, number, earlier):
     return info, f"func w{number}({signature}) ({returned}) {{\n" + "\n".join(lines) + "\n}\n"
 
 
-def case(rng, file, number, wrappers):
-    writer = Writer(rng, file, wrappers, [("out", "int")], ["int"], has_named_results=True)
+def case(rng, writer_class, file, number, wrappers):
+    writer = writer_class(rng, file, wrappers, [("out", "int")], ["int"], has_named_results=True)
     writer.may_defer = True
     lines = ["defer func() { print(out, weigh(latest)) }()"] * rng.randrange(2)
     lines += [writer.statement(2) for _ in range(4)] + [writer.exit()]
     return f"func case{number}() (out int) {{\n" + "\n".join(lines) + "\n}\n"
 
 
-def program(rng):
+def program(rng, writer_class=Writer, plain_class=plain.Writer):
+    """Returns the files, and the wrappers' names. `plain_class` writes the wrappers that can't fail."""
     wrappers, texts = [], {file: [] for file in plain.FILES}
     for number in range(24):
         file = rng.choice(list(plain.FILES))
-        write = failing_wrapper if number % 4 else plain.wrapper
-        info, text = write(rng, file, number, wrappers[:number // 8 * 4])
+        write, its_class = (failing_wrapper, writer_class) if number % 4 else (plain.wrapper, plain_class)
+        info, text = write(rng, its_class, file, number, wrappers[:number // 8 * 4])
         wrappers.append(info)
         texts[file].append(text)
     for number in range(40):
         file = rng.choice(list(plain.FILES))
-        texts[file].append(case(rng, file, number, wrappers))
+        texts[file].append(case(rng, writer_class, file, number, wrappers))
 
     # Each case runs several times, since the state that it starts from decides which calls fail.
     runs = "".join(f"for range 6 {{ run(case{number}) }}\n" for number in range(40))

@@ -293,7 +293,7 @@ class Writer:
         return rng.choice(simple + compound * (depth > 0))()
 
 
-def wrapper(rng, file, number, earlier):
+def wrapper(rng, writer_class, file, number, earlier):
     names = rng.sample(NAMES, len(NAMES))
     is_method, is_generic = rng.choice([(True, False), (False, True)] + [(False, False)] * 3)
     choices = KINDS + ["N"] * 6 * is_generic
@@ -304,7 +304,7 @@ def wrapper(rng, file, number, earlier):
     parameters = [(names.pop(), kind) for kind in kinds]
     named = [(names.pop(), kind) for kind in results] if rng.random() < 0.2 else []
     receiver = [(names.pop(), "*T")] * info["is_method"]
-    writer = Writer(rng, file, earlier, parameters + named + receiver, results, bool(named))
+    writer = writer_class(rng, file, earlier, parameters + named + receiver, results, bool(named))
     lines = ["note(rest...)"] * info["is_variadic"]
     lines += [writer.statement(2) for _ in range(rng.choice([0, 0, 0, 1, 1, 2, 3]))]
     lines.append(writer.exit() if results else writer.statement(0))
@@ -314,10 +314,10 @@ def wrapper(rng, file, number, earlier):
     return info, f"func {heading}({', '.join(signature)}) ({returned}) {{\n" + "\n".join(lines) + "\n}\n"
 
 
-def case(rng, file, number, wrappers):
+def case(rng, writer_class, file, number, wrappers):
     """Writes a function that calls the wrappers. Its deferred calls can see and change its result."""
     result = rng.choice(NAMES)
-    writer = Writer(rng, file, wrappers, [(result, "int")], ["int"], has_named_results=True)
+    writer = writer_class(rng, file, wrappers, [(result, "int")], ["int"], has_named_results=True)
     writer.may_defer = True
     lines = [f"defer func() {{ print({result}) }}()"] * rng.randrange(2)
     lines += [writer.statement(1) for _ in range(4)] + [writer.exit()]
@@ -330,16 +330,17 @@ def file_text(file, declarations):
     return "package main\n" + "".join(imports) + text
 
 
-def program(rng):
+def program(rng, writer_class=Writer):
+    """Returns the files, and the wrappers' names."""
     wrappers, texts = [], {file: [] for file in FILES}
     for number in range(40):
         file = rng.choice(list(FILES))
-        info, text = wrapper(rng, file, number, wrappers[:number // 15 * 6])
+        info, text = wrapper(rng, writer_class, file, number, wrappers[:number // 15 * 6])
         wrappers.append(info)
         texts[file].append(text)
     for number in range(40):
         file = rng.choice(list(FILES))
-        texts[file].append(case(rng, file, number, wrappers))
+        texts[file].append(case(rng, writer_class, file, number, wrappers))
     texts["main.go"] += [PRELUDE, "func main() {\n" + "".join(f"run(case{number})\n" for number in range(40)) + "}\n"]
     names = [("T." if each["is_method"] else "") + each["name"] for each in wrappers]
     return {file: file_text(file, declarations) for file, declarations in texts.items()}, names
