@@ -72,6 +72,9 @@ FILES = {
     "d.go": {},
 }
 
+# How the reasons begin for which these programs' calls may rightly be left.
+FAIR_REASONS = ("it needs statements", "a go or defer", "an iterator could still change its results after it returns")
+
 
 class Writer:
     """Writes one function. Its scopes map each variable's name to its type."""
@@ -355,13 +358,13 @@ def check(seed, texts, names, options=()):
     for reason in result.reasons:
         # Go refuses `case 0` twice, but not `case zero()`, and there may be no room for a variable.
         is_bad_constant = re.search(r"duplicate case .*constant|constant \d+.* overflows", reason)
-        assert reason.startswith(("it needs statements", "a go or defer")) or is_bad_constant, f"seed {seed}: {reason}"
+        assert reason.startswith(FAIR_REASONS) or is_bad_constant, f"seed {seed}: {reason}"
     assert sum(map(int, re.findall(r"expanded (\d+)", result.report))) > 100, result.report
     return result
 
 
 def seeds():
-    first, count = map(int, sys.argv[1:] or [0, 5])
+    first, count = map(int, sys.argv[1:] or [0, 6])
     return range(first, first + count)
 
 
