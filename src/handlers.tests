@@ -75,13 +75,7 @@ test "a copy assigns to what can be seen from outside it" {
     == `if x < 0 { out = bad; return }; n, out := x, nil; print(n)`
   expect folded(positive, "n, out := w(x)\nif out != nil \{ panic(&n) }")
     == `if x < 0 { var n int; n, out = 0, bad; panic(&n) }; out = nil`
-  expect folded(
-    positive,
-    "if map[int]int\{}[next()], out = w(x); out != nil \{ return }".replace(
-      "map[int]int\{}",
-      "make([]int, 1)",
-    ),
-  )
+  expect folded(positive, "if make([]int, 1)[next()], out = w(x); out != nil \{ return }")
     == "tmp := make([]int, 1); tmp2 := next(); "
       + `if x < 0 { tmp[tmp2], out = 0, bad; return }; tmp[tmp2], out = x, nil`
 }

@@ -225,7 +225,7 @@ test "a file that go/format would break is refused" {
 
 // Returns functions that have nothing to do with any wrapper. Each # in `pattern` is a number.
 fn bystanders(pattern: Str) -> Text {
-  List.filled_by(200, n => pattern.replace("#+1", "{(n + 1) % 200}").replace("#", "{n}")).join("\n")
+  List.filled_by(200, n => pattern.replace("#", "{n}")).join("\n")
 }
 
 // Returns how many times over Go has been asked to check some text, in all.

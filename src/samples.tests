@@ -62,16 +62,23 @@ pub fn reason_for(names: Str, text: Str) -> Text {
   rest.cut_text(": ").1 else panic("a reason follows the name")
 }
 
-fn sources_of(texts: [Str]) -> List<Source> {
+// Returns files that are called a.go, b.go and so on, or a_test.go and so on if they're tests.
+pub fn sources_of(texts: [Str], are_tests: Bool = false) -> List<Source> {
+  ending = if are_tests { "_test.go" } else { ".go" }
   List.filled_by(texts.size, i => {
-    Source { name: "{Char(u8(97 + i))}.go", text: "package main\n{texts[i]}\n" }
+    Source { name: "{Char(u8(97 + i))}{ending}", text: "package main\n{texts[i]}\n" }
   })
 }
 
-// Returns what the files come to. They're called a.go, b.go and so on.
-pub fn files_after(names: Str, texts: [Str]) -> List<Text> {
-  sources = sources_of(texts)
-  changes = inliner.run(sources, names.words().map(name => copy name)).changes
+// Returns what such files come to.
+pub fn files_after(
+  names: Str,
+  texts: [Str],
+  may_fold: Bool = false,
+  are_tests: Bool = false,
+) -> List<Text> {
+  sources = sources_of(texts, are_tests)
+  changes = inliner.run(sources, names.words().map(name => copy name), may_fold).changes
   sources.map(
     source => changes.first_where(change => change.name == source.name)?.after else source.text
   )
