@@ -3,11 +3,9 @@ import ./samples { files_after, sources_of }
 
 test "a wrapper's comment doesn't turn an example off" {
   wrapper = "func w(host string) error \{\nprintln(host)\n// Halting can't fail.\nreturn nil\n}"
-  expect files_after(
-    "w",
-    ["{wrapper}\nfunc Example() \{\nw(`db-1`)\n// Output: db-2\n}"],
-    are_tests: true,
-  ) == ["package main\n\nfunc Example() \{\n\tprintln(`db-1`)\n\t// Output: db-2\n}\n"]
+  text = "{wrapper}\nfunc Example() \{\nw(`db-1`)\n// Output: db-2\n}"
+  expect files_after("w", [text], are_tests: true)
+    == ["package main\n\nfunc Example() \{\n\tprintln(`db-1`)\n\t// Output: db-2\n}\n"]
 }
 
 test "nor on, though other functions still get it" {
@@ -22,14 +20,10 @@ test "nor on, though other functions still get it" {
     (false, "Example()", false),
   )
 
-  expect files_after(
-    "w",
-    ["func w() \{\n{comment}println()\n}\nfunc {heading} \{\nw()\n}"],
-    are_tests: is_test,
-  )
-    == [
-      "package main\n\nfunc {heading} \{\n{if is_example { "" } else { "\t{comment}" }}\tprintln()\n}\n",
-    ]
+  copied = if is_example { "" } else { "\t{comment}" }
+  text = "func w() \{\n{comment}println()\n}\nfunc {heading} \{\nw()\n}"
+  expect files_after("w", [text], are_tests: is_test)
+    == ["package main\n\nfunc {heading} \{\n{copied}\tprintln()\n}\n"]
 }
 
 test "an example gets what it would if the wrapper had no comments" {
@@ -57,16 +51,12 @@ test "an example gets what it would if the wrapper had no comments" {
 
 test "a call that comes to nothing leaves an example's output comment in its own group" {
   before = each("// A note.\nw()", "w() // A note.", "// A note.\nw()\nw()")
-  expect files_after(
-    "w",
-    ["func w() \{}\nfunc Example() \{\n{before}\n// Output:\n}"],
-    are_tests: true,
-  ) == ["package main\n\nfunc Example() \{\n\t// A note.\n\n\t// Output:\n}\n"]
-  expect files_after(
-    "w",
-    ["func w() \{}\nfunc Example() \{\nprint()\nw()\n// Output:\n}"],
-    are_tests: true,
-  ) == ["package main\n\nfunc Example() \{\n\tprint()\n\t// Output:\n}\n"]
+  text = "func w() \{}\nfunc Example() \{\n{before}\n// Output:\n}"
+  expect files_after("w", [text], are_tests: true)
+    == ["package main\n\nfunc Example() \{\n\t// A note.\n\n\t// Output:\n}\n"]
+  uncommented = "func w() \{}\nfunc Example() \{\nprint()\nw()\n// Output:\n}"
+  expect files_after("w", [uncommented], are_tests: true)
+    == ["package main\n\nfunc Example() \{\n\tprint()\n\t// Output:\n}\n"]
 }
 
 test "a call is left if an example's own comments would come to mean something else" {
